@@ -1,0 +1,39 @@
+// Splits the numbers at one position into pieces that the rules treat alike.
+
+import ./budget { Budget, TooMuchWork }
+import ./rules { Range, Rule, narrow }
+
+// A range of numbers, and the rules that are left there. None of them mentions the position.
+pub data Piece { range: Range, rules: List<Rule> }
+
+// Returns pieces that cover `range`, in order.
+//
+// It halves the range at the rules' middle boundary, and narrows the rules to each half. So n rules
+// for n different numbers take about n log n steps, where a pass for each piece would take n * n.
+pub fn split(rules: [Rule], position: Size, range: Range, edit budget: Budget) -> List<Piece>
+    fails TooMuchWork {
+  budget.spend(1 + rules.sum(rule => 1 + rule.conditions.size))
+  left = narrow(rules, position, range)
+  cuts = cuts_inside(left, position, range).sorted()
+  if cuts.is_empty() { return [Piece { range, rules: left }] }
+
+  cut = cuts[cuts.size / 2]
+  below = split(left, position, Range { low: range.low, high: cut - 1 }, edit budget)
+  above = split(left, position, Range { low: cut, high: range.high }, edit budget)
+  below + above
+}
+
+// Returns each number in `range` that a condition treats differently from the one before it.
+fn cuts_inside(rules: [Rule], position: Size, range: Range) -> List<Int> {
+  var cuts = List<Int>()
+  for rule in rules {
+    for condition in rule.conditions {
+      if condition.position != position { continue }
+      Range { low, high } = condition.range
+      if range.low < low <= range.high { cuts.push(low) }
+      if range.low <= high < range.high { cuts.push(high + 1) }
+    }
+  }
+
+  cuts
+}
