@@ -1,0 +1,73 @@
+// Builds the decision tree for a list of rules.
+
+import ./budget { Budget, TooMuchWork }
+import ./rules { Range, Rule }
+import ./split { split }
+import ./tree { Branch, Node, Tree }
+
+pub data Solution { tree: Tree }
+
+// `domains` has the numbers that each position can have.
+pub fn solve(rules: [Rule], domains: [Range], edit budget: Budget) -> Solution
+    fails TooMuchWork | TooDeep {
+  var solver = Solver { region: domains }
+  root = solver.decide(rules, edit budget)
+  Solution { tree: Tree { nodes: take solver.nodes, root } }
+}
+
+type Solver {
+  // The numbers that each position can still have, after the tests on the way to the current node.
+  region: List<Range>,
+  nodes: List<Node> = [],
+  node_ids: Map<Node, Size> = Map(),
+  // The node for each list of rules that has been decided. Rules never mention a position that was
+  // already tested, so their node doesn't depend on the way that led to them.
+  decided: Map<List<Rule>, Size> = Map(),
+}
+
+// Returns a node that answers as the rules do.
+fn Solver.decide(edit self, rules: [Rule], edit budget: Budget) -> Size
+    fails TooMuchWork | TooDeep {
+  max_depth 2_000
+
+  first = rules.first() else return @add(:answer(none))
+  condition = first.conditions.first() else return @add(:answer(first.row))
+  if @decided.get(rules) is some(id) { return id }
+
+  // No answer is possible until the first rule is settled. Taking its conditions in order also
+  // means that a variant's case is known before any of its fields is tested.
+  position = condition.position
+  domain = copy @region[position]
+  var branches = List<Branch>()
+  for piece in split(rules, position, domain, edit budget) {
+    @region[position] = piece.range
+    add_branch(edit branches, Branch {
+      range: piece.range,
+      next: @decide(piece.rules, edit budget),
+    })
+  }
+
+  @region[position] = domain
+  id = if branches is [only] { only.next } else { @add(:test(position, branches)) }
+  @decided[rules] = id
+  id
+}
+
+// Returns the id of this node, which is only stored if there's none like it.
+fn Solver.add(edit self, take node: Node) -> Size {
+  if @node_ids.get(node) is some(id) { return id }
+
+  id = @nodes.size
+  @node_ids[node] = id
+  @nodes.push(node)
+  id
+}
+
+// Adds the branch for the next range, or widens the last one if it leads to the same node.
+fn add_branch(edit branches: List<Branch>, branch: Branch) {
+  if edit branches.last() is some(last) and last.next == branch.next {
+    last.range = Range { low: last.range.low, high: branch.range.high }
+  } else {
+    branches.push(branch)
+  }
+}
