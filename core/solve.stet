@@ -1,18 +1,37 @@
-// Builds the decision tree for a list of rules.
+// Builds the decision tree for a list of rules, and finds their unreachable rows and their gaps.
 
 import ./budget { Budget, TooMuchWork }
 import ./rules { Range, Rule }
 import ./split { split }
 import ./tree { Branch, Node, Tree }
 
-pub data Solution { tree: Tree }
+// A table, reduced to numbers. A row that can't match anything needn't have a rule.
+pub data Problem {
+  row_count: Size,
+  rules: List<Rule>,
+  // The numbers that each position can have.
+  domains: List<Range>,
+}
 
-// `domains` has the numbers that each position can have.
-pub fn solve(rules: [Rule], domains: [Range], edit budget: Budget) -> Solution
+pub data Solution {
+  tree: Tree,
+  unreachable: List<Size>,
+  // Each gap has a range for every position. No two gaps share a point.
+  gaps: List<List<Range>>,
+}
+
+pub fn solve(problem: Problem, max_gaps: Size, edit budget: Budget) -> Solution
     fails TooMuchWork | TooDeep {
-  var solver = Solver { region: domains }
-  root = solver.decide(rules, edit budget)
-  Solution { tree: Tree { nodes: take solver.nodes, root } }
+  var solver = Solver { region: problem.domains, max_gaps }
+  root = solver.decide(problem.rules, edit budget)
+
+  // A leaf is only made for a region that has points, so having a leaf means being selected.
+  var unreachable = List<Size>()
+  for row in 0..problem.row_count {
+    if not solver.node_ids.has(:answer(row)) { unreachable.push(row) }
+  }
+
+  Solution { tree: Tree { nodes: take solver.nodes, root }, unreachable, gaps: take solver.gaps }
 }
 
 type Solver {
@@ -23,6 +42,8 @@ type Solver {
   // The node for each list of rules that has been decided. Rules never mention a position that was
   // already tested, so their node doesn't depend on the way that led to them.
   decided: Map<List<Rule>, Size> = Map(),
+  gaps: List<List<Range>> = [],
+  max_gaps: Size,
 }
 
 // Returns a node that answers as the rules do.
@@ -30,7 +51,15 @@ fn Solver.decide(edit self, rules: [Rule], edit budget: Budget) -> Size
     fails TooMuchWork | TooDeep {
   max_depth 2_000
 
-  first = rules.first() else return @add(:answer(none))
+  first = rules.first() else {
+    if @gaps.size < @max_gaps {
+      budget.spend(@region.size)
+      @gaps.push(@region)
+    }
+
+    return @add(:answer(none))
+  }
+
   condition = first.conditions.first() else return @add(:answer(first.row))
   if @decided.get(rules) is some(id) { return id }
 

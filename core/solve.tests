@@ -2,7 +2,8 @@ import ./samples { Sample, all_points, rule, rules_of, try_in_order }
 
 fn solved(rules: [Rule], positions: Size, high: Size) -> Solution {
   var budget = Budget.new(1_000_000)
-  solve(rules, List.filled(positions, Range { low: 0, high }), edit budget)
+  domains = List.filled(positions, Range { low: 0, high })
+  solve(Problem { row_count: rules.size, rules, domains }, 3, edit budget)
 }
 
 test "the tree selects the first rule that matches, and asks nothing twice" (
@@ -29,4 +30,22 @@ test "a test that can't change the answer is left out" {
 test "subtrees are shared, where a plain tree would have 2^40 leaves" {
   rules = List.filled_by(40, row => rule(row, [(2 * row, 1, 1), (2 * row + 1, 1, 1)]))
   expect solved(rules, 80, 1).tree.nodes.size == 80 + 41
+}
+
+test "the unreachable rows are those that no point selects" (samples: List<Sample>) {
+  rules = rules_of(samples)
+  selected = all_points().filter_map(point => try_in_order(rules, point))
+  expect solved(rules, 3, 3).unreachable
+    == rules.map(rule => rule.row).filter(row => not selected.has(row))
+}
+
+test "gaps hold only uncovered points, and there's one if any is" (samples: List<Sample>) {
+  rules = rules_of(samples)
+  gaps = solved(rules, 3, 3).gaps
+  expect gaps.size <= 3
+  expect gaps.is_empty() == all_points().all(point => try_in_order(rules, point) is not none)
+  for point in all_points() {
+    holding = gaps.count(gap => every at, range in gap { range.has(point[at]) })
+    expect holding <= if try_in_order(rules, point) is none { 1 } else { 0 }
+  }
 }
