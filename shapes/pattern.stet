@@ -1,0 +1,79 @@
+// Patterns, and the check that one fits its shape.
+
+import ./schema { Kind, Schema }
+
+// Patterns and examples are walked by recursion, so this keeps them from overflowing the stack.
+pub const max_nesting = 2_000
+
+pub type Pattern =
+  | wildcard
+  | number(Int)
+  | range(Int, Int)  // The integers from the first to the second, including both.
+  | tuple(List<Pattern>)
+  | case(Text, List<Pattern>)
+
+// `path` has the index of each field on the way from the row's pattern to the part that's wrong.
+pub data BadPattern { row: Size, path: List<Int>, fault: PatternFault }
+
+pub type PatternFault =
+  | expected_number
+  | expected_tuple
+  | expected_case
+  | backward_range(Int, Int)
+  | unknown_case(Text)
+  | field_count(Size, Size)  // How many fields the shape has, and how many the pattern has.
+
+BadPattern is Shown {
+  fn text(self) -> Text {
+    reason = match @fault {
+      :expected_number => "expected a number or a range"
+      :expected_tuple => "expected a tuple"
+      :expected_case => "expected a case of a variant"
+      :backward_range(low, high) => "the range {low}..={high} is backward"
+      :unknown_case(name) => "the variant has no case named {name}"
+      :field_count(wanted, found) => "expected {wanted.with_noun("field", "fields")}, not {found}"
+    }
+
+    "in row {@row}, at {@path}: {reason}"
+  }
+}
+
+// Checks every part of the pattern, even one that no value could reach.
+pub fn check(schema: Schema, row: Size, pattern: Pattern) fails BadPattern | TooDeep {
+  var path = List<Int>()
+  if first_fault(schema, 0, pattern, edit path) is some(fault) {
+    fail BadPattern { row, path, fault }
+  }
+}
+
+// If there's a fault, `path` is left pointing at it.
+fn first_fault(schema: Schema, shape: Size, pattern: Pattern, edit path: List<Int>) -> PatternFault?
+    fails TooDeep {
+  max_depth max_nesting
+
+  (shapes, patterns) = match (schema.kinds[shape], pattern) {
+    (_, :wildcard) | (:range(_), :number(_)) => return none
+    (:range(_), :range(low, high)) => return if low > high {
+      :backward_range(low, high)
+    } else {
+      none
+    }
+    (:tuple(shapes), :tuple(patterns)) => (shapes[..], patterns[..])
+    (:variant(variant), :case(name, patterns)) => {
+      number = variant.numbers.get(name) else return :unknown_case(name)
+      (variant.cases[number].fields[..], patterns[..])
+    }
+    (:range(_), _) => return :expected_number
+    (:tuple(_), _) => return :expected_tuple
+    (:variant(_), _) => return :expected_case
+  }
+
+  if shapes.size != patterns.size { return :field_count(shapes.size, patterns.size) }
+  for index, field in patterns {
+    path.push(index)
+    if first_fault(schema, shapes[index], field, edit path) is some(fault) { return fault }
+    _ = path.pop()
+  }
+
+  none
+}
