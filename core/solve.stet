@@ -100,3 +100,12 @@ fn add_branch(edit branches: List<Branch>, branch: Branch) {
     branches.push(branch)
   }
 }
+
+// The solution for a shape that has no values, which leaves nothing to select or to miss.
+pub fn Solution.without_points(row_count: Size) -> Solution {
+  Solution {
+    tree: Tree { nodes: [:answer(none)], root: 0 },
+    unreachable: List.filled_by(row_count, row => row),
+    gaps: [],
+  }
+}
