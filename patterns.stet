@@ -12,6 +12,7 @@ import ./core/solve { Problem, Solution, solve }
 import ./core/tree { Tree }
 import ./shapes/pattern { check }
 import ./shapes/positions { Positions }
+import ./shapes/reading { number_for }
 import ./shapes/schema { Schema }
 
 // The values that a table is about: `:range(low, high)`, `:tuple(fields)`, `:variant(cases)`, or
@@ -22,10 +23,14 @@ pub type Case = schema.Case
 // `:wildcard`, `:number(n)`, `:range(low, high)`, `:tuple(fields)` or `:case(name, fields)`.
 pub type Pattern = pattern.Pattern
 
+// What's at a path in one of your values: `:number(n)` or `:case(name)`.
+pub type Reading = reading.Reading
+
 pub type BadShape = schema.BadShape
 pub type ShapeFault = schema.ShapeFault
 pub type BadPattern = pattern.BadPattern
 pub type PatternFault = pattern.PatternFault
+pub type BadReading = reading.BadReading
 pub type TooMuchWork = budget.TooMuchWork
 
 pub data Row<Outcome: Owned> { pattern: Pattern, outcome: Outcome }
@@ -73,4 +78,23 @@ pub fn analyse<Outcome: Owned>(
   var outcomes = List<Outcome>()
   for row in take rows { outcomes.push(take row.outcome) }
   Table { outcomes, unreachable, tree, schema, positions }
+}
+
+// Returns the outcome of the first row that matches a value, or none if no row does.
+//
+// `inspect` is given a path, and says what the value has there. It's only asked about numbers and
+// variants that the value has, and about each at most once. Parts that it isn't asked about aren't
+// checked against the shape.
+pub fn Table.select<Outcome: Owned, E>(self, inspect: fn([Int]) -> Reading fails E) -> read Outcome?
+    fails BadReading | E {
+  @outcomes[try @select_row(inspect)]
+}
+
+// The same as `select`, but returns the row's number.
+pub fn Table.select_row<Outcome: Owned, E>(self, inspect: fn([Int]) -> Reading fails E) -> Size?
+    fails BadReading | E {
+  @tree.run(id => {
+    position = @positions.all[id]
+    number_for(@schema, position, inspect(position.path))
+  })
 }

@@ -64,3 +64,60 @@ test "an ill-formed table is refused, even if the bad row is hidden" {
 test "an analysis stops at its limit" {
   expect table_of(flag(), [yes()], Limits { max_steps: 3 }) fails TooMuchWork { max_steps: 3 }
 }
+
+data Applicant { age: Int, smokes: Bool }
+
+fn inspect(applicant: Applicant, path: [Int]) -> Reading {
+  if path == [0] {
+    :number(applicant.age)
+  } else {
+    :case(if applicant.smokes { "yes" } else { "no" })
+  }
+}
+
+fn eligibility() -> Table<Text> {
+  table_of(:tuple([:range(0, 120), flag()]), [
+    :tuple([:range(0, 17), :wildcard]),
+    :tuple([:range(0, 59), no()]),
+    :tuple([:wildcard, yes()]),
+  ])
+}
+
+test "the first row that matches gives the outcome" {
+  table = eligibility()
+  expect table.select(path => inspect(Applicant { age: 17, smokes: true }, path)) == "row 0"
+  expect table.select(path => inspect(Applicant { age: 18, smokes: true }, path)) == "row 2"
+  expect table.select_row(path => inspect(Applicant { age: 59, smokes: false }, path)) == 1
+  expect table.select(path => inspect(Applicant { age: 60, smokes: false }, path)) is none
+}
+
+test "a reading that the shape doesn't allow is refused" {
+  reading = each(Reading.number(-1), Reading.number(121), Reading.case("yes"))
+  expect eligibility().select(_ => reading) fails BadReading { path: [0], .. }
+  expect eligibility().select(_ => :number(30)) fails BadReading { path: [1], .. }
+  expect table_of(flag(), [yes()]).select(_ => :case("maybe")) fails BadReading { .. }
+
+  result = Shape.variant([
+    Case { name: "error", fields: [:variant([])] },
+    Case { name: "a" },
+    Case { name: "b" },
+  ])
+  expect table_of(result, [:case("a", [])]).select(_ => :case("error")) fails BadReading { .. }
+}
+
+data Offline {}
+
+fn look_up(path: [Int]) -> Reading {
+  if path == [0] { :number(30) } else { fail Offline {} }
+}
+
+test "the inspecting function's own failure reaches the caller" {
+  expect eligibility().select(look_up) fails Offline {}
+}
+
+unique type Voucher { cents: Int }
+
+test "an outcome needn't be copyable or comparable" {
+  table = analyse(:range(0, 1), [Row { pattern: :wildcard, outcome: Voucher { cents: 5 } }])
+  expect table.select(_ => :number(0))?.cents == 5
+}

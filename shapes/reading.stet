@@ -1,0 +1,30 @@
+// Turns what a user's function says about a value into the numbers that the tree tests.
+
+import ./positions { Position }
+import ./schema { Schema }
+
+// What's at a path in a value: an integer, or the name of a variant's case.
+pub type Reading = number(Int) | case(Text)
+
+// The shape has no value with this reading at this path.
+pub data BadReading { path: List<Int>, reading: Reading }
+
+BadReading is Shown {
+  fn text(self) -> Text {
+    found = match @reading {
+      :number(number) => "the number {number}"
+      :case(name) => "the case {name}"
+    }
+
+    "at {@path}, the value has {found}, which its shape doesn't allow"
+  }
+}
+
+pub fn number_for(schema: Schema, position: Position, reading: Reading) -> Int fails BadReading {
+  match (schema.kinds[position.shape], reading) {
+    (:range(range), :number(number)) if range.has(number) => number
+    (:variant(variant), :case(name))
+      if variant.numbers.get(name) is some(number) and number < variant.possible_count => number
+    else => fail BadReading { path: position.path, reading }
+  }
+}
