@@ -10,6 +10,7 @@ import ./core/budget { Budget }
 import ./core/rules { Rule }
 import ./core/solve { Problem, Solution, solve }
 import ./core/tree { Tree }
+import ./shapes/example { Gap }
 import ./shapes/pattern { check }
 import ./shapes/positions { Positions }
 import ./shapes/reading { number_for }
@@ -22,6 +23,9 @@ pub type Case = schema.Case
 
 // `:wildcard`, `:number(n)`, `:range(low, high)`, `:tuple(fields)` or `:case(name, fields)`.
 pub type Pattern = pattern.Pattern
+
+// A concrete value: `:number(n)`, `:tuple(fields)` or `:case(name, fields)`.
+pub type Value = example.Value
 
 // What's at a path in one of your values: `:number(n)` or `:case(name)`.
 pub type Reading = reading.Reading
@@ -39,7 +43,12 @@ pub data Limits {
   // A step is about one row or one of its conditions, looked at once. Time and memory grow in
   // proportion to the steps.
   max_steps: Size = 20_000_000,
+  // The most uncovered values to report.
+  max_examples: ExampleCount = 10,
 }
+
+// It can't be 0, since a table with a gap would then look complete.
+pub type ExampleCount = Size where it >= 1
 
 // A table that has been analysed.
 pub type Table<Outcome: Owned> {
@@ -47,6 +56,8 @@ pub type Table<Outcome: Owned> {
   pub readonly outcomes: List<Outcome>,
   // The rows that no value selects, in order.
   pub readonly unreachable: List<Size>,
+  // Different values that match no row. It's empty only if every value matches one.
+  pub readonly uncovered: List<Value>,
   tree: Tree,
   schema: Schema,
   positions: Positions,
@@ -63,21 +74,22 @@ pub fn analyse<Outcome: Owned>(
   for index, row in rows { check(schema, index, row.pattern) }
 
   var budget = Budget.new(limits.max_steps), positions = Positions.new()
-  Solution { tree, unreachable, .. } = if schema.has_values() {
+  Solution { tree, unreachable, gaps } = if schema.has_values() {
     var rules = List<Rule>()
     for index, row in rows {
       rules.push(positions.rule_for(schema, index, row.pattern, edit budget) else continue)
     }
 
-    problem = Problem { row_count: rows.size, rules, domains: positions.domains(schema) }
-    solve(problem, 0, edit budget)
+    domains = positions.all.map(position => schema.domain(position.shape))
+    solve(Problem { row_count: rows.size, rules, domains }, limits.max_examples, edit budget)
   } else {
     Solution.without_points(rows.size)
   }
 
+  uncovered = gaps.map(ranges => Gap { schema, positions, ranges }.example(edit budget))
   var outcomes = List<Outcome>()
   for row in take rows { outcomes.push(take row.outcome) }
-  Table { outcomes, unreachable, tree, schema, positions }
+  Table { outcomes, unreachable, uncovered, tree, schema, positions }
 }
 
 // Returns the outcome of the first row that matches a value, or none if no row does.

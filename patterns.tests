@@ -121,3 +121,53 @@ test "an outcome needn't be copyable or comparable" {
   table = analyse(:range(0, 1), [Row { pattern: :wildcard, outcome: Voucher { cents: 5 } }])
   expect table.select(_ => :number(0))?.cents == 5
 }
+
+fn examples(shape: Shape, patterns: [Pattern], limits: Limits = Limits {}) -> List<Text> {
+  table_of(shape, patterns, limits).uncovered.map(value => "{value}")
+}
+
+test "each gap has a simple example" {
+  expect eligibility().uncovered == [:tuple([:number(60), :case("no", [])])]
+  expect examples(:range(-9, 9), [:range(-5, -2), :range(3, 4)]) == ["-6", "0", "5"]
+  expect examples(:named("list"), [nil(), cons(no(), :wildcard), cons(:wildcard, nil())])
+    == ["cons(yes, cons(no, nil))"]
+}
+
+test "an empty table has a gap, unless its shape has no values" {
+  expect examples(:tuple([:range(3, 9), :named("list"), :tuple([])]), []) == ["(3, nil, ())"]
+  expect examples(:named("endless"), []) == []
+}
+
+test "a case that has no values needn't be covered" {
+  result = Shape.variant([Case { name: "error", fields: [:named("endless")] }, Case { name: "ok" }])
+  expect examples(result, [:case("ok", [])]) == []
+}
+
+test "a gap of one number at either end of Int is found" {
+  least = Int.min_value()
+  most = Int.max_value()
+  expect examples(:range(least, most), [:range(least + 1, most - 1)]) == ["{least}", "{most}"]
+  expect examples(:range(least, most), [:range(least, -1), :range(0, most)]) == []
+}
+
+test "the caller chooses how many examples there can be" {
+  evens = List.filled_by(50, n => Pattern.number(2 * n))
+  expect examples(:range(0, 99), evens).size == 10
+  expect examples(:range(0, 99), evens, Limits { max_examples: 1 }) == ["1"]
+  expect examples(:range(0, 99), evens, Limits { max_examples: 99 }).size == 50
+}
+
+test "an example that's too large or too deep to build is refused" {
+  var doubling = Map<Text, Shape>(), chain = Map<Text, Shape>()
+  for n in 0..100 {
+    doubling["{n}"] = :tuple([:named("{n + 1}"), :named("{n + 1}")])
+  }
+
+  for n in 0..3_000 { chain["{n}"] = :tuple([:named("{n + 1}")]) }
+  doubling["100"] = flag()
+  chain["3000"] = flag()
+
+  rows = List<Row<Int>>()
+  expect analyse(:named("0"), rows, doubling, Limits { max_steps: 10_000 }) fails TooMuchWork { .. }
+  expect analyse(:named("0"), rows, chain) fails TooDeep {}
+}

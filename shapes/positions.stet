@@ -17,14 +17,7 @@ pub type Positions { pub readonly all: List<Position>, ids: Map<Field, Size> = M
 
 pub fn Positions.new() -> Positions { Positions { all: [Position { path: [], shape: 0 }] } }
 
-// Returns the numbers that each position can have. The schema must have values.
-pub fn Positions.domains(self, schema: Schema) -> List<Range> {
-  @all.map(position => match schema.kinds[position.shape] {
-    :range(range) => range
-    :tuple(_) => Range { low: 0, high: 0 }
-    :variant(variant) => Range { low: 0, high: variant.possible_count - 1 }
-  })
-}
+pub fn Positions.find(self, field: Field) -> Size? { @ids.get(field) }
 
 // Returns the rule for a pattern that has been checked, or none if it needs a case with no values.
 pub fn Positions.rule_for(
@@ -87,7 +80,7 @@ fn between(position: Size, low: Int, high: Int) -> Condition {
 // Returns the field's position, and numbers it if it's new.
 fn Positions.add(edit self, field: Field, shape: Size, edit budget: Budget) -> Size
     fails TooMuchWork {
-  if @ids.get(field) is some(id) { return id }
+  if @find(field) is some(id) { return id }
 
   path = @all[field.parent].path + [field.index]
   budget.spend(path.size)

@@ -60,6 +60,15 @@ pub fn Schema.new(shape: Shape, definitions: Map<Text, Shape>) -> Schema fails B
 
 pub fn Schema.has_values(self) -> Bool { @sizes[0] is not none }
 
+// Returns the numbers that can stand for a value of this shape, which must have values.
+pub fn Schema.domain(self, shape: Size) -> Range {
+  match @kinds[shape] {
+    :range(range) => range
+    :tuple(_) => Range { low: 0, high: 0 }
+    :variant(variant) => Range { low: 0, high: variant.possible_count - 1 }
+  }
+}
+
 // Numbers the shapes as it meets them. It keeps a queue and doesn't recurse, so that a long chain
 // of definitions can't overflow the stack.
 type Resolver {

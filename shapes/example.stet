@@ -1,0 +1,83 @@
+// Turns a gap back into a concrete value.
+
+import ../core/budget { Budget, TooMuchWork }
+import ../core/rules { Range }
+import ./pattern { max_nesting }
+import ./positions { Field, Positions }
+import ./schema { Schema, Variant }
+import ./sizes { size_from }
+
+pub type Value = number(Int) | tuple(List<Value>) | case(Text, List<Value>)
+
+// Writes a value as in `(18, cons(yes, nil))`.
+Value is Shown {
+  fn text(self) -> Text {
+    match self {
+      :number(number) => "{number}"
+      :case(name, []) => name
+      :case(name, fields) => "{name}({joined(fields)})"
+      :tuple(fields) => "({joined(fields)})"
+    }
+  }
+}
+
+fn joined(fields: [Value]) -> Text { fields.map(field => "{field}").join(", ") }
+
+// `ranges` has the numbers that each of the positions can have in the gap.
+pub data Gap { schema: read Schema, positions: read Positions, ranges: [Range] }
+
+// Returns a simple value in the gap, which has the smallest cases, and the numbers nearest to 0.
+pub fn Gap.example(self, edit budget: Budget) -> Value fails TooMuchWork | TooDeep {
+  @value_at(0, 0, edit budget)
+}
+
+// `position` is none for a part that no row looks at.
+fn Gap.value_at(self, shape: Size, position: Size?, edit budget: Budget) -> Value
+    fails TooMuchWork | TooDeep {
+  max_depth max_nesting
+
+  budget.spend(1)
+  range = if position is some(id) { @ranges[id] } else { @schema.domain(shape) }
+  match @schema.kinds[shape] {
+    :range(_) => :number(0.clamp(range.low, range.high))
+    :tuple(fields) => :tuple(@fields_at(fields, position, 0, edit budget))
+    :variant(variant) => {
+      number = smallest_case(@schema, variant, range, edit budget)
+      case = variant.cases[number]
+      :case(case.name, @fields_at(case.fields, position, number, edit budget))
+    }
+  }
+}
+
+fn Gap.fields_at(
+  self,
+  shapes: [Size],
+  parent: Size?,
+  case: Size,
+  edit budget: Budget,
+) -> List<Value> fails TooMuchWork | TooDeep {
+  var values = List<Value>()
+  for index, shape in shapes {
+    position = if parent is some(id) {
+      @positions.find(Field { parent: id, case, index })
+    } else {
+      none
+    }
+
+    values.push(@value_at(shape, position, edit budget))
+  }
+
+  values
+}
+
+// Taking the smallest case is also what brings a recursive value to an end.
+fn smallest_case(schema: Schema, variant: Variant, range: Range, edit budget: Budget) -> Size
+    fails TooMuchWork {
+  cases = variant.cases[range.low..=range.high]
+  budget.spend(cases.sum(case => 1 + case.fields.size))
+  smallest = cases.find_min_by(case => {
+    size_from(case.fields, schema.sizes) else panic("a domain has only cases with values")
+  })
+
+  range.low + (smallest else panic("a range isn't empty"))
+}
