@@ -1,0 +1,78 @@
+// A slow, plain account of what the spec asks for. It calls none of the package's code.
+
+import patterns { Pattern, Reading, Shape, Value }
+
+pub fn matches(pattern: Pattern, value: Value) -> Bool {
+  match (pattern, value) {
+    (:wildcard, _) => true
+    (:number(wanted), :number(number)) => number == wanted
+    (:range(low, high), :number(number)) => low <= number <= high
+    (:tuple(wanted), :tuple(fields)) => all_match(wanted, fields)
+    (:case(case, wanted), :case(name, fields)) => case == name and all_match(wanted, fields)
+    else => false
+  }
+}
+
+fn all_match(wanted: [Pattern], fields: [Value]) -> Bool {
+  every index, pattern in wanted { matches(pattern, fields[index]) }
+}
+
+pub fn first_matching(rows: [Pattern], value: Value) -> Size? {
+  rows.find_where(pattern => matches(pattern, value))
+}
+
+// Panics if the value has no number or case at the path.
+pub fn read_at(value: Value, path: [Int]) -> Reading {
+  match (value, path) {
+    (:number(number), []) => :number(number)
+    (:case(name, _), []) => :case(name)
+    (:tuple(fields), [index, ..]) | (:case(_, fields), [index, ..]) =>
+      read_at(fields[index], path[1..])
+    else => panic("{value} has nothing to read at {path}")
+  }
+}
+
+pub data World { definitions: Map<Text, Shape> }
+
+pub fn World.meaning(self, name: Str) -> Shape { @definitions.get(name) else panic("it's defined") }
+
+pub fn World.has_shape(self, value: Value, shape: Shape) -> Bool {
+  match (shape, value) {
+    (:named(name), _) => @has_shape(value, @meaning(name))
+    (:range(low, high), :number(number)) => low <= number <= high
+    (:tuple(shapes), :tuple(fields)) => @have_shapes(fields, shapes)
+    (:variant(cases), :case(name, fields)) =>
+      cases.any(case => case.name == name and @have_shapes(fields, case.fields))
+    else => false
+  }
+}
+
+fn World.have_shapes(self, fields: [Value], shapes: [Shape]) -> Bool {
+  fields.size == shapes.size and every index, field in fields { @has_shape(field, shapes[index]) }
+}
+
+// Returns a value for each way to fill the top `depth` levels of the shape. Patterns of that depth
+// can't tell any other value from one of these.
+//
+// Below that depth one value will do, and if there's any, there's one that doesn't enter a
+// definition again from inside itself. `entered` has the definitions that it's inside.
+pub fn World.values(self, shape: Shape, depth: Int, entered: [Text] = []) -> List<Value> {
+  all: List<Value> = match shape {
+    :named(name) if depth > 0 => @values(@meaning(name), depth)
+    :named(name) if entered.has(name) => []
+    :named(name) => @values(@meaning(name), depth, entered + [name])
+    :range(low, high) => List.filled_by(high - low + 1, n => :number(low + n))
+    :tuple(shapes) => @products(shapes, depth - 1, entered).map(fields => :tuple(fields))
+    :variant(cases) => cases.flat_map(case => {
+      @products(case.fields, depth - 1, entered).map(fields => Value.case(case.name, fields))
+    })
+  }
+
+  if depth > 0 { all } else { all.first_items(1) }
+}
+
+fn World.products(self, shapes: [Shape], depth: Int, entered: [Text]) -> List<List<Value>> {
+  [shape, ..] = shapes else return [[]]
+  rests = @products(shapes[1..], depth, entered)
+  @values(shape, depth, entered).flat_map(first => rests.map(rest => [first] + rest))
+}
