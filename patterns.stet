@@ -7,14 +7,14 @@
 pub module
 
 import ./core/budget { Budget }
-import ./core/rules { Rule }
+import ./core/rules { Range, Rule }
 import ./core/solve { Problem, Solution, solve }
 import ./core/tree { Tree }
 import ./shapes/example { Gap }
 import ./shapes/pattern { check }
-import ./shapes/positions { Positions }
+import ./shapes/positions { Position, Positions }
 import ./shapes/reading { number_for }
-import ./shapes/schema { Schema }
+import ./shapes/schema { Kind, Schema }
 
 // The values that a table is about: `:range(low, high)`, `:tuple(fields)`, `:variant(cases)`, or
 // `:named(name)` for one of the definitions.
@@ -109,4 +109,43 @@ pub fn Table.select_row<Outcome: Owned, E>(self, inspect: fn([Int]) -> Reading f
     position = @positions.all[id]
     number_for(@schema, position, inspect(position.path))
   })
+}
+
+// A node of the decision tree. A test has the path to look at, and at least two branches, of which
+// exactly one fits any value that gets there.
+pub type Node = row(Size) | no_row | test(List<Int>, List<Branch>)
+
+// `next` is the number of the node to go on to.
+pub data Branch { choice: Choice, next: Size }
+pub type Choice = range(Int, Int) | cases(List<Text>)
+
+// The nodes are numbered from 0. Equal subtrees are one node, so several branches can lead to it.
+// Code that's generated from the tree should share it too, or it can be exponentially larger.
+pub fn Table.node_count(self) -> Size { @tree.nodes.size }
+
+// The number of the node to start at.
+pub fn Table.root(self) -> Size { @tree.root }
+
+pub fn Table.node(self, number: Size) -> Node {
+  require number < @node_count()
+
+  match @tree.nodes[number] {
+    :answer(some(row)) => :row(row)
+    :answer(none) => :no_row
+    :test(id, branches) => {
+      Position { path, shape } = @positions.all[id]
+      :test(path, branches.map(it => Branch {
+        choice: choice(@schema.kinds[shape], it.range),
+        next: it.next,
+      }))
+    }
+  }
+}
+
+fn choice(kind: Kind, range: Range) -> Choice {
+  match kind {
+    :range(_) => :range(range.low, range.high)
+    :variant(variant) => :cases(variant.cases[range.low..=range.high].map(case => case.name))
+    :tuple(_) => panic("a tuple has nothing to test")
+  }
 }

@@ -171,3 +171,13 @@ test "an example that's too large or too deep to build is refused" {
   expect analyse(:named("0"), rows, doubling, Limits { max_steps: 10_000 }) fails TooMuchWork { .. }
   expect analyse(:named("0"), rows, chain) fails TooDeep {}
 }
+
+test "the tree can be read, and neighbours with the same answer share a branch" {
+  suit = Shape.variant(["clubs", "diamonds", "hearts", "spades"].map(name => Case { name }))
+  table = table_of(suit, [:case("spades", [])])
+  :test([], [others, spades]) = table.node(table.root()) else panic("the root tests the suit")
+  expect others.choice == :cases(["clubs", "diamonds", "hearts"])
+    and table.node(others.next) == :no_row
+  expect spades.choice == :cases(["spades"]) and table.node(spades.next) == :row(0)
+  expect table.node_count() == 3
+}

@@ -88,7 +88,25 @@ fn check_run(table: Table<Pattern>, value: Value, wanted: Size?) {
     read_at(value, path)
   })
 
-  expect row == wanted
+  expect row == wanted and walk(table, table.root(), value) == wanted
+}
+
+// Follows the nodes as a code generator's output would.
+fn walk(table: Table<Pattern>, node: Size, value: Value) -> Size? {
+  match table.node(node) {
+    :row(row) => row
+    :no_row => none
+    :test(path, branches) => {
+      fitting = branches.filter(branch => match (branch.choice, read_at(value, path)) {
+        (:range(low, high), :number(number)) => low <= number <= high
+        (:cases(cases), :case(name)) => cases.has(name)
+        else => false
+      })
+
+      expect branches.size >= 2 and fitting.size == 1
+      walk(table, fitting[0].next, value)
+    }
+  }
 }
 
 test "a random table is analysed as the model says" (seed: u64) { _ = check_table(seed) }
