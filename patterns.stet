@@ -8,7 +8,7 @@ pub module
 
 import ./core/budget { Budget }
 import ./core/rules { Range, Rule }
-import ./core/solve { Problem, Solution, solve }
+import ./core/solve { Problem, Solution }
 import ./core/tree { Tree }
 import ./shapes/example { Gap }
 import ./shapes/pattern { check }
@@ -36,13 +36,14 @@ pub type BadPattern = pattern.BadPattern
 pub type PatternFault = pattern.PatternFault
 pub type BadReading = reading.BadReading
 pub type TooMuchWork = budget.TooMuchWork
+pub type TooManyTests = solve.TooManyTests
 
 pub data Row<Outcome: Owned> { pattern: Pattern, outcome: Outcome }
 
 pub data Limits {
   // A step is about one row or one of its conditions, looked at once. Time and memory grow in
-  // proportion to the steps.
-  max_steps: Size = 20_000_000,
+  // proportion to the steps, and the default allows a few seconds.
+  max_steps: Size = 100_000_000,
   // The most uncovered values to report.
   max_examples: ExampleCount = 10,
 }
@@ -69,7 +70,7 @@ pub fn analyse<Outcome: Owned>(
   take rows: List<Row<Outcome>>,
   definitions: Map<Text, Shape> = Map(),
   limits: Limits = Limits {},
-) -> Table<Outcome> fails BadShape | BadPattern | TooMuchWork | TooDeep {
+) -> Table<Outcome> fails BadShape | BadPattern | TooMuchWork | TooManyTests | TooDeep {
   schema = Schema.new(shape, definitions)
   for index, row in rows { check(schema, index, row.pattern) }
 
@@ -81,7 +82,7 @@ pub fn analyse<Outcome: Owned>(
     }
 
     domains = positions.all.map(position => schema.domain(position.shape))
-    solve(Problem { row_count: rows.size, rules, domains }, limits.max_examples, edit budget)
+    solve.solve(Problem { row_count: rows.size, rules, domains }, limits.max_examples, edit budget)
   } else {
     Solution.without_points(rows.size)
   }

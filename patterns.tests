@@ -181,3 +181,12 @@ test "the tree can be read, and neighbours with the same answer share a branch" 
   expect spades.choice == :cases(["spades"]) and table.node(spades.next) == :row(0)
   expect table.node_count() == 3
 }
+
+fn wide_table(columns: Size) -> Table<Text> {
+  table_of(:tuple(List.filled(columns, flag())), [:tuple(List.filled(columns, yes()))])
+}
+
+test "a value can need up to 1,999 tests" {
+  expect wide_table(1_999).select_row(_ => :case("yes")) == 0
+  expect wide_table(2_000) fails TooManyTests {}
+}

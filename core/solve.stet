@@ -5,6 +5,15 @@ import ./rules { Range, Rule }
 import ./split { split }
 import ./tree { Branch, Node, Tree }
 
+// The tree is built by recursion, with a level for each test, so this protects the stack.
+const max_tests = 2_000
+
+pub data TooManyTests {}
+
+TooManyTests is Shown {
+  fn text(self) -> Text { "the rows look at {max_tests} or more parts of one value" }
+}
+
 // A table, reduced to numbers. A row that can't match anything needn't have a rule.
 pub data Problem {
   row_count: Size,
@@ -21,9 +30,9 @@ pub data Solution {
 }
 
 pub fn solve(problem: Problem, max_gaps: Size, edit budget: Budget) -> Solution
-    fails TooMuchWork | TooDeep {
+    fails TooMuchWork | TooManyTests {
   var solver = Solver { region: problem.domains, max_gaps }
-  root = solver.decide(problem.rules, edit budget)
+  root = solver.decide(problem.rules, edit budget) catch TooDeep(_) { fail TooManyTests {} }
 
   // A leaf is only made for a region that has points, so having a leaf means being selected.
   var unreachable = List<Size>()
@@ -49,7 +58,7 @@ type Solver {
 // Returns a node that answers as the rules do.
 fn Solver.decide(edit self, rules: [Rule], edit budget: Budget) -> Size
     fails TooMuchWork | TooDeep {
-  max_depth 2_000
+  max_depth max_tests
 
   first = rules.first() else {
     if @gaps.size < @max_gaps {

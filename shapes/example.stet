@@ -23,6 +23,9 @@ Value is Shown {
 
 fn joined(fields: [Value]) -> Text { fields.map(field => "{field}").join(", ") }
 
+// A piece of an example takes about as much memory as this many steps of building the tree.
+const steps_per_piece = 10
+
 // `ranges` has the numbers that each of the positions can have in the gap.
 pub data Gap { schema: read Schema, positions: read Positions, ranges: [Range] }
 
@@ -36,7 +39,7 @@ fn Gap.value_at(self, shape: Size, position: Size?, edit budget: Budget) -> Valu
     fails TooMuchWork | TooDeep {
   max_depth max_nesting
 
-  budget.spend(1)
+  budget.spend(steps_per_piece)
   range = if position is some(id) { @ranges[id] } else { @schema.domain(shape) }
   match @schema.kinds[shape] {
     :range(_) => :number(0.clamp(range.low, range.high))
