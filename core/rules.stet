@@ -10,19 +10,78 @@ pub fn Range.has(self, number: Int) -> Bool { @low <= number <= @high }
 pub fn Range.covers(self, other: Range) -> Bool { @low <= other.low and other.high <= @high }
 pub fn Range.overlaps(self, other: Range) -> Bool { @low <= other.high and other.low <= @high }
 
+// Whether the parts make up the whole, in order, with nothing between them.
+pub spec fn tiles(parts: [Range], whole: Range) -> Bool {
+  parts.size > 0
+    and parts[0].low == whole.low
+    and parts[parts.size - 1].high == whole.high
+    and every i in 1..parts.size { parts[i].low == parts[i - 1].high + 1 }
+}
+
 pub data Condition { position: Size, range: Range }
 
 // The conditions are shared, since most rules pass through a split unchanged.
 pub data Rule { row: Size, conditions: Frozen<List<Condition>> }
 
+pub spec fn is_in(point: [Int], position: Int, range: Range) -> Bool {
+  0 <= position < point.size and range.low <= point[position] <= range.high
+}
+
+pub spec fn matches(rule: Rule, point: [Int]) -> Bool {
+  every condition in rule.conditions { is_in(point, condition.position, condition.range) }
+}
+
+// The row that's selected by trying each rule in order.
+pub spec fn first_match(rules: [Rule], point: [Int]) -> Size? {
+  first = rules.first() else return none
+  if matches(first, point) { first.row } else { first_match(rules[1..], point) }
+}
+
+// Whether two lists of rules select the same row whenever the number at `position` is in `range`.
+pub spec fn agree(a: [Rule], b: [Rule], position: Int, range: Range) -> Bool {
+  every point: List<Int> {
+    if is_in(point, position, range) { first_match(a, point) == first_match(b, point) }
+  }
+}
+
+pub spec fn has_condition(rules: [Rule], condition: Condition) -> Bool {
+  any rule in rules { rule.conditions.has(condition) }
+}
+
 // Returns what's left of the rules once the number at `position` is known to be in `range`. It
 // leaves out the rules that can't match, the conditions that must hold, and everything after a rule
 // that's sure to match.
 pub fn narrow(rules: [Rule], position: Size, range: Range) -> List<Rule> {
+  claim agree(result, rules, position, range)
+  claim every condition: Condition {
+    if has_condition(result, condition) {
+      has_condition(rules, condition) and is_open(condition, position, range)
+    }
+  }
+
   var left = List<Rule>()
-  for rule in rules {
+  for at, rule in rules {
+    invariant every point: List<Int> {
+      if is_in(point, position, range) {
+        (first_match(left, point) else first_match(rules[at..], point)) == first_match(rules, point)
+      }
+    }
+
+    invariant every condition: Condition {
+      if has_condition(left, condition) {
+        has_condition(rules, condition) and is_open(condition, position, range)
+      }
+    }
+
     narrowed = rule.narrowed(position, range) else continue
     is_sure = narrowed.conditions.is_empty()
+    prove every point: List<Int> {
+      first_match(left + [narrowed], point)
+        == (first_match(left, point) else first_match([narrowed], point))
+    } by {
+      first_match_of_joined(left, [narrowed], point)
+    }
+
     left.push(narrowed)
     if is_sure { break }
   }
@@ -31,6 +90,18 @@ pub fn narrow(rules: [Rule], position: Size, range: Range) -> List<Rule> {
 }
 
 fn Rule.narrowed(self, position: Size, range: Range) -> Rule? {
+  claim every point: List<Int> {
+    if is_in(point, position, range) {
+      matches(self, point) == (result is some(rule) and matches(rule, point))
+    }
+  }
+
+  claim if result is some(rule) {
+    rule.row == @row and every condition in rule.conditions {
+      @conditions.has(condition) and is_open(condition, position, range)
+    }
+  }
+
   if @conditions.any(it => it.position == position and not it.range.overlaps(range)) { return none }
   if not @conditions.any(it => it.is_settled(position, range)) { return self }
 
@@ -40,4 +111,14 @@ fn Rule.narrowed(self, position: Size, range: Range) -> Rule? {
 
 fn Condition.is_settled(self, position: Size, range: Range) -> Bool {
   @position == position and @range.covers(range)
+}
+
+// Whether knowing that the number at `position` is in `range` still leaves the condition undecided.
+pub spec fn is_open(condition: Condition, position: Int, range: Range) -> Bool {
+  condition.position != position
+    or (condition.range.overlaps(range) and not condition.range.covers(range))
+}
+
+proof fn first_match_of_joined(a: [Rule], b: [Rule], point: [Int]) {
+  claim first_match(a + b, point) == (first_match(a, point) else first_match(b, point))
 }

@@ -1,7 +1,7 @@
 // Splits the numbers at one position into pieces that the rules treat alike.
 
 import ./budget { Budget, TooMuchWork }
-import ./rules { Range, Rule, narrow }
+import ./rules { Condition, Range, Rule, agree, has_condition, is_open, narrow, tiles }
 
 // A range of numbers, and the rules that are left there. None of them mentions the position.
 pub data Piece { range: Range, rules: List<Rule> }
@@ -12,6 +12,13 @@ pub data Piece { range: Range, rules: List<Rule> }
 // for n different numbers take about n log n steps, where a pass for each piece would take n * n.
 pub fn split(rules: [Rule], position: Size, range: Range, edit budget: Budget) -> List<Piece>
     fails TooMuchWork {
+  decreases range.high - range.low
+  claim terminates
+  claim if succeeds { tiles(result.map(piece => piece.range), range) }
+  claim if succeeds {
+    every piece in result { is_piece_of(piece, rules, position, range) }
+  }
+
   budget.spend(1 + rules.sum(rule => 1 + rule.conditions.size))
   left = narrow(rules, position, range)
   cuts = cuts_inside(left, position, range).sorted()
@@ -25,6 +32,15 @@ pub fn split(rules: [Rule], position: Size, range: Range, edit budget: Budget) -
 
 // Returns each number in `range` that a condition treats differently from the one before it.
 fn cuts_inside(rules: [Rule], position: Size, range: Range) -> List<Int> {
+  claim every cut in result { range.low < cut <= range.high }
+  claim if result.is_empty() {
+    every rule in rules {
+      every condition in rule.conditions {
+        condition.position != position or not is_open(condition, position, range)
+      }
+    }
+  }
+
   var cuts = List<Int>()
   for rule in rules {
     for condition in rule.conditions {
@@ -36,4 +52,14 @@ fn cuts_inside(rules: [Rule], position: Size, range: Range) -> List<Int> {
   }
 
   cuts
+}
+
+pub spec fn is_piece_of(piece: Piece, rules: [Rule], position: Int, range: Range) -> Bool {
+  range.covers(piece.range)
+    and agree(piece.rules, rules, position, piece.range)
+    and every condition: Condition {
+      if has_condition(piece.rules, condition) {
+        has_condition(rules, condition) and condition.position != position
+      }
+    }
 }
