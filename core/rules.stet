@@ -27,6 +27,11 @@ pub spec fn is_in(point: [Int], position: Int, range: Range) -> Bool {
   0 <= position < point.size and range.low <= point[position] <= range.high
 }
 
+// Whether the point has a number from each of the ranges.
+pub spec fn is_inside(point: [Int], ranges: [Range]) -> Bool {
+  point.size == ranges.size and every position, range in ranges { is_in(point, position, range) }
+}
+
 pub spec fn matches(rule: Rule, point: [Int]) -> Bool {
   every condition in rule.conditions { is_in(point, condition.position, condition.range) }
 }

@@ -1,9 +1,9 @@
 // Builds the decision tree for a list of rules, and finds their unreachable rows and their gaps.
 
 import ./budget { Budget, TooMuchWork }
-import ./rules { Range, Rule }
-import ./split { split }
-import ./tree { Branch, Node, Tree }
+import ./rules { Condition, Range, Rule, first_match, has_condition, is_in, is_inside, tiles }
+import ./split { is_piece_of, split }
+import ./tree { Branch, Builder, Node, Tree, answer_from, answers_stay, finds_a_branch }
 
 // The tree is built by recursion, with a level for each test, so this protects the stack.
 const max_tests = 2_000
@@ -31,34 +31,54 @@ pub data Solution {
 
 pub fn solve(problem: Problem, max_gaps: Size, edit budget: Budget) -> Solution
     fails TooMuchWork | TooManyTests {
-  var solver = Solver { region: problem.domains, max_gaps }
+  claim if succeeds {
+    result.tree.domains == problem.domains
+      and decides(result.tree.nodes, result.tree.root, problem.rules, problem.domains)
+  }
+
+  var solver = Solver {
+    problem: proof_only(problem),
+    region: problem.domains,
+    builder: Builder.new(problem.domains),
+    max_gaps,
+  }
+
   root = solver.decide(problem.rules, edit budget) catch TooDeep(_) { fail TooManyTests {} }
 
   // A leaf is only made for a region that has points, so having a leaf means being selected.
   var unreachable = List<Size>()
   for row in 0..problem.row_count {
-    if not solver.node_ids.has(:answer(row)) { unreachable.push(row) }
+    if not solver.builder.has(:answer(row)) { unreachable.push(row) }
   }
 
-  Solution { tree: Tree { nodes: take solver.nodes, root }, unreachable, gaps: take solver.gaps }
+  Solution { tree: (take solver.builder).finish(root), unreachable, gaps: take solver.gaps }
 }
 
 type Solver {
+  problem: ProofOnly<Problem>,
   // The numbers that each position can still have, after the tests on the way to the current node.
   region: List<Range>,
-  nodes: List<Node> = [],
-  node_ids: Map<Node, Size> = Map(),
+  builder: Builder,
   // The node for each list of rules that has been decided. Rules never mention a position that was
   // already tested, so their node doesn't depend on the way that led to them.
   decided: Map<List<Rule>, Size> = Map(),
   gaps: List<List<Range>> = [],
   max_gaps: Size,
 }
+  claim @builder.domains == @problem.domains
+  claim every rules, id in @decided { decides(@builder.nodes, id, rules, @problem.domains) }
 
 // Returns a node that answers as the rules do.
 fn Solver.decide(edit self, rules: [Rule], edit budget: Budget) -> Size
     fails TooMuchWork | TooDeep {
   max_depth max_tests
+  proved require is_untested(rules, @region, @problem.domains)
+  claim if succeeds { decides(@builder.nodes, result, rules, @problem.domains) }
+  claim if succeeds {
+    @region == old @region and (old @builder.nodes).is_prefix_of(@builder.nodes)
+  }
+
+  claim identical(@problem, old @problem)
 
   first = rules.first() else {
     if @gaps.size < @max_gaps {
@@ -77,27 +97,86 @@ fn Solver.decide(edit self, rules: [Rule], edit budget: Budget) -> Size
   position = condition.position
   domain = copy @region[position]
   var branches = List<Branch>()
-  for piece in split(rules, position, domain, edit budget) {
+  pieces = split(rules, position, domain, edit budget)
+  for at, piece in pieces {
+    invariant identical(@problem, old @problem)
+      and (old @builder.nodes).is_prefix_of(@builder.nodes)
+    invariant @region.size == (old @region).size
+      and @region.with_item_at(position, domain) == old @region
+    invariant if at == 0 {
+      branches.is_empty()
+    } else {
+      reaches(branches, domain.low, pieces[at - 1].range.high)
+    }
+
+    invariant every branch in branches {
+      serves(@builder.nodes, branch, position, rules, @problem.domains)
+    }
+
     @region[position] = piece.range
-    add_branch(edit branches, Branch {
-      range: piece.range,
-      next: @decide(piece.rules, edit budget),
-    })
+    spec before = @builder.nodes
+    branch = Branch { range: piece.range, next: @decide(piece.rules, edit budget) }
+    prove every earlier in branches {
+      serves(@builder.nodes, earlier, position, rules, @problem.domains)
+    } by {
+      still_serves(before, @builder.nodes, earlier, position, rules, @problem.domains)
+    }
+
+    prove serves(@builder.nodes, branch, position, rules, @problem.domains)
+    add_branch(edit branches, branch)
   }
 
   @region[position] = domain
-  id = if branches is [only] { only.next } else { @add(:test(position, branches)) }
+  id = @add_test(position, branches, proof_only(rules))
   @decided[rules] = id
   id
 }
 
-// Returns the id of this node, which is only stored if there's none like it.
-fn Solver.add(edit self, take node: Node) -> Size {
-  if @node_ids.get(node) is some(id) { return id }
+// Returns a node that takes these branches. With only one, there's no need to test.
+fn Solver.add_test(
+  edit self,
+  position: Size,
+  take branches: List<Branch>,
+  rules: ProofOnly<List<Rule>>,
+) -> Size {
+  proved require position < @problem.domains.size
+    and tiles(branches.map(branch => branch.range), @problem.domains[position])
+  proved require every branch in branches {
+    serves(@builder.nodes, branch, position, rules, @problem.domains)
+  }
 
-  id = @nodes.size
-  @node_ids[node] = id
-  @nodes.push(node)
+  claim decides(@builder.nodes, result, rules, @problem.domains)
+  claim (old @builder.nodes).is_prefix_of(@builder.nodes)
+  claim identical(self, Solver { ..old self, builder: @builder })
+
+  if branches is [only] { return only.next }
+  id = @add(:test(position, branches))
+  proof test_decides(
+    old @builder.nodes,
+    @builder.nodes,
+    id,
+    position,
+    old branches,
+    rules,
+    @problem.domains,
+  )
+  id
+}
+
+fn Solver.add(edit self, take node: Node) -> Size {
+  proved require tree.fits(node, @builder.nodes.size, @problem.domains)
+  claim result < @builder.nodes.size and @builder.nodes[result] == old node
+  claim (old @builder.nodes).is_prefix_of(@builder.nodes)
+  claim identical(self, Solver { ..old self, builder: @builder })
+
+  spec before = @builder.nodes
+  id = @builder.add(node)
+  prove every rules, known in @decided {
+    decides(@builder.nodes, known, rules, @problem.domains)
+  } by {
+    still_decides(before, @builder.nodes, known, rules, @problem.domains)
+  }
+
   id
 }
 
@@ -112,9 +191,104 @@ fn add_branch(edit branches: List<Branch>, branch: Branch) {
 
 // The solution for a shape that has no values, which leaves nothing to select or to miss.
 pub fn Solution.without_points(row_count: Size) -> Solution {
+  var builder = Builder.new([])
+  root = builder.add(:answer(none))
   Solution {
-    tree: Tree { nodes: [:answer(none)], root: 0 },
+    tree: builder.finish(root),
     unreachable: List.filled_by(row_count, row => row),
     gaps: [],
+  }
+}
+
+// Whether the node answers as the rules do, for every point.
+pub spec fn decides(nodes: [Node], id: Int, rules: [Rule], domains: [Range]) -> Bool {
+  0 <= id < nodes.size and every point: List<Int> {
+    if is_inside(point, domains) { answer_from(nodes, id, point) == first_match(rules, point) }
+  }
+}
+
+// The same, for just the points that take this branch.
+spec fn serves(
+  nodes: [Node],
+  branch: Branch,
+  position: Int,
+  rules: [Rule],
+  domains: [Range],
+) -> Bool {
+  branch.next < nodes.size and every point: List<Int> {
+    if is_inside(point, domains) and is_in(point, position, branch.range) {
+      answer_from(nodes, branch.next, point) == first_match(rules, point)
+    }
+  }
+}
+
+spec fn reaches(branches: [Branch], low: Int, high: Int) -> Bool {
+  branches.size > 0
+    and branches[0].range.low == low
+    and branches[branches.size - 1].range.high == high
+    and every i in 1..branches.size { branches[i].range.low == branches[i - 1].range.high + 1 }
+}
+
+// Whether the rules only mention positions that can still have all their numbers.
+spec fn is_untested(rules: [Rule], region: [Range], domains: [Range]) -> Bool {
+  region.size == domains.size and every condition: Condition {
+    if has_condition(rules, condition) and condition.position < region.size {
+      region[condition.position] == domains[condition.position]
+    }
+  }
+}
+
+proof fn still_decides(nodes: [Node], more: [Node], id: Int, rules: [Rule], domains: [Range]) {
+  require nodes.is_prefix_of(more) and decides(nodes, id, rules, domains)
+  claim decides(more, id, rules, domains)
+
+  prove every point: List<Int> {
+    answer_from(more, id, point) == answer_from(nodes, id, point)
+  } by {
+    answers_stay(nodes, more, id, point)
+  }
+}
+
+proof fn still_serves(
+  nodes: [Node],
+  more: [Node],
+  branch: Branch,
+  position: Int,
+  rules: [Rule],
+  domains: [Range],
+) {
+  require nodes.is_prefix_of(more) and serves(nodes, branch, position, rules, domains)
+  claim serves(more, branch, position, rules, domains)
+
+  prove every point: List<Int> {
+    answer_from(more, branch.next, point) == answer_from(nodes, branch.next, point)
+  } by {
+    answers_stay(nodes, more, branch.next, point)
+  }
+}
+
+proof fn test_decides(
+  nodes: [Node],
+  more: [Node],
+  id: Int,
+  position: Size,
+  branches: List<Branch>,
+  rules: [Rule],
+  domains: [Range],
+) {
+  require nodes.is_prefix_of(more) and tree.is_well_formed(more, domains)
+  require 0 <= id < more.size and more[id] == :test(position, branches)
+  require every branch in branches { serves(nodes, branch, position, rules, domains) }
+  claim decides(more, id, rules, domains)
+
+  prove tree.fits(more[id], id, domains)
+  prove every branch in branches { serves(more, branch, position, rules, domains) } by {
+    still_serves(nodes, more, branch, position, rules, domains)
+  }
+
+  prove every point: List<Int> {
+    if is_inside(point, domains) { answer_from(more, id, point) == first_match(rules, point) }
+  } by {
+    finds_a_branch(branches, domains[position], point[position])
   }
 }

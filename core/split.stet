@@ -25,6 +25,8 @@ pub fn split(rules: [Rule], position: Size, range: Range, edit budget: Budget) -
   if cuts.is_empty() { return [Piece { range, rules: left }] }
 
   cut = cuts[cuts.size / 2]
+
+  // allow(deep-input): each half has at most half of the cuts, so the depth is logarithmic.
   below = split(left, position, Range { low: range.low, high: cut - 1 }, edit budget)
   above = split(left, position, Range { low: cut, high: range.high }, edit budget)
   below + above

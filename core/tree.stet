@@ -1,6 +1,6 @@
 // A decision tree over points, and how to run it.
 
-import ./rules { Range }
+import ./rules { Range, is_inside, tiles }
 
 // `next` is the node for the numbers in `range`.
 pub data Branch { range: Range, next: Size }
@@ -10,19 +10,158 @@ pub data Branch { range: Range, next: Size }
 pub type Node = answer(Size?) | test(Size, List<Branch>)
 
 // Equal subtrees are stored once, and a node comes after all those that it leads to.
-pub data Tree { nodes: List<Node>, root: Size }
+pub type Tree {
+  pub readonly nodes: List<Node>,
+  pub readonly root: Size,
+  pub readonly domains: ProofOnly<List<Range>>,
+}
+  claim @root < @nodes.size and is_well_formed(@nodes, @domains)
 
-// Returns the selected row. `number_at` must return a number that the position can have.
-pub fn Tree.run<E>(self, number_at: fn(Size) -> Int fails E) -> Size? fails E {
-  var at = @root
-  loop {
-    match @nodes[at] {
-      :answer(row) => return row
-      :test(position, branches) => at = follow(branches, number_at(position))
+// Collects a tree's nodes, from the leaves up.
+pub type Builder {
+  pub readonly nodes: List<Node> = [],
+  ids: Map<Node, Size> = Map(),
+  pub readonly domains: ProofOnly<List<Range>>,
+}
+  claim is_well_formed(@nodes, @domains)
+  claim every node, id in @ids { id < @nodes.size and @nodes[id] == node }
+  claim every node in @nodes { @ids.has(node) }
+
+pub fn Builder.new(domains: [Range]) -> Builder { Builder { domains: proof_only(domains) } }
+
+pub fn Builder.has(self, node: Node) -> Bool {
+  claim result == @nodes.has(node)
+
+  @ids.has(node)
+}
+
+// Returns the id of this node, which is only stored if there's none like it.
+pub fn Builder.add(edit self, take node: Node) -> Size {
+  proved require fits(node, @nodes.size, @domains)
+  claim result < @nodes.size and @nodes[result] == old node
+  claim @nodes == old @nodes or @nodes == old @nodes + [old node]
+  claim @domains == old @domains
+
+  if @ids.get(node) is some(id) { return id }
+
+  id = @nodes.size
+  @ids[node] = id
+  @nodes.push(node)
+  id
+}
+
+pub fn Builder.finish(take self, root: Size) -> Tree {
+  require root < @nodes.size
+
+  Tree { nodes: take @nodes, root, domains: @domains }
+}
+
+// Whether each test covers its position's numbers, and leads only to earlier nodes.
+pub spec fn is_well_formed(nodes: [Node], domains: [Range]) -> Bool {
+  every id, node in nodes { fits(node, id, domains) }
+}
+
+pub spec fn fits(node: Node, id: Int, domains: [Range]) -> Bool {
+  match node {
+    :answer(_) => true
+    :test(position, branches) => position < domains.size
+      and tiles(branches.map(branch => branch.range), domains[position])
+      and every branch in branches { branch.next < id }
+  }
+}
+
+// The answer that a point reaches from this node.
+pub spec fn answer_from(nodes: [Node], id: Int, point: [Int]) -> Size? {
+  decreases max(id, 0)
+
+  match try nodes.get(id) {
+    :answer(row) => row
+    :test(position, branches) => {
+      next = branches[try branch_index(branches, try point.get(position))].next
+      if next < id { answer_from(nodes, next, point) } else { none }
     }
   }
 }
 
+pub spec fn branch_index(branches: [Branch], number: Int) -> Int? {
+  branches.find_where(branch => number <= branch.range.high)
+}
+
+// Returns the selected row. `number_at` must return a number that the position can have.
+pub fn Tree.run<E>(self, number_at: fn(Size) -> Int fails E) -> Size? fails E {
+  claim every point: List<Int> {
+    if succeeds and is_inside(point, @domains) and was_told(point) {
+      result == answer_from(@nodes, @root, point)
+    }
+  }
+
+  var at = @root
+  loop {
+    invariant every point: List<Int> {
+      if is_inside(point, @domains) and was_told(point) {
+        answer_from(@nodes, at, point) == answer_from(@nodes, @root, point)
+      }
+    }
+
+    match @nodes[at] {
+      :answer(row) => return row
+      :test(position, branches) => at = follow(branches, ask(position, number_at))
+    }
+  }
+}
+
+// Every question goes through here, so that claims can speak of the replies.
+fn ask<E>(position: Size, number_at: fn(Size) -> Int fails E) -> Int fails E { number_at(position) }
+
+// Whether every reply so far was this point's number.
+pub spec fn was_told(point: [Int]) -> Bool {
+  every ask(position, _) returned number { point.get(position) == number }
+}
+
 fn follow(branches: [Branch], number: Int) -> Size {
+  claim every domain: Range {
+    if tiles(branches.map(branch => branch.range), domain) {
+      branch_index(branches, number) is some(index) and result == branches[index].next
+    }
+  }
+
+  prove every domain: Range {
+    if tiles(branches.map(branch => branch.range), domain) { rises(branches) }
+  } by {
+    tiles_rise(branches, domain)
+  }
+
   branches[branches.partition_point(branch => branch.range.high < number)].next
+}
+
+spec fn rises(branches: [Branch]) -> Bool {
+  every j in 0..branches.size {
+    every i in 0..j { branches[i].range.high < branches[j].range.high }
+  }
+}
+
+proof fn tiles_rise(branches: [Branch], domain: Range) {
+  require tiles(branches.map(branch => branch.range), domain)
+  claim rises(branches)
+
+  if branches.size > 1 {
+    tiles_rise(branches[..branches.size - 1], Range {
+      low: min(domain.low, branches[branches.size - 2].range.high),
+      high: branches[branches.size - 2].range.high,
+    })
+  }
+}
+
+// Adding nodes doesn't change the answers of those that were there.
+pub proof fn answers_stay(nodes: [Node], more: [Node], id: Int, point: [Int]) {
+  require nodes.is_prefix_of(more) and id < nodes.size
+  claim answer_from(more, id, point) == answer_from(nodes, id, point)
+}
+
+// A number in the whole range goes to a branch that has it.
+pub proof fn finds_a_branch(branches: [Branch], domain: Range, number: Int) {
+  require tiles(branches.map(branch => branch.range), domain)
+    and domain.low <= number <= domain.high
+  claim branch_index(branches, number) is some(index)
+    and branches[index].range.low <= number <= branches[index].range.high
 }
