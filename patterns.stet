@@ -48,8 +48,8 @@ pub data Limits {
   max_examples: ExampleCount = 10,
 }
 
-// It can't be 0, since a table with a gap would then look complete.
-pub type ExampleCount = Size where it >= 1
+// A number that's at least 1.
+pub type ExampleCount = solve.GapCount
 
 // A table that has been analysed.
 pub type Table<Outcome: Owned> {

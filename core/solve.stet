@@ -2,8 +2,10 @@
 
 import ./budget { Budget, TooMuchWork }
 import ./rules { Condition, Range, Rule, first_match, has_condition, is_in, is_inside, tiles }
-import ./split { is_piece_of, split }
-import ./tree { Branch, Builder, Node, Tree, answer_from, answers_stay, finds_a_branch }
+import ./split { Piece, is_piece_of, split }
+import ./tree {
+  Branch, Builder, Node, Tree, answer_from, answers_stay, finds_a_branch, reaches_a_leaf,
+}
 
 // The tree is built by recursion, with a level for each test, so this protects the stack.
 const max_tests = 2_000
@@ -22,6 +24,9 @@ pub data Problem {
   domains: List<Range>,
 }
 
+// It can't be 0, since a table with a gap would then look complete.
+pub type GapCount = Size where it >= 1
+
 pub data Solution {
   tree: Tree,
   unreachable: List<Size>,
@@ -29,12 +34,26 @@ pub data Solution {
   gaps: List<List<Range>>,
 }
 
-pub fn solve(problem: Problem, max_gaps: Size, edit budget: Budget) -> Solution
+pub fn solve(problem: Problem, max_gaps: GapCount, edit budget: Budget) -> Solution
     fails TooMuchWork | TooManyTests {
   claim if succeeds {
     result.tree.domains == problem.domains
       and decides(result.tree.nodes, result.tree.root, problem.rules, problem.domains)
   }
+
+  // A row is unreachable exactly when no point selects it.
+  claim if succeeds {
+    every row: Size {
+      result.unreachable.has(row) == (row < problem.row_count and not is_selected(problem, row))
+    }
+  }
+
+  // No rule matches any point in a gap, and there's a gap exactly when some point matches no rule.
+  claim if succeeds {
+    every gap in result.gaps { stands_for([], gap, problem) }
+  }
+
+  claim if succeeds { result.gaps.is_empty() == not is_selected(problem, none) }
 
   var solver = Solver {
     problem: proof_only(problem),
@@ -46,8 +65,24 @@ pub fn solve(problem: Problem, max_gaps: Size, edit budget: Budget) -> Solution
   root = solver.decide(problem.rules, edit budget) catch TooDeep(_) { fail TooManyTests {} }
 
   // A leaf is only made for a region that has points, so having a leaf means being selected.
+  prove every point: List<Int> {
+    if is_inside(point, problem.domains) {
+      solver.builder.nodes.has(:answer(first_match(problem.rules, point)))
+    }
+  } by {
+    reaches_a_leaf(solver.builder.nodes, problem.domains, root, point)
+  }
+
+  prove every row: Size? {
+    solver.builder.nodes.has(:answer(row)) == is_selected(problem, row)
+  }
+
   var unreachable = List<Size>()
   for row in 0..problem.row_count {
+    invariant every other: Size {
+      unreachable.has(other) == (other < row and not is_selected(problem, other))
+    }
+
     if not solver.builder.has(:answer(row)) { unreachable.push(row) }
   }
 
@@ -63,16 +98,20 @@ type Solver {
   // already tested, so their node doesn't depend on the way that led to them.
   decided: Map<List<Rule>, Size> = Map(),
   gaps: List<List<Range>> = [],
-  max_gaps: Size,
+  max_gaps: GapCount,
 }
   claim @builder.domains == @problem.domains
   claim every rules, id in @decided { decides(@builder.nodes, id, rules, @problem.domains) }
+  claim every node in @builder.nodes { is_justified(node, @problem, @gaps) }
+  claim every gap in @gaps { stands_for([], gap, @problem) }
+  claim @gaps.is_empty() or is_selected(@problem, none)
 
 // Returns a node that answers as the rules do.
 fn Solver.decide(edit self, rules: [Rule], edit budget: Budget) -> Size
     fails TooMuchWork | TooDeep {
   max_depth max_tests
   proved require is_untested(rules, @region, @problem.domains)
+    and stands_for(rules, @region, @problem)
   claim if succeeds { decides(@builder.nodes, result, rules, @problem.domains) }
   claim if succeeds {
     @region == old @region and (old @builder.nodes).is_prefix_of(@builder.nodes)
@@ -80,6 +119,7 @@ fn Solver.decide(edit self, rules: [Rule], edit budget: Budget) -> Size
 
   claim identical(@problem, old @problem)
 
+  proof has_a_point(rules, @region, @problem)
   first = rules.first() else {
     if @gaps.size < @max_gaps {
       budget.spend(@region.size)
@@ -114,6 +154,8 @@ fn Solver.decide(edit self, rules: [Rule], edit budget: Budget) -> Size
     }
 
     @region[position] = piece.range
+    proof piece_stands_for(piece, rules, position, old @region, @problem)
+    prove @region == (old @region).with_item_at(position, piece.range)
     spec before = @builder.nodes
     branch = Branch { range: piece.range, next: @decide(piece.rules, edit budget) }
     prove every earlier in branches {
@@ -165,6 +207,7 @@ fn Solver.add_test(
 
 fn Solver.add(edit self, take node: Node) -> Size {
   proved require tree.fits(node, @builder.nodes.size, @problem.domains)
+  proved require is_justified(node, @problem, @gaps)
   claim result < @builder.nodes.size and @builder.nodes[result] == old node
   claim (old @builder.nodes).is_prefix_of(@builder.nodes)
   claim identical(self, Solver { ..old self, builder: @builder })
@@ -290,5 +333,60 @@ proof fn test_decides(
     if is_inside(point, domains) { answer_from(more, id, point) == first_match(rules, point) }
   } by {
     finds_a_branch(branches, domains[position], point[position])
+  }
+}
+
+// Whether some point selects this row, or for none, whether some point matches no rule.
+pub spec fn is_selected(problem: Problem, row: Size?) -> Bool {
+  any point: List<Int> {
+    is_inside(point, problem.domains) and first_match(problem.rules, point) == row
+  }
+}
+
+// Whether the region is a part of the problem's domains where these rules answer as all of them do.
+pub spec fn stands_for(rules: [Rule], region: [Range], problem: Problem) -> Bool {
+  region.size == problem.domains.size
+    and (every position, range in region { problem.domains[position].covers(range) })
+    and every point: List<Int> {
+      if is_inside(point, region) {
+        first_match(rules, point) == first_match(problem.rules, point)
+      }
+    }
+}
+
+spec fn is_justified(node: Node, problem: Problem, gaps: [List<Range>]) -> Bool {
+  if node is :answer(row) {
+    is_selected(problem, row) and (row is not none or gaps.size > 0)
+  } else {
+    true
+  }
+}
+
+// No range is empty, so a region has at least its lowest corner.
+proof fn has_a_point(rules: [Rule], region: List<Range>, problem: Problem) {
+  require stands_for(rules, region, problem)
+  claim if rules.is_empty() { is_selected(problem, none) }
+  claim if rules.size > 0 and rules[0].conditions.is_empty() { is_selected(problem, rules[0].row) }
+
+  spec corner = region.map(range => range.low)
+  prove is_inside(corner, region) and is_inside(corner, problem.domains)
+  prove first_match(rules, corner) == first_match(problem.rules, corner)
+}
+
+proof fn piece_stands_for(
+  piece: Piece,
+  rules: [Rule],
+  position: Size,
+  region: [Range],
+  problem: Problem,
+) {
+  require position < region.size and is_piece_of(piece, rules, position, region[position])
+  require stands_for(rules, region, problem)
+  claim stands_for(piece.rules, region.with_item_at(position, piece.range), problem)
+
+  prove every point: List<Int> {
+    if is_inside(point, region.with_item_at(position, piece.range)) {
+      is_inside(point, region) and is_in(point, position, piece.range)
+    }
   }
 }

@@ -165,3 +165,17 @@ pub proof fn finds_a_branch(branches: [Branch], domain: Range, number: Int) {
   claim branch_index(branches, number) is some(index)
     and branches[index].range.low <= number <= branches[index].range.high
 }
+
+// Every point ends at one of the leaves.
+pub proof fn reaches_a_leaf(nodes: [Node], domains: [Range], id: Int, point: [Int]) {
+  require is_well_formed(nodes, domains) and 0 <= id < nodes.size and is_inside(point, domains)
+  claim nodes.has(:answer(answer_from(nodes, id, point)))
+  decreases id
+
+  if nodes[id] is :test(position, branches) {
+    finds_a_branch(branches, domains[position], point[position])
+    if branch_index(branches, point[position]) is some(index) {
+      reaches_a_leaf(nodes, domains, branches[index].next, point)
+    }
+  }
+}
