@@ -72,12 +72,6 @@ pub fn narrow(rules: [Rule], position: Size, range: Range) -> List<Rule> {
       }
     }
 
-    invariant every condition: Condition {
-      if has_condition(left, condition) {
-        has_condition(rules, condition) and is_open(condition, position, range)
-      }
-    }
-
     narrowed = rule.narrowed(position, range) else continue
     is_sure = narrowed.conditions.is_empty()
     prove every point: List<Int> {

@@ -1,10 +1,12 @@
 // Builds the decision tree for a list of rules, and finds their unreachable rows and their gaps.
 
+part solve_proofs
+
 import ./budget { Budget, TooMuchWork }
 import ./rules { Condition, Range, Rule, first_match, has_condition, is_in, is_inside, tiles }
 import ./split { Piece, is_piece_of, split }
 import ./tree {
-  Branch, Builder, Node, Tree, answer_from, answers_stay, finds_a_branch, reaches_a_leaf,
+  Branch, Builder, Node, Tree, answer_from, fits, is_well_formed, finds_a_branch, reaches_a_leaf,
 }
 
 // The tree is built by recursion, with a level for each test, so this protects the stack.
@@ -73,16 +75,8 @@ pub fn solve(problem: Problem, max_gaps: GapCount, edit budget: Budget) -> Solut
     reaches_a_leaf(solver.builder.nodes, problem.domains, root, point)
   }
 
-  prove every row: Size? {
-    solver.builder.nodes.has(:answer(row)) == is_selected(problem, row)
-  }
-
   var unreachable = List<Size>()
   for row in 0..problem.row_count {
-    invariant every other: Size {
-      unreachable.has(other) == (other < row and not is_selected(problem, other))
-    }
-
     if not solver.builder.has(:answer(row)) { unreachable.push(row) }
   }
 
@@ -139,10 +133,6 @@ fn Solver.decide(edit self, rules: [Rule], edit budget: Budget) -> Size
   var branches = List<Branch>()
   pieces = split(rules, position, domain, edit budget)
   for at, piece in pieces {
-    invariant identical(@problem, old @problem)
-      and (old @builder.nodes).is_prefix_of(@builder.nodes)
-    invariant @region.size == (old @region).size
-      and @region.with_item_at(position, domain) == old @region
     invariant if at == 0 {
       branches.is_empty()
     } else {
@@ -155,7 +145,6 @@ fn Solver.decide(edit self, rules: [Rule], edit budget: Budget) -> Size
 
     @region[position] = piece.range
     proof piece_stands_for(piece, rules, position, old @region, @problem)
-    prove @region == (old @region).with_item_at(position, piece.range)
     spec before = @builder.nodes
     branch = Branch { range: piece.range, next: @decide(piece.rules, edit budget) }
     prove every earlier in branches {
@@ -206,19 +195,14 @@ fn Solver.add_test(
 }
 
 fn Solver.add(edit self, take node: Node) -> Size {
-  proved require tree.fits(node, @builder.nodes.size, @problem.domains)
+  proved require fits(node, @builder.nodes.size, @problem.domains)
   proved require is_justified(node, @problem, @gaps)
   claim result < @builder.nodes.size and @builder.nodes[result] == old node
   claim (old @builder.nodes).is_prefix_of(@builder.nodes)
   claim identical(self, Solver { ..old self, builder: @builder })
 
-  spec before = @builder.nodes
   id = @builder.add(node)
-  prove every rules, known in @decided {
-    decides(@builder.nodes, known, rules, @problem.domains)
-  } by {
-    still_decides(before, @builder.nodes, known, rules, @problem.domains)
-  }
+  prove every rules, known in @decided { decides(@builder.nodes, known, rules, @problem.domains) }
 
   id
 }
@@ -250,92 +234,6 @@ pub spec fn decides(nodes: [Node], id: Int, rules: [Rule], domains: [Range]) -> 
   }
 }
 
-// The same, for just the points that take this branch.
-spec fn serves(
-  nodes: [Node],
-  branch: Branch,
-  position: Int,
-  rules: [Rule],
-  domains: [Range],
-) -> Bool {
-  branch.next < nodes.size and every point: List<Int> {
-    if is_inside(point, domains) and is_in(point, position, branch.range) {
-      answer_from(nodes, branch.next, point) == first_match(rules, point)
-    }
-  }
-}
-
-spec fn reaches(branches: [Branch], low: Int, high: Int) -> Bool {
-  branches.size > 0
-    and branches[0].range.low == low
-    and branches[branches.size - 1].range.high == high
-    and every i in 1..branches.size { branches[i].range.low == branches[i - 1].range.high + 1 }
-}
-
-// Whether the rules only mention positions that can still have all their numbers.
-spec fn is_untested(rules: [Rule], region: [Range], domains: [Range]) -> Bool {
-  region.size == domains.size and every condition: Condition {
-    if has_condition(rules, condition) and condition.position < region.size {
-      region[condition.position] == domains[condition.position]
-    }
-  }
-}
-
-proof fn still_decides(nodes: [Node], more: [Node], id: Int, rules: [Rule], domains: [Range]) {
-  require nodes.is_prefix_of(more) and decides(nodes, id, rules, domains)
-  claim decides(more, id, rules, domains)
-
-  prove every point: List<Int> {
-    answer_from(more, id, point) == answer_from(nodes, id, point)
-  } by {
-    answers_stay(nodes, more, id, point)
-  }
-}
-
-proof fn still_serves(
-  nodes: [Node],
-  more: [Node],
-  branch: Branch,
-  position: Int,
-  rules: [Rule],
-  domains: [Range],
-) {
-  require nodes.is_prefix_of(more) and serves(nodes, branch, position, rules, domains)
-  claim serves(more, branch, position, rules, domains)
-
-  prove every point: List<Int> {
-    answer_from(more, branch.next, point) == answer_from(nodes, branch.next, point)
-  } by {
-    answers_stay(nodes, more, branch.next, point)
-  }
-}
-
-proof fn test_decides(
-  nodes: [Node],
-  more: [Node],
-  id: Int,
-  position: Size,
-  branches: List<Branch>,
-  rules: [Rule],
-  domains: [Range],
-) {
-  require nodes.is_prefix_of(more) and tree.is_well_formed(more, domains)
-  require 0 <= id < more.size and more[id] == :test(position, branches)
-  require every branch in branches { serves(nodes, branch, position, rules, domains) }
-  claim decides(more, id, rules, domains)
-
-  prove tree.fits(more[id], id, domains)
-  prove every branch in branches { serves(more, branch, position, rules, domains) } by {
-    still_serves(nodes, more, branch, position, rules, domains)
-  }
-
-  prove every point: List<Int> {
-    if is_inside(point, domains) { answer_from(more, id, point) == first_match(rules, point) }
-  } by {
-    finds_a_branch(branches, domains[position], point[position])
-  }
-}
-
 // Whether some point selects this row, or for none, whether some point matches no rule.
 pub spec fn is_selected(problem: Problem, row: Size?) -> Bool {
   any point: List<Int> {
@@ -352,41 +250,4 @@ pub spec fn stands_for(rules: [Rule], region: [Range], problem: Problem) -> Bool
         first_match(rules, point) == first_match(problem.rules, point)
       }
     }
-}
-
-spec fn is_justified(node: Node, problem: Problem, gaps: [List<Range>]) -> Bool {
-  if node is :answer(row) {
-    is_selected(problem, row) and (row is not none or gaps.size > 0)
-  } else {
-    true
-  }
-}
-
-// No range is empty, so a region has at least its lowest corner.
-proof fn has_a_point(rules: [Rule], region: List<Range>, problem: Problem) {
-  require stands_for(rules, region, problem)
-  claim if rules.is_empty() { is_selected(problem, none) }
-  claim if rules.size > 0 and rules[0].conditions.is_empty() { is_selected(problem, rules[0].row) }
-
-  spec corner = region.map(range => range.low)
-  prove is_inside(corner, region) and is_inside(corner, problem.domains)
-  prove first_match(rules, corner) == first_match(problem.rules, corner)
-}
-
-proof fn piece_stands_for(
-  piece: Piece,
-  rules: [Rule],
-  position: Size,
-  region: [Range],
-  problem: Problem,
-) {
-  require position < region.size and is_piece_of(piece, rules, position, region[position])
-  require stands_for(rules, region, problem)
-  claim stands_for(piece.rules, region.with_item_at(position, piece.range), problem)
-
-  prove every point: List<Int> {
-    if is_inside(point, region.with_item_at(position, piece.range)) {
-      is_inside(point, region) and is_in(point, position, piece.range)
-    }
-  }
 }

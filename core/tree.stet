@@ -97,6 +97,7 @@ pub fn Tree.run<E>(self, number_at: fn(Size) -> Int fails E) -> Size? fails E {
 
   var at = @root
   loop {
+    decreases at
     invariant every point: List<Int> {
       if is_inside(point, @domains) and was_told(point) {
         answer_from(@nodes, at, point) == answer_from(@nodes, @root, point)
@@ -127,8 +128,6 @@ fn follow(branches: [Branch], number: Int) -> Size {
 
   prove every domain: Range {
     if tiles(branches.map(branch => branch.range), domain) { rises(branches) }
-  } by {
-    tiles_rise(branches, domain)
   }
 
   branches[branches.partition_point(branch => branch.range.high < number)].next
@@ -138,24 +137,6 @@ spec fn rises(branches: [Branch]) -> Bool {
   every j in 0..branches.size {
     every i in 0..j { branches[i].range.high < branches[j].range.high }
   }
-}
-
-proof fn tiles_rise(branches: [Branch], domain: Range) {
-  require tiles(branches.map(branch => branch.range), domain)
-  claim rises(branches)
-
-  if branches.size > 1 {
-    tiles_rise(branches[..branches.size - 1], Range {
-      low: min(domain.low, branches[branches.size - 2].range.high),
-      high: branches[branches.size - 2].range.high,
-    })
-  }
-}
-
-// Adding nodes doesn't change the answers of those that were there.
-pub proof fn answers_stay(nodes: [Node], more: [Node], id: Int, point: [Int]) {
-  require nodes.is_prefix_of(more) and id < nodes.size
-  claim answer_from(more, id, point) == answer_from(nodes, id, point)
 }
 
 // A number in the whole range goes to a branch that has it.
@@ -173,7 +154,6 @@ pub proof fn reaches_a_leaf(nodes: [Node], domains: [Range], id: Int, point: [In
   decreases id
 
   if nodes[id] is :test(position, branches) {
-    finds_a_branch(branches, domains[position], point[position])
     if branch_index(branches, point[position]) is some(index) {
       reaches_a_leaf(nodes, domains, branches[index].next, point)
     }

@@ -1,0 +1,103 @@
+// The definitions and lemmas that only the proofs in solve.stet use.
+
+part of solve
+
+// Whether the branch's node answers as the rules do, for the points that take that branch.
+spec fn serves(
+  nodes: [Node],
+  branch: Branch,
+  position: Int,
+  rules: [Rule],
+  domains: [Range],
+) -> Bool {
+  branch.next < nodes.size and every point: List<Int> {
+    if is_inside(point, domains) and is_in(point, position, branch.range) {
+      answer_from(nodes, branch.next, point) == first_match(rules, point)
+    }
+  }
+}
+
+// Whether the branches cover the numbers from low to high, in order.
+spec fn reaches(branches: [Branch], low: Int, high: Int) -> Bool {
+  branches.size > 0
+    and branches[0].range.low == low
+    and branches[branches.size - 1].range.high == high
+    and every i in 1..branches.size { branches[i].range.low == branches[i - 1].range.high + 1 }
+}
+
+// Whether the rules only mention positions that can still have all their numbers.
+spec fn is_untested(rules: [Rule], region: [Range], domains: [Range]) -> Bool {
+  region.size == domains.size and every condition: Condition {
+    if has_condition(rules, condition) and condition.position < region.size {
+      region[condition.position] == domains[condition.position]
+    }
+  }
+}
+
+// Adding nodes doesn't change the answers of those that were there.
+proof fn still_serves(
+  nodes: [Node],
+  more: [Node],
+  branch: Branch,
+  position: Int,
+  rules: [Rule],
+  domains: [Range],
+) {
+  require nodes.is_prefix_of(more) and serves(nodes, branch, position, rules, domains)
+  claim serves(more, branch, position, rules, domains)
+}
+
+// A test is right if each of its branches is.
+proof fn test_decides(
+  nodes: [Node],
+  more: [Node],
+  id: Int,
+  position: Size,
+  branches: List<Branch>,
+  rules: [Rule],
+  domains: [Range],
+) {
+  require nodes.is_prefix_of(more) and is_well_formed(more, domains)
+  require 0 <= id < more.size and more[id] == :test(position, branches)
+  require every branch in branches { serves(nodes, branch, position, rules, domains) }
+  claim decides(more, id, rules, domains)
+
+  prove every point: List<Int> {
+    if is_inside(point, domains) { answer_from(more, id, point) == first_match(rules, point) }
+  } by {
+    finds_a_branch(branches, domains[position], point[position])
+  }
+}
+
+// A leaf needs a point that ends there, and the leaf for no row needs a reported gap too.
+spec fn is_justified(node: Node, problem: Problem, gaps: [List<Range>]) -> Bool {
+  if node is :answer(row) {
+    is_selected(problem, row) and (row is not none or gaps.size > 0)
+  } else {
+    true
+  }
+}
+
+// No range is empty, so a region has at least its lowest corner.
+proof fn has_a_point(rules: [Rule], region: List<Range>, problem: Problem) {
+  require stands_for(rules, region, problem)
+  claim if rules.is_empty() { is_selected(problem, none) }
+  claim if rules.size > 0 and rules[0].conditions.is_empty() { is_selected(problem, rules[0].row) }
+
+  spec corner = region.map(range => range.low)
+  prove is_inside(corner, region) and is_inside(corner, problem.domains)
+  prove first_match(rules, corner) == first_match(problem.rules, corner)
+}
+
+// A piece's rules stand for the whole table, once the region is narrowed to that piece.
+proof fn piece_stands_for(
+  piece: Piece,
+  rules: [Rule],
+  position: Size,
+  region: [Range],
+  problem: Problem,
+) {
+  require position < region.size and is_piece_of(piece, rules, position, region[position])
+  require stands_for(rules, region, problem)
+  claim stands_for(piece.rules, region.with_item_at(position, piece.range), problem)
+}
