@@ -14,5 +14,8 @@ pub fn build_then_run(problem: Problem, point: List<Int>, edit budget: Budget) -
   tree = solve(problem, 1, edit budget).tree
   row = tree.run(position => point[position])
   prove was_told(point)
+
+  // `run` follows the nodes, and `solve` has claimed that they lead to the first match.
+  prove if is_inside(point, problem.domains) { row == answer_from(tree.nodes, tree.root, point) }
   row
 }
