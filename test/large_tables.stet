@@ -1,0 +1,113 @@
+// Analyses large tables under the default limits, and some that have to be refused. It prints how
+// long each takes, and fails if a result is wrong.
+
+import patterns { Case, Pattern, Row, Shape, Table, analyse }
+import random
+
+data Unexpected { name: Text, found: Text }
+
+const too_much_work =
+  "the analysis needs more than 100000000 steps: raise max_steps, or split the table"
+
+fn table_of(shape: Shape, written: [Pattern], definitions: Map<Text, Shape> = Map()) -> Table<()> {
+  analyse(shape, written.map(pattern => Row { pattern, outcome: () }), definitions)
+}
+
+fn measure<E: Shown>(name: Str, wanted: Str, build: fn() -> Table<()> fails E) {
+  start = Clock.monotonic()
+  found = {
+    table = build()
+    "{table.unreachable.size} unreachable, {table.uncovered.size} uncovered"
+  } catch problem {
+    "{problem}"
+  }
+
+  Console.print("{name}: {(Clock.monotonic() - start).ms()} ms")
+  if found != wanted { fail Unexpected { name, found } }
+}
+
+fn columns(count: Size, high: Int) -> Shape { :tuple(List.filled(count, Shape.range(0, high))) }
+
+// Each row limits `used` of the columns to a random range.
+fn random_rows(count: Size, width: Size, high: Int, used: Size) -> List<Pattern> {
+  var rng = random.new(1)
+  List.filled_by(count, _ => {
+    var fields = List.filled(width, Pattern.wildcard)
+    for _ in 0..used {
+      low = rng.below(high + 1)
+      fields[rng.below(width)] = :range(low, low + rng.below(high + 1 - low))
+    }
+
+    :tuple(fields)
+  })
+}
+
+fn grid_cell(n: Int) -> Pattern {
+  :tuple([:number(n % 40), :number(n / 40 % 40), :number(n / 1_600)])
+}
+
+fn all_equal(width: Size, number: Int) -> Pattern {
+  :tuple(List.filled(width, Pattern.number(number)))
+}
+
+fn accepted_tables() {
+  measure("100,000 numbers", "0 unreachable, 10 uncovered", () => {
+    table_of(:range(0, 1_000_000), List.filled_by(100_000, n => Pattern.number(7 * n)))
+  })
+
+  measure("100,000 thresholds", "0 unreachable, 1 uncovered", () => {
+    table_of(:range(0, 1_000_000), List.filled_by(100_000, n => Pattern.range(0, n)))
+  })
+
+  measure("50,000 cases", "0 unreachable, 10 uncovered", () => {
+    cases = List.filled_by(50_000, n => Case { name: "c{n}", fields: [:range(0, 9)] })
+    table_of(:variant(cases), cases.map(case => Pattern.case(case.name, [:range(0, 4)])))
+  })
+
+  measure("64,000 cells that hide a wildcard", "1 unreachable, 0 uncovered", () => {
+    table_of(columns(3, 39), List.filled_by(64_000, grid_cell) + [:wildcard])
+  })
+
+  measure("200 overlapping rules", "10 unreachable, 10 uncovered", () => {
+    table_of(columns(8, 9), random_rows(200, 8, 9, 4))
+  })
+
+  measure("1,999 columns", "0 unreachable, 10 uncovered", () => {
+    table_of(columns(1_999, 1), [all_equal(1_999, 1)])
+  })
+
+  measure("a list of 1,998 items", "0 unreachable, 10 uncovered", () => {
+    list = Shape.variant([Case { name: "nil" }, Case { name: "cons", fields: [:named("list")] }])
+    var long = Pattern.case("nil", [])
+    for _ in 0..1_998 { long = :case("cons", [long]) }
+    table_of(:named("list"), [long], Map.of_pairs([("list", list)]))
+  })
+}
+
+fn refused_tables() {
+  measure("100 rows of 1,999 columns", too_much_work, () => {
+    table_of(columns(1_999, 99), List.filled_by(100, n => all_equal(1_999, n)))
+  })
+
+  measure("a satisfiability puzzle", too_much_work, () => {
+    table_of(columns(60, 1), random_rows(260, 60, 1, 5))
+  })
+
+  measure("1,000 tangled rules", too_much_work, () => {
+    table_of(columns(20, 999), random_rows(1_000, 20, 999, 3))
+  })
+
+  measure("an example with 2^100 pieces", too_much_work, () => {
+    var doubling: Map<Text, Shape> = Map.of_pairs([("100", Shape.range(0, 1))])
+    for n in 0..100 {
+      doubling["{n}"] = :tuple([:named("{n + 1}"), :named("{n + 1}")])
+    }
+
+    table_of(:named("0"), [], doubling)
+  })
+}
+
+fn main() {
+  accepted_tables()
+  refused_tables()
+}
