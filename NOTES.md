@@ -11,3 +11,12 @@
 4. If my table has a gap, I get at least one example.
 5. My function is only asked about parts that my value has, and about each at most once.
 6. An ill-formed table, or one that takes too much work, is refused with the reason. I never get a partial answer, a crash or a hang.
+
+## Other rules
+- Only the definitions that a table's shape leads to are checked.
+- Every row is checked, even a hidden one, and the first fault is the one that's reported.
+- A variant with no cases is allowed, and has no values. A case that has no values needn't be covered, and a row that needs it is unreachable.
+- If the whole shape has no values, every row is unreachable, and there's no gap.
+- The tree tests the leftmost undecided part of the first row that can still match, and leaves out a test whose branches are all the same. It needn't be the smallest tree.
+- An example has the numbers nearest to 0 and the smallest cases that its gap allows. Neighbouring cases that are all missing share one example.
+- `select` only checks the parts of a value that it asks about against the shape.
