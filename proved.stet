@@ -3,7 +3,7 @@
 import ./core/budget { Budget }
 import ./core/rules { first_match, is_inside }
 import ./core/solve { Problem, solve }
-import ./core/tree { answer_from, was_told }
+import ./core/tree { Tree, answer_from, was_told }
 
 // Building a tree and running it selects the same row as trying each rule in order.
 pub fn build_then_run(problem: Problem, point: List<Int>, edit budget: Budget) -> Size? {
@@ -11,11 +11,14 @@ pub fn build_then_run(problem: Problem, point: List<Int>, edit budget: Budget) -
     result == first_match(problem.rules, point)
   }
 
-  tree = solve(problem, 1, edit budget).tree
+  run_on(solve(problem, 1, edit budget).tree, point)
+}
+
+// This is a function of its own so that its proof needn't search through all that `solve` claims.
+fn run_on(tree: Tree, point: List<Int>) -> Size? {
+  claim if is_inside(point, tree.domains) { result == answer_from(tree.nodes, tree.root, point) }
+
   row = tree.run(position => point[position])
   prove was_told(point)
-
-  // `run` follows the nodes, and `solve` has claimed that they lead to the first match.
-  prove if is_inside(point, problem.domains) { row == answer_from(tree.nodes, tree.root, point) }
   row
 }
