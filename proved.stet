@@ -19,6 +19,6 @@ fn run_on(tree: Tree, point: List<Int>) -> Size? {
   claim if is_inside(point, tree.domains) { result == answer_from(tree.nodes, tree.root, point) }
 
   row = tree.run(position => point[position])
-  prove was_told(point)
+  prove was_told(point)  // This is the condition of the claim on `run`.
   row
 }
