@@ -64,7 +64,7 @@ An analysis gives its whole answer, or fails. Each failure prints as a sentence.
 | `TooManyTests`, `TooDeep` | The rows look at 2,000 or more parts of one value, or a pattern or an example is more than 2,000 levels deep. These protect the stack. |
 | `BadReading` | In `select`, `inspect` returned something that the shape doesn't allow. |
 
-Analysis can take exponential time. To change the limits, pass `limits: Limits { max_steps: 1_000_000, max_examples: 3 }`. The defaults are 100 million steps and 10 examples. In our measurements those steps took up to 3 seconds and 750 MB, so lower them if strangers write the tables. 100,000 rows of different numbers took 0.2 seconds, and 200 overlapping rules on 8 columns took 2.
+Analysis can take exponential time. To change the limits, pass `limits: Limits { max_steps: 1_000_000, max_examples: 3 }`. The defaults are 100 million steps and 10 examples. In our measurements those steps took up to 3 seconds, and usually under 750 MB. But a step can hold up to 40 bytes, which is 4 GB in all, so lower them if strangers write the tables. Checking the shape and the patterns takes no steps, and only time and memory in proportion to their size. 100,000 rows of different numbers took 0.2 seconds, and 200 overlapping rules on 8 columns took 2.
 
 ## What's proved
 The package reduces each value to a list of numbers, and each row to ranges that those must be in. For any table in that form, if the analysis finishes:

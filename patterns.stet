@@ -42,7 +42,7 @@ pub data Row<Outcome: Owned> { pattern: Pattern, outcome: Outcome }
 
 pub data Limits {
   // A step is about one row or one of its conditions, looked at once. Time and memory grow in
-  // proportion to the steps, and the default allows a few seconds.
+  // proportion to the steps, at up to 40 bytes each, and the default allows a few seconds.
   max_steps: Size = 100_000_000,
   // The most uncovered values to report.
   max_examples: ExampleCount = 10,

@@ -26,6 +26,9 @@ fn joined(fields: [Value]) -> Text { fields.map(field => "{field}").join(", ") }
 // A piece of an example takes about as much memory as this many steps of building the tree.
 const steps_per_piece = 10
 
+// Each piece has its own copy of its case's name, which costs a step for this many bytes.
+const name_bytes_per_step = 8
+
 // `ranges` has the numbers that each of the positions can have in the gap.
 pub data Gap { schema: read Schema, positions: read Positions, ranges: [Range] }
 
@@ -47,6 +50,7 @@ fn Gap.value_at(self, shape: Size, position: Size?, edit budget: Budget) -> Valu
     :variant(variant) => {
       number = smallest_case(@schema, variant, range, edit budget)
       case = variant.cases[number]
+      budget.spend(case.name.size / name_bytes_per_step)
       :case(case.name, @fields_at(case.fields, position, number, edit budget))
     }
   }

@@ -77,11 +77,12 @@ type Resolver {
   named_ids: Map<Text, Size> = Map(),
 }
 
-// A shape that isn't just a name, and the definition that it's in.
-type Found { shape: read Shape, definition: Text? }
+// A shape that isn't just a name, and the definition that it's in. The name is borrowed, since a
+// copy for each part of a definition would take far more memory than the definition does.
+type Found { shape: read Shape, definition: Str? }
 
-fn Resolver.id_of(edit self, shape: Shape, definition: Text?) -> Size fails BadShape {
-  from shape
+fn Resolver.id_of(edit self, shape: Shape, definition: Str?) -> Size fails BadShape {
+  from shape, definition
 
   var current = Found { shape, definition }, names = Set<Text>(), id = @found.size
   while current.shape is :named(name) {
@@ -104,8 +105,8 @@ fn Resolver.id_of(edit self, shape: Shape, definition: Text?) -> Size fails BadS
   id
 }
 
-fn Resolver.ids_of(edit self, shapes: [Shape], definition: Text?) -> List<Size> fails BadShape {
-  from shapes
+fn Resolver.ids_of(edit self, shapes: [Shape], definition: Str?) -> List<Size> fails BadShape {
+  from shapes, definition
 
   var ids = List<Size>()
   for shape in shapes { ids.push(@id_of(shape, definition)) }

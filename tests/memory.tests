@@ -1,0 +1,71 @@
+// Tables that are small to write but costly to analyse. Each has to stay within the memory that
+// README.md gives for its steps.
+
+import patterns { Case, Limits, Pattern, Row, Shape, analyse }
+import tasks
+
+const max_steps = 1_000_000
+const bytes_per_step = 40
+
+// The tables themselves, and their resolved shapes, fit in this.
+const bytes_for_input = 20_000_000
+
+// The test fails if the analysis takes more memory than that.
+fn is_accepted(shape: Shape, written: [Pattern], definitions: Map<Text, Shape> = Map()) -> Bool {
+  tasks.isolated(
+    limits: tasks.Limits { memory: max_steps * bytes_per_step + bytes_for_input },
+    () => {
+      rows = written.map(pattern => Row { pattern, outcome: () })
+      _ = analyse(shape, rows, definitions, Limits {
+        max_steps,
+        max_examples: 10_000,
+      }) catch patterns.TooMuchWork(_) {
+        return false
+      }
+
+      true
+    },
+  )
+}
+
+fn long_name() -> Text { "x".repeat(20_000) }
+
+// The shape named "0" is a pair of pairs, and so on for this many levels.
+fn pairs_of(leaf: Shape, levels: Size) -> Map<Text, Shape> {
+  var definitions = Map.of_pairs([("{levels}", leaf)])
+  for n in 0..levels {
+    definitions["{n}"] = :tuple([:named("{n + 1}"), :named("{n + 1}")])
+  }
+
+  definitions
+}
+
+test "an example pays for each copy of a case's name" {
+  leaf = Shape.variant([Case { name: long_name() }])
+  expect not is_accepted(:named("0"), [], pairs_of(leaf, 100))
+  expect is_accepted(:named("0"), [], pairs_of(leaf, 8))
+}
+
+test "a definition's name isn't copied for each of its parts" {
+  wide = Shape.tuple(List.filled(20_000, Shape.range(0, 1)))
+  expect is_accepted(:named(long_name()), [:wildcard], Map.of_pairs([(long_name(), wide)]))
+}
+
+// Of the tables that we know, this one holds the most memory for each step.
+test "long rows that are copied at every test are paid for" {
+  row = Pattern.tuple(List.filled(520, Pattern.range(0, 1)))
+  expect not is_accepted(:tuple(List.filled(520, Shape.range(0, 1))), List.filled(20, row))
+}
+
+test "many gaps with many positions are paid for" {
+  shape = Shape.variant([
+    Case { name: "wide", fields: List.filled(2_000, Shape.range(0, 0)) },
+    Case { name: "one", fields: [:range(0, 9_999)] },
+  ])
+
+  evens = List.filled_by(3_000, n => Pattern.case("one", [:number(2 * n)]))
+  expect not is_accepted(
+    shape,
+    [Pattern.case("wide", List.filled(2_000, Pattern.number(1)))] + evens,
+  )
+}
