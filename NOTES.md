@@ -20,3 +20,4 @@
 - The tree tests the leftmost undecided part of the first row that can still match, and leaves out a test whose branches are all the same. It needn't be the smallest tree.
 - An example has the numbers nearest to 0 and the smallest cases that its gap allows. Neighbouring cases that are all missing share one example.
 - `select` only checks the parts of a value that it asks about against the shape.
+- A value that I build myself, more than 2,000 levels deep, prints as far as that level and then "…". An example always prints in full.

@@ -172,6 +172,16 @@ test "an example that's too large or too deep to build is refused" {
   expect analyse(:named("0"), rows, chain) fails TooDeep {}
 }
 
+test "the deepest example is printed in full, and a deeper value is cut off" {
+  var chain: Map<Text, Shape> = Map.of_pairs([("1999", flag())])
+  for n in 0..1_999 { chain["{n}"] = :tuple([:named("{n + 1}")]) }
+  var value = analyse(:named("0"), List<Row<Int>>(), chain).uncovered[0]
+  expect "{value}" == "(".repeat(1_999) + "no" + ")".repeat(1_999)
+
+  for _ in 0..200_000 { value = :tuple([value]) }
+  expect "{value}" == "(".repeat(2_000) + "…"
+}
+
 test "the tree can be read, and neighbours with the same answer share a branch" {
   suit = Shape.variant(["clubs", "diamonds", "hearts", "spades"].map(name => Case { name }))
   table = table_of(suit, [:case("spades", [])])

@@ -107,7 +107,22 @@ fn refused_tables() {
   })
 }
 
+// This took minutes when each level of a value copied the text of those inside it.
+fn printed_example() {
+  leaf = Shape.variant([Case { name: "x".repeat(20_000) }])
+  var definitions: Map<Text, Shape> = Map.of_pairs([("1990", leaf)])
+  for n in 0..1_990 {
+    definitions["{n}"] = :tuple(List.filled(if n < 1_978 { 1 } else { 2 }, :named("{n + 1}")))
+  }
+
+  size = "{table_of(:named("0"), [], definitions).uncovered[0]}".size
+  if size != 4_096 * 20_000 + 4_095 * 4 + 1_978 * 2 {
+    fail Unexpected { name: "a deep example with long names", found: "{size} bytes" }
+  }
+}
+
 fn main() {
   accepted_tables()
+  printed_example()
   refused_tables()
 }
