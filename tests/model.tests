@@ -32,7 +32,9 @@ pub fn read_at(value: Value, path: [Int]) -> Reading {
   }
 }
 
-pub data World { definitions: Map<Text, Shape> }
+// If a table's ranges are too wide to try each number, `ends` has every number that one of its
+// shapes or patterns mentions.
+pub data World { definitions: Map<Text, Shape>, ends: List<Int> = [] }
 
 pub fn World.meaning(self, name: Str) -> Shape { @definitions.get(name) else panic("it's defined") }
 
@@ -61,7 +63,7 @@ pub fn World.values(self, shape: Shape, depth: Int, entered: [Text] = []) -> Lis
     :named(name) if depth > 0 => @values(@meaning(name), depth)
     :named(name) if entered.has(name) => []
     :named(name) => @values(@meaning(name), depth, entered + [name])
-    :range(low, high) => List.filled_by(high - low + 1, n => :number(low + n))
+    :range(low, high) => @numbers(low, high).map(number => :number(number))
     :tuple(shapes) => @products(shapes, depth - 1, entered).map(fields => :tuple(fields))
     :variant(cases) => cases.flat_map(case => {
       @products(case.fields, depth - 1, entered).map(fields => Value.case(case.name, fields))
@@ -69,6 +71,14 @@ pub fn World.values(self, shape: Shape, depth: Int, entered: [Text] = []) -> Lis
   }
 
   if depth > 0 { all } else { all.first_items(1) }
+}
+
+// Patterns can't tell apart the numbers between two ends, so the first and the last of them will do.
+fn World.numbers(self, low: Int, high: Int) -> List<Int> {
+  if @ends.is_empty() { return List.filled_by(high - low + 1, n => low + n) }
+
+  near = @ends.flat_map(end => [-1, 0, 1].filter_map(step => end.checked_add(step)))
+  Set.of(near.filter(number => low <= number <= high)).keys()
 }
 
 fn World.products(self, shapes: [Shape], depth: Int, entered: [Text]) -> List<List<Value>> {

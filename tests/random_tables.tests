@@ -1,67 +1,67 @@
 // Compares the package with the model, on every value of many random tables.
 
-import patterns { Case, Limits, Pattern, Row, Shape, Table, Value, analyse }
-import random { Rng }
+import patterns { Limits, Pattern, Row, Shape, Table, Value, analyse }
+import random
+import ./draw { Draw, names }
 import ./model { World, first_matching, read_at }
 
-const names: List<Text> = ["a", "b", "c"]
 const pattern_depth = 3
 
-fn random_shape(edit rng: Rng, depth: Int) -> Shape {
-  match rng.below(if depth > 0 { 8 } else { 3 }) {
-    0 | 1 => {
-      low = rng.below(4) - 2
-      :range(low, low + rng.below(4))
-    }
-    2 => :named(names[rng.below(3)])
-    3 | 4 => :tuple(random_fields(edit rng, depth))
-    else => random_variant(edit rng, depth)
-  }
+// Few rows, over narrow ranges, so that every number is tried.
+fn check_small_table(seed: u64) -> Table<Pattern> {
+  var draw = Draw { rng: random.new(seed) }
+  world = World { definitions: Map.of(names, name => (name, draw.variant(1))) }
+  shape = draw.whole_shape()
+  written = List.filled_by(draw.below(10), _ => draw.pattern(world, shape, pattern_depth))
+  check_table(world, shape, written, 1 + draw.below(20))
 }
 
-fn random_fields(edit rng: Rng, depth: Int) -> List<Shape> {
-  List.filled_by(rng.below(3), _ => random_shape(edit rng, depth - 1))
-}
-
-fn random_variant(edit rng: Rng, depth: Int) -> Shape {
-  :variant(List.filled_by(rng.below(4), n => Case {
-    name: "c{n}",
-    fields: random_fields(edit rng, depth),
-  }))
-}
-
-fn random_pattern(edit rng: Rng, world: World, shape: Shape, depth: Int) -> Pattern {
-  if depth == 0 or rng.below(3 * depth) == 0 { return :wildcard }
-
-  match shape {
-    :named(name) => random_pattern(edit rng, world, world.meaning(name), depth)
-    :range(low, high) => {
-      start = low - 1 + rng.below(high - low + 2)
-      if rng.below(2) == 0 { :number(start + 1) } else { :range(start, start + rng.below(3)) }
-    }
-    :tuple(fields) => :tuple(fields.map(field => random_pattern(edit rng, world, field, depth - 1)))
-    :variant([]) => :wildcard
-    :variant(cases) => {
-      case = cases[rng.below(cases.size)]
-      :case(case.name, case.fields.map(field => random_pattern(edit rng, world, field, depth - 1)))
-    }
-  }
-}
-
-// Checks one random table, and returns it.
-fn check_table(seed: u64) -> Table<Pattern> {
-  var rng = random.new(seed)
-  world = World { definitions: Map.of(names, name => (name, random_variant(edit rng, 1))) }
-  shape = if rng.below(2) == 0 {
-    random_variant(edit rng, 2)
-  } else {
-    Shape.tuple(List.filled_by(2 + rng.below(2), _ => random_shape(edit rng, 1)))
+// Ranges from anywhere in Int, and definitions of every kind.
+fn check_varied_table(seed: u64) -> Table<Pattern> {
+  var draw = Draw { rng: random.new(seed) }
+  draw.ends = List.filled_by(3, _ => draw.far_number())
+  var definitions = Map<Text, Shape>()
+  for at, name in names {
+    // A name only stands for an earlier one, since a circle of names is ill-formed.
+    var meaning = draw.shape(1)
+    while meaning is :named(other) and not names[..at].has(other) { meaning = draw.shape(1) }
+    definitions[name] = meaning
   }
 
-  written =
-    List.filled_by(rng.below(10), _ => random_pattern(edit rng, world, shape, pattern_depth))
+  world = World { definitions, ends: draw.ends }
+  shape = if draw.below(3) == 0 { Shape.named(names[draw.below(3)]) } else { draw.whole_shape() }
+  written = List.filled_by(draw.below(30), _ => draw.pattern(world, shape, pattern_depth))
+  check_table(world, shape, written, 1 + draw.below(20))
+}
+
+// Up to 150 rows on two columns. Most are narrow, so that the later ones can still be selected.
+fn check_long_table(seed: u64) -> Table<Pattern> {
+  var draw = Draw { rng: random.new(seed) }
+  ends = List.filled_by(24, _ => draw.far_number()).sorted()
+  column = Shape.range(ends[draw.below(3)], ends[23 - draw.below(3)])
+  written = List.filled_by(draw.below(151), _ => {
+    Pattern.tuple(List.filled_by(2, _ => {
+      at = draw.below(24)
+      if draw.below(40) == 0 {
+        Pattern.wildcard
+      } else {
+        :range(ends[at], ends[min(at + draw.below(6), 23)])
+      }
+    }))
+  })
+
+  check_table(World { definitions: Map(), ends }, :tuple([column, column]), written, 1_000)
+}
+
+fn check_table(
+  world: World,
+  shape: Shape,
+  written: [Pattern],
+  max_examples: Int,
+) -> Table<Pattern> {
   rows = written.map(pattern => Row { pattern, outcome: pattern })
-  table = analyse(shape, rows, world.definitions, Limits { max_examples: 1 + rng.below(20) })
+  table = analyse(shape, rows, world.definitions, Limits { max_examples })
+  expect table.outcomes == written
 
   var selected = Set<Size?>()
   for value in world.values(shape, pattern_depth) {
@@ -70,7 +70,9 @@ fn check_table(seed: u64) -> Table<Pattern> {
     selected.add(row)
   }
 
-  for row in 0..rows.size { expect table.unreachable.has(row) == not selected.has(row) }
+  expect table.unreachable
+    == List.filled_by(rows.size, row => Size(row)).filter(row => not selected.has(row))
+  expect table.uncovered.size <= max_examples
   expect table.uncovered.is_empty() == not selected.has(none)
   for index, value in table.uncovered {
     expect world.has_shape(value, shape) and first_matching(written, value) is none
@@ -109,14 +111,43 @@ fn walk(table: Table<Pattern>, node: Size, value: Value) -> Size? {
   }
 }
 
-test "a random table is analysed as the model says" (seed: u64) { _ = check_table(seed) }
+test "a random table is analysed as the model says" (seed: u64) { _ = check_small_table(seed) }
+test "so is one with any numbers and definitions" (seed: u64) { _ = check_varied_table(seed) }
 
-test "so are 3,000 fixed ones, which include every kind of result" {
+// Counts the tables by whether they have unreachable rows, and whether they have gaps.
+fn kinds_of_result<E>(
+  count: Size,
+  check: fn(u64) -> Table<Pattern> fails E,
+) -> Map<(Bool, Bool), Int> fails E {
   var kinds = Map<(Bool, Bool), Int>()
-  for seed in 0..3_000 {
-    table = check_table(u64(seed))
+  for seed in 0..count {
+    table = check(u64(seed))
     kinds.increment((table.unreachable.is_empty(), table.uncovered.is_empty()))
   }
 
+  kinds
+}
+
+test "so are 3,000 fixed ones, which include every kind of result" {
+  kinds = kinds_of_result(3_000, check_small_table)
   expect kinds.size == 4 and kinds.all((_, count) => count >= 50)
+}
+
+test "so are 1,000 fixed ones with any numbers and definitions" {
+  set_time_limit(120s)
+  kinds = kinds_of_result(1_000, check_varied_table)
+  expect kinds.size == 4 and kinds.all((_, count) => count >= 10)
+}
+
+test "so are long tables, in which late rows are still selected" {
+  set_time_limit(120s)
+  var late_rows = 0
+  for seed in 0..30 {
+    table = check_long_table(u64(seed))
+    for row in 100..table.outcomes.size {
+      if not table.unreachable.has(row) { late_rows += 1 }
+    }
+  }
+
+  expect late_rows >= 30
 }
