@@ -73,7 +73,8 @@ pub fn World.values(self, shape: Shape, depth: Int, entered: [Text] = []) -> Lis
   if depth > 0 { all } else { all.first_items(1) }
 }
 
-// Patterns can't tell apart the numbers between two ends, so the first and the last of them will do.
+// Patterns can't tell apart the numbers between two ends, so the first and the last of them will
+// do.
 fn World.numbers(self, low: Int, high: Int) -> List<Int> {
   if @ends.is_empty() { return List.filled_by(high - low + 1, n => low + n) }
 
