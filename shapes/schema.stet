@@ -1,7 +1,12 @@
 // Checks a user's shape, and resolves its names into a list of shapes that refer to each other.
 
+part schema_proofs
+
 import ../core/rules { Range }
-import ./sizes { Recipe, size_from, smallest_sizes }
+import ./example { Value }
+import ./meaning { Definitions, fields_of, has_shape, have_shapes, resolved }
+import ./sizes { Recipe, are_sized, can_make, is_closed, size_from, smallest_sizes }
+import ./source { Source }
 
 pub type Shape =
   | range(Int, Int)  // The integers from the first to the second, including both.
@@ -41,21 +46,85 @@ pub data CaseKind { name: Text, fields: List<Size> }
 pub data Variant { cases: List<CaseKind>, numbers: Map<Text, Size>, possible_count: Size }
 
 // The table's own shape comes first. `sizes` is as `smallest_sizes` returns it.
-pub data Schema { kinds: List<Kind>, sizes: List<Size?> }
+pub type Schema {
+  pub readonly kinds: List<Kind>,
+  pub readonly sizes: List<Size?>,
+  pub readonly source: ProofOnly<Source>,
+}
+  claim @kinds.size > 0 and @sizes.size == @kinds.size and @source.is_described_by(@kinds)
+  claim every id, size in @sizes { (size is not none) == @source.has_values(id) }
+  claim every kind in @kinds {
+    if kind is :variant(variant) { is_numbered(variant, @sizes) }
+  }
+
+pub spec fn is_numbered(variant: Variant, sizes: [Size?]) -> Bool {
+  variant.possible_count <= variant.cases.size
+    and (every name, number in variant.numbers {
+      number < variant.cases.size and variant.cases[number].name == name
+    })
+    and every number, case in variant.cases {
+      variant.numbers.get(case.name) == number
+        and (number < variant.possible_count) == are_sized(case.fields, sizes)
+    }
+}
 
 // Only the definitions that the shape leads to are looked at.
 pub fn Schema.new(shape: Shape, definitions: Map<Text, Shape>) -> Schema fails BadShape {
+  claim terminates
+  claim if succeeds {
+    result.source.stands_for(0, shape)
+      and identical(result.source.definitions, SpecMap.of(definitions))
+  }
+
+  var (kinds, source) = kinds_of(shape, definitions)
+  ways = recipes(kinds)
+  prove every recipe in ways { recipe.is_within(kinds.size) }
+  sizes = smallest_sizes(kinds.size, ways)
+  proof sizes_are_right(source, kinds, ways, sizes)
+  for at, edit kind in kinds {
+    invariant source.is_described_by(kinds)
+    invariant every id in 0..at {
+      if kinds[id] is :variant(variant) { is_numbered(variant, sizes) }
+    }
+
+    spec before = kind
+    if edit kind is :variant(variant) { variant = possible_first(variant.cases, sizes) }
+    prove source.describes(kind, at)
+  }
+
+  Schema { kinds, sizes, source }
+}
+
+// Returns the kind of each shape that this one leads to, with its cases not yet numbered.
+fn kinds_of(shape: Shape, definitions: Map<Text, Shape>) -> (List<Kind>, ProofOnly<Source>)
+    fails BadShape {
+  claim terminates
+  claim if succeeds {
+    result.1.is_described_by(result.0)
+      and result.1.stands_for(0, shape)
+      and identical(result.1.definitions, SpecMap.of(definitions))
+  }
+
   var resolver = Resolver { definitions }
   _ = resolver.id_of(shape, none)
   var kinds = List<Kind>()
-  while kinds.size < resolver.found.size { kinds.push(resolver.kind_of(kinds.size)) }
+  while kinds.size < resolver.found.size {
+    decreases (definitions.size - resolver.named_ids.size, resolver.weight_from(kinds.size))
+    invariant kinds.size <= resolver.found.size and identical(resolver.definitions, definitions)
+    invariant resolver.source().stands_for(0, shape)
+    invariant every id, kind in kinds { resolver.source().describes(kind, id) }
 
-  sizes = smallest_sizes(kinds.size, recipes(kinds))
-  for edit kind in kinds {
-    if edit kind is :variant(variant) { variant = possible_first(variant.cases, sizes) }
+    spec before = resolver
+    next = resolver.kind_of(kinds.size)
+    prove every id, kind in kinds { resolver.source().describes(kind, id) } by {
+      still_describes(before.source(), resolver.source(), kind, id)
+    }
+
+    proof less_is_left(before, resolver, kinds.size)
+    kinds.push(next)
   }
 
-  Schema { kinds, sizes }
+  (kinds, proof_only(resolver.source()))
 }
 
 pub fn Schema.has_values(self) -> Bool { @sizes[0] is not none }
@@ -76,6 +145,10 @@ type Resolver {
   found: List<Found> = [],
   named_ids: Map<Text, Size> = Map(),
 }
+  claim every it in @found { it.shape is not :named(_) }
+  claim every name, id in @named_ids {
+    @definitions.has(name) and @source().stands_for(id, :named(name))
+  }
 
 // A shape that isn't just a name, and the definition that it's in. The name is borrowed, since a
 // copy for each part of a definition would take far more memory than the definition does.
@@ -83,9 +156,23 @@ type Found { shape: read Shape, definition: Str? }
 
 fn Resolver.id_of(edit self, shape: Shape, definition: Str?) -> Size fails BadShape {
   from shape, definition
+  claim terminates
+  claim if succeeds {
+    @source().stands_for(result, shape) and @follows(old self, weight(shape))
+  }
 
   var current = Found { shape, definition }, names = Set<Text>(), id = @found.size
+  spec all = SpecMap.of(@definitions)
   while current.shape is :named(name) {
+    decreases @definitions.size - names.size
+    invariant id == @found.size and resolved(current.shape, all) == resolved(shape, all)
+    invariant names.size > 0 or current.shape == shape
+    invariant every met in names {
+      @definitions.has(met)
+        and not @named_ids.has(met)
+        and resolved(:named(met), all) == resolved(shape, all)
+    }
+
     if @named_ids.get(name) is some(known) {
       id = known
       break
@@ -97,23 +184,46 @@ fn Resolver.id_of(edit self, shape: Shape, definition: Str?) -> Size fails BadSh
 
     meaning = @definitions.get(name)
       else fail BadShape { definition: current.definition, fault: :unknown_name(name) }
+    proof name_resolves(name, all)
+    proof pigeonhole(names.keys(), met => met, @definitions.keys())
     current = Found { shape: meaning, definition: name }
   }
 
   if id == @found.size { @found.push(current) }
-  for name in names { @named_ids[name] = id }
+  spec before = self
+  for name in names {
+    invariant @named_ids.size == before.named_ids.size + names.size - _rest.size()
+    invariant every other: Text { not _rest.has(other) or not @named_ids.has(other) }
+
+    @named_ids[name] = id
+  }
+
   id
 }
 
 fn Resolver.ids_of(edit self, shapes: [Shape], definition: Str?) -> List<Size> fails BadShape {
   from shapes, definition
+  claim if succeeds {
+    @source().stand_for(result, shapes) and @follows(old self, shapes.sum(it => weight(it)))
+  }
 
   var ids = List<Size>()
-  for shape in shapes { ids.push(@id_of(shape, definition)) }
+  for at, shape in shapes {
+    invariant @source().stand_for(ids, shapes[..at])
+      and @follows(old self, shapes[..at].sum(it => weight(it)))
+
+    ids.push(@id_of(shape, definition))
+  }
+
   ids
 }
 
 fn Resolver.kind_of(edit self, id: Size) -> Kind fails BadShape {
+  proved require id < @found.size
+  claim if succeeds {
+    @source().describes(result, id) and @follows(old self, weight((old @found)[id].shape) - 1)
+  }
+
   Found { shape, definition } = copy @found[id]
   match shape {
     :range(low, high) => {
@@ -125,20 +235,31 @@ fn Resolver.kind_of(edit self, id: Size) -> Kind fails BadShape {
     }
     :tuple(fields) => :tuple(@ids_of(fields, definition))
     :variant(cases) => {
-      var names = Set<Str>(), resolved = List<CaseKind>()
-      for Case { name, fields } in cases {
+      var names = Set<Str>(), kinds = List<CaseKind>()
+      for at, Case { name, fields } in cases {
+        invariant @follows(
+          old self,
+          cases[..at].sum(case => case.fields.sum(field => weight(field))),
+        )
+        invariant kinds.size == at and kinds.all_distinct(case => case.name)
+        invariant every i, case in kinds {
+          names.has(case.name) and @source().is_case(case, cases[i])
+        }
+
         if not names.add(name) { fail BadShape { definition, fault: :repeated_case(name) } }
-        resolved.push(CaseKind { name, fields: @ids_of(fields, definition) })
+        kinds.push(CaseKind { name, fields: @ids_of(fields, definition) })
       }
 
       // The cases are numbered later, when it's known which of them have values.
-      :variant(Variant { cases: resolved, numbers: Map(), possible_count: 0 })
+      :variant(Variant { cases: kinds, numbers: Map(), possible_count: 0 })
     }
     :named(_) => panic("id_of follows every name")
   }
 }
 
 fn recipes(kinds: [Kind]) -> List<Recipe> {
+  claim are_recipes_of(result, kinds)
+
   var all = List<Recipe>()
   for shape, kind in kinds {
     match kind {
@@ -154,6 +275,10 @@ fn recipes(kinds: [Kind]) -> List<Recipe> {
 }
 
 fn possible_first(declared: [CaseKind], sizes: [Size?]) -> Variant {
+  proved require declared.all_distinct(case => case.name)
+  claim is_numbered(result, sizes) and result.cases.all_distinct(case => case.name)
+  claim every case: CaseKind { result.cases.has(case) == declared.has(case) }
+
   possible = declared.filter(case => size_from(case.fields, sizes) is not none)
   cases = possible + declared.filter(case => size_from(case.fields, sizes) is none)
   var numbers = Map<Text, Size>()

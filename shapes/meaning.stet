@@ -1,0 +1,39 @@
+// What shapes, patterns and values mean, in a user's terms. The package's promises are claimed in
+// these words, and none of them calls the code that it judges.
+
+import ./example { Value }
+import ./schema { Shape }
+
+pub type Definitions = SpecMap<Text, Shape>
+
+// Follows names to the shape that they stand for. It's none if one is undefined, or comes up twice.
+pub spec fn resolved(shape: Shape, definitions: Definitions) -> Shape? {
+  decreases definitions.size()
+  claim result is not some(:named(_))
+
+  :named(name) = shape else return shape
+  resolved(try definitions.get(name), definitions.without(name))
+}
+
+pub spec fn has_shape(value: Value, shape: Shape, definitions: Definitions) -> Bool {
+  body = resolved(shape, definitions) else return false
+  match value {
+    :number(number) => body is :range(low, high) and low <= number <= high
+    :tuple(fields) => body is :tuple(shapes) and have_shapes(fields, shapes, definitions)
+    :case(name, fields) => body is :variant(cases) and any case in cases {
+      case.name == name and have_shapes(fields, case.fields, definitions)
+    }
+  }
+}
+
+pub spec fn have_shapes(fields: [Value], shapes: [Shape], definitions: Definitions) -> Bool {
+  fields.size == shapes.size
+    and every index, field in fields { has_shape(field, shapes[index], definitions) }
+}
+
+pub spec fn fields_of(value: Value) -> [Value] {
+  match value {
+    :number(_) => []
+    :tuple(fields) | :case(_, fields) => fields
+  }
+}

@@ -1,0 +1,58 @@
+// Ties a schema's kinds to the shapes that the user wrote. Only proofs use it.
+
+import ./example { Value }
+import ./meaning { Definitions, has_shape, resolved }
+import ./schema { Case, CaseKind, Kind, Shape }
+
+// `shapes` has the user's shape for each of a schema's indexes.
+pub spec data Source { shapes: List<Shape>, definitions: Definitions }
+
+// Whether the value has the shape with this index.
+pub spec fn Source.has(self, id: Int, value: Value) -> Bool {
+  opaque
+
+  claim if result { 0 <= id < @shapes.size }
+
+  @shapes.get(id) is some(shape) and has_shape(value, shape, @definitions)
+}
+
+pub spec fn Source.has_all(self, ids: [Size], fields: [Value]) -> Bool {
+  fields.size == ids.size and every index, field in fields { @has(ids[index], field) }
+}
+
+pub spec fn Source.has_values(self, id: Int) -> Bool {
+  any value: Value { @has(id, value) }
+}
+
+pub spec fn Source.stands_for(self, id: Size, shape: Shape) -> Bool {
+  id < @shapes.size and resolved(shape, @definitions) == @shapes[id]
+}
+
+pub spec fn Source.stand_for(self, ids: [Size], shapes: [Shape]) -> Bool {
+  ids.size == shapes.size and every index, id in ids { @stands_for(id, shapes[index]) }
+}
+
+pub spec fn Source.is_described_by(self, kinds: [Kind]) -> Bool {
+  kinds.size == @shapes.size and every id, kind in kinds { @describes(kind, id) }
+}
+
+// Whether the kind is the shape with this index. A variant's cases may be in any order.
+pub spec fn Source.describes(self, kind: Kind, id: Int) -> Bool {
+  shape = @shapes.get(id) else return false
+  match kind {
+    :range(range) => shape == :range(range.low, range.high)
+    :tuple(ids) => shape is :tuple(fields) and @stand_for(ids, fields)
+    :variant(variant) => shape is :variant(cases)
+      and variant.cases.all_distinct(case => case.name)
+      and (every case in variant.cases {
+        any written in cases { @is_case(case, written) }
+      })
+      and every written in cases {
+        any case in variant.cases { @is_case(case, written) }
+      }
+  }
+}
+
+pub spec fn Source.is_case(self, case: CaseKind, written: Case) -> Bool {
+  case.name == written.name and @stand_for(case.fields, written.fields)
+}
