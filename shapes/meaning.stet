@@ -2,6 +2,7 @@
 // these words, and none of them calls the code that it judges.
 
 import ./example { Value }
+import ./pattern { Pattern }
 import ./schema { Shape }
 
 pub type Definitions = SpecMap<Text, Shape>
@@ -36,4 +37,23 @@ pub spec fn fields_of(value: Value) -> [Value] {
     :number(_) => []
     :tuple(fields) | :case(_, fields) => fields
   }
+}
+
+// Whether the pattern is well formed for the shape. Its numbers needn't be in the shape's range.
+pub spec fn fits_shape(pattern: Pattern, shape: Shape, definitions: Definitions) -> Bool {
+  body = resolved(shape, definitions) else return false
+  match pattern {
+    :wildcard => true
+    :number(_) => body is :range(_, _)
+    :range(low, high) => body is :range(_, _) and low <= high
+    :tuple(fields) => body is :tuple(shapes) and fit_shapes(fields, shapes, definitions)
+    :case(name, fields) => body is :variant(cases) and any case in cases {
+      case.name == name and fit_shapes(fields, case.fields, definitions)
+    }
+  }
+}
+
+pub spec fn fit_shapes(fields: [Pattern], shapes: [Shape], definitions: Definitions) -> Bool {
+  fields.size == shapes.size
+    and every index, field in fields { fits_shape(field, shapes[index], definitions) }
 }

@@ -1,6 +1,7 @@
 // Patterns, and the check that one fits its shape.
 
 import ./schema { Kind, Schema }
+import ./source { patterns_of_kind }
 
 // Patterns and examples are walked by recursion, so this keeps them from overflowing the stack.
 pub const max_nesting = 2_000
@@ -40,6 +41,9 @@ BadPattern is Shown {
 
 // Checks every part of the pattern, even one that no value could reach.
 pub fn check(schema: Schema, row: Size, pattern: Pattern) fails BadPattern | TooDeep {
+  claim if succeeds { schema.source.fits(0, pattern) }
+  claim if fails BadPattern(bad) { bad.row == row and not schema.source.fits(0, pattern) }
+
   var path = List<Int>()
   if first_fault(schema, 0, pattern, edit path) is some(fault) {
     fail BadPattern { row, path, fault }
@@ -50,7 +54,10 @@ pub fn check(schema: Schema, row: Size, pattern: Pattern) fails BadPattern | Too
 fn first_fault(schema: Schema, shape: Size, pattern: Pattern, edit path: List<Int>) -> PatternFault?
     fails TooDeep {
   max_depth max_nesting
+  proved require shape < schema.kinds.size
+  claim if succeeds { (result is none) == schema.source.fits(shape, pattern) }
 
+  proof patterns_of_kind(schema.source, schema.kinds[shape], shape, pattern)
   (shapes, patterns) = match (schema.kinds[shape], pattern) {
     (_, :wildcard) | (:range(_), :number(_)) => return none
     (:range(_), :range(low, high)) => return if low > high {
@@ -69,7 +76,10 @@ fn first_fault(schema: Schema, shape: Size, pattern: Pattern, edit path: List<In
   }
 
   if shapes.size != patterns.size { return :field_count(shapes.size, patterns.size) }
+  prove schema.source.fits(shape, pattern) == schema.source.fits_all(shapes, patterns)
   for index, field in patterns {
+    invariant every i in 0..index { schema.source.fits(shapes[i], patterns[i]) }
+
     path.push(index)
     if first_fault(schema, shapes[index], field, edit path) is some(fault) { return fault }
     _ = path.pop()

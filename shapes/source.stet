@@ -1,7 +1,8 @@
 // Ties a schema's kinds to the shapes that the user wrote. Only proofs use it.
 
 import ./example { Value }
-import ./meaning { Definitions, has_shape, resolved }
+import ./meaning { Definitions, fit_shapes, fits_shape, has_shape, resolved }
+import ./pattern { Pattern }
 import ./schema { Case, CaseKind, Kind, Shape }
 
 // `shapes` has the user's shape for each of a schema's indexes.
@@ -22,6 +23,17 @@ pub spec fn Source.has_all(self, ids: [Size], fields: [Value]) -> Bool {
 
 pub spec fn Source.has_values(self, id: Int) -> Bool {
   any value: Value { @has(id, value) }
+}
+
+// Whether the pattern is well formed for the shape with this index.
+pub spec fn Source.fits(self, id: Int, pattern: Pattern) -> Bool {
+  opaque
+
+  @shapes.get(id) is some(shape) and fits_shape(pattern, shape, @definitions)
+}
+
+pub spec fn Source.fits_all(self, ids: [Size], fields: [Pattern]) -> Bool {
+  fields.size == ids.size and every index, field in fields { @fits(ids[index], field) }
 }
 
 pub spec fn Source.stands_for(self, id: Size, shape: Shape) -> Bool {
@@ -55,4 +67,47 @@ pub spec fn Source.describes(self, kind: Kind, id: Int) -> Bool {
 
 pub spec fn Source.is_case(self, case: CaseKind, written: Case) -> Bool {
   case.name == written.name and @stand_for(case.fields, written.fields)
+}
+
+// Says which patterns fit a shape, by its kind.
+pub proof fn patterns_of_kind(source: Source, kind: Kind, id: Int, pattern: Pattern) {
+  require source.describes(kind, id)
+  claim source.fits(id, pattern) == match pattern {
+    :wildcard => true
+    :number(_) => kind is :range(_)
+    :range(low, high) => kind is :range(_) and low <= high
+    :tuple(fields) => kind is :tuple(ids) and source.fits_all(ids, fields)
+    :case(name, fields) => kind is :variant(variant)
+      and any case in variant.cases { case.name == name and source.fits_all(case.fields, fields) }
+  }
+
+  if pattern is :tuple(fields) | :case(_, fields) {
+    prove every ids: List<Size> {
+      every shapes: List<Shape> {
+        if source.stand_for(ids, shapes) {
+          source.fits_all(ids, fields) == fit_shapes(fields, shapes, source.definitions)
+        }
+      }
+    } by {
+      same_fit_of_fields(source, ids, shapes, fields)
+    }
+  }
+}
+
+proof fn same_fit_of_fields(source: Source, ids: [Size], shapes: [Shape], fields: [Pattern]) {
+  require source.stand_for(ids, shapes)
+  claim source.fits_all(ids, fields) == fit_shapes(fields, shapes, source.definitions)
+
+  if fields.size == ids.size {
+    prove every index, field in fields {
+      source.fits(ids[index], field) == fits_shape(field, shapes[index], source.definitions)
+    } by {
+      same_fit(source, ids[index], shapes[index], field)
+    }
+  }
+}
+
+pub proof fn same_fit(source: Source, id: Size, shape: Shape, pattern: Pattern) {
+  require source.stands_for(id, shape)
+  claim source.fits(id, pattern) == fits_shape(pattern, shape, source.definitions)
 }
