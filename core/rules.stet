@@ -32,9 +32,11 @@ pub spec fn is_inside(point: [Int], ranges: [Range]) -> Bool {
   point.size == ranges.size and every position, range in ranges { is_in(point, position, range) }
 }
 
-pub spec fn matches(rule: Rule, point: [Int]) -> Bool {
-  every condition in rule.conditions { is_in(point, condition.position, condition.range) }
+pub spec fn all_hold(conditions: [Condition], point: [Int]) -> Bool {
+  every condition in conditions { is_in(point, condition.position, condition.range) }
 }
+
+pub spec fn matches(rule: Rule, point: [Int]) -> Bool { all_hold(rule.conditions, point) }
 
 // The row that's selected by trying each rule in order.
 pub spec fn first_match(rules: [Rule], point: [Int]) -> Size? {
@@ -42,10 +44,32 @@ pub spec fn first_match(rules: [Rule], point: [Int]) -> Size? {
   if matches(first, point) { first.row } else { first_match(rules[1..], point) }
 }
 
-// Whether two lists of rules select the same row whenever the number at `position` is in `range`.
+// Whether testing the conditions in order, until one fails, looks at the number at `position`.
+pub spec fn gets_to(conditions: [Condition], point: [Int], position: Int) -> Bool {
+  claim if result {
+    any condition in conditions { condition.position == position }
+  }
+
+  claim if conditions.size > 0 and conditions[0].position == position { result }
+
+  last = conditions.last() else return false
+  earlier = conditions[..conditions.size - 1]
+  gets_to(earlier, point, position) or (all_hold(earlier, point) and last.position == position)
+}
+
+pub spec fn looks_at(rules: [Rule], point: [Int], position: Int) -> Bool {
+  any rule in rules { gets_to(rule.conditions, point, position) }
+}
+
+// Whether `a` can stand in for `b` whenever the number at `position` is in `range`. It has to
+// select the same row, and look at nothing more.
 pub spec fn agree(a: [Rule], b: [Rule], position: Int, range: Range) -> Bool {
   every point: List<Int> {
-    if is_in(point, position, range) { first_match(a, point) == first_match(b, point) }
+    if is_in(point, position, range) {
+      first_match(a, point) == first_match(b, point) and every other: Size {
+        if looks_at(a, point, other) { looks_at(b, point, other) }
+      }
+    }
   }
 }
 
@@ -69,6 +93,14 @@ pub fn narrow(rules: [Rule], position: Size, range: Range) -> List<Rule> {
     invariant every point: List<Int> {
       if is_in(point, position, range) {
         (first_match(left, point) else first_match(rules[at..], point)) == first_match(rules, point)
+      }
+    }
+
+    invariant every point: List<Int> {
+      every other: Size {
+        if is_in(point, position, range) and looks_at(left, point, other) {
+          looks_at(rules, point, other)
+        }
       }
     }
 
@@ -101,6 +133,18 @@ fn Rule.narrowed(self, position: Size, range: Range) -> Rule? {
     }
   }
 
+  claim every point: List<Int> {
+    every other: Size {
+      if is_in(point, position, range)
+          and result is some(rule)
+          and gets_to(rule.conditions, point, other) {
+        gets_to(@conditions, point, other)
+      }
+    }
+  } by {
+    without_settled(@conditions, position, range, point, other)
+  }
+
   if @conditions.any(it => it.position == position and not it.range.overlaps(range)) { return none }
   if not @conditions.any(it => it.is_settled(position, range)) { return self }
 
@@ -120,4 +164,23 @@ pub spec fn is_open(condition: Condition, position: Int, range: Range) -> Bool {
 
 proof fn first_match_of_joined(a: [Rule], b: [Rule], point: [Int]) {
   claim first_match(a + b, point) == (first_match(a, point) else first_match(b, point))
+}
+
+// Leaving out conditions that hold doesn't bring a rule to any new position.
+proof fn without_settled(
+  conditions: [Condition],
+  position: Size,
+  range: Range,
+  point: [Int],
+  other: Int,
+) {
+  require is_in(point, position, range)
+
+  spec open = conditions.filter(it => not it.is_settled(position, range))
+  claim all_hold(open, point) == all_hold(conditions, point)
+  claim if gets_to(open, point, other) { gets_to(conditions, point, other) }
+
+  if conditions.size > 0 {
+    without_settled(conditions[..conditions.size - 1], position, range, point, other)
+  }
 }

@@ -3,10 +3,13 @@
 part solve_proofs
 
 import ./budget { Budget, TooMuchWork }
-import ./rules { Condition, Range, Rule, first_match, has_condition, is_in, is_inside, tiles }
+import ./rules {
+  Condition, Range, Rule, first_match, has_condition, is_in, is_inside, looks_at, tiles,
+}
 import ./split { Piece, is_piece_of, split }
 import ./tree {
-  Branch, Builder, Node, Tree, answer_from, fits, is_well_formed, finds_a_branch, reaches_a_leaf,
+  Branch, Builder, Node, Tree, answer_from, branch_index, fits, is_well_formed, finds_a_branch,
+  reaches_a_leaf, same_way, times_tested,
 }
 
 // The tree is built by recursion, with a level for each test, so this protects the stack.
@@ -153,7 +156,7 @@ fn Solver.decide(edit self, rules: [Rule], edit budget: Budget) -> Size
       still_serves(before, @builder.nodes, earlier, position, rules, @problem.domains)
     }
 
-    prove serves(@builder.nodes, branch, position, rules, @problem.domains)
+    proof piece_serves(@builder.nodes, branch, piece, position, rules, @problem.domains)
     add_branch(edit branches, branch)
   }
 
@@ -176,6 +179,7 @@ fn Solver.add_test(
     serves(@builder.nodes, branch, position, rules, @problem.domains)
   }
 
+  proved require starts_with(rules, position)
   claim decides(@builder.nodes, result, rules, @problem.domains)
   claim (old @builder.nodes).is_prefix_of(@builder.nodes)
   claim identical(self, Solver { ..old self, builder: @builder })
@@ -202,7 +206,11 @@ fn Solver.add(edit self, take node: Node) -> Size {
   claim identical(self, Solver { ..old self, builder: @builder })
 
   id = @builder.add(node)
-  prove every rules, known in @decided { decides(@builder.nodes, known, rules, @problem.domains) }
+  prove every rules, known in @decided {
+    decides(@builder.nodes, known, rules, @problem.domains)
+  } by {
+    still_decides(old @builder.nodes, @builder.nodes, known, rules, @problem.domains)
+  }
 
   id
 }
@@ -227,10 +235,15 @@ pub fn Solution.without_points(row_count: Size) -> Solution {
   }
 }
 
-// Whether the node answers as the rules do, for every point.
+// Whether the node answers as the rules do, for every point. On the way it may only test what the
+// rules look at, and nothing twice.
 pub spec fn decides(nodes: [Node], id: Int, rules: [Rule], domains: [Range]) -> Bool {
   0 <= id < nodes.size and every point: List<Int> {
-    if is_inside(point, domains) { answer_from(nodes, id, point) == first_match(rules, point) }
+    if is_inside(point, domains) {
+      answer_from(nodes, id, point) == first_match(rules, point) and every position: Size {
+        times_tested(nodes, id, point, position) <= Int(looks_at(rules, point, position))
+      }
+    }
   }
 }
 

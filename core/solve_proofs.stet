@@ -12,9 +12,16 @@ spec fn serves(
 ) -> Bool {
   branch.next < nodes.size and every point: List<Int> {
     if is_inside(point, domains) and is_in(point, position, branch.range) {
-      answer_from(nodes, branch.next, point) == first_match(rules, point)
+      answer_from(nodes, branch.next, point) == first_match(rules, point) and every other: Size {
+        times_tested(nodes, branch.next, point, other)
+          <= Int(other != position and looks_at(rules, point, other))
+      }
     }
   }
+}
+
+spec fn starts_with(rules: [Rule], position: Int) -> Bool {
+  rules.size > 0 and rules[0].conditions.size > 0 and rules[0].conditions[0].position == position
 }
 
 // Whether the branches cover the numbers from low to high, in order.
@@ -45,6 +52,45 @@ proof fn still_serves(
 ) {
   require nodes.is_prefix_of(more) and serves(nodes, branch, position, rules, domains)
   claim serves(more, branch, position, rules, domains)
+
+  prove every point: List<Int> {
+    answer_from(more, branch.next, point) == answer_from(nodes, branch.next, point)
+      and every other: Size {
+        times_tested(more, branch.next, point, other)
+          == times_tested(nodes, branch.next, point, other)
+      }
+  } by {
+    same_way(nodes, more, branch.next, point)
+  }
+}
+
+proof fn still_decides(nodes: [Node], more: [Node], id: Int, rules: [Rule], domains: [Range]) {
+  require nodes.is_prefix_of(more) and decides(nodes, id, rules, domains)
+  claim decides(more, id, rules, domains)
+
+  prove every point: List<Int> {
+    answer_from(more, id, point) == answer_from(nodes, id, point) and every other: Size {
+      times_tested(more, id, point, other) == times_tested(nodes, id, point, other)
+    }
+  } by {
+    same_way(nodes, more, id, point)
+  }
+}
+
+// A piece's rules don't mention the position, so the node that decides them doesn't test it again.
+proof fn piece_serves(
+  nodes: [Node],
+  branch: Branch,
+  piece: Piece,
+  position: Size,
+  rules: [Rule],
+  domains: [Range],
+) {
+  require position < domains.size and is_piece_of(piece, rules, position, domains[position])
+  require branch.range == piece.range and decides(nodes, branch.next, piece.rules, domains)
+  claim serves(nodes, branch, position, rules, domains)
+
+  prove every point: List<Int> { not looks_at(piece.rules, point, position) }
 }
 
 // A test is right if each of its branches is.
@@ -60,12 +106,21 @@ proof fn test_decides(
   require nodes.is_prefix_of(more) and is_well_formed(more, domains)
   require 0 <= id < more.size and more[id] == :test(position, branches)
   require every branch in branches { serves(nodes, branch, position, rules, domains) }
+  require starts_with(rules, position)
   claim decides(more, id, rules, domains)
 
   prove every point: List<Int> {
-    if is_inside(point, domains) { answer_from(more, id, point) == first_match(rules, point) }
+    if is_inside(point, domains) {
+      answer_from(more, id, point) == first_match(rules, point) and every other: Size {
+        times_tested(more, id, point, other) <= Int(looks_at(rules, point, other))
+      }
+    }
   } by {
     finds_a_branch(branches, domains[position], point[position])
+    prove looks_at(rules, point, position)
+    if branch_index(branches, point[position]) is some(index) {
+      same_way(nodes, more, branches[index].next, point)
+    }
   }
 }
 

@@ -83,6 +83,18 @@ pub spec fn answer_from(nodes: [Node], id: Int, point: [Int]) -> Size? {
   }
 }
 
+// How many times a point is tested at `position` on its way from this node.
+pub spec fn times_tested(nodes: [Node], id: Int, point: [Int], position: Int) -> Int {
+  decreases max(id, 0)
+  claim result >= 0
+
+  some(:test(tested, branches)) = nodes.get(id) else return 0
+  number = point.get(tested) else return 0
+  index = branch_index(branches, number) else return 0
+  next = branches[index].next
+  Int(tested == position) + if next < id { times_tested(nodes, next, point, position) } else { 0 }
+}
+
 pub spec fn branch_index(branches: [Branch], number: Int) -> Int? {
   branches.find_where(branch => number <= branch.range.high)
 }
@@ -157,5 +169,23 @@ pub proof fn reaches_a_leaf(nodes: [Node], domains: [Range], id: Int, point: [In
     if branch_index(branches, point[position]) is some(index) {
       reaches_a_leaf(nodes, domains, branches[index].next, point)
     }
+  }
+}
+
+// Adding nodes doesn't change the way from those that were there.
+pub proof fn same_way(nodes: [Node], more: [Node], id: Int, point: [Int]) {
+  require nodes.is_prefix_of(more) and id < nodes.size
+  claim answer_from(more, id, point) == answer_from(nodes, id, point)
+  claim every position: Size {
+    times_tested(more, id, point, position) == times_tested(nodes, id, point, position)
+  }
+
+  decreases max(id, 0)
+
+  if nodes.get(id) is some(:test(tested, branches))
+      and point.get(tested) is some(number)
+      and branch_index(branches, number) is some(index)
+      and branches[index].next < id {
+    same_way(nodes, more, branches[index].next, point)
   }
 }
