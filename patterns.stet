@@ -134,7 +134,7 @@ pub fn Table.node(self, number: Size) -> Node {
     :answer(some(row)) => :row(row)
     :answer(none) => :no_row
     :test(id, branches) => {
-      Position { path, shape } = @positions.all[id]
+      Position { path, shape, route: _ } = @positions.all[id]
       :test(path, branches.map(it => Branch {
         choice: choice(@schema.kinds[shape], it.range),
         next: it.next,

@@ -57,3 +57,23 @@ pub spec fn fit_shapes(fields: [Pattern], shapes: [Shape], definitions: Definiti
   fields.size == shapes.size
     and every index, field in fields { fits_shape(field, shapes[index], definitions) }
 }
+
+pub spec fn matches(pattern: Pattern, value: Value) -> Bool {
+  match pattern {
+    :wildcard => true
+    :number(wanted) => value is :number(number) and number == wanted
+    :range(low, high) => value is :number(number) and low <= number <= high
+    :tuple(wanted) => value is :tuple(fields) and all_match(wanted, fields)
+    :case(case, wanted) =>
+      value is :case(name, fields) and name == case and all_match(wanted, fields)
+  }
+}
+
+pub spec fn all_match(wanted: [Pattern], fields: [Value]) -> Bool {
+  wanted.size == fields.size and every index, pattern in wanted { matches(pattern, fields[index]) }
+}
+
+// The row that's selected by trying each in order.
+pub spec fn first_matching(rows: [Pattern], value: Value) -> Int? {
+  rows.find_where(pattern => matches(pattern, value))
+}

@@ -1,23 +1,114 @@
 // Reduces patterns to rules, by numbering the positions in a value that they look at.
 
-import ../core/budget { Budget, TooMuchWork }
-import ../core/rules { Condition, Range, Rule }
-import ./pattern { Pattern, max_nesting }
-import ./schema { Schema }
+part positions_proofs
 
-// A part of a value. `path` has the index of each field on the way to it.
-pub data Position { path: List<Int>, shape: Size }
+import ../core/budget { Budget, TooMuchWork }
+import ../core/rules { Condition, Range, Rule, all_hold, gets_to }
+import ./example { Value }
+import ./meaning { all_match, fields_of, matches }
+import ./pattern { Pattern, max_nesting }
+import ./schema { Kind, Schema, by_parts, has_possible_fields }
+import ./source { patterns_of_kind }
+
+// A part of a value. `path` has the index of each field on the way to it, and `route` has the cases
+// too.
+pub data Position { path: List<Int>, shape: Size, route: ProofOnly<List<Step>> }
+
+// A step into a field, from a part that has this shape.
+pub spec data Step { shape: Size, field: Field }
 
 // The same field of two different cases is two positions, so each position has just one shape. A
 // tuple counts as case 0.
 pub data Field { parent: Size, case: Size, index: Size }
 
 // Position 0 is the whole value. There are none inside a case that has no values.
-pub type Positions { pub readonly all: List<Position>, ids: Map<Field, Size> = Map() }
+pub type Positions { pub readonly all: List<Position>, pub readonly ids: Map<Field, Size> = Map() }
 
-pub fn Positions.new() -> Positions { Positions { all: [Position { path: [], shape: 0 }] } }
+pub fn Positions.new() -> Positions {
+  Positions { all: [Position { path: [], shape: 0, route: proof_only([]) }] }
+}
 
 pub fn Positions.find(self, field: Field) -> Size? { @ids.get(field) }
+
+// Whether the positions form a tree of the parts that the schema's values can have.
+pub spec fn Positions.are_in(self, schema: Schema) -> Bool {
+  @all.size > 0
+    and @all[0].shape == 0
+    and @all[0].path.is_empty()
+    and @all[0].route.is_empty()
+    and (every position in @all { schema.is_possible(position.shape) })
+    and (every id in 1..@all.size {
+      @all[id].route.last() is some(step) and @ids.get(step.field) == id
+    })
+    and every field, id in @ids {
+      field.parent < id < @all.size and is_field(@all[id], @all[field.parent], field, schema)
+    }
+}
+
+pub spec fn is_field(position: Position, parent: Position, field: Field, schema: Schema) -> Bool {
+  position.path == parent.path + [field.index]
+    and position.route == parent.route + [Step { shape: parent.shape, field }]
+    and schema.kinds.get(parent.shape) is some(kind)
+    and kind.fields(field.case).get(field.index) == position.shape
+}
+
+// The part of a value at the end of a route, or none if the value has another case on the way.
+pub spec fn part_on(route: [Step], value: Value, schema: Schema) -> Value? {
+  step = route.last() else return value
+  parent = try part_on(route[..route.size - 1], value, schema)
+  kind = try schema.kinds.get(step.shape)
+  if kind.number_of(parent) == step.field.case {
+    fields_of(parent).get(step.field.index)
+  } else {
+    none
+  }
+}
+
+// A value, and a point that may stand for it.
+pub spec data Sample { value: Value, point: List<Int> }
+
+pub spec fn Positions.part(self, schema: Schema, id: Int, value: Value) -> Value? {
+  position = try @all.get(id)
+  part_on(position.route, value, schema)
+}
+
+// Whether each part that the value has is of its position's shape, and has its number in the point.
+pub spec fn Positions.encode(self, schema: Schema, sample: Sample) -> Bool {
+  every id, position in @all {
+    if part_on(position.route, sample.value, schema) is some(part) {
+      schema.source.has(position.shape, part)
+        and id < sample.point.size
+        and schema.kinds.get(position.shape) is some(kind)
+        and kind.number_of(part) == sample.point[id]
+    }
+  }
+}
+
+// Whether testing the conditions in order only looks at parts that the value has.
+pub spec fn Positions.stay_inside(
+  self,
+  schema: Schema,
+  conditions: [Condition],
+  sample: Sample,
+) -> Bool {
+  every id: Size {
+    if gets_to(conditions, sample.point, id) { @part(schema, id, sample.value) is not none }
+  }
+}
+
+// Whether the conditions hold just when `is_match` says, and are safe to test in order. Conditions
+// that aren't possible never hold.
+pub spec fn Positions.express(
+  self,
+  schema: Schema,
+  conditions: [Condition],
+  is_possible: Bool,
+  sample: Sample,
+  is_match: Bool,
+) -> Bool {
+  is_match == (is_possible and all_hold(conditions, sample.point))
+    and @stay_inside(schema, conditions, sample)
+}
 
 // Returns the rule for a pattern that has been checked, or none if it needs a case with no values.
 pub fn Positions.rule_for(
@@ -27,6 +118,24 @@ pub fn Positions.rule_for(
   pattern: Pattern,
   edit budget: Budget,
 ) -> Rule? fails TooMuchWork | TooDeep {
+  proved require @are_in(schema) and schema.source.fits(0, pattern)
+  claim if succeeds { @are_in(schema) and (old @all).is_prefix_of(@all) }
+  claim if succeeds and result is some(rule) {
+    rule.row == row and every condition in rule.conditions { condition.position < @all.size }
+  }
+
+  claim if succeeds {
+    every sample: Sample {
+      if @encode(schema, sample) {
+        if result is some(rule) {
+          @express(schema, rule.conditions, true, sample, matches(pattern, sample.value))
+        } else {
+          not matches(pattern, sample.value)
+        }
+      }
+    }
+  }
+
   var conditions = List<Condition>()
   if not @add_conditions(schema, 0, pattern, edit conditions, edit budget) { return none }
   Rule { row, conditions: Frozen.of(conditions) }
@@ -43,49 +152,194 @@ fn Positions.add_conditions(
   edit budget: Budget,
 ) -> Bool fails TooMuchWork | TooDeep {
   max_depth max_nesting
+  proved require @are_in(schema)
+    and position < @all.size
+    and schema.source.fits(@all[position].shape, pattern)
+  proved require every condition in conditions { condition.position < @all.size }
+  claim if succeeds { @are_in(schema) and (old @all).is_prefix_of(@all) }
+  claim if succeeds {
+    every condition in conditions { condition.position < @all.size }
+  }
 
+  claim if succeeds {
+    every sample: Sample {
+      if @encode(schema, sample) and (old self).lead_to(schema, old conditions, position, sample) {
+        @express(
+          schema,
+          conditions,
+          result,
+          sample,
+          all_hold(old conditions, sample.point)
+            and @part(schema, position, sample.value) is some(part)
+            and matches(pattern, part),
+        )
+      }
+    }
+  }
+
+  proof patterns_of_kind(
+    schema.source,
+    schema.kinds[@all[position].shape],
+    @all[position].shape,
+    pattern,
+  )
   (case, shapes, patterns) = match (schema.kinds[@all[position].shape], pattern) {
     (_, :wildcard) => return true
     (_, :number(number)) => {
-      conditions.push(between(position, number, number))
+      @add_between(schema, position, number, number, edit conditions)
       return true
     }
     (_, :range(low, high)) => {
-      conditions.push(between(position, low, high))
+      @add_between(schema, position, low, high, edit conditions)
       return true
     }
     (:tuple(shapes), :tuple(patterns)) => (Size(0), shapes[..], patterns[..])
     (:variant(variant), :case(name, patterns)) => {
       number = variant.numbers.get(name) else panic("the pattern has been checked")
-      if number >= variant.possible_count { return false }
-      conditions.push(between(position, number, number))
+      if number >= variant.possible_count {
+        prove every sample: Sample {
+          if @encode(schema, sample) and @part(schema, position, sample.value) is some(part) {
+            not matches(pattern, part)
+          }
+        } by {
+          if @part(schema, position, sample.value) is some(part) {
+            by_parts(schema, @all[position].shape, part)
+          }
+        }
+
+        return false
+      }
+
+      @add_between(schema, position, number, number, edit conditions)
       (number, variant.cases[number].fields[..], patterns[..])
     }
     else => panic("the pattern has been checked")
   }
 
+  spec shape = @all[position].shape
+  prove shapes == schema.kinds[shape].fields(case) and schema.source.fits_all(shapes, patterns)
+  proof has_possible_fields(schema, shape, case)
+  prove every part: Value {
+    if schema.source.has(shape, part) {
+      matches(pattern, part) == starts_to_match(schema.kinds[shape], case, patterns, part)
+    }
+  } by {
+    by_parts(schema, shape, part)
+  }
+
   for index, field in patterns {
-    if field is :wildcard { continue }
-    inner = @add(Field { parent: position, case, index }, shapes[index], edit budget)
-    if not @add_conditions(schema, inner, field, edit conditions, edit budget) { return false }
+    invariant @are_in(schema) and (old @all).is_prefix_of(@all)
+    invariant every condition in conditions { condition.position < @all.size }
+    invariant every sample: Sample {
+      if @encode(schema, sample) and (old self).lead_to(schema, old conditions, position, sample) {
+        @express(
+          schema,
+          conditions,
+          true,
+          sample,
+          all_hold(old conditions, sample.point)
+            and @part(schema, position, sample.value) is some(part)
+            and starts_to_match(schema.kinds[shape], case, patterns[..index], part),
+        )
+      }
+    }
+
+    if field is :wildcard {
+      prove every part: Value {
+        if schema.source.has(shape, part) {
+          starts_to_match(schema.kinds[shape], case, patterns[..index + 1], part)
+            == starts_to_match(schema.kinds[shape], case, patterns[..index], part)
+        }
+      } by {
+        by_parts(schema, shape, part)
+      }
+
+      continue
+    }
+
+    spec before = self
+    spec earlier = conditions
+    inner =
+      @add(Field { parent: position, case, index }, shapes[index], proof_only(schema), edit budget)
+    spec middle = self
+    is_possible = @add_conditions(schema, inner, field, edit conditions, edit budget)
+    prove every sample: Sample {
+      if @encode(schema, sample) and (old self).lead_to(schema, old conditions, position, sample) {
+        @express(
+          schema,
+          conditions,
+          is_possible,
+          sample,
+          all_hold(old conditions, sample.point)
+            and @part(schema, position, sample.value) is some(part)
+            and starts_to_match(schema.kinds[shape], case, patterns[..index + 1], part),
+        )
+      }
+    } by {
+      with_more_positions(before, middle, schema, earlier, sample)
+      with_more_positions(middle, self, schema, earlier, sample)
+      prove before.encode(schema, sample)
+      prove before.part(schema, position, sample.value) == @part(schema, position, sample.value)
+      prove middle.part(schema, inner, sample.value) == @part(schema, inner, sample.value)
+      next_field(middle, schema, position, inner, case, patterns, index, sample)
+      prove middle.part(schema, position, sample.value) == @part(schema, position, sample.value)
+      prove middle.lead_to(schema, earlier, inner, sample)
+    }
+
+    if not is_possible { return false }
   }
 
   true
 }
 
-fn between(position: Size, low: Int, high: Int) -> Condition {
-  Condition { position, range: Range { low, high } }
+fn Positions.add_between(
+  self,
+  schema: Schema,
+  position: Size,
+  low: Int,
+  high: Int,
+  edit conditions: List<Condition>,
+) {
+  proved require low <= high
+  claim conditions == old conditions + [Condition { position, range: Range { low, high } }]
+  claim every sample: Sample {
+    if @lead_to(schema, old conditions, position, sample) {
+      @stay_inside(schema, conditions, sample)
+    }
+  }
+
+  conditions.push(Condition { position, range: Range { low, high } })
 }
 
 // Returns the field's position, and numbers it if it's new.
-fn Positions.add(edit self, field: Field, shape: Size, edit budget: Budget) -> Size
-    fails TooMuchWork {
+fn Positions.add(
+  edit self,
+  field: Field,
+  shape: Size,
+  schema: ProofOnly<Schema>,
+  edit budget: Budget,
+) -> Size fails TooMuchWork {
+  proved require @are_in(schema) and field.parent < @all.size and schema.is_possible(shape)
+  proved require schema.kinds[@all[field.parent].shape].fields(field.case).get(field.index) == shape
+  claim if succeeds {
+    @are_in(schema) and (old @all).is_prefix_of(@all) and @ids.get(field) == result
+  }
+
+  claim if succeeds { result < @all.size and @all[result].shape == shape }
+
   if @find(field) is some(id) { return id }
 
-  path = @all[field.parent].path + [field.index]
+  parent = @all[field.parent]
+  path = parent.path + [field.index]
   budget.spend(path.size)
+  position = Position {
+    path,
+    shape,
+    route: proof_only(parent.route + [Step { shape: parent.shape, field }]),
+  }
+
   id = @all.size
   @ids[field] = id
-  @all.push(Position { path, shape })
+  @all.push(position)
   id
 }

@@ -131,10 +131,86 @@ pub fn Schema.has_values(self) -> Bool { @sizes[0] is not none }
 
 // Returns the numbers that can stand for a value of this shape, which must have values.
 pub fn Schema.domain(self, shape: Size) -> Range {
+  proved require @is_possible(shape)
+  claim every number: Int { result.has(number) == @kinds[shape].allows(number) }
+
+  proof has_a_number(self, shape)
   match @kinds[shape] {
     :range(range) => range
     :tuple(_) => Range { low: 0, high: 0 }
     :variant(variant) => Range { low: 0, high: variant.possible_count - 1 }
+  }
+}
+
+pub spec fn Schema.is_possible(self, shape: Size) -> Bool {
+  shape < @kinds.size and @sizes[shape] is not none
+}
+
+// The number that stands for the top level of a value, or none if that's not of this kind.
+pub spec fn Kind.number_of(self, value: Value) -> Int? {
+  match (self, value) {
+    (:range(range), :number(number)) if range.has(number) => number
+    (:tuple(_), :tuple(_)) => 0
+    (:variant(variant), :case(name, _)) if variant.numbers.get(name) is some(number) => number
+    else => none
+  }
+}
+
+// Whether this is the number of some value.
+pub spec fn Kind.allows(self, number: Int) -> Bool {
+  match self {
+    :range(range) => range.low <= number <= range.high
+    :tuple(_) => number == 0
+    :variant(variant) => 0 <= number < variant.possible_count
+  }
+}
+
+// The shapes of the fields that a value with this number has.
+pub spec fn Kind.fields(self, number: Int) -> [Size] {
+  match self {
+    :tuple(fields) => fields
+    :variant(variant) if variant.cases.get(number) is some(case) => case.fields
+    else => []
+  }
+}
+
+// A value has a shape when its number and its fields are right for that shape's kind.
+pub proof fn by_parts(schema: Schema, shape: Size, value: Value) {
+  require shape < schema.kinds.size
+
+  spec kind = schema.kinds[shape]
+  claim schema.source.has(shape, value)
+    == (kind.number_of(value) is some(number)
+      and schema.source.has_all(kind.fields(number), fields_of(value)))
+  claim if schema.source.has(shape, value) {
+    kind.number_of(value) is some(number) and kind.allows(number)
+  }
+
+  kind_admits(schema.source, kind, shape, value)
+  if schema.source.has(shape, value) and kind.number_of(value) is some(number) {
+    prove schema.source.has_all(kind.fields(number), fields_of(value))
+    prove every index, part in kind.fields(number) {
+      schema.source.has(part, fields_of(value)[index]) and schema.is_possible(part)
+    }
+  }
+}
+
+// In a shape that has values, the fields that go with each of its numbers have values too.
+pub proof fn has_possible_fields(schema: Schema, shape: Size, number: Int) {
+  require schema.is_possible(shape) and schema.kinds[shape].allows(number)
+  claim every part in schema.kinds[shape].fields(number) { schema.is_possible(part) }
+
+  prove every value: Value {
+    if schema.source.has(shape, value) {
+      every part in schema.kinds[shape].fields(number) { schema.is_possible(part) }
+    }
+  } by {
+    by_parts(schema, shape, value)
+    if schema.kinds[shape] is :tuple(parts) {
+      prove every index, part in parts {
+        schema.source.has(part, fields_of(value)[index]) and schema.is_possible(part)
+      }
+    }
   }
 }
 

@@ -255,3 +255,16 @@ proof fn less_is_left(before: Resolver, after: Resolver, id: Int) {
   prove after.weight_from(0) == all[..id + 1].sum(it => weight(it)) + after.weight_from(id + 1)
   prove before.weight_from(0) == few[..id + 1].sum(it => weight(it)) + before.weight_from(id + 1)
 }
+
+proof fn has_a_number(schema: Schema, shape: Size) {
+  require schema.is_possible(shape)
+  claim if schema.kinds[shape] is :variant(variant) { variant.possible_count > 0 }
+
+  prove every value: Value {
+    if schema.source.has(shape, value) and schema.kinds[shape] is :variant(variant) {
+      variant.possible_count > 0
+    }
+  } by {
+    by_parts(schema, shape, value)
+  }
+}
