@@ -4,7 +4,8 @@ import ../core/budget { Budget, TooMuchWork }
 import ../core/rules { Range }
 import ./pattern { max_nesting }
 import ./positions { Field, Positions }
-import ./schema { Schema, Variant }
+import ./regions { Region }
+import ./schema { Schema, Variant, by_parts, has_possible_fields, is_numbered }
 import ./sizes { size_from }
 
 pub type Value = number(Int) | tuple(List<Value>) | case(Text, List<Value>)
@@ -50,8 +51,15 @@ const name_bytes_per_step = 8
 // `ranges` has the numbers that each of the positions can have in the gap.
 pub data Gap { schema: read Schema, positions: read Positions, ranges: [Range] }
 
+pub spec fn Gap.region(self) -> Region {
+  Region { schema: @schema, positions: @positions, ranges: @ranges }
+}
+
 // Returns a simple value in the gap, which has the smallest cases, and the numbers nearest to 0.
 pub fn Gap.example(self, edit budget: Budget) -> Value fails TooMuchWork | TooDeep {
+  proved require @region().is_valid()
+  claim if succeeds { @schema.source.has(0, result) and @region().holds(0, result) }
+
   @value_at(0, 0, edit budget)
 }
 
@@ -59,19 +67,31 @@ pub fn Gap.example(self, edit budget: Budget) -> Value fails TooMuchWork | TooDe
 fn Gap.value_at(self, shape: Size, position: Size?, edit budget: Budget) -> Value
     fails TooMuchWork | TooDeep {
   max_depth max_nesting
+  proved require @region().is_valid() and @schema.is_possible(shape)
+  proved require if position is some(id) { id < @ranges.size and @positions.all[id].shape == shape }
+  claim if succeeds { @schema.source.has(shape, result) }
+  claim if succeeds and position is some(id) { @region().holds(id, result) }
 
   budget.spend(steps_per_piece)
   range = if position is some(id) { @ranges[id] } else { @schema.domain(shape) }
-  match @schema.kinds[shape] {
+  prove @schema.kinds[shape].allows(range.low) and @schema.kinds[shape].allows(range.high)
+  value: Value = match @schema.kinds[shape] {
     :range(_) => :number(0.clamp(range.low, range.high))
-    :tuple(fields) => :tuple(@fields_at(fields, position, 0, edit budget))
+    :tuple(fields) => {
+      proof has_possible_fields(@schema, shape, 0)
+      :tuple(@fields_at(fields, position, 0, edit budget))
+    }
     :variant(variant) => {
       number = smallest_case(@schema, variant, range, edit budget)
       case = variant.cases[number]
       budget.spend(case.name.size / name_bytes_per_step)
+      proof has_possible_fields(@schema, shape, number)
       :case(case.name, @fields_at(case.fields, position, number, edit budget))
     }
   }
+
+  proof by_parts(@schema, shape, value)
+  value
 }
 
 fn Gap.fields_at(
@@ -81,8 +101,19 @@ fn Gap.fields_at(
   case: Size,
   edit budget: Budget,
 ) -> List<Value> fails TooMuchWork | TooDeep {
+  proved require @region().is_valid() and every shape in shapes { @schema.is_possible(shape) }
+  proved require if parent is some(id) {
+    id < @ranges.size and shapes == @region().kind(id).fields(case)
+  }
+
+  claim if succeeds { @schema.source.has_all(shapes, result) }
+  claim if succeeds and parent is some(id) { @region().holds_fields(id, case, result) }
+
   var values = List<Value>()
   for index, shape in shapes {
+    invariant @schema.source.has_all(shapes[..index], values)
+    invariant if parent is some(id) { @region().holds_fields(id, case, values) }
+
     position = if parent is some(id) {
       @positions.find(Field { parent: id, case, index })
     } else {
@@ -98,8 +129,13 @@ fn Gap.fields_at(
 // Taking the smallest case is also what brings a recursive value to an end.
 fn smallest_case(schema: Schema, variant: Variant, range: Range, edit budget: Budget) -> Size
     fails TooMuchWork {
+  proved require is_numbered(variant, schema.sizes)
+    and 0 <= range.low
+    and range.high < variant.possible_count
+  claim if succeeds { range.has(result) }
+
   cases = variant.cases[range.low..=range.high]
-  budget.spend(cases.sum(case => 1 + case.fields.size))
+  for case in cases { budget.spend(1 + case.fields.size) }
   smallest = cases.find_min_by(case => {
     size_from(case.fields, schema.sizes) else panic("a domain has only cases with values")
   })
