@@ -6,15 +6,20 @@
 
 pub module
 
+part patterns_proofs
+
 import ./core/budget { Budget }
-import ./core/rules { Range, Rule }
-import ./core/solve { Problem, Solution }
-import ./core/tree { Tree }
+import ./core/rules { Range, Rule, first_match, first_match_of_joined, is_inside, looks_at }
+import ./core/solve { Problem, Solution, decides, is_selected, stands_for }
+import ./core/tree { Tree, answer_from, times_tested }
 import ./shapes/example { Gap }
+import ./shapes/meaning { Definitions, first_matching, fits_shape, has_shape, matches }
 import ./shapes/pattern { check }
-import ./shapes/positions { Position, Positions }
+import ./shapes/positions { Position, Positions, Sample, with_more_positions }
 import ./shapes/reading { number_for }
-import ./shapes/schema { Kind, Schema }
+import ./shapes/regions { Region, has_a_point, has_a_value }
+import ./shapes/schema { Kind, Schema, same_values }
+import ./shapes/source { Source, same_fit }
 
 // The values that a table is about: `:range(low, high)`, `:tuple(fields)`, `:variant(cases)`, or
 // `:named(name)` for one of the definitions.
@@ -59,10 +64,22 @@ pub type Table<Outcome: Owned> {
   pub readonly unreachable: List<Size>,
   // Different values that match no row. It's empty only if every value matches one.
   pub readonly uncovered: List<Value>,
+  // What was analysed, for the claims to speak of.
+  shape: ProofOnly<Shape>,
+  definitions: ProofOnly<Definitions>,
+  patterns: ProofOnly<List<Pattern>>,
   tree: Tree,
   schema: Schema,
   positions: Positions,
 }
+  claim every value: Value {
+    @schema.source.has(0, value) == has_shape(value, @shape, @definitions)
+  }
+  claim is_tree_for(
+    @tree,
+    Region { schema: @schema, positions: @positions, ranges: @tree.domains },
+    @patterns,
+  )
 
 // Analyses rows that are in priority order. `definitions` says what each `:named` shape stands for.
 pub fn analyse<Outcome: Owned>(
@@ -71,26 +88,130 @@ pub fn analyse<Outcome: Owned>(
   definitions: Map<Text, Shape> = Map(),
   limits: Limits = Limits {},
 ) -> Table<Outcome> fails BadShape | BadPattern | TooMuchWork | TooManyTests | TooDeep {
+  spec written = (old rows).map(row => row.pattern)
+  spec named = SpecMap.of(definitions)
+
+  // A row is unreachable exactly when no value selects it.
+  claim if succeeds {
+    every row: Size {
+      result.unreachable.has(row)
+        == (row < rows.size and not any value: Value {
+          has_shape(value, shape, named) and first_matching(written, value) == row
+        })
+    }
+  }
+
+  // Each example is a value of the shape that matches no row, and there's one if any such value
+  // exists.
+  claim if succeeds {
+    every value in result.uncovered {
+      has_shape(value, shape, named) and every row in rows { not matches(row.pattern, value) }
+    }
+  }
+
+  claim if succeeds and result.uncovered.is_empty() {
+    every value: Value {
+      if has_shape(value, shape, named) {
+        any row in rows { matches(row.pattern, value) }
+      }
+    }
+  }
+
+  // An ill-formed row is never accepted, and a well-formed one is never blamed.
+  claim if succeeds {
+    every row in rows { fits_shape(row.pattern, shape, named) }
+  }
+
+  claim if fails BadPattern(bad) {
+    bad.row < rows.size
+      and not fits_shape(written[bad.row], shape, named)
+      and every row in rows[..bad.row] { fits_shape(row.pattern, shape, named) }
+  }
+
+  // These tie the claims on `select` to the arguments.
+  claim if succeeds {
+    result.shape == shape
+      and identical(result.definitions, named)
+      and result.patterns == written
+      and result.outcomes.size == rows.size
+      and every index, row in rows { identical(result.outcomes[index], row.outcome) }
+  }
+
   schema = Schema.new(shape, definitions)
-  for index, row in rows { check(schema, index, row.pattern) }
+  proof means_the_same(schema.source, shape)
+  for index, row in rows {
+    invariant every i in 0..index { schema.source.fits(0, written[i]) }
+
+    check(schema, index, row.pattern)
+  }
 
   var budget = Budget.new(limits.max_steps), positions = Positions.new()
   Solution { tree, unreachable, gaps } = if schema.has_values() {
-    var rules = List<Rule>()
-    for index, row in rows {
-      rules.push(positions.rule_for(schema, index, row.pattern, edit budget) else continue)
-    }
-
-    domains = positions.all.map(position => schema.domain(position.shape))
-    solve.solve(Problem { row_count: rows.size, rules, domains }, limits.max_examples, edit budget)
+    problem = problem_for(schema, rows, edit positions, edit budget)
+    solution = solve.solve(problem, limits.max_examples, edit budget)
+    proof solves_the_table(
+      Region { schema, positions, ranges: problem.domains },
+      written,
+      problem,
+      solution,
+    )
+    solution
   } else {
     Solution.without_points(rows.size)
   }
 
-  uncovered = gaps.map(ranges => Gap { schema, positions, ranges }.example(edit budget))
+  spec whole = Region { schema, positions, ranges: tree.domains }
+  prove is_solution(Solution { tree, unreachable, gaps }, whole, written)
+  var uncovered = List<Value>()
+  for at, ranges in gaps {
+    invariant uncovered.size == at and every value in uncovered {
+      schema.source.has(0, value) and first_matching(written, value) is none
+    }
+
+    uncovered.push(Gap { schema, positions, ranges }.example(edit budget))
+  }
+
   var outcomes = List<Outcome>()
   for row in take rows { outcomes.push(take row.outcome) }
-  Table { outcomes, unreachable, uncovered, tree, schema, positions }
+  Table {
+    outcomes,
+    unreachable,
+    uncovered,
+    shape: proof_only(shape),
+    definitions: proof_only(named),
+    patterns: proof_only(written),
+    tree,
+    schema,
+    positions,
+  }
+}
+
+// Reduces rows that have been checked to numbers.
+fn problem_for<Outcome: Owned>(
+  schema: Schema,
+  rows: [Row<Outcome>],
+  edit positions: Positions,
+  edit budget: Budget,
+) -> Problem fails TooMuchWork | TooDeep {
+  spec written = rows.map(row => row.pattern)
+  proved require positions.are_in(schema)
+    and every pattern in written { schema.source.fits(0, pattern) }
+  claim if succeeds {
+    is_problem_for(result, Region { schema, positions, ranges: result.domains }, written)
+  }
+
+  var rules = List<Rule>()
+  for index, row in rows {
+    invariant positions.are_in(schema) and are_rules_for(rules, written[..index], schema, positions)
+
+    spec before = positions
+    rule = positions.rule_for(schema, index, row.pattern, edit budget)
+    proof one_more_row(rules, rule, written[..index + 1], schema, before, positions)
+    rules.push(rule else continue)
+  }
+
+  domains = positions.all.map(position => schema.domain(position.shape))
+  Problem { row_count: rows.size, rules, domains }
 }
 
 // Returns the outcome of the first row that matches a value, or none if no row does.

@@ -162,7 +162,7 @@ pub spec fn is_open(condition: Condition, position: Int, range: Range) -> Bool {
     or (condition.range.overlaps(range) and not condition.range.covers(range))
 }
 
-proof fn first_match_of_joined(a: [Rule], b: [Rule], point: [Int]) {
+pub proof fn first_match_of_joined(a: [Rule], b: [Rule], point: [Int]) {
   claim first_match(a + b, point) == (first_match(a, point) else first_match(b, point))
 }
 

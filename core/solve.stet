@@ -226,6 +226,11 @@ fn add_branch(edit branches: List<Branch>, branch: Branch) {
 
 // The solution for a shape that has no values, which leaves nothing to select or to miss.
 pub fn Solution.without_points(row_count: Size) -> Solution {
+  claim every row: Size { result.unreachable.has(row) == (row < row_count) }
+  claim result.gaps.is_empty()
+    and result.tree.nodes == [:answer(none)]
+    and result.tree.domains.is_empty()
+
   var builder = Builder.new([])
   root = builder.add(:answer(none))
   Solution {

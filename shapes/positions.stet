@@ -110,6 +110,29 @@ pub spec fn Positions.express(
     and @stay_inside(schema, conditions, sample)
 }
 
+// Whether the rule matches the points of just those values that match the pattern. None matches
+// nothing.
+pub spec fn Positions.is_rule_for(
+  self,
+  schema: Schema,
+  rule: Rule?,
+  row: Int,
+  pattern: Pattern,
+) -> Bool {
+  (if rule is some(it) {
+    it.row == row and every condition in it.conditions { condition.position < @all.size }
+  })
+    and every sample: Sample {
+      if @encode(schema, sample) {
+        if rule is some(it) {
+          @express(schema, it.conditions, true, sample, matches(pattern, sample.value))
+        } else {
+          not matches(pattern, sample.value)
+        }
+      }
+    }
+}
+
 // Returns the rule for a pattern that has been checked, or none if it needs a case with no values.
 pub fn Positions.rule_for(
   edit self,
@@ -120,21 +143,7 @@ pub fn Positions.rule_for(
 ) -> Rule? fails TooMuchWork | TooDeep {
   proved require @are_in(schema) and schema.source.fits(0, pattern)
   claim if succeeds { @are_in(schema) and (old @all).is_prefix_of(@all) }
-  claim if succeeds and result is some(rule) {
-    rule.row == row and every condition in rule.conditions { condition.position < @all.size }
-  }
-
-  claim if succeeds {
-    every sample: Sample {
-      if @encode(schema, sample) {
-        if result is some(rule) {
-          @express(schema, rule.conditions, true, sample, matches(pattern, sample.value))
-        } else {
-          not matches(pattern, sample.value)
-        }
-      }
-    }
-  }
+  claim if succeeds { @is_rule_for(schema, result, row, pattern) }
 
   var conditions = List<Condition>()
   if not @add_conditions(schema, 0, pattern, edit conditions, edit budget) { return none }

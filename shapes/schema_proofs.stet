@@ -229,7 +229,7 @@ proof fn same_fields(source: Source, ids: [Size], shapes: [Shape], fields: [Valu
   }
 }
 
-proof fn same_values(source: Source, id: Size, shape: Shape, value: Value) {
+pub proof fn same_values(source: Source, id: Size, shape: Shape, value: Value) {
   require source.stands_for(id, shape)
   claim source.has(id, value) == has_shape(value, shape, source.definitions)
 }

@@ -1,0 +1,209 @@
+// The definitions and lemmas that only the proofs in patterns.stet use. They carry what's proved
+// about numbers over to shapes, patterns and values.
+
+part of patterns
+
+// Whether the rules select what the patterns do, and only look at parts that a value has.
+spec fn are_rules_for(
+  rules: [Rule],
+  written: [Pattern],
+  schema: Schema,
+  positions: Positions,
+) -> Bool {
+  (every rule in rules {
+    rule.row < written.size
+      and every condition in rule.conditions { condition.position < positions.all.size }
+  })
+    and every sample: Sample {
+      if positions.encode(schema, sample) {
+        first_match(rules, sample.point) == first_matching(written, sample.value)
+          and every rule in rules { positions.stay_inside(schema, rule.conditions, sample) }
+      }
+    }
+}
+
+spec fn is_problem_for(problem: Problem, whole: Region, written: [Pattern]) -> Bool {
+  whole.is_whole()
+    and whole.ranges == problem.domains
+    and problem.row_count == written.size
+    and are_rules_for(problem.rules, written, whole.schema, whole.positions)
+}
+
+// Whether the tree takes each value to its row, and tests only parts that it has, once each.
+spec fn is_tree_for(tree: Tree, whole: Region, written: [Pattern]) -> Bool {
+  (if whole.schema.is_possible(0) { whole.is_whole() } else { tree.nodes == [:answer(none)] })
+    and every value: Value {
+      if whole.schema.source.has(0, value) {
+        leads_to(tree, tree.root, whole, value, first_matching(written, value))
+      }
+    }
+}
+
+spec fn leads_to(tree: Tree, node: Int, whole: Region, value: Value, row: Int?) -> Bool {
+  answer_from(tree.nodes, node, whole.point_for(value)) == row and every id: Size {
+    times_tested(tree.nodes, node, whole.point_for(value), id)
+      <= Int(whole.positions.part(whole.schema, id, value) is not none)
+  }
+}
+
+spec fn is_chosen(row: Int?, source: Source, written: [Pattern]) -> Bool {
+  any value: Value {
+    source.has(0, value) and first_matching(written, value) == row
+  }
+}
+
+spec fn is_gap(gap: Region, written: [Pattern]) -> Bool {
+  gap.is_valid() and every value: Value {
+    if gap.schema.source.has(0, value) and gap.holds(0, value) {
+      first_matching(written, value) is none
+    }
+  }
+}
+
+spec fn is_solution(solution: Solution, whole: Region, written: [Pattern]) -> Bool {
+  is_tree_for(solution.tree, whole, written)
+    and (every row: Size {
+      solution.unreachable.has(row)
+        == (row < written.size and not is_chosen(row, whole.schema.source, written))
+    })
+    and (every ranges in solution.gaps { is_gap(Region { ..whole, ranges }, written) })
+    and solution.gaps.is_empty() == not is_chosen(none, whole.schema.source, written)
+}
+
+proof fn means_the_same(source: Source, shape: Shape) {
+  require source.stands_for(0, shape)
+  claim every value: Value {
+    source.has(0, value) == has_shape(value, shape, source.definitions)
+  } by {
+    same_values(source, 0, shape, value)
+  }
+
+  claim every pattern: Pattern {
+    source.fits(0, pattern) == fits_shape(pattern, shape, source.definitions)
+  } by {
+    same_fit(source, 0, shape, pattern)
+  }
+}
+
+proof fn one_more_row(
+  rules: [Rule],
+  rule: Rule?,
+  written: [Pattern],
+  schema: Schema,
+  few: Positions,
+  more: Positions,
+) {
+  require written.size > 0
+    and are_rules_for(rules, written[..written.size - 1], schema, few)
+    and few.all.is_prefix_of(more.all)
+  require more.is_rule_for(schema, rule, written.size - 1, written[written.size - 1])
+
+  spec all = if rule is some(last) { rules + [last] } else { rules }
+  claim are_rules_for(all, written, schema, more)
+
+  prove every sample: Sample {
+    if more.encode(schema, sample) {
+      first_match(all, sample.point) == first_matching(written, sample.value)
+        and every each in all { more.stay_inside(schema, each.conditions, sample) }
+    }
+  } by {
+    with_more_positions(few, more, schema, [], sample)
+    prove every each in rules { more.stay_inside(schema, each.conditions, sample) } by {
+      with_more_positions(few, more, schema, each.conditions, sample)
+    }
+
+    if rule is some(last) { first_match_of_joined(rules, [last], sample.point) }
+  }
+}
+
+proof fn solves_the_table(whole: Region, written: [Pattern], problem: Problem, solution: Solution) {
+  require is_problem_for(problem, whole, written) and solution.tree.domains == problem.domains
+  require decides(solution.tree.nodes, solution.tree.root, problem.rules, problem.domains)
+  require every row: Size {
+    solution.unreachable.has(row) == (row < problem.row_count and not is_selected(problem, row))
+  }
+
+  require every gap in solution.gaps { stands_for([], gap, problem) }
+  require solution.gaps.is_empty() == not is_selected(problem, none)
+  claim is_solution(solution, whole, written)
+
+  prove every value: Value {
+    if whole.schema.source.has(0, value) {
+      leads_to(solution.tree, solution.tree.root, whole, value, first_matching(written, value))
+    }
+  } by {
+    same_row(whole, written, problem, whole, value)
+  }
+
+  prove every row: Size {
+    is_selected(problem, row) == is_chosen(row, whole.schema.source, written)
+  } by {
+    same_rows(whole, written, problem, row)
+  }
+
+  same_rows(whole, written, problem, none)
+  prove every ranges in solution.gaps { is_gap(Region { ..whole, ranges }, written) } by {
+    same_gap(whole, written, problem, ranges)
+  }
+}
+
+// The rules treat a value's point as the patterns treat the value.
+proof fn same_row(
+  whole: Region,
+  written: [Pattern],
+  problem: Problem,
+  region: Region,
+  value: Value,
+) {
+  require is_problem_for(problem, whole, written) and whole.schema.source.has(0, value)
+  require region.is_valid() and identical(region, Region { ..whole, ranges: region.ranges })
+  require region.is_whole() or region.holds(0, value)
+
+  spec point = region.point_for(value)
+  claim is_inside(point, region.ranges)
+    and first_match(problem.rules, point) == first_matching(written, value)
+  claim every id: Size {
+    if looks_at(problem.rules, point, id) {
+      whole.positions.part(whole.schema, id, value) is not none
+    }
+  }
+
+  has_a_point(region, value)
+}
+
+proof fn same_rows(whole: Region, written: [Pattern], problem: Problem, row: Size?) {
+  require is_problem_for(problem, whole, written)
+  claim is_selected(problem, row) == is_chosen(row, whole.schema.source, written)
+
+  prove every value: Value {
+    if whole.schema.source.has(0, value) and first_matching(written, value) == row {
+      is_selected(problem, row)
+    }
+  } by {
+    same_row(whole, written, problem, whole, value)
+  }
+
+  prove every point: List<Int> {
+    if is_inside(point, problem.domains) and first_match(problem.rules, point) == row {
+      is_chosen(row, whole.schema.source, written)
+    }
+  } by {
+    has_a_value(whole, point)
+  }
+}
+
+proof fn same_gap(whole: Region, written: [Pattern], problem: Problem, ranges: List<Range>) {
+  require is_problem_for(problem, whole, written) and stands_for([], ranges, problem)
+
+  spec gap = Region { ..whole, ranges }
+  claim is_gap(gap, written)
+
+  prove gap.is_valid()
+  prove every value: Value {
+    if gap.schema.source.has(0, value) and gap.holds(0, value) {
+      first_matching(written, value) is none
+    }
+  } by {
+    same_row(whole, written, problem, gap, value)
+  }
+}
