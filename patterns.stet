@@ -11,14 +11,16 @@ part patterns_proofs
 import ./core/budget { Budget }
 import ./core/rules { Range, Rule, first_match, first_match_of_joined, is_inside, looks_at }
 import ./core/solve { Problem, Solution, decides, is_selected, stands_for }
-import ./core/tree { Tree, answer_from, times_tested }
+import ./core/tree { Tree, answer_from, branch_index, follow, stays_in_domain, times_tested }
 import ./shapes/example { Gap }
-import ./shapes/meaning { Definitions, first_matching, fits_shape, has_shape, matches }
+import ./shapes/meaning {
+  Definitions, first_matching, fits_shape, has_shape, matches, part_at, reading_at, reading_of,
+}
 import ./shapes/pattern { check }
 import ./shapes/positions { Position, Positions, Sample, with_more_positions }
 import ./shapes/reading { number_for }
-import ./shapes/regions { Region, has_a_point, has_a_value }
-import ./shapes/schema { Kind, Schema, same_values }
+import ./shapes/regions { Region, has_a_point, has_a_value, is_at_its_path, paths_differ }
+import ./shapes/schema { Kind, Schema, by_parts, same_values }
 import ./shapes/source { Source, same_fit }
 
 // The values that a table is about: `:range(low, high)`, `:tuple(fields)`, `:variant(cases)`, or
@@ -75,11 +77,7 @@ pub type Table<Outcome: Owned> {
   claim every value: Value {
     @schema.source.has(0, value) == has_shape(value, @shape, @definitions)
   }
-  claim is_tree_for(
-    @tree,
-    Region { schema: @schema, positions: @positions, ranges: @tree.domains },
-    @patterns,
-  )
+  claim is_tree_for(@tree, @whole(), @patterns) and @outcomes.size == @patterns.size
 
 // Analyses rows that are in priority order. `definitions` says what each `:named` shape stands for.
 pub fn analyse<Outcome: Owned>(
@@ -221,16 +219,77 @@ fn problem_for<Outcome: Owned>(
 // checked against the shape.
 pub fn Table.select<Outcome: Owned, E>(self, inspect: fn([Int]) -> Reading fails E) -> read Outcome?
     fails BadReading | E {
+  claim every value: Value {
+    if @is_described(value) {
+      not fails BadReading(_)
+        and if succeeds {
+          if first_matching(@patterns, value) is some(row) {
+            identical(result, @outcomes.get(row)) and result is not none
+          } else {
+            result is none
+          }
+        }
+    }
+  }
+
   @outcomes[try @select_row(inspect)]
 }
 
 // The same as `select`, but returns the row's number.
 pub fn Table.select_row<Outcome: Owned, E>(self, inspect: fn([Int]) -> Reading fails E) -> Size?
     fails BadReading | E {
-  @tree.run(id => {
-    position = @positions.all[id]
-    number_for(@schema, position, inspect(position.path))
-  })
+  claim if succeeds and result is some(row) { row < @outcomes.size }
+
+  // It selects the same row as trying each in order, and never refuses a value of the shape.
+  claim every value: Value {
+    if @is_described(value) {
+      not fails BadReading(_) and if succeeds { result == first_matching(@patterns, value) }
+    }
+  }
+
+  // It only asks about a number or a case that the value has, and hasn't been asked about.
+  claim before ask(path, _) {
+    every value: Value {
+      if @is_described(value) { reading_at(value, path) is not none and not was_asked(path) }
+    }
+  }
+
+  var at = @tree.root
+  loop {
+    decreases at
+    invariant at < @tree.nodes.size
+    invariant every value: Value {
+      if @is_described(value) { @is_on_the_way(at, value) }
+    }
+
+    match @tree.nodes[at] {
+      :answer(row) => return row
+      :test(id, branches) => {
+        position = @positions.all[id]
+        proof stays_in_domain(branches, @tree.domains[id])
+        prove every value: Value {
+          if @is_described(value) { @can_test(at, id, value) }
+        } by {
+          tests_a_part(self, at, id, branches, value)
+        }
+
+        at = follow(branches, number_for(@schema, position, ask(position.path, inspect)))
+      }
+    }
+  }
+}
+
+// Every question goes through here, so that claims can speak of them.
+fn ask<E>(path: [Int], inspect: fn([Int]) -> Reading fails E) -> Reading fails E { inspect(path) }
+
+spec fn was_asked(path: [Int]) -> Bool {
+  any ask(asked, _) returned _ { asked == path }
+}
+
+// Whether this is a value of the table's shape, and every reply so far has been true of it.
+spec fn Table.is_described(self, value: Value) -> Bool {
+  has_shape(value, @shape, @definitions)
+    and every ask(path, _) returned reading { reading_at(value, path) == reading }
 }
 
 // A node of the decision tree. A test has the path to look at, and at least two branches, of which

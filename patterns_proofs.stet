@@ -32,6 +32,9 @@ spec fn is_problem_for(problem: Problem, whole: Region, written: [Pattern]) -> B
 // Whether the tree takes each value to its row, and tests only parts that it has, once each.
 spec fn is_tree_for(tree: Tree, whole: Region, written: [Pattern]) -> Bool {
   (if whole.schema.is_possible(0) { whole.is_whole() } else { tree.nodes == [:answer(none)] })
+    and (every node in tree.nodes {
+      if node is :answer(some(row)) { row < written.size }
+    })
     and every value: Value {
       if whole.schema.source.has(0, value) {
         leads_to(tree, tree.root, whole, value, first_matching(written, value))
@@ -125,6 +128,10 @@ proof fn solves_the_table(whole: Region, written: [Pattern], problem: Problem, s
 
   require every gap in solution.gaps { stands_for([], gap, problem) }
   require solution.gaps.is_empty() == not is_selected(problem, none)
+  require every node in solution.tree.nodes {
+    if node is :answer(row) { is_selected(problem, row) }
+  }
+
   claim is_solution(solution, whole, written)
 
   prove every value: Value {
@@ -205,5 +212,69 @@ proof fn same_gap(whole: Region, written: [Pattern], problem: Problem, ranges: L
     }
   } by {
     same_row(whole, written, problem, gap, value)
+  }
+}
+
+spec fn Table.whole(self) -> Region {
+  Region { schema: @schema, positions: @positions, ranges: @tree.domains }
+}
+
+spec fn Table.will_test(self, node: Int, id: Int, value: Value) -> Bool {
+  times_tested(@tree.nodes, node, @whole().point_for(value), id) > 0
+}
+
+// Whether the value gets to its row from this node, without a question that was already asked.
+spec fn Table.is_on_the_way(self, node: Int, value: Value) -> Bool {
+  leads_to(@tree, node, @whole(), value, first_matching(@patterns, value))
+    and every id, position in @positions.all {
+      not @will_test(node, id, value) or not was_asked(position.path)
+    }
+}
+
+// Whether the value has a reading for this node's test, and its number leads on to a node that
+// tests only other paths.
+spec fn Table.can_test(self, node: Int, id: Size, value: Value) -> Bool {
+  position = @positions.all.get(id) else return false
+  part = @positions.part(@schema, id, value) else return false
+  number = @whole().kind(id).number_of(part) else return false
+  some(:test(_, branches)) = @tree.nodes.get(node) else return false
+  index = branch_index(branches, number) else return false
+  next = branches[index].next
+  @will_test(node, id, value)
+    and @schema.source.has(position.shape, part)
+    and reading_at(value, position.path) == reading_of(part)
+    and reading_of(part) is not none
+    and leads_to(@tree, next, @whole(), value, first_matching(@patterns, value))
+    and every other, it in @positions.all {
+      not @will_test(next, other, value)
+        or (@will_test(node, other, value) and it.path != position.path)
+    }
+}
+
+proof fn tests_a_part<Outcome: Owned>(
+  table: Table<Outcome>,
+  node: Size,
+  id: Size,
+  branches: List<tree.Branch>,
+  value: Value,
+) {
+  spec whole = table.whole()
+
+  require table.tree.nodes.get(node) == :test(id, branches) and table.schema.source.has(0, value)
+  require leads_to(table.tree, node, whole, value, first_matching(table.patterns, value))
+
+  claim table.can_test(node, id, value)
+
+  has_a_point(whole, value)
+  stays_in_domain(branches, whole.ranges[id])
+  tree.finds_a_branch(branches, whole.ranges[id], whole.point_for(value)[id])
+  prove table.will_test(node, id, value)
+  is_at_its_path(table.schema, table.positions, id, value)
+  prove every other, it in table.positions.all {
+    if other != id and table.will_test(node, other, value) {
+      it.path != table.positions.all[id].path
+    }
+  } by {
+    paths_differ(table.schema, table.positions, Size(other), id, value)
   }
 }

@@ -1,24 +1,35 @@
 // This file is only here for its proofs, and the package's users can't import it.
 
-import ./core/budget { Budget }
-import ./core/rules { first_match, is_inside }
-import ./core/solve { Problem, solve }
-import ./core/tree { Tree, answer_from, was_told }
+import ./patterns { Reading, Row, Shape, analyse }
+import ./shapes/meaning { first_matching, has_shape, reading_at }
 
-// Building a tree and running it selects the same row as trying each rule in order.
-pub fn build_then_run(problem: Problem, point: List<Int>, edit budget: Budget) -> Size? {
-  claim if succeeds and is_inside(point, problem.domains) {
-    result == first_match(problem.rules, point)
-  }
+pub data Unavailable {}
 
-  run_on(solve(problem, 1, edit budget).tree, point)
+// A function that takes another is only proved for those that the package passes to it. A proof
+// knows nothing of a port's replies, so this one stands for any function that a user could pass.
+pub port Inspector {
+  read(path: List<Int>) -> Reading fails Unavailable
 }
 
-// This is a function of its own so that its proof needn't search through all that `solve` claims.
-fn run_on(tree: Tree, point: List<Int>) -> Size? {
-  claim if is_inside(point, tree.domains) { result == answer_from(tree.nodes, tree.root, point) }
+// Analysing a table and then running it, as a user does, gives the outcome of the first row that
+// matches.
+pub fn analyse_then_select(
+  shape: Shape,
+  rows: List<Row<Int>>,
+  definitions: Map<Text, Shape>,
+) -> Int? {
+  claim every value: patterns.Value {
+    if succeeds
+        and has_shape(value, shape, SpecMap.of(definitions))
+        and every patterns.ask(path, _) returned reading { reading_at(value, path) == reading } {
+      if first_matching(rows.map(row => row.pattern), value) is some(row) {
+        result == rows[row].outcome
+      } else {
+        result is none
+      }
+    }
+  }
 
-  row = tree.run(position => point[position])
-  prove was_told(point)  // This is the condition of the claim on `run`.
-  row
+  table = analyse(shape, rows, definitions)
+  table.select(path => Inspector.read(path))
 }

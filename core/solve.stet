@@ -53,6 +53,12 @@ pub fn solve(problem: Problem, max_gaps: GapCount, edit budget: Budget) -> Solut
     }
   }
 
+  claim if succeeds {
+    every node in result.tree.nodes {
+      if node is :answer(row) { is_selected(problem, row) }
+    }
+  }
+
   // No rule matches any point in a gap, and there's a gap exactly when some point matches no rule.
   claim if succeeds {
     every gap in result.gaps { stands_for([], gap, problem) }

@@ -1,4 +1,5 @@
 import ./samples { Sample, all_points, rule, rules_of, try_in_order }
+import ./tree { follow }
 
 fn solved(rules: [Rule], positions: Size, high: Size) -> Solution {
   var budget = Budget.new(1_000_000)
@@ -12,13 +13,13 @@ test "the tree selects the first rule that matches, and asks nothing twice" (
   rules = rules_of(samples)
   tree = solved(rules, 3, 3).tree
   for point in all_points() {
-    var asked = Set<Size>()
-    row = tree.run(position => {
+    var asked = Set<Size>(), at = tree.root
+    while tree.nodes[at] is :test(position, branches) {
       expect asked.add(position)
-      point[position]
-    })
+      at = follow(branches, point[position])
+    }
 
-    expect row == try_in_order(rules, point)
+    expect tree.nodes[at] == :answer(try_in_order(rules, point))
   }
 }
 

@@ -1,12 +1,12 @@
-// A decision tree over points, and how to run it.
+// A decision tree over points, and how to follow it.
 
 import ./rules { Range, is_inside, tiles }
 
 // `next` is the node for the numbers in `range`.
 pub data Branch { range: Range, next: Size }
 
-// An answer is the row that's selected, if any. A test has a position, and branches that cover the
-// position's numbers in order.
+// An answer is the row that's selected, if any. A test has a position, and at least two branches,
+// which cover the position's numbers in order.
 pub type Node = answer(Size?) | test(Size, List<Branch>)
 
 // Equal subtrees are stored once, and a node comes after all those that it leads to.
@@ -65,6 +65,7 @@ pub spec fn fits(node: Node, id: Int, domains: [Range]) -> Bool {
   match node {
     :answer(_) => true
     :test(position, branches) => position < domains.size
+      and branches.size >= 2
       and tiles(branches.map(branch => branch.range), domains[position])
       and every branch in branches { branch.next < id }
   }
@@ -99,49 +100,15 @@ pub spec fn branch_index(branches: [Branch], number: Int) -> Int? {
   branches.find_where(branch => number <= branch.range.high)
 }
 
-// Returns the selected row. `number_at` must return a number that the position can have.
-pub fn Tree.run<E>(self, number_at: fn(Size) -> Int fails E) -> Size? fails E {
-  claim every point: List<Int> {
-    if succeeds and is_inside(point, @domains) and was_told(point) {
-      result == answer_from(@nodes, @root, point)
-    }
+// Returns the node that a number goes on to.
+pub fn follow(branches: [Branch], number: Int) -> Size {
+  proved require any domain: Range {
+    tiles(branches.map(branch => branch.range), domain) and domain.has(number)
   }
 
-  var at = @root
-  loop {
-    decreases at
-    invariant every point: List<Int> {
-      if is_inside(point, @domains) and was_told(point) {
-        answer_from(@nodes, at, point) == answer_from(@nodes, @root, point)
-      }
-    }
+  claim branch_index(branches, number) is some(index) and result == branches[index].next
 
-    match @nodes[at] {
-      :answer(row) => return row
-      :test(position, branches) => at = follow(branches, ask(position, number_at))
-    }
-  }
-}
-
-// Every question goes through here, so that claims can speak of the replies.
-fn ask<E>(position: Size, number_at: fn(Size) -> Int fails E) -> Int fails E { number_at(position) }
-
-// Whether every reply so far was this point's number.
-pub spec fn was_told(point: [Int]) -> Bool {
-  every ask(position, _) returned number { point.get(position) == number }
-}
-
-fn follow(branches: [Branch], number: Int) -> Size {
-  claim every domain: Range {
-    if tiles(branches.map(branch => branch.range), domain) {
-      branch_index(branches, number) is some(index) and result == branches[index].next
-    }
-  }
-
-  prove every domain: Range {
-    if tiles(branches.map(branch => branch.range), domain) { rises(branches) }
-  }
-
+  prove rises(branches)
   branches[branches.partition_point(branch => branch.range.high < number)].next
 }
 
@@ -188,4 +155,12 @@ pub proof fn same_way(nodes: [Node], more: [Node], id: Int, point: [Int]) {
       and branches[index].next < id {
     same_way(nodes, more, branches[index].next, point)
   }
+}
+
+// A test has more than one number to tell apart, and its branches have no others.
+pub proof fn stays_in_domain(branches: [Branch], domain: Range) {
+  require tiles(branches.map(branch => branch.range), domain) and branches.size >= 2
+  claim domain.low < domain.high and every branch in branches { domain.covers(branch.range) }
+
+  prove rises(branches)
 }

@@ -3,6 +3,7 @@
 
 import ./example { Value }
 import ./pattern { Pattern }
+import ./reading { Reading }
 import ./schema { Shape }
 
 pub type Definitions = SpecMap<Text, Shape>
@@ -76,4 +77,24 @@ pub spec fn all_match(wanted: [Pattern], fields: [Value]) -> Bool {
 // The row that's selected by trying each in order.
 pub spec fn first_matching(rows: [Pattern], value: Value) -> Int? {
   rows.find_where(pattern => matches(pattern, value))
+}
+
+pub spec fn part_at(value: Value, path: [Int]) -> Value? {
+  index = path.last() else return value
+  parent = try part_at(value, path[..path.size - 1])
+  fields_of(parent).get(index)
+}
+
+// What an inspecting function should say about a path, or none if the value has no number or case
+// there.
+pub spec fn reading_at(value: Value, path: [Int]) -> Reading? {
+  reading_of(try part_at(value, path))
+}
+
+pub spec fn reading_of(value: Value) -> Reading? {
+  match value {
+    :number(number) => :number(number)
+    :case(name, _) => :case(name)
+    :tuple(_) => none
+  }
 }

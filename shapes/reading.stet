@@ -1,7 +1,9 @@
 // Turns what a user's function says about a value into the numbers that the tree tests.
 
+import ./example { Value }
+import ./meaning { reading_of }
 import ./positions { Position }
-import ./schema { Schema }
+import ./schema { Schema, by_parts }
 
 // What's at a path in a value: an integer, or the name of a variant's case.
 pub type Reading = number(Int) | case(Text)
@@ -21,6 +23,18 @@ BadReading is Shown {
 }
 
 pub fn number_for(schema: Schema, position: Position, reading: Reading) -> Int fails BadReading {
+  proved require position.shape < schema.kinds.size
+  claim if succeeds { schema.kinds[position.shape].allows(result) }
+
+  // A true reading is never refused.
+  claim every part: Value {
+    if schema.source.has(position.shape, part) and reading_of(part) == reading {
+      succeeds and schema.kinds[position.shape].number_of(part) == result
+    }
+  } by {
+    by_parts(schema, position.shape, part)
+  }
+
   match (schema.kinds[position.shape], reading) {
     (:range(range), :number(number)) if range.has(number) => number
     (:variant(variant), :case(name))

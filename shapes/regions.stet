@@ -2,7 +2,7 @@
 
 import ../core/rules { Range, is_inside }
 import ./example { Value }
-import ./meaning { fields_of }
+import ./meaning { fields_of, part_at }
 import ./positions { Field, Positions, Sample }
 import ./schema { Kind, Schema, by_parts, has_possible_fields }
 
@@ -203,5 +203,41 @@ proof fn has_fields(region: Region, id: Size, case: Size, count: Int) {
   } by {
     prove region.schema.source.has_all(shapes[..count], fields + [part])
       and region.holds_fields(id, case, fields + [part])
+  }
+}
+
+// If a value has a position, that's the part that the position's path leads to.
+pub proof fn is_at_its_path(schema: Schema, positions: Positions, id: Size, value: Value) {
+  require positions.are_in(schema) and positions.part(schema, id, value) is not none
+  claim part_at(value, positions.all[id].path) == positions.part(schema, id, value)
+  decreases id
+
+  if id > 0 and positions.all[id].route.last() is some(step) {
+    prove positions.ids.get(step.field) == id
+    is_at_its_path(schema, positions, step.field.parent, value)
+  }
+}
+
+// Positions in different cases can share a path, but no value has both.
+pub proof fn paths_differ(schema: Schema, positions: Positions, a: Size, b: Size, value: Value) {
+  require positions.are_in(schema)
+    and positions.part(schema, a, value) is not none
+    and positions.part(schema, b, value) is not none
+  claim a == b or positions.all[a].path != positions.all[b].path
+  decreases a
+
+  if a > 0 and positions.all[a].route.last() is some(step) {
+    prove positions.ids.get(step.field) == a
+  }
+
+  if b > 0 and positions.all[b].route.last() is some(step) {
+    prove positions.ids.get(step.field) == b
+  }
+
+  if a > 0
+      and b > 0
+      and positions.all[a].route.last() is some(one)
+      and positions.all[b].route.last() is some(other) {
+    paths_differ(schema, positions, one.field.parent, other.field.parent, value)
   }
 }
