@@ -6,6 +6,9 @@
 
 pub module
 
+must not panic
+must terminate
+
 part patterns_proofs
 
 import ./core/budget { Budget }
@@ -232,7 +235,7 @@ pub fn Table.select<Outcome: Owned, E>(self, inspect: fn([Int]) -> Reading fails
     }
   }
 
-  @outcomes[try @select_row(inspect)]
+  @outcomes.get(try @select_row(inspect))
 }
 
 // The same as `select`, but returns the row's number.
@@ -262,10 +265,10 @@ pub fn Table.select_row<Outcome: Owned, E>(self, inspect: fn([Int]) -> Reading f
       if @is_described(value) { @is_on_the_way(at, value) }
     }
 
-    match @tree.nodes[at] {
+    match @tree.node(at) {
       :answer(row) => return row
       :test(id, branches) => {
-        position = @positions.all[id]
+        position = @positions.at(id)
         proof stays_in_domain(branches, @tree.domains[id])
         prove every value: Value {
           if @is_described(value) { @can_test(at, id, value) }
@@ -310,13 +313,23 @@ pub fn Table.root(self) -> Size { @tree.root }
 pub fn Table.node(self, number: Size) -> Node {
   require number < @node_count()
 
-  match @tree.nodes[number] {
+  node_of(@tree, number, @schema, @positions)
+}
+
+// This isn't generic, so that the claims can prove its indexes for every type of outcome.
+fn node_of(tree: Tree, number: Size, schema: Schema, positions: Positions) -> Node {
+  proved require number < tree.nodes.size
+  proved require tree.nodes == [:answer(none)]
+    or Region { schema, positions, ranges: tree.domains }.is_whole()
+
+  match tree.nodes[number] {
     :answer(some(row)) => :row(row)
     :answer(none) => :no_row
     :test(id, branches) => {
-      Position { path, shape, route: _ } = @positions.all[id]
+      Position { path, shape, route: _ } = positions.all[id]
+      proof stays_in_domain(branches, tree.domains[id])
       :test(path, branches.map(it => Branch {
-        choice: choice(@schema.kinds[shape], it.range),
+        choice: choice(schema.kinds[shape], it.range),
         next: it.next,
       }))
     }
@@ -324,6 +337,9 @@ pub fn Table.node(self, number: Size) -> Node {
 }
 
 fn choice(kind: Kind, range: Range) -> Choice {
+  proved require kind is not :tuple(_)
+  proved require if kind is :variant(variant) { 0 <= range.low and range.high < variant.cases.size }
+
   match kind {
     :range(_) => :range(range.low, range.high)
     :variant(variant) => :cases(variant.cases[range.low..=range.high].map(case => case.name))

@@ -41,6 +41,10 @@ pub data Solution {
 
 pub fn solve(problem: Problem, max_gaps: GapCount, edit budget: Budget) -> Solution
     fails TooMuchWork | TooManyTests {
+  proved require every rule in problem.rules {
+    every condition in rule.conditions { condition.position < problem.domains.size }
+  }
+
   claim if succeeds {
     result.tree.domains == problem.domains
       and decides(result.tree.nodes, result.tree.root, problem.rules, problem.domains)
@@ -223,6 +227,8 @@ fn Solver.add(edit self, take node: Node) -> Size {
 
 // Adds the branch for the next range, or widens the last one if it leads to the same node.
 fn add_branch(edit branches: List<Branch>, branch: Branch) {
+  proved require if branches.last() is some(last) { last.range.high < branch.range.low }
+
   if edit branches.last() is some(last) and last.next == branch.next {
     last.range = Range { low: last.range.low, high: branch.range.high }
   } else {

@@ -35,8 +35,8 @@ spec fn reaches(branches: [Branch], low: Int, high: Int) -> Bool {
 // Whether the rules only mention positions that can still have all their numbers.
 spec fn is_untested(rules: [Rule], region: [Range], domains: [Range]) -> Bool {
   region.size == domains.size and every condition: Condition {
-    if has_condition(rules, condition) and condition.position < region.size {
-      region[condition.position] == domains[condition.position]
+    if has_condition(rules, condition) {
+      condition.position < region.size and region[condition.position] == domains[condition.position]
     }
   }
 }

@@ -11,22 +11,22 @@ pub data Piece { range: Range, rules: List<Rule> }
 // It halves the range at the rules' middle boundary, and narrows the rules to each half. So n rules
 // for n different numbers take about n log n steps, where a pass for each piece would take n * n.
 pub fn split(rules: [Rule], position: Size, range: Range, edit budget: Budget) -> List<Piece>
-    fails TooMuchWork {
-  decreases range.high - range.low
+    fails TooMuchWork | TooDeep {
+  // Each half has at most half of the cuts, so no list is long enough to reach this.
+  max_depth 64
   claim terminates
   claim if succeeds { tiles(result.map(piece => piece.range), range) }
   claim if succeeds {
     every piece in result { is_piece_of(piece, rules, position, range) }
   }
 
-  budget.spend(1 + rules.sum(rule => 1 + rule.conditions.size))
+  budget.spend(1)
+  for rule in rules { budget.spend(1 + rule.conditions.size) }
   left = narrow(rules, position, range)
   cuts = cuts_inside(left, position, range).sorted()
   if cuts.is_empty() { return [Piece { range, rules: left }] }
 
   cut = cuts[cuts.size / 2]
-
-  // allow(deep-input): each half has at most half of the cuts, so the depth is logarithmic.
   below = split(left, position, Range { low: range.low, high: cut - 1 }, edit budget)
   above = split(left, position, Range { low: cut, high: range.high }, edit budget)
   below + above

@@ -17,6 +17,13 @@ pub type Tree {
 }
   claim @root < @nodes.size and is_well_formed(@nodes, @domains)
 
+// Generic code reads nodes through this, since claims can only prove an index in code that isn't.
+pub fn Tree.node(self, id: Size) -> read Node {
+  proved require id < @nodes.size
+
+  @nodes[id]
+}
+
 // Collects a tree's nodes, from the leaves up.
 pub type Builder {
   pub readonly nodes: List<Node> = [],

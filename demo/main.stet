@@ -31,6 +31,9 @@ fn rules() -> List<Row<Text>> {
   ]
 }
 
+// The table only asks about parts that the value has, so this would mean that the shape is wrong.
+data NoSuchPart { path: List<Int> }
+
 fn inspect(applicant: Applicant, path: [Int]) -> Reading {
   match (path, applicant.smoking) {
     ([0], _) => :number(applicant.age)
@@ -38,7 +41,7 @@ fn inspect(applicant: Applicant, path: [Int]) -> Reading {
     ([1], :quit(_)) => :case("quit")
     ([1], :smokes) => :case("smokes")
     ([1, 0], :quit(years)) => :number(years)
-    else => panic("the table only asks about parts that the value has")
+    else => fail NoSuchPart { path }
   }
 }
 

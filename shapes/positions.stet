@@ -28,6 +28,12 @@ pub fn Positions.new() -> Positions {
   Positions { all: [Position { path: [], shape: 0, route: proof_only([]) }] }
 }
 
+pub fn Positions.at(self, id: Size) -> read Position {
+  proved require id < @all.size
+
+  @all[id]
+}
+
 pub fn Positions.find(self, field: Field) -> Size? { @ids.get(field) }
 
 // Whether the positions form a tree of the parts that the schema's values can have.

@@ -5,7 +5,7 @@ part schema_proofs
 import ../core/rules { Range }
 import ./example { Value }
 import ./meaning { Definitions, fields_of, has_shape, have_shapes, resolved }
-import ./sizes { Recipe, are_sized, can_make, is_closed, size_from, smallest_sizes }
+import ./sizes { Recipe, are_sized, can_make, is_closed, is_made, smallest_sizes }
 import ./source { Source }
 
 pub type Shape =
@@ -120,6 +120,7 @@ fn kinds_of(shape: Shape, definitions: Map<Text, Shape>) -> (List<Kind>, ProofOn
       still_describes(before.source(), resolver.source(), kind, id)
     }
 
+    proof still_stands_for(before.source(), resolver.source(), 0, shape)
     proof less_is_left(before, resolver, kinds.size)
     kinds.push(next)
   }
@@ -232,6 +233,7 @@ type Found { shape: read Shape, definition: Str? }
 
 fn Resolver.id_of(edit self, shape: Shape, definition: Str?) -> Size fails BadShape {
   from shape, definition
+  claim if succeeds { result <= old @found.size }
   claim terminates
   claim if succeeds {
     @source().stands_for(result, shape) and @follows(old self, weight(shape))
@@ -352,12 +354,24 @@ fn recipes(kinds: [Kind]) -> List<Recipe> {
 
 fn possible_first(declared: [CaseKind], sizes: [Size?]) -> Variant {
   proved require declared.all_distinct(case => case.name)
+  proved require every case in declared {
+    every part in case.fields { part < sizes.size }
+  }
+
   claim is_numbered(result, sizes) and result.cases.all_distinct(case => case.name)
   claim every case: CaseKind { result.cases.has(case) == declared.has(case) }
 
-  possible = declared.filter(case => size_from(case.fields, sizes) is not none)
-  cases = possible + declared.filter(case => size_from(case.fields, sizes) is none)
+  possible = declared.filter(case => case.fields.all(part => sizes[part] is not none))
+  cases = possible + declared.filter(case => case.fields.any(part => sizes[part] is none))
+  prove cases.all_distinct(case => case.name)
+  prove every number, case in cases { (number < possible.size) == are_sized(case.fields, sizes) }
   var numbers = Map<Text, Size>()
-  for number, case in cases { numbers[case.name] = number }
+  for number, case in cases {
+    invariant every name, at in numbers { at < number and cases[at].name == name }
+    invariant every at in 0..number { numbers.get(cases[at].name) == at }
+
+    numbers[case.name] = number
+  }
+
   Variant { cases, numbers, possible_count: possible.size }
 }

@@ -4,7 +4,7 @@ part of schema
 
 // A name means what its definition does.
 proof fn name_resolves(name: Text, definitions: Definitions) {
-  require definitions.has(name)
+  require name.size <= Size.max_items() and definitions.has(name)
   claim resolved(:named(name), definitions) == resolved(definitions[name], definitions)
 
   more_definitions(definitions[name], definitions.without(name), definitions)
@@ -23,6 +23,7 @@ proof fn more_definitions(shape: Shape, few: Definitions, all: Definitions) {
 
 // A chain of names either does without the missing one, or ends where that one does.
 proof fn one_definition_less(shape: Shape, missing: Text, few: Definitions, all: Definitions) {
+  require missing.size <= Size.max_items()
   require every name: Text { name == missing or few.get(name) == all.get(name) }
   claim resolved(shape, all) is none
     or resolved(shape, all) == resolved(shape, few)
@@ -88,6 +89,7 @@ spec fn are_recipes_of(recipes: [Recipe], kinds: [Kind]) -> Bool {
 }
 
 proof fn sizes_are_right(source: Source, kinds: [Kind], recipes: [Recipe], sizes: [Size?]) {
+  require kinds.size <= Size.max_items()
   require source.is_described_by(kinds)
     and are_recipes_of(recipes, kinds)
     and sizes.size == kinds.size
@@ -98,7 +100,7 @@ proof fn sizes_are_right(source: Source, kinds: [Kind], recipes: [Recipe], sizes
   require every shape, size in sizes { size is none or can_make(recipes, shape) }
   claim every id, size in sizes { (size is not none) == source.has_values(id) }
 
-  spec made = range_list(0, kinds.size).map(id => source.has_values(id))
+  spec made: List<Bool> = range_list(0, kinds.size).map(id => source.has_values(id))
   prove every recipe in recipes {
     if every part in recipe.parts { made.get(part) == true } { made.get(recipe.shape) == true }
   } by {
@@ -108,6 +110,9 @@ proof fn sizes_are_right(source: Source, kinds: [Kind], recipes: [Recipe], sizes
   prove is_closed(recipes, made)
   prove every id, size in sizes {
     if size is not none { source.has_values(id) }
+  } by {
+    is_made(recipes, made, id)
+    prove made[id] == source.has_values(id)
   }
 
   prove every id, size in sizes {
@@ -267,4 +272,11 @@ proof fn has_a_number(schema: Schema, shape: Size) {
   } by {
     by_parts(schema, shape, value)
   }
+}
+
+proof fn still_stands_for(source: Source, more: Source, id: Size, shape: Shape) {
+  require source.stands_for(id, shape)
+    and source.shapes.is_prefix_of(more.shapes)
+    and identical(source.definitions, more.definitions)
+  claim more.stands_for(id, shape)
 }

@@ -154,6 +154,7 @@ const enormous = 1 << 55
 
 // Returns the size of the smallest value with these parts, or none if one of them has no values.
 pub fn size_from(parts: [Size], sizes: [Size?]) -> Size? {
+  proved require every part in parts { part < sizes.size }
   claim (result is not none) == are_sized(parts, sizes)
 
   var total: Size = 1
@@ -181,6 +182,13 @@ pub spec fn can_make(recipes: [Recipe], shape: Int) -> Bool {
 pub spec fn is_closed(recipes: [Recipe], made: [Bool]) -> Bool {
   every recipe in recipes {
     if every part in recipe.parts { made.get(part) == true } { made.get(recipe.shape) == true }
+  }
+}
+
+pub proof fn is_made(recipes: [Recipe], made: List<Bool>, shape: Int) {
+  require is_closed(recipes, made) and made.size <= Size.max_items()
+  claim if can_make(recipes, shape) { made.get(shape) == true } by {
+    unfold can_make(recipes, shape)
   }
 }
 
