@@ -107,6 +107,23 @@ fn refused_tables() {
   })
 }
 
+// Every number of the largest tree, and the longest way through a tree, lead to the right row.
+fn selected_rows() {
+  numbers = table_of(:range(0, 1_000_000), List.filled_by(100_000, n => Pattern.number(7 * n)))
+  for number in 0..=1_000_000 {
+    row = numbers.select_row(_ => :number(number))
+    if row != if number % 7 == 0 and number < 700_000 { Size.of(number / 7) } else { none } {
+      fail Unexpected { name: "the row for {number}", found: "{row else -1}" }
+    }
+  }
+
+  wide = table_of(columns(1_999, 1), [all_equal(1_999, 1), :wildcard])
+  row = wide.select_row(path => :number(if path == [1_998] { 0 } else { 1 }))
+  if row != 1 {
+    fail Unexpected { name: "the last of 1,999 columns", found: "{row else -1}" }
+  }
+}
+
 // This took minutes when each level of a value copied the text of those inside it.
 fn printed_example() {
   leaf = Shape.variant([Case { name: "x".repeat(20_000) }])
@@ -123,6 +140,7 @@ fn printed_example() {
 
 fn main() {
   accepted_tables()
+  selected_rows()
   printed_example()
   refused_tables()
 }
