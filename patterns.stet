@@ -17,14 +17,14 @@ import ./core/solve { Problem, Solution, decides, is_selected, stands_for }
 import ./core/tree { Tree, answer_from, branch_index, follow, stays_in_domain, times_tested }
 import ./shapes/example { Gap }
 import ./shapes/meaning {
-  Definitions, first_matching, fits_shape, has_shape, matches, part_at, reading_at, reading_of,
+  Definitions, first_matching, fits_shape, has_shape, matches, reading_at, reading_of,
 }
 import ./shapes/pattern { check }
-import ./shapes/positions { Position, Positions, Sample, with_more_positions }
+import ./shapes/positions { Position, Positions, Sample }
 import ./shapes/reading { number_for }
 import ./shapes/regions { Region, has_a_point, has_a_value, is_at_its_path, paths_differ }
-import ./shapes/schema { Kind, Schema, by_parts, same_values }
-import ./shapes/source { Source, same_fit }
+import ./shapes/schema { Kind, Schema }
+import ./shapes/source { Source }
 
 // The values that a table is about: `:range(low, high)`, `:tuple(fields)`, `:variant(cases)`, or
 // `:named(name)` for one of the definitions.
@@ -140,11 +140,7 @@ pub fn analyse<Outcome: Owned>(
 
   schema = Schema.new(shape, definitions)
   proof means_the_same(schema.source, shape)
-  for index, row in rows {
-    invariant every i in 0..index { schema.source.fits(0, written[i]) }
-
-    check(schema, index, row.pattern)
-  }
+  for index, row in rows { check(schema, index, row.pattern) }
 
   var budget = Budget.new(limits.max_steps), positions = Positions.new()
   Solution { tree, unreachable, gaps } = if schema.has_values() {
@@ -235,6 +231,9 @@ pub fn Table.select<Outcome: Owned, E>(self, inspect: fn([Int]) -> Reading fails
     }
   }
 
+  claim before ask(path, _) { @may_ask(path) }
+
+  // `select_row` claims that the row exists, so `get` always finds it.
   @outcomes.get(try @select_row(inspect))
 }
 
@@ -250,12 +249,7 @@ pub fn Table.select_row<Outcome: Owned, E>(self, inspect: fn([Int]) -> Reading f
     }
   }
 
-  // It only asks about a number or a case that the value has, and hasn't been asked about.
-  claim before ask(path, _) {
-    every value: Value {
-      if @is_described(value) { reading_at(value, path) is not none and not was_asked(path) }
-    }
-  }
+  claim before ask(path, _) { @may_ask(path) }
 
   var at = @tree.root
   loop {
@@ -282,8 +276,15 @@ pub fn Table.select_row<Outcome: Owned, E>(self, inspect: fn([Int]) -> Reading f
   }
 }
 
-// Every question goes through here, so that claims can speak of them.
+// Every question has to go through here, since the claims can't see any other call of `inspect`.
 fn ask<E>(path: [Int], inspect: fn([Int]) -> Reading fails E) -> Reading fails E { inspect(path) }
+
+// A question has to be about a number or a case that the value has, and mustn't be repeated.
+spec fn Table.may_ask(self, path: [Int]) -> Bool {
+  every value: Value {
+    if @is_described(value) { reading_at(value, path) is not none and not was_asked(path) }
+  }
+}
 
 spec fn was_asked(path: [Int]) -> Bool {
   any ask(asked, _) returned _ { asked == path }

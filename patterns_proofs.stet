@@ -77,14 +77,10 @@ proof fn means_the_same(source: Source, shape: Shape) {
   require source.stands_for(0, shape)
   claim every value: Value {
     source.has(0, value) == has_shape(value, shape, source.definitions)
-  } by {
-    same_values(source, 0, shape, value)
   }
 
   claim every pattern: Pattern {
     source.fits(0, pattern) == fits_shape(pattern, shape, source.definitions)
-  } by {
-    same_fit(source, 0, shape, pattern)
   }
 }
 
@@ -110,11 +106,6 @@ proof fn one_more_row(
         and every each in all { more.stay_inside(schema, each.conditions, sample) }
     }
   } by {
-    with_more_positions(few, more, schema, [], sample)
-    prove every each in rules { more.stay_inside(schema, each.conditions, sample) } by {
-      with_more_positions(few, more, schema, each.conditions, sample)
-    }
-
     if rule is some(last) { first_match_of_joined(rules, [last], sample.point) }
   }
 }
@@ -148,7 +139,6 @@ proof fn solves_the_table(whole: Region, written: [Pattern], problem: Problem, s
     same_rows(whole, written, problem, row)
   }
 
-  same_rows(whole, written, problem, none)
   prove every ranges in solution.gaps { is_gap(Region { ..whole, ranges }, written) } by {
     same_gap(whole, written, problem, ranges)
   }
@@ -205,7 +195,6 @@ proof fn same_gap(whole: Region, written: [Pattern], problem: Problem, ranges: L
   spec gap = Region { ..whole, ranges }
   claim is_gap(gap, written)
 
-  prove gap.is_valid()
   prove every value: Value {
     if gap.schema.source.has(0, value) and gap.holds(0, value) {
       first_matching(written, value) is none
@@ -267,8 +256,6 @@ proof fn tests_a_part<Outcome: Owned>(
 
   has_a_point(whole, value)
   stays_in_domain(branches, whole.ranges[id])
-  tree.finds_a_branch(branches, whole.ranges[id], whole.point_for(value)[id])
-  prove table.will_test(node, id, value)
   is_at_its_path(table.schema, table.positions, id, value)
   prove every other, it in table.positions.all {
     if other != id and table.will_test(node, other, value) {

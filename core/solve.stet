@@ -8,8 +8,8 @@ import ./rules {
 }
 import ./split { Piece, is_piece_of, split }
 import ./tree {
-  Branch, Builder, Node, Tree, answer_from, branch_index, fits, is_well_formed, finds_a_branch,
-  reaches_a_leaf, same_way, times_tested,
+  Branch, Builder, Node, Tree, answer_from, fits, is_well_formed, finds_a_branch, reaches_a_leaf,
+  times_tested,
 }
 
 // The tree is built by recursion, with a level for each test, so this protects the stack.

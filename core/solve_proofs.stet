@@ -52,29 +52,11 @@ proof fn still_serves(
 ) {
   require nodes.is_prefix_of(more) and serves(nodes, branch, position, rules, domains)
   claim serves(more, branch, position, rules, domains)
-
-  prove every point: List<Int> {
-    answer_from(more, branch.next, point) == answer_from(nodes, branch.next, point)
-      and every other: Size {
-        times_tested(more, branch.next, point, other)
-          == times_tested(nodes, branch.next, point, other)
-      }
-  } by {
-    same_way(nodes, more, branch.next, point)
-  }
 }
 
 proof fn still_decides(nodes: [Node], more: [Node], id: Int, rules: [Rule], domains: [Range]) {
   require nodes.is_prefix_of(more) and decides(nodes, id, rules, domains)
   claim decides(more, id, rules, domains)
-
-  prove every point: List<Int> {
-    answer_from(more, id, point) == answer_from(nodes, id, point) and every other: Size {
-      times_tested(more, id, point, other) == times_tested(nodes, id, point, other)
-    }
-  } by {
-    same_way(nodes, more, id, point)
-  }
 }
 
 // A piece's rules don't mention the position, so the node that decides them doesn't test it again.
@@ -117,10 +99,6 @@ proof fn test_decides(
     }
   } by {
     finds_a_branch(branches, domains[position], point[position])
-    prove looks_at(rules, point, position)
-    if branch_index(branches, point[position]) is some(index) {
-      same_way(nodes, more, branches[index].next, point)
-    }
   }
 }
 

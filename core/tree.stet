@@ -146,24 +146,6 @@ pub proof fn reaches_a_leaf(nodes: [Node], domains: [Range], id: Int, point: [In
   }
 }
 
-// Adding nodes doesn't change the way from those that were there.
-pub proof fn same_way(nodes: [Node], more: [Node], id: Int, point: [Int]) {
-  require nodes.is_prefix_of(more) and id < nodes.size
-  claim answer_from(more, id, point) == answer_from(nodes, id, point)
-  claim every position: Size {
-    times_tested(more, id, point, position) == times_tested(nodes, id, point, position)
-  }
-
-  decreases max(id, 0)
-
-  if nodes.get(id) is some(:test(tested, branches))
-      and point.get(tested) is some(number)
-      and branch_index(branches, number) is some(index)
-      and branches[index].next < id {
-    same_way(nodes, more, branches[index].next, point)
-  }
-}
-
 // A test has more than one number to tell apart, and its branches have no others.
 pub proof fn stays_in_domain(branches: [Branch], domain: Range) {
   require tiles(branches.map(branch => branch.range), domain) and branches.size >= 2

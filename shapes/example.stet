@@ -5,7 +5,7 @@ import ../core/rules { Range }
 import ./pattern { max_nesting }
 import ./positions { Field, Positions }
 import ./regions { Region }
-import ./schema { Schema, Variant, by_parts, has_possible_fields, is_numbered }
+import ./schema { Schema, Variant, by_parts, is_numbered }
 import ./sizes { size_from }
 
 pub type Value = number(Int) | tuple(List<Value>) | case(Text, List<Value>)
@@ -77,15 +77,11 @@ fn Gap.value_at(self, shape: Size, position: Size?, edit budget: Budget) -> Valu
   prove @schema.kinds[shape].allows(range.low) and @schema.kinds[shape].allows(range.high)
   value: Value = match @schema.kinds[shape] {
     :range(_) => :number(0.clamp(range.low, range.high))
-    :tuple(fields) => {
-      proof has_possible_fields(@schema, shape, 0)
-      :tuple(@fields_at(fields, position, 0, edit budget))
-    }
+    :tuple(fields) => :tuple(@fields_at(fields, position, 0, edit budget))
     :variant(variant) => {
       number = smallest_case(@schema, variant, range, edit budget)
       case = variant.cases[number]
       budget.spend(case.name.size / name_bytes_per_step)
-      proof has_possible_fields(@schema, shape, number)
       :case(case.name, @fields_at(case.fields, position, number, edit budget))
     }
   }
@@ -111,9 +107,6 @@ fn Gap.fields_at(
 
   var values = List<Value>()
   for index, shape in shapes {
-    invariant @schema.source.has_all(shapes[..index], values)
-    invariant if parent is some(id) { @region().holds_fields(id, case, values) }
-
     position = if parent is some(id) {
       @positions.find(Field { parent: id, case, index })
     } else {

@@ -76,7 +76,6 @@ fn first_fault(schema: Schema, shape: Size, pattern: Pattern, edit path: List<In
   }
 
   if shapes.size != patterns.size { return :field_count(shapes.size, patterns.size) }
-  prove schema.source.fits(shape, pattern) == schema.source.fits_all(shapes, patterns)
   for index, field in patterns {
     invariant every i in 0..index { schema.source.fits(shapes[i], patterns[i]) }
 

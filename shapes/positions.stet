@@ -5,7 +5,7 @@ part positions_proofs
 import ../core/budget { Budget, TooMuchWork }
 import ../core/rules { Condition, Range, Rule, all_hold, gets_to }
 import ./example { Value }
-import ./meaning { all_match, fields_of, matches }
+import ./meaning { fields_of, matches }
 import ./pattern { Pattern, max_nesting }
 import ./schema { Kind, Schema, by_parts, has_possible_fields }
 import ./source { patterns_of_kind }
@@ -28,6 +28,7 @@ pub fn Positions.new() -> Positions {
   Positions { all: [Position { path: [], shape: 0, route: proof_only([]) }] }
 }
 
+// Generic code reads positions through this, as it reads nodes through `Tree.node`.
 pub fn Positions.at(self, id: Size) -> read Position {
   proved require id < @all.size
 
@@ -35,6 +36,189 @@ pub fn Positions.at(self, id: Size) -> read Position {
 }
 
 pub fn Positions.find(self, field: Field) -> Size? { @ids.get(field) }
+
+// Returns the rule for a pattern that has been checked, or none if it needs a case with no values.
+pub fn Positions.rule_for(
+  edit self,
+  schema: Schema,
+  row: Size,
+  pattern: Pattern,
+  edit budget: Budget,
+) -> Rule? fails TooMuchWork | TooDeep {
+  proved require @are_in(schema) and schema.source.fits(0, pattern)
+  claim if succeeds { @are_in(schema) and (old @all).is_prefix_of(@all) }
+  claim if succeeds { @is_rule_for(schema, result, row, pattern) }
+
+  var conditions = List<Condition>()
+  if not @add_conditions(schema, 0, pattern, edit conditions, edit budget) { return none }
+  Rule { row, conditions: Frozen.of(conditions) }
+}
+
+// Returns false if the pattern needs a case with no values. A case's condition comes before those
+// of its fields, which is what keeps the tree from asking about a field that isn't there.
+fn Positions.add_conditions(
+  edit self,
+  schema: Schema,
+  position: Size,
+  pattern: Pattern,
+  edit conditions: List<Condition>,
+  edit budget: Budget,
+) -> Bool fails TooMuchWork | TooDeep {
+  max_depth max_nesting
+  proved require @are_in(schema)
+    and position < @all.size
+    and schema.source.fits(@all[position].shape, pattern)
+  proved require every condition in conditions { condition.position < @all.size }
+  claim if succeeds { @are_in(schema) and (old @all).is_prefix_of(@all) }
+  claim if succeeds {
+    every condition in conditions { condition.position < @all.size }
+  }
+
+  // The new conditions hold just when the part matches, and only look at parts that exist.
+  claim if succeeds {
+    every sample: Sample {
+      if @encode(schema, sample) and (old self).lead_to(schema, old conditions, position, sample) {
+        @express(
+          schema,
+          conditions,
+          result,
+          sample,
+          all_hold(old conditions, sample.point)
+            and @part(schema, position, sample.value) is some(part)
+            and matches(pattern, part),
+        )
+      }
+    }
+  }
+
+  shape = @all[position].shape
+  proof patterns_of_kind(schema.source, schema.kinds[shape], shape, pattern)
+  (case, shapes, patterns) = match (schema.kinds[shape], pattern) {
+    (_, :wildcard) => return true
+    (_, :number(number)) => {
+      @add_between(schema, position, number, number, edit conditions)
+      return true
+    }
+    (_, :range(low, high)) => {
+      @add_between(schema, position, low, high, edit conditions)
+      return true
+    }
+    (:tuple(shapes), :tuple(patterns)) => (Size(0), shapes[..], patterns[..])
+    (:variant(variant), :case(name, patterns)) => {
+      number = variant.numbers.get(name) else panic("the pattern has been checked")
+      if number >= variant.possible_count {
+        prove every sample: Sample {
+          if @encode(schema, sample) and @part(schema, position, sample.value) is some(part) {
+            not matches(pattern, part)
+          }
+        } by {
+          if @part(schema, position, sample.value) is some(part) { by_parts(schema, shape, part) }
+        }
+
+        return false
+      }
+
+      @add_between(schema, position, number, number, edit conditions)
+      (number, variant.cases[number].fields[..], patterns[..])
+    }
+    else => panic("the pattern has been checked")
+  }
+
+  spec start = Start { positions: old self, conditions: old conditions, id: position }
+  prove shapes == schema.kinds[shape].fields(case) and schema.source.fits_all(shapes, patterns)
+  proof has_possible_fields(schema, shape, case)
+  prove every part: Value {
+    if schema.source.has(shape, part) {
+      matches(pattern, part) == starts_to_match(schema.kinds[shape], case, patterns, part)
+    }
+  }
+
+  for index, field in patterns {
+    invariant every sample: Sample {
+      @express_fields(schema, start, conditions, true, case, patterns[..index], sample)
+    }
+
+    if field is :wildcard {
+      prove every part: Value {
+        if schema.source.has(shape, part) {
+          starts_to_match(schema.kinds[shape], case, patterns[..index + 1], part)
+            == starts_to_match(schema.kinds[shape], case, patterns[..index], part)
+        }
+      }
+
+      continue
+    }
+
+    spec before = self
+    spec earlier = conditions
+    inner =
+      @add(Field { parent: position, case, index }, shapes[index], proof_only(schema), edit budget)
+    spec middle = self
+    is_possible = @add_conditions(schema, inner, field, edit conditions, edit budget)
+    prove every sample: Sample {
+      @express_fields(schema, start, conditions, is_possible, case, patterns[..index + 1], sample)
+    } by {
+      with_more_positions(before, middle, schema, earlier, sample)
+      next_field(middle, schema, position, inner, case, patterns, index, sample)
+    }
+
+    if not is_possible { return false }
+  }
+
+  true
+}
+
+fn Positions.add_between(
+  self,
+  schema: Schema,
+  position: Size,
+  low: Int,
+  high: Int,
+  edit conditions: List<Condition>,
+) {
+  proved require low <= high
+  claim conditions == old conditions + [Condition { position, range: Range { low, high } }]
+  claim every sample: Sample {
+    if @lead_to(schema, old conditions, position, sample) {
+      @stay_inside(schema, conditions, sample)
+    }
+  }
+
+  conditions.push(Condition { position, range: Range { low, high } })
+}
+
+// Returns the field's position, and numbers it if it's new.
+fn Positions.add(
+  edit self,
+  field: Field,
+  shape: Size,
+  schema: ProofOnly<Schema>,
+  edit budget: Budget,
+) -> Size fails TooMuchWork {
+  proved require @are_in(schema) and field.parent < @all.size and schema.is_possible(shape)
+  proved require schema.kinds[@all[field.parent].shape].fields(field.case).get(field.index) == shape
+  claim if succeeds {
+    @are_in(schema) and (old @all).is_prefix_of(@all) and @ids.get(field) == result
+  }
+
+  claim if succeeds { result < @all.size and @all[result].shape == shape }
+
+  if @find(field) is some(id) { return id }
+
+  parent = @all[field.parent]
+  path = parent.path + [field.index]
+  budget.spend(path.size)
+  position = Position {
+    path,
+    shape,
+    route: proof_only(parent.route + [Step { shape: parent.shape, field }]),
+  }
+
+  id = @all.size
+  @ids[field] = id
+  @all.push(position)
+  id
+}
 
 // Whether the positions form a tree of the parts that the schema's values can have.
 pub spec fn Positions.are_in(self, schema: Schema) -> Bool {
@@ -137,224 +321,4 @@ pub spec fn Positions.is_rule_for(
         }
       }
     }
-}
-
-// Returns the rule for a pattern that has been checked, or none if it needs a case with no values.
-pub fn Positions.rule_for(
-  edit self,
-  schema: Schema,
-  row: Size,
-  pattern: Pattern,
-  edit budget: Budget,
-) -> Rule? fails TooMuchWork | TooDeep {
-  proved require @are_in(schema) and schema.source.fits(0, pattern)
-  claim if succeeds { @are_in(schema) and (old @all).is_prefix_of(@all) }
-  claim if succeeds { @is_rule_for(schema, result, row, pattern) }
-
-  var conditions = List<Condition>()
-  if not @add_conditions(schema, 0, pattern, edit conditions, edit budget) { return none }
-  Rule { row, conditions: Frozen.of(conditions) }
-}
-
-// Returns false if the pattern needs a case with no values. A case's condition comes before those
-// of its fields, which is what keeps the tree from asking about a field that isn't there.
-fn Positions.add_conditions(
-  edit self,
-  schema: Schema,
-  position: Size,
-  pattern: Pattern,
-  edit conditions: List<Condition>,
-  edit budget: Budget,
-) -> Bool fails TooMuchWork | TooDeep {
-  max_depth max_nesting
-  proved require @are_in(schema)
-    and position < @all.size
-    and schema.source.fits(@all[position].shape, pattern)
-  proved require every condition in conditions { condition.position < @all.size }
-  claim if succeeds { @are_in(schema) and (old @all).is_prefix_of(@all) }
-  claim if succeeds {
-    every condition in conditions { condition.position < @all.size }
-  }
-
-  claim if succeeds {
-    every sample: Sample {
-      if @encode(schema, sample) and (old self).lead_to(schema, old conditions, position, sample) {
-        @express(
-          schema,
-          conditions,
-          result,
-          sample,
-          all_hold(old conditions, sample.point)
-            and @part(schema, position, sample.value) is some(part)
-            and matches(pattern, part),
-        )
-      }
-    }
-  }
-
-  proof patterns_of_kind(
-    schema.source,
-    schema.kinds[@all[position].shape],
-    @all[position].shape,
-    pattern,
-  )
-  (case, shapes, patterns) = match (schema.kinds[@all[position].shape], pattern) {
-    (_, :wildcard) => return true
-    (_, :number(number)) => {
-      @add_between(schema, position, number, number, edit conditions)
-      return true
-    }
-    (_, :range(low, high)) => {
-      @add_between(schema, position, low, high, edit conditions)
-      return true
-    }
-    (:tuple(shapes), :tuple(patterns)) => (Size(0), shapes[..], patterns[..])
-    (:variant(variant), :case(name, patterns)) => {
-      number = variant.numbers.get(name) else panic("the pattern has been checked")
-      if number >= variant.possible_count {
-        prove every sample: Sample {
-          if @encode(schema, sample) and @part(schema, position, sample.value) is some(part) {
-            not matches(pattern, part)
-          }
-        } by {
-          if @part(schema, position, sample.value) is some(part) {
-            by_parts(schema, @all[position].shape, part)
-          }
-        }
-
-        return false
-      }
-
-      @add_between(schema, position, number, number, edit conditions)
-      (number, variant.cases[number].fields[..], patterns[..])
-    }
-    else => panic("the pattern has been checked")
-  }
-
-  spec shape = @all[position].shape
-  prove shapes == schema.kinds[shape].fields(case) and schema.source.fits_all(shapes, patterns)
-  proof has_possible_fields(schema, shape, case)
-  prove every part: Value {
-    if schema.source.has(shape, part) {
-      matches(pattern, part) == starts_to_match(schema.kinds[shape], case, patterns, part)
-    }
-  } by {
-    by_parts(schema, shape, part)
-  }
-
-  for index, field in patterns {
-    invariant @are_in(schema) and (old @all).is_prefix_of(@all)
-    invariant every condition in conditions { condition.position < @all.size }
-    invariant every sample: Sample {
-      if @encode(schema, sample) and (old self).lead_to(schema, old conditions, position, sample) {
-        @express(
-          schema,
-          conditions,
-          true,
-          sample,
-          all_hold(old conditions, sample.point)
-            and @part(schema, position, sample.value) is some(part)
-            and starts_to_match(schema.kinds[shape], case, patterns[..index], part),
-        )
-      }
-    }
-
-    if field is :wildcard {
-      prove every part: Value {
-        if schema.source.has(shape, part) {
-          starts_to_match(schema.kinds[shape], case, patterns[..index + 1], part)
-            == starts_to_match(schema.kinds[shape], case, patterns[..index], part)
-        }
-      } by {
-        by_parts(schema, shape, part)
-      }
-
-      continue
-    }
-
-    spec before = self
-    spec earlier = conditions
-    inner =
-      @add(Field { parent: position, case, index }, shapes[index], proof_only(schema), edit budget)
-    spec middle = self
-    is_possible = @add_conditions(schema, inner, field, edit conditions, edit budget)
-    prove every sample: Sample {
-      if @encode(schema, sample) and (old self).lead_to(schema, old conditions, position, sample) {
-        @express(
-          schema,
-          conditions,
-          is_possible,
-          sample,
-          all_hold(old conditions, sample.point)
-            and @part(schema, position, sample.value) is some(part)
-            and starts_to_match(schema.kinds[shape], case, patterns[..index + 1], part),
-        )
-      }
-    } by {
-      with_more_positions(before, middle, schema, earlier, sample)
-      with_more_positions(middle, self, schema, earlier, sample)
-      prove before.encode(schema, sample)
-      prove before.part(schema, position, sample.value) == @part(schema, position, sample.value)
-      prove middle.part(schema, inner, sample.value) == @part(schema, inner, sample.value)
-      next_field(middle, schema, position, inner, case, patterns, index, sample)
-      prove middle.part(schema, position, sample.value) == @part(schema, position, sample.value)
-      prove middle.lead_to(schema, earlier, inner, sample)
-    }
-
-    if not is_possible { return false }
-  }
-
-  true
-}
-
-fn Positions.add_between(
-  self,
-  schema: Schema,
-  position: Size,
-  low: Int,
-  high: Int,
-  edit conditions: List<Condition>,
-) {
-  proved require low <= high
-  claim conditions == old conditions + [Condition { position, range: Range { low, high } }]
-  claim every sample: Sample {
-    if @lead_to(schema, old conditions, position, sample) {
-      @stay_inside(schema, conditions, sample)
-    }
-  }
-
-  conditions.push(Condition { position, range: Range { low, high } })
-}
-
-// Returns the field's position, and numbers it if it's new.
-fn Positions.add(
-  edit self,
-  field: Field,
-  shape: Size,
-  schema: ProofOnly<Schema>,
-  edit budget: Budget,
-) -> Size fails TooMuchWork {
-  proved require @are_in(schema) and field.parent < @all.size and schema.is_possible(shape)
-  proved require schema.kinds[@all[field.parent].shape].fields(field.case).get(field.index) == shape
-  claim if succeeds {
-    @are_in(schema) and (old @all).is_prefix_of(@all) and @ids.get(field) == result
-  }
-
-  claim if succeeds { result < @all.size and @all[result].shape == shape }
-
-  if @find(field) is some(id) { return id }
-
-  parent = @all[field.parent]
-  path = parent.path + [field.index]
-  budget.spend(path.size)
-  position = Position {
-    path,
-    shape,
-    route: proof_only(parent.route + [Step { shape: parent.shape, field }]),
-  }
-
-  id = @all.size
-  @ids[field] = id
-  @all.push(position)
-  id
 }

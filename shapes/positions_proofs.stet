@@ -14,6 +14,34 @@ spec fn Positions.lead_to(
     and (not all_hold(conditions, sample.point) or @part(schema, id, sample.value) is not none)
 }
 
+// How things stood when a pattern was begun, and the position that it's for.
+spec data Start { positions: Positions, conditions: List<Condition>, id: Size }
+
+// Whether the conditions add to those at the start that the part has this case, and that its first
+// fields match these patterns.
+spec fn Positions.express_fields(
+  self,
+  schema: Schema,
+  start: Start,
+  conditions: [Condition],
+  is_possible: Bool,
+  case: Size,
+  patterns: [Pattern],
+  sample: Sample,
+) -> Bool {
+  position = @all.get(start.id) else return false
+  kind = schema.kinds.get(position.shape) else return false
+  is_match = all_hold(start.conditions, sample.point)
+    and @part(schema, start.id, sample.value) is some(part)
+    and starts_to_match(kind, case, patterns, part)
+  if @encode(schema, sample)
+      and start.positions.lead_to(schema, start.conditions, start.id, sample) {
+    @express(schema, conditions, is_possible, sample, is_match)
+  } else {
+    true
+  }
+}
+
 // Whether the part has this case, and its first fields match these patterns.
 spec fn starts_to_match(kind: Kind, case: Size, patterns: [Pattern], part: Value) -> Bool {
   kind.number_of(part) == case and every index, pattern in patterns {
@@ -21,7 +49,7 @@ spec fn starts_to_match(kind: Kind, case: Size, patterns: [Pattern], part: Value
   }
 }
 
-pub proof fn with_more_positions(
+proof fn with_more_positions(
   few: Positions,
   more: Positions,
   schema: Schema,

@@ -113,7 +113,6 @@ pub proof fn has_a_value(whole: Region, point: List<Int>) {
   }
 
   spec single = Region { ..whole, ranges: point.map(number => Range { low: number, high: number }) }
-  prove single.is_valid()
   has_a_part(single, 0)
   prove every value: Value {
     if whole.schema.source.has(0, value) and single.holds(0, value) {
@@ -121,7 +120,6 @@ pub proof fn has_a_value(whole: Region, point: List<Int>) {
     }
   } by {
     has_a_point(single, value)
-    prove single.point_for(value) == point
   }
 }
 
@@ -174,20 +172,12 @@ proof fn has_fields(region: Region, id: Size, case: Size, count: Int) {
 
   decreases (region.ranges.size - id, 0, count)
 
-  if count == 0 {
-    prove region.schema.source.has_all(shapes[..count], []) and region.holds_fields(id, case, [])
-    return
-  }
+  if count == 0 { return }
 
   spec index = Size(count - 1)
   spec inner = region.positions.ids.get(Field { parent: id, case, index })
   has_fields(region, id, case, index)
   if inner is some(next) { has_a_part(region, next) }
-  prove region.schema.is_possible(shapes[index])
-  prove any part: Value {
-    region.schema.source.has(shapes[index], part)
-      and if inner is some(next) { region.holds(next, part) }
-  }
 
   prove every fields: List<Value> {
     every part: Value {
@@ -213,7 +203,6 @@ pub proof fn is_at_its_path(schema: Schema, positions: Positions, id: Size, valu
   decreases id
 
   if id > 0 and positions.all[id].route.last() is some(step) {
-    prove positions.ids.get(step.field) == id
     is_at_its_path(schema, positions, step.field.parent, value)
   }
 }
@@ -225,14 +214,6 @@ pub proof fn paths_differ(schema: Schema, positions: Positions, a: Size, b: Size
     and positions.part(schema, b, value) is not none
   claim a == b or positions.all[a].path != positions.all[b].path
   decreases a
-
-  if a > 0 and positions.all[a].route.last() is some(step) {
-    prove positions.ids.get(step.field) == a
-  }
-
-  if b > 0 and positions.all[b].route.last() is some(step) {
-    prove positions.ids.get(step.field) == b
-  }
 
   if a > 0
       and b > 0

@@ -5,7 +5,7 @@ part schema_proofs
 import ../core/rules { Range }
 import ./example { Value }
 import ./meaning { Definitions, fields_of, has_shape, have_shapes, resolved }
-import ./sizes { Recipe, are_sized, can_make, is_closed, is_made, smallest_sizes }
+import ./sizes { Recipe, are_sized, can_make, is_closed, smallest_sizes }
 import ./source { Source }
 
 pub type Shape =
@@ -78,16 +78,11 @@ pub fn Schema.new(shape: Shape, definitions: Map<Text, Shape>) -> Schema fails B
 
   var (kinds, source) = kinds_of(shape, definitions)
   ways = recipes(kinds)
-  prove every recipe in ways { recipe.is_within(kinds.size) }
   sizes = smallest_sizes(kinds.size, ways)
   proof sizes_are_right(source, kinds, ways, sizes)
   for at, edit kind in kinds {
     invariant source.is_described_by(kinds)
-    invariant every id in 0..at {
-      if kinds[id] is :variant(variant) { is_numbered(variant, sizes) }
-    }
 
-    spec before = kind
     if edit kind is :variant(variant) { variant = possible_first(variant.cases, sizes) }
     prove source.describes(kind, at)
   }
@@ -110,8 +105,8 @@ fn kinds_of(shape: Shape, definitions: Map<Text, Shape>) -> (List<Kind>, ProofOn
   var kinds = List<Kind>()
   while kinds.size < resolver.found.size {
     decreases (definitions.size - resolver.named_ids.size, resolver.weight_from(kinds.size))
-    invariant kinds.size <= resolver.found.size and identical(resolver.definitions, definitions)
-    invariant resolver.source().stands_for(0, shape)
+
+    // The shapes that have been resolved stay right as more are found.
     invariant every id, kind in kinds { resolver.source().describes(kind, id) }
 
     spec before = resolver
@@ -120,7 +115,6 @@ fn kinds_of(shape: Shape, definitions: Map<Text, Shape>) -> (List<Kind>, ProofOn
       still_describes(before.source(), resolver.source(), kind, id)
     }
 
-    proof still_stands_for(before.source(), resolver.source(), 0, shape)
     proof less_is_left(before, resolver, kinds.size)
     kinds.push(next)
   }
@@ -188,31 +182,12 @@ pub proof fn by_parts(schema: Schema, shape: Size, value: Value) {
   }
 
   kind_admits(schema.source, kind, shape, value)
-  if schema.source.has(shape, value) and kind.number_of(value) is some(number) {
-    prove schema.source.has_all(kind.fields(number), fields_of(value))
-    prove every index, part in kind.fields(number) {
-      schema.source.has(part, fields_of(value)[index]) and schema.is_possible(part)
-    }
-  }
 }
 
 // In a shape that has values, the fields that go with each of its numbers have values too.
 pub proof fn has_possible_fields(schema: Schema, shape: Size, number: Int) {
   require schema.is_possible(shape) and schema.kinds[shape].allows(number)
   claim every part in schema.kinds[shape].fields(number) { schema.is_possible(part) }
-
-  prove every value: Value {
-    if schema.source.has(shape, value) {
-      every part in schema.kinds[shape].fields(number) { schema.is_possible(part) }
-    }
-  } by {
-    by_parts(schema, shape, value)
-    if schema.kinds[shape] is :tuple(parts) {
-      prove every index, part in parts {
-        schema.source.has(part, fields_of(value)[index]) and schema.is_possible(part)
-      }
-    }
-  }
 }
 
 // Numbers the shapes as it meets them. It keeps a queue and doesn't recurse, so that a long chain
@@ -367,7 +342,6 @@ fn possible_first(declared: [CaseKind], sizes: [Size?]) -> Variant {
   prove every number, case in cases { (number < possible.size) == are_sized(case.fields, sizes) }
   var numbers = Map<Text, Size>()
   for number, case in cases {
-    invariant every name, at in numbers { at < number and cases[at].name == name }
     invariant every at in 0..number { numbers.get(cases[at].name) == at }
 
     numbers[case.name] = number

@@ -100,6 +100,7 @@ proof fn sizes_are_right(source: Source, kinds: [Kind], recipes: [Recipe], sizes
   require every shape, size in sizes { size is none or can_make(recipes, shape) }
   claim every id, size in sizes { (size is not none) == source.has_values(id) }
 
+  // The recipes add nothing to the shapes that have values, so all that they can make has values.
   spec made: List<Bool> = range_list(0, kinds.size).map(id => source.has_values(id))
   prove every recipe in recipes {
     if every part in recipe.parts { made.get(part) == true } { made.get(recipe.shape) == true }
@@ -107,14 +108,7 @@ proof fn sizes_are_right(source: Source, kinds: [Kind], recipes: [Recipe], sizes
     parts_make_a_value(source, kinds[recipe.shape], recipe.shape, recipe.parts)
   }
 
-  prove is_closed(recipes, made)
-  prove every id, size in sizes {
-    if size is not none { source.has_values(id) }
-  } by {
-    is_made(recipes, made, id)
-    prove made[id] == source.has_values(id)
-  }
-
+  // The other way round, a value shows how to make its shape.
   prove every id, size in sizes {
     every value: Value {
       if source.has(id, value) { size is not none }
@@ -195,8 +189,6 @@ proof fn parts_have_values(source: Source, parts: [Size]) {
     } by {
       prove source.has_all(parts, fields + [value])
     }
-  } else {
-    prove source.has_all(parts, [])
   }
 }
 
@@ -216,27 +208,7 @@ proof fn kind_admits(source: Source, kind: Kind, id: Int, value: Value) {
           == have_shapes(fields_of(value), shapes, source.definitions)
       }
     }
-  } by {
-    same_fields(source, ids, shapes, fields_of(value))
   }
-}
-
-proof fn same_fields(source: Source, ids: [Size], shapes: [Shape], fields: [Value]) {
-  require source.stand_for(ids, shapes)
-  claim source.has_all(ids, fields) == have_shapes(fields, shapes, source.definitions)
-
-  if fields.size == ids.size {
-    prove every index, field in fields {
-      source.has(ids[index], field) == has_shape(field, shapes[index], source.definitions)
-    } by {
-      same_values(source, ids[index], shapes[index], field)
-    }
-  }
-}
-
-pub proof fn same_values(source: Source, id: Size, shape: Shape, value: Value) {
-  require source.stands_for(id, shape)
-  claim source.has(id, value) == has_shape(value, shape, source.definitions)
 }
 
 proof fn still_describes(source: Source, more: Source, kind: Kind, id: Int) {
@@ -255,9 +227,6 @@ proof fn less_is_left(before: Resolver, after: Resolver, id: Int) {
 
   pigeonhole(after.named_ids.keys(), name => name, after.definitions.keys())
   spec few = before.source().shapes
-  spec all = after.source().shapes
-  prove all[..id + 1] == few[..id + 1]
-  prove after.weight_from(0) == all[..id + 1].sum(it => weight(it)) + after.weight_from(id + 1)
   prove before.weight_from(0) == few[..id + 1].sum(it => weight(it)) + before.weight_from(id + 1)
 }
 
@@ -272,11 +241,4 @@ proof fn has_a_number(schema: Schema, shape: Size) {
   } by {
     by_parts(schema, shape, value)
   }
-}
-
-proof fn still_stands_for(source: Source, more: Source, id: Size, shape: Shape) {
-  require source.stands_for(id, shape)
-    and source.shapes.is_prefix_of(more.shapes)
-    and identical(source.definitions, more.definitions)
-  claim more.stands_for(id, shape)
 }

@@ -25,7 +25,6 @@ pub fn smallest_sizes(shape_count: Size, recipes: [Recipe]) -> List<Size?> {
   used_by = users_of_each(shape_count, recipes)
   var queue = Heap<(Size, Size)>()
   for index, recipe in recipes {
-    invariant every entry in queue.items() { entry.1 < shape_count and can_make(recipes, entry.1) }
     invariant every i in 0..index {
       if recipes[i].parts.is_empty() { is_queued(queue.items(), recipes[i].shape) }
     }
@@ -35,13 +34,13 @@ pub fn smallest_sizes(shape_count: Size, recipes: [Recipe]) -> List<Size?> {
 
   while dequeue(edit queue) is some((size, shape)) {
     decreases (sizes.count(it => it is none), queue.size)
-    invariant sizes.size == shape_count and unsettled_parts.size == recipes.size
     invariant every entry in queue.items() { entry.1 < shape_count and can_make(recipes, entry.1) }
     invariant every id, it in sizes { it is none or can_make(recipes, id) }
     invariant every i, recipe in recipes {
       unsettled_parts[i] == unsized_count(recipe.parts, sizes)
     }
 
+    // A recipe that's ready is never forgotten.
     invariant every i, recipe in recipes {
       unsettled_parts[i] > 0
         or sizes[recipe.shape] is not none
@@ -49,17 +48,9 @@ pub fn smallest_sizes(shape_count: Size, recipes: [Recipe]) -> List<Size?> {
     }
 
     if sizes[shape] is not none { continue }
-    spec before = sizes
     sizes[shape] = size
-    prove every recipe in recipes {
-      unsized_count(recipe.parts, before)
-        == unsized_count(recipe.parts, sizes) + recipe.parts.count_of(shape)
-    } by {
-      settling_counts(recipe.parts, before, shape, size)
-    }
 
     for at, index in used_by[shape] {
-      invariant unsettled_parts.size == recipes.size
       invariant every entry in queue.items() {
         entry.1 < shape_count and can_make(recipes, entry.1)
       }
@@ -68,15 +59,8 @@ pub fn smallest_sizes(shape_count: Size, recipes: [Recipe]) -> List<Size?> {
         unsettled_parts[i] == unsized_count(recipe.parts, sizes) + used_by[shape][at..].count_of(i)
       }
 
-      invariant every i, recipe in recipes {
-        unsettled_parts[i] > 0
-          or sizes[recipe.shape] is not none
-          or is_queued(queue.items(), recipe.shape)
-      }
-
       unsettled_parts[index] -= 1
       if unsettled_parts[index] > 0 { continue }
-      prove are_sized(recipes[index].parts, sizes)
       total = size_from(recipes[index].parts, sizes) else panic("all its parts are settled")
       proof makes_its_shape(recipes, index)
       enqueue(edit queue, total, recipes[index].shape)
@@ -100,12 +84,6 @@ fn users_of_each(shape_count: Size, recipes: [Recipe]) -> List<List<Size>> {
 
   var used_by = List.filled(shape_count, List<Size>())
   for index, recipe in recipes {
-    invariant every shape, users in used_by {
-      every i, it in recipes {
-        users.count_of(i) == if i < index { it.parts.count_of(shape) } else { 0 }
-      }
-    }
-
     for at, part in recipe.parts {
       invariant every shape, users in used_by {
         every i, it in recipes {
@@ -185,13 +163,6 @@ pub spec fn is_closed(recipes: [Recipe], made: [Bool]) -> Bool {
   }
 }
 
-pub proof fn is_made(recipes: [Recipe], made: List<Bool>, shape: Int) {
-  require is_closed(recipes, made) and made.size <= Size.max_items()
-  claim if can_make(recipes, shape) { made.get(shape) == true } by {
-    unfold can_make(recipes, shape)
-  }
-}
-
 proof fn makes_its_shape(recipes: [Recipe], index: Int) {
   require 0 <= index < recipes.size
     and every part in recipes[index].parts { can_make(recipes, part) }
@@ -206,10 +177,4 @@ spec fn unsized_count(parts: [Size], sizes: [Size?]) -> Int {
   claim result >= 0 and (result == 0) == are_sized(parts, sizes)
 
   parts.count(part => part >= sizes.size or sizes[part] is none)
-}
-
-proof fn settling_counts(parts: [Size], sizes: [Size?], shape: Size, size: Size) {
-  require shape < sizes.size and sizes[shape] is none
-  claim unsized_count(parts, sizes)
-    == unsized_count(parts, sizes.with_item_at(shape, size)) + parts.count_of(shape)
 }

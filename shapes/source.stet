@@ -88,26 +88,6 @@ pub proof fn patterns_of_kind(source: Source, kind: Kind, id: Int, pattern: Patt
           source.fits_all(ids, fields) == fit_shapes(fields, shapes, source.definitions)
         }
       }
-    } by {
-      same_fit_of_fields(source, ids, shapes, fields)
     }
   }
-}
-
-proof fn same_fit_of_fields(source: Source, ids: [Size], shapes: [Shape], fields: [Pattern]) {
-  require source.stand_for(ids, shapes)
-  claim source.fits_all(ids, fields) == fit_shapes(fields, shapes, source.definitions)
-
-  if fields.size == ids.size {
-    prove every index, field in fields {
-      source.fits(ids[index], field) == fits_shape(field, shapes[index], source.definitions)
-    } by {
-      same_fit(source, ids[index], shapes[index], field)
-    }
-  }
-}
-
-pub proof fn same_fit(source: Source, id: Size, shape: Shape, pattern: Pattern) {
-  require source.stands_for(id, shape)
-  claim source.fits(id, pattern) == fits_shape(pattern, shape, source.definitions)
 }
