@@ -64,19 +64,34 @@ An analysis gives its whole answer, or fails. Each failure prints as a sentence.
 | `TooManyTests`, `TooDeep` | The rows look at 2,000 or more parts of one value, or a pattern or an example is more than 2,000 levels deep. These protect the stack. |
 | `BadReading` | In `select`, `inspect` returned something that the shape doesn't allow. |
 
-Analysis can take exponential time. To change the limits, pass `limits: Limits { max_steps: 1_000_000, max_examples: 3 }`. The defaults are 100 million steps and 10 examples. In our measurements those steps took up to 3 seconds, and usually under 750 MB. But a step can hold up to 40 bytes, which is 4 GB in all, so lower them if strangers write the tables. Checking the shape and the patterns takes no steps, and only time and memory in proportion to their size. 100,000 rows of different numbers took 0.2 seconds, and 200 overlapping rules on 8 columns took 2.
+Analysis can take exponential time. To change the limits, pass `limits: Limits { max_steps: 1_000_000, max_examples: 3 }`. The defaults are 100 million steps and 10 examples. In our measurements those steps took up to 3 seconds, and usually under 750 MB. But a step can hold up to 40 bytes, which is 4 GB in all, so lower them if strangers write the tables. An example takes steps for each of its pieces, and for the length of its cases' names. Checking the shape and the patterns takes no steps, and only time and memory roughly in proportion to their size. 100,000 rows of different numbers took 0.2 seconds, and 200 overlapping rules on 8 columns took 2.
 
 ## What's proved
-The package reduces each value to a list of numbers, and each row to ranges that those must be in. For any table in that form, if the analysis finishes:
-- Running the tree selects the same row as trying each in order, and none only if no row matches.
-- A row is listed as unreachable exactly when no value selects it.
-- No row matches anything in a gap that's found, and a gap is found whenever some value matches no row.
+For every shape, set of definitions and list of rows, if `analyse` returns a table:
+- A row is in `unreachable` exactly when no value of the shape selects it.
+- Every example in `uncovered` is a value of the shape, and matches no row. There's at least one whenever some value matches no row.
+- Every row's pattern fits the shape. When `analyse` fails with `BadPattern`, that names the first row that doesn't.
 
-The claims are on `solve` in core/solve.stet, and in proved.stet.
+For every value of the shape, as long as `inspect` tells the truth about it:
+- `select_row` gives the first row that matches, and `select` its outcome. They give none only if no row matches, and never fail with `BadReading`.
+- `inspect` is only asked about a number or a case that the value has, and never twice about the same path.
+
+For any input, well formed or not, no call panics, overflows the stack or runs forever. That leaves out running out of memory, whatever your `inspect` does, and a call of `node` with a number that isn't below `node_count()`, which panics.
+
+The claims are on `analyse`, `select` and `select_row` in patterns.stet. shapes/meaning.stet defines their words, such as "has this shape" and "matches", apart from the code.
+
+### Where the proofs stop
+- They don't say that a table is ever accepted, or how long that takes.
+- They're checked for the outcome types that this project uses, such as Int and Text, and for an `inspect` that may give any reply or fail (proved.stet). The code never looks inside an outcome.
+- They see the calls of `inspect` that go through the helper `ask`. That there's no other call is only tested.
+
+`stet add` doesn't run the proofs, so it still counts some panics, guards and loops that they rule out. `stet prove deps` runs them. Your own release proves again the ones that keep the package from panicking, which took about 20 seconds the first time, and 2 after that.
 
 ## What's only tested
-- Getting to that form and back, which is everything in shapes/ and patterns.stet: checking shapes and patterns, finding the cases that have no values, reducing patterns and readings to numbers, and turning a gap into an example.
-- That `inspect` is only asked about parts that exist, and once each, that the examples differ, and what `node` returns.
-- The limits, and that nothing panics.
+- That a well-formed table within the limits is accepted, and that a shape is refused exactly when it's ill-formed.
+- The details of a failure: the fault, the path and the definition that it names. That a reading which the shape doesn't allow is refused.
+- That `unreachable` is in order, with no row twice. That the examples differ, are simple and are no more than `max_examples`, and how they print.
+- What `node` returns, and that equal subtrees are shared.
+- The limits, and the memory that a step can take.
 
-tests/ compares the whole package with a plain model on thousands of random tables, including recursive and empty shapes. For each, it tries every value down to the depth of the patterns. test/large_tables.stet runs the large tables.
+tests/ compares the whole package with a plain model on thousands of random tables. They have recursive and empty shapes, definitions of every kind, numbers from all over Int, up to 150 rows, and each kind of fault. For each well-formed one, it tries a value of every sort that the patterns can tell apart. test/large_tables.stet runs the large tables, and test/importer.sh releases a program that imports the package.
