@@ -200,3 +200,32 @@ test "a value can need up to 1,999 tests" {
   expect wide_table(1_999).select_row(_ => :case("yes")) == 0
   expect wide_table(2_000) fails TooManyTests {}
 }
+
+// Row n needs a 1 in the nth column from each end, and has `other` in the rest. Its tree is small
+// if each pair is tested together, but has a million nodes if the left half is tested first.
+fn mirrored_rows(other: Pattern) -> List<List<Pattern>> {
+  List.filled_by(20, n => {
+    List.filled_by(40, at => if at == n or at == 39 - n { Pattern.number(1) } else { other })
+  })
+}
+
+fn mirrored_table(rows: [List<Pattern>]) -> Table<Text> {
+  shape = Shape.tuple(List.filled(40, Shape.range(0, 2)))
+  table_of(shape, rows.map(row => Pattern.tuple(row)), Limits { max_steps: 100_000 })
+}
+
+test "a range that has all of its shape's numbers costs no more than a wildcard" {
+  other = each(Pattern.wildcard, Pattern.range(0, 2), Pattern.range(-9, 9))
+  expect mirrored_table(mirrored_rows(other)).node_count() == 61
+}
+
+test "a row with a number that's outside its shape doesn't add to the work" {
+  stale = List.filled(39, Pattern.range(0, 1)) + [:number(200)]
+  table = mirrored_table([stale] + mirrored_rows(:wildcard))
+  expect table.unreachable == [0] and table.node_count() == 61
+}
+
+test "nor does such a row part neighbouring cases that are all missing" {
+  shape = Shape.variant(["a", "b", "c"].map(name => Case { name, fields: [:range(0, 9)] }))
+  expect examples(shape, [:case("b", [:number(50)])]) == ["a(0)"]
+}
