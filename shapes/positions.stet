@@ -49,6 +49,11 @@ pub fn Positions.rule_for(
   claim if succeeds { @are_in(schema) and (old @all).is_prefix_of(@all) }
   claim if succeeds { @is_rule_for(schema, result, row, pattern) }
 
+  // A condition that the shape alone decides would only make the tree split for nothing.
+  claim if succeeds and result is some(rule) {
+    every condition in rule.conditions { @is_undecided(schema, condition) }
+  }
+
   var conditions = List<Condition>()
   if not @add_conditions(schema, 0, pattern, edit conditions, edit budget) { return none }
   Rule { row, conditions: Frozen.of(conditions) }
@@ -272,6 +277,14 @@ pub spec fn Positions.encode(self, schema: Schema, sample: Sample) -> Bool {
         and kind.number_of(part) == sample.point[id]
     }
   }
+}
+
+// Whether the condition holds for some of the numbers that its position can have, but not for all.
+spec fn Positions.is_undecided(self, schema: Schema, condition: Condition) -> Bool {
+  position = @all.get(condition.position) else return false
+  schema.is_possible(position.shape)
+    and condition.range.overlaps(schema.domain(position.shape))
+    and not condition.range.covers(schema.domain(position.shape))
 }
 
 // Whether testing the conditions in order only looks at parts that the value has.
