@@ -17,7 +17,7 @@
 - Every row is checked, even a hidden one, and the first fault is the one that's reported.
 - A variant with no cases is allowed, and has no values. A case that has no values needn't be covered, and a row that needs it is unreachable.
 - If the whole shape has no values, every row is unreachable, and there's no gap.
-- The tree tests the leftmost undecided part of the first row that can still match, and leaves out a test whose branches are all the same. It needn't be the smallest tree.
+- The tree tests the leftmost undecided part of the first row that can still match, and leaves out a test whose branches are all the same. It needn't be the smallest tree. A range that has all of its shape's numbers counts as a wildcard, and a row that no value matches has no effect on the tree or the examples.
 - An example has the numbers nearest to 0 and the smallest cases that its gap allows. Neighbouring cases that are all missing share one example.
 - `select` only checks the parts of a value that it asks about against the shape.
 - A value that I build myself, more than 2,000 levels deep, prints as far as that level and then "…". An example always prints in full.

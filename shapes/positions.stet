@@ -37,7 +37,7 @@ pub fn Positions.at(self, id: Size) -> read Position {
 
 pub fn Positions.find(self, field: Field) -> Size? { @ids.get(field) }
 
-// Returns the rule for a pattern that has been checked, or none if it needs a case with no values.
+// Returns the rule for a pattern that has been checked, or none if no value matches it.
 pub fn Positions.rule_for(
   edit self,
   schema: Schema,
@@ -59,8 +59,8 @@ pub fn Positions.rule_for(
   Rule { row, conditions: Frozen.of(conditions) }
 }
 
-// Returns false if the pattern needs a case with no values. A case's condition comes before those
-// of its fields, which is what keeps the tree from asking about a field that isn't there.
+// Returns false if no value matches the pattern. A case's condition comes before those of its
+// fields, which is what keeps the tree from asking about a field that isn't there.
 fn Positions.add_conditions(
   edit self,
   schema: Schema,
@@ -73,10 +73,10 @@ fn Positions.add_conditions(
   proved require @are_in(schema)
     and position < @all.size
     and schema.source.fits(@all[position].shape, pattern)
-  proved require every condition in conditions { condition.position < @all.size }
+  proved require every condition in conditions { @is_undecided(schema, condition) }
   claim if succeeds { @are_in(schema) and (old @all).is_prefix_of(@all) }
   claim if succeeds {
-    every condition in conditions { condition.position < @all.size }
+    every condition in conditions { @is_undecided(schema, condition) }
   }
 
   // The new conditions hold just when the part matches, and only look at parts that exist.
@@ -100,30 +100,12 @@ fn Positions.add_conditions(
   proof patterns_of_kind(schema.source, schema.kinds[shape], shape, pattern)
   (case, shapes, patterns) = match (schema.kinds[shape], pattern) {
     (_, :wildcard) => return true
-    (_, :number(number)) => {
-      @add_between(schema, position, number, number, edit conditions)
-      return true
-    }
-    (_, :range(low, high)) => {
-      @add_between(schema, position, low, high, edit conditions)
-      return true
-    }
+    (_, :number(number)) => return @add_between(schema, position, number, number, edit conditions)
+    (_, :range(low, high)) => return @add_between(schema, position, low, high, edit conditions)
     (:tuple(shapes), :tuple(patterns)) => (Size(0), shapes[..], patterns[..])
     (:variant(variant), :case(name, patterns)) => {
       number = variant.numbers.get(name) else panic("the pattern has been checked")
-      if number >= variant.possible_count {
-        prove every sample: Sample {
-          if @encode(schema, sample) and @part(schema, position, sample.value) is some(part) {
-            not matches(pattern, part)
-          }
-        } by {
-          if @part(schema, position, sample.value) is some(part) { by_parts(schema, shape, part) }
-        }
-
-        return false
-      }
-
-      @add_between(schema, position, number, number, edit conditions)
+      if not @add_between(schema, position, number, number, edit conditions) { return false }
       (number, variant.cases[number].fields[..], patterns[..])
     }
     else => panic("the pattern has been checked")
@@ -173,6 +155,8 @@ fn Positions.add_conditions(
   true
 }
 
+// Asks for a number from low to high at this position, or returns false if it can't have one. It
+// needs no condition if it can't have any other.
 fn Positions.add_between(
   self,
   schema: Schema,
@@ -180,16 +164,27 @@ fn Positions.add_between(
   low: Int,
   high: Int,
   edit conditions: List<Condition>,
-) {
-  proved require low <= high
-  claim conditions == old conditions + [Condition { position, range: Range { low, high } }]
+) -> Bool {
+  proved require low <= high and @are_in(schema) and position < @all.size
+
+  spec added = Condition { position, range: Range { low, high } }
+  claim conditions == old conditions
+    or (conditions == old conditions + [added] and @is_undecided(schema, added))
   claim every sample: Sample {
-    if @lead_to(schema, old conditions, position, sample) {
-      @stay_inside(schema, conditions, sample)
+    if @encode(schema, sample) and @lead_to(schema, old conditions, position, sample) {
+      @express(schema, conditions, result, sample, all_hold(old conditions + [added], sample.point))
+    }
+  } by {
+    if @part(schema, position, sample.value) is some(part) {
+      by_parts(schema, @all[position].shape, part)
     }
   }
 
-  conditions.push(Condition { position, range: Range { low, high } })
+  range = Range { low, high }
+  domain = schema.domain(@all[position].shape)
+  if not range.overlaps(domain) { return false }
+  if not range.covers(domain) { conditions.push(Condition { position, range }) }
+  true
 }
 
 // Returns the field's position, and numbers it if it's new.

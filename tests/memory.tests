@@ -51,9 +51,8 @@ test "a definition's name isn't copied for each of its parts" {
   expect is_accepted(:named(long_name()), [:wildcard], Map.of_pairs([(long_name(), wide)]))
 }
 
-// Of the tables that we know, this one holds the most memory for each step.
 test "long rows that are copied at every test are paid for" {
-  row = Pattern.tuple(List.filled(520, Pattern.range(0, 1)))
+  row = Pattern.tuple(List.filled(520, Pattern.number(1)))
   expect not is_accepted(:tuple(List.filled(520, Shape.range(0, 1))), List.filled(20, row))
 }
 
@@ -66,6 +65,6 @@ test "many gaps with many positions are paid for" {
   evens = List.filled_by(3_000, n => Pattern.case("one", [:number(2 * n)]))
   expect not is_accepted(
     shape,
-    [Pattern.case("wide", List.filled(2_000, Pattern.number(1)))] + evens,
+    [Pattern.case("wide", List.filled(2_000, Pattern.number(0)))] + evens,
   )
 }
