@@ -274,7 +274,9 @@ pub spec fn is_selected(problem: Problem, row: Size?) -> Bool {
 // Whether the region is a part of the problem's domains where these rules answer as all of them do.
 pub spec fn stands_for(rules: [Rule], region: [Range], problem: Problem) -> Bool {
   region.size == problem.domains.size
-    and (every position, range in region { problem.domains[position].covers(range) })
+    and (every position, range in region {
+      problem.domains[position].low <= range.low and range.high <= problem.domains[position].high
+    })
     and every point: List<Int> {
       if is_inside(point, region) {
         first_match(rules, point) == first_match(problem.rules, point)

@@ -110,7 +110,7 @@ pub spec fn branch_index(branches: [Branch], number: Int) -> Int? {
 // Returns the node that a number goes on to.
 pub fn follow(branches: [Branch], number: Int) -> Size {
   proved require any domain: Range {
-    tiles(branches.map(branch => branch.range), domain) and domain.has(number)
+    tiles(branches.map(branch => branch.range), domain) and domain.low <= number <= domain.high
   }
 
   claim branch_index(branches, number) is some(index) and result == branches[index].next

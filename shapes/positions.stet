@@ -277,9 +277,9 @@ pub spec fn Positions.encode(self, schema: Schema, sample: Sample) -> Bool {
 // Whether the condition holds for some of the numbers that its position can have, but not for all.
 spec fn Positions.is_undecided(self, schema: Schema, condition: Condition) -> Bool {
   position = @all.get(condition.position) else return false
-  schema.is_possible(position.shape)
-    and condition.range.overlaps(schema.domain(position.shape))
-    and not condition.range.covers(schema.domain(position.shape))
+  kind = schema.kinds.get(position.shape) else return false
+  Range { low, high } = condition.range
+  (kind.allows(low - 1) and kind.allows(low)) or (kind.allows(high) and kind.allows(high + 1))
 }
 
 // Whether testing the conditions in order only looks at parts that the value has.
