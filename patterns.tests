@@ -229,3 +229,18 @@ test "nor does such a row part neighbouring cases that are all missing" {
   shape = Shape.variant(["a", "b", "c"].map(name => Case { name, fields: [:range(0, 9)] }))
   expect examples(shape, [:case("b", [:number(50)])]) == ["a(0)"]
 }
+
+test "an example doesn't pay for all the cases of a variant that it could have had" {
+  code = Shape.variant(List.filled_by(2_000, n => Case { name: "c{n}" }))
+  shape = Shape.tuple(List.filled(100, :named("code")))
+  named: Map<Text, Shape> = Map.of_pairs([("code", code)])
+  table = analyse(shape, List<Row<Int>>(), named, Limits { max_steps: 10_000 })
+  expect table.uncovered == [:tuple(List.filled(100, :case("c0", [])))]
+}
+
+test "nor for the parts that only other cases have" {
+  cases = List.filled_by(2_000, n => Case { name: "c{n}", fields: [:range(0, 9)] })
+  patterns = cases.map(case => Pattern.case(case.name, [:range(0, 4)]))
+  found = examples(:variant(cases), patterns, Limits { max_steps: 1_000_000, max_examples: 2_000 })
+  expect found == cases.map(case => "{case.name}(5)")
+}
