@@ -133,6 +133,14 @@ test "each gap has a simple example" {
     == ["cons(yes, cons(no, nil))"]
 }
 
+test "an example has the first of the smallest cases that its gap allows" {
+  cases = [("a", 3), ("b", 1), ("c", 2), ("d", 1), ("e", 0), ("f", 2), ("g", 1)]
+  shape =
+    Shape.variant(cases.map(((name, count)) => Case { name, fields: List.filled(count, flag()) }))
+  expect examples(shape, []) == ["e"]
+  expect examples(shape, [:case("e", [])]) == ["b(no)", "g(no)"]
+}
+
 test "an empty table has a gap, unless its shape has no values" {
   expect examples(:tuple([:range(3, 9), :named("list"), :tuple([])]), []) == ["(3, nil, ())"]
   expect examples(:named("endless"), []) == []

@@ -5,8 +5,7 @@ import ../core/rules { Range }
 import ./pattern { max_nesting }
 import ./positions { Field, Positions }
 import ./regions { Region }
-import ./schema { Schema, Variant, by_parts, is_numbered }
-import ./sizes { size_from }
+import ./schema { Schema, Variant, by_parts }
 
 pub type Value = number(Int) | tuple(List<Value>) | case(Text, List<Value>)
 
@@ -79,7 +78,7 @@ fn Gap.value_at(self, shape: Size, position: Size?, edit budget: Budget) -> Valu
     :range(_) => :number(0.clamp(range.low, range.high))
     :tuple(fields) => :tuple(@fields_at(fields, position, 0, edit budget))
     :variant(variant) => {
-      number = smallest_case(@schema, variant, range, edit budget)
+      number = smallest_case(variant, range, edit budget)
       case = variant.cases[number]
       budget.spend(case.name.size / name_bytes_per_step)
       :case(case.name, @fields_at(case.fields, position, number, edit budget))
@@ -120,18 +119,18 @@ fn Gap.fields_at(
 }
 
 // Taking the smallest case is also what brings a recursive value to an end.
-fn smallest_case(schema: Schema, variant: Variant, range: Range, edit budget: Budget) -> Size
-    fails TooMuchWork {
-  proved require is_numbered(variant, schema.sizes)
-    and 0 <= range.low
-    and range.high < variant.possible_count
+fn smallest_case(variant: Variant, range: Range, edit budget: Budget) -> Size fails TooMuchWork {
+  proved require 0 <= range.low and range.high < variant.next_smaller.size
+  proved require every number, next in variant.next_smaller { number < next }
   claim if succeeds { range.has(result) }
 
-  cases = variant.cases[range.low..=range.high]
-  for case in cases { budget.spend(1 + case.fields.size) }
-  smallest = cases.find_min_by(case => {
-    size_from(case.fields, schema.sizes) else panic("a domain has only cases with values")
-  })
+  var number = Size(range.low)
+  while variant.next_smaller[number] <= range.high {
+    decreases range.high - number
 
-  range.low + (smallest else panic("a range isn't empty"))
+    budget.spend(1)
+    number = variant.next_smaller[number]
+  }
+
+  number
 }

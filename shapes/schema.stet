@@ -5,7 +5,9 @@ part schema_proofs
 import ../core/rules { Range }
 import ./example { Value }
 import ./meaning { Definitions, fields_of, has_shape, have_shapes, resolved }
-import ./sizes { Recipe, are_sized, can_make, is_closed, smallest_sizes }
+import ./sizes {
+  Recipe, are_sized, can_make, is_closed, next_smaller_of_each, size_from, smallest_sizes,
+}
 import ./source { Source }
 
 pub type Shape =
@@ -43,7 +45,13 @@ pub data CaseKind { name: Text, fields: List<Size> }
 
 // A case's number is its index. The first `possible_count` cases are those that have values, so
 // that the numbers which can occur form one range.
-pub data Variant { cases: List<CaseKind>, numbers: Map<Text, Size>, possible_count: Size }
+pub data Variant {
+  cases: List<CaseKind>,
+  numbers: Map<Text, Size>,
+  possible_count: Size,
+  // For each of those cases, the next one that has a smaller value, or else `possible_count`.
+  next_smaller: List<Size>,
+}
 
 // The table's own shape comes first. `sizes` is as `smallest_sizes` returns it.
 pub type Schema {
@@ -59,6 +67,8 @@ pub type Schema {
 
 pub spec fn is_numbered(variant: Variant, sizes: [Size?]) -> Bool {
   variant.possible_count <= variant.cases.size
+    and variant.next_smaller.size == variant.possible_count
+    and (every number, next in variant.next_smaller { number < next })
     and (every name, number in variant.numbers {
       number < variant.cases.size and variant.cases[number].name == name
     })
@@ -304,7 +314,7 @@ fn Resolver.kind_of(edit self, id: Size) -> Kind fails BadShape {
       }
 
       // The cases are numbered later, when it's known which of them have values.
-      :variant(Variant { cases: kinds, numbers: Map(), possible_count: 0 })
+      :variant(Variant { cases: kinds, numbers: Map(), possible_count: 0, next_smaller: [] })
     }
     :named(_) => panic("id_of follows every name")
   }
@@ -347,5 +357,13 @@ fn possible_first(declared: [CaseKind], sizes: [Size?]) -> Variant {
     numbers[case.name] = number
   }
 
-  Variant { cases, numbers, possible_count: possible.size }
+  next_smaller = next_smaller_of_each(case_sizes(possible, sizes))
+  Variant { cases, numbers, possible_count: possible.size, next_smaller }
+}
+
+fn case_sizes(cases: [CaseKind], sizes: [Size?]) -> List<Size> {
+  proved require every case in cases { are_sized(case.fields, sizes) }
+  claim result.size == cases.size
+
+  cases.map(case => size_from(case.fields, sizes) else panic("the case has values"))
 }

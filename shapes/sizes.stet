@@ -140,6 +140,25 @@ pub fn size_from(parts: [Size], sizes: [Size?]) -> Size? {
   total
 }
 
+// Returns the index of the next smaller size after each one, or the list's size if there's none.
+pub fn next_smaller_of_each(sizes: [Size]) -> List<Size> {
+  claim result.size == sizes.size and every at, next in result { at < next }
+
+  var found = List<Size>.filled(sizes.size, sizes.size)
+  for at in reverse 0..sizes.size {
+    var next: Size = at + 1
+    while next < sizes.size and sizes[next] >= sizes[at] {
+      decreases sizes.size - next
+
+      next = found[next]
+    }
+
+    found[at] = next
+  }
+
+  found
+}
+
 pub spec fn Recipe.is_within(self, shape_count: Int) -> Bool {
   @shape < shape_count and every part in @parts { part < shape_count }
 }

@@ -20,3 +20,10 @@ test "each size is the smallest that the recipes allow" (written: List<(ShapeId,
   recipes = written.map(((shape, parts)) => Recipe { shape, parts: parts.map(part => Size(part)) })
   expect smallest_sizes(6, recipes) == plain_sizes(recipes)
 }
+
+test "the next smaller size is the one that a plain search finds" (drawn: List<ShapeId>) {
+  sizes = drawn.map(size => Size(size))
+  for at, next in next_smaller_of_each(sizes) {
+    expect next == at + (sizes[at..].find_where(size => size < sizes[at]) else sizes.size - at)
+  }
+}
