@@ -12,7 +12,9 @@ must terminate
 part patterns_proofs
 
 import ./core/budget { Budget }
-import ./core/rules { Range, Rule, first_match, first_match_of_joined, is_inside, looks_at }
+import ./core/rules {
+  Range, Rule, first_match, first_match_of_joined, is_inside, looks_at, region_of,
+}
 import ./core/solve { Problem, Solution, decides, is_selected, stands_for }
 import ./core/tree { Tree, answer_from, branch_index, follow, stays_in_domain, times_tested }
 import ./shapes/example { Gap }
@@ -160,12 +162,12 @@ pub fn analyse<Outcome: Owned>(
   spec whole = Region { schema, positions, ranges: tree.domains }
   prove is_solution(Solution { tree, unreachable, gaps }, whole, written)
   var uncovered = List<Value>()
-  for at, ranges in gaps {
+  for at, tested in gaps {
     invariant uncovered.size == at and every value in uncovered {
       schema.source.has(0, value) and first_matching(written, value) is none
     }
 
-    uncovered.push(Gap { schema, positions, ranges }.example(edit budget))
+    uncovered.push(Gap { schema, positions, domains: tree.domains, tested }.example(edit budget))
   }
 
   var outcomes = List<Outcome>()

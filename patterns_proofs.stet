@@ -69,7 +69,9 @@ spec fn is_solution(solution: Solution, whole: Region, written: [Pattern]) -> Bo
       solution.unreachable.has(row)
         == (row < written.size and not is_chosen(row, whole.schema.source, written))
     })
-    and (every ranges in solution.gaps { is_gap(Region { ..whole, ranges }, written) })
+    and (every gap in solution.gaps {
+      is_gap(Region { ..whole, ranges: region_of(gap, whole.ranges) }, written)
+    })
     and solution.gaps.is_empty() == not is_chosen(none, whole.schema.source, written)
 }
 
@@ -117,7 +119,7 @@ proof fn solves_the_table(whole: Region, written: [Pattern], problem: Problem, s
     solution.unreachable.has(row) == (row < problem.row_count and not is_selected(problem, row))
   }
 
-  require every gap in solution.gaps { stands_for([], gap, problem) }
+  require every gap in solution.gaps { stands_for([], region_of(gap, problem.domains), problem) }
   require solution.gaps.is_empty() == not is_selected(problem, none)
   require every node in solution.tree.nodes {
     if node is :answer(row) { is_selected(problem, row) }
@@ -139,8 +141,10 @@ proof fn solves_the_table(whole: Region, written: [Pattern], problem: Problem, s
     same_rows(whole, written, problem, row)
   }
 
-  prove every ranges in solution.gaps { is_gap(Region { ..whole, ranges }, written) } by {
-    same_gap(whole, written, problem, ranges)
+  prove every gap in solution.gaps {
+    is_gap(Region { ..whole, ranges: region_of(gap, whole.ranges) }, written)
+  } by {
+    same_gap(whole, written, problem, region_of(gap, whole.ranges))
   }
 }
 

@@ -32,6 +32,20 @@ pub spec fn is_inside(point: [Int], ranges: [Range]) -> Bool {
   point.size == ranges.size and every position, range in ranges { is_in(point, position, range) }
 }
 
+// The numbers that are left at each position that has been tested.
+pub type Tested = Map<Size, Range>
+
+// The numbers that are left at every position.
+pub spec fn region_of(tested: Tested, domains: [Range]) -> List<Range> {
+  claim result.size == domains.size and every position, range in result {
+    range == (left_at(tested, position) else domains[position])
+  }
+
+  range_list(0, domains.size).map(position => left_at(tested, position) else domains[position])
+}
+
+spec fn left_at(tested: Tested, position: Int) -> Range? { tested.get(try Size.of(position)) }
+
 pub spec fn all_hold(conditions: [Condition], point: [Int]) -> Bool {
   every condition in conditions { is_in(point, condition.position, condition.range) }
 }

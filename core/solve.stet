@@ -4,7 +4,8 @@ part solve_proofs
 
 import ./budget { Budget, TooMuchWork }
 import ./rules {
-  Condition, Range, Rule, first_match, has_condition, is_in, is_inside, looks_at, tiles,
+  Condition, Range, Rule, Tested, first_match, has_condition, is_in, is_inside, looks_at, region_of,
+  tiles,
 }
 import ./split { Piece, is_piece_of, split }
 import ./tree {
@@ -35,8 +36,8 @@ pub type GapCount = Size where it >= 1
 pub data Solution {
   tree: Tree,
   unreachable: List<Size>,
-  // Each gap has a range for every position. No two gaps share a point.
-  gaps: List<List<Range>>,
+  // No two gaps share a point.
+  gaps: List<Tested>,
 }
 
 pub fn solve(problem: Problem, max_gaps: GapCount, edit budget: Budget) -> Solution
@@ -65,7 +66,7 @@ pub fn solve(problem: Problem, max_gaps: GapCount, edit budget: Budget) -> Solut
 
   // No rule matches any point in a gap, and there's a gap exactly when some point matches no rule.
   claim if succeeds {
-    every gap in result.gaps { stands_for([], gap, problem) }
+    every gap in result.gaps { stands_for([], region_of(gap, problem.domains), problem) }
   }
 
   claim if succeeds { result.gaps.is_empty() == not is_selected(problem, none) }
@@ -100,17 +101,19 @@ type Solver {
   problem: ProofOnly<Problem>,
   // The numbers that each position can still have, after the tests on the way to the current node.
   region: List<Range>,
+  // The positions of those tests.
+  tested: List<Size> = [],
   builder: Builder,
   // The node for each list of rules that has been decided. Rules never mention a position that was
   // already tested, so their node doesn't depend on the way that led to them.
   decided: Map<List<Rule>, Size> = Map(),
-  gaps: List<List<Range>> = [],
+  gaps: List<Tested> = [],
   max_gaps: GapCount,
 }
   claim @builder.domains == @problem.domains
   claim every rules, id in @decided { decides(@builder.nodes, id, rules, @problem.domains) }
   claim every node in @builder.nodes { is_justified(node, @problem, @gaps) }
-  claim every gap in @gaps { stands_for([], gap, @problem) }
+  claim every gap in @gaps { stands_for([], region_of(gap, @problem.domains), @problem) }
   claim @gaps.is_empty() or is_selected(@problem, none)
 
 // Returns a node that answers as the rules do.
@@ -119,9 +122,12 @@ fn Solver.decide(edit self, rules: [Rule], edit budget: Budget) -> Size
   max_depth max_tests
   proved require is_untested(rules, @region, @problem.domains)
     and stands_for(rules, @region, @problem)
+  proved require differs_only_at(@tested, @region, @problem.domains)
   claim if succeeds { decides(@builder.nodes, result, rules, @problem.domains) }
   claim if succeeds {
-    @region == old @region and (old @builder.nodes).is_prefix_of(@builder.nodes)
+    @region == old @region
+      and @tested == old @tested
+      and (old @builder.nodes).is_prefix_of(@builder.nodes)
   }
 
   claim identical(@problem, old @problem)
@@ -129,8 +135,8 @@ fn Solver.decide(edit self, rules: [Rule], edit budget: Budget) -> Size
   proof has_a_point(rules, @region, @problem)
   first = rules.first() else {
     if @gaps.size < @max_gaps {
-      budget.spend(@region.size)
-      @gaps.push(@region)
+      budget.spend(@tested.size)
+      @gaps.push(gap_of(@region, @tested, proof_only(@problem.domains)))
     }
 
     return @add(:answer(none))
@@ -145,6 +151,7 @@ fn Solver.decide(edit self, rules: [Rule], edit budget: Budget) -> Size
   domain = copy @region[position]
   var branches = List<Branch>()
   pieces = split(rules, position, domain, edit budget)
+  @tested.push(position)
   for at, piece in pieces {
     invariant if at == 0 {
       branches.is_empty()
@@ -171,9 +178,27 @@ fn Solver.decide(edit self, rules: [Rule], edit budget: Budget) -> Size
   }
 
   @region[position] = domain
+  _ = @tested.pop()
   id = @add_test(position, branches, proof_only(rules))
   @decided[rules] = id
   id
+}
+
+// A gap only keeps what was tested, since a table can have far more positions than any one value.
+fn gap_of(region: [Range], tested: [Size], domains: ProofOnly<List<Range>>) -> Tested {
+  proved require differs_only_at(tested, region, domains)
+  claim region_of(result, domains) == region
+
+  var gap = Tested()
+  for at, position in tested {
+    invariant every other: Size {
+      gap.get(other) == if tested[..at].has(other) { region.get(other) } else { none }
+    }
+
+    gap[position] = region[position]
+  }
+
+  gap
 }
 
 // Returns a node that takes these branches. With only one, there's no need to test.

@@ -46,7 +46,7 @@ test "gaps hold only uncovered points, and there's one if any is" (samples: List
   expect gaps.size <= 3
   expect gaps.is_empty() == all_points().all(point => try_in_order(rules, point) is not none)
   for point in all_points() {
-    holding = gaps.count(gap => every at, range in gap { range.has(point[at]) })
+    holding = gaps.count(gap => gap.all((at, range) => range.has(point[at])))
     expect holding <= if try_in_order(rules, point) is none { 1 } else { 0 }
   }
 }

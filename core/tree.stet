@@ -13,7 +13,7 @@ pub type Node = answer(Size?) | test(Size, List<Branch>)
 pub type Tree {
   pub readonly nodes: List<Node>,
   pub readonly root: Size,
-  pub readonly domains: ProofOnly<List<Range>>,
+  pub readonly domains: List<Range>,
 }
   claim @root < @nodes.size and is_well_formed(@nodes, @domains)
 
@@ -28,13 +28,13 @@ pub fn Tree.node(self, id: Size) -> read Node {
 pub type Builder {
   pub readonly nodes: List<Node> = [],
   ids: Map<Node, Size> = Map(),
-  pub readonly domains: ProofOnly<List<Range>>,
+  pub readonly domains: List<Range>,
 }
   claim is_well_formed(@nodes, @domains)
   claim every node, id in @ids { id < @nodes.size and @nodes[id] == node }
   claim every node in @nodes { @ids.has(node) }
 
-pub fn Builder.new(domains: [Range]) -> Builder { Builder { domains: proof_only(domains) } }
+pub fn Builder.new(domains: [Range]) -> Builder { Builder { domains } }
 
 pub fn Builder.has(self, node: Node) -> Bool {
   claim result == @nodes.has(node)
@@ -60,7 +60,7 @@ pub fn Builder.add(edit self, take node: Node) -> Size {
 pub fn Builder.finish(take self, root: Size) -> Tree {
   require root < @nodes.size
 
-  Tree { nodes: take @nodes, root, domains: @domains }
+  Tree { nodes: take @nodes, root, domains: take @domains }
 }
 
 // Whether each test covers its position's numbers, and leads only to earlier nodes.

@@ -1,7 +1,7 @@
 // Turns a gap back into a concrete value.
 
 import ../core/budget { Budget, TooMuchWork }
-import ../core/rules { Range }
+import ../core/rules { Range, Tested, region_of }
 import ./pattern { max_nesting }
 import ./positions { Field, Positions }
 import ./regions { Region }
@@ -47,11 +47,16 @@ const steps_per_piece = 10
 // Each piece has its own copy of its case's name, which costs a step for this many bytes.
 const name_bytes_per_step = 8
 
-// `ranges` has the numbers that each of the positions can have in the gap.
-pub data Gap { schema: read Schema, positions: read Positions, ranges: [Range] }
+// A position that wasn't tested on the way to the gap can have any number in its domain.
+pub data Gap {
+  schema: read Schema,
+  positions: read Positions,
+  domains: [Range],
+  tested: read Tested,
+}
 
 pub spec fn Gap.region(self) -> Region {
-  Region { schema: @schema, positions: @positions, ranges: @ranges }
+  Region { schema: @schema, positions: @positions, ranges: region_of(@tested, @domains) }
 }
 
 // Returns a simple value in the gap, which has the smallest cases, and the numbers nearest to 0.
@@ -67,12 +72,20 @@ fn Gap.value_at(self, shape: Size, position: Size?, edit budget: Budget) -> Valu
     fails TooMuchWork | TooDeep {
   max_depth max_nesting
   proved require @region().is_valid() and @schema.is_possible(shape)
-  proved require if position is some(id) { id < @ranges.size and @positions.all[id].shape == shape }
+  proved require if position is some(id) {
+    id < @domains.size and @positions.all[id].shape == shape
+  }
+
   claim if succeeds { @schema.source.has(shape, result) }
   claim if succeeds and position is some(id) { @region().holds(id, result) }
 
   budget.spend(steps_per_piece)
-  range = if position is some(id) { @ranges[id] } else { @schema.domain(shape) }
+  range = if position is some(id) {
+    @tested.get(id) else @domains[id]
+  } else {
+    @schema.domain(shape)
+  }
+
   prove @schema.kinds[shape].allows(range.low) and @schema.kinds[shape].allows(range.high)
   value: Value = match @schema.kinds[shape] {
     :range(_) => :number(0.clamp(range.low, range.high))
@@ -98,7 +111,7 @@ fn Gap.fields_at(
 ) -> List<Value> fails TooMuchWork | TooDeep {
   proved require @region().is_valid() and every shape in shapes { @schema.is_possible(shape) }
   proved require if parent is some(id) {
-    id < @ranges.size and shapes == @region().kind(id).fields(case)
+    id < @domains.size and shapes == @region().kind(id).fields(case)
   }
 
   claim if succeeds { @schema.source.has_all(shapes, result) }

@@ -56,15 +56,14 @@ test "long rows that are copied at every test are paid for" {
   expect not is_accepted(:tuple(List.filled(520, Shape.range(0, 1))), List.filled(20, row))
 }
 
-test "many gaps with many positions are paid for" {
+// The first case takes 300 tests, and the second then has 9,000 gaps that only take two.
+test "many gaps don't each hold the positions that other cases have" {
   shape = Shape.variant([
-    Case { name: "wide", fields: List.filled(2_000, Shape.range(0, 0)) },
-    Case { name: "one", fields: [:range(0, 9_999)] },
+    Case { name: "wide", fields: List.filled(300, Shape.range(0, 1)) },
+    Case { name: "one", fields: [:range(0, 99_999)] },
   ])
 
-  evens = List.filled_by(3_000, n => Pattern.case("one", [:number(2 * n)]))
-  expect not is_accepted(
-    shape,
-    [Pattern.case("wide", List.filled(2_000, Pattern.number(0)))] + evens,
-  )
+  wide = [Pattern.number(1), :wildcard].map(field => Pattern.case("wide", List.filled(300, field)))
+  evens = List.filled_by(9_000, n => Pattern.case("one", [:number(2 * n)]))
+  expect is_accepted(shape, wide + evens)
 }
