@@ -1,0 +1,6 @@
+#!/bin/sh
+# A page that imports the package runs it as JavaScript or Wasm, with far less stack than native
+# tests have. Each recursion has to reach its limit there too.
+set -e
+stet test --js tests/deepest.tests
+stet test --wasm tests/deepest.tests

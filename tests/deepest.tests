@@ -1,0 +1,44 @@
+// Takes each of the package's recursions to its limit, and past it. test/web_stack.sh runs these as
+// JavaScript and Wasm too, where the stack is far smaller.
+
+import patterns { Case, Pattern, Row, Shape, Table, TooManyTests, analyse }
+
+fn table_of(shape: Shape, written: [Pattern]) -> Table<()> {
+  list = Shape.variant([Case { name: "nil" }, Case { name: "cons", fields: [:named("list")] }])
+  rows = written.map(pattern => Row { pattern, outcome: () })
+  analyse(shape, rows, Map.of_pairs([("list", list)]))
+}
+
+fn nested_shape(levels: Size) -> Shape {
+  var shape = Shape.range(0, 1)
+  for _ in 1..levels { shape = :tuple([shape]) }
+  shape
+}
+
+fn nested_pattern(levels: Size) -> Pattern {
+  var pattern = Pattern.number(0)
+  for _ in 1..levels { pattern = :tuple([pattern]) }
+  pattern
+}
+
+fn list_pattern(levels: Size) -> Pattern {
+  var pattern = Pattern.case("nil", [])
+  for _ in 1..levels { pattern = :case("cons", [pattern]) }
+  pattern
+}
+
+test "an example can be 2,000 levels deep" {
+  example = table_of(nested_shape(2_000), []).uncovered[0]
+  expect "{example}" == "(".repeat(1_999) + "0" + ")".repeat(1_999)
+  expect table_of(nested_shape(2_001), []) fails TooDeep {}
+}
+
+test "so can a pattern" {
+  expect table_of(nested_shape(2_000), [nested_pattern(2_000), :wildcard]).node_count() == 3
+  expect table_of(nested_shape(2_001), [nested_pattern(2_001), :wildcard]) fails TooDeep {}
+}
+
+test "a list can need 1,999 tests" {
+  expect table_of(:named("list"), [list_pattern(1_999), :wildcard]).node_count() == 2_001
+  expect table_of(:named("list"), [list_pattern(2_000), :wildcard]) fails TooManyTests {}
+}
