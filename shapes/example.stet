@@ -5,7 +5,7 @@ import ../core/rules { Range, Tested, region_of }
 import ./pattern { max_nesting }
 import ./positions { Field, Positions }
 import ./regions { Region }
-import ./schema { Schema, Variant, by_parts }
+import ./schema { Kind, Schema, Variant, by_parts, has_possible_fields }
 
 pub type Value = number(Int) | tuple(List<Value>) | case(Text, List<Value>)
 
@@ -67,7 +67,8 @@ pub fn Gap.example(self, edit budget: Budget) -> Value fails TooMuchWork | TooDe
   @value_at(0, 0, edit budget)
 }
 
-// `position` is none for a part that no row looks at.
+// `position` is none for a part that no row looks at. The work is left to helpers, so that the
+// deepest example fits on the stack in JavaScript and Wasm.
 fn Gap.value_at(self, shape: Size, position: Size?, edit budget: Budget) -> Value
     fails TooMuchWork | TooDeep {
   max_depth max_nesting
@@ -79,6 +80,36 @@ fn Gap.value_at(self, shape: Size, position: Size?, edit budget: Budget) -> Valu
   claim if succeeds { @schema.source.has(shape, result) }
   claim if succeeds and position is some(id) { @region().holds(id, result) }
 
+  number = @number_at(shape, position, edit budget)
+  kind = @schema.kinds[shape]
+  proof has_possible_fields(@schema, shape, number)
+  var fields = List<Value>()
+  for index, inner in field_shapes(kind, number) {
+    invariant @schema.source.has_all(kind.fields(number)[..index], fields)
+    invariant if position is some(id) and index > 0 {
+      @region().holds_fields(id, Size(number), fields)
+    }
+
+    fields.push(@value_at(inner, @field_position(position, Size(number), index), edit budget))
+  }
+
+  value = value_with(kind, number, fields)
+  proof by_parts(@schema, shape, value)
+  value
+}
+
+// Chooses the number that stands for one piece of the example, and pays for that piece.
+fn Gap.number_at(self, shape: Size, position: Size?, edit budget: Budget) -> Int fails TooMuchWork {
+  proved require @region().is_valid() and @schema.is_possible(shape)
+  proved require if position is some(id) {
+    id < @domains.size and @positions.all[id].shape == shape
+  }
+
+  claim if succeeds { @schema.kinds[shape].allows(result) }
+  claim if succeeds and position is some(id) {
+    @region().ranges[id].low <= result <= @region().ranges[id].high
+  }
+
   budget.spend(steps_per_piece)
   range = if position is some(id) {
     @tested.get(id) else @domains[id]
@@ -87,55 +118,41 @@ fn Gap.value_at(self, shape: Size, position: Size?, edit budget: Budget) -> Valu
   }
 
   prove @schema.kinds[shape].allows(range.low) and @schema.kinds[shape].allows(range.high)
-  value: Value = match @schema.kinds[shape] {
-    :range(_) => :number(0.clamp(range.low, range.high))
-    :tuple(fields) => :tuple(@fields_at(fields, position, 0, edit budget))
-    :variant(variant) => {
-      number = smallest_case(variant, range, edit budget)
-      case = variant.cases[number]
-      budget.spend(case.name.size / name_bytes_per_step)
-      :case(case.name, @fields_at(case.fields, position, number, edit budget))
-    }
-  }
-
-  proof by_parts(@schema, shape, value)
-  value
+  :variant(variant) = @schema.kinds[shape] else return 0.clamp(range.low, range.high)
+  number = smallest_case(variant, range, edit budget)
+  budget.spend(variant.cases[number].name.size / name_bytes_per_step)
+  number
 }
 
-fn Gap.fields_at(
-  self,
-  shapes: [Size],
-  parent: Size?,
-  case: Size,
-  edit budget: Budget,
-) -> List<Value> fails TooMuchWork | TooDeep {
-  proved require @region().is_valid() and every shape in shapes { @schema.is_possible(shape) }
-  proved require if parent is some(id) {
-    id < @domains.size and shapes == @region().kind(id).fields(case)
+fn Gap.field_position(self, parent: Size?, case: Size, index: Size) -> Size? {
+  @positions.find(Field { parent: try parent, case, index })
+}
+
+fn field_shapes(kind: Kind, number: Int) -> [Size] {
+  proved require if kind is :variant(variant) { 0 <= number < variant.cases.size }
+
+  match kind {
+    :range(_) => []
+    :tuple(fields) => fields
+    :variant(variant) => variant.cases[number].fields
   }
+}
 
-  claim if succeeds { @schema.source.has_all(shapes, result) }
-  claim if succeeds and parent is some(id) { @region().holds_fields(id, case, result) }
+fn value_with(kind: Kind, number: Int, take fields: List<Value>) -> Value {
+  proved require if kind is :variant(variant) { 0 <= number < variant.cases.size }
 
-  var values = List<Value>()
-  for index, shape in shapes {
-    position = if parent is some(id) {
-      @positions.find(Field { parent: id, case, index })
-    } else {
-      none
-    }
-
-    values.push(@value_at(shape, position, edit budget))
+  match kind {
+    :range(_) => :number(number)
+    :tuple(_) => :tuple(fields)
+    :variant(variant) => :case(variant.cases[number].name, fields)
   }
-
-  values
 }
 
 // Taking the smallest case is also what brings a recursive value to an end.
 fn smallest_case(variant: Variant, range: Range, edit budget: Budget) -> Size fails TooMuchWork {
   proved require 0 <= range.low and range.high < variant.next_smaller.size
   proved require every number, next in variant.next_smaller { number < next }
-  claim if succeeds { range.has(result) }
+  claim if succeeds { range.low <= result <= range.high }
 
   var number = Size(range.low)
   while variant.next_smaller[number] <= range.high {
