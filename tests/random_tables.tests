@@ -1,6 +1,6 @@
 // Compares the package with the model, on every value of many random tables.
 
-import patterns { Limits, Pattern, Row, Shape, Table, Value, analyse }
+import patterns { Limits, Pattern, Reading, Row, Shape, Table, Value, analyse }
 import random
 import ./draw { Draw, names }
 import ./model { World, first_matching, read_at }
@@ -84,13 +84,17 @@ fn check_table(
 
 fn check_run(table: Table<Pattern>, value: Value, wanted: Size?) {
   var asked = List<List<Int>>()
-  row = table.select_row(path => {
-    expect not asked.has(path)
-    asked.push(path)
-    read_at(value, path)
-  })
+  expect table.select_row(path => read_once(value, path, edit asked)) == wanted
+  asked.clear()
+  expect table.select(path => read_once(value, path, edit asked))
+    == wanted.map(row => table.outcomes[row])
+  expect walk(table, table.root(), value) == wanted
+}
 
-  expect row == wanted and walk(table, table.root(), value) == wanted
+fn read_once(value: Value, path: [Int], edit asked: List<List<Int>>) -> Reading {
+  expect not asked.has(path)
+  asked.push(path)
+  read_at(value, path)
 }
 
 // Follows the nodes as a code generator's output would.
