@@ -16,7 +16,9 @@ import ./core/rules {
   Range, Rule, first_match, first_match_of_joined, is_inside, looks_at, region_of,
 }
 import ./core/solve { Problem, Solution, decides, is_selected, stands_for }
-import ./core/tree { Tree, answer_from, branch_index, follow, stays_in_domain, times_tested }
+import ./core/tree {
+  Tree, answer_from, branch_index, follow, has_one_branch, stays_in_domain, times_tested,
+}
 import ./shapes/example { Gap }
 import ./shapes/meaning {
   Definitions, first_matching, fits_shape, has_shape, matches, reading_at, reading_of,
@@ -25,7 +27,7 @@ import ./shapes/pattern { check }
 import ./shapes/positions { Position, Positions, Sample }
 import ./shapes/reading { number_for }
 import ./shapes/regions { Region, has_a_point, has_a_value, is_at_its_path, paths_differ }
-import ./shapes/schema { Kind, Schema }
+import ./shapes/schema { Kind, Schema, by_parts }
 import ./shapes/source { Source }
 
 // The values that a table is about: `:range(low, high)`, `:tuple(fields)`, `:variant(cases)`, or
@@ -311,12 +313,54 @@ pub type Choice = range(Int, Int) | cases(List<Text>)
 pub fn Table.node_count(self) -> Size { @tree.nodes.size }
 
 // The number of the node to start at.
-pub fn Table.root(self) -> Size { @tree.root }
+pub fn Table.root(self) -> Size {
+  claim result < @node_count()
+  claim every value: Value {
+    if has_shape(value, @shape, @definitions) { @is_sound_at(result, value) }
+  }
+
+  @tree.root
+}
 
 pub fn Table.node(self, number: Size) -> Node {
   require number < @node_count()
 
+  // Following the nodes from the root selects the same row as trying each in order. Every value is
+  // sound at the root, stays so on any branch that fits it, and comes to a leaf.
+  claim every value: Value {
+    if has_shape(value, @shape, @definitions) and @is_sound_at(number, value) {
+      match result {
+        :row(row) => first_matching(@patterns, value) == row
+        :no_row => first_matching(@patterns, value) is none
+        :test(path, branches) => reading_at(value, path) is some(reading)
+          and (any branch in branches { is_choice_of(branch.choice, reading) })
+          and every branch in branches {
+            branch.next < number
+              and if is_choice_of(branch.choice, reading) { @is_sound_at(branch.next, value) }
+          }
+      }
+    }
+  } by {
+    if @tree.nodes[number] is :test(id, branches)
+        and has_shape(value, @shape, @definitions)
+        and @is_sound_at(number, value) {
+      tests_a_part(self, number, id, branches, value)
+      if @positions.part(@schema, id, value) is some(part)
+          and @whole().kind(id).number_of(part) is some(found) {
+        by_parts(@schema, @positions.all[id].shape, part)
+        has_one_branch(branches, @tree.domains[id], found)
+      }
+    }
+  }
+
   node_of(@tree, number, @schema, @positions)
+}
+
+spec fn is_choice_of(choice: Choice, reading: Reading) -> Bool {
+  match choice {
+    :range(low, high) => reading is :number(number) and low <= number <= high
+    :cases(names) => reading is :case(name) and names.has(name)
+  }
 }
 
 // This isn't generic, so that the claims can prove its indexes for every type of outcome.
@@ -324,6 +368,17 @@ fn node_of(tree: Tree, number: Size, schema: Schema, positions: Positions) -> No
   proved require number < tree.nodes.size
   proved require tree.nodes == [:answer(none)]
     or Region { schema, positions, ranges: tree.domains }.is_whole()
+  claim match tree.nodes[number] {
+    :answer(some(row)) => result == :row(row)
+    :answer(none) => result == :no_row
+    :test(id, branches) => result is :test(path, shown)
+      and path == positions.all[id].path
+      and shown.size == branches.size
+      and every at, branch in branches {
+        shown[at].next == branch.next
+          and is_choice_for(shown[at].choice, schema.kinds[positions.all[id].shape], branch.range)
+      }
+  }
 
   match tree.nodes[number] {
     :answer(some(row)) => :row(row)
@@ -332,18 +387,19 @@ fn node_of(tree: Tree, number: Size, schema: Schema, positions: Positions) -> No
       Position { path, shape, route: _ } = positions.all[id]
       proof stays_in_domain(branches, tree.domains[id])
       :test(path, branches.map(it => Branch {
-        choice: choice(schema.kinds[shape], it.range),
+        choice: choice(schema, shape, it.range),
         next: it.next,
       }))
     }
   }
 }
 
-fn choice(kind: Kind, range: Range) -> Choice {
-  proved require kind is not :tuple(_)
-  proved require if kind is :variant(variant) { 0 <= range.low and range.high < variant.cases.size }
+fn choice(schema: Schema, shape: Size, range: Range) -> Choice {
+  proved require shape < schema.kinds.size and schema.kinds[shape] is not :tuple(_)
+  proved require schema.kinds[shape].allows(range.low) and schema.kinds[shape].allows(range.high)
+  claim is_choice_for(result, schema.kinds[shape], range)
 
-  match kind {
+  match schema.kinds[shape] {
     :range(_) => :range(range.low, range.high)
     :variant(variant) => :cases(variant.cases[range.low..=range.high].map(case => case.name))
     :tuple(_) => panic("a tuple has nothing to test")

@@ -216,6 +216,20 @@ spec fn Table.will_test(self, node: Int, id: Int, value: Value) -> Bool {
   times_tested(@tree.nodes, node, @whole().point_for(value), id) > 0
 }
 
+// Whether the value gets to its row from this node.
+spec fn Table.is_sound_at(self, node: Int, value: Value) -> Bool {
+  leads_to(@tree, node, @whole(), value, first_matching(@patterns, value))
+}
+
+// Whether the choice has the readings of just those parts whose numbers are in the range.
+spec fn is_choice_for(choice: Choice, kind: Kind, range: Range) -> Bool {
+  every part: Value {
+    if kind.number_of(part) is some(number) and reading_of(part) is some(reading) {
+      is_choice_of(choice, reading) == (range.low <= number <= range.high)
+    }
+  }
+}
+
 // Whether the value gets to its row from this node, without a question that was already asked.
 spec fn Table.is_on_the_way(self, node: Int, value: Value) -> Bool {
   leads_to(@tree, node, @whole(), value, first_matching(@patterns, value))

@@ -133,6 +133,17 @@ pub proof fn finds_a_branch(branches: [Branch], domain: Range, number: Int) {
     and branches[index].range.low <= number <= branches[index].range.high
 }
 
+// No other branch has that number.
+pub proof fn has_one_branch(branches: [Branch], domain: Range, number: Int) {
+  require tiles(branches.map(branch => branch.range), domain)
+    and domain.low <= number <= domain.high
+  claim every index, branch in branches {
+    (branch.range.low <= number <= branch.range.high) == (branch_index(branches, number) == index)
+  }
+
+  prove rises(branches)
+}
+
 // Every point ends at one of the leaves.
 pub proof fn reaches_a_leaf(nodes: [Node], domains: [Range], id: Int, point: [Int]) {
   require is_well_formed(nodes, domains) and 0 <= id < nodes.size and is_inside(point, domains)
