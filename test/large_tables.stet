@@ -1,7 +1,7 @@
 // Analyses large tables under the default limits, and some that have to be refused. It prints how
 // long each takes, and fails if a result is wrong.
 
-import patterns { Case, Pattern, Row, Shape, Table, analyse }
+import patterns { Case, Limits, Pattern, Row, Shape, Table, analyse }
 import random
 
 data Unexpected { name: Text, found: Text }
@@ -28,11 +28,17 @@ fn measure<E: Shown>(name: Str, wanted: Str, build: fn() -> Table<()> fails E) {
 
 fn columns(count: Size, high: Int) -> Shape { :tuple(List.filled(count, Shape.range(0, high))) }
 
-// Each row limits `used` of the columns to a random range.
-fn random_rows(count: Size, width: Size, high: Int, used: Size) -> List<Pattern> {
+// Each row limits `used` of the columns to a random range, and has `other` in the rest.
+fn random_rows(
+  count: Size,
+  width: Size,
+  high: Int,
+  used: Size,
+  other: Pattern = :wildcard,
+) -> List<Pattern> {
   var rng = random.new(1)
   List.filled_by(count, _ => {
-    var fields = List.filled(width, Pattern.wildcard)
+    var fields = List.filled(width, other)
     for _ in 0..used {
       low = rng.below(high + 1)
       fields[rng.below(width)] = :range(low, low + rng.below(high + 1 - low))
@@ -70,6 +76,21 @@ fn accepted_tables() {
 
   measure("200 overlapping rules", "10 unreachable, 10 uncovered", () => {
     table_of(columns(8, 9), random_rows(200, 8, 9, 4))
+  })
+
+  measure("200 rules with no wildcards", "10 unreachable, 10 uncovered", () => {
+    table_of(columns(8, 9), random_rows(200, 8, 9, 4, other: :range(0, 9)))
+  })
+
+  measure("2,000 fields of 70,000 codes", "0 unreachable, 1 uncovered", () => {
+    code = Shape.variant(List.filled_by(70_000, n => Case { name: "c{n}" }))
+    table_of(:tuple(List.filled(2_000, :named("code"))), [], Map.of_pairs([("code", code)]))
+  })
+
+  measure("every gap of 50,000 cases", "0 unreachable, 50000 uncovered", () => {
+    cases = List.filled_by(50_000, n => Case { name: "c{n}", fields: [:range(0, 9)] })
+    rows = cases.map(case => Row { pattern: :case(case.name, [:range(0, 4)]), outcome: () })
+    analyse(:variant(cases), rows, limits: Limits { max_examples: 50_000 })
   })
 
   measure("1,999 columns", "0 unreachable, 10 uncovered", () => {
