@@ -3,6 +3,9 @@
 ## Open questions
 - Is a range that lies outside its shape's range, such as 200 for an age of 0 to 120, a mistake in the table or just a row that no value selects? For now the part outside is ignored, and a row with nothing left is unreachable.
 - Can a value be infinite? For now it can't, so a recursive shape with no way to end has no values, and neither has a case that holds one.
+- Should the default `max_steps` be lower? For now it's 100 million, at which 20 rows of 1,999 columns take 800 MB before they're refused. A machine with less would run out of memory first, against rule 6. A tenth of that would refuse 200 overlapping rules on 8 columns.
+- Does the package have to be safe in every browser? For now the limits of 2,000 levels and tests suit native programs, and a deep table could overflow a small stack there, against rule 6. Limits of a few hundred should rule that out, but would hold for native programs too.
+- Should an example that's too large or too deep be left out, when the table has a smaller one? For now the whole analysis is refused, as rule 6 says, though it may pass with a lower `max_examples`.
 
 ## Rules that must always hold
 1. The tree picks the same row as trying each row in order, and picks none only if no row matches.

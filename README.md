@@ -64,7 +64,7 @@ An analysis gives its whole answer, or fails. Each failure prints as a sentence.
 | `TooManyTests`, `TooDeep` | The rows look at 2,000 or more parts of one value, or a pattern or an example is more than 2,000 levels deep. These protect the stack. |
 | `BadReading` | In `select`, `inspect` returned something that the shape doesn't allow. |
 
-Analysis can take exponential time. To change the limits, pass `limits: Limits { max_steps: 1_000_000, max_examples: 3 }`. The defaults are 100 million steps and 10 examples. In our measurements those steps took up to 3 seconds, and usually under 750 MB. But a step can hold up to 40 bytes, which is 4 GB in all, so lower them if strangers write the tables. An example takes steps for each of its pieces, and for the length of its cases' names. Checking the shape and the patterns takes no steps, and only time and memory roughly in proportion to their size. 100,000 rows of different numbers took 0.2 seconds, and 200 overlapping rules on 8 columns took 2.
+Analysis can take exponential time. To change the limits, pass `limits: Limits { max_steps: 1_000_000, max_examples: 3 }`. The defaults are 100 million steps and 10 examples. In our measurements those steps took up to 4 seconds, and up to about 1 GB. But allow 40 bytes a step, which is 4 GB in all, and lower them if strangers write the tables. An example takes about a dozen steps for each of its pieces, and more if its cases have long names or come in many different sizes. Checking the shape and the patterns takes no steps, and only time and memory roughly in proportion to their size. 100,000 rows of different numbers took 0.2 seconds, and 200 overlapping rules on 8 columns took 2.
 
 ## What's proved
 For every shape, set of definitions and list of rows, if `analyse` returns a table:
@@ -76,14 +76,17 @@ For every value of the shape, as long as `inspect` tells the truth about it:
 - `select_row` gives the first row that matches, and `select` its outcome. They give none only if no row matches, and never fail with `BadReading`.
 - `inspect` is only asked about a number or a case that the value has, and never twice about the same path.
 
-For any input, well formed or not, no call panics, overflows the stack or runs forever. That leaves out running out of memory, whatever your `inspect` does, and a call of `node` with a number that isn't below `node_count()`, which panics.
+For every value of the shape, following `node` from `root()` ends at the first row that matches, or at `:no_row` if none does. Each test on the way is about a number or a case that the value has, and has a branch that fits it.
 
-The claims are on `analyse`, `select` and `select_row` in patterns.stet. shapes/meaning.stet defines their words, such as "has this shape" and "matches", apart from the code.
+For any input, well formed or not, no call panics, runs forever or recurses past a fixed depth. That leaves out running out of memory, whatever your `inspect` does, and a call of `node` with a number that isn't below `node_count()`, which panics. A native program that imports the package can say `must not panic` and `must terminate`, and its release then checks that the deepest calls fit on its stack.
+
+The claims are on `analyse`, `select`, `select_row`, `root` and `node` in patterns.stet. shapes/meaning.stet defines their words, such as "has this shape" and "matches", apart from the code.
 
 ### Where the proofs stop
 - They don't say that a table is ever accepted, or how long that takes.
 - They're checked for the outcome types that this project uses, such as Int and Text, and for an `inspect` that may give any reply or fail (proved.stet). The code never looks inside an outcome.
 - They see the calls of `inspect` that go through the helper `ask`. That there's no other call is only tested.
+- They don't show that the deepest calls fit on the stack in JavaScript or Wasm, so `must not panic` is refused there. The deepest tables pass our tests on both, but a browser with less stack could overflow it on a table that's hundreds of levels or tests deep.
 
 `stet add` doesn't run the proofs, so it still counts some panics, guards and loops that they rule out. `stet prove deps` runs them. Your own release proves again the ones that keep the package from panicking, which took about 20 seconds the first time, and 2 after that.
 
@@ -91,7 +94,8 @@ The claims are on `analyse`, `select` and `select_row` in patterns.stet. shapes/
 - That a well-formed table within the limits is accepted, and that a shape is refused exactly when it's ill-formed.
 - The details of a failure: the fault, the path and the definition that it names. That a reading which the shape doesn't allow is refused.
 - That `unreachable` is in order, with no row twice. That the examples differ, are simple and are no more than `max_examples`, and how they print.
-- What `node` returns, and that equal subtrees are shared.
-- The limits, and the memory that a step can take.
+- That a test has at least two branches and only one that fits, and that equal subtrees are shared.
+- That spelling out a wildcard, or adding a row that matches nothing, doesn't change the tree or the examples.
+- The limits, the steps that an example takes, and the memory that a step can take.
 
-tests/ compares the whole package with a plain model on thousands of random tables. They have recursive and empty shapes, definitions of every kind, numbers from all over Int, up to 150 rows, and each kind of fault. For each well-formed one, it tries a value of every sort that the patterns can tell apart. test/large_tables.stet runs the large tables, and test/importer.sh releases a program that imports the package.
+tests/ compares the whole package with a plain model on thousands of random tables. They have recursive and empty shapes, definitions of every kind, numbers from all over Int, up to 150 rows, and each kind of fault. For each well-formed one, it tries a value of every sort that the patterns can tell apart. test/large_tables.stet runs the large tables, test/importer.sh releases two programs that import the package, and test/web_stack.sh runs the deepest tables as JavaScript and Wasm.
