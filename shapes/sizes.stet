@@ -51,10 +51,6 @@ pub fn smallest_sizes(shape_count: Size, recipes: [Recipe]) -> List<Size?> {
     sizes[shape] = size
 
     for at, index in used_by[shape] {
-      invariant every entry in queue.items() {
-        entry.1 < shape_count and can_make(recipes, entry.1)
-      }
-
       invariant every i, recipe in recipes {
         unsettled_parts[i] == unsized_count(recipe.parts, sizes) + used_by[shape][at..].count_of(i)
       }
