@@ -98,4 +98,4 @@ The claims are on `analyse`, `select`, `select_row`, `root` and `node` in patter
 - That spelling out a wildcard, or adding a row that matches nothing, doesn't change the tree or the examples.
 - The limits, the steps that an example takes, and the memory that a step can take.
 
-tests/ compares the whole package with a plain model on thousands of random tables. They have recursive and empty shapes, definitions of every kind, numbers from all over Int, up to 150 rows, and each kind of fault. For each well-formed one, it tries a value of every sort that the patterns can tell apart. test/large_tables.stet runs the large tables, test/importer.sh releases two programs that import the package, and test/web_stack.sh runs the deepest tables as JavaScript and Wasm.
+tests/ compares the whole package with a plain model on thousands of random tables. They have recursive and empty shapes, definitions of every kind, numbers from all over Int, up to 150 rows, and each kind of fault. For each well-formed one, it tries a value of every sort that the patterns can tell apart. test/large_tables.stet runs the large tables, test/importer.sh releases a program that imports the package, and test/web_stack.sh runs the deepest tables as JavaScript and Wasm. slow/strict_importer.sh, which is run by hand, releases a program that has `must not panic` and `must terminate`.
