@@ -16,7 +16,7 @@ spec fn are_rules_for(
   })
     and every sample: Sample {
       if positions.encode(schema, sample) {
-        first_match(rules, sample.point) == first_matching(written, sample.value)
+        first_match(rules, sample.point, []) == first_matching(written, sample.value)
           and every rule in rules { positions.stay_inside(schema, rule.conditions, sample) }
       }
     }
@@ -104,17 +104,17 @@ proof fn one_more_row(
 
   prove every sample: Sample {
     if more.encode(schema, sample) {
-      first_match(all, sample.point) == first_matching(written, sample.value)
+      first_match(all, sample.point, []) == first_matching(written, sample.value)
         and every each in all { more.stay_inside(schema, each.conditions, sample) }
     }
   } by {
-    if rule is some(last) { first_match_of_joined(rules, [last], sample.point) }
+    if rule is some(last) { first_match_of_joined(rules, [last], sample.point, []) }
   }
 }
 
 proof fn solves_the_table(whole: Region, written: [Pattern], problem: Problem, solution: Solution) {
   require is_problem_for(problem, whole, written) and solution.tree.domains == problem.domains
-  require decides(solution.tree.nodes, solution.tree.root, problem.rules, problem.domains)
+  require decides(solution.tree.nodes, solution.tree.root, problem.rules, problem.domains, [])
   require every row: Size {
     solution.unreachable.has(row) == (row < problem.row_count and not is_selected(problem, row))
   }
@@ -162,9 +162,9 @@ proof fn same_row(
 
   spec point = region.point_for(value)
   claim is_inside(point, region.ranges)
-    and first_match(problem.rules, point) == first_matching(written, value)
+    and first_match(problem.rules, point, []) == first_matching(written, value)
   claim every id: Size {
-    if looks_at(problem.rules, point, id) {
+    if looks_at(problem.rules, point, id, []) {
       whole.positions.part(whole.schema, id, value) is not none
     }
   }
@@ -185,7 +185,7 @@ proof fn same_rows(whole: Region, written: [Pattern], problem: Problem, row: Siz
   }
 
   prove every point: List<Int> {
-    if is_inside(point, problem.domains) and first_match(problem.rules, point) == row {
+    if is_inside(point, problem.domains) and first_match(problem.rules, point, []) == row {
       is_chosen(row, whole.schema.source, written)
     }
   } by {

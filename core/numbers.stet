@@ -18,6 +18,16 @@ pub spec fn is_among(number: Int, ranges: [Range]) -> Bool {
 
 pub spec fn NumberSet.has(self, number: Int) -> Bool { is_among(number, @ranges) }
 
+// Whether it has any of the range's numbers.
+pub spec fn NumberSet.meets(self, range: Range) -> Bool {
+  any it in @ranges { it.low <= range.high and range.low <= it.high }
+}
+
+// Whether it has all of them.
+pub spec fn NumberSet.fills(self, range: Range) -> Bool {
+  any it in @ranges { it.low <= range.low and range.high <= it.high }
+}
+
 // The ranges may overlap, and be in any order.
 pub fn NumberSet.of(take ranges: List<Range>) -> NumberSet {
   claim every number: Int { result.has(number) == is_among(number, old ranges) }
@@ -42,15 +52,13 @@ pub fn NumberSet.touching(self, range: Range) -> [Range] {
 }
 
 pub fn NumberSet.overlaps(self, range: Range) -> Bool {
-  claim result == any number: Int { range.low <= number <= range.high and @has(number) }
+  claim result == @meets(range)
 
   not @touching(range).is_empty()
 }
 
 pub fn NumberSet.covers(self, range: Range) -> Bool {
-  claim result == every number: Int {
-    if range.low <= number <= range.high { @has(number) }
-  }
+  claim result == @fills(range)
 
   @touching(range).first() is some(first) and first.covers(range)
 }

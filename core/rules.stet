@@ -1,7 +1,9 @@
 // What a table means, once shapes and patterns have been reduced to numbers.
 //
 // A *point* stands for a value, and has one number for each position that the table looks at. A
-// *rule* stands for a row, and says which range some of those numbers must be in.
+// *rule* stands for a row, and says which range or set some of those numbers must be in.
+
+import ./numbers { NumberSet }
 
 // The numbers from low to high, including both.
 pub data Range { low: Int, high: Int } where low <= high
@@ -18,7 +20,56 @@ pub spec fn tiles(parts: [Range], whole: Range) -> Bool {
     and every i in 1..parts.size { parts[i].low == parts[i - 1].high + 1 }
 }
 
-pub data Condition { position: Size, range: Range }
+pub data Condition { position: Size, allowed: Allowed }
+
+// A set is given by its index in the table's `sets`, so that a large one costs no more to copy,
+// compare or hash than a range does.
+pub type Allowed = range(Range) | set(Size)
+
+pub spec fn Allowed.has(self, number: Int, sets: [NumberSet]) -> Bool {
+  match self {
+    :range(range) => range.low <= number <= range.high
+    :set(id) => sets.get(id) is some(set) and set.has(number)
+  }
+}
+
+pub spec fn Allowed.is_defined(self, sets: [NumberSet]) -> Bool {
+  if self is :set(id) { id < sets.size }
+}
+
+pub spec fn Allowed.meets(self, other: Range, sets: [NumberSet]) -> Bool {
+  match self {
+    :range(range) => range.low <= other.high and other.low <= range.high
+    :set(id) => sets.get(id) is some(set) and set.meets(other)
+  }
+}
+
+pub spec fn Allowed.fills(self, other: Range, sets: [NumberSet]) -> Bool {
+  match self {
+    :range(range) => range.low <= other.low and other.high <= range.high
+    :set(id) => sets.get(id) is some(set) and set.fills(other)
+  }
+}
+
+fn Allowed.overlaps(self, other: Range, sets: [NumberSet]) -> Bool {
+  proved require @is_defined(sets)
+  claim result == @meets(other, sets)
+
+  match self {
+    :range(range) => range.overlaps(other)
+    :set(id) => sets[id].overlaps(other)
+  }
+}
+
+fn Allowed.covers(self, other: Range, sets: [NumberSet]) -> Bool {
+  proved require @is_defined(sets)
+  claim result == @fills(other, sets)
+
+  match self {
+    :range(range) => range.covers(other)
+    :set(id) => sets[id].covers(other)
+  }
+}
 
 // The conditions are shared, since most rules pass through a split unchanged.
 pub data Rule { row: Size, conditions: Frozen<List<Condition>> }
@@ -46,20 +97,31 @@ pub spec fn region_of(tested: Tested, domains: [Range]) -> List<Range> {
 
 spec fn left_at(tested: Tested, position: Int) -> Range? { tested.get(try Size.of(position)) }
 
-pub spec fn all_hold(conditions: [Condition], point: [Int]) -> Bool {
-  every condition in conditions { is_in(point, condition.position, condition.range) }
+pub spec fn holds(condition: Condition, point: [Int], sets: [NumberSet]) -> Bool {
+  point.get(condition.position) is some(number) and condition.allowed.has(number, sets)
 }
 
-pub spec fn matches(rule: Rule, point: [Int]) -> Bool { all_hold(rule.conditions, point) }
+pub spec fn all_hold(conditions: [Condition], point: [Int], sets: [NumberSet]) -> Bool {
+  every condition in conditions { holds(condition, point, sets) }
+}
+
+pub spec fn matches(rule: Rule, point: [Int], sets: [NumberSet]) -> Bool {
+  all_hold(rule.conditions, point, sets)
+}
 
 // The row that's selected by trying each rule in order.
-pub spec fn first_match(rules: [Rule], point: [Int]) -> Size? {
+pub spec fn first_match(rules: [Rule], point: [Int], sets: [NumberSet]) -> Size? {
   first = rules.first() else return none
-  if matches(first, point) { first.row } else { first_match(rules[1..], point) }
+  if matches(first, point, sets) { first.row } else { first_match(rules[1..], point, sets) }
 }
 
 // Whether testing the conditions in order, until one fails, looks at the number at `position`.
-pub spec fn gets_to(conditions: [Condition], point: [Int], position: Int) -> Bool {
+pub spec fn gets_to(
+  conditions: [Condition],
+  point: [Int],
+  position: Int,
+  sets: [NumberSet],
+) -> Bool {
   claim if result {
     any condition in conditions { condition.position == position }
   }
@@ -68,20 +130,21 @@ pub spec fn gets_to(conditions: [Condition], point: [Int], position: Int) -> Boo
 
   last = conditions.last() else return false
   earlier = conditions[..conditions.size - 1]
-  gets_to(earlier, point, position) or (all_hold(earlier, point) and last.position == position)
+  gets_to(earlier, point, position, sets)
+    or (all_hold(earlier, point, sets) and last.position == position)
 }
 
-pub spec fn looks_at(rules: [Rule], point: [Int], position: Int) -> Bool {
-  any rule in rules { gets_to(rule.conditions, point, position) }
+pub spec fn looks_at(rules: [Rule], point: [Int], position: Int, sets: [NumberSet]) -> Bool {
+  any rule in rules { gets_to(rule.conditions, point, position, sets) }
 }
 
 // Whether `a` can stand in for `b` whenever the number at `position` is in `range`. It has to
 // select the same row, and look at nothing more.
-pub spec fn agree(a: [Rule], b: [Rule], position: Int, range: Range) -> Bool {
+pub spec fn agree(a: [Rule], b: [Rule], position: Int, range: Range, sets: [NumberSet]) -> Bool {
   every point: List<Int> {
     if is_in(point, position, range) {
-      first_match(a, point) == first_match(b, point) and every other: Size {
-        if looks_at(a, point, other) { looks_at(b, point, other) }
+      first_match(a, point, sets) == first_match(b, point, sets) and every other: Size {
+        if looks_at(a, point, other, sets) { looks_at(b, point, other, sets) }
       }
     }
   }
@@ -91,14 +154,21 @@ pub spec fn has_condition(rules: [Rule], condition: Condition) -> Bool {
   any rule in rules { rule.conditions.has(condition) }
 }
 
+pub spec fn have_their_sets(rules: [Rule], sets: [NumberSet]) -> Bool {
+  every condition: Condition {
+    if has_condition(rules, condition) { condition.allowed.is_defined(sets) }
+  }
+}
+
 // Returns what's left of the rules once the number at `position` is known to be in `range`. It
 // leaves out the rules that can't match, the conditions that must hold, and everything after a rule
 // that's sure to match.
-pub fn narrow(rules: [Rule], position: Size, range: Range) -> List<Rule> {
-  claim agree(result, rules, position, range)
+pub fn narrow(rules: [Rule], position: Size, range: Range, sets: [NumberSet]) -> List<Rule> {
+  proved require have_their_sets(rules, sets)
+  claim agree(result, rules, position, range, sets)
   claim every condition: Condition {
     if has_condition(result, condition) {
-      has_condition(rules, condition) and is_open(condition, position, range)
+      has_condition(rules, condition) and is_open(condition, position, range, sets)
     }
   }
 
@@ -106,25 +176,26 @@ pub fn narrow(rules: [Rule], position: Size, range: Range) -> List<Rule> {
   for at, rule in rules {
     invariant every point: List<Int> {
       if is_in(point, position, range) {
-        (first_match(left, point) else first_match(rules[at..], point)) == first_match(rules, point)
+        (first_match(left, point, sets) else first_match(rules[at..], point, sets))
+          == first_match(rules, point, sets)
       }
     }
 
     invariant every point: List<Int> {
       every other: Size {
-        if is_in(point, position, range) and looks_at(left, point, other) {
-          looks_at(rules, point, other)
+        if is_in(point, position, range) and looks_at(left, point, other, sets) {
+          looks_at(rules, point, other, sets)
         }
       }
     }
 
-    narrowed = rule.narrowed(position, range) else continue
+    narrowed = rule.narrowed(position, range, sets) else continue
     is_sure = narrowed.conditions.is_empty()
     prove every point: List<Int> {
-      first_match(left + [narrowed], point)
-        == (first_match(left, point) else first_match([narrowed], point))
+      first_match(left + [narrowed], point, sets)
+        == (first_match(left, point, sets) else first_match([narrowed], point, sets))
     } by {
-      first_match_of_joined(left, [narrowed], point)
+      first_match_of_joined(left, [narrowed], point, sets)
     }
 
     left.push(narrowed)
@@ -134,16 +205,17 @@ pub fn narrow(rules: [Rule], position: Size, range: Range) -> List<Rule> {
   left
 }
 
-fn Rule.narrowed(self, position: Size, range: Range) -> Rule? {
+fn Rule.narrowed(self, position: Size, range: Range, sets: [NumberSet]) -> Rule? {
+  proved require every condition in @conditions { condition.allowed.is_defined(sets) }
   claim every point: List<Int> {
     if is_in(point, position, range) {
-      matches(self, point) == (result is some(rule) and matches(rule, point))
+      matches(self, point, sets) == (result is some(rule) and matches(rule, point, sets))
     }
   }
 
   claim if result is some(rule) {
     rule.row == @row and every condition in rule.conditions {
-      @conditions.has(condition) and is_open(condition, position, range)
+      @conditions.has(condition) and is_open(condition, position, range, sets)
     }
   }
 
@@ -151,33 +223,41 @@ fn Rule.narrowed(self, position: Size, range: Range) -> Rule? {
     every other: Size {
       if is_in(point, position, range)
           and result is some(rule)
-          and gets_to(rule.conditions, point, other) {
-        gets_to(@conditions, point, other)
+          and gets_to(rule.conditions, point, other, sets) {
+        gets_to(@conditions, point, other, sets)
       }
     }
   } by {
-    without_settled(@conditions, position, range, point, other)
+    without_settled(@conditions, position, range, point, other, sets)
   }
 
-  if @conditions.any(it => it.position == position and not it.range.overlaps(range)) { return none }
-  if not @conditions.any(it => it.is_settled(position, range)) { return self }
+  if @conditions.any(it => it.position == position and not it.allowed.overlaps(range, sets)) {
+    return none
+  }
 
-  open = @conditions.filter(it => not it.is_settled(position, range))
+  if not @conditions.any(it => it.is_settled(position, range, sets)) { return self }
+
+  // A copy is allocated once, where `filter` would grow its list several times.
+  var open = copy @conditions.value
+  open.retain(it => not it.is_settled(position, range, sets))
   Rule { row: @row, conditions: Frozen.of(open) }
 }
 
-fn Condition.is_settled(self, position: Size, range: Range) -> Bool {
-  @position == position and @range.covers(range)
+fn Condition.is_settled(self, position: Size, range: Range, sets: [NumberSet]) -> Bool {
+  proved require @allowed.is_defined(sets)
+
+  @position == position and @allowed.covers(range, sets)
 }
 
 // Whether knowing that the number at `position` is in `range` still leaves the condition undecided.
-pub spec fn is_open(condition: Condition, position: Int, range: Range) -> Bool {
+pub spec fn is_open(condition: Condition, position: Int, range: Range, sets: [NumberSet]) -> Bool {
   condition.position != position
-    or (condition.range.overlaps(range) and not condition.range.covers(range))
+    or (condition.allowed.meets(range, sets) and not condition.allowed.fills(range, sets))
 }
 
-pub proof fn first_match_of_joined(a: [Rule], b: [Rule], point: [Int]) {
-  claim first_match(a + b, point) == (first_match(a, point) else first_match(b, point))
+pub proof fn first_match_of_joined(a: [Rule], b: [Rule], point: [Int], sets: [NumberSet]) {
+  claim first_match(a + b, point, sets)
+    == (first_match(a, point, sets) else first_match(b, point, sets))
 }
 
 // Leaving out conditions that hold doesn't bring a rule to any new position.
@@ -187,14 +267,16 @@ proof fn without_settled(
   range: Range,
   point: [Int],
   other: Int,
+  sets: [NumberSet],
 ) {
   require is_in(point, position, range)
 
-  spec open = conditions.filter(it => not it.is_settled(position, range))
-  claim all_hold(open, point) == all_hold(conditions, point)
-  claim if gets_to(open, point, other) { gets_to(conditions, point, other) }
+  spec open =
+    conditions.filter(it => not (it.position == position and it.allowed.fills(range, sets)))
+  claim all_hold(open, point, sets) == all_hold(conditions, point, sets)
+  claim if gets_to(open, point, other, sets) { gets_to(conditions, point, other, sets) }
 
   if conditions.size > 0 {
-    without_settled(conditions[..conditions.size - 1], position, range, point, other)
+    without_settled(conditions[..conditions.size - 1], position, range, point, other, sets)
   }
 }

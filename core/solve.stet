@@ -3,9 +3,10 @@
 part solve_proofs
 
 import ./budget { Budget, TooMuchWork }
+import ./numbers { NumberSet }
 import ./rules {
-  Condition, Range, Rule, Tested, first_match, has_condition, is_in, is_inside, looks_at, region_of,
-  tiles,
+  Condition, Range, Rule, Tested, first_match, has_condition, have_their_sets, is_in, is_inside,
+  looks_at, region_of, tiles,
 }
 import ./split { Piece, is_piece_of, split }
 import ./tree {
@@ -22,12 +23,13 @@ TooManyTests is Shown {
   fn text(self) -> Text { "the rows look at {max_tests} or more parts of one value" }
 }
 
-// A table, reduced to numbers. A row that can't match anything needn't have a rule.
+// A table, reduced to numbers. A row has a rule for each way in which it can match.
 pub data Problem {
   row_count: Size,
   rules: List<Rule>,
   // The numbers that each position can have.
   domains: List<Range>,
+  sets: List<NumberSet> = [],
 }
 
 // It can't be 0, since a table with a gap would then look complete.
@@ -43,12 +45,14 @@ pub data Solution {
 pub fn solve(problem: Problem, max_gaps: GapCount, edit budget: Budget) -> Solution
     fails TooMuchWork | TooManyTests {
   proved require every rule in problem.rules {
-    every condition in rule.conditions { condition.position < problem.domains.size }
+    every condition in rule.conditions {
+      condition.position < problem.domains.size and condition.allowed.is_defined(problem.sets)
+    }
   }
 
   claim if succeeds {
     result.tree.domains == problem.domains
-      and decides(result.tree.nodes, result.tree.root, problem.rules, problem.domains)
+      and decides(result.tree.nodes, result.tree.root, problem.rules, problem.domains, problem.sets)
   }
 
   // A row is unreachable exactly when no point selects it.
@@ -78,12 +82,14 @@ pub fn solve(problem: Problem, max_gaps: GapCount, edit budget: Budget) -> Solut
     max_gaps,
   }
 
-  root = solver.decide(problem.rules, edit budget) catch TooDeep(_) { fail TooManyTests {} }
+  root = solver.decide(problem.rules, problem.sets, edit budget) catch TooDeep(_) {
+    fail TooManyTests {}
+  }
 
   // A leaf is only made for a region that has points, so having a leaf means being selected.
   prove every point: List<Int> {
     if is_inside(point, problem.domains) {
-      solver.builder.nodes.has(:answer(first_match(problem.rules, point)))
+      solver.builder.nodes.has(:answer(first_match(problem.rules, point, problem.sets)))
     }
   } by {
     reaches_a_leaf(solver.builder.nodes, problem.domains, root, point)
@@ -111,19 +117,25 @@ type Solver {
   max_gaps: GapCount,
 }
   claim @builder.domains == @problem.domains
-  claim every rules, id in @decided { decides(@builder.nodes, id, rules, @problem.domains) }
+  claim every rules, id in @decided {
+    decides(@builder.nodes, id, rules, @problem.domains, @problem.sets)
+  }
   claim every node in @builder.nodes { is_justified(node, @problem, @gaps) }
   claim every gap in @gaps { stands_for([], region_of(gap, @problem.domains), @problem) }
   claim @gaps.is_empty() or is_selected(@problem, none)
 
 // Returns a node that answers as the rules do.
-fn Solver.decide(edit self, rules: [Rule], edit budget: Budget) -> Size
+fn Solver.decide(edit self, rules: [Rule], sets: [NumberSet], edit budget: Budget) -> Size
     fails TooMuchWork | TooDeep {
   max_depth max_tests
   proved require is_untested(rules, @region, @problem.domains)
     and stands_for(rules, @region, @problem)
+  proved require sets == @problem.sets and have_their_sets(rules, sets)
   proved require differs_only_at(@tested, @region, @problem.domains)
-  claim if succeeds { decides(@builder.nodes, result, rules, @problem.domains) }
+  claim if succeeds {
+    decides(@builder.nodes, result, rules, @problem.domains, @problem.sets)
+  }
+
   claim if succeeds {
     @region == old @region
       and @tested == old @tested
@@ -150,7 +162,7 @@ fn Solver.decide(edit self, rules: [Rule], edit budget: Budget) -> Size
   position = condition.position
   domain = copy @region[position]
   var branches = List<Branch>()
-  pieces = split(rules, position, domain, edit budget)
+  pieces = split(rules, position, domain, sets, edit budget)
   @tested.push(position)
   for at, piece in pieces {
     invariant if at == 0 {
@@ -160,20 +172,24 @@ fn Solver.decide(edit self, rules: [Rule], edit budget: Budget) -> Size
     }
 
     invariant every branch in branches {
-      serves(@builder.nodes, branch, position, rules, @problem.domains)
+      serves(@builder.nodes, branch, position, rules, @problem.domains, @problem.sets)
     }
 
     @region[position] = piece.range
     proof piece_stands_for(piece, rules, position, old @region, @problem)
     spec before = @builder.nodes
-    branch = Branch { range: piece.range, next: @decide(piece.rules, edit budget) }
+    branch = Branch { range: piece.range, next: @decide(piece.rules, sets, edit budget) }
     prove every earlier in branches {
-      serves(@builder.nodes, earlier, position, rules, @problem.domains)
+      serves(@builder.nodes, earlier, position, rules, @problem.domains, @problem.sets)
     } by {
-      still_serves(before, @builder.nodes, earlier, position, rules, @problem.domains)
+      still_serves(
+        before, @builder.nodes, earlier, position, rules, @problem.domains, @problem.sets,
+      )
     }
 
-    proof piece_serves(@builder.nodes, branch, piece, position, rules, @problem.domains)
+    proof piece_serves(
+      @builder.nodes, branch, piece, position, rules, @problem.domains, @problem.sets,
+    )
     add_branch(edit branches, branch)
   }
 
@@ -211,11 +227,11 @@ fn Solver.add_test(
   proved require position < @problem.domains.size
     and tiles(branches.map(branch => branch.range), @problem.domains[position])
   proved require every branch in branches {
-    serves(@builder.nodes, branch, position, rules, @problem.domains)
+    serves(@builder.nodes, branch, position, rules, @problem.domains, @problem.sets)
   }
 
   proved require starts_with(rules, position)
-  claim decides(@builder.nodes, result, rules, @problem.domains)
+  claim decides(@builder.nodes, result, rules, @problem.domains, @problem.sets)
   claim (old @builder.nodes).is_prefix_of(@builder.nodes)
   claim identical(self, Solver { ..old self, builder: @builder })
 
@@ -229,6 +245,7 @@ fn Solver.add_test(
     old branches,
     rules,
     @problem.domains,
+    @problem.sets,
   )
   id
 }
@@ -242,9 +259,9 @@ fn Solver.add(edit self, take node: Node) -> Size {
 
   id = @builder.add(node)
   prove every rules, known in @decided {
-    decides(@builder.nodes, known, rules, @problem.domains)
+    decides(@builder.nodes, known, rules, @problem.domains, @problem.sets)
   } by {
-    still_decides(old @builder.nodes, @builder.nodes, known, rules, @problem.domains)
+    still_decides(old @builder.nodes, @builder.nodes, known, rules, @problem.domains, @problem.sets)
   }
 
   id
@@ -279,11 +296,17 @@ pub fn Solution.without_points(row_count: Size) -> Solution {
 
 // Whether the node answers as the rules do, for every point. On the way it may only test what the
 // rules look at, and nothing twice.
-pub spec fn decides(nodes: [Node], id: Int, rules: [Rule], domains: [Range]) -> Bool {
+pub spec fn decides(
+  nodes: [Node],
+  id: Int,
+  rules: [Rule],
+  domains: [Range],
+  sets: [NumberSet],
+) -> Bool {
   0 <= id < nodes.size and every point: List<Int> {
     if is_inside(point, domains) {
-      answer_from(nodes, id, point) == first_match(rules, point) and every position: Size {
-        times_tested(nodes, id, point, position) <= Int(looks_at(rules, point, position))
+      answer_from(nodes, id, point) == first_match(rules, point, sets) and every position: Size {
+        times_tested(nodes, id, point, position) <= Int(looks_at(rules, point, position, sets))
       }
     }
   }
@@ -292,7 +315,7 @@ pub spec fn decides(nodes: [Node], id: Int, rules: [Rule], domains: [Range]) -> 
 // Whether some point selects this row, or for none, whether some point matches no rule.
 pub spec fn is_selected(problem: Problem, row: Size?) -> Bool {
   any point: List<Int> {
-    is_inside(point, problem.domains) and first_match(problem.rules, point) == row
+    is_inside(point, problem.domains) and first_match(problem.rules, point, problem.sets) == row
   }
 }
 
@@ -304,7 +327,7 @@ pub spec fn stands_for(rules: [Rule], region: [Range], problem: Problem) -> Bool
     })
     and every point: List<Int> {
       if is_inside(point, region) {
-        first_match(rules, point) == first_match(problem.rules, point)
+        first_match(rules, point, problem.sets) == first_match(problem.rules, point, problem.sets)
       }
     }
 }

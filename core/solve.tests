@@ -1,10 +1,10 @@
-import ./samples { Sample, all_points, rule, rules_of, try_in_order }
+import ./samples { Sample, all_points, all_sets, rule, rules_of, try_in_order }
 import ./tree { follow }
 
 fn solved(rules: [Rule], positions: Size, high: Size) -> Solution {
   var budget = Budget.new(1_000_000)
   domains = List.filled(positions, Range { low: 0, high })
-  solve(Problem { row_count: rules.size, rules, domains }, 3, edit budget)
+  solve(Problem { row_count: rules.size, rules, domains, sets: all_sets() }, 3, edit budget)
 }
 
 test "the tree selects the first rule that matches, and asks nothing twice" (

@@ -9,13 +9,15 @@ spec fn serves(
   position: Int,
   rules: [Rule],
   domains: [Range],
+  sets: [NumberSet],
 ) -> Bool {
   branch.next < nodes.size and every point: List<Int> {
     if is_inside(point, domains) and is_in(point, position, branch.range) {
-      answer_from(nodes, branch.next, point) == first_match(rules, point) and every other: Size {
-        times_tested(nodes, branch.next, point, other)
-          <= Int(other != position and looks_at(rules, point, other))
-      }
+      answer_from(nodes, branch.next, point) == first_match(rules, point, sets)
+        and every other: Size {
+          times_tested(nodes, branch.next, point, other)
+            <= Int(other != position and looks_at(rules, point, other, sets))
+        }
     }
   }
 }
@@ -57,14 +59,22 @@ proof fn still_serves(
   position: Int,
   rules: [Rule],
   domains: [Range],
+  sets: [NumberSet],
 ) {
-  require nodes.is_prefix_of(more) and serves(nodes, branch, position, rules, domains)
-  claim serves(more, branch, position, rules, domains)
+  require nodes.is_prefix_of(more) and serves(nodes, branch, position, rules, domains, sets)
+  claim serves(more, branch, position, rules, domains, sets)
 }
 
-proof fn still_decides(nodes: [Node], more: [Node], id: Int, rules: [Rule], domains: [Range]) {
-  require nodes.is_prefix_of(more) and decides(nodes, id, rules, domains)
-  claim decides(more, id, rules, domains)
+proof fn still_decides(
+  nodes: [Node],
+  more: [Node],
+  id: Int,
+  rules: [Rule],
+  domains: [Range],
+  sets: [NumberSet],
+) {
+  require nodes.is_prefix_of(more) and decides(nodes, id, rules, domains, sets)
+  claim decides(more, id, rules, domains, sets)
 }
 
 // A piece's rules don't mention the position, so the node that decides them doesn't test it again.
@@ -75,12 +85,13 @@ proof fn piece_serves(
   position: Size,
   rules: [Rule],
   domains: [Range],
+  sets: [NumberSet],
 ) {
-  require position < domains.size and is_piece_of(piece, rules, position, domains[position])
-  require branch.range == piece.range and decides(nodes, branch.next, piece.rules, domains)
-  claim serves(nodes, branch, position, rules, domains)
+  require position < domains.size and is_piece_of(piece, rules, position, domains[position], sets)
+  require branch.range == piece.range and decides(nodes, branch.next, piece.rules, domains, sets)
+  claim serves(nodes, branch, position, rules, domains, sets)
 
-  prove every point: List<Int> { not looks_at(piece.rules, point, position) }
+  prove every point: List<Int> { not looks_at(piece.rules, point, position, sets) }
 }
 
 // A test is right if each of its branches is.
@@ -92,17 +103,18 @@ proof fn test_decides(
   branches: List<Branch>,
   rules: [Rule],
   domains: [Range],
+  sets: [NumberSet],
 ) {
   require nodes.is_prefix_of(more) and is_well_formed(more, domains)
   require 0 <= id < more.size and more[id] == :test(position, branches)
-  require every branch in branches { serves(nodes, branch, position, rules, domains) }
+  require every branch in branches { serves(nodes, branch, position, rules, domains, sets) }
   require starts_with(rules, position)
-  claim decides(more, id, rules, domains)
+  claim decides(more, id, rules, domains, sets)
 
   prove every point: List<Int> {
     if is_inside(point, domains) {
-      answer_from(more, id, point) == first_match(rules, point) and every other: Size {
-        times_tested(more, id, point, other) <= Int(looks_at(rules, point, other))
+      answer_from(more, id, point) == first_match(rules, point, sets) and every other: Size {
+        times_tested(more, id, point, other) <= Int(looks_at(rules, point, other, sets))
       }
     }
   } by {
@@ -127,7 +139,7 @@ proof fn has_a_point(rules: [Rule], region: List<Range>, problem: Problem) {
 
   spec corner = region.map(range => range.low)
   prove is_inside(corner, region) and is_inside(corner, problem.domains)
-  prove first_match(rules, corner) == first_match(problem.rules, corner)
+  prove first_match(rules, corner, problem.sets) == first_match(problem.rules, corner, problem.sets)
 }
 
 // A piece's rules stand for the whole table, once the region is narrowed to that piece.
@@ -138,7 +150,8 @@ proof fn piece_stands_for(
   region: [Range],
   problem: Problem,
 ) {
-  require position < region.size and is_piece_of(piece, rules, position, region[position])
+  require position < region.size
+    and is_piece_of(piece, rules, position, region[position], problem.sets)
   require stands_for(rules, region, problem)
   claim stands_for(piece.rules, region.with_item_at(position, piece.range), problem)
 }

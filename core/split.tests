@@ -1,8 +1,8 @@
-import ./samples { Sample, all_points, rule, rules_of, try_in_order }
+import ./samples { Sample, all_points, all_sets, rule, rules_of, try_in_order }
 
 fn pieces_of(rules: [Rule], low: Int, high: Int) -> List<Piece> {
   var budget = Budget.new(1_000_000)
-  split(rules, 0, Range { low, high }, edit budget)
+  split(rules, 0, Range { low, high }, all_sets(), edit budget)
 }
 
 test "the pieces cover the range in order, and answer as the rules do" (samples: List<Sample>) {
@@ -38,12 +38,22 @@ test "ten thousand different numbers don't take a pass each" {
   expect pieces_of(rules, 0, 9_999).size == 10_000
 }
 
+test "nor does a set of ten thousand" {
+  var budget = Budget.new(1_000_000)
+  evens = NumberSet.of(List.filled_by(10_000, n => Range { low: 2 * n, high: 2 * n }))
+  conditions = Frozen.of<List<Condition>>([Condition { position: 0, allowed: :set(0) }])
+  pieces =
+    split([Rule { row: 0, conditions }], 0, Range { low: 0, high: 19_999 }, [evens], edit budget)
+  expect pieces.map(piece => piece.rules.size) == List.filled_by(20_000, n => 1 - n % 2)
+}
+
 test "it stops when the budget runs out" {
   var budget = Budget.new(5)
   expect split(
     [rule(0, [(0, 4, 5)])],
     0,
     Range { low: 0, high: 9 },
+    [],
     edit budget,
   ) fails TooMuchWork { max_steps: 5 }
 }

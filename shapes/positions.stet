@@ -88,7 +88,7 @@ fn Positions.add_conditions(
           conditions,
           result,
           sample,
-          all_hold(old conditions, sample.point)
+          all_hold(old conditions, sample.point, [])
             and @part(schema, position, sample.value) is some(part)
             and matches(pattern, part),
         )
@@ -167,12 +167,18 @@ fn Positions.add_between(
 ) -> Bool {
   proved require low <= high and @are_in(schema) and position < @all.size
 
-  spec added = Condition { position, range: Range { low, high } }
+  spec added = Condition { position, allowed: :range(Range { low, high }) }
   claim conditions == old conditions
     or (conditions == old conditions + [added] and @is_undecided(schema, added))
   claim every sample: Sample {
     if @encode(schema, sample) and @lead_to(schema, old conditions, position, sample) {
-      @express(schema, conditions, result, sample, all_hold(old conditions + [added], sample.point))
+      @express(
+        schema,
+        conditions,
+        result,
+        sample,
+        all_hold(old conditions + [added], sample.point, []),
+      )
     }
   } by {
     if @part(schema, position, sample.value) is some(part) {
@@ -183,7 +189,10 @@ fn Positions.add_between(
   range = Range { low, high }
   domain = schema.domain(@all[position].shape)
   if not range.overlaps(domain) { return false }
-  if not range.covers(domain) { conditions.push(Condition { position, range }) }
+  if not range.covers(domain) {
+    conditions.push(Condition { position, allowed: :range(range) })
+  }
+
   true
 }
 
@@ -278,7 +287,7 @@ pub spec fn Positions.encode(self, schema: Schema, sample: Sample) -> Bool {
 spec fn Positions.is_undecided(self, schema: Schema, condition: Condition) -> Bool {
   position = @all.get(condition.position) else return false
   kind = schema.kinds.get(position.shape) else return false
-  Range { low, high } = condition.range
+  :range(Range { low, high }) = condition.allowed else return false
   (kind.allows(low - 1) and kind.allows(low)) or (kind.allows(high) and kind.allows(high + 1))
 }
 
@@ -290,7 +299,7 @@ pub spec fn Positions.stay_inside(
   sample: Sample,
 ) -> Bool {
   every id: Size {
-    if gets_to(conditions, sample.point, id) { @part(schema, id, sample.value) is not none }
+    if gets_to(conditions, sample.point, id, []) { @part(schema, id, sample.value) is not none }
   }
 }
 
@@ -304,7 +313,7 @@ pub spec fn Positions.express(
   sample: Sample,
   is_match: Bool,
 ) -> Bool {
-  is_match == (is_possible and all_hold(conditions, sample.point))
+  is_match == (is_possible and all_hold(conditions, sample.point, []))
     and @stay_inside(schema, conditions, sample)
 }
 

@@ -11,7 +11,7 @@ spec fn Positions.lead_to(
   sample: Sample,
 ) -> Bool {
   @stay_inside(schema, conditions, sample)
-    and (not all_hold(conditions, sample.point) or @part(schema, id, sample.value) is not none)
+    and (not all_hold(conditions, sample.point, []) or @part(schema, id, sample.value) is not none)
 }
 
 // How things stood when a pattern was begun, and the position that it's for.
@@ -31,7 +31,7 @@ spec fn Positions.express_fields(
 ) -> Bool {
   position = @all.get(start.id) else return false
   kind = schema.kinds.get(position.shape) else return false
-  is_match = all_hold(start.conditions, sample.point)
+  is_match = all_hold(start.conditions, sample.point, [])
     and @part(schema, start.id, sample.value) is some(part)
     and starts_to_match(kind, case, patterns, part)
   if @encode(schema, sample)
