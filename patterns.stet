@@ -2,7 +2,8 @@
 // rows that can never be chosen and values that no row covers. Start with `analyse`.
 //
 // Rows and fields are numbered from 0. A *path* names a part of a value by the index of each field
-// on the way to it, so `[]` is the whole value, and `[2, 0]` is the first field of its third.
+// on the way to it, so `[]` is the whole value, and `[2, 0]` is the first field of its third. A
+// *place* names a part of a pattern in the same way, and has the index of each alternative too.
 
 pub module
 
@@ -12,9 +13,7 @@ must terminate
 part patterns_proofs
 
 import ./core/budget { Budget }
-import ./core/rules {
-  Range, Rule, first_match, first_match_of_joined, is_inside, looks_at, region_of,
-}
+import ./core/rules { Range, Rule, first_match, is_inside, looks_at, region_of }
 import ./core/solve { Problem, Solution, decides, is_selected, stands_for }
 import ./core/tree {
   Tree, answer_from, branch_index, follow, has_one_branch, stays_in_domain, times_tested,
@@ -35,7 +34,8 @@ import ./shapes/source { Source }
 pub type Shape = schema.Shape
 pub type Case = schema.Case
 
-// `:wildcard`, `:number(n)`, `:range(low, high)`, `:tuple(fields)` or `:case(name, fields)`.
+// `:wildcard`, `:number(n)`, `:range(low, high)`, `:tuple(fields)`, `:case(name, fields)` or
+// `:choice(alternatives)`.
 pub type Pattern = pattern.Pattern
 
 // A concrete value: `:number(n)`, `:tuple(fields)` or `:case(name, fields)`.
@@ -205,10 +205,7 @@ fn problem_for<Outcome: Owned>(
   for index, row in rows {
     invariant positions.are_in(schema) and are_rules_for(rules, written[..index], schema, positions)
 
-    spec before = positions
-    rule = positions.rule_for(schema, index, row.pattern, edit budget)
-    proof one_more_row(rules, rule, written[..index + 1], schema, before, positions)
-    rules.push(rule else continue)
+    positions.ways_for(schema, row.pattern, edit budget).into_rules(index, edit rules)
   }
 
   domains = positions.all.map(position => schema.domain(position.shape))

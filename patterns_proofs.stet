@@ -16,8 +16,12 @@ spec fn are_rules_for(
   })
     and every sample: Sample {
       if positions.encode(schema, sample) {
-        first_match(rules, sample.point, []) == first_matching(written, sample.value)
-          and every rule in rules { positions.stay_inside(schema, rule.conditions, sample) }
+        first_match(rules, sample.point, sample.sets) == first_matching(written, sample.value)
+          and every id: Size {
+            if looks_at(rules, sample.point, id, sample.sets) {
+              positions.part(schema, id, sample.value) is not none
+            }
+          }
       }
     }
 }
@@ -83,32 +87,6 @@ proof fn means_the_same(source: Source, shape: Shape) {
 
   claim every pattern: Pattern {
     source.fits(0, pattern) == fits_shape(pattern, shape, source.definitions)
-  }
-}
-
-proof fn one_more_row(
-  rules: [Rule],
-  rule: Rule?,
-  written: [Pattern],
-  schema: Schema,
-  few: Positions,
-  more: Positions,
-) {
-  require written.size > 0
-    and are_rules_for(rules, written[..written.size - 1], schema, few)
-    and few.all.is_prefix_of(more.all)
-  require more.is_rule_for(schema, rule, written.size - 1, written[written.size - 1])
-
-  spec all = if rule is some(last) { rules + [last] } else { rules }
-  claim are_rules_for(all, written, schema, more)
-
-  prove every sample: Sample {
-    if more.encode(schema, sample) {
-      first_match(all, sample.point, []) == first_matching(written, sample.value)
-        and every each in all { more.stay_inside(schema, each.conditions, sample) }
-    }
-  } by {
-    if rule is some(last) { first_match_of_joined(rules, [last], sample.point, []) }
   }
 }
 

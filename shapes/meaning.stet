@@ -51,6 +51,8 @@ pub spec fn fits_shape(pattern: Pattern, shape: Shape, definitions: Definitions)
     :case(name, fields) => body is :variant(cases) and any case in cases {
       case.name == name and fit_shapes(fields, case.fields, definitions)
     }
+    :choice(alternatives) => alternatives.size > 0
+      and every alternative in alternatives { fits_shape(alternative, shape, definitions) }
   }
 }
 
@@ -67,6 +69,7 @@ pub spec fn matches(pattern: Pattern, value: Value) -> Bool {
     :tuple(wanted) => value is :tuple(fields) and all_match(wanted, fields)
     :case(case, wanted) =>
       value is :case(name, fields) and name == case and all_match(wanted, fields)
+    :choice(alternatives) => any alternative in alternatives { matches(alternative, value) }
   }
 }
 

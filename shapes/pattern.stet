@@ -12,9 +12,11 @@ pub type Pattern =
   | range(Int, Int)  // The integers from the first to the second, including both.
   | tuple(List<Pattern>)
   | case(Text, List<Pattern>)
+  | choice(List<Pattern>)  // It matches when any of these alternatives does.
 
 // `path` has the index of each field on the way from the row's pattern to the part that's wrong.
-pub data BadPattern { row: Size, path: List<Int>, fault: PatternFault }
+// `place` has the index of each alternative on the way too.
+pub data BadPattern { row: Size, path: List<Int>, place: List<Int>, fault: PatternFault }
 
 pub type PatternFault =
   | expected_number
@@ -23,6 +25,7 @@ pub type PatternFault =
   | backward_range(Int, Int)
   | unknown_case(Text)
   | field_count(Size, Size)  // How many fields the shape has, and how many the pattern has.
+  | empty_choice
 
 BadPattern is Shown {
   fn text(self) -> Text {
@@ -33,9 +36,11 @@ BadPattern is Shown {
       :backward_range(low, high) => "the range {low}..={high} is backward"
       :unknown_case(name) => "the variant has no case named {name}"
       :field_count(wanted, found) => "expected {wanted.with_noun("field", "fields")}, not {found}"
+      :empty_choice => "a choice needs at least one alternative"
     }
 
-    "in row {@row}, at {@path}: {reason}"
+    place = if @place == @path { "" } else { " (place {@place})" }
+    "in row {@row}, at {@path}{place}: {reason}"
   }
 }
 
@@ -44,15 +49,20 @@ pub fn check(schema: Schema, row: Size, pattern: Pattern) fails BadPattern | Too
   claim if succeeds { schema.source.fits(0, pattern) }
   claim if fails BadPattern(bad) { bad.row == row and not schema.source.fits(0, pattern) }
 
-  var path = List<Int>()
-  if first_fault(schema, 0, pattern, edit path) is some(fault) {
-    fail BadPattern { row, path, fault }
+  var path = List<Int>(), place = List<Int>()
+  if first_fault(schema, 0, pattern, edit path, edit place) is some(fault) {
+    fail BadPattern { row, path, place, fault }
   }
 }
 
-// If there's a fault, `path` is left pointing at it.
-fn first_fault(schema: Schema, shape: Size, pattern: Pattern, edit path: List<Int>) -> PatternFault?
-    fails TooDeep {
+// If there's a fault, `path` and `place` are left pointing at it.
+fn first_fault(
+  schema: Schema,
+  shape: Size,
+  pattern: Pattern,
+  edit path: List<Int>,
+  edit place: List<Int>,
+) -> PatternFault? fails TooDeep {
   max_depth max_nesting
   proved require shape < schema.kinds.size
   claim if succeeds { (result is none) == schema.source.fits(shape, pattern) }
@@ -70,6 +80,21 @@ fn first_fault(schema: Schema, shape: Size, pattern: Pattern, edit path: List<In
       number = variant.numbers.get(name) else return :unknown_case(name)
       (variant.cases[number].fields[..], patterns[..])
     }
+    (_, :choice([])) => return :empty_choice
+    (_, :choice(alternatives)) => {
+      for index, alternative in alternatives {
+        invariant every i in 0..index { schema.source.fits(shape, alternatives[i]) }
+
+        place.push(index)
+        if first_fault(schema, shape, alternative, edit path, edit place) is some(fault) {
+          return fault
+        }
+
+        _ = place.pop()
+      }
+
+      return none
+    }
     (:range(_), _) => return :expected_number
     (:tuple(_), _) => return :expected_tuple
     (:variant(_), _) => return :expected_case
@@ -80,8 +105,13 @@ fn first_fault(schema: Schema, shape: Size, pattern: Pattern, edit path: List<In
     invariant every i in 0..index { schema.source.fits(shapes[i], patterns[i]) }
 
     path.push(index)
-    if first_fault(schema, shapes[index], field, edit path) is some(fault) { return fault }
+    place.push(index)
+    if first_fault(schema, shapes[index], field, edit path, edit place) is some(fault) {
+      return fault
+    }
+
     _ = path.pop()
+    _ = place.pop()
   }
 
   none

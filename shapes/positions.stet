@@ -3,7 +3,9 @@
 part positions_proofs
 
 import ../core/budget { Budget, TooMuchWork }
-import ../core/rules { Condition, Range, Rule, all_hold, gets_to }
+import ../core/numbers { NumberSet }
+import ../core/rules { Condition, Range }
+import ../core/ways { Ways }
 import ./example { Value }
 import ./meaning { fields_of, matches }
 import ./pattern { Pattern, max_nesting }
@@ -37,125 +39,126 @@ pub fn Positions.at(self, id: Size) -> read Position {
 
 pub fn Positions.find(self, field: Field) -> Size? { @ids.get(field) }
 
-// Returns the rule for a pattern that has been checked, or none if no value matches it.
-pub fn Positions.rule_for(
-  edit self,
-  schema: Schema,
-  row: Size,
-  pattern: Pattern,
-  edit budget: Budget,
-) -> Rule? fails TooMuchWork | TooDeep {
+// Returns the ways in which a value can match a pattern that has been checked.
+pub fn Positions.ways_for(edit self, schema: Schema, pattern: Pattern, edit budget: Budget) -> Ways
+    fails TooMuchWork | TooDeep {
   proved require @are_in(schema) and schema.source.fits(0, pattern)
-  claim if succeeds { @are_in(schema) and (old @all).is_prefix_of(@all) }
-  claim if succeeds { @is_rule_for(schema, result, row, pattern) }
-
-  // A condition that the shape alone decides would only make the tree split for nothing.
-  claim if succeeds and result is some(rule) {
-    every condition in rule.conditions { @is_undecided(schema, condition) }
+  claim if succeeds { @are_in(schema) and @follow(old self) }
+  claim if succeeds {
+    every sample: Sample {
+      if @encode(schema, sample) {
+        @express(schema, result, sample, matches(pattern, sample.value))
+      }
+    }
   }
 
-  var conditions = List<Condition>()
-  if not @add_conditions(schema, 0, pattern, edit conditions, edit budget) { return none }
-  Rule { row, conditions: Frozen.of(conditions) }
+  // A condition that the shape alone decides would only make the tree split for nothing.
+  claim if succeeds { @leave_undecided(schema, result) }
+
+  var ways = Ways.for_every_point()
+  @add_conditions(schema, 0, pattern, edit ways, edit budget)
+  ways
 }
 
-// Returns false if no value matches the pattern. A case's condition comes before those of its
-// fields, which is what keeps the tree from asking about a field that isn't there.
+// Narrows the ways to the values whose part at this position matches. A case's condition comes
+// before those of its fields, which is what keeps the tree from asking about a field that isn't
+// there.
 fn Positions.add_conditions(
   edit self,
   schema: Schema,
   position: Size,
   pattern: Pattern,
-  edit conditions: List<Condition>,
+  edit ways: Ways,
   edit budget: Budget,
-) -> Bool fails TooMuchWork | TooDeep {
+) fails TooMuchWork | TooDeep {
   max_depth max_nesting
-  proved require @are_in(schema)
-    and position < @all.size
-    and schema.source.fits(@all[position].shape, pattern)
-  proved require every condition in conditions { @is_undecided(schema, condition) }
-  claim if succeeds { @are_in(schema) and (old @all).is_prefix_of(@all) }
+  proved require @are_in(schema) and position < @all.size and @leave_undecided(schema, ways)
+  proved require schema.source.fits(@all[position].shape, pattern)
   claim if succeeds {
-    every condition in conditions { @is_undecided(schema, condition) }
+    @are_in(schema) and @follow(old self) and @leave_undecided(schema, ways)
   }
 
-  // The new conditions hold just when the part matches, and only look at parts that exist.
   claim if succeeds {
     every sample: Sample {
-      if @encode(schema, sample) and (old self).lead_to(schema, old conditions, position, sample) {
-        @express(
-          schema,
-          conditions,
-          result,
-          sample,
-          all_hold(old conditions, sample.point, [])
-            and @part(schema, position, sample.value) is some(part)
-            and matches(pattern, part),
-        )
-      }
+      @narrow(
+        schema,
+        old self,
+        old ways,
+        position,
+        ways,
+        sample,
+        @part(schema, position, sample.value) is some(part) and matches(pattern, part),
+      )
     }
   }
 
   shape = @all[position].shape
-  proof patterns_of_kind(schema.source, schema.kinds[shape], shape, pattern)
   (case, shapes, patterns) = match (schema.kinds[shape], pattern) {
-    (_, :wildcard) => return true
-    (_, :number(number)) => return @add_between(schema, position, number, number, edit conditions)
-    (_, :range(low, high)) => return @add_between(schema, position, low, high, edit conditions)
+    (_, :wildcard) => return
+    (_, :number(number)) =>
+      return @add_between(schema, position, number, number, edit ways, edit budget)
+    (_, :range(low, high)) =>
+      return @add_between(schema, position, low, high, edit ways, edit budget)
+    (_, :choice(alternatives)) =>
+      return @add_alternatives(schema, position, alternatives, edit ways, edit budget)
     (:tuple(shapes), :tuple(patterns)) => (Size(0), shapes[..], patterns[..])
     (:variant(variant), :case(name, patterns)) => {
       number = variant.numbers.get(name) else panic("the pattern has been checked")
-      if not @add_between(schema, position, number, number, edit conditions) { return false }
+      @add_between(schema, position, number, number, edit ways, edit budget)
       (number, variant.cases[number].fields[..], patterns[..])
     }
     else => panic("the pattern has been checked")
   }
 
-  spec start = Start { positions: old self, conditions: old conditions, id: position }
-  prove shapes == schema.kinds[shape].fields(case) and schema.source.fits_all(shapes, patterns)
-  proof has_possible_fields(schema, shape, case)
-  prove every part: Value {
-    if schema.source.has(shape, part) {
-      matches(pattern, part) == starts_to_match(schema.kinds[shape], case, patterns, part)
-    }
-  }
-
   for index, field in patterns {
-    invariant every sample: Sample {
-      @express_fields(schema, start, conditions, true, case, patterns[..index], sample)
-    }
+    if ways.is_empty() { return }
+    if field is :wildcard { continue }
 
-    if field is :wildcard {
-      prove every part: Value {
-        if schema.source.has(shape, part) {
-          starts_to_match(schema.kinds[shape], case, patterns[..index + 1], part)
-            == starts_to_match(schema.kinds[shape], case, patterns[..index], part)
-        }
-      }
-
-      continue
-    }
-
-    spec before = self
-    spec earlier = conditions
     inner =
       @add(Field { parent: position, case, index }, shapes[index], proof_only(schema), edit budget)
-    spec middle = self
-    is_possible = @add_conditions(schema, inner, field, edit conditions, edit budget)
-    prove every sample: Sample {
-      @express_fields(schema, start, conditions, is_possible, case, patterns[..index + 1], sample)
-    } by {
-      with_more_positions(before, middle, schema, earlier, sample)
-      next_field(middle, schema, position, inner, case, patterns, index, sample)
-    }
-
-    if not is_possible { return false }
+    @add_conditions(schema, inner, field, edit ways, edit budget)
   }
-
-  true
 }
 
-// Asks for a number from low to high at this position, or returns false if it can't have one. It
+// Each alternative gets its own copy of the ways so far.
+fn Positions.add_alternatives(
+  edit self,
+  schema: Schema,
+  position: Size,
+  alternatives: [Pattern],
+  edit ways: Ways,
+  edit budget: Budget,
+) fails TooMuchWork | TooDeep {
+  proved require @are_in(schema) and position < @all.size and @leave_undecided(schema, ways)
+  proved require every it in alternatives { schema.source.fits(@all[position].shape, it) }
+  claim if succeeds {
+    @are_in(schema) and @follow(old self) and @leave_undecided(schema, ways)
+  }
+
+  claim if succeeds {
+    every sample: Sample {
+      @narrow(
+        schema,
+        old self,
+        old ways,
+        position,
+        ways,
+        sample,
+        @part(schema, position, sample.value) is some(part)
+          and any it in alternatives { matches(it, part) },
+      )
+    }
+  }
+
+  before = replace(edit ways, Ways.for_no_point())
+  for alternative in alternatives {
+    var its_ways = before.copied(edit budget)
+    @add_conditions(schema, position, alternative, edit its_ways, edit budget)
+    ways.append(its_ways, edit budget)
+  }
+}
+
+// Asks for a number from low to high at this position. That leaves no way if it can't have one, and
 // needs no condition if it can't have any other.
 fn Positions.add_between(
   self,
@@ -163,37 +166,32 @@ fn Positions.add_between(
   position: Size,
   low: Int,
   high: Int,
-  edit conditions: List<Condition>,
-) -> Bool {
+  edit ways: Ways,
+  edit budget: Budget,
+) fails TooMuchWork {
   proved require low <= high and @are_in(schema) and position < @all.size
-
-  spec added = Condition { position, allowed: :range(Range { low, high }) }
-  claim conditions == old conditions
-    or (conditions == old conditions + [added] and @is_undecided(schema, added))
-  claim every sample: Sample {
-    if @encode(schema, sample) and @lead_to(schema, old conditions, position, sample) {
-      @express(
+  claim if succeeds and @leave_undecided(schema, old ways) { @leave_undecided(schema, ways) }
+  claim if succeeds {
+    every sample: Sample {
+      @narrow(
         schema,
-        conditions,
-        result,
+        self,
+        old ways,
+        position,
+        ways,
         sample,
-        all_hold(old conditions + [added], sample.point, []),
+        sample.point.get(position) is some(number) and low <= number <= high,
       )
-    }
-  } by {
-    if @part(schema, position, sample.value) is some(part) {
-      by_parts(schema, @all[position].shape, part)
     }
   }
 
   range = Range { low, high }
   domain = schema.domain(@all[position].shape)
-  if not range.overlaps(domain) { return false }
-  if not range.covers(domain) {
-    conditions.push(Condition { position, allowed: :range(range) })
+  if not range.overlaps(domain) {
+    ways = Ways.for_no_point()
+  } else if not range.covers(domain) {
+    ways.add_condition(Condition { position, allowed: :range(range) }, edit budget)
   }
-
-  true
 }
 
 // Returns the field's position, and numbers it if it's new.
@@ -263,8 +261,8 @@ pub spec fn part_on(route: [Step], value: Value, schema: Schema) -> Value? {
   }
 }
 
-// A value, and a point that may stand for it.
-pub spec data Sample { value: Value, point: List<Int> }
+// A value, a point that may stand for it, and the sets that the finished table has.
+pub spec data Sample { value: Value, point: List<Int>, sets: List<NumberSet> = [] }
 
 pub spec fn Positions.part(self, schema: Schema, id: Int, value: Value) -> Value? {
   position = try @all.get(id)
@@ -291,51 +289,29 @@ spec fn Positions.is_undecided(self, schema: Schema, condition: Condition) -> Bo
   (kind.allows(low - 1) and kind.allows(low)) or (kind.allows(high) and kind.allows(high + 1))
 }
 
-// Whether testing the conditions in order only looks at parts that the value has.
-pub spec fn Positions.stay_inside(
-  self,
-  schema: Schema,
-  conditions: [Condition],
-  sample: Sample,
-) -> Bool {
-  every id: Size {
-    if gets_to(conditions, sample.point, id, []) { @part(schema, id, sample.value) is not none }
+pub spec fn Positions.leave_undecided(self, schema: Schema, ways: Ways) -> Bool {
+  every condition: Condition {
+    if ways.have(condition) { @is_undecided(schema, condition) }
   }
 }
 
-// Whether the conditions hold just when `is_match` says, and are safe to test in order. Conditions
-// that aren't possible never hold.
+// Whether these only add to the earlier ones.
+pub spec fn Positions.follow(self, earlier: Positions) -> Bool { earlier.all.is_prefix_of(@all) }
+
+// Whether the ways hold just when `is_match` says, and testing their conditions in order only looks
+// at parts that the value has.
 pub spec fn Positions.express(
   self,
   schema: Schema,
-  conditions: [Condition],
-  is_possible: Bool,
+  ways: Ways,
   sample: Sample,
   is_match: Bool,
 ) -> Bool {
-  is_match == (is_possible and all_hold(conditions, sample.point, []))
-    and @stay_inside(schema, conditions, sample)
+  is_match == ways.hold(sample.point, sample.sets) and @stay_inside(schema, ways, sample)
 }
 
-// Whether the rule matches the points of just those values that match the pattern. None matches
-// nothing.
-pub spec fn Positions.is_rule_for(
-  self,
-  schema: Schema,
-  rule: Rule?,
-  row: Int,
-  pattern: Pattern,
-) -> Bool {
-  (if rule is some(it) {
-    it.row == row and every condition in it.conditions { condition.position < @all.size }
-  })
-    and every sample: Sample {
-      if @encode(schema, sample) {
-        if rule is some(it) {
-          @express(schema, it.conditions, true, sample, matches(pattern, sample.value))
-        } else {
-          not matches(pattern, sample.value)
-        }
-      }
-    }
+pub spec fn Positions.stay_inside(self, schema: Schema, ways: Ways, sample: Sample) -> Bool {
+  every id: Size {
+    if ways.look_at(sample.point, id, sample.sets) { @part(schema, id, sample.value) is not none }
+  }
 }

@@ -2,43 +2,25 @@
 
 part of positions
 
-// Whether the conditions are safe to test in order, and only hold if the value has this position.
-spec fn Positions.lead_to(
-  self,
-  schema: Schema,
-  conditions: [Condition],
-  id: Int,
-  sample: Sample,
-) -> Bool {
-  @stay_inside(schema, conditions, sample)
-    and (not all_hold(conditions, sample.point, []) or @part(schema, id, sample.value) is not none)
+// Whether the ways are safe to test in order, and only hold if the value has this position.
+spec fn Positions.lead_to(self, schema: Schema, ways: Ways, id: Int, sample: Sample) -> Bool {
+  @stay_inside(schema, ways, sample)
+    and (not ways.hold(sample.point, sample.sets) or @part(schema, id, sample.value) is not none)
 }
 
-// How things stood when a pattern was begun, and the position that it's for.
-spec data Start { positions: Positions, conditions: List<Condition>, id: Size }
-
-// Whether the conditions add to those at the start that the part has this case, and that its first
-// fields match these patterns.
-spec fn Positions.express_fields(
+// Whether `after` holds just when `before` does and the part at this position matches.
+spec fn Positions.narrow(
   self,
   schema: Schema,
-  start: Start,
-  conditions: [Condition],
-  is_possible: Bool,
-  case: Size,
-  patterns: [Pattern],
+  earlier: Positions,
+  before: Ways,
+  id: Int,
+  after: Ways,
   sample: Sample,
+  is_match: Bool,
 ) -> Bool {
-  position = @all.get(start.id) else return false
-  kind = schema.kinds.get(position.shape) else return false
-  is_match = all_hold(start.conditions, sample.point, [])
-    and @part(schema, start.id, sample.value) is some(part)
-    and starts_to_match(kind, case, patterns, part)
-  if @encode(schema, sample)
-      and start.positions.lead_to(schema, start.conditions, start.id, sample) {
-    @express(schema, conditions, is_possible, sample, is_match)
-  } else {
-    true
+  if @encode(schema, sample) and earlier.lead_to(schema, before, id, sample) {
+    @express(schema, after, sample, before.hold(sample.point, sample.sets) and is_match)
   }
 }
 
@@ -53,14 +35,12 @@ proof fn with_more_positions(
   few: Positions,
   more: Positions,
   schema: Schema,
-  conditions: [Condition],
+  ways: Ways,
   sample: Sample,
 ) {
-  require few.all.is_prefix_of(more.all)
+  require more.follow(few)
   claim if more.encode(schema, sample) { few.encode(schema, sample) }
-  claim if few.stay_inside(schema, conditions, sample) {
-    more.stay_inside(schema, conditions, sample)
-  }
+  claim if few.stay_inside(schema, ways, sample) { more.stay_inside(schema, ways, sample) }
 }
 
 // Matching one more field means matching the part at that field's position.

@@ -79,6 +79,8 @@ pub proof fn patterns_of_kind(source: Source, kind: Kind, id: Int, pattern: Patt
     :tuple(fields) => kind is :tuple(ids) and source.fits_all(ids, fields)
     :case(name, fields) => kind is :variant(variant)
       and any case in variant.cases { case.name == name and source.fits_all(case.fields, fields) }
+    :choice(alternatives) => alternatives.size > 0
+      and every alternative in alternatives { source.fits(id, alternative) }
   }
 
   if pattern is :tuple(fields) | :case(_, fields) {

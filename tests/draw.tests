@@ -7,7 +7,7 @@ import ./model { World }
 pub const names: List<Text> = ["a", "b", "c"]
 
 // Ranges end at the numbers in `ends`. With none, they have at most 4 numbers, and are near 0.
-pub data Draw { rng: Rng, ends: List<Int> = [] }
+pub data Draw { rng: Rng, ends: List<Int> = [], has_choices: Bool = false }
 
 pub fn Draw.below(edit self, count: Int) -> Int { @rng.below(count) }
 
@@ -61,6 +61,9 @@ pub fn Draw.whole_shape(edit self) -> Shape {
 // Returns a pattern that fits the shape.
 pub fn Draw.pattern(edit self, world: World, shape: Shape, depth: Int) -> Pattern {
   if depth == 0 or @below(3 * depth) == 0 { return :wildcard }
+  if @has_choices and @below(5) == 0 {
+    return :choice(List.filled_by(1 + @below(3), _ => @pattern(world, shape, depth)))
+  }
 
   match shape {
     :named(name) => @pattern(world, world.meaning(name), depth)

@@ -46,38 +46,53 @@ fn names_itself(world: World, name: Text) -> Bool {
   false
 }
 
-// Returns the pattern's faults from left to right, each with its path.
-fn pattern_faults(
-  world: World,
-  shape: Shape,
-  pattern: Pattern,
-  path: List<Int>,
-) -> List<(List<Int>, PatternFault)> {
-  match (shape, pattern) {
-    (:named(name), _) => pattern_faults(world, world.meaning(name), pattern, path)
-    (:range(_, _), :range(low, high)) if low > high => [(path, :backward_range(low, high))]
-    (_, :wildcard) | (:range(_, _), :number(_) | :range(_, _)) => []
-    (:tuple(shapes), :tuple(fields)) => field_faults(world, shapes, fields, path)
-    (:variant(cases), :case(name, fields)) => {
-      case = cases.first_where(it => it.name == name) else return [(path, :unknown_case(name))]
-      field_faults(world, case.fields, fields, path)
-    }
-    (:range(_, _), _) => [(path, :expected_number)]
-    (:tuple(_), _) => [(path, :expected_tuple)]
-    (:variant(_), _) => [(path, :expected_case)]
+data Fault { path: List<Int> = [], place: List<Int> = [], fault: PatternFault }
+
+// Returns the pattern's faults from left to right.
+fn pattern_faults(world: World, shape: Shape, pattern: Pattern) -> List<Fault> {
+  fault: PatternFault = match (shape, pattern) {
+    (:named(name), _) => return pattern_faults(world, world.meaning(name), pattern)
+    (_, :choice([])) => :empty_choice
+    (_, :choice(alternatives)) => return alternative_faults(world, shape, alternatives)
+    (:range(_, _), :range(low, high)) if low > high => :backward_range(low, high)
+    (_, :wildcard) | (:range(_, _), :number(_) | :range(_, _)) => return []
+    (:tuple(shapes), :tuple(fields)) => return field_faults(world, shapes, fields)
+    (:variant(cases), :case(name, fields))
+      if cases.first_where(it => it.name == name) is some(case) =>
+        return field_faults(world, case.fields, fields)
+    (:variant(_), :case(name, _)) => :unknown_case(name)
+    (:range(_, _), _) => :expected_number
+    (:tuple(_), _) => :expected_tuple
+    (:variant(_), _) => :expected_case
   }
+
+  [Fault { fault }]
 }
 
-fn field_faults(
-  world: World,
-  shapes: [Shape],
-  fields: [Pattern],
-  path: List<Int>,
-) -> List<(List<Int>, PatternFault)> {
-  if shapes.size != fields.size { return [(path, :field_count(shapes.size, fields.size))] }
-  List
-    .filled_by(fields.size, at => pattern_faults(world, shapes[at], fields[at], path + [at]))
-    .flat_map(it => it)
+fn field_faults(world: World, shapes: [Shape], fields: [Pattern]) -> List<Fault> {
+  if shapes.size != fields.size {
+    return [Fault { fault: :field_count(shapes.size, fields.size) }]
+  }
+
+  var faults = List<Fault>()
+  for at, field in fields {
+    for it in pattern_faults(world, shapes[at], field) {
+      faults.push(Fault { ..it, path: [at] + it.path, place: [at] + it.place })
+    }
+  }
+
+  faults
+}
+
+fn alternative_faults(world: World, shape: Shape, alternatives: [Pattern]) -> List<Fault> {
+  var faults = List<Fault>()
+  for at, alternative in alternatives {
+    for it in pattern_faults(world, shape, alternative) {
+      faults.push(Fault { ..it, place: [at] + it.place })
+    }
+  }
+
+  faults
 }
 
 // Gives about one part in 25 a fault.
@@ -104,24 +119,26 @@ fn spoiled_shape(edit draw: Draw, shape: Shape) -> Shape {
 fn spoiled_pattern(edit draw: Draw, pattern: Pattern) -> Pattern {
   if draw.below(12) == 0 {
     fields = List.filled(draw.below(3), Pattern.wildcard)
-    return match draw.below(4) {
+    return match draw.below(if draw.has_choices { 5 } else { 4 }) {
       0 => :number(draw.far_number())
       1 => :range(draw.far_number(), draw.far_number())
       2 => :tuple(fields)
-      else => :case("c{draw.below(4)}", fields)
+      3 => :case("c{draw.below(4)}", fields)
+      else => :choice(fields)
     }
   }
 
   match pattern {
     :tuple(fields) => :tuple(fields.map(field => spoiled_pattern(edit draw, field)))
     :case(name, fields) => :case(name, fields.map(field => spoiled_pattern(edit draw, field)))
+    :choice(alternatives) => :choice(alternatives.map(it => spoiled_pattern(edit draw, it)))
     else => pattern
   }
 }
 
 // Checks one table, and returns the kind of fault that it was refused for.
-fn check_table(seed: u64) -> Text {
-  var draw = Draw { rng: random.new(seed) }
+fn check_table(seed: u64, has_choices: Bool) -> Text {
+  var draw = Draw { rng: random.new(seed), has_choices }
   world = World {
     definitions: Map.of(names, name => (name, spoiled_shape(edit draw, draw.shape(1)))),
   }
@@ -144,10 +161,8 @@ fn check_table(seed: u64) -> Text {
     Row { pattern: spoiled_pattern(edit draw, draw.pattern(world, shape, 3)), outcome }
   })
 
-  wanted = rows.flat_map(
-    row => pattern_faults(world, shape, row.pattern, [])
-      .map(((path, fault)) => { BadPattern { row: row.outcome, path, fault } })
-  )
+  wanted = rows.flat_map(row => pattern_faults(world, shape, row.pattern)
+    .map(it => BadPattern { row: row.outcome, path: it.path, place: it.place, fault: it.fault }))
 
   _ = analyse(shape, rows, world.definitions) catch BadPattern(found) {
     expect wanted.first() == found
@@ -161,11 +176,12 @@ fn check_table(seed: u64) -> Text {
 fn kind_of(fault: Str) -> Text { fault.cut('(').0 }
 
 test "a table is refused exactly when it has a fault, and the fault is named" (seed: u64) {
-  _ = check_table(seed)
+  _ = check_table(seed, each(false, true))
 }
 
-test "so are 5,000 fixed ones, which include all ten kinds of fault" {
+test "so are 5,000 fixed ones, which include every kind of fault" {
+  (has_choices, kinds_of_fault) = each((false, 10), (true, 11))
   var kinds = Map<Text, Int>()
-  for seed in 0..5_000 { kinds.increment(check_table(u64(seed))) }
-  expect kinds.size == 11 and kinds.all((_, count) => count >= 20)
+  for seed in 0..5_000 { kinds.increment(check_table(u64(seed), has_choices)) }
+  expect kinds.size == kinds_of_fault + 1 and kinds.all((_, count) => count >= 20)
 }

@@ -5,6 +5,7 @@ import patterns { Pattern, Reading, Shape, Value }
 pub fn matches(pattern: Pattern, value: Value) -> Bool {
   match (pattern, value) {
     (:wildcard, _) => true
+    (:choice(alternatives), _) => alternatives.any(alternative => matches(alternative, value))
     (:number(wanted), :number(number)) => number == wanted
     (:range(low, high), :number(number)) => low <= number <= high
     (:tuple(wanted), :tuple(fields)) => all_match(wanted, fields)

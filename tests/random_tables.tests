@@ -8,8 +8,8 @@ import ./model { World, first_matching, read_at }
 const pattern_depth = 3
 
 // Few rows, over narrow ranges, so that every number is tried.
-fn check_small_table(seed: u64) -> Table<Pattern> {
-  var draw = Draw { rng: random.new(seed) }
+fn check_small_table(seed: u64, has_choices: Bool) -> Table<Pattern> {
+  var draw = Draw { rng: random.new(seed), has_choices }
   world = World { definitions: Map.of(names, name => (name, draw.variant(1))) }
   shape = draw.whole_shape()
   written = List.filled_by(draw.below(10), _ => draw.pattern(world, shape, pattern_depth))
@@ -17,8 +17,8 @@ fn check_small_table(seed: u64) -> Table<Pattern> {
 }
 
 // Ranges from anywhere in Int, and definitions of every kind.
-fn check_varied_table(seed: u64) -> Table<Pattern> {
-  var draw = Draw { rng: random.new(seed) }
+fn check_varied_table(seed: u64, has_choices: Bool) -> Table<Pattern> {
+  var draw = Draw { rng: random.new(seed), has_choices }
   draw.ends = List.filled_by(3, _ => draw.far_number())
   var definitions = Map<Text, Shape>()
   for at, name in names {
@@ -115,8 +115,13 @@ fn walk(table: Table<Pattern>, node: Size, value: Value) -> Size? {
   }
 }
 
-test "a random table is analysed as the model says" (seed: u64) { _ = check_small_table(seed) }
-test "so is one with any numbers and definitions" (seed: u64) { _ = check_varied_table(seed) }
+test "a random table is analysed as the model says" (seed: u64) {
+  _ = check_small_table(seed, each(false, true))
+}
+
+test "so is one with any numbers and definitions" (seed: u64) {
+  _ = check_varied_table(seed, each(false, true))
+}
 
 // Counts the tables by whether they have unreachable rows, and whether they have gaps.
 fn kinds_of_result<E>(
@@ -133,13 +138,16 @@ fn kinds_of_result<E>(
 }
 
 test "so are 3,000 fixed ones, which include every kind of result" {
-  kinds = kinds_of_result(3_000, check_small_table)
+  set_time_limit(120s)
+  has_choices = each(false, true)
+  kinds = kinds_of_result(3_000, seed => check_small_table(seed, has_choices))
   expect kinds.size == 4 and kinds.all((_, count) => count >= 50)
 }
 
 test "so are 1,000 fixed ones with any numbers and definitions" {
   set_time_limit(120s)
-  kinds = kinds_of_result(1_000, check_varied_table)
+  has_choices = each(false, true)
+  kinds = kinds_of_result(1_000, seed => check_varied_table(seed, has_choices))
   expect kinds.size == 4 and kinds.all((_, count) => count >= 10)
 }
 

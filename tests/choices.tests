@@ -1,0 +1,114 @@
+// Worked examples of tables with choices.
+
+import patterns { BadPattern, Case, Pattern, Row, Shape, Table, Value, analyse }
+import ./model { read_at }
+
+fn table_of(shape: Shape, written: [Pattern]) -> Table<()> {
+  list = Shape.variant([
+    Case { name: "nil" },
+    Case { name: "cons", fields: [:range(0, 9), :named("list")] },
+  ])
+
+  rows = written.map(pattern => Row { pattern, outcome: () })
+  analyse(shape, rows, Map.of_pairs([("list", list)]))
+}
+
+fn variant_of(names: [Str]) -> Shape { :variant(names.map(name => Case { name })) }
+fn cases(names: [Str]) -> Pattern { :choice(names.map(name => Pattern.case(name, []))) }
+fn numbers(all: [Int]) -> Pattern { :choice(all.map(number => Pattern.number(number))) }
+fn pair(first: Pattern, second: Pattern) -> Pattern { :tuple([first, second]) }
+fn nil() -> Pattern { :case("nil", []) }
+fn cons(head: Pattern, tail: Pattern) -> Pattern { :case("cons", [head, tail]) }
+fn two_bits() -> Shape { :tuple([:range(0, 1), :range(0, 1)]) }
+fn examples(table: Table<()>) -> List<Text> { table.uncovered.map(value => "{value}") }
+
+// Returns the row that the value selects, and the paths that were asked about.
+fn run(table: Table<()>, value: Value) -> (Size?, List<List<Int>>) {
+  var asked = List<List<Int>>()
+  row = table.select_row(path => {
+    asked.push(path)
+    read_at(value, path)
+  })
+
+  (row, asked)
+}
+
+test "a choice of cases matches each of them" {
+  table = table_of(variant_of(["a", "b", "c", "d", "e"]), [
+    cases(["a", "c"]),
+    cases(["b", "c", "d"]),
+    cases(["a", "d"]),
+  ])
+
+  expect table.unreachable == [2] and examples(table) == ["e"]
+  expect run(table, :case("c", [])).0 == 0 and run(table, :case("d", [])).0 == 1
+}
+
+test "alternatives can overlap, or lie outside the shape" {
+  table = table_of(:range(0, 20), [
+    :range(0, 4),
+    :choice([:range(5, 9), :range(3, 7), :number(11), :range(8, 12), :number(30)]),
+  ])
+
+  expect table.unreachable == [] and examples(table) == ["13"]
+}
+
+test "choices in two fields match every combination" {
+  both = pair(numbers([0, 1]), numbers([0, 1]))
+  table = table_of(two_bits(), [pair(:number(0), :number(0)), both])
+  expect table.unreachable == [] and table.uncovered == []
+}
+
+test "a choice of tuples asks about each field once" {
+  one = Pattern.number(1)
+  table =
+    table_of(two_bits(), [:choice([pair(one, :wildcard), pair(:wildcard, one), pair(one, one)])])
+  expect examples(table) == ["(0, 0)"]
+  expect run(table, :tuple([:number(0), :number(1)])) == (0, [[0], [1]])
+}
+
+test "choices can be nested in a recursive shape" {
+  table = table_of(:named("list"), [
+    :choice([nil(), cons(:wildcard, nil())]),
+    :choice([
+      cons(numbers([0, 1]), :choice([nil(), cons(:wildcard, :wildcard)])),
+      cons(numbers([1, 0]), :wildcard),
+    ]),
+  ])
+
+  expect table.unreachable == [] and examples(table).has("cons(2, cons(0, nil))")
+  expect run(table, :case("nil", [])) == (0, [[]])
+}
+
+test "a test is left out if it only tells a row's alternatives apart" {
+  table =
+    table_of(two_bits(), [:choice([pair(:number(0), :number(1)), pair(:number(1), :number(1))])])
+  expect run(table, :tuple([:number(0), :number(1)])) == (0, [[1]])
+  expect table.node_count() == 3
+}
+
+fn refusal(written: [Pattern]) -> BadPattern? {
+  _ = table_of(:tuple([:range(0, 120), variant_of(["no", "yes"])]), written) catch BadPattern(bad) {
+    return bad
+  }
+
+  none
+}
+
+test "a fault in an unused alternative is reported with its path and its place" {
+  bad = refusal([:wildcard, pair(:wildcard, cases(["no", "maybe"]))]) else panic("it's refused")
+  expect bad == BadPattern { row: 1, path: [1], place: [1, 1], fault: :unknown_case("maybe") }
+  expect "{bad}" == "in row 1, at [1] (place [1, 1]): the variant has no case named maybe"
+}
+
+test "a choice needs an alternative" {
+  bad = refusal([pair(:choice([]), :wildcard)]) else panic("it's refused")
+  expect bad == BadPattern { row: 0, path: [0], place: [0], fault: :empty_choice }
+  expect "{bad}" == "in row 0, at [0]: a choice needs at least one alternative"
+}
+
+test "each choice is a level of depth" {
+  var pattern = Pattern.wildcard
+  for _ in 0..3_000 { pattern = :choice([pattern]) }
+  expect table_of(two_bits(), [pattern]) fails TooDeep {}
+}
