@@ -237,9 +237,13 @@ fn Rule.narrowed(self, position: Size, range: Range, sets: [NumberSet]) -> Rule?
 
   if not @conditions.any(it => it.is_settled(position, range, sets)) { return self }
 
-  // A copy is allocated once, where `filter` would grow its list several times.
-  var open = copy @conditions.value
-  open.retain(it => not it.is_settled(position, range, sets))
+  // This allocates once, where `filter` would grow its list several times.
+  var open = List<Condition>()
+  open.reserve(@conditions.size - 1)
+  for condition in @conditions {
+    if not condition.is_settled(position, range, sets) { open.push(condition) }
+  }
+
   Rule { row: @row, conditions: Frozen.of(open) }
 }
 
