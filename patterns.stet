@@ -209,7 +209,7 @@ fn problem_for<Outcome: Owned>(
   }
 
   domains = positions.all.map(position => schema.domain(position.shape))
-  Problem { row_count: rows.size, rules, domains }
+  Problem { row_count: rows.size, rules, domains, sets: positions.sets }
 }
 
 // Returns the outcome of the first row that matches a value, or none if no row does.

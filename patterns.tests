@@ -227,6 +227,15 @@ test "a range that has all of its shape's numbers costs no more than a wildcard"
   expect mirrored_table(mirrored_rows(other)).node_count() == 61
 }
 
+test "nor does a choice that has them all" {
+  other = each(
+    Pattern.choice([:number(2), :number(0), :number(1)]),
+    Pattern.choice([:choice([:number(1), :number(7)]), :wildcard]),
+  )
+
+  expect mirrored_table(mirrored_rows(other)).node_count() == 61
+}
+
 test "a row with a number that's outside its shape doesn't add to the work" {
   stale = List.filled(39, Pattern.range(0, 1)) + [:number(200)]
   table = mirrored_table([stale] + mirrored_rows(:wildcard))

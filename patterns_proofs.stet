@@ -11,8 +11,9 @@ spec fn are_rules_for(
   positions: Positions,
 ) -> Bool {
   (every rule in rules {
-    rule.row < written.size
-      and every condition in rule.conditions { condition.position < positions.all.size }
+    rule.row < written.size and every condition in rule.conditions {
+      condition.position < positions.all.size and condition.allowed.is_defined(positions.sets)
+    }
   })
     and every sample: Sample {
       if positions.encode(schema, sample) {
@@ -29,6 +30,7 @@ spec fn are_rules_for(
 spec fn is_problem_for(problem: Problem, whole: Region, written: [Pattern]) -> Bool {
   whole.is_whole()
     and whole.ranges == problem.domains
+    and whole.positions.sets == problem.sets
     and problem.row_count == written.size
     and are_rules_for(problem.rules, written, whole.schema, whole.positions)
 }
@@ -92,7 +94,9 @@ proof fn means_the_same(source: Source, shape: Shape) {
 
 proof fn solves_the_table(whole: Region, written: [Pattern], problem: Problem, solution: Solution) {
   require is_problem_for(problem, whole, written) and solution.tree.domains == problem.domains
-  require decides(solution.tree.nodes, solution.tree.root, problem.rules, problem.domains, [])
+  require decides(
+    solution.tree.nodes, solution.tree.root, problem.rules, problem.domains, problem.sets,
+  )
   require every row: Size {
     solution.unreachable.has(row) == (row < problem.row_count and not is_selected(problem, row))
   }
@@ -140,9 +144,9 @@ proof fn same_row(
 
   spec point = region.point_for(value)
   claim is_inside(point, region.ranges)
-    and first_match(problem.rules, point, []) == first_matching(written, value)
+    and first_match(problem.rules, point, problem.sets) == first_matching(written, value)
   claim every id: Size {
-    if looks_at(problem.rules, point, id, []) {
+    if looks_at(problem.rules, point, id, problem.sets) {
       whole.positions.part(whole.schema, id, value) is not none
     }
   }
@@ -163,7 +167,8 @@ proof fn same_rows(whole: Region, written: [Pattern], problem: Problem, row: Siz
   }
 
   prove every point: List<Int> {
-    if is_inside(point, problem.domains) and first_match(problem.rules, point, []) == row {
+    if is_inside(point, problem.domains)
+        and first_match(problem.rules, point, problem.sets) == row {
       is_chosen(row, whole.schema.source, written)
     }
   } by {

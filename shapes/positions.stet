@@ -7,6 +7,7 @@ import ../core/numbers { NumberSet }
 import ../core/rules { Condition, Range }
 import ../core/ways { Ways }
 import ./example { Value }
+import ./flat { add_ranges, is_flat }
 import ./meaning { fields_of, matches }
 import ./pattern { Pattern, max_nesting }
 import ./schema { Kind, Schema, by_parts, has_possible_fields }
@@ -24,7 +25,12 @@ pub spec data Step { shape: Size, field: Field }
 pub data Field { parent: Size, case: Size, index: Size }
 
 // Position 0 is the whole value. There are none inside a case that has no values.
-pub type Positions { pub readonly all: List<Position>, pub readonly ids: Map<Field, Size> = Map() }
+pub type Positions {
+  pub readonly all: List<Position>,
+  pub readonly ids: Map<Field, Size> = Map(),
+  // The sets of numbers that flat choices allow.
+  pub readonly sets: List<NumberSet> = [],
+}
 
 pub fn Positions.new() -> Positions {
   Positions { all: [Position { path: [], shape: 0, route: proof_only([]) }] }
@@ -99,6 +105,8 @@ fn Positions.add_conditions(
       return @add_between(schema, position, number, number, edit ways, edit budget)
     (_, :range(low, high)) =>
       return @add_between(schema, position, low, high, edit ways, edit budget)
+    (_, :choice(alternatives)) if is_flat(pattern, edit budget) =>
+      return @add_flat_choice(schema, position, alternatives, edit ways, edit budget)
     (_, :choice(alternatives)) =>
       return @add_alternatives(schema, position, alternatives, edit ways, edit budget)
     (:tuple(shapes), :tuple(patterns)) => (Size(0), shapes[..], patterns[..])
@@ -155,6 +163,29 @@ fn Positions.add_alternatives(
     var its_ways = before.copied(edit budget)
     @add_conditions(schema, position, alternative, edit its_ways, edit budget)
     ways.append(its_ways, edit budget)
+  }
+}
+
+// Asks for one of the choice's numbers, as `add_between` does for a range's.
+fn Positions.add_flat_choice(
+  edit self,
+  schema: Schema,
+  position: Size,
+  alternatives: [Pattern],
+  edit ways: Ways,
+  edit budget: Budget,
+) fails TooMuchWork | TooDeep {
+  shape = @all[position].shape
+  var ranges = List<Range>()
+  add_ranges(schema.kinds[shape], alternatives, edit ranges, edit budget)
+
+  set = NumberSet.of(ranges)
+  domain = schema.domain(shape)
+  if not set.overlaps(domain) {
+    ways = Ways.for_no_point()
+  } else if not set.covers(domain) {
+    ways.add_condition(Condition { position, allowed: :set(@sets.size) }, edit budget)
+    @sets.push(set)
   }
 }
 
@@ -262,7 +293,7 @@ pub spec fn part_on(route: [Step], value: Value, schema: Schema) -> Value? {
 }
 
 // A value, a point that may stand for it, and the sets that the finished table has.
-pub spec data Sample { value: Value, point: List<Int>, sets: List<NumberSet> = [] }
+pub spec data Sample { value: Value, point: List<Int>, sets: List<NumberSet> }
 
 pub spec fn Positions.part(self, schema: Schema, id: Int, value: Value) -> Value? {
   position = try @all.get(id)
@@ -271,7 +302,7 @@ pub spec fn Positions.part(self, schema: Schema, id: Int, value: Value) -> Value
 
 // Whether each part that the value has is of its position's shape, and has its number in the point.
 pub spec fn Positions.encode(self, schema: Schema, sample: Sample) -> Bool {
-  every id, position in @all {
+  @sets.is_prefix_of(sample.sets) and every id, position in @all {
     if part_on(position.route, sample.value, schema) is some(part) {
       schema.source.has(position.shape, part)
         and id < sample.point.size
@@ -285,8 +316,8 @@ pub spec fn Positions.encode(self, schema: Schema, sample: Sample) -> Bool {
 spec fn Positions.is_undecided(self, schema: Schema, condition: Condition) -> Bool {
   position = @all.get(condition.position) else return false
   kind = schema.kinds.get(position.shape) else return false
-  :range(Range { low, high }) = condition.allowed else return false
-  (kind.allows(low - 1) and kind.allows(low)) or (kind.allows(high) and kind.allows(high + 1))
+  domain = kind.numbers() else return false
+  condition.allowed.meets(domain, @sets) and not condition.allowed.fills(domain, @sets)
 }
 
 pub spec fn Positions.leave_undecided(self, schema: Schema, ways: Ways) -> Bool {
@@ -296,7 +327,9 @@ pub spec fn Positions.leave_undecided(self, schema: Schema, ways: Ways) -> Bool 
 }
 
 // Whether these only add to the earlier ones.
-pub spec fn Positions.follow(self, earlier: Positions) -> Bool { earlier.all.is_prefix_of(@all) }
+pub spec fn Positions.follow(self, earlier: Positions) -> Bool {
+  earlier.all.is_prefix_of(@all) and earlier.sets.is_prefix_of(@sets)
+}
 
 // Whether the ways hold just when `is_match` says, and testing their conditions in order only looks
 // at parts that the value has.

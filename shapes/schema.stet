@@ -170,6 +170,19 @@ pub spec fn Kind.allows(self, number: Int) -> Bool {
   }
 }
 
+// All those numbers, if there are any.
+pub spec fn Kind.numbers(self) -> Range? {
+  match self {
+    :range(range) => range
+    :tuple(_) => Range { low: 0, high: 0 }
+    :variant(variant) if variant.possible_count > 0 => Range {
+      low: 0,
+      high: variant.possible_count - 1,
+    }
+    :variant(_) => none
+  }
+}
+
 // The shapes of the fields that a value with this number has.
 pub spec fn Kind.fields(self, number: Int) -> [Size] {
   match self {

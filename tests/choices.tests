@@ -1,16 +1,16 @@
 // Worked examples of tables with choices.
 
-import patterns { BadPattern, Case, Pattern, Row, Shape, Table, Value, analyse }
+import patterns { BadPattern, Case, Limits, Pattern, Row, Shape, Table, Value, analyse }
 import ./model { read_at }
 
-fn table_of(shape: Shape, written: [Pattern]) -> Table<()> {
+fn table_of(shape: Shape, written: [Pattern], limits: Limits = Limits {}) -> Table<()> {
   list = Shape.variant([
     Case { name: "nil" },
     Case { name: "cons", fields: [:range(0, 9), :named("list")] },
   ])
 
   rows = written.map(pattern => Row { pattern, outcome: () })
-  analyse(shape, rows, Map.of_pairs([("list", list)]))
+  analyse(shape, rows, Map.of_pairs([("list", list)]), limits)
 }
 
 fn variant_of(names: [Str]) -> Shape { :variant(names.map(name => Case { name })) }
@@ -85,6 +85,23 @@ test "a test is left out if it only tells a row's alternatives apart" {
     table_of(two_bits(), [:choice([pair(:number(0), :number(1)), pair(:number(1), :number(1))])])
   expect run(table, :tuple([:number(0), :number(1)])) == (0, [[1]])
   expect table.node_count() == 3
+}
+
+test "choices in thirty fields aren't multiplied out" {
+  first = List.filled(30, numbers([1, 4, 7]))
+  second = [numbers([1, 2])] + first[1..]
+  shape = Shape.tuple(List.filled(30, Shape.range(0, 9)))
+  table = table_of(shape, [:tuple(first), :tuple(second)], Limits { max_steps: 100_000 })
+  expect table.unreachable == []
+  expect run(table, :tuple([Value.number(2)] + List.filled(29, Value.number(7)))).0 == 1
+}
+
+test "a choice can have 50,000 alternatives" {
+  evens = numbers(List.filled_by(50_000, n => 2 * n) + [500])
+  table = table_of(:range(0, 99_999), [evens], Limits { max_steps: 10_000_000 })
+  expect run(table, :number(99_998)).0 == 0
+  expect table.uncovered.size == 10
+  expect table.uncovered.all(value => value is :number(number) and number % 2 == 1)
 }
 
 fn refusal(written: [Pattern]) -> BadPattern? {
