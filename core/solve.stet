@@ -15,7 +15,7 @@ import ./tree {
 }
 
 // The tree is built by recursion, with a level for each test, so this protects the stack.
-const max_tests = 2_000
+pub const max_tests = 2_000
 
 pub data TooManyTests {}
 
