@@ -1,5 +1,6 @@
 // Turns prioritised patterns over variants, tuples and ranges into a decision tree, and reports the
-// rows that can never be chosen and values that no row covers. Start with `analyse`.
+// rows that can never be chosen, alternatives that do nothing, and values that no row covers. Start
+// with `analyse`.
 //
 // Rows and fields are numbered from 0. A *path* names a part of a value by the index of each field
 // on the way to it, so `[]` is the whole value, and `[2, 0]` is the first field of its third. A
@@ -18,6 +19,8 @@ import ./core/solve { Problem, Solution, decides, is_selected, stands_for }
 import ./core/tree {
   Tree, answer_from, branch_index, follow, has_one_branch, stays_in_domain, times_tested,
 }
+import ./core/watch { taken_ranges }
+import ./shapes/choices { Choices }
 import ./shapes/example { Gap }
 import ./shapes/meaning {
   Definitions, first_matching, fits_shape, has_shape, matches, reading_at, reading_of,
@@ -43,6 +46,9 @@ pub type Value = example.Value
 
 // What's at a path in one of your values: `:number(n)` or `:case(name)`.
 pub type Reading = reading.Reading
+
+// An alternative that no value takes, with its `row` and its `place`.
+pub type Unused = choices.Unused
 
 pub type BadShape = schema.BadShape
 pub type ShapeFault = schema.ShapeFault
@@ -71,6 +77,9 @@ pub type Table<Outcome: Owned> {
   pub readonly outcomes: List<Outcome>,
   // The rows that no value selects, in order.
   pub readonly unreachable: List<Size>,
+  // The alternatives that no value takes, by row and then as written. It leaves out those that are
+  // inside an unreachable row or another unused alternative.
+  pub readonly unused: List<Unused>,
   // Different values that match no row. It's empty only if every value matches one.
   pub readonly uncovered: List<Value>,
   // What was analysed, for the claims to speak of.
@@ -146,9 +155,10 @@ pub fn analyse<Outcome: Owned>(
   proof means_the_same(schema.source, shape)
   for index, row in rows { check(schema, index, row.pattern) }
 
-  var budget = Budget.new(limits.max_steps), positions = Positions.new()
+  var budget = Budget.new(limits.max_steps), positions = Positions.new(), unused = List<Unused>()
   Solution { tree, unreachable, gaps } = if schema.has_values() {
-    problem = problem_for(schema, rows, edit positions, edit budget)
+    var choices = Choices.new()
+    (problem, watched) = problem_for(schema, rows, edit positions, edit choices, edit budget)
     solution = solve.solve(problem, limits.max_examples, edit budget)
     proof solves_the_table(
       Region { schema, positions, ranges: problem.domains },
@@ -156,6 +166,11 @@ pub fn analyse<Outcome: Owned>(
       problem,
       solution,
     )
+    if not choices.watches.is_empty() {
+      taken = taken_ranges(problem, solution.tree, watched, choices.watches, edit budget)
+      unused = choices.unused(taken, solution.unreachable, edit budget)
+    }
+
     solution
   } else {
     Solution.without_points(rows.size)
@@ -177,6 +192,7 @@ pub fn analyse<Outcome: Owned>(
   Table {
     outcomes,
     unreachable,
+    unused,
     uncovered,
     shape: proof_only(shape),
     definitions: proof_only(named),
@@ -187,29 +203,31 @@ pub fn analyse<Outcome: Owned>(
   }
 }
 
-// Reduces rows that have been checked to numbers.
+// Reduces rows that have been checked to numbers. It also returns the watches of each rule.
 fn problem_for<Outcome: Owned>(
   schema: Schema,
   rows: [Row<Outcome>],
   edit positions: Positions,
+  edit choices: Choices,
   edit budget: Budget,
-) -> Problem fails TooMuchWork | TooDeep {
+) -> (Problem, List<List<Size>>) fails TooMuchWork | TooDeep {
   spec written = rows.map(row => row.pattern)
   proved require positions.are_in(schema)
     and every pattern in written { schema.source.fits(0, pattern) }
   claim if succeeds {
-    is_problem_for(result, Region { schema, positions, ranges: result.domains }, written)
+    is_problem_for(result.0, Region { schema, positions, ranges: result.0.domains }, written)
   }
 
-  var rules = List<Rule>()
+  var rules = List<Rule>(), watched = List<List<Size>>()
   for index, row in rows {
     invariant positions.are_in(schema) and are_rules_for(rules, written[..index], schema, positions)
 
-    positions.ways_for(schema, row.pattern, edit budget).into_rules(index, edit rules)
+    ways = positions.ways_for(schema, index, row.pattern, edit choices, edit budget)
+    ways.into_rules(index, edit rules, edit watched)
   }
 
   domains = positions.all.map(position => schema.domain(position.shape))
-  Problem { row_count: rows.size, rules, domains, sets: positions.sets }
+  (Problem { row_count: rows.size, rules, domains, sets: positions.sets }, watched)
 }
 
 // Returns the outcome of the first row that matches a value, or none if no row does.

@@ -8,7 +8,7 @@ import ./rules { Condition, Rule, all_hold, gets_to }
 const steps_per_way = 4
 const steps_per_item = 2
 
-pub data Way { conditions: List<Condition> = [] }
+pub data Way { conditions: List<Condition> = [], watches: List<Size> = [] }
 
 // A point takes the first way whose conditions all hold.
 pub type Ways { pub readonly all: List<Way> }
@@ -35,6 +35,11 @@ pub fn Ways.add_condition(edit self, condition: Condition, edit budget: Budget) 
   for edit way in @all { way.conditions.push(condition) }
 }
 
+pub fn Ways.add_watch(edit self, watch: Size, edit budget: Budget) fails TooMuchWork {
+  @pay_for_item(edit budget)
+  for edit way in @all { way.watches.push(watch) }
+}
+
 // The first way is free, since it's never larger than the pattern that it comes from.
 fn Ways.pay_for_item(self, edit budget: Budget) fails TooMuchWork {
   if @all.size > 1 { budget.spend(steps_per_item * (@all.size - 1)) }
@@ -42,7 +47,7 @@ fn Ways.pay_for_item(self, edit budget: Budget) fails TooMuchWork {
 
 pub fn Ways.copied(self, edit budget: Budget) -> Ways fails TooMuchWork {
   for way in @all {
-    budget.spend(steps_per_way + steps_per_item * way.conditions.size)
+    budget.spend(steps_per_way + steps_per_item * (way.conditions.size + way.watches.size))
   }
 
   self
@@ -53,8 +58,15 @@ pub fn Ways.append(edit self, take later: Ways, edit budget: Budget) fails TooMu
   @all.append(take later.all)
 }
 
-pub fn Ways.into_rules(take self, row: Size, edit rules: List<Rule>) {
+// Adds a rule for each way, and that rule's watches.
+pub fn Ways.into_rules(
+  take self,
+  row: Size,
+  edit rules: List<Rule>,
+  edit watched: List<List<Size>>,
+) {
   for way in take @all {
     rules.push(Rule { row, conditions: Frozen.of(take way.conditions) })
+    watched.push(take way.watches)
   }
 }

@@ -6,8 +6,9 @@ import ../core/budget { Budget, TooMuchWork }
 import ../core/numbers { NumberSet }
 import ../core/rules { Condition, Range }
 import ../core/ways { Ways }
+import ./choices { Choices, Outer, Site }
 import ./example { Value }
-import ./flat { add_ranges, is_flat }
+import ./flat { is_flat }
 import ./meaning { fields_of, matches }
 import ./pattern { Pattern, max_nesting }
 import ./schema { Kind, Schema, by_parts, has_possible_fields }
@@ -45,9 +46,16 @@ pub fn Positions.at(self, id: Size) -> read Position {
 
 pub fn Positions.find(self, field: Field) -> Size? { @ids.get(field) }
 
-// Returns the ways in which a value can match a pattern that has been checked.
-pub fn Positions.ways_for(edit self, schema: Schema, pattern: Pattern, edit budget: Budget) -> Ways
-    fails TooMuchWork | TooDeep {
+// Returns the ways in which a value can match a pattern that has been checked, and records its
+// choices.
+pub fn Positions.ways_for(
+  edit self,
+  schema: Schema,
+  row: Size,
+  pattern: Pattern,
+  edit choices: Choices,
+  edit budget: Budget,
+) -> Ways fails TooMuchWork | TooDeep {
   proved require @are_in(schema) and schema.source.fits(0, pattern)
   claim if succeeds { @are_in(schema) and @follow(old self) }
   claim if succeeds {
@@ -62,7 +70,7 @@ pub fn Positions.ways_for(edit self, schema: Schema, pattern: Pattern, edit budg
   claim if succeeds { @leave_undecided(schema, result) }
 
   var ways = Ways.for_every_point()
-  @add_conditions(schema, 0, pattern, edit ways, edit budget)
+  @add_conditions(schema, 0, Outer { row }, pattern, edit ways, edit choices, edit budget)
   ways
 }
 
@@ -73,8 +81,10 @@ fn Positions.add_conditions(
   edit self,
   schema: Schema,
   position: Size,
+  outer: Outer,
   pattern: Pattern,
   edit ways: Ways,
+  edit choices: Choices,
   edit budget: Budget,
 ) fails TooMuchWork | TooDeep {
   max_depth max_nesting
@@ -105,10 +115,24 @@ fn Positions.add_conditions(
       return @add_between(schema, position, number, number, edit ways, edit budget)
     (_, :range(low, high)) =>
       return @add_between(schema, position, low, high, edit ways, edit budget)
-    (_, :choice(alternatives)) if is_flat(pattern, edit budget) =>
-      return @add_flat_choice(schema, position, alternatives, edit ways, edit budget)
-    (_, :choice(alternatives)) =>
-      return @add_alternatives(schema, position, alternatives, edit ways, edit budget)
+    (_, :choice(alternatives)) if is_flat(pattern, edit budget) => return @add_flat_choice(
+      schema,
+      position,
+      outer,
+      alternatives,
+      edit ways,
+      edit choices,
+      edit budget,
+    )
+    (_, :choice(alternatives)) => return @add_alternatives(
+      schema,
+      position,
+      outer,
+      alternatives,
+      edit ways,
+      edit choices,
+      edit budget,
+    )
     (:tuple(shapes), :tuple(patterns)) => (Size(0), shapes[..], patterns[..])
     (:variant(variant), :case(name, patterns)) => {
       number = variant.numbers.get(name) else panic("the pattern has been checked")
@@ -124,7 +148,7 @@ fn Positions.add_conditions(
 
     inner =
       @add(Field { parent: position, case, index }, shapes[index], proof_only(schema), edit budget)
-    @add_conditions(schema, inner, field, edit ways, edit budget)
+    @add_conditions(schema, inner, outer, field, edit ways, edit choices, edit budget)
   }
 }
 
@@ -133,8 +157,10 @@ fn Positions.add_alternatives(
   edit self,
   schema: Schema,
   position: Size,
+  outer: Outer,
   alternatives: [Pattern],
   edit ways: Ways,
+  edit choices: Choices,
   edit budget: Budget,
 ) fails TooMuchWork | TooDeep {
   proved require @are_in(schema) and position < @all.size and @leave_undecided(schema, ways)
@@ -158,10 +184,21 @@ fn Positions.add_alternatives(
     }
   }
 
+  site = @site(position, outer, edit budget)
   before = replace(edit ways, Ways.for_no_point())
-  for alternative in alternatives {
+  for index, alternative in alternatives {
+    (id, watch) = choices.add_single(site, index, position, edit budget)
     var its_ways = before.copied(edit budget)
-    @add_conditions(schema, position, alternative, edit its_ways, edit budget)
+    its_ways.add_watch(watch, edit budget)
+    @add_conditions(
+      schema,
+      position,
+      site.inside(id),
+      alternative,
+      edit its_ways,
+      edit choices,
+      edit budget,
+    )
     ways.append(its_ways, edit budget)
   }
 }
@@ -171,15 +208,18 @@ fn Positions.add_flat_choice(
   edit self,
   schema: Schema,
   position: Size,
+  outer: Outer,
   alternatives: [Pattern],
   edit ways: Ways,
+  edit choices: Choices,
   edit budget: Budget,
 ) fails TooMuchWork | TooDeep {
   shape = @all[position].shape
-  var ranges = List<Range>()
-  add_ranges(schema.kinds[shape], alternatives, edit ranges, edit budget)
+  site = @site(position, outer, edit budget)
+  watch = choices.add_flat(site, schema.kinds[shape], position, alternatives, edit budget)
+  ways.add_watch(watch, edit budget)
 
-  set = NumberSet.of(ranges)
+  set = NumberSet.of(choices.watches[watch].ranges)
   domain = schema.domain(shape)
   if not set.overlaps(domain) {
     ways = Ways.for_no_point()
@@ -187,6 +227,13 @@ fn Positions.add_flat_choice(
     ways.add_condition(Condition { position, allowed: :set(@sets.size) }, edit budget)
     @sets.push(set)
   }
+}
+
+fn Positions.site(self, position: Size, outer: Outer, edit budget: Budget) -> Frozen<Site>
+    fails TooMuchWork {
+  fields = @all[position].path[outer.depth..]
+  budget.spend(fields.size)
+  Frozen.of(Site { outer, fields })
 }
 
 // Asks for a number from low to high at this position. That leaves no way if it can't have one, and

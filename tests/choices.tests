@@ -22,6 +22,10 @@ fn cons(head: Pattern, tail: Pattern) -> Pattern { :case("cons", [head, tail]) }
 fn two_bits() -> Shape { :tuple([:range(0, 1), :range(0, 1)]) }
 fn examples(table: Table<()>) -> List<Text> { table.uncovered.map(value => "{value}") }
 
+fn unused(table: Table<()>) -> List<(Size, List<Int>)> {
+  table.unused.map(it => (it.row, it.place))
+}
+
 // Returns the row that the value selects, and the paths that were asked about.
 fn run(table: Table<()>, value: Value) -> (Size?, List<List<Int>>) {
   var asked = List<List<Int>>()
@@ -41,6 +45,8 @@ test "a choice of cases matches each of them" {
   ])
 
   expect table.unreachable == [2] and examples(table) == ["e"]
+  expect unused(table) == [(1, [1])]
+  expect "{table.unused[0]}" == "in row 1, the alternative at [1] is unused"
   expect run(table, :case("c", [])).0 == 0 and run(table, :case("d", [])).0 == 1
 }
 
@@ -51,19 +57,21 @@ test "alternatives can overlap, or lie outside the shape" {
   ])
 
   expect table.unreachable == [] and examples(table) == ["13"]
+  expect unused(table) == [(1, [1]), (1, [4])]
 }
 
 test "choices in two fields match every combination" {
   both = pair(numbers([0, 1]), numbers([0, 1]))
   table = table_of(two_bits(), [pair(:number(0), :number(0)), both])
-  expect table.unreachable == [] and table.uncovered == []
+  expect table.unreachable == [] and table.uncovered == [] and table.unused == []
+  expect unused(table_of(two_bits(), [pair(:number(0), :wildcard), both])) == [(1, [0, 0])]
 }
 
 test "a choice of tuples asks about each field once" {
   one = Pattern.number(1)
   table =
     table_of(two_bits(), [:choice([pair(one, :wildcard), pair(:wildcard, one), pair(one, one)])])
-  expect examples(table) == ["(0, 0)"]
+  expect examples(table) == ["(0, 0)"] and unused(table) == [(0, [2])]
   expect run(table, :tuple([:number(0), :number(1)])) == (0, [[0], [1]])
 }
 
@@ -77,6 +85,7 @@ test "choices can be nested in a recursive shape" {
   ])
 
   expect table.unreachable == [] and examples(table).has("cons(2, cons(0, nil))")
+  expect unused(table) == [(1, [0, 1, 0]), (1, [1])]
   expect run(table, :case("nil", [])) == (0, [[]])
 }
 
@@ -92,7 +101,7 @@ test "choices in thirty fields aren't multiplied out" {
   second = [numbers([1, 2])] + first[1..]
   shape = Shape.tuple(List.filled(30, Shape.range(0, 9)))
   table = table_of(shape, [:tuple(first), :tuple(second)], Limits { max_steps: 100_000 })
-  expect table.unreachable == []
+  expect table.unreachable == [] and unused(table) == [(1, [0, 0])]
   expect run(table, :tuple([Value.number(2)] + List.filled(29, Value.number(7)))).0 == 1
 }
 
@@ -100,6 +109,7 @@ test "a choice can have 50,000 alternatives" {
   evens = numbers(List.filled_by(50_000, n => 2 * n) + [500])
   table = table_of(:range(0, 99_999), [evens], Limits { max_steps: 10_000_000 })
   expect run(table, :number(99_998)).0 == 0
+  expect unused(table) == [(0, [50_000])]
   expect table.uncovered.size == 10
   expect table.uncovered.all(value => value is :number(number) and number % 2 == 1)
 }
