@@ -22,6 +22,54 @@ pub fn first_matching(rows: [Pattern], value: Value) -> Size? {
   rows.find_where(pattern => matches(pattern, value))
 }
 
+// Returns the place of each alternative that the value takes. The pattern has to match it.
+pub fn taken_places(pattern: Pattern, value: Value, place: List<Int> = []) -> List<List<Int>> {
+  match (pattern, value) {
+    (:choice(alternatives), _) => {
+      at = first_matching(alternatives, value) else panic("the pattern matches")
+      [place + [at]] + taken_places(alternatives[at], value, place + [at])
+    }
+    (:tuple(wanted) | :case(_, wanted), :tuple(fields) | :case(_, fields)) => List
+      .filled_by(wanted.size, at => taken_places(wanted[at], fields[at], place + [at]))
+      .flat_map(it => it)
+    else => []
+  }
+}
+
+// Returns the place of each alternative that isn't taken, as written, without looking inside those.
+pub fn unused_places(
+  pattern: Pattern,
+  taken: Set<List<Int>>,
+  place: List<Int> = [],
+) -> List<List<Int>> {
+  (:choice(parts) | :tuple(parts) | :case(_, parts)) = pattern else return []
+  var unused = List<List<Int>>()
+  for at, part in parts {
+    if pattern is :choice(_) and not taken.has(place + [at]) {
+      unused.push(place + [at])
+    } else {
+      unused += unused_places(part, taken, place + [at])
+    }
+  }
+
+  unused
+}
+
+// Deletes the alternatives at these places, all at once.
+pub fn without(pattern: Pattern, deleted: [List<Int>], place: List<Int> = []) -> Pattern {
+  (:choice(parts) | :tuple(parts) | :case(_, parts)) = pattern else return pattern
+  var left = List<Pattern>()
+  for at, part in parts {
+    if not deleted.has(place + [at]) { left.push(without(part, deleted, place + [at])) }
+  }
+
+  match pattern {
+    :choice(_) => :choice(left)
+    :case(name, _) => :case(name, left)
+    else => :tuple(left)
+  }
+}
+
 // Panics if the value has no number or case at the path.
 pub fn read_at(value: Value, path: [Int]) -> Reading {
   match (value, path) {

@@ -1,9 +1,9 @@
 // Compares the package with the model, on every value of many random tables.
 
-import patterns { Limits, Pattern, Reading, Row, Shape, Table, Value, analyse }
+import patterns { Limits, Pattern, Reading, Row, Shape, Table, Unused, Value, analyse }
 import random
 import ./draw { Draw, names }
-import ./model { World, first_matching, read_at }
+import ./model { World, first_matching, read_at, taken_places, unused_places, without }
 
 const pattern_depth = 3
 
@@ -53,6 +53,30 @@ fn check_long_table(seed: u64) -> Table<Pattern> {
   check_table(World { definitions: Map(), ends }, :tuple([column, column]), written, 1_000)
 }
 
+// Up to 12 rows on three narrow columns, with no wildcards. Earlier rows then often hide an
+// alternative together, and a row's choices can be inside a choice of tuples.
+fn check_dense_table(seed: u64) -> Table<Pattern> {
+  var draw = Draw { rng: random.new(seed) }
+  written = List.filled_by(draw.below(13), _ => {
+    if draw.below(4) == 0 {
+      Pattern.choice(List.filled_by(1 + draw.below(3), _ => dense_tuple(edit draw)))
+    } else {
+      dense_tuple(edit draw)
+    }
+  })
+
+  check_table(World { definitions: Map() }, :tuple(List.filled(3, Shape.range(0, 3))), written, 10)
+}
+
+fn dense_tuple(edit draw: Draw) -> Pattern { :tuple(List.filled_by(3, _ => digits(edit draw))) }
+
+fn digits(edit draw: Draw) -> Pattern {
+  :choice(List.filled_by(1 + draw.below(4), _ => {
+    low = draw.below(5)
+    if draw.below(8) == 0 { digits(edit draw) } else { :range(low, low + draw.below(2)) }
+  }))
+}
+
 fn check_table(
   world: World,
   shape: Shape,
@@ -64,7 +88,8 @@ fn check_table(
   expect table.outcomes == written
 
   var selected = Set<Size?>()
-  for value in world.values(shape, pattern_depth) {
+  values = world.values(shape, pattern_depth)
+  for value in values {
     row = first_matching(written, value)
     check_run(table, value, row)
     selected.add(row)
@@ -79,7 +104,38 @@ fn check_table(
     expect not table.uncovered[..index].has(value)
   }
 
+  check_unused(table, written, values)
+  if not table.unused.is_empty() { check_deletion(world, shape, table, written, values) }
   table
+}
+
+fn check_unused(table: Table<Pattern>, written: [Pattern], values: [Value]) {
+  var taken = Map<Size, Set<List<Int>>>()
+  for value in values {
+    row = first_matching(written, value) else continue
+    taken.get_or_insert(row, Set()).extend(taken_places(written[row], value))
+  }
+
+  expect table.unused == taken.keys().sorted().flat_map(row => {
+    unused_places(written[row], taken[row]).map(place => Unused { row, place })
+  })
+}
+
+// Without the listed alternatives, the table is well formed and selects the same rows.
+fn check_deletion(
+  world: World,
+  shape: Shape,
+  table: Table<Pattern>,
+  written: [Pattern],
+  values: [Value],
+) {
+  pruned = List.filled_by(written.size, row => {
+    without(written[row], table.unused.filter(it => it.row == row).map(it => it.place))
+  })
+
+  expect values.all(value => first_matching(pruned, value) == first_matching(written, value))
+  again = analyse(shape, pruned.map(pattern => Row { pattern, outcome: () }), world.definitions)
+  expect again.unreachable == table.unreachable and again.unused == []
 }
 
 fn check_run(table: Table<Pattern>, value: Value, wanted: Size?) {
@@ -123,6 +179,8 @@ test "so is one with any numbers and definitions" (seed: u64) {
   _ = check_varied_table(seed, each(false, true))
 }
 
+test "so is one that's full of choices" (seed: u64) { _ = check_dense_table(seed) }
+
 // Counts the tables by whether they have unreachable rows, and whether they have gaps.
 fn kinds_of_result<E>(
   count: Size,
@@ -162,4 +220,14 @@ test "so are long tables, in which late rows are still selected" {
   }
 
   expect late_rows >= 30
+}
+
+test "so are 500 fixed ones that are full of choices, with unused ones at every depth" {
+  set_time_limit(120s)
+  var depths = Map<Int, Int>()
+  for seed in 0..500 {
+    for it in check_dense_table(u64(seed)).unused { depths.increment(it.place.size) }
+  }
+
+  expect [1, 2, 3, 4].all(depth => (depths.get(depth) else 0) >= 30)
 }
