@@ -14,13 +14,14 @@ must terminate
 part patterns_proofs
 
 import ./core/budget { Budget }
+import ./core/numbers { NumberSet }
 import ./core/rules { Range, Rule, first_match, is_inside, looks_at, region_of }
 import ./core/solve { Problem, Solution, decides, is_selected, stands_for }
 import ./core/tree {
   Tree, answer_from, branch_index, follow, has_one_branch, stays_in_domain, times_tested,
 }
 import ./core/watch { taken_ranges }
-import ./shapes/choices { Choices }
+import ./shapes/choices
 import ./shapes/example { Gap }
 import ./shapes/meaning {
   Definitions, first_matching, fits_shape, has_shape, matches, reading_at, reading_of,
@@ -31,6 +32,7 @@ import ./shapes/reading { number_for }
 import ./shapes/regions { Region, has_a_point, has_a_value, is_at_its_path, paths_differ }
 import ./shapes/schema { Kind, Schema, by_parts }
 import ./shapes/source { Source }
+import ./shapes/translate { Translator, Trial }
 
 // The values that a table is about: `:range(low, high)`, `:tuple(fields)`, `:variant(cases)`, or
 // `:named(name)` for one of the definitions.
@@ -155,17 +157,19 @@ pub fn analyse<Outcome: Owned>(
   proof means_the_same(schema.source, shape)
   for index, row in rows { check(schema, index, row.pattern) }
 
-  var budget = Budget.new(limits.max_steps), positions = Positions.new(), unused = List<Unused>()
+  var budget = Budget.new(limits.max_steps)
+  var translator = Translator { schema }
+  var unused = List<Unused>()
   Solution { tree, unreachable, gaps } = if schema.has_values() {
-    var choices = Choices.new()
-    (problem, watched) = problem_for(schema, rows, edit positions, edit choices, edit budget)
+    (problem, watched) = problem_for(rows, edit translator, edit budget)
     solution = solve.solve(problem, limits.max_examples, edit budget)
     proof solves_the_table(
-      Region { schema, positions, ranges: problem.domains },
+      Region { schema, positions: translator.positions, ranges: problem.domains },
       written,
       problem,
       solution,
     )
+    choices = translator.choices
     if not choices.watches.is_empty() {
       taken = taken_ranges(problem, solution.tree, watched, choices.watches, edit budget)
       unused = choices.unused(taken, solution.unreachable, edit budget)
@@ -176,6 +180,7 @@ pub fn analyse<Outcome: Owned>(
     Solution.without_points(rows.size)
   }
 
+  positions = take translator.positions
   spec whole = Region { schema, positions, ranges: tree.domains }
   prove is_solution(Solution { tree, unreachable, gaps }, whole, written)
   var uncovered = List<Value>()
@@ -205,29 +210,29 @@ pub fn analyse<Outcome: Owned>(
 
 // Reduces rows that have been checked to numbers. It also returns the watches of each rule.
 fn problem_for<Outcome: Owned>(
-  schema: Schema,
   rows: [Row<Outcome>],
-  edit positions: Positions,
-  edit choices: Choices,
+  edit translator: Translator,
   edit budget: Budget,
 ) -> (Problem, List<List<Size>>) fails TooMuchWork | TooDeep {
   spec written = rows.map(row => row.pattern)
-  proved require positions.are_in(schema)
+  spec schema = (old translator).schema
+  proved require translator.positions.are_in(schema)
     and every pattern in written { schema.source.fits(0, pattern) }
   claim if succeeds {
-    is_problem_for(result.0, Region { schema, positions, ranges: result.0.domains }, written)
+    is_problem_for(
+      result.0,
+      Region { schema, positions: translator.positions, ranges: result.0.domains },
+      written,
+    )
   }
 
   var rules = List<Rule>(), watched = List<List<Size>>()
   for index, row in rows {
-    invariant positions.are_in(schema) and are_rules_for(rules, written[..index], schema, positions)
-
-    ways = positions.ways_for(schema, index, row.pattern, edit choices, edit budget)
-    ways.into_rules(index, edit rules, edit watched)
+    translator.ways_for(index, row.pattern, edit budget).into_rules(index, edit rules, edit watched)
   }
 
-  domains = positions.all.map(position => schema.domain(position.shape))
-  (Problem { row_count: rows.size, rules, domains, sets: positions.sets }, watched)
+  domains = translator.positions.all.map(position => translator.schema.domain(position.shape))
+  (Problem { row_count: rows.size, rules, domains, sets: translator.sets }, watched)
 }
 
 // Returns the outcome of the first row that matches a value, or none if no row does.

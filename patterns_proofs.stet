@@ -9,17 +9,18 @@ spec fn are_rules_for(
   written: [Pattern],
   schema: Schema,
   positions: Positions,
+  sets: [NumberSet],
 ) -> Bool {
   (every rule in rules {
     rule.row < written.size and every condition in rule.conditions {
-      condition.position < positions.all.size and condition.allowed.is_defined(positions.sets)
+      condition.position < positions.all.size and condition.allowed.is_defined(sets)
     }
   })
     and every sample: Sample {
       if positions.encode(schema, sample) {
-        first_match(rules, sample.point, sample.sets) == first_matching(written, sample.value)
+        first_match(rules, sample.point, sets) == first_matching(written, sample.value)
           and every id: Size {
-            if looks_at(rules, sample.point, id, sample.sets) {
+            if looks_at(rules, sample.point, id, sets) {
               positions.part(schema, id, sample.value) is not none
             }
           }
@@ -30,9 +31,8 @@ spec fn are_rules_for(
 spec fn is_problem_for(problem: Problem, whole: Region, written: [Pattern]) -> Bool {
   whole.is_whole()
     and whole.ranges == problem.domains
-    and whole.positions.sets == problem.sets
     and problem.row_count == written.size
-    and are_rules_for(problem.rules, written, whole.schema, whole.positions)
+    and are_rules_for(problem.rules, written, whole.schema, whole.positions, problem.sets)
 }
 
 // Whether the tree takes each value to its row, and tests only parts that it has, once each.

@@ -5,7 +5,7 @@ import ../core/rules { Range, Tested, region_of }
 import ./pattern { max_nesting }
 import ./positions { Field, Positions }
 import ./regions { Region }
-import ./schema { Kind, Schema, Variant, by_parts, has_possible_fields }
+import ./schema { Kind, Schema, Variant, by_parts, field_shapes, has_possible_fields }
 
 pub type Value = number(Int) | tuple(List<Value>) | case(Text, List<Value>)
 
@@ -126,16 +126,6 @@ fn Gap.number_at(self, shape: Size, position: Size?, edit budget: Budget) -> Int
 
 fn Gap.field_position(self, parent: Size?, case: Size, index: Size) -> Size? {
   @positions.find(Field { parent: try parent, case, index })
-}
-
-fn field_shapes(kind: Kind, number: Int) -> [Size] {
-  proved require if kind is :variant(variant) { 0 <= number < variant.cases.size }
-
-  match kind {
-    :range(_) => []
-    :tuple(fields) => fields
-    :variant(variant) => variant.cases[number].fields
-  }
 }
 
 fn value_with(kind: Kind, number: Int, take fields: List<Value>) -> Value {

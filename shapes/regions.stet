@@ -63,14 +63,10 @@ pub spec fn Region.number_at(self, id: Int, value: Value) -> Int {
   @ranges.get(id)?.low else 0
 }
 
-pub spec fn Region.sample(self, value: Value, point: [Int]) -> Sample {
-  Sample { value, point, sets: @positions.sets }
-}
-
 // Every value has a point, which is in the region if the value is.
 pub proof fn has_a_point(region: Region, value: Value) {
   require region.is_valid() and region.schema.source.has(0, value)
-  claim region.positions.encode(region.schema, region.sample(value, region.point_for(value)))
+  claim region.positions.encode(region.schema, Sample { value, point: region.point_for(value) })
   claim if region.is_whole() or region.holds(0, value) {
     is_inside(region.point_for(value), region.ranges)
   }
@@ -113,14 +109,14 @@ pub proof fn has_a_value(whole: Region, point: List<Int>) {
   require whole.is_valid() and is_inside(point, whole.ranges)
   claim any value: Value {
     whole.schema.source.has(0, value)
-      and whole.positions.encode(whole.schema, whole.sample(value, point))
+      and whole.positions.encode(whole.schema, Sample { value, point })
   }
 
   spec single = Region { ..whole, ranges: point.map(number => Range { low: number, high: number }) }
   has_a_part(single, 0)
   prove every value: Value {
     if whole.schema.source.has(0, value) and single.holds(0, value) {
-      whole.positions.encode(whole.schema, whole.sample(value, point))
+      whole.positions.encode(whole.schema, Sample { value, point })
     }
   } by {
     has_a_point(single, value)

@@ -192,6 +192,16 @@ pub spec fn Kind.fields(self, number: Int) -> [Size] {
   }
 }
 
+pub fn field_shapes(kind: Kind, number: Int) -> [Size] {
+  proved require if kind is :variant(variant) { 0 <= number < variant.cases.size }
+
+  match kind {
+    :range(_) => []
+    :tuple(fields) => fields
+    :variant(variant) => variant.cases[number].fields
+  }
+}
+
 // A value has a shape when its number and its fields are right for that shape's kind.
 pub proof fn by_parts(schema: Schema, shape: Size, value: Value) {
   require shape < schema.kinds.size

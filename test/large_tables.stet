@@ -17,7 +17,8 @@ fn measure<E: Shown>(name: Str, wanted: Str, build: fn() -> Table<()> fails E) {
   start = Clock.monotonic()
   found = {
     table = build()
-    "{table.unreachable.size} unreachable, {table.uncovered.size} uncovered"
+    unused = if table.unused.is_empty() { "" } else { ", {table.unused.size} unused" }
+    "{table.unreachable.size} unreachable, {table.uncovered.size} uncovered{unused}"
   } catch problem {
     "{problem}"
   }
@@ -105,6 +106,76 @@ fn accepted_tables() {
   })
 }
 
+fn one_of(numbers: [Int]) -> Pattern { :choice(numbers.map(number => Pattern.number(number))) }
+fn evens(count: Size) -> Pattern { one_of(List.filled_by(count, n => 2 * n)) }
+
+// Each row lists `count` different numbers in each column, whose numbers are below `size`.
+fn listing_rows(rows: Size, lists: [(Size, Size)]) -> List<Pattern> {
+  var rng = random.new(1)
+  List.filled_by(rows, _ => Pattern.tuple(lists.map(((count, size)) => {
+    var all = List.filled_by(size, n => Int(n))
+    rng.shuffle(edit all)
+    one_of(all[..count])
+  })))
+}
+
+fn buried(pattern: Pattern) -> Pattern {
+  var outer = pattern
+  for _ in 0..1_998 { outer = :choice([outer]) }
+  outer
+}
+
+fn either_in_each(width: Size) -> Table<()> {
+  either = Pattern.choice([:tuple([:number(0)]), :tuple([:number(1)])])
+  table_of(:tuple(List.filled(width, columns(1, 2))), [:tuple(List.filled(width, either))])
+}
+
+fn tables_with_choices() {
+  measure(
+    "40 rules of 12 states, 5 occupations and 3 products",
+    "0 unreachable, 10 uncovered, 1 unused",
+    () => {
+      shape = Shape.tuple([:range(0, 49), :range(0, 19), :range(0, 7)])
+      table_of(shape, listing_rows(40, [(12, 50), (5, 20), (3, 8)]))
+    },
+  )
+
+  measure("50,000 alternatives", "0 unreachable, 10 uncovered, 1 unused", () => {
+    table_of(:range(0, 99_999), [one_of(List.filled_by(50_000, n => 2 * n) + [500])])
+  })
+
+  measure("500,000 alternatives", "0 unreachable, 10 uncovered", () => {
+    table_of(:range(0, 999_999), [evens(500_000)])
+  })
+
+  measure("5 columns of 50,000 alternatives", "0 unreachable, 10 uncovered", () => {
+    table_of(columns(5, 99_999), [:tuple(List.filled(5, evens(50_000)))])
+  })
+
+  measure("1,999 columns of 3 alternatives", "0 unreachable, 10 uncovered", () => {
+    table_of(columns(1_999, 9), [:tuple(List.filled(1_999, one_of([1, 4, 7])))])
+  })
+
+  measure("100,000 choices", "0 unreachable, 1 uncovered, 99999 unused", () => {
+    table_of(:range(0, 1_000_000), List.filled_by(100_000, n => one_of([n, n + 1])))
+  })
+
+  measure("100,000 alternatives inside 1,998 choices", "0 unreachable, 10 uncovered", () => {
+    table_of(:range(0, 199_999), [buried(evens(100_000))])
+  })
+
+  measure("40,000 unused ones there", "0 unreachable, 0 uncovered, 40000 unused", () => {
+    table_of(:range(0, 0), [buried(evens(40_001))])
+  })
+
+  measure("100,000 unused ones there", too_much_work, () => {
+    table_of(:range(0, 0), [buried(evens(100_001))])
+  })
+
+  measure("16 choices of tuples", "0 unreachable, 10 uncovered", () => either_in_each(16))
+  measure("100 choices of tuples", too_much_work, () => either_in_each(100))
+}
+
 fn refused_tables() {
   measure("100 rows of 1,999 columns", too_much_work, () => {
     table_of(columns(1_999, 99), List.filled_by(100, n => all_equal(1_999, n)))
@@ -161,6 +232,7 @@ fn printed_example() {
 
 fn main() {
   accepted_tables()
+  tables_with_choices()
   selected_rows()
   printed_example()
   refused_tables()

@@ -42,3 +42,25 @@ test "a list can need 1,999 tests" {
   expect table_of(:named("list"), [list_pattern(1_999), :wildcard]).node_count() == 2_001
   expect table_of(:named("list"), [list_pattern(2_000), :wildcard]) fails TooManyTests {}
 }
+
+fn nested_choices(innermost: Pattern, count: Size) -> Pattern {
+  var pattern = innermost
+  for _ in 0..count { pattern = :choice([pattern]) }
+  pattern
+}
+
+test "choices can be nested as deeply, whether or not they're flat" {
+  (shape, zero, count) =
+    each((nested_shape(1), nested_pattern(1), 1_998), (nested_shape(2), nested_pattern(2), 1_997))
+
+  twice = Pattern.choice([zero, zero])
+  table = table_of(shape, [nested_choices(twice, count)])
+  expect table.unused.map(it => it.place) == [List.filled(count, 0) + [1]]
+  expect table_of(shape, [nested_choices(twice, count + 1)]) fails TooDeep {}
+}
+
+test "an unused alternative can be found below 1,999 tests" {
+  shape = Shape.tuple(List.filled(1_999, Shape.range(0, 1)))
+  fields = List.filled(1_998, Pattern.number(0)) + [:choice([:number(0), :number(0)])]
+  expect table_of(shape, [:tuple(fields)]).unused.map(it => it.place) == [[1_998, 1]]
+}

@@ -67,3 +67,42 @@ test "many gaps don't each hold the positions that other cases have" {
   evens = List.filled_by(9_000, n => Pattern.case("one", [:number(2 * n)]))
   expect is_accepted(shape, wide + evens)
 }
+
+fn evens(count: Size) -> Pattern { :choice(List.filled_by(count, n => Pattern.number(2 * n))) }
+
+fn buried(pattern: Pattern) -> Pattern {
+  var outer = pattern
+  for _ in 0..1_900 { outer = :choice([outer]) }
+  outer
+}
+
+test "two large choices in a row aren't multiplied together" {
+  shape = Shape.tuple([:range(0, 5_999), :range(0, 3_000)])
+  expect is_accepted(shape, [:tuple([evens(2_000), evens(2_000)]), :wildcard])
+}
+
+test "an alternative only pays for its place if it's listed" {
+  expect is_accepted(:range(0, 9_999), [buried(evens(5_000)), :wildcard])
+  expect not is_accepted(:range(0, 0), [buried(evens(5_000)), :wildcard])
+}
+
+test "choices that are multiplied out are paid for" {
+  last = each(Pattern.wildcard, Pattern.number(1), evens(1))
+  either = Pattern.choice([:tuple([:number(0)]), :tuple([:number(1)])])
+  count = each(13, 15, 60)
+  shape = Shape.tuple(
+    List.filled(count, Shape.tuple([:range(0, 2)])) + List.filled(500, Shape.range(0, 1))
+  )
+  expect not is_accepted(shape, [:tuple(List.filled(count, either) + List.filled(500, last))])
+}
+
+test "so is each alternative" {
+  (shape, alternative) = each(
+    (Shape.range(0, 1), Pattern.number(0)),
+    (Shape.range(0, 1), Pattern.choice([:number(0)])),
+    (Shape.tuple([]), Pattern.tuple([])),
+  )
+
+  (count, fits) = each((25_000, true), (140_000, false))
+  expect is_accepted(shape, [:choice(List.filled(count, alternative))]) == fits
+}

@@ -1,0 +1,3 @@
+// The definitions and lemmas that only the proofs in translate.stet use.
+
+part of translate
