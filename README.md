@@ -1,5 +1,5 @@
 # patterns
-Turns prioritised patterns over variants, tuples and ranges into a decision tree, and reports the rows that can never be chosen and concrete values that no row covers. A compiler can check match expressions with it, and an insurer can audit eligibility rules.
+Turns prioritised patterns over variants, tuples and ranges into a decision tree, and reports the rows that can never be chosen, the alternatives that do nothing, and concrete values that no row covers. A compiler can check match expressions with it, and an insurer can audit eligibility rules.
 
 Add it to your project with `stet add PATH/TO/THIS/FOLDER acme/patterns`, where `acme` is any scope that you like.
 
@@ -26,14 +26,14 @@ fn main() {
 demo/main.stet is a longer example, which also prints its tree.
 
 ## Shapes and patterns
-| Shape | Patterns for it, besides `:wildcard` |
+| Shape | Patterns for it, besides `:wildcard` and `:choice` |
 |-|-|
 | `:range(low, high)`, which includes both ends | `:number(n)`, `:range(low, high)` |
 | `:tuple(fields)` | `:tuple(fields)` |
 | `:variant([Case { name, fields }, …])` | `:case(name, fields)` |
 | `:named(name)` | Those of its definition |
 
-For "this or that", write a row for each. For a recursive shape, name it, and pass the definitions:
+For a recursive shape, name it, and pass the definitions:
 
 ```stet
 list = Shape.variant([Case { name: "nil" }, Case { name: "cons", fields: [:range(0, 9), :named("list")] }])
@@ -42,12 +42,28 @@ lists = analyse(:named("list"), [only_empty], Map.of_pairs([("list", list)]))
 Console.print("{lists.uncovered}")  // [cons(0, nil)]
 ```
 
+## Choices
+For "this or that", write `:choice(alternatives)`, which matches when any of them does. It can stand wherever a pattern can, also inside another choice, and needs at least one alternative.
+
+```stet
+ages = analyse(:range(0, 120), [
+  Row { pattern: :range(0, 17), outcome: "too young" },
+  Row { pattern: :choice([:range(18, 25), :number(16), :range(65, 120)]), outcome: "discount" },
+])
+Console.print("{ages.unused[0]}")  // in row 1, the alternative at [1] is unused
+```
+
+A value that selects a row *takes* the first alternative that matches it at each of the row's outermost choices, and likewise inside each alternative that it takes. An alternative is *unused* if no such value takes it, whether that's because of earlier rows, earlier alternatives or the shape. You can delete all those that are listed at once, and every value still selects the same row.
+
+A choice among numbers, ranges, wildcards, cases without fields and other such choices is tested as one set of numbers, so a row can have many large ones. Any other choice copies the rest of its row for each alternative, so several in one row take exponential work.
+
 ## What you get
-Rows and fields are numbered from 0. A *path* has the index of each field on the way to a part of a value, so `[]` is the whole value, and `[2, 0]` is the first field of its third.
+Rows and fields are numbered from 0. A *path* has the index of each field on the way to a part of a value, so `[]` is the whole value, and `[2, 0]` is the first field of its third. A *place* names a part of a pattern in the same way, but has the index of each alternative on the way too.
 
 | On the table | What it is |
 |-|-|
 | `unreachable` | The rows that no value selects. |
+| `unused` | The `row` and the `place` of each unused alternative, by row and then as written. It leaves out whatever is inside an unreachable row or another unused alternative. Each prints as a sentence. |
 | `uncovered` | Different values that match no row. It's empty only if there's no gap. It's a sample, so analyse again after you fill those. |
 | `select(inspect)`, `select_row(inspect)` | The outcome or the number of the first matching row, or none. `inspect` is given a path, and returns `:number(n)` or `:case(name)`. It may fail. It's only asked about parts that the value has, and about each at most once. |
 | `root()`, `node(number)`, `node_count()` | The tree, for generating code. Equal subtrees are one node. |
@@ -59,12 +75,12 @@ An analysis gives its whole answer, or fails. Each failure prints as a sentence.
 | Failure | When |
 |-|-|
 | `BadShape` | A name is undefined or only names itself, a range is backward, or a case is repeated. |
-| `BadPattern` | A pattern doesn't fit its shape. It has the row, the path and the fault. |
+| `BadPattern` | A pattern doesn't fit its shape, or a choice has no alternatives. It has the row, the path, the place and the fault. |
 | `TooMuchWork` | The analysis needs more than `max_steps`. |
-| `TooManyTests`, `TooDeep` | The rows look at 2,000 or more parts of one value, or a pattern or an example is more than 2,000 levels deep. These protect the stack. |
+| `TooManyTests`, `TooDeep` | The rows look at 2,000 or more parts of one value, or a pattern or an example is more than 2,000 levels deep. Each choice is a level. These protect the stack. |
 | `BadReading` | In `select`, `inspect` returned something that the shape doesn't allow. |
 
-Analysis can take exponential time. To change the limits, pass `limits: Limits { max_steps: 1_000_000, max_examples: 3 }`. The defaults are 100 million steps and 10 examples. In our measurements those steps took up to 4 seconds, and up to about 1 GB. But allow 40 bytes a step, which is 4 GB in all, and lower them if strangers write the tables. An example takes about a dozen steps for each of its pieces, and more if its cases have long names or come in many different sizes. Checking the shape and the patterns takes no steps, and only time and memory roughly in proportion to their size. 100,000 rows of different numbers took 0.2 seconds, and 200 overlapping rules on 8 columns took 2.
+Analysis can take exponential time. To change the limits, pass `limits: Limits { max_steps: 1_000_000, max_examples: 3 }`. The defaults are 100 million steps and 10 examples. In our measurements those steps took up to 4 seconds, and up to about 1 GB. But allow 40 bytes a step, which is 4 GB in all, and lower them if strangers write the tables. An example takes about a dozen steps for each of its pieces, and more if its cases have long names or come in many different sizes. Choices take steps too, and so does each index of each place in `unused`. Checking the shape and the patterns takes no steps, and only time and memory roughly in proportion to their size. 100,000 rows of different numbers took 0.2 seconds, and 200 overlapping rules on 8 columns took 2.
 
 ## What's proved
 For every shape, set of definitions and list of rows, if `analyse` returns a table:

@@ -27,7 +27,13 @@ fn rules() -> List<Row<Text>> {
       pattern: :tuple([:range(60, 70), :case("never_smoked", [])]),
       outcome: "senior discount",
     },
-    Row { pattern: :tuple([:wildcard, :case("smokes", [])]), outcome: "smoker's rate" },
+    Row {
+      pattern: :tuple([
+        :wildcard,
+        :choice([:case("smokes", []), :case("quit", [:range(10, 100)])]),
+      ]),
+      outcome: "smoker's rate",
+    },
   ]
 }
 
@@ -72,6 +78,7 @@ fn main() {
     Console.print("Row {row} is never chosen: {table.outcomes[row]}")
   }
 
+  for alternative in table.unused { Console.print("A choice can be shorter: {alternative}") }
   for value in table.uncovered { Console.print("No row covers {value}") }
   print_tree(table)
 
