@@ -20,7 +20,8 @@ import ./core/solve { Problem, Solution, decides, is_selected, stands_for }
 import ./core/tree {
   Tree, answer_from, branch_index, follow, has_one_branch, stays_in_domain, times_tested,
 }
-import ./core/watch { taken_ranges }
+import ./core/watch { are_watched, taken_ranges }
+import ./core/ways { Probe, Ways, rules_follow_ways }
 import ./shapes/choices
 import ./shapes/example { Gap }
 import ./shapes/meaning {
@@ -31,8 +32,8 @@ import ./shapes/positions { Position, Positions, Sample }
 import ./shapes/reading { number_for }
 import ./shapes/regions { Region, has_a_point, has_a_value, is_at_its_path, paths_differ }
 import ./shapes/schema { Kind, Schema, by_parts }
-import ./shapes/source { Source }
-import ./shapes/translate { Translator, Trial }
+import ./shapes/source { Source, fits_either }
+import ./shapes/translate { Translator, Trial, carries_over }
 
 // The values that a table is about: `:range(low, high)`, `:tuple(fields)`, `:variant(cases)`, or
 // `:named(name)` for one of the definitions.
@@ -216,8 +217,16 @@ fn problem_for<Outcome: Owned>(
 ) -> (Problem, List<List<Size>>) fails TooMuchWork | TooDeep {
   spec written = rows.map(row => row.pattern)
   spec schema = (old translator).schema
-  proved require translator.positions.are_in(schema)
+  proved require translator.is_sound()
     and every pattern in written { schema.source.fits(0, pattern) }
+  claim if succeeds {
+    translator.is_sound() and identical(translator.schema, schema)
+  }
+
+  claim if succeeds {
+    are_watched(result.0.rules, result.1, translator.choices.watches.size)
+  }
+
   claim if succeeds {
     is_problem_for(
       result.0,
@@ -228,7 +237,19 @@ fn problem_for<Outcome: Owned>(
 
   var rules = List<Rule>(), watched = List<List<Size>>()
   for index, row in rows {
-    translator.ways_for(index, row.pattern, edit budget).into_rules(index, edit rules, edit watched)
+    invariant translator.is_sound() and identical(translator.schema, schema)
+    invariant are_rules_so_far(rules, written[..index], translator)
+    invariant are_watched(rules, watched, translator.choices.watches.size)
+
+    spec (before, few) = (translator, rules)
+    ways = translator.ways_for(index, row.pattern, edit budget)
+    spec added = ways
+    ways.into_rules(index, edit rules, edit watched)
+    proof one_more_row(few, added, rules, written[..index + 1], before, translator)
+  }
+
+  prove are_rules_for(rules, written, schema, translator.positions, translator.sets) by {
+    are_all_rules(rules, written, translator)
   }
 
   domains = translator.positions.all.map(position => translator.schema.domain(position.shape))

@@ -89,6 +89,79 @@ proof fn means_the_same(source: Source, shape: Shape) {
 
   claim every pattern: Pattern {
     source.fits(0, pattern) == fits_shape(pattern, shape, source.definitions)
+  } by {
+    fits_either(source, 0, shape, pattern)
+  }
+}
+
+// The same as `are_rules_for`, while the translator may still add positions and sets.
+spec fn are_rules_so_far(rules: [Rule], written: [Pattern], translator: Translator) -> Bool {
+  (every rule in rules {
+    rule.row < written.size
+      and every condition in rule.conditions { translator.is_undecided(condition) }
+  })
+    and every trial: Trial {
+      if translator.admits(trial) {
+        first_match(rules, trial.probe.point, trial.probe.sets)
+            == first_matching(written, trial.value)
+          and every id: Size {
+            if looks_at(rules, trial.probe.point, id, trial.probe.sets) {
+              translator.part(id, trial) is not none
+            }
+          }
+      }
+    }
+}
+
+proof fn one_more_row(
+  few: [Rule],
+  ways: Ways,
+  more: [Rule],
+  written: [Pattern],
+  before: Translator,
+  after: Translator,
+) {
+  spec row = written.size - 1
+
+  require 0 <= row <= Size.max_items()
+    and are_rules_so_far(few, written[..row], before)
+    and after.follows(before)
+  require after.made(ways) and ways.are_added(Size(row), few, more)
+  require every trial: Trial {
+    if after.admits(trial) {
+      ways.hold(trial.probe) == matches(written[row], trial.value)
+        and after.stay_inside(ways, trial)
+    }
+  }
+
+  claim are_rules_so_far(more, written, after)
+
+  carries_over(before, after, ways)
+  prove every trial: Trial {
+    if after.admits(trial) {
+      first_match(more, trial.probe.point, trial.probe.sets) == first_matching(written, trial.value)
+        and every id: Size {
+          if looks_at(more, trial.probe.point, id, trial.probe.sets) {
+            after.part(id, trial) is not none
+          }
+        }
+    }
+  } by {
+    rules_follow_ways(ways, Size(row), few, more, trial.probe)
+  }
+}
+
+proof fn are_all_rules(rules: [Rule], written: [Pattern], translator: Translator) {
+  require are_rules_so_far(rules, written, translator)
+  claim are_rules_for(rules, written, translator.schema, translator.positions, translator.sets)
+
+  prove every sample: Sample {
+    if translator.positions.encode(translator.schema, sample) {
+      translator.admits(Trial {
+        value: sample.value,
+        probe: Probe { point: sample.point, sets: translator.sets },
+      })
+    }
   }
 }
 

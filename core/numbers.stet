@@ -34,7 +34,14 @@ pub fn NumberSet.of(take ranges: List<Range>) -> NumberSet {
 
   ranges.sort_by_int(range => range.low)
   var merged = List<Range>()
-  for range in ranges {
+  for at, range in ranges {
+    invariant are_apart(merged)
+    invariant if merged.last() is some(last) {
+      every later in ranges[at..] { last.low <= later.low }
+    }
+
+    invariant every number: Int { is_among(number, merged) == is_among(number, ranges[..at]) }
+
     if edit merged.last() is some(last) and (range.low <= last.high or range.low - 1 == last.high) {
       last = Range { low: last.low, high: max(last.high, range.high) }
     } else {
@@ -47,6 +54,12 @@ pub fn NumberSet.of(take ranges: List<Range>) -> NumberSet {
 
 // Returns those of the set's ranges that overlap this one.
 pub fn NumberSet.touching(self, range: Range) -> [Range] {
+  claim every it: Range {
+    result.has(it) == (@ranges.has(it) and it.low <= range.high and range.low <= it.high)
+  }
+
+  claim if @fills(range) { result.size == 1 }
+
   rest = @ranges[@ranges.partition_point(it => it.high < range.low)..]
   rest[..rest.partition_point(it => it.low <= range.high)]
 }

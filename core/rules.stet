@@ -115,6 +115,10 @@ pub spec fn first_match(rules: [Rule], point: [Int], sets: [NumberSet]) -> Size?
   if matches(first, point, sets) { first.row } else { first_match(rules[1..], point, sets) }
 }
 
+pub spec fn first_index(rules: [Rule], point: [Int], sets: [NumberSet]) -> Int? {
+  rules.find_where(rule => matches(rule, point, sets))
+}
+
 // Whether testing the conditions in order, until one fails, looks at the number at `position`.
 pub spec fn gets_to(
   conditions: [Condition],
@@ -262,6 +266,13 @@ pub spec fn is_open(condition: Condition, position: Int, range: Range, sets: [Nu
 pub proof fn first_match_of_joined(a: [Rule], b: [Rule], point: [Int], sets: [NumberSet]) {
   claim first_match(a + b, point, sets)
     == (first_match(a, point, sets) else first_match(b, point, sets))
+}
+
+pub proof fn first_match_is_found(rules: [Rule], point: [Int], sets: [NumberSet]) {
+  claim first_match(rules, point, sets)
+    == if first_index(rules, point, sets) is some(at) { some(rules[at].row) } else { none }
+
+  if rules.size > 0 { first_match_is_found(rules[1..], point, sets) }
 }
 
 // Leaving out conditions that hold doesn't bring a rule to any new position.

@@ -2,7 +2,10 @@
 
 import ./budget { Budget, TooMuchWork }
 import ./numbers { NumberSet }
-import ./rules { Condition, Rule, all_hold, gets_to }
+import ./rules {
+  Condition, Rule, all_hold, first_match, first_match_is_found, first_match_of_joined, gets_to,
+  holds, looks_at,
+}
 
 // In memory, a way and each thing that it holds are worth about this many steps.
 const steps_per_way = 4
@@ -13,16 +16,23 @@ pub data Way { conditions: List<Condition> = [], watches: List<Size> = [] }
 // A point takes the first way whose conditions all hold.
 pub type Ways { pub readonly all: List<Way> }
 
-pub spec fn Ways.hold(self, point: [Int], sets: [NumberSet]) -> Bool {
-  any way in @all { all_hold(way.conditions, point, sets) }
+// A point, and the sets that the conditions refer to.
+pub spec data Probe { point: List<Int>, sets: List<NumberSet> }
+
+pub spec fn Ways.hold(self, probe: Probe) -> Bool {
+  any way in @all { all_hold(way.conditions, probe.point, probe.sets) }
 }
 
-pub spec fn Ways.look_at(self, point: [Int], position: Int, sets: [NumberSet]) -> Bool {
-  any way in @all { gets_to(way.conditions, point, position, sets) }
+pub spec fn Ways.look_at(self, probe: Probe, position: Int) -> Bool {
+  any way in @all { gets_to(way.conditions, probe.point, position, probe.sets) }
 }
 
 pub spec fn Ways.have(self, condition: Condition) -> Bool {
   any way in @all { way.conditions.has(condition) }
+}
+
+pub spec fn Ways.have_watch(self, watch: Size) -> Bool {
+  any way in @all { way.watches.has(watch) }
 }
 
 pub fn Ways.for_every_point() -> Ways { Ways { all: [Way {}] } }
@@ -31,11 +41,54 @@ pub fn Ways.for_no_point() -> Ways { Ways { all: [] } }
 pub fn Ways.is_empty(self) -> Bool { @all.is_empty() }
 
 pub fn Ways.add_condition(edit self, condition: Condition, edit budget: Budget) fails TooMuchWork {
+  claim if succeeds {
+    every probe: Probe {
+      @hold(probe) == ((old self).hold(probe) and holds(condition, probe.point, probe.sets))
+    }
+  }
+
+  claim if succeeds {
+    every probe: Probe {
+      every position: Size {
+        if @look_at(probe, position) {
+          (old self).look_at(probe, position)
+            or ((old self).hold(probe) and position == condition.position)
+        }
+      }
+    }
+  }
+
+  claim if succeeds {
+    (every other: Condition {
+      if @have(other) { (old self).have(other) or other == condition }
+    })
+      and every watch: Size {
+        if @have_watch(watch) { (old self).have_watch(watch) }
+      }
+  }
+
   @pay_for_item(edit budget)
   for edit way in @all { way.conditions.push(condition) }
 }
 
 pub fn Ways.add_watch(edit self, watch: Size, edit budget: Budget) fails TooMuchWork {
+  claim if succeeds {
+    every probe: Probe {
+      @hold(probe) == (old self).hold(probe) and every position: Size {
+        @look_at(probe, position) == (old self).look_at(probe, position)
+      }
+    }
+  }
+
+  claim if succeeds {
+    (every condition: Condition {
+      if @have(condition) { (old self).have(condition) }
+    })
+      and every other: Size {
+        if @have_watch(other) { (old self).have_watch(other) or other == watch }
+      }
+  }
+
   @pay_for_item(edit budget)
   for edit way in @all { way.watches.push(watch) }
 }
@@ -54,6 +107,27 @@ pub fn Ways.copied(self, edit budget: Budget) -> Ways fails TooMuchWork {
 }
 
 pub fn Ways.append(edit self, take later: Ways, edit budget: Budget) fails TooMuchWork {
+  claim if succeeds {
+    every probe: Probe {
+      @hold(probe) == ((old self).hold(probe) or (old later).hold(probe)) and every position: Size {
+        if @look_at(probe, position) {
+          (old self).look_at(probe, position) or (old later).look_at(probe, position)
+        }
+      }
+    }
+  }
+
+  claim if succeeds {
+    (every condition: Condition {
+      if @have(condition) { (old self).have(condition) or (old later).have(condition) }
+    })
+      and every watch: Size {
+        if @have_watch(watch) {
+          (old self).have_watch(watch) or (old later).have_watch(watch)
+        }
+      }
+  }
+
   budget.spend(later.all.size)
   @all.append(take later.all)
 }
@@ -65,8 +139,39 @@ pub fn Ways.into_rules(
   edit rules: List<Rule>,
   edit watched: List<List<Size>>,
 ) {
+  claim (old self).are_added(row, old rules, rules)
+  claim watched == old watched + (old @all).map(way => way.watches)
+
   for way in take @all {
     rules.push(Rule { row, conditions: Frozen.of(take way.conditions) })
     watched.push(take way.watches)
   }
+}
+
+// Whether `more` is `few` and then a rule for each way.
+pub spec fn Ways.are_added(self, row: Size, few: [Rule], more: [Rule]) -> Bool {
+  more.size == few.size + @all.size and few.is_prefix_of(more) and every at, way in @all {
+    more[few.size + at].row == row and more[few.size + at].conditions == way.conditions
+  }
+}
+
+pub proof fn rules_follow_ways(ways: Ways, row: Size, few: [Rule], more: [Rule], probe: Probe) {
+  require ways.are_added(row, few, more)
+  claim first_match(more, probe.point, probe.sets)
+    == (first_match(few, probe.point, probe.sets)
+      else if ways.hold(probe) { some(row) } else { none })
+  claim every position: Size {
+    if looks_at(more, probe.point, position, probe.sets) {
+      looks_at(few, probe.point, position, probe.sets) or ways.look_at(probe, position)
+    }
+  }
+
+  spec added = more[few.size..]
+  prove more == few + added
+  prove every at, way in ways.all {
+    added[at].row == row and added[at].conditions == way.conditions
+  }
+
+  first_match_of_joined(few, added, probe.point, probe.sets)
+  first_match_is_found(added, probe.point, probe.sets)
 }

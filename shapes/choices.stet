@@ -1,12 +1,15 @@
 // Records the alternatives of a table's choices, and lists those that no value takes.
 
 import ../core/budget { Budget, TooMuchWork }
-import ../core/numbers { NumberSet }
+import ../core/numbers { NumberSet, is_among }
 import ../core/rules { Range }
 import ../core/watch { Watch }
-import ./flat { every_number, range_of }
+import ./example { Value }
+import ./flat { every_number, looks_flat, range_of }
+import ./meaning { matches }
 import ./pattern { Pattern, max_nesting }
-import ./schema { Kind }
+import ./schema { Schema }
+import ./source { patterns_of_kind }
 
 // In memory, each of these is worth about this many steps of building the tree. An entry in the
 // list also takes one for each index in its place.
@@ -28,10 +31,10 @@ pub data Outer { row: Size, alternative: Size? = none, depth: Size = 0 }
 
 // Where a choice is. `fields` leads to it from what it's inside, since a whole place for each would
 // multiply a pattern's size by its depth.
-pub data Site { outer: Outer, fields: List<Int> }
+pub data Site { outer: Outer, fields: List<Int>, depth: Size }
 
 pub fn Site.inside(self, alternative: Size) -> Outer {
-  Outer { row: @outer.row, alternative, depth: @outer.depth + @fields.size }
+  Outer { row: @outer.row, alternative, depth: @depth }
 }
 
 // A value takes an alternative when its point takes one of these ranges of this watch.
@@ -39,6 +42,27 @@ data Alternative { site: Frozen<Site>, index: Size, watch: Size, ranges: Range }
 
 // The alternatives are in the order that they're written in.
 pub type Choices { pub readonly watches: List<Watch> = [], alternatives: List<Alternative> = [] }
+
+pub spec fn Choices.are_valid(self, position_count: Int) -> Bool {
+  (every watch in @watches { watch.position < position_count })
+    and (every alternative in @alternatives { alternative.watch < @watches.size })
+    and are_linked(@alternatives)
+}
+
+spec fn are_linked(alternatives: [Alternative]) -> Bool {
+  every id, alternative in alternatives { is_known(alternative.site.outer, alternatives[..id]) }
+}
+
+spec fn is_known(outer: Outer, alternatives: [Alternative]) -> Bool {
+  if outer.alternative is some(id) { id < alternatives.size }
+}
+
+pub spec fn Choices.know(self, outer: Outer) -> Bool { is_known(outer, @alternatives) }
+
+// Whether they only add to the earlier ones.
+pub spec fn Choices.follow(self, earlier: Choices) -> Bool {
+  earlier.watches.is_prefix_of(@watches) and earlier.alternatives.is_prefix_of(@alternatives)
+}
 
 pub fn Choices.new() -> Choices { Choices {} }
 
@@ -50,6 +74,17 @@ pub fn Choices.add_single(
   position: Size,
   edit budget: Budget,
 ) -> (Size, Size) fails TooMuchWork {
+  proved require @know(site.outer)
+  claim if succeeds {
+    @follow(old self) and @know(site.inside(result.0)) and result.1 < @watches.size
+  }
+
+  claim if succeeds {
+    every count: Size {
+      if (old self).are_valid(count) and position < count { @are_valid(count) }
+    }
+  }
+
   budget.spend(steps_per_alternative + steps_per_watch)
   (id, watch) = (@alternatives.size, @watches.size)
   @alternatives.push(Alternative { site, index, watch, ranges: Range { low: 0, high: 0 } })
@@ -61,23 +96,58 @@ pub fn Choices.add_single(
 pub fn Choices.add_flat(
   edit self,
   site: Frozen<Site>,
-  kind: Kind,
+  schema: Schema,
+  shape: Size,
   position: Size,
   patterns: [Pattern],
   edit budget: Budget,
 ) -> Size fails TooMuchWork | TooDeep {
+  proved require are_flat(patterns, schema, shape) and @know(site.outer)
+  claim if succeeds { @follow(old self) and result < @watches.size }
+  claim if succeeds {
+    every count: Size {
+      if (old self).are_valid(count) and position < count { @are_valid(count) }
+    }
+  }
+
+  claim if succeeds {
+    adds_matches([], @watches[result].ranges, patterns, schema, shape)
+  }
+
   budget.spend(steps_per_watch)
   watch = @watches.size
   var ranges = List<Range>()
-  add_ranges(site, kind, watch, patterns, edit @alternatives, edit ranges, edit budget)
+  add_ranges(site, schema, shape, watch, patterns, edit @alternatives, edit ranges, edit budget)
   @watches.push(Watch { position, ranges })
   watch
+}
+
+pub spec fn are_flat(patterns: [Pattern], schema: Schema, shape: Size) -> Bool {
+  shape < schema.kinds.size
+    and every pattern in patterns { looks_flat(pattern) and schema.source.fits(shape, pattern) }
+}
+
+// Whether `more` has the numbers of `few`, and those of the parts that match one of the patterns.
+pub spec fn adds_matches(
+  few: [Range],
+  more: [Range],
+  patterns: [Pattern],
+  schema: Schema,
+  shape: Size,
+) -> Bool {
+  every part: Value {
+    if schema.source.has(shape, part) and schema.kinds.get(shape)?.number_of(part) is some(number) {
+      is_among(number, more)
+        == (is_among(number, few) or any pattern in patterns { matches(pattern, part) })
+    }
+  }
 }
 
 // An alternative has one range, unless it's a choice, which has those of its own alternatives.
 fn add_ranges(
   site: Frozen<Site>,
-  kind: Kind,
+  schema: Schema,
+  shape: Size,
   watch: Size,
   patterns: [Pattern],
   edit alternatives: List<Alternative>,
@@ -85,17 +155,44 @@ fn add_ranges(
   edit budget: Budget,
 ) fails TooMuchWork | TooDeep {
   max_depth max_nesting
+  proved require are_flat(patterns, schema, shape) and is_known(site.outer, alternatives)
+  claim if succeeds {
+    (old ranges).is_prefix_of(ranges)
+      and ranges.size >= (old ranges).size + patterns.size
+      and (old alternatives).is_prefix_of(alternatives)
+      and every id in (old alternatives).size..alternatives.size { alternatives[id].watch == watch }
+  }
+
+  claim if succeeds and are_linked(old alternatives) { are_linked(alternatives) }
+  claim if succeeds { adds_matches(old ranges, ranges, patterns, schema, shape) }
 
   for index, pattern in patterns {
+    invariant (old ranges).is_prefix_of(ranges)
+      and ranges.size >= (old ranges).size + index
+      and (old alternatives).is_prefix_of(alternatives)
+      and every id in (old alternatives).size..alternatives.size { alternatives[id].watch == watch }
+    invariant if are_linked(old alternatives) { are_linked(alternatives) }
+    invariant adds_matches(old ranges, ranges, patterns[..index], schema, shape)
+
+    proof patterns_of_kind(schema.source, schema.kinds[shape], shape, pattern)
     budget.spend(steps_per_alternative)
     (id, low) = (alternatives.size, ranges.size)
     alternatives.push(Alternative { site, index, watch, ranges: Range { low, high: low } })
     if pattern is :choice(inner) {
-      inner_site = Frozen.of(Site { outer: site.inside(id), fields: [] })
-      add_ranges(inner_site, kind, watch, inner, edit alternatives, edit ranges, edit budget)
+      inner_site = Frozen.of(Site { outer: site.inside(id), fields: [], depth: site.depth })
+      add_ranges(
+        inner_site,
+        schema,
+        shape,
+        watch,
+        inner,
+        edit alternatives,
+        edit ranges,
+        edit budget,
+      )
       alternatives[id].ranges = Range { low, high: ranges.size - 1 }
     } else {
-      ranges.push(range_of(kind, pattern))
+      ranges.push(range_of(schema, shape, pattern))
     }
   }
 }
@@ -108,6 +205,8 @@ pub fn Choices.unused(
   unreachable: [Size],
   edit budget: Budget,
 ) -> List<Unused> fails TooMuchWork | TooDeep {
+  proved require taken.size == @watches.size and any count: Size { @are_valid(count) }
+
   hidden_rows = Set.of(unreachable)
   var unused = List<Unused>()
   for id, alternative in @alternatives {
@@ -128,10 +227,15 @@ pub fn Choices.unused(
   unused
 }
 
-fn Alternative.is_used(self, taken: [NumberSet]) -> Bool { taken[@watch].overlaps(@ranges) }
+fn Alternative.is_used(self, taken: [NumberSet]) -> Bool {
+  proved require @watch < taken.size
+
+  taken[@watch].overlaps(@ranges)
+}
 
 fn Choices.place_of(self, id: Size) -> List<Int> fails TooDeep {
   max_depth max_nesting
+  proved require id < @alternatives.size and are_linked(@alternatives)
 
   Alternative { site, index, .. } = @alternatives[id]
   var place = if site.outer.alternative is some(outer) { @place_of(outer) } else { List<Int>() }

@@ -3,13 +3,26 @@
 
 import ../core/budget { Budget, TooMuchWork }
 import ../core/rules { Range }
+import ./example { Value }
+import ./meaning { matches }
 import ./pattern { Pattern, max_nesting }
-import ./schema { Kind }
+import ./schema { Schema, by_parts }
+import ./source { patterns_of_kind }
 
 pub const every_number = Range { low: Int.min_value(), high: Int.max_value() }
 
+pub spec fn looks_flat(pattern: Pattern) -> Bool {
+  match pattern {
+    :wildcard | :number(_) | :range(_, _) => true
+    :case(_, fields) => fields.size == 0
+    :tuple(_) => false
+    :choice(alternatives) => every alternative in alternatives { looks_flat(alternative) }
+  }
+}
+
 pub fn is_flat(pattern: Pattern, edit budget: Budget) -> Bool fails TooMuchWork | TooDeep {
   max_depth max_nesting
+  claim if succeeds { result == looks_flat(pattern) }
 
   budget.spend(1)
   match pattern {
@@ -27,8 +40,19 @@ pub fn is_flat(pattern: Pattern, edit budget: Budget) -> Bool fails TooMuchWork 
 }
 
 // Returns the numbers of a flat choice's alternative, which mustn't be a choice itself.
-pub fn range_of(kind: Kind, pattern: Pattern) -> Range {
-  match (kind, pattern) {
+pub fn range_of(schema: Schema, shape: Size, pattern: Pattern) -> Range {
+  proved require shape < schema.kinds.size and schema.source.fits(shape, pattern)
+  proved require looks_flat(pattern) and pattern is not :choice(_)
+  claim every part: Value {
+    if schema.source.has(shape, part) and schema.kinds[shape].number_of(part) is some(number) {
+      matches(pattern, part) == (result.low <= number <= result.high)
+    }
+  } by {
+    by_parts(schema, shape, part)
+  }
+
+  proof patterns_of_kind(schema.source, schema.kinds[shape], shape, pattern)
+  match (schema.kinds[shape], pattern) {
     (_, :wildcard) => every_number
     (_, :number(number)) => Range { low: number, high: number }
     (_, :range(low, high)) => Range { low, high }

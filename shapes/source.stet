@@ -90,6 +90,28 @@ pub proof fn patterns_of_kind(source: Source, kind: Kind, id: Int, pattern: Patt
           source.fits_all(ids, fields) == fit_shapes(fields, shapes, source.definitions)
         }
       }
+    } by {
+      prove every index, field in fields {
+        if index < ids.size {
+          source.fits(ids[index], field) == fits_shape(field, shapes[index], source.definitions)
+        }
+      } by {
+        fits_either(source, ids[index], shapes[index], field)
+      }
+    }
+  }
+}
+
+// A pattern fits a name just when it fits what the name stands for.
+pub proof fn fits_either(source: Source, id: Size, shape: Shape, pattern: Pattern) {
+  require source.stands_for(id, shape)
+  claim source.fits(id, pattern) == fits_shape(pattern, shape, source.definitions)
+
+  if pattern is :choice(alternatives) {
+    prove every it in alternatives {
+      source.fits(id, it) == fits_shape(it, shape, source.definitions)
+    } by {
+      fits_either(source, id, shape, it)
     }
   }
 }

@@ -5,14 +5,15 @@ part translate_proofs
 import ../core/budget { Budget, TooMuchWork }
 import ../core/numbers { NumberSet }
 import ../core/rules { Condition, Range }
-import ../core/ways { Ways }
-import ./choices { Choices, Outer, Site }
+import ../core/ways { Probe, Ways }
+import ./choices { Choices, Outer, Site, are_flat }
 import ./example { Value }
 import ./flat { is_flat }
 import ./meaning { fields_of, matches }
 import ./pattern { Pattern, max_nesting }
 import ./positions { Field, Positions, Sample }
-import ./schema { Kind, Schema }
+import ./schema { Kind, Schema, by_parts }
+import ./source { patterns_of_kind }
 
 // The deepest pattern has to fit on the stack in JavaScript and Wasm. So the recursion keeps its
 // state here, and is inlined into one small call for each level.
@@ -29,18 +30,18 @@ pub data Translator {
 // Returns the ways in which a value can match a pattern that has been checked.
 pub fn Translator.ways_for(edit self, row: Size, pattern: Pattern, edit budget: Budget) -> Ways
     fails TooMuchWork | TooDeep {
-  proved require @positions.are_in(@schema) and @schema.source.fits(0, pattern)
-  claim if succeeds { @positions.are_in(@schema) and @follows(old self) }
+  proved require @is_sound() and @schema.source.fits(0, pattern)
+  claim if succeeds { @is_sound() and @follows(old self) }
   claim if succeeds {
     every trial: Trial {
       if @admits(trial) {
-        trial.passes(result) == matches(pattern, trial.value) and @stay_inside(result, trial)
+        result.hold(trial.probe) == matches(pattern, trial.value) and @stay_inside(result, trial)
       }
     }
   }
 
   // A condition that the shape alone decides would only make the tree split for nothing.
-  claim if succeeds { @are_undecided(result) }
+  claim if succeeds { @made(result) }
 
   @ways = Ways.for_every_point()
   @add_pattern(0, Outer { row }, pattern, edit budget)
@@ -60,7 +61,18 @@ fn Translator.add_pattern(
   edit budget: Budget,
 ) fails TooMuchWork | TooDeep {
   max_depth max_nesting
+  proved require @can_read(position, outer)
+  proved require @fits(position, pattern)
+  claim if succeeds { @is_sound() and @follows(old self) }
+  claim if succeeds {
+    every trial: Trial {
+      @narrows(old self, position, trial, @part_matches(position, [pattern], trial))
+    }
+  } by {
+    has_its_number(self, position, trial)
+  }
 
+  proof patterns_of_kind(@schema.source, @kind(position), @positions.all[position].shape, pattern)
   match pattern {
     :wildcard => {}
     :number(number) => @add_between(position, number, number, edit budget)
@@ -81,6 +93,23 @@ fn Translator.add_pattern(
 // Asks for this case, and returns its number.
 fn Translator.add_case(edit self, position: Size, name: Str, edit budget: Budget) -> Size
     fails TooMuchWork {
+  proved require @is_sound() and position < @positions.all.size
+  proved require @kind(position) is :variant(variant) and variant.numbers.has(name)
+  claim if succeeds {
+    @is_sound() and identical(self, Translator { ..old self, ways: @ways })
+  }
+
+  claim if succeeds {
+    @kind(position) is :variant(it) and it.numbers.get(name) == result
+  }
+
+  claim if succeeds { @ways.all.size == 0 or @kind(position).allows(result) }
+  claim if succeeds {
+    every trial: Trial {
+      @narrows(old self, position, trial, trial.probe.point.get(position) == result)
+    }
+  }
+
   :variant(variant) =
     @schema.kinds[@positions.all[position].shape] else panic("the pattern has been checked")
   number = variant.numbers.get(name) else panic("the pattern has been checked")
@@ -96,13 +125,44 @@ inline fn Translator.add_fields(
   fields: [Pattern],
   edit budget: Budget,
 ) fails TooMuchWork | TooDeep {
+  proved require @can_read(position, outer)
+  proved require @schema.source.fits_all(@kind(position).fields(case), fields)
+  proved require @ways.all.size == 0 or @kind(position).allows(case)
+  claim if succeeds { @is_sound() and @follows(old self) }
+  claim if succeeds {
+    every trial: Trial { @narrows_fields(old self, position, case, fields, trial) }
+  }
+
   for index, field in fields {
+    invariant @is_sound() and @follows(old self)
+    invariant @ways.all.size == 0 or (old self).kind(position).allows(case)
+    invariant every trial: Trial {
+      @narrows_fields(old self, position, case, fields[..index], trial)
+    }
+
     // There are no positions inside a case that has no values.
     if @ways.is_empty() { return }
-    if field is :wildcard { continue }
+    if field is :wildcard {
+      prove every trial: Trial {
+        @narrows_fields(old self, position, case, fields[..index + 1], trial)
+      } by {
+        has_its_number(old self, position, trial)
+        carries_over(old self, self, @ways)
+      }
 
+      continue
+    }
+
+    spec before = self
     inner = @positions.add(@schema, Field { parent: position, case, index }, edit budget)
+    spec middle = self
+    proof carries_over(before, middle, @ways)
     @add_pattern(inner, outer, field, edit budget)
+    prove every trial: Trial {
+      @narrows_fields(old self, position, case, fields[..index + 1], trial)
+    } by {
+      next_field(old self, before, middle, self, position, inner, case, fields, index, trial)
+    }
   }
 }
 
@@ -114,12 +174,36 @@ inline fn Translator.add_alternatives(
   alternatives: [Pattern],
   edit budget: Budget,
 ) fails TooMuchWork | TooDeep {
+  proved require @can_read(position, outer)
+  proved require every it in alternatives { @fits(position, it) }
+  claim if succeeds { @is_sound() and @follows(old self) }
+  claim if succeeds {
+    every trial: Trial {
+      @narrows(old self, position, trial, @part_matches(position, alternatives, trial))
+    }
+  }
+
   site = @site(position, outer, edit budget)
   before = @take_ways()
   var after = Ways.for_no_point()
   for index, alternative in alternatives {
+    invariant @is_sound() and @follows(old self) and @made(after)
+    invariant every trial: Trial {
+      Translator { ..self, ways: after }.narrows(
+        old self,
+        position,
+        trial,
+        (old self).part_matches(position, alternatives[..index], trial),
+      )
+    }
+
+    spec earlier = self
+    proof carries_over(old self, self, before)
     inside = @start_alternative(position, site, index, before, edit budget)
+    spec middle = self
     @add_pattern(position, inside, alternative, edit budget)
+    proof carries_over(earlier, self, after)
+    proof carries_over(old self, middle, before)
     after.append(@take_ways(), edit budget)
   }
 
@@ -134,6 +218,19 @@ fn Translator.start_alternative(
   before: Ways,
   edit budget: Budget,
 ) -> Outer fails TooMuchWork {
+  proved require @is_sound()
+    and position < @positions.all.size
+    and @made(before)
+    and @choices.know(site.outer)
+  claim if succeeds {
+    @is_sound() and @follows(old self) and @choices.know(result) and result.depth == site.depth
+  }
+
+  claim if succeeds {
+    identical(self, Translator { ..old self, ways: @ways, choices: @choices })
+      and are_alike(@ways, before)
+  }
+
   (id, watch) = @choices.add_single(site, index, position, edit budget)
   @ways = before.copied(edit budget)
   @ways.add_watch(watch, edit budget)
@@ -148,25 +245,54 @@ fn Translator.add_flat_choice(
   alternatives: [Pattern],
   edit budget: Budget,
 ) fails TooMuchWork | TooDeep {
+  proved require @can_read(position, outer)
+  proved require are_flat(alternatives, @schema, @positions.all[position].shape)
+  claim if succeeds { @is_sound() and @follows(old self) }
+  claim if succeeds {
+    every trial: Trial {
+      @narrows(old self, position, trial, @part_matches(position, alternatives, trial))
+    }
+  }
+
   shape = @positions.all[position].shape
   site = @site(position, outer, edit budget)
-  watch = @choices.add_flat(site, @schema.kinds[shape], position, alternatives, edit budget)
+  watch = @choices.add_flat(site, @schema, shape, position, alternatives, edit budget)
   @ways.add_watch(watch, edit budget)
   @add_set(position, NumberSet.of(@choices.watches[watch].ranges), edit budget)
 }
 
 fn Translator.site(self, position: Size, outer: Outer, edit budget: Budget) -> Frozen<Site>
     fails TooMuchWork {
-  fields = @positions.all[position].path[outer.depth..]
+  proved require @can_read(position, outer)
+
+  path = @positions.all[position].path
+  fields = path[outer.depth..]
   budget.spend(fields.size)
-  Frozen.of(Site { outer, fields })
+  Frozen.of(Site { outer, fields, depth: path.size })
 }
 
 // Asks for a number from low to high at this position. That leaves no way if it can't have one, and
 // needs no condition if it can't have any other.
 fn Translator.add_between(edit self, position: Size, low: Int, high: Int, edit budget: Budget)
     fails TooMuchWork {
-  proved require low <= high
+  proved require low <= high and @is_sound() and position < @positions.all.size
+  claim if succeeds {
+    @is_sound() and identical(self, Translator { ..old self, ways: @ways })
+  }
+
+  claim if succeeds and @ways.all.size > 0 and low == high { @kind(position).allows(low) }
+  claim if succeeds {
+    every trial: Trial {
+      @narrows(
+        old self,
+        position,
+        trial,
+        trial.probe.point.get(position) is some(number) and low <= number <= high,
+      )
+    }
+  } by {
+    has_its_number(old self, position, trial)
+  }
 
   range = Range { low, high }
   domain = @schema.domain(@positions.all[position].shape)
@@ -179,6 +305,26 @@ fn Translator.add_between(edit self, position: Size, low: Int, high: Int, edit b
 
 fn Translator.add_set(edit self, position: Size, take set: NumberSet, edit budget: Budget)
     fails TooMuchWork {
+  proved require @is_sound() and position < @positions.all.size
+  claim if succeeds {
+    @is_sound()
+      and @follows(old self)
+      and identical(self, Translator { ..old self, ways: @ways, sets: @sets })
+  }
+
+  claim if succeeds {
+    every trial: Trial {
+      @narrows(
+        old self,
+        position,
+        trial,
+        trial.probe.point.get(position) is some(number) and (old set).has(number),
+      )
+    }
+  } by {
+    has_its_number(old self, position, trial)
+  }
+
   domain = @schema.domain(@positions.all[position].shape)
   if not set.overlaps(domain) {
     @ways = Ways.for_no_point()
@@ -189,13 +335,15 @@ fn Translator.add_set(edit self, position: Size, take set: NumberSet, edit budge
 }
 
 // A value and a point that may stand for it, with the sets that the finished table has.
-pub spec data Trial { value: Value, point: List<Int>, sets: List<NumberSet> }
-
-pub spec fn Trial.sample(self) -> Sample { Sample { value: @value, point: @point } }
-pub spec fn Trial.passes(self, ways: Ways) -> Bool { ways.hold(@point, @sets) }
+pub spec data Trial { value: Value, probe: Probe }
 
 pub spec fn Translator.admits(self, trial: Trial) -> Bool {
-  @positions.encode(@schema, trial.sample()) and @sets.is_prefix_of(trial.sets)
+  @positions.encode(@schema, Sample { value: trial.value, point: trial.probe.point })
+    and @sets.is_prefix_of(trial.probe.sets)
+}
+
+pub spec fn Translator.is_sound(self) -> Bool {
+  @positions.are_in(@schema) and @choices.are_valid(@positions.all.size) and @made(@ways)
 }
 
 // Whether it has only added to what was there.
@@ -203,12 +351,13 @@ pub spec fn Translator.follows(self, earlier: Translator) -> Bool {
   identical(@schema, earlier.schema)
     and earlier.positions.all.is_prefix_of(@positions.all)
     and earlier.sets.is_prefix_of(@sets)
+    and @choices.follow(earlier.choices)
 }
 
 // Whether testing the conditions in order only looks at parts that the value has.
 pub spec fn Translator.stay_inside(self, ways: Ways, trial: Trial) -> Bool {
   every id: Size {
-    if ways.look_at(trial.point, id, trial.sets) { @part(id, trial) is not none }
+    if ways.look_at(trial.probe, id) { @part(id, trial) is not none }
   }
 }
 
@@ -216,10 +365,14 @@ pub spec fn Translator.part(self, id: Int, trial: Trial) -> Value? {
   @positions.part(@schema, id, trial.value)
 }
 
-pub spec fn Translator.are_undecided(self, ways: Ways) -> Bool {
-  every condition: Condition {
+// Whether the ways only have undecided conditions, and watches that exist.
+pub spec fn Translator.made(self, ways: Ways) -> Bool {
+  (every condition: Condition {
     if ways.have(condition) { @is_undecided(condition) }
-  }
+  })
+    and every watch: Size {
+      if ways.have_watch(watch) { watch < @choices.watches.size }
+    }
 }
 
 // Whether the condition holds for some of the numbers that its position can have, but not for all.
