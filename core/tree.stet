@@ -157,6 +157,34 @@ pub proof fn reaches_a_leaf(nodes: [Node], domains: [Range], id: Int, point: [In
   }
 }
 
+// A number that isn't tested on the way makes no difference.
+pub proof fn ignores_untested(
+  nodes: [Node],
+  domains: [Range],
+  id: Int,
+  point: [Int],
+  position: Int,
+  number: Int,
+) {
+  require is_well_formed(nodes, domains) and is_inside(point, domains)
+  require 0 <= position < point.size and times_tested(nodes, id, point, position) == 0
+
+  spec moved = point.with_item_at(position, number)
+  claim answer_from(nodes, id, moved) == answer_from(nodes, id, point)
+  claim every other: Size {
+    times_tested(nodes, id, moved, other) == times_tested(nodes, id, point, other)
+  }
+
+  decreases max(id, 0)
+
+  if nodes.get(id) is some(:test(tested, branches)) and point.get(tested) is some(found) {
+    finds_a_branch(branches, domains[tested], found)
+    if branch_index(branches, found) is some(index) and branches[index].next < id {
+      ignores_untested(nodes, domains, branches[index].next, point, position, number)
+    }
+  }
+}
+
 // A test has more than one number to tell apart, and its branches have no others.
 pub proof fn stays_in_domain(branches: [Branch], domain: Range) {
   require tiles(branches.map(branch => branch.range), domain) and branches.size >= 2
