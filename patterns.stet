@@ -32,6 +32,7 @@ import ./shapes/positions { Position, Positions, Sample }
 import ./shapes/reading { number_for }
 import ./shapes/regions { Region, has_a_point, has_a_value, is_at_its_path, paths_differ }
 import ./shapes/schema { Kind, Schema, by_parts }
+import ./shapes/spots
 import ./shapes/source { Source, fits_either }
 import ./shapes/translate { Translator, Trial, carries_over }
 

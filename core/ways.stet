@@ -3,9 +3,10 @@
 import ./budget { Budget, TooMuchWork }
 import ./numbers { NumberSet }
 import ./rules {
-  Condition, Rule, all_hold, first_match, first_match_is_found, first_match_of_joined, gets_to,
-  holds, looks_at,
+  Condition, Rule, all_hold, first_index, first_match, first_match_is_found, first_match_of_joined,
+  gets_to, holds, looks_at,
 }
+import ./watch { is_watched }
 
 // In memory, a way and each thing that it holds are worth about this many steps.
 const steps_per_way = 4
@@ -21,6 +22,24 @@ pub spec data Probe { point: List<Int>, sets: List<NumberSet> }
 
 pub spec fn Ways.hold(self, probe: Probe) -> Bool {
   any way in @all { all_hold(way.conditions, probe.point, probe.sets) }
+}
+
+// Whether the way that the point takes has this watch.
+pub spec fn Ways.watch(self, probe: Probe, id: Size) -> Bool {
+  @taken(probe) is some(at) and @all[at].watches.has(id)
+}
+
+spec fn Ways.taken(self, probe: Probe) -> Int? {
+  @all.find_where(way => all_hold(way.conditions, probe.point, probe.sets))
+}
+
+// Whether each point that still takes a way has the watches that it had.
+pub spec fn Ways.watch_as(self, earlier: Ways) -> Bool {
+  every probe: Probe {
+    if @hold(probe) {
+      every id: Size { @watch(probe, id) == earlier.watch(probe, id) }
+    }
+  }
 }
 
 pub spec fn Ways.look_at(self, probe: Probe, position: Int) -> Bool {
@@ -67,8 +86,17 @@ pub fn Ways.add_condition(edit self, condition: Condition, edit budget: Budget) 
       }
   }
 
+  claim if succeeds { @watch_as(old self) }
+
   @pay_for_item(edit budget)
   for edit way in @all { way.conditions.push(condition) }
+  prove every probe: Probe {
+    every at, way in @all {
+      all_hold(way.conditions, probe.point, probe.sets)
+        == (all_hold((old @all)[at].conditions, probe.point, probe.sets)
+          and holds(condition, probe.point, probe.sets))
+    }
+  }
 }
 
 pub fn Ways.add_watch(edit self, watch: Size, edit budget: Budget) fails TooMuchWork {
@@ -87,6 +115,14 @@ pub fn Ways.add_watch(edit self, watch: Size, edit budget: Budget) fails TooMuch
       and every other: Size {
         if @have_watch(other) { (old self).have_watch(other) or other == watch }
       }
+  }
+
+  claim if succeeds {
+    every probe: Probe {
+      every id: Size {
+        @watch(probe, id) == ((old self).watch(probe, id) or (id == watch and @hold(probe)))
+      }
+    }
   }
 
   @pay_for_item(edit budget)
@@ -126,6 +162,19 @@ pub fn Ways.append(edit self, take later: Ways, edit budget: Budget) fails TooMu
           (old self).have_watch(watch) or (old later).have_watch(watch)
         }
       }
+  }
+
+  claim if succeeds {
+    every probe: Probe {
+      every id: Size {
+        @watch(probe, id)
+          == if (old self).hold(probe) {
+            (old self).watch(probe, id)
+          } else {
+            (old later).watch(probe, id)
+          }
+      }
+    }
   }
 
   budget.spend(later.all.size)
@@ -174,4 +223,31 @@ pub proof fn rules_follow_ways(ways: Ways, row: Size, few: [Rule], more: [Rule],
 
   first_match_of_joined(few, added, probe.point, probe.sets)
   first_match_is_found(added, probe.point, probe.sets)
+}
+
+pub proof fn watches_follow_ways(
+  ways: Ways,
+  row: Size,
+  few: [Rule],
+  more: [Rule],
+  watched: [List<Size>],
+  probe: Probe,
+) {
+  require ways.are_added(row, few, more) and watched.size == few.size
+  claim every id: Size {
+    is_watched(more, watched + ways.all.map(way => way.watches), probe, id)
+      == if first_match(few, probe.point, probe.sets) is none {
+        ways.watch(probe, id)
+      } else {
+        is_watched(few, watched, probe, id)
+      }
+  }
+
+  first_match_is_found(few, probe.point, probe.sets)
+  prove every at in few.size..more.size {
+    more[at].conditions == ways.all[at - few.size].conditions
+  }
+
+  prove first_index(more, probe.point, probe.sets)
+    == (first_index(few, probe.point, probe.sets) else ways.taken(probe).map(at => few.size + at))
 }

@@ -82,6 +82,59 @@ pub spec fn first_matching(rows: [Pattern], value: Value) -> Int? {
   rows.find_where(pattern => matches(pattern, value))
 }
 
+// A pattern's fields, or its alternatives.
+pub spec fn parts_of(pattern: Pattern) -> [Pattern] {
+  match pattern {
+    :wildcard | :number(_) | :range(_, _) => []
+    :tuple(parts) | :case(_, parts) | :choice(parts) => parts
+  }
+}
+
+pub spec fn pattern_at(pattern: Pattern, place: [Int]) -> Pattern? {
+  index = place.last() else return pattern
+  parts_of(try pattern_at(pattern, place[..place.size - 1])).get(index)
+}
+
+pub spec fn is_alternative(pattern: Pattern, place: [Int]) -> Bool {
+  index = place.last() else return false
+  pattern_at(pattern, place[..place.size - 1]) is some(:choice(alternatives))
+    and 0 <= index < alternatives.size
+}
+
+// The part of the value that's matched at this place. It's none unless the value matches the
+// pattern, and each alternative on the way is the first of its choice that matches.
+pub spec fn part_taken(pattern: Pattern, value: Value, place: [Int]) -> Value? {
+  claim if result is some(part) {
+    pattern_at(pattern, place) is some(inner) and matches(inner, part)
+  }
+
+  index = place.last() else return if matches(pattern, value) { value } else { none }
+  outer = place[..place.size - 1]
+  part = try part_taken(pattern, value, outer)
+  match try pattern_at(pattern, outer) {
+    :choice(alternatives) => if first_matching(alternatives, part) == index { part } else { none }
+    :tuple(_) | :case(_, _) => fields_of(part).get(index)
+    :wildcard | :number(_) | :range(_, _) => none
+  }
+}
+
+// Whether the value selects the row, and takes each alternative on the way to this place.
+pub spec fn goes_to(rows: [Pattern], value: Value, row: Int, place: [Int]) -> Bool {
+  first_matching(rows, value) == row and part_taken(rows[row], value, place) is not none
+}
+
+pub spec fn is_used(
+  rows: [Pattern],
+  row: Int,
+  place: [Int],
+  shape: Shape,
+  definitions: Definitions,
+) -> Bool {
+  any value: Value {
+    has_shape(value, shape, definitions) and goes_to(rows, value, row, place)
+  }
+}
+
 pub spec fn part_at(value: Value, path: [Int]) -> Value? {
   index = path.last() else return value
   parent = try part_at(value, path[..path.size - 1])

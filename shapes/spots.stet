@@ -1,0 +1,157 @@
+// Says where in a table's patterns a value goes. Only proofs use it.
+
+import ../core/ways { Probe }
+import ./example { Value }
+import ./meaning { fields_of, first_matching, goes_to, matches, part_taken, parts_of, pattern_at }
+import ./pattern { Pattern }
+
+// A place in a row's pattern.
+pub spec data Spot { row: Size, place: List<Int> }
+
+pub spec fn Spot.then(self, index: Int) -> Spot { Spot { row: @row, place: @place + [index] } }
+
+// A value and a point that may stand for it, with the rows and the sets of the finished table.
+pub spec data Trial { value: Value, probe: Probe, rows: List<Pattern> }
+
+pub spec fn Trial.reaches(self, spot: Spot) -> Bool {
+  opaque
+
+  goes_to(@rows, @value, spot.row, spot.place)
+}
+
+pub spec fn Trial.pattern(self, spot: Spot) -> Pattern? {
+  opaque
+
+  pattern_at(try @rows.get(spot.row), spot.place)
+}
+
+pub spec fn Trial.part(self, spot: Spot) -> Value? {
+  opaque
+
+  part_taken(try @rows.get(spot.row), @value, spot.place)
+}
+
+// Whether the value comes to a choice here, which has an alternative with this index.
+pub spec fn Trial.is_offered(self, spot: Spot, index: Int) -> Bool {
+  @reaches(spot)
+    and @pattern(spot) is some(:choice(alternatives))
+    and 0 <= index < alternatives.size
+}
+
+// Whether `listed` has each alternative that the value is offered, here or further in.
+pub spec fn Trial.is_covered(self, listed: [Spot], spot: Spot) -> Bool {
+  opaque
+
+  every inner: Spot {
+    every index: Size {
+      if inner.row == spot.row
+          and spot.place.is_prefix_of(inner.place)
+          and @is_offered(inner, index) {
+        listed.has(inner.then(index))
+      }
+    }
+  }
+}
+
+// The same, as far as this many of the fields or alternatives here.
+pub spec fn Trial.is_covered_up_to(self, listed: [Spot], spot: Spot, count: Int) -> Bool {
+  every index in 0..count {
+    (not @is_offered(spot, index) or listed.has(spot.then(index)))
+      and (not @reaches(spot.then(index)) or @is_covered(listed, spot.then(index)))
+  }
+}
+
+// A value starts at the top of the row that it selects.
+pub proof fn at_the_top(trial: Trial, row: Size) {
+  spec top = Spot { row, place: [] }
+  claim trial.reaches(top) == (first_matching(trial.rows, trial.value) == row)
+  claim if trial.reaches(top) {
+    trial.part(top) == trial.value and trial.pattern(top) == trial.rows.get(row)
+  }
+}
+
+// It only goes to patterns that it matches.
+pub proof fn matches_there(trial: Trial, spot: Spot) {
+  claim if trial.reaches(spot) {
+    trial.pattern(spot) is some(pattern)
+      and trial.part(spot) is some(part)
+      and matches(pattern, part)
+  }
+}
+
+// From there it goes on to every field, or to the first alternative that it matches.
+pub proof fn one_step(trial: Trial, spot: Spot, index: Int) {
+  spec next = spot.then(index)
+  claim if trial.reaches(next) { trial.reaches(spot) }
+  claim if trial.reaches(spot) {
+    trial.pattern(spot) is some(pattern)
+      and trial.part(spot) is some(part)
+      and trial.pattern(next) == parts_of(pattern).get(index)
+      and if pattern is :choice(alternatives) {
+        trial.reaches(next) == (first_matching(alternatives, part) == index)
+          and if trial.reaches(next) { trial.part(next) == part }
+      } else {
+        trial.reaches(next) == (0 <= index < parts_of(pattern).size)
+          and if trial.reaches(next) { trial.part(next) == fields_of(part).get(index) }
+      }
+  }
+
+  prove next.place[..next.place.size - 1] == spot.place and next.place.last() == index
+}
+
+// It gets to a spot through each of those on the way.
+pub proof fn on_the_way(trial: Trial, spot: Spot, size: Int) {
+  require trial.reaches(spot) and 0 <= size <= spot.place.size
+  claim trial.reaches(Spot { row: spot.row, place: spot.place[..size] })
+  decreases spot.place.size - size
+
+  if size < spot.place.size {
+    on_the_way(trial, spot, size + 1)
+    one_step(trial, Spot { row: spot.row, place: spot.place[..size] }, spot.place[size])
+    prove spot.place[..size] + [spot.place[size]] == spot.place[..size + 1]
+  }
+}
+
+pub proof fn stays_covered(trial: Trial, few: [Spot], more: [Spot], spot: Spot, count: Int) {
+  require few.is_prefix_of(more)
+  claim if trial.is_covered(few, spot) { trial.is_covered(more, spot) }
+  claim if trial.is_covered_up_to(few, spot, count) { trial.is_covered_up_to(more, spot, count) }
+
+  prove every other: Spot {
+    if few.has(other) { more.has(other) }
+  }
+
+  prove every other: Spot {
+    if trial.is_covered(few, other) { trial.is_covered(more, other) }
+  }
+}
+
+pub proof fn is_covered_by_parts(trial: Trial, listed: [Spot], spot: Spot) {
+  claim if trial.pattern(spot) is some(pattern)
+      and trial.is_covered_up_to(listed, spot, parts_of(pattern).size) {
+    trial.is_covered(listed, spot)
+  }
+
+  if trial.pattern(spot) is some(pattern)
+      and trial.is_covered_up_to(listed, spot, parts_of(pattern).size) {
+    prove every inner: Spot {
+      every index: Size {
+        if inner.row == spot.row
+            and spot.place.is_prefix_of(inner.place)
+            and trial.is_offered(inner, index) {
+          listed.has(inner.then(index))
+        }
+      }
+    } by {
+      if inner.place.size > spot.place.size {
+        spec next = inner.place[spot.place.size]
+        on_the_way(trial, inner, spot.place.size + 1)
+        prove spot.then(next) == Spot { row: inner.row, place: inner.place[..spot.place.size + 1] }
+        one_step(trial, spot, next)
+        prove trial.is_covered(listed, spot.then(next))
+      } else {
+        prove inner == spot
+      }
+    }
+  }
+}
