@@ -32,9 +32,11 @@ import ./shapes/positions { Position, Positions, Sample }
 import ./shapes/reading { number_for }
 import ./shapes/regions { Region, has_a_point, has_a_value, is_at_its_path, paths_differ }
 import ./shapes/schema { Kind, Schema, by_parts }
-import ./shapes/spots
+import ./shapes/spots { Trial, at_the_top }
 import ./shapes/source { Source, fits_either }
-import ./shapes/translate { Translator, Trial, carries_over }
+import ./shapes/translate { Translator, carries_over }
+
+pub type Spot = spots.Spot
 
 // The values that a table is about: `:range(low, high)`, `:tuple(fields)`, `:variant(cases)`, or
 // `:named(name)` for one of the definitions.

@@ -160,6 +160,7 @@ proof fn are_all_rules(rules: [Rule], written: [Pattern], translator: Translator
       translator.admits(Trial {
         value: sample.value,
         probe: Probe { point: sample.point, sets: translator.sets },
+        rows: written,
       })
     }
   }

@@ -31,6 +31,10 @@ pub spec fn Trial.part(self, spot: Spot) -> Value? {
   part_taken(try @rows.get(spot.row), @value, spot.place)
 }
 
+pub spec fn Trial.has_choice(self, spot: Spot, alternatives: [Pattern]) -> Bool {
+  @pattern(spot) is some(:choice(found)) and found == alternatives
+}
+
 // Whether the value comes to a choice here, which has an alternative with this index.
 pub spec fn Trial.is_offered(self, spot: Spot, index: Int) -> Bool {
   @reaches(spot)

@@ -14,6 +14,9 @@ import ./pattern { Pattern, max_nesting }
 import ./positions { Field, Positions, Sample }
 import ./schema { Kind, Schema, by_parts }
 import ./source { patterns_of_kind }
+import ./spots {
+  Spot, Trial, at_the_top, is_covered_by_parts, matches_there, one_step, stays_covered,
+}
 
 // The deepest pattern has to fit on the stack in JavaScript and Wasm. So the recursion keeps its
 // state here, and is inlined into one small call for each level.
@@ -234,7 +237,7 @@ fn Translator.start_alternative(
   (id, watch) = @choices.add_single(site, index, position, edit budget)
   @ways = before.copied(edit budget)
   @ways.add_watch(watch, edit budget)
-  site.inside(id)
+  site.inside(id, proof_only(index))
 }
 
 // Asks for one of the choice's numbers, as `add_between` does for a range's.
@@ -333,9 +336,6 @@ fn Translator.add_set(edit self, position: Size, take set: NumberSet, edit budge
     @sets.push(set)
   }
 }
-
-// A value and a point that may stand for it, with the sets that the finished table has.
-pub spec data Trial { value: Value, probe: Probe }
 
 pub spec fn Translator.admits(self, trial: Trial) -> Bool {
   @positions.encode(@schema, Sample { value: trial.value, point: trial.probe.point })
