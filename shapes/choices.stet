@@ -98,7 +98,9 @@ pub spec fn Choices.know(self, outer: Outer) -> Bool { is_known(outer, @alternat
 
 // Whether they only add to the earlier ones.
 pub spec fn Choices.follow(self, earlier: Choices) -> Bool {
-  earlier.watches.is_prefix_of(@watches) and earlier.alternatives.is_prefix_of(@alternatives)
+  earlier.watches.is_prefix_of(@watches)
+    and earlier.alternatives.is_prefix_of(@alternatives)
+    and earlier.spots().is_prefix_of(@spots())
 }
 
 pub spec fn Choices.spots(self) -> [Spot] { spots_of(@alternatives) }
@@ -161,12 +163,7 @@ pub fn Choices.add_single(
 
   claim if succeeds {
     every trial: Trial {
-      if (old self).are_right(trial)
-          and site.is_right(trial)
-          and (not trial.reaches(site.spot())
-            or (trial.is_offered(site.spot(), index)
-              and trial.probe.point.get(position) is some(number)
-              and every_number.low <= number <= every_number.high)) {
+      if (old self).are_right(trial) and is_at_single(trial, site, index, position) {
         @are_right(trial)
       }
     }
@@ -180,6 +177,17 @@ pub fn Choices.add_single(
   @watches.push(Watch { position, ranges: [every_number] })
   @watch_spots = proof_only(@watch_spots + [site.spot().then(index)])
   (id, watch)
+}
+
+// Whether the value is offered this alternative and has a number at this position, if it gets to
+// the site at all.
+pub spec fn is_at_single(trial: Trial, site: Site, index: Size, position: Size) -> Bool {
+  site.is_right(trial)
+    and if trial.reaches(site.spot()) {
+      trial.is_offered(site.spot(), index)
+        and trial.probe.point.get(position) is some(number)
+        and every_number.low <= number <= every_number.high
+    }
 }
 
 // Records all the alternatives of a flat choice, and returns the one watch that they share.

@@ -6,10 +6,10 @@ import ../core/budget { Budget, TooMuchWork }
 import ../core/numbers { NumberSet }
 import ../core/rules { Condition, Range }
 import ../core/ways { Probe, Ways }
-import ./choices { Choices, Outer, Site, are_flat }
+import ./choices { Choices, Outer, Site, are_flat, is_at_single }
 import ./example { Value }
 import ./flat { is_flat }
-import ./meaning { fields_of, matches }
+import ./meaning { fields_of, first_matching, matches, parts_of }
 import ./pattern { Pattern, max_nesting }
 import ./positions { Field, Positions, Sample }
 import ./schema { Kind, Schema, by_parts }
@@ -46,6 +46,16 @@ pub fn Translator.ways_for(edit self, row: Size, pattern: Pattern, edit budget: 
   // A condition that the shape alone decides would only make the tree split for nothing.
   claim if succeeds { @made(result) }
 
+  claim if succeeds {
+    every trial: Trial {
+      if @admits(trial) and trial.rows.get(row) == pattern {
+        @records_row(old self, row, result, trial)
+      }
+    }
+  } by {
+    at_the_top(trial, row)
+  }
+
   @ways = Ways.for_every_point()
   @add_pattern(0, Outer { row }, pattern, edit budget)
   @take_ways()
@@ -73,6 +83,17 @@ fn Translator.add_pattern(
     }
   } by {
     has_its_number(self, position, trial)
+  }
+
+  spec spot = (old self).spot(position, outer)
+  claim if succeeds {
+    every trial: Trial {
+      @records(old self, position, outer, trial, trial.pattern(spot) == pattern)
+    }
+  } by {
+    has_its_number(self, position, trial)
+    matches_there(trial, spot)
+    is_covered_by_parts(trial, @choices.spots(), spot)
   }
 
   proof patterns_of_kind(@schema.source, @kind(position), @positions.all[position].shape, pattern)
@@ -113,6 +134,8 @@ fn Translator.add_case(edit self, position: Size, name: Str, edit budget: Budget
     }
   }
 
+  claim if succeeds { @ways.watch_as(old @ways) }
+
   :variant(variant) =
     @schema.kinds[@positions.all[position].shape] else panic("the pattern has been checked")
   number = variant.numbers.get(name) else panic("the pattern has been checked")
@@ -136,11 +159,22 @@ inline fn Translator.add_fields(
     every trial: Trial { @narrows_fields(old self, position, case, fields, trial) }
   }
 
+  spec spot = (old self).spot(position, outer)
+  claim if succeeds {
+    every trial: Trial {
+      @records_fields(old self, position, outer, case, fields, fields.size, trial)
+    }
+  }
+
   for index, field in fields {
     invariant @is_sound() and @follows(old self)
     invariant @ways.all.size == 0 or (old self).kind(position).allows(case)
     invariant every trial: Trial {
       @narrows_fields(old self, position, case, fields[..index], trial)
+    }
+
+    invariant every trial: Trial {
+      @records_fields(old self, position, outer, case, fields, index, trial)
     }
 
     // There are no positions inside a case that has no values.
@@ -151,6 +185,13 @@ inline fn Translator.add_fields(
       } by {
         has_its_number(old self, position, trial)
         carries_over(old self, self, @ways)
+      }
+
+      prove every trial: Trial {
+        @records_fields(old self, position, outer, case, fields, index + 1, trial)
+      } by {
+        one_step(trial, spot, index)
+        is_covered_by_parts(trial, @choices.spots(), spot.then(index))
       }
 
       continue
@@ -165,6 +206,24 @@ inline fn Translator.add_fields(
       @narrows_fields(old self, position, case, fields[..index + 1], trial)
     } by {
       next_field(old self, before, middle, self, position, inner, case, fields, index, trial)
+    }
+
+    prove every trial: Trial {
+      @records_fields(old self, position, outer, case, fields, index + 1, trial)
+    } by {
+      field_is_recorded(
+        old self,
+        before,
+        middle,
+        self,
+        position,
+        inner,
+        outer,
+        case,
+        fields,
+        index,
+        trial,
+      )
     }
   }
 }
@@ -186,6 +245,16 @@ inline fn Translator.add_alternatives(
     }
   }
 
+  spec spot = (old self).spot(position, outer)
+  claim if succeeds {
+    every trial: Trial {
+      @records(old self, position, outer, trial, trial.has_choice(spot, alternatives))
+    }
+  } by {
+    matches_there(trial, spot)
+    is_covered_by_parts(trial, @choices.spots(), spot)
+  }
+
   site = @site(position, outer, edit budget)
   before = @take_ways()
   var after = Ways.for_no_point()
@@ -200,14 +269,37 @@ inline fn Translator.add_alternatives(
       )
     }
 
-    spec earlier = self
+    invariant every trial: Trial {
+      @records_alternatives(old self, position, outer, alternatives, index, after, trial)
+    }
+
+    spec (earlier, few) = (self, after)
     proof carries_over(old self, self, before)
     inside = @start_alternative(position, site, index, before, edit budget)
     spec middle = self
     @add_pattern(position, inside, alternative, edit budget)
     proof carries_over(earlier, self, after)
     proof carries_over(old self, middle, before)
+    spec end = self
     after.append(@take_ways(), edit budget)
+    prove every trial: Trial {
+      end.records_alternatives(old self, position, outer, alternatives, index + 1, after, trial)
+    } by {
+      alternative_is_recorded(
+        old self,
+        earlier,
+        middle,
+        end,
+        position,
+        site,
+        inside,
+        alternatives,
+        index,
+        few,
+        after,
+        trial,
+      )
+    }
   }
 
   @ways = after
@@ -234,6 +326,10 @@ fn Translator.start_alternative(
       and are_alike(@ways, before)
   }
 
+  claim if succeeds {
+    @has_started(old self, position, site, index, before, result)
+  }
+
   (id, watch) = @choices.add_single(site, index, position, edit budget)
   @ways = before.copied(edit budget)
   @ways.add_watch(watch, edit budget)
@@ -257,6 +353,16 @@ fn Translator.add_flat_choice(
     }
   }
 
+  spec spot = (old self).spot(position, outer)
+  claim if succeeds {
+    every trial: Trial {
+      @records(old self, position, outer, trial, trial.has_choice(spot, alternatives))
+    }
+  } by {
+    matches_there(trial, spot)
+    has_its_number(self, position, trial)
+  }
+
   shape = @positions.all[position].shape
   site = @site(position, outer, edit budget)
   watch = @choices.add_flat(site, @schema, shape, position, alternatives, edit budget)
@@ -267,6 +373,10 @@ fn Translator.add_flat_choice(
 fn Translator.site(self, position: Size, outer: Outer, edit budget: Budget) -> Frozen<Site>
     fails TooMuchWork {
   proved require @can_read(position, outer)
+
+  claim if succeeds {
+    identical(result.outer, outer) and result.spot() == @spot(position, outer)
+  }
 
   path = @positions.all[position].path
   fields = path[outer.depth..]
@@ -296,6 +406,8 @@ fn Translator.add_between(edit self, position: Size, low: Int, high: Int, edit b
   } by {
     has_its_number(old self, position, trial)
   }
+
+  claim if succeeds { @ways.watch_as(old @ways) }
 
   range = Range { low, high }
   domain = @schema.domain(@positions.all[position].shape)
@@ -328,6 +440,8 @@ fn Translator.add_set(edit self, position: Size, take set: NumberSet, edit budge
     has_its_number(old self, position, trial)
   }
 
+  claim if succeeds { @ways.watch_as(old @ways) }
+
   domain = @schema.domain(@positions.all[position].shape)
   if not set.overlaps(domain) {
     @ways = Ways.for_no_point()
@@ -340,6 +454,54 @@ fn Translator.add_set(edit self, position: Size, take set: NumberSet, edit budge
 pub spec fn Translator.admits(self, trial: Trial) -> Bool {
   @positions.encode(@schema, Sample { value: trial.value, point: trial.probe.point })
     and @sets.is_prefix_of(trial.probe.sets)
+}
+
+// Whether the row's choices have been recorded, and its ways have the watches that the value
+// reaches.
+pub spec fn Translator.records_row(
+  self,
+  earlier: Translator,
+  row: Size,
+  ways: Ways,
+  trial: Trial,
+) -> Bool {
+  top = Spot { row, place: [] }
+  if earlier.choices.are_right(trial)
+      and (not trial.reaches(top) or earlier.reaches_no_watch(trial)) {
+    @has_recorded(earlier, top, ways, trial)
+  }
+}
+
+pub spec fn Translator.reaches_no_watch(self, trial: Trial) -> Bool {
+  every id: Size { not @choices.is_reached(id, trial) }
+}
+
+pub spec fn Translator.has_recorded(
+  self,
+  earlier: Translator,
+  spot: Spot,
+  ways: Ways,
+  trial: Trial,
+) -> Bool {
+  @choices.are_right(trial)
+    and if trial.reaches(spot) {
+      @tracks(ways, trial) and trial.is_covered(@choices.spots(), spot)
+    } else {
+      @reaches_as(earlier, trial)
+    }
+}
+
+// Whether the value takes a way, which has just the watches that it reaches.
+pub spec fn Translator.tracks(self, ways: Ways, trial: Trial) -> Bool {
+  ways.hold(trial.probe) and every id: Size {
+    ways.watch(trial.probe, id) == @choices.is_reached(id, trial)
+  }
+}
+
+pub spec fn Translator.reaches_as(self, earlier: Translator, trial: Trial) -> Bool {
+  every id: Size {
+    @choices.is_reached(id, trial) == earlier.choices.is_reached(id, trial)
+  }
 }
 
 pub spec fn Translator.is_sound(self) -> Bool {

@@ -144,3 +144,244 @@ proof fn next_field(
         and matches(patterns[index], fields_of(part)[index]))
   }
 }
+
+// Where the pattern for this position is, when only fields lead to it from `outer`.
+spec fn Translator.spot(self, id: Int, outer: Outer) -> Spot {
+  position = @positions.all.get(id) else return outer.spot()
+  Spot {
+    row: outer.row,
+    place: outer.place + position.path[min(outer.depth, position.path.size)..],
+  }
+}
+
+// Whether all that comes before this position's pattern has been recorded. `is_there` says that the
+// row really has that pattern.
+spec fn Translator.is_ready(self, id: Size, outer: Outer, trial: Trial, is_there: Bool) -> Bool {
+  spot = @spot(id, outer)
+  @leads_to(id, trial)
+    and @choices.are_right(trial)
+    and trial.reaches(spot) == trial.reaches(outer.spot())
+    and if trial.reaches(spot) {
+      is_there and trial.part(spot) == @part(id, trial) and @tracks(@ways, trial)
+    }
+}
+
+spec fn Translator.records(
+  self,
+  earlier: Translator,
+  id: Size,
+  outer: Outer,
+  trial: Trial,
+  is_there: Bool,
+) -> Bool {
+  if @admits(trial) and earlier.is_ready(id, outer, trial, is_there) {
+    @has_recorded(earlier, earlier.spot(id, outer), @ways, trial)
+  }
+}
+
+spec fn has_fields(trial: Trial, spot: Spot, fields: [Pattern]) -> Bool {
+  trial.pattern(spot) is some(pattern) and pattern is not :choice(_) and parts_of(pattern) == fields
+}
+
+// The same, for this many of a tuple's or a case's fields.
+spec fn Translator.records_fields(
+  self,
+  earlier: Translator,
+  id: Size,
+  outer: Outer,
+  case: Size,
+  fields: [Pattern],
+  count: Int,
+  trial: Trial,
+) -> Bool {
+  spot = earlier.spot(id, outer)
+  if @admits(trial)
+      and earlier.is_ready(id, outer, trial, has_fields(trial, spot, fields))
+      and (not earlier.ways.hold(trial.probe) or trial.probe.point.get(id) == case) {
+    @choices.are_right(trial)
+      and if trial.reaches(spot) {
+        @tracks(@ways, trial) and trial.is_covered_up_to(@choices.spots(), spot, count)
+      } else {
+        @reaches_as(earlier, trial)
+      }
+  }
+}
+
+proof fn field_is_recorded(
+  start: Translator,
+  before: Translator,
+  middle: Translator,
+  after: Translator,
+  id: Size,
+  inner: Size,
+  outer: Outer,
+  case: Size,
+  patterns: [Pattern],
+  index: Size,
+  trial: Trial,
+) {
+  require before.follows(start) and middle.follows(before) and after.follows(middle)
+  require middle.ways == before.ways and identical(middle.choices, before.choices)
+  require middle.positions.are_in(middle.schema)
+    and middle.positions.ids.get(Field { parent: id, case, index }) == inner
+  require start.can_read(id, outer)
+    and index < patterns.size
+    and index < start.kind(id).fields(case).size
+  require before.narrows_fields(start, id, case, patterns[..index], trial)
+  require before.records_fields(start, id, outer, case, patterns, index, trial)
+
+  spec spot = start.spot(id, outer)
+
+  require after.records(
+    middle,
+    inner,
+    outer,
+    trial,
+    trial.pattern(middle.spot(inner, outer)) == patterns[index],
+  )
+
+  claim after.records_fields(start, id, outer, case, patterns, index + 1, trial)
+
+  if not (after.admits(trial)
+      and start.is_ready(id, outer, trial, has_fields(trial, spot, patterns))
+      and (not start.ways.hold(trial.probe) or trial.probe.point.get(id) == case)) {
+    return
+  }
+
+  carries_over(before, middle, before.ways)
+  carries_over(middle, after, before.ways)
+  has_its_number(middle, id, trial)
+  one_step(trial, spot, index)
+  prove middle.spot(inner, outer) == spot.then(index)
+  if start.part(id, trial) is some(part) and trial.probe.point.get(id) == case {
+    prove middle.part(id, trial) == part
+    prove middle.part(inner, trial) == fields_of(part)[index]
+  }
+
+  prove middle.is_ready(inner, outer, trial, trial.pattern(spot.then(index)) == patterns[index])
+  stays_covered(trial, before.choices.spots(), after.choices.spots(), spot, index)
+}
+
+// The same, for this many of a choice's alternatives, whose ways are `ways`.
+spec fn Translator.records_alternatives(
+  self,
+  earlier: Translator,
+  id: Size,
+  outer: Outer,
+  alternatives: [Pattern],
+  count: Int,
+  ways: Ways,
+  trial: Trial,
+) -> Bool {
+  spot = earlier.spot(id, outer)
+  if @admits(trial) and earlier.is_ready(id, outer, trial, trial.has_choice(spot, alternatives)) {
+    @choices.are_right(trial)
+      and (not trial.reaches(spot) or trial.is_covered_up_to(@choices.spots(), spot, count))
+      and if trial.reaches(spot) and ways.hold(trial.probe) {
+        @tracks(ways, trial)
+      } else {
+        @reaches_as(earlier, trial)
+      }
+  }
+}
+
+// Whether this alternative has been recorded with a new watch, and the ways are `before` with that
+// watch.
+spec fn Translator.has_started(
+  self,
+  earlier: Translator,
+  id: Size,
+  site: Site,
+  index: Size,
+  before: Ways,
+  inside: Outer,
+) -> Bool {
+  spot = site.spot().then(index)
+  watch = Size.of(earlier.choices.watches.size) else return false
+  inside.spot() == spot
+    and @choices.add_watch(earlier.choices, watch, spot)
+    and @choices.spots() == earlier.choices.spots() + [spot]
+    and (every probe: Probe {
+      every other: Size {
+        @ways.watch(probe, other)
+          == (before.watch(probe, other) or (other == watch and before.hold(probe)))
+      }
+    })
+    and every trial: Trial {
+      if earlier.choices.are_right(trial) and is_at_single(trial, site, index, id) {
+        @choices.are_right(trial)
+      }
+    }
+}
+
+proof fn alternative_is_recorded(
+  start: Translator,
+  before: Translator,
+  middle: Translator,
+  after: Translator,
+  id: Size,
+  site: Site,
+  inside: Outer,
+  alternatives: [Pattern],
+  index: Size,
+  few: Ways,
+  more: Ways,
+  trial: Trial,
+) {
+  spec outer = site.outer
+  spec spot = start.spot(id, outer)
+
+  require before.follows(start) and middle.follows(before) and after.follows(middle)
+  require start.can_read(id, outer) and index < alternatives.size
+  require site.spot() == spot and inside.depth == start.positions.all[id].path.size
+  require middle.has_started(before, id, site, index, start.ways, inside)
+    and are_alike(middle.ways, start.ways)
+  require Translator { ..before, ways: few }.narrows(
+    start,
+    id,
+    trial,
+    start.part_matches(id, alternatives[..index], trial),
+  )
+  require before.records_alternatives(start, id, outer, alternatives, index, few, trial)
+  require after.narrows(middle, id, trial, after.part_matches(id, [alternatives[index]], trial))
+  require after.records(
+    middle,
+    id,
+    inside,
+    trial,
+    trial.pattern(middle.spot(id, inside)) == alternatives[index],
+  )
+  require more.hold(trial.probe) == (few.hold(trial.probe) or after.ways.hold(trial.probe))
+  require every watch: Size {
+    more.watch(trial.probe, watch)
+      == if few.hold(trial.probe) {
+        few.watch(trial.probe, watch)
+      } else {
+        after.ways.watch(trial.probe, watch)
+      }
+  }
+
+  claim after.records_alternatives(start, id, outer, alternatives, index + 1, more, trial)
+
+  if not (after.admits(trial)
+      and start.is_ready(id, outer, trial, trial.has_choice(spot, alternatives))) {
+    return
+  }
+
+  spec next = spot.then(index)
+  carries_over(start, middle, start.ways)
+  carries_over(before, after, few)
+  carries_over(middle, after, few)
+  has_its_number(start, id, trial)
+  one_step(trial, spot, index)
+  prove middle.spot(id, inside) == next
+  prove middle.part(id, trial) == start.part(id, trial)
+    and after.part(id, trial) == start.part(id, trial)
+  prove is_at_single(trial, site, index, id)
+  prove middle.leads_to(id, trial)
+  prove trial.reaches(next)
+    == (trial.reaches(spot) and not few.hold(trial.probe) and after.ways.hold(trial.probe))
+  prove middle.is_ready(id, inside, trial, trial.pattern(next) == alternatives[index])
+  stays_covered(trial, before.choices.spots(), after.choices.spots(), spot, index)
+  prove after.choices.spots()[before.choices.spots().size] == next
+}
