@@ -15,24 +15,27 @@ part patterns_proofs
 
 import ./core/budget { Budget }
 import ./core/numbers { NumberSet }
-import ./core/rules { Range, Rule, first_match, is_inside, looks_at, region_of }
+import ./core/rules {
+  Range, Rule, first_match, first_match_is_found, is_inside, looks_at, region_of,
+}
 import ./core/solve { Problem, Solution, decides, is_selected, stands_for }
 import ./core/tree {
   Tree, answer_from, branch_index, follow, has_one_branch, stays_in_domain, times_tested,
 }
-import ./core/watch { are_watched, taken_ranges }
-import ./core/ways { Probe, Ways, rules_follow_ways }
-import ./shapes/choices
+import ./core/watch { are_watched, is_watched, taken_ranges }
+import ./core/ways { Probe, Ways, rules_follow_ways, watches_follow_ways }
+import ./shapes/choices { Reduced, are_unreachable, lists_the_unused }
 import ./shapes/example { Gap }
 import ./shapes/meaning {
-  Definitions, first_matching, fits_shape, has_shape, matches, reading_at, reading_of,
+  Definitions, first_matching, fits_shape, has_shape, is_outermost_unused, is_used, matches,
+  reading_at, reading_of,
 }
 import ./shapes/pattern { check }
 import ./shapes/positions { Position, Positions, Sample }
 import ./shapes/reading { number_for }
 import ./shapes/regions { Region, has_a_point, has_a_value, is_at_its_path, paths_differ }
 import ./shapes/schema { Kind, Schema, by_parts }
-import ./shapes/spots { Trial, at_the_top }
+import ./shapes/spots { Trial, at_the_top, stays_covered }
 import ./shapes/source { Source, fits_either }
 import ./shapes/translate { Translator, carries_over }
 
@@ -121,6 +124,14 @@ pub fn analyse<Outcome: Owned>(
     }
   }
 
+  // An alternative of a reachable row is listed exactly when it's unused, and isn't inside another
+  // unused one. Nothing else is listed.
+  claim if succeeds {
+    every entry: Unused {
+      result.unused.has(entry) == is_outermost_unused(written, entry.row, entry.place, shape, named)
+    }
+  }
+
   // Each example is a value of the shape that matches no row, and there's one if any such value
   // exists.
   claim if succeeds {
@@ -173,12 +184,18 @@ pub fn analyse<Outcome: Owned>(
       problem,
       solution,
     )
-    choices = translator.choices
-    if not choices.watches.is_empty() {
-      taken = taken_ranges(problem, solution.tree, watched, choices.watches, edit budget)
-      unused = choices.unused(taken, solution.unreachable, edit budget)
+    spec reduced = Reduced {
+      written,
+      shape,
+      whole: Region { schema, positions: translator.positions, ranges: problem.domains },
+      problem,
+      watched,
+      choices: translator.choices,
     }
 
+    taken = taken_ranges(problem, solution.tree, watched, translator.choices.watches, edit budget)
+    unused = translator.choices.unused(taken, solution.unreachable, edit budget)
+    proof has_the_unused(reduced, translator, solution, taken, unused)
     solution
   } else {
     Solution.without_points(rows.size)
@@ -220,6 +237,7 @@ fn problem_for<Outcome: Owned>(
 ) -> (Problem, List<List<Size>>) fails TooMuchWork | TooDeep {
   spec written = rows.map(row => row.pattern)
   spec schema = (old translator).schema
+  proved require translator.choices.watches.size == 0
   proved require translator.is_sound()
     and every pattern in written { schema.source.fits(0, pattern) }
   claim if succeeds {
@@ -238,17 +256,27 @@ fn problem_for<Outcome: Owned>(
     )
   }
 
+  claim if succeeds {
+    translator.choices.are_before(written.size)
+      and are_watches_for(result.0.rules, result.1, written, written.size, translator)
+  }
+
+  claim if succeeds { result.0.sets == translator.sets }
+
   var rules = List<Rule>(), watched = List<List<Size>>()
   for index, row in rows {
     invariant translator.is_sound() and identical(translator.schema, schema)
     invariant are_rules_so_far(rules, written[..index], translator)
     invariant are_watched(rules, watched, translator.choices.watches.size)
+    invariant translator.choices.are_before(index)
+      and are_watches_for(rules, watched, written, index, translator)
 
-    spec (before, few) = (translator, rules)
+    spec (before, few, few_watched) = (translator, rules, watched)
     ways = translator.ways_for(index, row.pattern, edit budget)
     spec added = ways
     ways.into_rules(index, edit rules, edit watched)
     proof one_more_row(few, added, rules, written[..index + 1], before, translator)
+    proof one_more_watched_row(few, few_watched, added, rules, written, index, before, translator)
   }
 
   prove are_rules_for(rules, written, schema, translator.positions, translator.sets) by {

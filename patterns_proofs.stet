@@ -166,6 +166,162 @@ proof fn are_all_rules(rules: [Rule], written: [Pattern], translator: Translator
   }
 }
 
+// Whether the rules for this many rows have the watches that a value reaches, if it selects one of
+// them.
+spec fn are_watches_for(
+  rules: [Rule],
+  watched: [List<Size>],
+  written: [Pattern],
+  count: Int,
+  translator: Translator,
+) -> Bool {
+  every trial: Trial {
+    if translator.admits(trial) and trial.rows == written {
+      is_watched_so_far(rules, watched, count, translator, trial)
+    }
+  }
+}
+
+spec fn is_watched_so_far(
+  rules: [Rule],
+  watched: [List<Size>],
+  count: Int,
+  translator: Translator,
+  trial: Trial,
+) -> Bool {
+  translator.choices.are_right(trial)
+    and (every id: Size {
+      is_watched(rules, watched, trial.probe, id) == translator.choices.is_reached(id, trial)
+    })
+    and every row: Size {
+      if row < count and trial.reaches(Spot { row, place: [] }) {
+        trial.is_covered(translator.choices.spots(), Spot { row, place: [] })
+      }
+    }
+}
+
+proof fn one_more_watched_row(
+  few: [Rule],
+  watched: [List<Size>],
+  ways: Ways,
+  more: [Rule],
+  written: [Pattern],
+  row: Size,
+  before: Translator,
+  after: Translator,
+) {
+  require row < written.size
+    and after.follows(before)
+    and ways.are_added(row, few, more)
+    and watched.size == few.size
+  require are_rules_so_far(few, written[..row], before)
+    and are_watches_for(few, watched, written, row, before)
+  require every trial: Trial {
+    if after.admits(trial) {
+      ways.hold(trial.probe) == matches(written[row], trial.value)
+        and if trial.rows.get(row) == written[row] { after.records_row(before, row, ways, trial) }
+    }
+  }
+
+  spec all = watched + ways.all.map(way => way.watches)
+  claim are_watches_for(more, all, written, row + 1, after)
+
+  carries_over(before, after, ways)
+  prove every trial: Trial {
+    if after.admits(trial) and trial.rows == written {
+      is_watched_so_far(more, all, row + 1, after, trial)
+    }
+  } by {
+    prove is_watched_so_far(few, watched, row, before, trial)
+    at_the_top(trial, row)
+    watches_follow_ways(ways, row, few, more, watched, trial.probe)
+    first_match_is_found(few, trial.probe.point, trial.probe.sets)
+    prove trial.reaches(Spot { row, place: [] })
+      == (first_match(few, trial.probe.point, trial.probe.sets) is none and ways.hold(trial.probe))
+    prove after.has_recorded(before, Spot { row, place: [] }, ways, trial)
+    prove every earlier: Size {
+      if trial.is_covered(before.choices.spots(), Spot { row: earlier, place: [] }) {
+        trial.is_covered(after.choices.spots(), Spot { row: earlier, place: [] })
+      }
+    } by {
+      stays_covered(
+        trial,
+        before.choices.spots(),
+        after.choices.spots(),
+        Spot { row: earlier, place: [] },
+        0,
+      )
+    }
+  }
+}
+
+proof fn has_the_unused(
+  table: Reduced,
+  translator: Translator,
+  solution: Solution,
+  taken: [NumberSet],
+  unused: [Unused],
+) {
+  spec source = table.whole.schema.source
+
+  require identical(table.whole, Region {
+    schema: translator.schema,
+    positions: translator.positions,
+    ranges: table.problem.domains,
+  })
+
+  require identical(table.choices, translator.choices) and table.problem.sets == translator.sets
+  require table.whole.is_whole()
+    and translator.is_sound()
+    and table.choices.are_before(table.written.size)
+  require every value: Value {
+    source.has(0, value) == has_shape(value, table.shape, source.definitions)
+  }
+
+  require are_watches_for(
+    table.problem.rules, table.watched, table.written, table.written.size, translator,
+  )
+  require is_solution(solution, table.whole, table.written) and table.takes(taken)
+  require every entry: Unused {
+    unused.has(entry) == table.choices.list(entry.spot(), taken, solution.unreachable)
+  }
+
+  claim every entry: Unused {
+    unused.has(entry)
+      == is_outermost_unused(table.written, entry.row, entry.place, table.shape, source.definitions)
+  } by {
+    lists_the_unused(table, taken, solution.unreachable, entry)
+  }
+
+  prove every sample: Sample {
+    if table.whole.positions.encode(table.whole.schema, sample) {
+      table.choices.describe(
+        table.problem.rules,
+        table.watched,
+        table.trial(sample.value, sample.point),
+      )
+    }
+  } by {
+    spec trial = table.trial(sample.value, sample.point)
+    prove translator.admits(trial)
+    prove is_watched_so_far(
+      table.problem.rules, table.watched, table.written.size, translator, trial,
+    )
+    prove every row: Size {
+      if trial.reaches(Spot { row, place: [] }) { row < table.written.size }
+    } by {
+      at_the_top(trial, row)
+    }
+  }
+
+  prove every row: Size {
+    is_chosen(row, source, table.written)
+      == is_used(table.written, row, [], table.shape, source.definitions)
+  }
+
+  prove table.is_right() and are_unreachable(solution.unreachable, table)
+}
+
 proof fn solves_the_table(whole: Region, written: [Pattern], problem: Problem, solution: Solution) {
   require is_problem_for(problem, whole, written) and solution.tree.domains == problem.domains
   require decides(

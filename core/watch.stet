@@ -87,6 +87,8 @@ pub fn taken_ranges(
     }
   }
 
+  if watches.is_empty() { return [] }
+
   positions = watches.map(watch => watch.position)
 
   // If a row has several rules, its tree doesn't tell them apart, so they need one of their own.

@@ -1,18 +1,28 @@
 // Records the alternatives of a table's choices, and lists those that no value takes.
 
-part choices_proofs
+part choices_proofs, unused_proofs
 
 import ../core/budget { Budget, TooMuchWork }
 import ../core/numbers { NumberSet, is_among }
-import ../core/rules { Range }
-import ../core/watch { Watch, first_range }
+import ../core/rules { Range, Rule, is_inside }
+import ../core/solve { Problem }
+import ../core/watch { Watch, first_range, is_taken, is_watched }
+import ../core/ways { Probe }
 import ./example { Value }
 import ./flat { every_number, looks_flat, range_of }
-import ./meaning { matches, parts_of }
+import ./meaning {
+  first_matching, goes_to, has_shape, is_alternative, is_outermost_unused, is_used, matches,
+  parts_of,
+}
 import ./pattern { Pattern, max_nesting }
-import ./schema { Schema }
+import ./positions { Sample }
+import ./regions { Region, has_a_point, has_a_value }
+import ./schema { Schema, Shape }
 import ./source { patterns_of_kind }
-import ./spots { Spot, Trial, is_covered_by_parts, matches_there, one_step, stays_covered }
+import ./spots {
+  Spot, Trial, at_the_top, is_outermost_if_offered, is_covered_by_parts, matches_there, one_step,
+  stays_covered,
+}
 
 // In memory, each of these is worth about this many steps of building the tree. An entry in the
 // list also takes one for each index in its place.
@@ -104,6 +114,15 @@ pub spec fn Choices.follow(self, earlier: Choices) -> Bool {
 }
 
 pub spec fn Choices.spots(self) -> [Spot] { spots_of(@alternatives) }
+
+pub spec fn Choices.are_before(self, row: Int) -> Bool {
+  every spot in @spots() { spot.row < row }
+}
+
+// Whether all that has been added is in this row.
+pub spec fn Choices.add_to(self, earlier: Choices, row: Size) -> Bool {
+  every id in earlier.spots().size..@spots().size { @spots()[id].row == row }
+}
 
 pub spec fn Choices.is_reached(self, watch: Size, trial: Trial) -> Bool {
   @watch_spots.get(watch) is some(spot) and trial.reaches(spot)
@@ -213,7 +232,10 @@ pub fn Choices.add_flat(
     adds_matches([], @watches[result].ranges, patterns, schema, shape)
   }
 
-  claim if succeeds { @add_watch(old self, result, site.spot()) }
+  claim if succeeds {
+    @add_watch(old self, result, site.spot()) and @add_to(old self, site.outer.row)
+  }
+
   claim if succeeds {
     every trial: Trial {
       if (old self).are_right(trial)
@@ -294,7 +316,9 @@ fn add_ranges(
     (old ranges).is_prefix_of(ranges)
       and ranges.size >= (old ranges).size + patterns.size
       and (old alternatives).is_prefix_of(alternatives)
-      and every id in (old alternatives).size..alternatives.size { alternatives[id].watch == watch }
+      and every id in (old alternatives).size..alternatives.size {
+        alternatives[id].watch == watch and alternatives[id].spot().row == site.outer.row
+      }
   }
 
   claim if succeeds and are_linked(old alternatives) { are_linked(alternatives) }
@@ -318,7 +342,10 @@ fn add_ranges(
     invariant (old ranges).is_prefix_of(ranges)
       and ranges.size >= (old ranges).size + index
       and (old alternatives).is_prefix_of(alternatives)
-      and every id in (old alternatives).size..alternatives.size { alternatives[id].watch == watch }
+      and every id in (old alternatives).size..alternatives.size {
+        alternatives[id].watch == watch and alternatives[id].spot().row == site.outer.row
+      }
+
     invariant if are_linked(old alternatives) { are_linked(alternatives) }
     invariant adds_matches(old ranges, ranges, patterns[..index], schema, shape)
     invariant every visit: Visit {

@@ -135,6 +135,26 @@ pub spec fn is_used(
   }
 }
 
+// Whether this is an unused alternative of a reachable row, and isn't inside another unused one.
+pub spec fn is_outermost_unused(
+  rows: [Pattern],
+  row: Int,
+  place: [Int],
+  shape: Shape,
+  definitions: Definitions,
+) -> Bool {
+  pattern = rows.get(row) else return false
+  is_alternative(pattern, place)
+    and not is_used(rows, row, place, shape, definitions)
+    and (any value: Value {
+      has_shape(value, shape, definitions) and first_matching(rows, value) == row
+    })
+    and every size in 1..place.size {
+      not is_alternative(pattern, place[..size])
+        or is_used(rows, row, place[..size], shape, definitions)
+    }
+}
+
 pub spec fn part_at(value: Value, path: [Int]) -> Value? {
   index = path.last() else return value
   parent = try part_at(value, path[..path.size - 1])

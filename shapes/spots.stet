@@ -2,8 +2,12 @@
 
 import ../core/ways { Probe }
 import ./example { Value }
-import ./meaning { fields_of, first_matching, goes_to, matches, part_taken, parts_of, pattern_at }
+import ./meaning {
+  Definitions, fields_of, first_matching, goes_to, has_shape, is_alternative, is_outermost_unused,
+  is_used, matches, part_taken, parts_of, pattern_at,
+}
 import ./pattern { Pattern }
+import ./schema { Shape }
 
 // A place in a row's pattern.
 pub spec data Spot { row: Size, place: List<Int> }
@@ -155,6 +159,90 @@ pub proof fn is_covered_by_parts(trial: Trial, listed: [Spot], spot: Spot) {
         prove trial.is_covered(listed, spot.then(next))
       } else {
         prove inner == spot
+      }
+    }
+  }
+}
+
+// An unused alternative is an outermost one just when some value gets to its choice.
+pub proof fn is_outermost_if_offered(
+  rows: [Pattern],
+  row: Size,
+  place: [Int],
+  shape: Shape,
+  definitions: Definitions,
+) {
+  claim is_outermost_unused(rows, row, place, shape, definitions)
+    == (row < rows.size
+      and is_alternative(rows[row], place)
+      and not is_used(rows, row, place, shape, definitions)
+      and is_used(rows, row, place[..place.size - 1], shape, definitions))
+
+  if row >= rows.size or not is_alternative(rows[row], place) { return }
+
+  spec choice = place[..place.size - 1]
+  if is_outermost_unused(rows, row, place, shape, definitions) {
+    prove every size in 1..=choice.size { choice[..size] == place[..size] }
+    is_used_by_alternatives(rows, row, choice, shape, definitions)
+  }
+
+  if is_used(rows, row, choice, shape, definitions) {
+    prove every size in 1..place.size { is_used(rows, row, place[..size], shape, definitions) } by {
+      is_used_on_the_way(rows, row, choice, size, shape, definitions)
+      prove choice[..size] == place[..size]
+    }
+  }
+}
+
+proof fn is_used_on_the_way(
+  rows: [Pattern],
+  row: Size,
+  place: [Int],
+  size: Int,
+  shape: Shape,
+  definitions: Definitions,
+) {
+  require is_used(rows, row, place, shape, definitions) and 0 <= size <= place.size
+  claim is_used(rows, row, place[..size], shape, definitions)
+  decreases place.size
+
+  if size < place.size {
+    is_used_on_the_way(rows, row, place[..place.size - 1], size, shape, definitions)
+    prove place[..place.size - 1][..size] == place[..size]
+  } else {
+    prove place[..size] == place
+  }
+}
+
+// Only an alternative can turn a value away.
+proof fn is_used_by_alternatives(
+  rows: [Pattern],
+  row: Size,
+  place: [Int],
+  shape: Shape,
+  definitions: Definitions,
+) {
+  require row < rows.size and pattern_at(rows[row], place) is not none
+  require any value: Value {
+    has_shape(value, shape, definitions) and first_matching(rows, value) == row
+  }
+
+  require every size in 1..=place.size {
+    not is_alternative(rows[row], place[..size])
+      or is_used(rows, row, place[..size], shape, definitions)
+  }
+
+  claim is_used(rows, row, place, shape, definitions)
+  decreases place.size
+
+  if place.size > 0 {
+    spec outer = place[..place.size - 1]
+    prove place[..place.size] == place
+      and every size in 1..=outer.size { outer[..size] == place[..size] }
+    is_used_by_alternatives(rows, row, outer, shape, definitions)
+    prove every value: Value {
+      if goes_to(rows, value, row, outer) and not is_alternative(rows[row], place) {
+        goes_to(rows, value, row, place)
       }
     }
   }

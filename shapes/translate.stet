@@ -35,6 +35,7 @@ pub fn Translator.ways_for(edit self, row: Size, pattern: Pattern, edit budget: 
     fails TooMuchWork | TooDeep {
   proved require @is_sound() and @schema.source.fits(0, pattern)
   claim if succeeds { @is_sound() and @follows(old self) }
+  claim if succeeds { @choices.add_to(old @choices, row) }
   claim if succeeds {
     every trial: Trial {
       if @admits(trial) {
@@ -77,6 +78,7 @@ fn Translator.add_pattern(
   proved require @can_read(position, outer)
   proved require @fits(position, pattern)
   claim if succeeds { @is_sound() and @follows(old self) }
+  claim if succeeds { @choices.add_to(old @choices, outer.row) }
   claim if succeeds {
     every trial: Trial {
       @narrows(old self, position, trial, @part_matches(position, [pattern], trial))
@@ -155,6 +157,7 @@ inline fn Translator.add_fields(
   proved require @schema.source.fits_all(@kind(position).fields(case), fields)
   proved require @ways.all.size == 0 or @kind(position).allows(case)
   claim if succeeds { @is_sound() and @follows(old self) }
+  claim if succeeds { @choices.add_to(old @choices, outer.row) }
   claim if succeeds {
     every trial: Trial { @narrows_fields(old self, position, case, fields, trial) }
   }
@@ -168,6 +171,7 @@ inline fn Translator.add_fields(
 
   for index, field in fields {
     invariant @is_sound() and @follows(old self)
+    invariant @choices.add_to(old @choices, outer.row)
     invariant @ways.all.size == 0 or (old self).kind(position).allows(case)
     invariant every trial: Trial {
       @narrows_fields(old self, position, case, fields[..index], trial)
@@ -239,6 +243,7 @@ inline fn Translator.add_alternatives(
   proved require @can_read(position, outer)
   proved require every it in alternatives { @fits(position, it) }
   claim if succeeds { @is_sound() and @follows(old self) }
+  claim if succeeds { @choices.add_to(old @choices, outer.row) }
   claim if succeeds {
     every trial: Trial {
       @narrows(old self, position, trial, @part_matches(position, alternatives, trial))
@@ -260,6 +265,7 @@ inline fn Translator.add_alternatives(
   var after = Ways.for_no_point()
   for index, alternative in alternatives {
     invariant @is_sound() and @follows(old self) and @made(after)
+    invariant @choices.add_to(old @choices, outer.row)
     invariant every trial: Trial {
       Translator { ..self, ways: after }.narrows(
         old self,
@@ -347,6 +353,7 @@ fn Translator.add_flat_choice(
   proved require @can_read(position, outer)
   proved require are_flat(alternatives, @schema, @positions.all[position].shape)
   claim if succeeds { @is_sound() and @follows(old self) }
+  claim if succeeds { @choices.add_to(old @choices, outer.row) }
   claim if succeeds {
     every trial: Trial {
       @narrows(old self, position, trial, @part_matches(position, alternatives, trial))
