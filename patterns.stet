@@ -25,10 +25,11 @@ import ./core/tree {
 import ./core/watch { are_watched, is_watched, taken_ranges }
 import ./core/ways { Probe, Ways, rules_follow_ways, watches_follow_ways }
 import ./shapes/choices { Reduced, are_unreachable, lists_the_unused }
+import ./shapes/deletion { can_be_deleted }
 import ./shapes/example { Gap }
 import ./shapes/meaning {
-  Definitions, first_matching, fits_shape, has_shape, is_outermost_unused, is_used, matches,
-  reading_at, reading_of,
+  Definitions, first_matching, first_matching_without, fits_shape, has_shape, is_outermost_unused,
+  is_used, keeps_every_choice, matches, reading_at, reading_of,
 }
 import ./shapes/pattern { check }
 import ./shapes/positions { Position, Positions, Sample }
@@ -132,6 +133,15 @@ pub fn analyse<Outcome: Owned>(
     }
   }
 
+  // Deleting all of those at once leaves no choice empty, and every value selects the same row.
+  claim if succeeds {
+    keeps_every_choice(written, result.unused) and every value: Value {
+      if has_shape(value, shape, named) {
+        first_matching_without(written, result.unused, value) == first_matching(written, value)
+      }
+    }
+  }
+
   // Each example is a value of the shape that matches no row, and there's one if any such value
   // exists.
   claim if succeeds {
@@ -201,6 +211,7 @@ pub fn analyse<Outcome: Owned>(
     Solution.without_points(rows.size)
   }
 
+  proof can_be_deleted(written, unused, shape, named)
   positions = take translator.positions
   spec whole = Region { schema, positions, ranges: tree.domains }
   prove is_solution(Solution { tree, unreachable, gaps }, whole, written)

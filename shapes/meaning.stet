@@ -1,6 +1,7 @@
 // What shapes, patterns and values mean, in a user's terms. The package's promises are claimed in
 // these words, and none of them calls the code that it judges.
 
+import ./choices { Unused }
 import ./example { Value }
 import ./pattern { Pattern }
 import ./reading { Reading }
@@ -153,6 +154,62 @@ pub spec fn is_outermost_unused(
       not is_alternative(pattern, place[..size])
         or is_used(rows, row, place[..size], shape, definitions)
     }
+}
+
+pub spec fn is_deleted(deleted: [Unused], row: Int, place: [Int]) -> Bool {
+  any entry in deleted { entry.row == row and entry.place == place }
+}
+
+// Whether the pattern at this place of this row would match, without the deleted alternatives.
+pub spec fn matches_without(
+  pattern: Pattern,
+  value: Value,
+  deleted: [Unused],
+  row: Int,
+  place: [Int],
+) -> Bool {
+  match pattern {
+    :wildcard | :number(_) | :range(_, _) => matches(pattern, value)
+    :tuple(wanted) =>
+      value is :tuple(fields) and all_match_without(wanted, fields, deleted, row, place)
+    :case(case, wanted) => value is :case(name, fields)
+      and name == case
+      and all_match_without(wanted, fields, deleted, row, place)
+    :choice(alternatives) => any index, alternative in alternatives {
+      not is_deleted(deleted, row, place + [index])
+        and matches_without(alternative, value, deleted, row, place + [index])
+    }
+  }
+}
+
+pub spec fn all_match_without(
+  wanted: [Pattern],
+  fields: [Value],
+  deleted: [Unused],
+  row: Int,
+  place: [Int],
+) -> Bool {
+  wanted.size == fields.size and every index, pattern in wanted {
+    matches_without(pattern, fields[index], deleted, row, place + [index])
+  }
+}
+
+pub spec fn first_matching_without(rows: [Pattern], deleted: [Unused], value: Value) -> Int? {
+  range_list(0, rows.size).find_where(
+    row => rows.get(row) is some(pattern) and matches_without(pattern, value, deleted, row, [])
+  )
+}
+
+// Whether each choice that has an alternative would still have one. A deletion can't spoil a
+// pattern in any other way.
+pub spec fn keeps_every_choice(rows: [Pattern], deleted: [Unused]) -> Bool {
+  every row, pattern in rows {
+    every place: List<Int> {
+      if pattern_at(pattern, place) is some(:choice(alternatives)) and alternatives.size > 0 {
+        any index in 0..alternatives.size { not is_deleted(deleted, row, place + [index]) }
+      }
+    }
+  }
 }
 
 pub spec fn part_at(value: Value, path: [Int]) -> Value? {
