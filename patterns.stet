@@ -24,12 +24,12 @@ import ./core/tree {
 }
 import ./core/watch { are_watched, is_watched, taken_ranges }
 import ./core/ways { Probe, Ways, rules_follow_ways, watches_follow_ways }
-import ./shapes/choices { Reduced, are_unreachable, lists_the_unused }
+import ./shapes/choices { Reduced, lists_the_unused }
 import ./shapes/deletion { can_be_deleted }
 import ./shapes/example { Gap }
 import ./shapes/meaning {
   Definitions, first_matching, first_matching_without, fits_shape, has_shape, is_outermost_unused,
-  is_used, keeps_every_choice, matches, reading_at, reading_of,
+  keeps_every_choice, matches, reading_at, reading_of,
 }
 import ./shapes/pattern { check }
 import ./shapes/positions { Position, Positions, Sample }
@@ -38,7 +38,7 @@ import ./shapes/regions { Region, has_a_point, has_a_value, is_at_its_path, path
 import ./shapes/schema { Kind, Schema, by_parts }
 import ./shapes/spots { Trial, at_the_top, stays_covered }
 import ./shapes/source { Source, fits_either }
-import ./shapes/translate { Translator, carries_over }
+import ./shapes/translate { Translator }
 
 pub type Spot = spots.Spot
 

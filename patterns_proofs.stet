@@ -136,7 +136,6 @@ proof fn one_more_row(
 
   claim are_rules_so_far(more, written, after)
 
-  carries_over(before, after, ways)
   prove every trial: Trial {
     if after.admits(trial) {
       first_match(more, trial.probe.point, trial.probe.sets) == first_matching(written, trial.value)
@@ -226,7 +225,6 @@ proof fn one_more_watched_row(
   spec all = watched + ways.all.map(way => way.watches)
   claim are_watches_for(more, all, written, row + 1, after)
 
-  carries_over(before, after, ways)
   prove every trial: Trial {
     if after.admits(trial) and trial.rows == written {
       is_watched_so_far(more, all, row + 1, after, trial)
@@ -234,11 +232,10 @@ proof fn one_more_watched_row(
   } by {
     prove is_watched_so_far(few, watched, row, before, trial)
     at_the_top(trial, row)
+
+    // A point only has this row's watches if no earlier rule matches it.
     watches_follow_ways(ways, row, few, more, watched, trial.probe)
     first_match_is_found(few, trial.probe.point, trial.probe.sets)
-    prove trial.reaches(Spot { row, place: [] })
-      == (first_match(few, trial.probe.point, trial.probe.sets) is none and ways.hold(trial.probe))
-    prove after.has_recorded(before, Spot { row, place: [] }, ways, trial)
     prove every earlier: Size {
       if trial.is_covered(before.choices.spots(), Spot { row: earlier, place: [] }) {
         trial.is_covered(after.choices.spots(), Spot { row: earlier, place: [] })
@@ -292,34 +289,6 @@ proof fn has_the_unused(
   } by {
     lists_the_unused(table, taken, solution.unreachable, entry)
   }
-
-  prove every sample: Sample {
-    if table.whole.positions.encode(table.whole.schema, sample) {
-      table.choices.describe(
-        table.problem.rules,
-        table.watched,
-        table.trial(sample.value, sample.point),
-      )
-    }
-  } by {
-    spec trial = table.trial(sample.value, sample.point)
-    prove translator.admits(trial)
-    prove is_watched_so_far(
-      table.problem.rules, table.watched, table.written.size, translator, trial,
-    )
-    prove every row: Size {
-      if trial.reaches(Spot { row, place: [] }) { row < table.written.size }
-    } by {
-      at_the_top(trial, row)
-    }
-  }
-
-  prove every row: Size {
-    is_chosen(row, source, table.written)
-      == is_used(table.written, row, [], table.shape, source.definitions)
-  }
-
-  prove table.is_right() and are_unreachable(solution.unreachable, table)
 }
 
 proof fn solves_the_table(whole: Region, written: [Pattern], problem: Problem, solution: Solution) {

@@ -35,7 +35,6 @@ pub fn NumberSet.of(take ranges: List<Range>) -> NumberSet {
   ranges.sort_by_int(range => range.low)
   var merged = List<Range>()
   for at, range in ranges {
-    invariant are_apart(merged)
     invariant if merged.last() is some(last) {
       every later in ranges[at..] { last.low <= later.low }
     }

@@ -231,8 +231,6 @@ fn Rule.narrowed(self, position: Size, range: Range, sets: [NumberSet]) -> Rule?
         gets_to(@conditions, point, other, sets)
       }
     }
-  } by {
-    without_settled(@conditions, position, range, point, other, sets)
   }
 
   if @conditions.any(it => it.position == position and not it.allowed.overlaps(range, sets)) {
@@ -273,25 +271,4 @@ pub proof fn first_match_is_found(rules: [Rule], point: [Int], sets: [NumberSet]
     == if first_index(rules, point, sets) is some(at) { some(rules[at].row) } else { none }
 
   if rules.size > 0 { first_match_is_found(rules[1..], point, sets) }
-}
-
-// Leaving out conditions that hold doesn't bring a rule to any new position.
-proof fn without_settled(
-  conditions: [Condition],
-  position: Size,
-  range: Range,
-  point: [Int],
-  other: Int,
-  sets: [NumberSet],
-) {
-  require is_in(point, position, range)
-
-  spec open =
-    conditions.filter(it => not (it.position == position and it.allowed.fills(range, sets)))
-  claim all_hold(open, point, sets) == all_hold(conditions, point, sets)
-  claim if gets_to(open, point, other, sets) { gets_to(conditions, point, other, sets) }
-
-  if conditions.size > 0 {
-    without_settled(conditions[..conditions.size - 1], position, range, point, other, sets)
-  }
 }

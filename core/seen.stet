@@ -7,8 +7,7 @@ import ./numbers { is_among }
 import ./rules { Range, is_inside }
 import ./solve { max_tests }
 import ./tree {
-  Branch, Tree, answer_from, branch_index, finds_a_branch, fits, has_one_branch, ignores_untested,
-  stays_in_domain, times_tested,
+  Branch, Tree, answer_from, has_one_branch, ignores_untested, stays_in_domain, times_tested,
 }
 
 // A *watch* sees the number at one position, for each point that ends at a leaf which has that
@@ -126,13 +125,7 @@ fn Survey.visit(
       open[node] = ids
     }
     :test(position, branches) => {
-      for at, branch in branches {
-        invariant @has_room(open, seen)
-          and every done in branches[..at] { open[done.next] is not none }
-        invariant every id, visited in old open { visited is none or open[id] is not none }
-
-        invariant @is_right(open, seen)
-
+      for branch in branches {
         proof branch_is_reached(self, node, position, branches, branch)
         @visit(branch.next, edit open, edit seen, edit budget)
       }

@@ -108,13 +108,9 @@ proof fn steer(
       == Int(other == position) + times_tested(nodes, branch.next, point, other)
   }
 
-  prove fits(nodes[node], node, survey.tree.domains)
   stays_in_domain(branches, survey.tree.domains[position])
   has_one_branch(branches, survey.tree.domains[position], number)
   prove is_inside(moved, survey.tree.domains)
-  prove branch_index(branches, number) is some(index) and branches[index] == branch
-  prove times_tested(nodes, node, moved, position) <= 1
-  prove moved.with_item_at(position, point[position]) == point
   ignores_untested(nodes, survey.tree.domains, branch.next, moved, position, point[position])
 }
 
@@ -153,7 +149,6 @@ proof fn branch_is_reached(
     }
   } by {
     steer(survey, node, position, branches, branch, point, branch.range.low)
-    prove survey.leads_to_watch(node, point.with_item_at(position, branch.range.low), Size(id))
   }
 }
 
@@ -210,7 +205,6 @@ proof fn seen_above(
     }
   } by {
     steer(survey, node, position, branches, branch, point, target)
-    prove survey.leads_to_watch(node, point.with_item_at(position, target), id)
   }
 }
 
@@ -231,7 +225,6 @@ proof fn seen_below(
       and (survey.positions[id] != position or branch.range.low <= number <= branch.range.high)
   }
 
-  prove fits(survey.tree.nodes[node], node, survey.tree.domains)
   prove every point: List<Int> {
     if survey.leads_to_watch(node, point, id) {
       any branch in branches {
@@ -239,8 +232,6 @@ proof fn seen_below(
           and branch.range.low <= point[position] <= branch.range.high
       }
     }
-  } by {
-    finds_a_branch(branches, survey.tree.domains[position], point[position])
   }
 }
 
@@ -259,8 +250,6 @@ proof fn test_is_done(
   require every branch in branches { open.get(branch.next) is some(some(_)) }
   require survey.passes_up(position, branches, open, above, few, more)
   claim survey.is_done(node, above, more) and survey.is_right(open, more)
-
-  prove fits(survey.tree.nodes[node], node, survey.tree.domains)
 
   stays_in_domain(branches, survey.tree.domains[position])
   prove every branch in branches {
@@ -292,11 +281,5 @@ proof fn test_is_done(
     }
   } by {
     seen_below(survey, node, position, branches, Size(id), number)
-  }
-
-  prove every id, ranges in more {
-    every number: Int {
-      if is_among(number, ranges) { survey.sees(survey.tree.root, Size(id), number) }
-    }
   }
 }

@@ -10,7 +10,7 @@ import ./rules {
 }
 import ./split { Piece, is_piece_of, split }
 import ./tree {
-  Branch, Builder, Node, Tree, answer_from, fits, is_well_formed, finds_a_branch, reaches_a_leaf,
+  Branch, Builder, Node, Tree, answer_from, finds_a_branch, fits, is_well_formed, reaches_a_leaf,
   times_tested,
 }
 

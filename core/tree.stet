@@ -178,7 +178,6 @@ pub proof fn ignores_untested(
   decreases max(id, 0)
 
   if nodes.get(id) is some(:test(tested, branches)) and point.get(tested) is some(found) {
-    finds_a_branch(branches, domains[tested], found)
     if branch_index(branches, found) is some(index) and branches[index].next < id {
       ignores_untested(nodes, domains, branches[index].next, point, position, number)
     }

@@ -5,8 +5,7 @@ part watch_proofs
 import ./budget { Budget, TooMuchWork }
 import ./numbers { NumberSet, is_among }
 import ./rules {
-  Condition, Range, Rule, first_index, first_match, first_match_is_found, has_condition, is_inside,
-  matches, tiles,
+  Condition, Range, Rule, first_index, first_match_is_found, has_condition, is_inside, tiles,
 }
 import ./seen { Survey }
 import ./solve { Problem, TooManyTests, decides, is_selected, solve }
@@ -91,25 +90,16 @@ pub fn taken_ranges(
 
   positions = watches.map(watch => watch.position)
 
-  // If a row has several rules, its tree doesn't tell them apart, so they need one of their own.
+  // The tree's answers are rows. Unless each row has just one rule, the rules need their own tree.
   rules = List.filled_by(problem.rules.size, at => Rule { ..problem.rules[at], row: at })
   seen = if rules == problem.rules {
-    proof answers_are_rules(tree, problem)
     proof sees_the_rules(Survey { tree, positions, watched }, problem, problem)
     Survey { tree, positions, watched }.seen(edit budget)
   } else {
     by_rule = Problem { ..problem, row_count: rules.size, rules }
     its_tree = solve(by_rule, 1, edit budget).tree
-    proof answers_are_rules(its_tree, by_rule)
     proof sees_the_rules(Survey { tree: its_tree, positions, watched }, by_rule, problem)
     Survey { tree: its_tree, positions, watched }.seen(edit budget)
-  }
-
-  spec all = seen
-  prove every id, ranges in all {
-    every number: Int {
-      is_among(number, ranges) == is_seen(problem, watched, Size(id), positions[id], number)
-    }
   }
 
   var taken = List<NumberSet>()
@@ -122,15 +112,7 @@ pub fn taken_ranges(
 
     watch = watches[at]
     domain = problem.domains[watch.position]
-    numbers = NumberSet.of(ranges)
-    set = firsts(watch.ranges, numbers, domain, edit budget)
-    prove every index: Int {
-      set.has(index) == is_taken(problem, watched, at, watch, index)
-    } by {
-      first_is_taken(problem, watched, at, watch, numbers, index)
-    }
-
-    taken.push(set)
+    taken.push(firsts(watch.ranges, NumberSet.of(ranges), domain, edit budget))
   }
 
   taken

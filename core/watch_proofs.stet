@@ -25,19 +25,6 @@ spec fn comes_first(ranges: [Range], index: Int, numbers: NumberSet, bounds: Ran
   }
 }
 
-proof fn answers_are_rules(tree: Tree, problem: Problem) {
-  require is_tree_of(tree, problem) and every at, rule in problem.rules { rule.row == at }
-  claim every node in tree.nodes {
-    if node is :answer(some(at)) { at < problem.rules.size }
-  }
-
-  prove every point: List<Int> {
-    if first_match(problem.rules, point, problem.sets) is some(at) { at < problem.rules.size }
-  } by {
-    first_match_is_found(problem.rules, point, problem.sets)
-  }
-}
-
 // A tree for the numbered rules leads each point to the watches of its first rule.
 proof fn sees_the_rules(survey: Survey, numbered: Problem, problem: Problem) {
   require is_tree_of(survey.tree, numbered)
@@ -62,33 +49,6 @@ proof fn sees_the_rules(survey: Survey, numbered: Problem, problem: Problem) {
     }
   } by {
     first_match_is_found(numbered.rules, point, problem.sets)
-    prove every at, rule in numbered.rules {
-      matches(rule, point, problem.sets) == matches(problem.rules[at], point, problem.sets)
-    }
-  }
-}
-
-proof fn first_is_taken(
-  problem: Problem,
-  watched: [List<Size>],
-  id: Size,
-  watch: Watch,
-  numbers: NumberSet,
-  index: Int,
-) {
-  require watch.position < problem.domains.size
-  require every number: Int {
-    numbers.has(number) == is_seen(problem, watched, id, watch.position, number)
-  }
-
-  claim comes_first(watch.ranges, index, numbers, problem.domains[watch.position])
-    == is_taken(problem, watched, id, watch, index)
-
-  prove every point: List<Int> {
-    if is_inside(point, problem.domains)
-        and is_watched(problem.rules, watched, Probe { point, sets: problem.sets }, id) {
-      numbers.has(point[watch.position])
-    }
   }
 }
 
@@ -121,11 +81,7 @@ proof fn piece_has_one_first(
       first_range(ranges, number) == piece.rules.first()?.row
     }
   } by {
-    prove first_match(piece.rules, [number], []) == first_match(rules, [number], [])
     first_match_is_found(rules, [number], [])
-    prove every at, rule in rules {
-      matches(rule, [number], []) == (ranges[at].low <= number <= ranges[at].high)
-    }
   }
 
   prove every it in numbers.ranges {

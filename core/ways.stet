@@ -3,8 +3,7 @@
 import ./budget { Budget, TooMuchWork }
 import ./numbers { NumberSet }
 import ./rules {
-  Condition, Rule, all_hold, first_index, first_match, first_match_is_found, first_match_of_joined,
-  gets_to, holds, looks_at,
+  Condition, Rule, all_hold, first_match, first_match_is_found, gets_to, holds, looks_at,
 }
 import ./watch { is_watched }
 
@@ -215,14 +214,7 @@ pub proof fn rules_follow_ways(ways: Ways, row: Size, few: [Rule], more: [Rule],
     }
   }
 
-  spec added = more[few.size..]
-  prove more == few + added
-  prove every at, way in ways.all {
-    added[at].row == row and added[at].conditions == way.conditions
-  }
-
-  first_match_of_joined(few, added, probe.point, probe.sets)
-  first_match_is_found(added, probe.point, probe.sets)
+  first_match_is_found(more[few.size..], probe.point, probe.sets)
 }
 
 pub proof fn watches_follow_ways(
@@ -244,10 +236,4 @@ pub proof fn watches_follow_ways(
   }
 
   first_match_is_found(few, probe.point, probe.sets)
-  prove every at in few.size..more.size {
-    more[at].conditions == ways.all[at - few.size].conditions
-  }
-
-  prove first_index(more, probe.point, probe.sets)
-    == (first_index(few, probe.point, probe.sets) else ways.taken(probe).map(at => few.size + at))
 }

@@ -11,8 +11,7 @@ import ../core/ways { Probe }
 import ./example { Value }
 import ./flat { every_number, looks_flat, range_of }
 import ./meaning {
-  first_matching, goes_to, has_shape, is_alternative, is_outermost_unused, is_used, matches,
-  parts_of,
+  goes_to, has_shape, is_alternative, is_outermost_unused, is_used, matches, parts_of,
 }
 import ./pattern { Pattern, max_nesting }
 import ./positions { Sample }
@@ -20,7 +19,7 @@ import ./regions { Region, has_a_point, has_a_value }
 import ./schema { Schema, Shape }
 import ./source { patterns_of_kind }
 import ./spots {
-  Spot, Trial, at_the_top, is_outermost_if_offered, is_covered_by_parts, matches_there, one_step,
+  Spot, Trial, at_the_top, is_covered_by_parts, is_outermost_if_offered, matches_there, one_step,
   stays_covered,
 }
 
@@ -52,12 +51,12 @@ pub data Outer {
 pub spec fn Outer.spot(self) -> Spot { Spot { row: @row, place: @place } }
 
 // Where a choice is. `fields` leads to it from what it's inside, since a whole place for each would
-// multiply a pattern's size by its depth.
+// multiply a pattern's size by its depth. `depth` is the size of its path.
 pub data Site { outer: Outer, fields: List<Int>, depth: Size }
 
 pub spec fn Site.spot(self) -> Spot { Spot { row: @outer.row, place: @outer.place + @fields } }
 
-// No value can be lost on the way through fields.
+// Whether the value gets here just when it gets to what the site is inside.
 pub spec fn Site.is_right(self, trial: Trial) -> Bool {
   trial.reaches(@spot()) == trial.reaches(@outer.spot())
 }
@@ -186,8 +185,6 @@ pub fn Choices.add_single(
         @are_right(trial)
       }
     }
-  } by {
-    one_step(trial, site.spot(), index)
   }
 
   budget.spend(steps_per_alternative + steps_per_watch)
@@ -339,14 +336,6 @@ fn add_ranges(
   }
 
   for index, pattern in patterns {
-    invariant (old ranges).is_prefix_of(ranges)
-      and ranges.size >= (old ranges).size + index
-      and (old alternatives).is_prefix_of(alternatives)
-      and every id in (old alternatives).size..alternatives.size {
-        alternatives[id].watch == watch and alternatives[id].spot().row == site.outer.row
-      }
-
-    invariant if are_linked(old alternatives) { are_linked(alternatives) }
     invariant adds_matches(old ranges, ranges, patterns[..index], schema, shape)
     invariant every visit: Visit {
       visit.is_recorded(

@@ -67,16 +67,6 @@ spec fn Visit.is_recorded(
   }
 }
 
-proof fn first_range_stays(few: [Range], more: [Range], number: Int) {
-  require few.is_prefix_of(more)
-  claim is_among(number, few) == (first_range(few, number) is not none)
-  claim is_among(number, more) == (first_range(more, number) is not none)
-  claim if first_range(few, number) is some(at) { first_range(more, number) == at }
-  claim if first_range(few, number) is none and first_range(more, number) is some(at) {
-    at >= few.size
-  }
-}
-
 // `inner` is the record before the alternative's own ranges were filled in.
 proof fn one_more_alternative(
   visit: Visit,
@@ -128,24 +118,8 @@ proof fn one_more_alternative(
   spec trial = visit.trial
   spec listed = spots_of(after.alternatives)
   one_step(trial, site.spot(), index)
-  first_range_stays(before.ranges, after.ranges, visit.number)
-  prove trial.reaches(added.spot())
-    == (visit.is_there
-      and not is_among(visit.number, before.ranges)
-      and matches(patterns[index], visit.part))
-  prove added.is_right(trial, visit.is_there, first_range(after.ranges, visit.number))
-  if patterns[index] is :choice(parts) {
-    prove visit.starts(inner_site, parts, before.ranges, schema, shape)
-    prove every later in id + 1..after.alternatives.size {
-      identical(after.alternatives[later], inner.alternatives[later])
-    }
-  }
-
-  prove visit.agrees(after.alternatives, start.alternatives.size, after.ranges)
   stays_covered(trial, spots_of(before.alternatives), listed, site.spot(), index)
   is_covered_by_parts(trial, listed, added.spot())
-  prove listed[id] == site.spot().then(index)
-  prove trial.is_covered_up_to(listed, site.spot(), index + 1)
 }
 
 proof fn flat_choice_is_right(

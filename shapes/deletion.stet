@@ -3,9 +3,9 @@
 import ./choices { Unused }
 import ./example { Value }
 import ./meaning {
-  Definitions, fields_of, first_matching, first_matching_without, fits_shape, goes_to, has_shape,
-  is_alternative, is_deleted, is_outermost_unused, is_used, keeps_every_choice, matches,
-  matches_without, part_taken, parts_of, pattern_at,
+  Definitions, fields_of, first_matching, first_matching_without, goes_to, has_shape, is_deleted,
+  is_outermost_unused, keeps_every_choice, matches, matches_without, part_taken, parts_of,
+  pattern_at,
 }
 import ./pattern { Pattern }
 import ./schema { Shape }
@@ -98,7 +98,6 @@ proof fn still_matches(
   claim matches_without(pattern, part, deleted, row, place)
 
   if pattern is :choice(parts) and first_matching(parts, part) is some(index) {
-    prove (place + [index])[..place.size] == place
     prove goes_to(rows, value, row, place + [index])
     still_matches(rows, value, deleted, row, place + [index], parts[index], part)
   }
@@ -107,7 +106,6 @@ proof fn still_matches(
     prove every index, inner in parts {
       matches_without(inner, fields_of(part)[index], deleted, row, place + [index])
     } by {
-      prove (place + [index])[..place.size] == place
       still_matches(rows, value, deleted, row, place + [index], inner, fields_of(part)[index])
     }
   }
@@ -135,7 +133,6 @@ proof fn keeps_one(
 
   if is_deleted(deleted, row, place + [0]) {
     is_outermost_if_offered(rows, row, place + [0], shape, definitions)
-    prove (place + [0])[..place.size] == place
     prove every value: Value {
       if has_shape(value, shape, definitions) and goes_to(rows, value, row, place) {
         any index in 0..alternatives.size { not is_deleted(deleted, row, place + [index]) }
@@ -143,7 +140,6 @@ proof fn keeps_one(
     } by {
       if part_taken(rows[row], value, place) is some(part)
           and first_matching(alternatives, part) is some(index) {
-        prove (place + [index])[..place.size] == place
         prove goes_to(rows, value, row, place + [index])
         prove not is_deleted(deleted, row, place + [index])
       }

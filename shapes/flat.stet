@@ -6,8 +6,7 @@ import ../core/rules { Range }
 import ./example { Value }
 import ./meaning { matches }
 import ./pattern { Pattern, max_nesting }
-import ./schema { Schema, by_parts }
-import ./source { patterns_of_kind }
+import ./schema { Schema }
 
 pub const every_number = Range { low: Int.min_value(), high: Int.max_value() }
 
@@ -47,11 +46,8 @@ pub fn range_of(schema: Schema, shape: Size, pattern: Pattern) -> Range {
     if schema.source.has(shape, part) and schema.kinds[shape].number_of(part) is some(number) {
       matches(pattern, part) == (result.low <= number <= result.high)
     }
-  } by {
-    by_parts(schema, shape, part)
   }
 
-  proof patterns_of_kind(schema.source, schema.kinds[shape], shape, pattern)
   match (schema.kinds[shape], pattern) {
     (_, :wildcard) => every_number
     (_, :number(number)) => Range { low: number, high: number }

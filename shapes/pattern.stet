@@ -1,6 +1,6 @@
 // Patterns, and the check that one fits its shape.
 
-import ./schema { Kind, Schema }
+import ./schema { Schema }
 import ./source { patterns_of_kind }
 
 // Patterns and examples are walked by recursion, so this keeps them from overflowing the stack.
@@ -83,8 +83,6 @@ fn first_fault(
     (_, :choice([])) => return :empty_choice
     (_, :choice(alternatives)) => {
       for index, alternative in alternatives {
-        invariant every i in 0..index { schema.source.fits(shape, alternatives[i]) }
-
         place.push(index)
         if first_fault(schema, shape, alternative, edit path, edit place) is some(fault) {
           return fault

@@ -2,7 +2,7 @@
 
 import ../core/rules { Range, is_inside }
 import ./example { Value }
-import ./meaning { fields_of, part_at }
+import ./meaning { part_at }
 import ./positions { Field, Positions, Sample }
 import ./schema { Kind, Schema, by_parts, has_possible_fields }
 

@@ -4,10 +4,8 @@ part schema_proofs
 
 import ../core/rules { Range }
 import ./example { Value }
-import ./meaning { Definitions, fields_of, has_shape, have_shapes, resolved }
-import ./sizes {
-  Recipe, are_sized, can_make, is_closed, next_smaller_of_each, size_from, smallest_sizes,
-}
+import ./meaning { Definitions, fields_of, have_shapes, resolved }
+import ./sizes { Recipe, are_sized, can_make, next_smaller_of_each, size_from, smallest_sizes }
 import ./source { Source }
 
 pub type Shape =

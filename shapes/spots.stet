@@ -103,8 +103,6 @@ pub proof fn one_step(trial: Trial, spot: Spot, index: Int) {
           and if trial.reaches(next) { trial.part(next) == fields_of(part).get(index) }
       }
   }
-
-  prove next.place[..next.place.size - 1] == spot.place and next.place.last() == index
 }
 
 // It gets to a spot through each of those on the way.
@@ -113,25 +111,13 @@ pub proof fn on_the_way(trial: Trial, spot: Spot, size: Int) {
   claim trial.reaches(Spot { row: spot.row, place: spot.place[..size] })
   decreases spot.place.size - size
 
-  if size < spot.place.size {
-    on_the_way(trial, spot, size + 1)
-    one_step(trial, Spot { row: spot.row, place: spot.place[..size] }, spot.place[size])
-    prove spot.place[..size] + [spot.place[size]] == spot.place[..size + 1]
-  }
+  if size < spot.place.size { on_the_way(trial, spot, size + 1) }
 }
 
 pub proof fn stays_covered(trial: Trial, few: [Spot], more: [Spot], spot: Spot, count: Int) {
   require few.is_prefix_of(more)
   claim if trial.is_covered(few, spot) { trial.is_covered(more, spot) }
   claim if trial.is_covered_up_to(few, spot, count) { trial.is_covered_up_to(more, spot, count) }
-
-  prove every other: Spot {
-    if few.has(other) { more.has(other) }
-  }
-
-  prove every other: Spot {
-    if trial.is_covered(few, other) { trial.is_covered(more, other) }
-  }
 }
 
 pub proof fn is_covered_by_parts(trial: Trial, listed: [Spot], spot: Spot) {
@@ -154,11 +140,7 @@ pub proof fn is_covered_by_parts(trial: Trial, listed: [Spot], spot: Spot) {
       if inner.place.size > spot.place.size {
         spec next = inner.place[spot.place.size]
         on_the_way(trial, inner, spot.place.size + 1)
-        prove spot.then(next) == Spot { row: inner.row, place: inner.place[..spot.place.size + 1] }
         one_step(trial, spot, next)
-        prove trial.is_covered(listed, spot.then(next))
-      } else {
-        prove inner == spot
       }
     }
   }
@@ -182,14 +164,12 @@ pub proof fn is_outermost_if_offered(
 
   spec choice = place[..place.size - 1]
   if is_outermost_unused(rows, row, place, shape, definitions) {
-    prove every size in 1..=choice.size { choice[..size] == place[..size] }
     is_used_by_alternatives(rows, row, choice, shape, definitions)
   }
 
   if is_used(rows, row, choice, shape, definitions) {
     prove every size in 1..place.size { is_used(rows, row, place[..size], shape, definitions) } by {
       is_used_on_the_way(rows, row, choice, size, shape, definitions)
-      prove choice[..size] == place[..size]
     }
   }
 }
@@ -208,9 +188,6 @@ proof fn is_used_on_the_way(
 
   if size < place.size {
     is_used_on_the_way(rows, row, place[..place.size - 1], size, shape, definitions)
-    prove place[..place.size - 1][..size] == place[..size]
-  } else {
-    prove place[..size] == place
   }
 }
 
@@ -237,13 +214,6 @@ proof fn is_used_by_alternatives(
 
   if place.size > 0 {
     spec outer = place[..place.size - 1]
-    prove place[..place.size] == place
-      and every size in 1..=outer.size { outer[..size] == place[..size] }
     is_used_by_alternatives(rows, row, outer, shape, definitions)
-    prove every value: Value {
-      if goes_to(rows, value, row, outer) and not is_alternative(rows[row], place) {
-        goes_to(rows, value, row, place)
-      }
-    }
   }
 }

@@ -9,7 +9,7 @@ import ../core/ways { Probe, Ways }
 import ./choices { Choices, Outer, Site, are_flat, is_at_single }
 import ./example { Value }
 import ./flat { is_flat }
-import ./meaning { fields_of, first_matching, matches, parts_of }
+import ./meaning { fields_of, matches, parts_of }
 import ./pattern { Pattern, max_nesting }
 import ./positions { Field, Positions, Sample }
 import ./schema { Kind, Schema, by_parts }
@@ -171,7 +171,6 @@ inline fn Translator.add_fields(
 
   for index, field in fields {
     invariant @is_sound() and @follows(old self)
-    invariant @choices.add_to(old @choices, outer.row)
     invariant @ways.all.size == 0 or (old self).kind(position).allows(case)
     invariant every trial: Trial {
       @narrows_fields(old self, position, case, fields[..index], trial)
@@ -188,7 +187,6 @@ inline fn Translator.add_fields(
         @narrows_fields(old self, position, case, fields[..index + 1], trial)
       } by {
         has_its_number(old self, position, trial)
-        carries_over(old self, self, @ways)
       }
 
       prove every trial: Trial {
@@ -265,7 +263,6 @@ inline fn Translator.add_alternatives(
   var after = Ways.for_no_point()
   for index, alternative in alternatives {
     invariant @is_sound() and @follows(old self) and @made(after)
-    invariant @choices.add_to(old @choices, outer.row)
     invariant every trial: Trial {
       Translator { ..self, ways: after }.narrows(
         old self,
@@ -280,7 +277,6 @@ inline fn Translator.add_alternatives(
     }
 
     spec (earlier, few) = (self, after)
-    proof carries_over(old self, self, before)
     inside = @start_alternative(position, site, index, before, edit budget)
     spec middle = self
     @add_pattern(position, inside, alternative, edit budget)

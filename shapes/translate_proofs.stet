@@ -136,12 +136,8 @@ proof fn next_field(
   if after.admits(trial)
       and start.part(id, trial) is some(part)
       and trial.probe.point.get(id) == case {
-    prove middle.part(id, trial) == part
     prove middle.part(inner, trial) == fields_of(part)[index]
     prove after.part(inner, trial) == fields_of(part)[index]
-    prove starts_to_match(patterns[..index + 1], part)
-      == (starts_to_match(patterns[..index], part)
-        and matches(patterns[index], fields_of(part)[index]))
   }
 }
 
@@ -253,10 +249,6 @@ proof fn field_is_recorded(
   has_its_number(middle, id, trial)
   one_step(trial, spot, index)
   prove middle.spot(inner, outer) == spot.then(index)
-  if start.part(id, trial) is some(part) and trial.probe.point.get(id) == case {
-    prove middle.part(id, trial) == part
-    prove middle.part(inner, trial) == fields_of(part)[index]
-  }
 
   prove middle.is_ready(inner, outer, trial, trial.pattern(spot.then(index)) == patterns[index])
   stays_covered(trial, before.choices.spots(), after.choices.spots(), spot, index)

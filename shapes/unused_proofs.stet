@@ -112,7 +112,6 @@ proof fn is_taken_if_used(table: Reduced, taken: [NumberSet], id: Size) {
         table.uses(it.spot())
       }
     } by {
-      prove table.choices.describe(table.problem.rules, table.watched, table.trial(value, point))
       prove table.trial(value, point).reaches(it.spot())
     }
   }
@@ -139,11 +138,9 @@ proof fn is_entered_if_used(table: Reduced, taken: [NumberSet], unreachable: [Si
     is_alternative(table.written[it.spot().row], it.spot().place)
   }
 
-  prove is_known(it.site.outer, table.choices.alternatives[..id])
   if it.site.outer.alternative is some(outer) { is_taken_if_used(table, taken, outer) }
   prove is_entered(it.site.outer, table.choices.alternatives, taken, unreachable)
     == table.uses(it.site.outer.spot())
-  prove it.spot().place[..it.spot().place.size - 1] == it.site.spot().place
   prove every value: Value {
     if table.whole.schema.source.has(0, value) {
       goes_to(table.written, value, it.spot().row, it.site.spot().place)
@@ -191,7 +188,6 @@ pub proof fn lists_the_unused(
   } by {
     is_taken_if_used(table, taken, Size(id))
     is_entered_if_used(table, taken, unreachable, Size(id))
-    prove it.site.spot() == choice
   }
 
   prove every value: Value {
