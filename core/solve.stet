@@ -77,14 +77,13 @@ pub fn solve(problem: Problem, max_gaps: GapCount, edit budget: Budget) -> Solut
 
   var solver = Solver {
     problem: proof_only(problem),
+    sets: problem.sets,
     region: problem.domains,
     builder: Builder.new(problem.domains),
     max_gaps,
   }
 
-  root = solver.decide(problem.rules, problem.sets, edit budget) catch TooDeep(_) {
-    fail TooManyTests {}
-  }
+  root = solver.decide(problem.rules, edit budget) catch TooDeep(_) { fail TooManyTests {} }
 
   // A leaf is only made for a region that has points, so having a leaf means being selected.
   prove every point: List<Int> {
@@ -105,6 +104,7 @@ pub fn solve(problem: Problem, max_gaps: GapCount, edit budget: Budget) -> Solut
 
 type Solver {
   problem: ProofOnly<Problem>,
+  sets: [NumberSet],
   // The numbers that each position can still have, after the tests on the way to the current node.
   region: List<Range>,
   // The positions of those tests.
@@ -116,7 +116,7 @@ type Solver {
   gaps: List<Tested> = [],
   max_gaps: GapCount,
 }
-  claim @builder.domains == @problem.domains
+  claim @builder.domains == @problem.domains and @sets == @problem.sets
   claim every rules, id in @decided {
     decides(@builder.nodes, id, rules, @problem.domains, @problem.sets)
   }
@@ -125,12 +125,12 @@ type Solver {
   claim @gaps.is_empty() or is_selected(@problem, none)
 
 // Returns a node that answers as the rules do.
-fn Solver.decide(edit self, rules: [Rule], sets: [NumberSet], edit budget: Budget) -> Size
+fn Solver.decide(edit self, rules: [Rule], edit budget: Budget) -> Size
     fails TooMuchWork | TooDeep {
   max_depth max_tests
   proved require is_untested(rules, @region, @problem.domains)
     and stands_for(rules, @region, @problem)
-  proved require sets == @problem.sets and have_their_sets(rules, sets)
+  proved require have_their_sets(rules, @sets)
   proved require differs_only_at(@tested, @region, @problem.domains)
   claim if succeeds {
     decides(@builder.nodes, result, rules, @problem.domains, @problem.sets)
@@ -162,7 +162,7 @@ fn Solver.decide(edit self, rules: [Rule], sets: [NumberSet], edit budget: Budge
   position = condition.position
   domain = copy @region[position]
   var branches = List<Branch>()
-  pieces = split(rules, position, domain, sets, edit budget)
+  pieces = split(rules, position, domain, @sets, edit budget)
   @tested.push(position)
   for at, piece in pieces {
     invariant if at == 0 {
@@ -178,7 +178,7 @@ fn Solver.decide(edit self, rules: [Rule], sets: [NumberSet], edit budget: Budge
     @region[position] = piece.range
     proof piece_stands_for(piece, rules, position, old @region, @problem)
     spec before = @builder.nodes
-    branch = Branch { range: piece.range, next: @decide(piece.rules, sets, edit budget) }
+    branch = Branch { range: piece.range, next: @decide(piece.rules, edit budget) }
     prove every earlier in branches {
       serves(@builder.nodes, earlier, position, rules, @problem.domains, @problem.sets)
     } by {

@@ -296,6 +296,7 @@ pub spec fn adds_matches(
 }
 
 // An alternative has one range, unless it's a choice, which has those of its own alternatives.
+// It leaves the building to helpers, so that the deepest choice fits on the stack in Wasm.
 fn add_ranges(
   site: Frozen<Site>,
   schema: Schema,
@@ -350,16 +351,14 @@ fn add_ranges(
     }
 
     proof patterns_of_kind(schema.source, schema.kinds[shape], shape, pattern)
-    budget.spend(steps_per_alternative)
     spec before = Record { alternatives, ranges }
-    (id, low) = (alternatives.size, ranges.size)
-    alternatives.push(Alternative { site, index, watch, ranges: Range { low, high: low } })
+    id = alternatives.size
+    start_alternative(edit alternatives, site, index, watch, ranges.size, edit budget)
     spec pushed = Record { alternatives, ranges }
     spec var inner_record = pushed
     spec var its_site = site.value
     if pattern is :choice(inner) {
-      inner_site =
-        Frozen.of(Site { outer: site.inside(id, proof_only(index)), fields: [], depth: site.depth })
+      inner_site = nested_site(site, id, proof_only(index))
       add_ranges(
         inner_site,
         schema,
@@ -372,7 +371,7 @@ fn add_ranges(
       )
       spec inner_record = Record { alternatives, ranges }
       spec its_site = inner_site.value
-      alternatives[id].ranges = Range { low, high: ranges.size - 1 }
+      end_alternative(edit alternatives, id, ranges.size)
     } else {
       ranges.push(range_of(schema, shape, pattern))
     }
@@ -388,6 +387,29 @@ fn add_ranges(
       )
     }
   }
+}
+
+fn start_alternative(
+  edit alternatives: List<Alternative>,
+  site: Frozen<Site>,
+  index: Size,
+  watch: Size,
+  low: Size,
+  edit budget: Budget,
+) fails TooMuchWork {
+  budget.spend(steps_per_alternative)
+  alternatives.push(Alternative { site, index, watch, ranges: Range { low, high: low } })
+}
+
+fn end_alternative(edit alternatives: List<Alternative>, id: Size, range_count: Size) {
+  proved require id < alternatives.size and alternatives[id].ranges.low < range_count
+
+  alternatives[id].ranges = Range { low: alternatives[id].ranges.low, high: range_count - 1 }
+}
+
+// The site of a choice that's itself an alternative.
+fn nested_site(site: Site, id: Size, index: ProofOnly<Size>) -> Frozen<Site> {
+  Frozen.of(Site { outer: site.inside(id, index), fields: [], depth: site.depth })
 }
 
 // Whether the list should have this entry, going by the ranges that are taken and the rows that

@@ -103,9 +103,13 @@ fn Translator.add_pattern(
     :wildcard => {}
     :number(number) => @add_between(position, number, number, edit budget)
     :range(low, high) => @add_between(position, low, high, edit budget)
-    :tuple(fields) => @add_fields(position, outer, 0, fields, edit budget)
-    :case(name, fields) => {
-      case = @add_case(position, name, edit budget)
+    :tuple(fields) | :case(_, fields) => {
+      case: Size = if pattern is :case(name, _) {
+        @add_case(position, name, edit budget)
+      } else {
+        0
+      }
+
       @add_fields(position, outer, case, fields, edit budget)
     }
     :choice(alternatives) => if is_flat(pattern, edit budget) {
