@@ -55,7 +55,7 @@ Console.print("{ages.unused[0]}")  // in row 1, the alternative at [1] is unused
 
 A value that selects a row *takes* the first alternative that matches it at each of the row's outermost choices, and likewise inside each alternative that it takes. An alternative is *unused* if no such value takes it, whether that's because of earlier rows, earlier alternatives or the shape. You can delete all those that are listed at once, and every value still selects the same row.
 
-A choice among numbers, ranges, wildcards, cases without fields and other such choices is tested as one set of numbers, so a row can have many large ones. Any other choice copies the rest of its row for each alternative, so several in one row take exponential work.
+A choice among numbers, ranges, wildcards, cases without fields and other such choices is tested as one set of numbers, so a row can have many large ones. Its steps grow with its separate ranges, times the size of the rows that can still match there. Any other choice copies the rest of its row for each alternative, so several in one row take exponential work.
 
 ## What you get
 Rows and fields are numbered from 0. A *path* has the index of each field on the way to a part of a value, so `[]` is the whole value, and `[2, 0]` is the first field of its third. A *place* names a part of a pattern in the same way, but has the index of each alternative on the way too.
@@ -80,11 +80,13 @@ An analysis gives its whole answer, or fails. Each failure prints as a sentence.
 | `TooManyTests`, `TooDeep` | The rows look at 2,000 or more parts of one value, or a pattern or an example is more than 2,000 levels deep. Each choice is a level. These protect the stack. |
 | `BadReading` | In `select`, `inspect` returned something that the shape doesn't allow. |
 
-Analysis can take exponential time. To change the limits, pass `limits: Limits { max_steps: 1_000_000, max_examples: 3 }`. The defaults are 100 million steps and 10 examples. In our measurements those steps took up to 4 seconds, and up to about 1 GB. But allow 40 bytes a step, which is 4 GB in all, and lower them if strangers write the tables. An example takes about a dozen steps for each of its pieces, and more if its cases have long names or come in many different sizes. Choices take steps too, and so does each index of each place in `unused`. Checking the shape and the patterns takes no steps, and only time and memory roughly in proportion to their size. 100,000 rows of different numbers took 0.2 seconds, and 200 overlapping rules on 8 columns took 2.
+Analysis can take exponential time. To change the limits, pass `limits: Limits { max_steps: 1_000_000, max_examples: 3 }`. The defaults are 100 million steps and 10 examples. In our measurements those steps took up to 4 seconds, and up to about 1 GB. But allow 40 bytes a step, which is 4 GB in all, and lower them if strangers write the tables. An example takes about a dozen steps for each of its pieces, and more if its cases have long names or come in many different sizes. Choices take steps too, and so does each index of each place in `unused`. Checking the shape and the patterns takes no steps, and only time and memory roughly in proportion to their size. 100,000 rows of different numbers took 0.2 seconds, as did a choice of 50,000, and 200 overlapping rules on 8 columns took 2.
 
 ## What's proved
 For every shape, set of definitions and list of rows, if `analyse` returns a table:
 - A row is in `unreachable` exactly when no value of the shape selects it.
+- An entry is in `unused` exactly when it's an alternative of a reachable row, no value that selects the row takes it, and it isn't inside another such alternative.
+- With all of those deleted, every choice still has an alternative, and every value of the shape selects the same row as before.
 - Every example in `uncovered` is a value of the shape, and matches no row. There's at least one whenever some value matches no row.
 - Every row's pattern fits the shape. When `analyse` fails with `BadPattern`, that names the first row that doesn't.
 
@@ -96,7 +98,7 @@ For every value of the shape, following `node` from `root()` ends at the first r
 
 For any input, well formed or not, no call panics, runs forever or recurses past a fixed depth. That leaves out running out of memory, whatever your `inspect` does, and a call of `node` with a number that isn't below `node_count()`, which panics. A native program that imports the package can say `must not panic` and `must terminate`, and its release then checks that the deepest calls fit on its stack.
 
-The claims are on `analyse`, `select`, `select_row`, `root` and `node` in patterns.stet. shapes/meaning.stet defines their words, such as "has this shape" and "matches", apart from the code.
+The claims are on `analyse`, `select`, `select_row`, `root` and `node` in patterns.stet. shapes/meaning.stet defines their words, such as "has this shape", "matches" and "takes", apart from the code.
 
 ### Where the proofs stop
 - They don't say that a table is ever accepted, or how long that takes.
@@ -108,10 +110,11 @@ The claims are on `analyse`, `select`, `select_row`, `root` and `node` in patter
 
 ## What's only tested
 - That a well-formed table within the limits is accepted, and that a shape is refused exactly when it's ill-formed.
-- The details of a failure: the fault, the path and the definition that it names. That a reading which the shape doesn't allow is refused.
-- That `unreachable` is in order, with no row twice. That the examples differ, are simple and are no more than `max_examples`, and how they print.
+- The details of a failure: the fault, the path, the place and the definition that it names. That a reading which the shape doesn't allow is refused.
+- That `unreachable` and `unused` are in order, with nothing twice, and how an unused alternative prints. That the examples differ, are simple and are no more than `max_examples`, and how they print.
 - That a test has at least two branches and only one that fits, and that equal subtrees are shared.
 - That spelling out a wildcard, or adding a row that matches nothing, doesn't change the tree or the examples.
+- That choices among numbers and cases aren't multiplied out, and that `analyse` accepts a table again once its unused alternatives are deleted.
 - The limits, the steps that an example takes, and the memory that a step can take.
 
-tests/ compares the whole package with a plain model on thousands of random tables. They have recursive and empty shapes, definitions of every kind, numbers from all over Int, up to 150 rows, and each kind of fault. For each well-formed one, it tries a value of every sort that the patterns can tell apart. test/large_tables.stet runs the large tables, test/importer.sh releases a program that imports the package, and test/web_stack.sh runs the deepest tables as JavaScript and Wasm. slow/strict_importer.sh, which is run by hand, releases a program that has `must not panic` and `must terminate`.
+tests/ compares the whole package with a plain model on thousands of random tables. They have recursive and empty shapes, definitions of every kind, numbers from all over Int, up to 150 rows, nested choices, and each kind of fault. For each well-formed one, it tries a value of every sort that the patterns can tell apart. test/large_tables.stet runs the large tables, test/importer.sh releases a program that imports the package, and test/web_stack.sh runs the deepest tables as JavaScript and Wasm. slow/strict_importer.sh, which is run by hand, releases a program that has `must not panic` and `must terminate`.
