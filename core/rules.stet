@@ -177,6 +177,7 @@ pub fn narrow(rules: [Rule], position: Size, range: Range, sets: [NumberSet]) ->
   }
 
   var left = List<Rule>()
+  left.reserve(rules.size)
   for at, rule in rules {
     invariant every point: List<Int> {
       if is_in(point, position, range) {
@@ -233,11 +234,14 @@ fn Rule.narrowed(self, position: Size, range: Range, sets: [NumberSet]) -> Rule?
     }
   }
 
-  if @conditions.any(it => it.position == position and not it.allowed.overlaps(range, sets)) {
-    return none
+  var settles_any = false
+  for condition in @conditions {
+    if condition.position != position { continue }
+    if not condition.allowed.overlaps(range, sets) { return none }
+    if condition.allowed.covers(range, sets) { settles_any = true }
   }
 
-  if not @conditions.any(it => it.is_settled(position, range, sets)) { return self }
+  if not settles_any { return self }
 
   // This allocates once, where `filter` would grow its list several times.
   var open = List<Condition>()

@@ -32,9 +32,10 @@ pub fn split(
   budget.spend(1)
   for rule in rules { budget.spend(1 + rule.conditions.size) }
   left = narrow(rules, position, range, sets)
-  cuts = cuts_inside(left, position, range, sets, edit budget).sorted()
+  var cuts = cuts_inside(left, position, range, sets, edit budget)
   if cuts.is_empty() { return [Piece { range, rules: left }] }
 
+  cuts.sort()
   cut = cuts[cuts.size / 2]
   below = split(left, position, Range { low: range.low, high: cut - 1 }, sets, edit budget)
   above = split(left, position, Range { low: cut, high: range.high }, sets, edit budget)
