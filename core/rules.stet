@@ -24,12 +24,13 @@ pub data Condition { position: Size, allowed: Allowed }
 
 // A set is given by its index in the table's `sets`, so that a large one costs no more to copy,
 // compare or hash than a range does.
-pub type Allowed = range(Range) | set(Size)
+pub type Allowed = range(Range) | set(Size) | nothing
 
 pub spec fn Allowed.has(self, number: Int, sets: [NumberSet]) -> Bool {
   match self {
     :range(range) => range.low <= number <= range.high
     :set(id) => sets.get(id) is some(set) and set.has(number)
+    :nothing => false
   }
 }
 
@@ -41,6 +42,7 @@ pub spec fn Allowed.meets(self, other: Range, sets: [NumberSet]) -> Bool {
   match self {
     :range(range) => range.low <= other.high and other.low <= range.high
     :set(id) => sets.get(id) is some(set) and set.meets(other)
+    :nothing => false
   }
 }
 
@@ -48,6 +50,7 @@ pub spec fn Allowed.fills(self, other: Range, sets: [NumberSet]) -> Bool {
   match self {
     :range(range) => range.low <= other.low and other.high <= range.high
     :set(id) => sets.get(id) is some(set) and set.fills(other)
+    :nothing => false
   }
 }
 
@@ -58,6 +61,7 @@ fn Allowed.overlaps(self, other: Range, sets: [NumberSet]) -> Bool {
   match self {
     :range(range) => range.overlaps(other)
     :set(id) => sets[id].overlaps(other)
+    :nothing => false
   }
 }
 
@@ -68,11 +72,18 @@ fn Allowed.covers(self, other: Range, sets: [NumberSet]) -> Bool {
   match self {
     :range(range) => range.covers(other)
     :set(id) => sets[id].covers(other)
+    :nothing => false
   }
 }
 
 // The conditions are shared, since most rules pass through a split unchanged.
 pub data Rule { row: Size, conditions: Frozen<List<Condition>> }
+
+// A *lead* is a rule that gets to `position` wherever the guards hold, and then fails. Put ahead of
+// the other rules, it has that position tested early, and changes no answer. Its row means nothing.
+pub fn lead(guards: [Condition], position: Size) -> Rule {
+  Rule { row: 0, conditions: Frozen.of(guards + [Condition { position, allowed: :nothing }]) }
+}
 
 pub spec fn is_in(point: [Int], position: Int, range: Range) -> Bool {
   0 <= position < point.size and range.low <= point[position] <= range.high

@@ -51,6 +51,7 @@ pub fn try_in_order(rules: [Rule], point: [Int]) -> Size? {
     rule.conditions.all(it => match it.allowed {
       :range(range) => range.low <= point[it.position] <= range.high
       :set(id) => has_digit(id, point[it.position])
+      :nothing => false
     })
   })?.row
 }

@@ -30,6 +30,8 @@ pub data Problem {
   // The numbers that each position can have.
   domains: List<Range>,
   sets: List<NumberSet> = [],
+  // Rules that match no point, and only say what to test first.
+  leads: List<Rule> = [],
 }
 
 // It can't be 0, since a table with a gap would then look complete.
@@ -83,7 +85,9 @@ pub fn solve(problem: Problem, max_gaps: GapCount, edit budget: Budget) -> Solut
     max_gaps,
   }
 
-  root = solver.decide(problem.rules, edit budget) catch TooDeep(_) { fail TooManyTests {} }
+  root = solver.decide(problem.leads + problem.rules, edit budget) catch TooDeep(_) {
+    fail TooManyTests {}
+  }
 
   // A leaf is only made for a region that has points, so having a leaf means being selected.
   prove every point: List<Int> {

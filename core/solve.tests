@@ -1,10 +1,11 @@
+import ./rules { lead }
 import ./samples { Sample, all_points, all_sets, rule, rules_of, try_in_order }
 import ./tree { follow }
 
-fn solved(rules: [Rule], positions: Size, high: Size) -> Solution {
+fn solved(rules: [Rule], positions: Size, high: Size, leads: [Rule] = []) -> Solution {
   var budget = Budget.new(1_000_000)
   domains = List.filled(positions, Range { low: 0, high })
-  solve(Problem { row_count: rules.size, rules, domains, sets: all_sets() }, 3, edit budget)
+  solve(Problem { row_count: rules.size, rules, domains, sets: all_sets(), leads }, 3, edit budget)
 }
 
 test "the tree selects the first rule that matches, and asks nothing twice" (
@@ -49,4 +50,36 @@ test "gaps hold only uncovered points, and there's one if any is" (samples: List
     holding = gaps.count(gap => gap.all((at, range) => range.has(point[at])))
     expect holding <= if try_in_order(rules, point) is none { 1 } else { 0 }
   }
+}
+
+// Returns the point's answer, and the positions that are tested on the way.
+fn run(tree: Tree, point: [Int]) -> (Node, List<Size>) {
+  var asked = List<Size>(), at = tree.root
+  while tree.nodes[at] is :test(position, branches) {
+    asked.push(position)
+    at = follow(branches, point[position])
+  }
+
+  (tree.nodes[at], asked)
+}
+
+test "a lead's position is tested first or not at all, and no answer changes" (
+  samples: List<Sample>,
+) {
+  first = Size(each(0..3))
+  rules = rules_of(samples)
+  (plain, led) = (solved(rules, 3, 3), solved(rules, 3, 3, [lead([], first)]))
+  expect led.unreachable == plain.unreachable and led.gaps.is_empty() == plain.gaps.is_empty()
+  for point in all_points() {
+    (answer, asked) = run(led.tree, point)
+    expect answer == :answer(try_in_order(rules, point))
+    expect asked.is_empty() or not asked[1..].has(first)
+  }
+}
+
+test "a lead only counts where its guards hold" {
+  rules = [rule(0, [(0, 0, 0), (1, 0, 1), (2, 0, 0)])]
+  tree = solved(rules, 3, 3, [lead(rule(0, [(1, 1, 1)]).conditions, 2)]).tree
+  expect run(tree, [0, 1, 0]) == (:answer(0), [1, 2, 0])
+  expect run(tree, [0, 0, 0]) == (:answer(0), [1, 0, 2])
 }

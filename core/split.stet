@@ -74,6 +74,7 @@ fn cuts_inside(
           budget.spend(2 * touching.size)
           for allowed in touching { add_cuts(edit cuts, allowed, range) }
         }
+        :nothing => {}
       }
     }
   }
