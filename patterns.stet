@@ -105,6 +105,42 @@ pub type Table<Outcome: Owned> {
   }
   claim is_tree_for(@tree, @whole(), @patterns) and @outcomes.size == @patterns.size
 
+  // A row is unreachable exactly when no value selects it.
+  claim every row: Size {
+    @unreachable.has(row)
+      == (row < @patterns.size and not any value: Value {
+        has_shape(value, @shape, @definitions) and first_matching(@patterns, value) == row
+      })
+  }
+
+  // An alternative of a reachable row is listed exactly when it's unused, and isn't inside another
+  // unused one. Nothing else is listed.
+  claim every entry: Unused {
+    @unused.has(entry)
+      == is_outermost_unused(@patterns, entry.row, entry.place, @shape, @definitions)
+  }
+
+  // Deleting all of those at once leaves no choice empty, and every value selects the same row.
+  claim keeps_every_choice(@patterns, @unused) and every value: Value {
+    if has_shape(value, @shape, @definitions) {
+      first_matching_without(@patterns, @unused, value) == first_matching(@patterns, value)
+    }
+  }
+
+  // Each example is a value of the shape that matches no row, and there's one if any such value
+  // exists.
+  claim every value in @uncovered {
+    has_shape(value, @shape, @definitions)
+      and every pattern in @patterns { not matches(pattern, value) }
+  }
+  claim if @uncovered.is_empty() {
+    every value: Value {
+      if has_shape(value, @shape, @definitions) {
+        any pattern in @patterns { matches(pattern, value) }
+      }
+    }
+  }
+
 // Analyses rows that are in priority order. `definitions` says what each `:named` shape stands for.
 pub fn analyse<Outcome: Owned>(
   shape: Shape,
@@ -115,48 +151,8 @@ pub fn analyse<Outcome: Owned>(
   spec written = (old rows).map(row => row.pattern)
   spec named = SpecMap.of(definitions)
 
-  // A row is unreachable exactly when no value selects it.
-  claim if succeeds {
-    every row: Size {
-      result.unreachable.has(row)
-        == (row < rows.size and not any value: Value {
-          has_shape(value, shape, named) and first_matching(written, value) == row
-        })
-    }
-  }
-
-  // An alternative of a reachable row is listed exactly when it's unused, and isn't inside another
-  // unused one. Nothing else is listed.
-  claim if succeeds {
-    every entry: Unused {
-      result.unused.has(entry) == is_outermost_unused(written, entry.row, entry.place, shape, named)
-    }
-  }
-
-  // Deleting all of those at once leaves no choice empty, and every value selects the same row.
-  claim if succeeds {
-    keeps_every_choice(written, result.unused) and every value: Value {
-      if has_shape(value, shape, named) {
-        first_matching_without(written, result.unused, value) == first_matching(written, value)
-      }
-    }
-  }
-
-  // Each example is a value of the shape that matches no row, and there's one if any such value
-  // exists.
-  claim if succeeds {
-    every value in result.uncovered {
-      has_shape(value, shape, named) and every row in rows { not matches(row.pattern, value) }
-    }
-  }
-
-  claim if succeeds and result.uncovered.is_empty() {
-    every value: Value {
-      if has_shape(value, shape, named) {
-        any row in rows { matches(row.pattern, value) }
-      }
-    }
-  }
+  // This ties the claims on Table and its methods to the arguments.
+  claim if succeeds { result.is_for(shape, old rows, named) }
 
   // An ill-formed row is never accepted, and a well-formed one is never blamed.
   claim if succeeds {
@@ -169,25 +165,48 @@ pub fn analyse<Outcome: Owned>(
       and every row in rows[..bad.row] { fits_shape(row.pattern, shape, named) }
   }
 
-  // These tie the claims on `select` to the arguments.
-  claim if succeeds {
-    result.shape == shape
-      and identical(result.definitions, named)
-      and result.patterns == written
-      and result.outcomes.size == rows.size
-      and every index, row in rows { identical(result.outcomes[index], row.outcome) }
-  }
+  var budget = Budget.new(limits.max_steps)
+  schema = checked_schema(shape, rows, definitions)
+  table_for(proof_only(shape), schema, rows, limits.max_examples, edit budget)
+}
 
+spec fn Table.is_for(self, shape: Shape, rows: [Row<Outcome>], definitions: Definitions) -> Bool {
+  @shape == shape
+    and identical(@definitions, definitions)
+    and @patterns == rows.map(row => row.pattern)
+    and @outcomes.size == rows.size
+    and every index, row in rows { identical(@outcomes[index], row.outcome) }
+}
+
+// Checks the shape, and then each row against it.
+fn checked_schema<Outcome: Owned>(
+  shape: Shape,
+  rows: [Row<Outcome>],
+  definitions: Map<Text, Shape>,
+) -> Schema fails BadShape | BadPattern | TooDeep {
   schema = Schema.new(shape, definitions)
   proof means_the_same(schema.source, shape)
   for index, row in rows { check(schema, index, row.pattern) }
+  schema
+}
 
-  var budget = Budget.new(limits.max_steps)
+// Analyses rows that have been checked.
+fn table_for<Outcome: Owned>(
+  shape: ProofOnly<Shape>,
+  take schema: Schema,
+  take rows: List<Row<Outcome>>,
+  max_examples: ExampleCount,
+  edit budget: Budget,
+) -> Table<Outcome> fails TooMuchWork | TooManyTests | TooDeep {
+  spec written = (old rows).map(row => row.pattern)
+  spec named = (old schema).source.definitions
+  claim if succeeds { result.is_for(shape, old rows, named) }
+
   var translator = Translator { schema }
   var unused = List<Unused>()
   Solution { tree, unreachable, gaps } = if schema.has_values() {
     (problem, watched) = problem_for(rows, edit translator, edit budget)
-    solution = solve.solve(problem, limits.max_examples, edit budget)
+    solution = solve.solve(problem, max_examples, edit budget)
     proof solves_the_table(
       Region { schema, positions: translator.positions, ranges: problem.domains },
       written,
