@@ -27,6 +27,7 @@ import ./core/ways { Probe, Ways, rules_follow_ways, watches_follow_ways }
 import ./shapes/choices { Reduced, lists_the_unused }
 import ./shapes/deletion { can_be_deleted }
 import ./shapes/example { Gap }
+import ./shapes/first { check_path, leads_for }
 import ./shapes/meaning {
   Definitions, first_matching, first_matching_without, fits_shape, has_shape, is_outermost_unused,
   keeps_every_choice, matches, reading_at, reading_of,
@@ -64,6 +65,7 @@ pub type BadShape = schema.BadShape
 pub type ShapeFault = schema.ShapeFault
 pub type BadPattern = pattern.BadPattern
 pub type PatternFault = pattern.PatternFault
+pub type BadPath = first.BadPath
 pub type BadReading = reading.BadReading
 pub type TooMuchWork = budget.TooMuchWork
 pub type TooManyTests = solve.TooManyTests
@@ -167,7 +169,24 @@ pub fn analyse<Outcome: Owned>(
 
   var budget = Budget.new(limits.max_steps)
   schema = checked_schema(shape, rows, definitions)
-  table_for(proof_only(shape), schema, rows, limits.max_examples, edit budget)
+  table_for(proof_only(shape), schema, rows, none, limits.max_examples, edit budget)
+}
+
+// The same as `analyse`, but the tree tests the part at `path` first, unless that test's branches
+// would all be the same. If only some values have that part, the variants around it come before it.
+//
+// It isn't an option of `analyse`, whose callers would then all have to allow for `BadPath`.
+pub fn analyse_asking_first<Outcome: Owned>(
+  shape: Shape,
+  take rows: List<Row<Outcome>>,
+  path: [Int],
+  definitions: Map<Text, Shape> = Map(),
+  limits: Limits = Limits {},
+) -> Table<Outcome> fails BadShape | BadPattern | BadPath | TooMuchWork | TooManyTests | TooDeep {
+  var budget = Budget.new(limits.max_steps)
+  schema = checked_schema(shape, rows, definitions)
+  check_path(schema, path, edit budget)
+  table_for(proof_only(shape), schema, rows, path, limits.max_examples, edit budget)
 }
 
 spec fn Table.is_for(self, shape: Shape, rows: [Row<Outcome>], definitions: Definitions) -> Bool {
@@ -195,6 +214,7 @@ fn table_for<Outcome: Owned>(
   shape: ProofOnly<Shape>,
   take schema: Schema,
   take rows: List<Row<Outcome>>,
+  first_path: [Int]?,
   max_examples: ExampleCount,
   edit budget: Budget,
 ) -> Table<Outcome> fails TooMuchWork | TooManyTests | TooDeep {
@@ -205,7 +225,7 @@ fn table_for<Outcome: Owned>(
   var translator = Translator { schema }
   var unused = List<Unused>()
   Solution { tree, unreachable, gaps } = if schema.has_values() {
-    (problem, watched) = problem_for(rows, edit translator, edit budget)
+    (problem, watched) = problem_for(rows, first_path, edit translator, edit budget)
     solution = solve.solve(problem, max_examples, edit budget)
     proof solves_the_table(
       Region { schema, positions: translator.positions, ranges: problem.domains },
@@ -262,6 +282,7 @@ fn table_for<Outcome: Owned>(
 // Reduces rows that have been checked to numbers. It also returns the watches of each rule.
 fn problem_for<Outcome: Owned>(
   rows: [Row<Outcome>],
+  first_path: [Int]?,
   edit translator: Translator,
   edit budget: Budget,
 ) -> (Problem, List<List<Size>>) fails TooMuchWork | TooDeep {
@@ -314,7 +335,13 @@ fn problem_for<Outcome: Owned>(
   }
 
   domains = translator.positions.all.map(position => translator.schema.domain(position.shape))
-  (Problem { row_count: rows.size, rules, domains, sets: translator.sets }, watched)
+  leads: List<Rule> = if first_path is some(path) {
+    leads_for(translator.schema, translator.positions, rules, path, edit budget)
+  } else {
+    []
+  }
+
+  (Problem { row_count: rows.size, rules, domains, sets: translator.sets, leads }, watched)
 }
 
 // Returns the outcome of the first row that matches a value, or none if no row does.

@@ -1,6 +1,8 @@
 // The part of a value that the user wants to be asked about first.
 
 import ../core/budget { Budget, TooMuchWork }
+import ../core/rules { Condition, Range, Rule, lead }
+import ./positions { Positions }
 import ./schema { Kind, Schema, field_shapes }
 
 // No value of the shape has a number or a case at this path.
@@ -40,4 +42,53 @@ fn case_count(kind: Kind) -> Size {
     :tuple(_) => 1
     :variant(variant) => variant.possible_count
   }
+}
+
+// Returns a lead for each position at this path that the rules look at. Its guards are the cases on
+// the way, so that a value is only asked about the part once it's known to have it.
+pub fn leads_for(
+  schema: Schema,
+  positions: Positions,
+  rules: [Rule],
+  path: [Int],
+  edit budget: Budget,
+) -> List<Rule> fails TooMuchWork {
+  var guards = guards_along(schema, positions, path, edit budget)
+  var leads = List<Rule>()
+  for rule in rules {
+    for Condition { position, allowed: _ } in rule.conditions {
+      if positions.all[position].path.size != path.size { continue }
+      if guards.swap_remove(position) is some(cases) { leads.push(lead(cases, position)) }
+    }
+  }
+
+  leads
+}
+
+// For each position on the path, returns the cases that a value needs in order to have it.
+fn guards_along(
+  schema: Schema,
+  positions: Positions,
+  path: [Int],
+  edit budget: Budget,
+) -> Map<Size, List<Condition>> fails TooMuchWork {
+  var guards = Map<Size, List<Condition>>()
+  guards[0] = []
+
+  // A position comes after its parent.
+  for field, id in positions.ids {
+    outer = guards.get(field.parent) else continue
+    parent = positions.all[field.parent]
+    if path.get(parent.path.size) != field.index { continue }
+
+    budget.spend(1 + outer.size)
+    case = Range { low: field.case, high: field.case }
+    guards[id] = if case == schema.domain(parent.shape) {
+      outer
+    } else {
+      outer + [Condition { position: field.parent, allowed: :range(case) }]
+    }
+  }
+
+  guards
 }
