@@ -70,6 +70,14 @@ pub fn without(pattern: Pattern, deleted: [List<Int>], place: List<Int> = []) ->
   }
 }
 
+// Returns the path of each number and case in the value.
+pub fn readable_paths(value: Value, path: List<Int> = []) -> List<List<Int>> {
+  (:tuple(fields) | :case(_, fields)) = value else return [path]
+  var paths: List<List<Int>> = if value is :tuple(_) { [] } else { [path] }
+  for at, field in fields { paths += readable_paths(field, path + [at]) }
+  paths
+}
+
 // Panics if the value has no number or case at the path.
 pub fn read_at(value: Value, path: [Int]) -> Reading {
   match (value, path) {

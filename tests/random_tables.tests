@@ -1,9 +1,14 @@
 // Compares the package with the model, on every value of many random tables.
 
-import patterns { Limits, Pattern, Reading, Row, Shape, Table, Unused, Value, analyse }
+import patterns {
+  BadPath, Limits, Pattern, Reading, Row, Shape, Table, Unused, Value, analyse,
+  analyse_asking_first,
+}
 import random
 import ./draw { Draw, names }
-import ./model { World, first_matching, read_at, taken_places, unused_places, without }
+import ./model {
+  World, first_matching, read_at, readable_paths, taken_places, unused_places, without,
+}
 
 const pattern_depth = 3
 
@@ -13,7 +18,7 @@ fn check_small_table(seed: u64, has_choices: Bool) -> Table<Pattern> {
   world = World { definitions: Map.of(names, name => (name, draw.variant(1))) }
   shape = draw.whole_shape()
   written = List.filled_by(draw.below(10), _ => draw.pattern(world, shape, pattern_depth))
-  check_table(world, shape, written, 1 + draw.below(20))
+  check_table(world, shape, written, 1 + draw.below(20), edit draw)
 }
 
 // Ranges from anywhere in Int, and definitions of every kind.
@@ -31,7 +36,7 @@ fn check_varied_table(seed: u64, has_choices: Bool) -> Table<Pattern> {
   world = World { definitions, ends: draw.ends }
   shape = if draw.below(3) == 0 { Shape.named(names[draw.below(3)]) } else { draw.whole_shape() }
   written = List.filled_by(draw.below(30), _ => draw.pattern(world, shape, pattern_depth))
-  check_table(world, shape, written, 1 + draw.below(20))
+  check_table(world, shape, written, 1 + draw.below(20), edit draw)
 }
 
 // Up to 150 rows on two columns. Most are narrow, so that the later ones can still be selected.
@@ -50,7 +55,13 @@ fn check_long_table(seed: u64) -> Table<Pattern> {
     }))
   })
 
-  check_table(World { definitions: Map(), ends }, :tuple([column, column]), written, 1_000)
+  check_table(
+    World { definitions: Map(), ends },
+    :tuple([column, column]),
+    written,
+    1_000,
+    edit draw,
+  )
 }
 
 // Up to 12 rows on three narrow columns, with no wildcards. Earlier rows then often hide an
@@ -65,7 +76,13 @@ fn check_dense_table(seed: u64) -> Table<Pattern> {
     }
   })
 
-  check_table(World { definitions: Map() }, :tuple(List.filled(3, Shape.range(0, 3))), written, 10)
+  check_table(
+    World { definitions: Map() },
+    :tuple(List.filled(3, Shape.range(0, 3))),
+    written,
+    10,
+    edit draw,
+  )
 }
 
 fn dense_tuple(edit draw: Draw) -> Pattern { :tuple(List.filled_by(3, _ => digits(edit draw))) }
@@ -82,13 +99,79 @@ fn check_table(
   shape: Shape,
   written: [Pattern],
   max_examples: Int,
+  edit draw: Draw,
 ) -> Table<Pattern> {
-  rows = written.map(pattern => Row { pattern, outcome: pattern })
-  table = analyse(shape, rows, world.definitions, Limits { max_examples })
+  table = analyse(shape, rows_of(written), world.definitions, Limits { max_examples })
+  values = world.values(shape, pattern_depth)
+  check_answers(world, shape, table, written, values, max_examples)
+  if not table.unused.is_empty() { check_deletion(world, shape, table, written, values) }
+  check_naming(world, shape, written, values, max_examples, edit draw)
+  table
+}
+
+fn rows_of(written: [Pattern]) -> List<Row<Pattern>> {
+  written.map(pattern => Row { pattern, outcome: pattern })
+}
+
+// Names a path that some value has, and one that may be anything. The values only show all that a
+// shape can have as deep as the patterns go.
+fn check_naming(
+  world: World,
+  shape: Shape,
+  written: [Pattern],
+  values: [Value],
+  max_examples: Int,
+  edit draw: Draw,
+) {
+  readable = Set.of(values.flat_map(value => readable_paths(value)))
+    .keys()
+    .filter(path => path.size < pattern_depth)
+  var paths: List<List<Int>> = [List.filled_by(draw.below(pattern_depth), _ => draw.below(4) - 1)]
+  if not readable.is_empty() { paths.push_unique(readable[draw.below(readable.size)]) }
+
+  for path in paths {
+    limits = Limits { max_examples }
+    table = analyse_asking_first(
+      shape,
+      rows_of(written),
+      path,
+      world.definitions,
+      limits,
+    ) catch BadPath(bad) {
+      expect bad.path == path and not readable.has(path)
+      continue
+    }
+
+    expect readable.has(path)
+    check_answers(world, shape, table, written, values, max_examples)
+
+    // Only the variants around the part can come before it.
+    for value in values {
+      asked = questions(table, value)
+      if asked.find(path) is some(at) {
+        expect asked[..at].all(outer => outer == path.first_items(outer.size))
+      }
+    }
+  }
+}
+
+fn questions(table: Table<Pattern>, value: Value) -> List<List<Int>> {
+  var asked = List<List<Int>>()
+  _ = table.select_row(path => read_once(value, path, edit asked))
+  asked
+}
+
+fn check_answers(
+  world: World,
+  shape: Shape,
+  table: Table<Pattern>,
+  written: [Pattern],
+  values: [Value],
+  max_examples: Int,
+) {
   expect table.outcomes == written
 
   var selected = Set<Size?>()
-  values = world.values(shape, pattern_depth)
   for value in values {
     row = first_matching(written, value)
     check_run(table, value, row)
@@ -96,7 +179,7 @@ fn check_table(
   }
 
   expect table.unreachable
-    == List.filled_by(rows.size, row => Size(row)).filter(row => not selected.has(row))
+    == List.filled_by(written.size, row => Size(row)).filter(row => not selected.has(row))
   expect table.uncovered.size <= max_examples
   expect table.uncovered.is_empty() == not selected.has(none)
   for index, value in table.uncovered {
@@ -105,8 +188,6 @@ fn check_table(
   }
 
   check_unused(table, written, values)
-  if not table.unused.is_empty() { check_deletion(world, shape, table, written, values) }
-  table
 }
 
 fn check_unused(table: Table<Pattern>, written: [Pattern], values: [Value]) {
@@ -230,4 +311,21 @@ test "so are 500 fixed ones that are full of choices, with unused ones at every 
   }
 
   expect [1, 2, 3, 4].all(depth => (depths.get(depth) else 0) >= 30)
+}
+
+// A column with just one number is never tested, so narrowing the shape stands for knowing it.
+test "after the named part, the tests are those of a table where that part is known" (seed: u64) {
+  var draw = Draw { rng: random.new(seed), has_choices: each(false, true) }
+  world = World { definitions: Map() }
+  var columns = List.filled(4, Shape.range(0, 2))
+  rows = rows_of(List.filled_by(draw.below(8), _ => draw.pattern(world, :tuple(columns), 2)))
+  first = draw.below(4)
+  table = analyse_asking_first(:tuple(columns), rows, [first])
+  for number in 0..=2 {
+    columns[first] = :range(number, number)
+    known = analyse(:tuple(columns), rows)
+    for value in world.values(:tuple(columns), 2) {
+      expect questions(table, value).filter(path => path != [first]) == questions(known, value)
+    }
+  }
 }

@@ -2,10 +2,10 @@
 // wildcard, or a row that matches no value, mustn't change which tests are made or in what order,
 // since that can make the work exponentially larger.
 
-import patterns { Pattern, Row, Shape, Table, analyse }
+import patterns { Pattern, Row, Shape, Table, analyse, analyse_asking_first }
 import random
 import ./draw { Draw, names }
-import ./model { World, matches }
+import ./model { World, matches, readable_paths }
 
 const pattern_depth = 3
 
@@ -50,8 +50,20 @@ fn check_table(seed: u64) {
     .filter(row => values.any(value => matches(row.pattern, value)))
     .map(row => Row { ..row, pattern: plainest(world, shape, row.pattern) })
 
-  table = analyse(shape, rows, world.definitions)
-  plain = analyse(shape, plain_rows, world.definitions)
+  check_alike(
+    analyse(shape, rows, world.definitions),
+    analyse(shape, plain_rows, world.definitions),
+  )
+
+  paths = values.flat_map(value => readable_paths(value))
+  path = draw.rng.choice(paths) else return
+  check_alike(
+    analyse_asking_first(shape, rows, path, world.definitions),
+    analyse_asking_first(shape, plain_rows, path, world.definitions),
+  )
+}
+
+fn check_alike(table: Table<Int>, plain: Table<Int>) {
   expect tree_text(table, table.root()) == tree_text(plain, plain.root())
   expect table.uncovered == plain.uncovered
 }
