@@ -1,7 +1,7 @@
 // Analyses large tables under the default limits, and some that have to be refused. It prints how
 // long each takes, and fails if a result is wrong.
 
-import patterns { Case, Limits, Pattern, Row, Shape, Table, analyse }
+import patterns { Case, Limits, Pattern, Row, Shape, Table, analyse, analyse_asking_first }
 import random
 
 data Unexpected { name: Text, found: Text }
@@ -176,6 +176,56 @@ fn tables_with_choices() {
   measure("100 choices of tuples", too_much_work, () => either_in_each(100))
 }
 
+fn asking_first(
+  shape: Shape,
+  written: [Pattern],
+  path: [Int],
+  definitions: Map<Text, Shape> = Map(),
+) -> Table<()> {
+  analyse_asking_first(
+    shape,
+    written.map(pattern => Row { pattern, outcome: () }),
+    path,
+    definitions,
+  )
+}
+
+// Names a part this far along a chain, each of whose links can be any of 50,000 cases.
+fn along_a_chain(links: Size) -> Table<()> {
+  cases = List.filled_by(50_000, n => Case { name: "c{n}", fields: [:named("chain")] })
+  chain = Shape.variant(cases + [Case { name: "end" }])
+  asking_first(
+    :named("chain"),
+    [:wildcard],
+    List.filled(links, 0),
+    Map.of_pairs([("chain", chain)]),
+  )
+}
+
+fn tables_with_a_named_part() {
+  measure("the last of 30 choices first", "0 unreachable, 10 uncovered, 1 unused", () => {
+    first = List.filled(30, one_of([1, 4, 7]))
+    asking_first(columns(30, 9), [:tuple(first), :tuple([one_of([1, 2])] + first[1..])], [29])
+  })
+
+  measure("the last of 1,999 first", "0 unreachable, 10 uncovered", () => {
+    asking_first(columns(1_999, 9), [:tuple(List.filled(1_999, one_of([1, 4, 7])))], [1_998])
+  })
+
+  measure("64,000 cells by their last column", "1 unreachable, 0 uncovered", () => {
+    asking_first(columns(3, 39), List.filled_by(64_000, grid_cell) + [:wildcard], [2])
+  })
+
+  measure("a field of 50,000 cases first", "0 unreachable, 10 uncovered", () => {
+    cases = List.filled_by(50_000, n => Case { name: "c{n}", fields: [:range(0, 9), :range(0, 9)] })
+    written = cases.map(case => Pattern.case(case.name, [:range(0, 4), :range(0, 4)]))
+    asking_first(:variant(cases), written, [1])
+  })
+
+  measure("a path through 1,999 links", "0 unreachable, 0 uncovered", () => along_a_chain(1_999))
+  measure("a path through a million", too_much_work, () => along_a_chain(1_000_000))
+}
+
 fn refused_tables() {
   measure("100 rows of 1,999 columns", too_much_work, () => {
     table_of(columns(1_999, 99), List.filled_by(100, n => all_equal(1_999, n)))
@@ -233,6 +283,7 @@ fn printed_example() {
 fn main() {
   accepted_tables()
   tables_with_choices()
+  tables_with_a_named_part()
   selected_rows()
   printed_example()
   refused_tables()

@@ -1,12 +1,14 @@
 // Takes each of the package's recursions to its limit, and past it. test/web_stack.sh runs these as
 // JavaScript and Wasm too, where the stack is far smaller.
 
-import patterns { Case, Pattern, Row, Shape, Table, TooManyTests, analyse }
+import patterns { Case, Pattern, Row, Shape, Table, TooManyTests, analyse, analyse_asking_first }
 
-fn table_of(shape: Shape, written: [Pattern]) -> Table<()> {
+fn table_of(shape: Shape, written: [Pattern], first: List<Int>? = none) -> Table<()> {
   list = Shape.variant([Case { name: "nil" }, Case { name: "cons", fields: [:named("list")] }])
   rows = written.map(pattern => Row { pattern, outcome: () })
-  analyse(shape, rows, Map.of_pairs([("list", list)]))
+  definitions: Map<Text, Shape> = Map.of_pairs([("list", list)])
+  path = first else return analyse(shape, rows, definitions)
+  analyse_asking_first(shape, rows, path, definitions)
 }
 
 fn nested_shape(levels: Size) -> Shape {
@@ -63,4 +65,15 @@ test "an unused alternative can be found below 1,999 tests" {
   shape = Shape.tuple(List.filled(1_999, Shape.range(0, 1)))
   fields = List.filled(1_998, Pattern.number(0)) + [:choice([:number(0), :number(0)])]
   expect table_of(shape, [:tuple(fields)]).unused.map(it => it.place) == [[1_998, 1]]
+}
+
+test "naming a part doesn't use up a test, however deep it is" {
+  path = List.filled(each(0, 1_998, 1_999, 100_000), 0)
+  expect table_of(:named("list"), [list_pattern(1_999), :wildcard], path).node_count() == 2_001
+  expect table_of(:named("list"), [list_pattern(2_000), :wildcard], path) fails TooManyTests {}
+}
+
+test "nor do the tuples around it" {
+  path = List.filled(1_999, 0)
+  expect table_of(nested_shape(2_000), [nested_pattern(2_000), :wildcard], path).node_count() == 3
 }

@@ -1,7 +1,7 @@
 // Tables that are small to write but costly to analyse. Each has to stay within the memory that
 // README.md gives for its steps.
 
-import patterns { Case, Limits, Pattern, Row, Shape, analyse }
+import patterns { Case, Limits, Pattern, Row, Shape, analyse, analyse_asking_first }
 import tasks
 
 const max_steps = 1_000_000
@@ -11,14 +11,21 @@ const bytes_per_step = 40
 const bytes_for_input = 20_000_000
 
 // The test fails if the analysis takes more memory than that.
-fn is_accepted(shape: Shape, written: [Pattern], definitions: Map<Text, Shape> = Map()) -> Bool {
+fn is_accepted(
+  shape: Shape,
+  written: [Pattern],
+  definitions: Map<Text, Shape> = Map(),
+  first: List<Int>? = none,
+) -> Bool {
   tasks.isolated(
     limits: tasks.Limits { memory: max_steps * bytes_per_step + bytes_for_input },
     () => {
       rows = written.map(pattern => Row { pattern, outcome: () })
-      _ = analyse(shape, rows, definitions, Limits {
-        max_steps,
-        max_examples: 10_000,
+      limits = Limits { max_steps, max_examples: 10_000 }
+      _ = (if first is some(path) {
+        analyse_asking_first(shape, rows, path, definitions, limits)
+      } else {
+        analyse(shape, rows, definitions, limits)
       }) catch patterns.TooMuchWork(_) {
         return false
       }
@@ -105,4 +112,14 @@ test "so is each alternative" {
 
   (count, fits) = each((25_000, true), (140_000, false))
   expect is_accepted(shape, [:choice(List.filled(count, alternative))]) == fits
+}
+
+test "the cases on the way to a named part are paid for" {
+  list = Shape.variant([Case { name: "nil" }, Case { name: "cons", fields: [:named("list")] }])
+  (depth, fits) = each((300, true), (950, false), (1_350, false))
+  var long = Pattern.case("nil", [])
+  for _ in 0..depth { long = :case("cons", [long]) }
+  path = List.filled(depth, 0)
+  expect is_accepted(:named("list"), [long, :wildcard], Map.of_pairs([("list", list)]), path)
+    == fits
 }
