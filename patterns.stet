@@ -16,7 +16,8 @@ part patterns_proofs
 import ./core/budget { Budget }
 import ./core/numbers { NumberSet }
 import ./core/rules {
-  Range, Rule, first_match, first_match_is_found, is_inside, looks_at, region_of,
+  Range, Rule, first_match, first_match_is_found, is_inside, is_lead, leads_change_no_answer,
+  looks_at, region_of,
 }
 import ./core/solve { Problem, Solution, decides, is_selected, stands_for }
 import ./core/tree {
@@ -27,10 +28,10 @@ import ./core/ways { Probe, Ways, rules_follow_ways, watches_follow_ways }
 import ./shapes/choices { Reduced, lists_the_unused }
 import ./shapes/deletion { can_be_deleted }
 import ./shapes/example { Gap }
-import ./shapes/first { check_path, leads_for }
+import ./shapes/first { are_safe, check_path, leads_for }
 import ./shapes/meaning {
-  Definitions, first_matching, first_matching_without, fits_shape, has_shape, is_outermost_unused,
-  keeps_every_choice, matches, reading_at, reading_of,
+  Definitions, is_first_misfit, is_readable, first_matching, first_matching_without, fits_shape,
+  has_shape, is_outermost_unused, keeps_every_choice, matches, reading_at, reading_of,
 }
 import ./shapes/pattern { check }
 import ./shapes/positions { Position, Positions, Sample }
@@ -161,11 +162,7 @@ pub fn analyse<Outcome: Owned>(
     every row in rows { fits_shape(row.pattern, shape, named) }
   }
 
-  claim if fails BadPattern(bad) {
-    bad.row < rows.size
-      and not fits_shape(written[bad.row], shape, named)
-      and every row in rows[..bad.row] { fits_shape(row.pattern, shape, named) }
-  }
+  claim if fails BadPattern(bad) { is_first_misfit(bad.row, written, shape, named) }
 
   var budget = Budget.new(limits.max_steps)
   schema = checked_schema(shape, rows, definitions)
@@ -183,6 +180,22 @@ pub fn analyse_asking_first<Outcome: Owned>(
   definitions: Map<Text, Shape> = Map(),
   limits: Limits = Limits {},
 ) -> Table<Outcome> fails BadShape | BadPattern | BadPath | TooMuchWork | TooManyTests | TooDeep {
+  spec written = (old rows).map(row => row.pattern)
+  spec named = SpecMap.of(definitions)
+  claim if succeeds { result.is_for(shape, old rows, named) }
+
+  // An ill-formed row is reported ahead of the path.
+  claim if succeeds or fails BadPath(_) {
+    every row in rows { fits_shape(row.pattern, shape, named) }
+  }
+
+  claim if fails BadPattern(bad) { is_first_misfit(bad.row, written, shape, named) }
+
+  // A path is only accepted if some value has a number or a case there, and only blamed if none
+  // has.
+  claim if succeeds { is_readable(path, shape, named) }
+  claim if fails BadPath(bad) { bad.path == path and not is_readable(path, shape, named) }
+
   var budget = Budget.new(limits.max_steps)
   schema = checked_schema(shape, rows, definitions)
   check_path(schema, path, edit budget)
@@ -203,6 +216,18 @@ fn checked_schema<Outcome: Owned>(
   rows: [Row<Outcome>],
   definitions: Map<Text, Shape>,
 ) -> Schema fails BadShape | BadPattern | TooDeep {
+  spec written = rows.map(row => row.pattern)
+  spec named = SpecMap.of(definitions)
+  claim if succeeds {
+    is_schema_for(result, shape, written) and identical(result.source.definitions, named)
+  }
+
+  claim if succeeds {
+    every row in rows { fits_shape(row.pattern, shape, named) }
+  }
+
+  claim if fails BadPattern(bad) { is_first_misfit(bad.row, written, shape, named) }
+
   schema = Schema.new(shape, definitions)
   proof means_the_same(schema.source, shape)
   for index, row in rows { check(schema, index, row.pattern) }
@@ -220,8 +245,10 @@ fn table_for<Outcome: Owned>(
 ) -> Table<Outcome> fails TooMuchWork | TooManyTests | TooDeep {
   spec written = (old rows).map(row => row.pattern)
   spec named = (old schema).source.definitions
+  proved require is_schema_for(schema, shape, written)
   claim if succeeds { result.is_for(shape, old rows, named) }
 
+  proof means_the_same(schema.source, shape)
   var translator = Translator { schema }
   var unused = List<Unused>()
   Solution { tree, unreachable, gaps } = if schema.has_values() {
@@ -336,7 +363,7 @@ fn problem_for<Outcome: Owned>(
 
   domains = translator.positions.all.map(position => translator.schema.domain(position.shape))
   leads: List<Rule> = if first_path is some(path) {
-    leads_for(translator.schema, translator.positions, rules, path, edit budget)
+    leads_for(translator, rules, path, edit budget)
   } else {
     []
   }

@@ -33,6 +33,9 @@ spec fn is_problem_for(problem: Problem, whole: Region, written: [Pattern]) -> B
     and whole.ranges == problem.domains
     and problem.row_count == written.size
     and are_rules_for(problem.rules, written, whole.schema, whole.positions, problem.sets)
+    and every rule in problem.leads {
+      is_lead(rule) and are_safe(rule.conditions, whole.schema, whole.positions, problem.sets)
+    }
 }
 
 // Whether the tree takes each value to its row, and tests only parts that it has, once each.
@@ -79,6 +82,10 @@ spec fn is_solution(solution: Solution, whole: Region, written: [Pattern]) -> Bo
       is_gap(Region { ..whole, ranges: region_of(gap, whole.ranges) }, written)
     })
     and solution.gaps.is_empty() == not is_chosen(none, whole.schema.source, written)
+}
+
+spec fn is_schema_for(schema: Schema, shape: Shape, written: [Pattern]) -> Bool {
+  schema.source.stands_for(0, shape) and every pattern in written { schema.source.fits(0, pattern) }
 }
 
 proof fn means_the_same(source: Source, shape: Shape) {
@@ -294,7 +301,11 @@ proof fn has_the_unused(
 proof fn solves_the_table(whole: Region, written: [Pattern], problem: Problem, solution: Solution) {
   require is_problem_for(problem, whole, written) and solution.tree.domains == problem.domains
   require decides(
-    solution.tree.nodes, solution.tree.root, problem.rules, problem.domains, problem.sets,
+    solution.tree.nodes,
+    solution.tree.root,
+    problem.leads + problem.rules,
+    problem.domains,
+    problem.sets,
   )
   require every row: Size {
     solution.unreachable.has(row) == (row < problem.row_count and not is_selected(problem, row))
@@ -308,6 +319,7 @@ proof fn solves_the_table(whole: Region, written: [Pattern], problem: Problem, s
 
   claim is_solution(solution, whole, written)
 
+  leads_change_no_answer(problem.leads, problem.rules, problem.sets)
   prove every value: Value {
     if whole.schema.source.has(0, value) {
       leads_to(solution.tree, solution.tree.root, whole, value, first_matching(written, value))
@@ -345,7 +357,7 @@ proof fn same_row(
   claim is_inside(point, region.ranges)
     and first_match(problem.rules, point, problem.sets) == first_matching(written, value)
   claim every id: Size {
-    if looks_at(problem.rules, point, id, problem.sets) {
+    if looks_at(problem.leads + problem.rules, point, id, problem.sets) {
       whole.positions.part(whole.schema, id, value) is not none
     }
   }

@@ -82,8 +82,12 @@ pub data Rule { row: Size, conditions: Frozen<List<Condition>> }
 // A *lead* is a rule that gets to `position` wherever the guards hold, and then fails. Put ahead of
 // the other rules, it has that position tested early, and changes no answer. Its row means nothing.
 pub fn lead(guards: [Condition], position: Size) -> Rule {
+  claim is_lead(result)
+
   Rule { row: 0, conditions: Frozen.of(guards + [Condition { position, allowed: :nothing }]) }
 }
+
+pub spec fn is_lead(rule: Rule) -> Bool { rule.conditions.last()?.allowed == :nothing }
 
 pub spec fn is_in(point: [Int], position: Int, range: Range) -> Bool {
   0 <= position < point.size and range.low <= point[position] <= range.high
@@ -286,4 +290,14 @@ pub proof fn first_match_is_found(rules: [Rule], point: [Int], sets: [NumberSet]
     == if first_index(rules, point, sets) is some(at) { some(rules[at].row) } else { none }
 
   if rules.size > 0 { first_match_is_found(rules[1..], point, sets) }
+}
+
+pub proof fn leads_change_no_answer(leads: [Rule], rules: [Rule], sets: [NumberSet]) {
+  require every rule in leads { is_lead(rule) }
+  claim every point: List<Int> {
+    first_match(leads + rules, point, sets) == first_match(rules, point, sets)
+  } by {
+    first_match_of_joined(leads, rules, point, sets)
+    first_match_is_found(leads, point, sets)
+  }
 }

@@ -6,7 +6,7 @@ import ./budget { Budget, TooMuchWork }
 import ./numbers { NumberSet }
 import ./rules {
   Condition, Range, Rule, Tested, first_match, has_condition, have_their_sets, is_in, is_inside,
-  looks_at, region_of, tiles,
+  is_lead, leads_change_no_answer, looks_at, region_of, tiles,
 }
 import ./split { Piece, is_piece_of, split }
 import ./tree {
@@ -34,6 +34,14 @@ pub data Problem {
   leads: List<Rule> = [],
 }
 
+pub spec fn Problem.has_valid_leads(self) -> Bool {
+  every rule in @leads {
+    is_lead(rule) and every condition in rule.conditions {
+      condition.position < @domains.size and condition.allowed.is_defined(@sets)
+    }
+  }
+}
+
 // It can't be 0, since a table with a gap would then look complete.
 pub type GapCount = Size where it >= 1
 
@@ -52,9 +60,16 @@ pub fn solve(problem: Problem, max_gaps: GapCount, edit budget: Budget) -> Solut
     }
   }
 
+  proved require problem.has_valid_leads()
   claim if succeeds {
     result.tree.domains == problem.domains
-      and decides(result.tree.nodes, result.tree.root, problem.rules, problem.domains, problem.sets)
+      and decides(
+        result.tree.nodes,
+        result.tree.root,
+        problem.leads + problem.rules,
+        problem.domains,
+        problem.sets,
+      )
   }
 
   // A row is unreachable exactly when no point selects it.
@@ -85,6 +100,7 @@ pub fn solve(problem: Problem, max_gaps: GapCount, edit budget: Budget) -> Solut
     max_gaps,
   }
 
+  proof leads_change_no_answer(problem.leads, problem.rules, problem.sets)
   root = solver.decide(problem.leads + problem.rules, edit budget) catch TooDeep(_) {
     fail TooManyTests {}
   }

@@ -5,7 +5,8 @@ part watch_proofs
 import ./budget { Budget, TooMuchWork }
 import ./numbers { NumberSet, is_among }
 import ./rules {
-  Condition, Range, Rule, first_index, first_match_is_found, has_condition, is_inside, tiles,
+  Condition, Range, Rule, first_index, first_match_is_found, has_condition, is_inside,
+  leads_change_no_answer, tiles,
 }
 import ./seen { Survey }
 import ./solve { Problem, TooManyTests, decides, is_selected, solve }
@@ -54,7 +55,8 @@ pub spec fn are_watched(rules: [Rule], watched: [List<Size>], watch_count: Int) 
 
 pub spec fn is_tree_of(tree: Tree, problem: Problem) -> Bool {
   tree.domains == problem.domains
-    and decides(tree.nodes, tree.root, problem.rules, problem.domains, problem.sets)
+    and problem.has_valid_leads()
+    and decides(tree.nodes, tree.root, problem.leads + problem.rules, problem.domains, problem.sets)
     and every node in tree.nodes {
       if node is :answer(row) { is_selected(problem, row) }
     }

@@ -42,6 +42,7 @@ proof fn sees_the_rules(survey: Survey, numbered: Problem, problem: Problem) {
     }
   }
 
+  leads_change_no_answer(numbered.leads, numbered.rules, numbered.sets)
   prove every point: List<Int> {
     if is_inside(point, problem.domains) {
       answer_from(survey.tree.nodes, survey.tree.root, point)

@@ -1,9 +1,15 @@
 // The part of a value that the user wants to be asked about first.
 
+part first_proofs
+
 import ../core/budget { Budget, TooMuchWork }
-import ../core/rules { Condition, Range, Rule, lead }
-import ./positions { Positions }
-import ./schema { Kind, Schema, field_shapes }
+import ../core/numbers { NumberSet }
+import ../core/rules { Condition, Range, Rule, all_hold, gets_to, is_lead, lead }
+import ./example { Value }
+import ./meaning { fields_of, part_at, reading_at }
+import ./positions { Field, Positions, Sample }
+import ./schema { Kind, Schema, by_parts, field_shapes, has_possible_fields }
+import ./translate { Translator }
 
 // No value of the shape has a number or a case at this path.
 pub data BadPath { path: List<Int> }
@@ -15,19 +21,56 @@ BadPath is Shown {
 // A path can lead to a different shape in each case on its way, and through exponentially many
 // cases. So this only keeps the set of shapes at each level.
 pub fn check_path(schema: Schema, path: [Int], edit budget: Budget) fails BadPath | TooMuchWork {
+  spec is_readable = any value: Value {
+    schema.source.has(0, value) and reading_at(value, path) is not none
+  }
+
+  claim if succeeds { is_readable }
+  claim if fails BadPath(bad) { bad.path == path and not is_readable }
+
   var shapes: List<Size> = if schema.has_values() { [0] } else { [] }
-  for index in path { shapes = shapes_inside(schema, shapes, index, edit budget) }
+  for at, index in path {
+    invariant are_possible(schema, shapes)
+    invariant are_shapes_at(schema, shapes, path[..at])
+
+    spec outer = shapes
+    shapes = shapes_inside(schema, shapes, index, edit budget)
+    proof one_level_down(schema, outer, shapes, path[..at + 1])
+  }
+
+  proof only_tuples_are_unreadable(schema, shapes, path)
   if shapes.all(shape => schema.kinds[shape] is :tuple(_)) { fail BadPath { path } }
 }
 
 // Returns each shape that this field has in some value of one of the shapes.
 fn shapes_inside(schema: Schema, shapes: [Size], index: Int, edit budget: Budget) -> List<Size>
     fails TooMuchWork {
+  proved require are_possible(schema, shapes)
+  claim if succeeds { are_possible(schema, result) }
+  claim if succeeds {
+    every inner: Size {
+      result.has(inner) == have_field(schema, shapes, index, inner)
+    }
+  }
+
   var found = Set<Size>()
-  for shape in shapes {
+  for at, shape in shapes {
+    invariant every inner in found { schema.is_possible(inner) }
+    invariant every inner: Size {
+      found.has(inner) == have_field(schema, shapes[..at], index, inner)
+    }
+
     kind = schema.kinds[shape]
     for case in 0..case_count(kind) {
+      invariant every inner in found { schema.is_possible(inner) }
+      invariant every inner: Size {
+        found.has(inner)
+          == (have_field(schema, shapes[..at], index, inner)
+            or any done in 0..case { kind.fields(done).get(index) == inner })
+      }
+
       budget.spend(1)
+      proof has_possible_fields(schema, shape, case)
       if field_shapes(kind, case).get(index) is some(inner) { found.add(inner) }
     }
   }
@@ -47,18 +90,26 @@ fn case_count(kind: Kind) -> Size {
 // Returns a lead for each position at this path that the rules look at. Its guards are the cases on
 // the way, so that a value is only asked about the part once it's known to have it.
 pub fn leads_for(
-  schema: Schema,
-  positions: Positions,
+  translator: Translator,
   rules: [Rule],
   path: [Int],
   edit budget: Budget,
 ) -> List<Rule> fails TooMuchWork {
-  var guards = guards_along(schema, positions, path, edit budget)
-  var leads = List<Rule>()
+  proved require translator.is_sound()
+  claim if succeeds { are_safe_leads(result, translator) }
+
+  var looked_at = Set<Size>()
   for rule in rules {
-    for Condition { position, allowed: _ } in rule.conditions {
-      if positions.all[position].path.size != path.size { continue }
-      if guards.swap_remove(position) is some(cases) { leads.push(lead(cases, position)) }
+    for condition in rule.conditions { looked_at.add(condition.position) }
+  }
+
+  var leads = List<Rule>()
+  for id, guards in guards_along(translator, path, edit budget) {
+    invariant are_safe_leads(leads, translator)
+
+    if looked_at.has(id) and translator.positions.all[id].path.size == path.size {
+      proof is_safe_to_test(guards, Condition { position: id, allowed: :nothing }, translator)
+      leads.push(lead(guards, id))
     }
   }
 
@@ -67,23 +118,30 @@ pub fn leads_for(
 
 // For each position on the path, returns the cases that a value needs in order to have it.
 fn guards_along(
-  schema: Schema,
-  positions: Positions,
+  translator: Translator,
   path: [Int],
   edit budget: Budget,
 ) -> Map<Size, List<Condition>> fails TooMuchWork {
+  proved require translator.is_sound()
+  claim if succeeds {
+    every id, cases in result { are_guards(cases, id, translator) }
+  }
+
   var guards = Map<Size, List<Condition>>()
   guards[0] = []
 
   // A position comes after its parent.
-  for field, id in positions.ids {
+  for field, id in translator.positions.ids {
+    invariant every known, cases in guards { are_guards(cases, known, translator) }
+
     outer = guards.get(field.parent) else continue
-    parent = positions.all[field.parent]
+    parent = translator.positions.all[field.parent]
     if path.get(parent.path.size) != field.index { continue }
 
     budget.spend(1 + outer.size)
     case = Range { low: field.case, high: field.case }
-    guards[id] = if case == schema.domain(parent.shape) {
+    proof guards_of_field(outer, field, id, translator)
+    guards[id] = if case == translator.schema.domain(parent.shape) {
       outer
     } else {
       outer + [Condition { position: field.parent, allowed: :range(case) }]
@@ -91,4 +149,30 @@ fn guards_along(
   }
 
   guards
+}
+
+// Whether the conditions can be tested in order, without looking at a part that a value lacks.
+pub spec fn are_safe(
+  conditions: [Condition],
+  schema: Schema,
+  positions: Positions,
+  sets: [NumberSet],
+) -> Bool {
+  (every condition in conditions {
+    condition.position < positions.all.size and condition.allowed.is_defined(sets)
+  })
+    and every sample: Sample {
+      every id: Size {
+        if positions.encode(schema, sample) and gets_to(conditions, sample.point, id, sets) {
+          positions.part(schema, id, sample.value) is not none
+        }
+      }
+    }
+}
+
+pub spec fn are_safe_leads(leads: [Rule], translator: Translator) -> Bool {
+  every rule in leads {
+    is_lead(rule)
+      and are_safe(rule.conditions, translator.schema, translator.positions, translator.sets)
+  }
 }

@@ -62,6 +62,18 @@ pub spec fn fit_shapes(fields: [Pattern], shapes: [Shape], definitions: Definiti
     and every index, field in fields { fits_shape(field, shapes[index], definitions) }
 }
 
+// Whether this is the first row that isn't well formed.
+pub spec fn is_first_misfit(
+  row: Size,
+  rows: [Pattern],
+  shape: Shape,
+  definitions: Definitions,
+) -> Bool {
+  row < rows.size
+    and not fits_shape(rows[row], shape, definitions)
+    and every earlier in rows[..row] { fits_shape(earlier, shape, definitions) }
+}
+
 pub spec fn matches(pattern: Pattern, value: Value) -> Bool {
   match pattern {
     :wildcard => true
@@ -222,6 +234,13 @@ pub spec fn part_at(value: Value, path: [Int]) -> Value? {
 // there.
 pub spec fn reading_at(value: Value, path: [Int]) -> Reading? {
   reading_of(try part_at(value, path))
+}
+
+// Whether some value of the shape has a number or a case at this path.
+pub spec fn is_readable(path: [Int], shape: Shape, definitions: Definitions) -> Bool {
+  any value: Value {
+    has_shape(value, shape, definitions) and reading_at(value, path) is not none
+  }
 }
 
 pub spec fn reading_of(value: Value) -> Reading? {
