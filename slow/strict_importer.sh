@@ -14,7 +14,7 @@ cat > src/main.stet <<'END'
 must not panic
 must terminate
 
-import acme/patterns { Row, analyse }
+import acme/patterns { Row, analyse, analyse_asking_first }
 
 fn main() -> u8 {
   rows: List<Row<Text>> = [Row { pattern: :range(0, 17), outcome: "too young" }]
@@ -25,6 +25,7 @@ fn main() -> u8 {
     if table.node(number) is :row(1) { return 4 }
   }
 
+  _ = analyse_asking_first(:range(0, 120), rows, []) catch _ { return 6 }
   if row == 0 and outcome == "too young" and "{table.uncovered}" == "[18]" { 0 } else { 5 }
 }
 END

@@ -10,7 +10,7 @@ stet new . tool empty
 stet add "$package" acme/patterns
 rm -f src/main.tests
 cat > src/main.stet <<'END'
-import acme/patterns { Case, Row, Shape, analyse }
+import acme/patterns { Case, Row, Shape, analyse, analyse_asking_first }
 
 data Price { rate: F64, extras: Map<Text, Int> = Map() }
 
@@ -25,8 +25,10 @@ fn main() {
   })
 
   Console.print("{table.uncovered} {price?.rate else 0.0}")
+  Console.print("{analyse_asking_first(:tuple([:range(0, 120), smoker]), rows, [1]).uncovered}")
 }
 END
 stet release
 test "$(out/main)" = "asked [0]
-[(18, no)] 1.5"
+[(18, no)] 1.5
+[(18, no)]"
