@@ -297,7 +297,6 @@ pub proof fn leads_change_no_answer(leads: [Rule], rules: [Rule], sets: [NumberS
   claim every point: List<Int> {
     first_match(leads + rules, point, sets) == first_match(rules, point, sets)
   } by {
-    first_match_of_joined(leads, rules, point, sets)
     first_match_is_found(leads, point, sets)
   }
 }

@@ -30,8 +30,8 @@ pub fn check_path(schema: Schema, path: [Int], edit budget: Budget) fails BadPat
 
   var shapes: List<Size> = if schema.has_values() { [0] } else { [] }
   for at, index in path {
-    invariant are_possible(schema, shapes)
-    invariant are_shapes_at(schema, shapes, path[..at])
+    // The shapes stand for exactly the parts that a value can have this far along the path.
+    invariant are_possible(schema, shapes) and are_shapes_at(schema, shapes, path[..at])
 
     spec outer = shapes
     shapes = shapes_inside(schema, shapes, index, edit budget)
@@ -55,14 +55,12 @@ fn shapes_inside(schema: Schema, shapes: [Size], index: Int, edit budget: Budget
 
   var found = Set<Size>()
   for at, shape in shapes {
-    invariant every inner in found { schema.is_possible(inner) }
     invariant every inner: Size {
       found.has(inner) == have_field(schema, shapes[..at], index, inner)
     }
 
     kind = schema.kinds[shape]
     for case in 0..case_count(kind) {
-      invariant every inner in found { schema.is_possible(inner) }
       invariant every inner: Size {
         found.has(inner)
           == (have_field(schema, shapes[..at], index, inner)
@@ -105,8 +103,6 @@ pub fn leads_for(
 
   var leads = List<Rule>()
   for id, guards in guards_along(translator, path, edit budget) {
-    invariant are_safe_leads(leads, translator)
-
     if looked_at.has(id) and translator.positions.all[id].path.size == path.size {
       proof is_safe_to_test(guards, Condition { position: id, allowed: :nothing }, translator)
       leads.push(lead(guards, id))

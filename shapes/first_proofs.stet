@@ -45,7 +45,6 @@ proof fn one_level_down(schema: Schema, outer: [Size], inner: [Size], path: [Int
     }
   } by {
     if part_at(value, above) is some(parent) {
-      prove is_part_at(schema, parent, above)
       field_has_a_shape(schema, outer, inner, index, parent)
     }
   }
@@ -84,10 +83,6 @@ proof fn field_has_a_shape(
 
   if outer.find_where(shape => schema.source.has(shape, parent)) is some(at) {
     by_parts(schema, outer[at], parent)
-    spec kind = schema.kinds[outer[at]]
-    if kind.number_of(parent) is some(case) and kind.fields(case).get(index) is some(shape) {
-      prove have_field(schema, outer, index, shape)
-    }
   }
 }
 
@@ -106,7 +101,6 @@ proof fn has_a_parent(schema: Schema, shape: Size, case: Int, index: Int, part: 
   }
 
   spec shapes = schema.kinds[shape].fields(case)
-  has_possible_fields(schema, shape, case)
   has_fields_with(schema, shapes, index, part)
   prove every fields: List<Value> {
     if schema.source.has_all(shapes, fields) and fields.get(index) == part {
@@ -122,7 +116,6 @@ proof fn has_a_parent(schema: Schema, shape: Size, case: Int, index: Int, part: 
     }
 
     by_parts(schema, shape, built)
-    prove schema.source.has(shape, built) and fields_of(built).get(index) == part
   }
 }
 
@@ -142,14 +135,10 @@ proof fn has_fields_with(schema: Schema, shapes: [Size], index: Int, part: Value
   claim any fields: List<Value> { are_fields_with(schema, shapes, fields, index, part) }
   decreases shapes.size
 
-  if shapes.size == 0 {
-    prove are_fields_with(schema, shapes, List<Value>(), index, part)
-    return
-  }
+  if shapes.size == 0 { return }
 
   spec last = shapes.size - 1
   has_fields_with(schema, shapes[..last], index, part)
-  prove schema.source.has_values(shapes[last])
   prove every fields: List<Value> {
     every field: Value {
       if are_fields_with(schema, shapes[..last], fields, index, part)
@@ -175,11 +164,8 @@ proof fn only_tuples_are_unreadable(schema: Schema, shapes: [Size], path: [Int])
         is_part_at(schema, part, path) and (part is :tuple(_)) == (schema.kinds[shape] is :tuple(_))
       }
     }
-  } by {
-    by_parts(schema, shape, part)
   }
 
-  prove every shape in shapes { schema.source.has_values(shape) }
   prove every value: Value {
     if schema.source.has(0, value) and part_at(value, path) is some(part) {
       is_part_at(schema, part, path)
@@ -216,7 +202,6 @@ proof fn guards_of_field(outer: [Condition], field: Field, id: Size, translator:
   claim are_guards(outer + [guard], id, translator)
   claim if translator.schema.kinds[shape].numbers() == case { are_guards(outer, id, translator) }
 
-  is_safe_to_test(outer, guard, translator)
   prove every part: Value {
     if translator.schema.source.has(shape, part)
         and translator.schema.kinds[shape].number_of(part) is some(number) {
