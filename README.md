@@ -57,6 +57,31 @@ A value that selects a row *takes* the first alternative that matches it at each
 
 A choice among numbers, ranges, wildcards, cases without fields and other such choices is tested as one set of numbers, so a row can have many large ones. Its steps grow with its separate ranges, times the size of the rows that can still match there. Any other choice copies the rest of its row for each alternative, so several in one row take exponential work.
 
+## Asking about one part first
+Some parts of a value cost more to find out than others. To have the tree start with a cheap one, call `analyse_asking_first` with that part's path. It takes `definitions` and `limits` after the path, and returns the same kind of table as `analyse`.
+
+```stet
+product = Shape.variant([Case { name: "term" }, Case { name: "whole" }])
+rules: List<Row<Text>> = [
+  Row { pattern: :tuple([:range(300, 579), :case("whole", [])]), outcome: "decline" },
+  Row { pattern: :wildcard, outcome: "accept" },
+]
+
+// The product, at [1], is on the form. The credit score, at [0], has to be bought.
+credit = analyse_asking_first(:tuple([:range(300, 850), product]), rules, [1])
+decision = credit.select(path => {
+  Console.print("asked {path}")  // Only [1], where `analyse` would ask [0] and then [1].
+  if path == [1] { :case("term") } else { :number(500) }
+})
+Console.print(decision else "no rule applies")  // accept
+```
+
+The part is tested first even if the first row doesn't look at it, and then the tree picks its tests as usual. Like any test, it's left out if its branches are all the same.
+
+If only some values have the part, as with a field of one case, the variants around it are tested ahead of it, since your function is never asked about a part that isn't there. A path that several cases have names that part in each of them.
+
+Naming a part never changes the row that a value selects, the unreachable rows, the unused alternatives, or whether you get an example. It can change which examples you get, the tree's size and the steps that it takes, so a table may fit the limits one way and not the other.
+
 ## What you get
 Rows and fields are numbered from 0. A *path* has the index of each field on the way to a part of a value, so `[]` is the whole value, and `[2, 0]` is the first field of its third. A *place* names a part of a pattern in the same way, but has the index of each alternative on the way too.
 
@@ -76,19 +101,24 @@ An analysis gives its whole answer, or fails. Each failure prints as a sentence.
 |-|-|
 | `BadShape` | A name is undefined or only names itself, a range is backward, or a case is repeated. |
 | `BadPattern` | A pattern doesn't fit its shape, or a choice has no alternatives. It has the row, the path, the place and the fault. |
+| `BadPath` | In `analyse_asking_first`, no value of the shape has a number or a case at the `path`. An ill-formed shape or row is reported ahead of it. |
 | `TooMuchWork` | The analysis needs more than `max_steps`. |
 | `TooManyTests`, `TooDeep` | The rows look at 2,000 or more parts of one value, or a pattern or an example is more than 2,000 levels deep. Each choice is a level. These protect the stack. |
 | `BadReading` | In `select`, `inspect` returned something that the shape doesn't allow. |
 
-Analysis can take exponential time. To change the limits, pass `limits: Limits { max_steps: 1_000_000, max_examples: 3 }`. The defaults are 100 million steps and 10 examples. In our measurements those steps took up to 4 seconds, and up to about 1 GB. But allow 40 bytes a step, which is 4 GB in all, and lower them if strangers write the tables. An example takes about a dozen steps for each of its pieces, and more if its cases have long names or come in many different sizes. Choices take steps too, and so does each index of each place in `unused`. Checking the shape and the patterns takes no steps, and only time and memory roughly in proportion to their size. 100,000 rows of different numbers took 0.2 seconds, as did a choice of 50,000, and 200 overlapping rules on 8 columns took 2.
+Analysis can take exponential time. To change the limits, pass `limits: Limits { max_steps: 1_000_000, max_examples: 3 }`. The defaults are 100 million steps and 10 examples. In our measurements those steps took up to 4 seconds, and up to about 1 GB. But allow 40 bytes a step, which is 4 GB in all, and lower them if strangers write the tables. An example takes about a dozen steps for each of its pieces, and more if its cases have long names or come in many different sizes. Choices take steps too, and so does each index of each place in `unused`. Checking the shape and the patterns takes no steps, and only time and memory roughly in proportion to their size. Checking a named path takes a step for each tuple or case that it could pass through at each level. 100,000 rows of different numbers took 0.2 seconds, as did a choice of 50,000, and 200 overlapping rules on 8 columns took 2.
 
 ## What's proved
-For every shape, set of definitions and list of rows, if `analyse` returns a table:
+For every shape, set of definitions and list of rows, if `analyse` returns a table, or `analyse_asking_first` does for any path:
 - A row is in `unreachable` exactly when no value of the shape selects it.
 - An entry is in `unused` exactly when it's an alternative of a reachable row, no value that selects the row takes it, and it isn't inside another such alternative.
 - With all of those deleted, every choice still has an alternative, and every value of the shape selects the same row as before.
 - Every example in `uncovered` is a value of the shape, and matches no row. There's at least one whenever some value matches no row.
-- Every row's pattern fits the shape. When `analyse` fails with `BadPattern`, that names the first row that doesn't.
+- Every row's pattern fits the shape. When either fails with `BadPattern`, that names the first row that doesn't.
+
+When you name a part:
+- If both calls return a table, the two have the same unreachable rows and unused alternatives, and both have an example or neither does. The rules below on selecting a row hold for both.
+- A path is only accepted if some value of the shape has a number or a case there. It only gets `BadPath`, which has that path, if no value does and every row fits the shape.
 
 For every value of the shape, as long as `inspect` tells the truth about it:
 - `select_row` gives the first row that matches, and `select` its outcome. They give none only if no row matches, and never fail with `BadReading`.
@@ -98,7 +128,7 @@ For every value of the shape, following `node` from `root()` ends at the first r
 
 For any input, well formed or not, no call panics, runs forever or recurses past a fixed depth. That leaves out running out of memory, whatever your `inspect` does, and a call of `node` with a number that isn't below `node_count()`, which panics. A native program that imports the package can say `must not panic` and `must terminate`, and its release then checks that the deepest calls fit on its stack.
 
-The claims are on `analyse`, `select`, `select_row`, `root` and `node` in patterns.stet. shapes/meaning.stet defines their words, such as "has this shape", "matches" and "takes", apart from the code.
+The claims are on `Table`, `analyse`, `analyse_asking_first`, `select`, `select_row`, `root` and `node` in patterns.stet, and those about several calls are in proved.stet. shapes/meaning.stet defines their words, such as "has this shape", "matches" and "takes", apart from the code.
 
 ### Where the proofs stop
 - They don't say that a table is ever accepted, or how long that takes.
@@ -106,7 +136,7 @@ The claims are on `analyse`, `select`, `select_row`, `root` and `node` in patter
 - They see the calls of `inspect` that go through the helper `ask`. That there's no other call is only tested.
 - They don't show that the deepest calls fit on the stack in JavaScript or Wasm, so `must not panic` is refused there. The deepest tables pass our tests on both, but a browser with less stack could overflow it on a table that's hundreds of levels or tests deep.
 
-`stet add` doesn't run the proofs, so it still counts some panics, guards and loops that they rule out. `stet prove deps` runs them. Your own release proves again the ones that keep the package from panicking, which took about 20 seconds the first time, and 2 after that.
+`stet add` doesn't run the proofs, so it still counts some panics, guards and loops that they rule out. `stet prove deps` runs them. Your own release proves again the ones that keep the package from panicking, which took about 90 seconds with an empty cache, and 2 after that.
 
 ## What's only tested
 - That a well-formed table within the limits is accepted, and that a shape is refused exactly when it's ill-formed.
@@ -115,6 +145,7 @@ The claims are on `analyse`, `select`, `select_row`, `root` and `node` in patter
 - That a test has at least two branches and only one that fits, and that equal subtrees are shared.
 - That spelling out a wildcard, or adding a row that matches nothing, doesn't change the tree or the examples.
 - That choices among numbers and cases aren't multiplied out, and that `analyse` accepts a table again once its unused alternatives are deleted.
+- That a named part is tested ahead of everything but the variants around it, and that the other tests then come in their usual order.
 - The limits, the steps that an example takes, and the memory that a step can take.
 
-tests/ compares the whole package with a plain model on thousands of random tables. They have recursive and empty shapes, definitions of every kind, numbers from all over Int, up to 150 rows, nested choices, and each kind of fault. For each well-formed one, it tries a value of every sort that the patterns can tell apart. test/large_tables.stet runs the large tables, test/importer.sh releases a program that imports the package, and test/web_stack.sh runs the deepest tables as JavaScript and Wasm. slow/strict_importer.sh, which is run by hand, releases a program that has `must not panic` and `must terminate`.
+tests/ compares the whole package with a plain model on thousands of random tables. They have recursive and empty shapes, definitions of every kind, numbers from all over Int, up to 150 rows, nested choices, and each kind of fault. For each well-formed one, it tries a value of every sort that the patterns can tell apart, with and without a named part. test/large_tables.stet runs the large tables, test/importer.sh releases a program that imports the package, and test/web_stack.sh runs the deepest tables as JavaScript and Wasm. slow/strict_importer.sh, which is run by hand, releases a program that has `must not panic` and `must terminate`.
