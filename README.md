@@ -114,11 +114,12 @@ For every shape, set of definitions and list of rows, if `analyse` returns a tab
 - An entry is in `unused` exactly when it's an alternative of a reachable row, no value that selects the row takes it, and it isn't inside another such alternative.
 - With all of those deleted, every choice still has an alternative, and every value of the shape selects the same row as before.
 - Every example in `uncovered` is a value of the shape, and matches no row. There's at least one whenever some value matches no row.
-- Every row's pattern fits the shape. When either fails with `BadPattern`, that names the first row that doesn't.
 
-When you name a part:
-- If both calls return a table, the two have the same unreachable rows and unused alternatives, and both have an example or neither does. The rules below on selecting a row hold for both.
-- A path is only accepted if some value of the shape has a number or a case there. It only gets `BadPath`, which has that path, if no value does and every row fits the shape.
+Naming a part never changes the row that a value selects, the unreachable rows, the unused alternatives, or whether you get an example, as long as you get a table both ways.
+
+For ill-formed rows and paths:
+- A row that doesn't fit the shape is never accepted, and `BadPattern` always names the first such row.
+- A path is only accepted if some value of the shape has a number or a case there. You only get `BadPath` if no value has, and every row fits the shape. It gives the path that you named.
 
 For every value of the shape, as long as `inspect` tells the truth about it:
 - `select_row` gives the first row that matches, and `select` its outcome. They give none only if no row matches, and never fail with `BadReading`.
@@ -131,9 +132,10 @@ For any input, well formed or not, no call panics, runs forever or recurses past
 The claims are on `Table`, `analyse`, `analyse_asking_first`, `select`, `select_row`, `root` and `node` in patterns.stet, and those about several calls are in proved.stet. shapes/meaning.stet defines their words, such as "has this shape", "matches" and "takes", apart from the code.
 
 ### Where the proofs stop
-- They don't say that a table is ever accepted, or how long that takes.
+- They don't say that a table is ever accepted, or how long that takes. That you only get `BadShape` or a limit's failure for good reason is only tested.
+- They don't say which row a value outside the shape selects, so check your values first. `select` only checks the parts that it asks about. If the shape's ages are 18 to 65, a row for 18 to 65 needs no test of the age, and so an age of 12 can select it.
 - They're checked for the outcome types that this project uses, such as Int and Text, and for an `inspect` that may give any reply or fail (proved.stet). The code never looks inside an outcome.
-- They see the calls of `inspect` that go through the helper `ask`. That there's no other call is only tested.
+- The rules about `inspect` are proved of the one helper that calls it, `ask`. It's only tested that `ask` passes each question on once, unchanged, and that nothing else calls `inspect`.
 - They don't show that the deepest calls fit on the stack in JavaScript or Wasm, so `must not panic` is refused there. The deepest tables pass our tests on both, but a browser with less stack could overflow it on a table that's hundreds of levels or tests deep.
 
 `stet add` doesn't run the proofs, so it still counts some panics, guards and loops that they rule out. `stet prove deps` runs them. Your own release proves again the ones that keep the package from panicking, which took about 90 seconds with an empty cache, and 2 after that.
