@@ -40,3 +40,29 @@ All of it was through callers in a native build. I didn't try JavaScript or Wasm
 
 ### What README.md calls proved
 Each rule has a claim that says it. I added two gaps: nothing is proved about a value outside its shape, and a refusal by `BadShape` or a limit isn't proved to be deserved. I also reworded the gap about `inspect`, and moved the rules on refusals out of the list that begins "if `analyse` returns a table".
+
+## 2027-01-06, second review, of 3f6f55a
+I looked where the first review didn't, and found one more bug. It needs a wide table and a raised `max_examples`, and gives no wrong answer. The code hasn't changed since the first review, so its two bugs are still open.
+
+### Bug
+**3. Asking for many examples takes more memory than `max_steps` allows, and can crash.**
+- Input: the shape has 513 fields, each from 0 to 999,999. The one row has 0 in the first 512, and in the last a choice of 200,000 even numbers, `0 | 2 | … | 399998`. Call `analyse` with `Limits { max_examples: 1_000_000 }`, as someone who wants every gap would. `max_steps` keeps its default.
+- Right answer: `TooMuchWork`, within 4 GB. README.md says "allow 40 bytes a step, which is 4 GB in all", and the comment on `Limits` says "up to 40 bytes each". Rule 6 in NOTES.md says that too much work is refused with the reason, and is never a crash.
+- What it did: a native build gave `TooMuchWork` only after taking 8.6 GB in one caller of mine, and 6.5 GB in another. By `stet run --js` the process died with "JavaScript heap out of memory", and by `stet run --wasm` with "The program ran out of memory". With the default 10 examples, a native build accepts the table in 136 MB.
+- A smaller input, for a test: 129 fields, 10,000 even numbers and `Limits { max_steps: 2_000_000, max_examples: 10_000 }`. Run it in `tasks.isolated` with 100,000,000 bytes, which is 40 a step and the 20 MB that tests/memory.tests allows for the input. It's stopped with "the work ran out of memory" after 0.1 seconds.
+
+### For the owner to decide
+These follow the first review's six. I saw each happen.
+
+7. **Should a choice that spells out a wildcard change the tree?** The shape is (a variant of none and some(0 to 9), 0 to 1). With the rows `(_, 0)`; `(none, _)`, the tree reaches row 0 by testing [1] alone. With `none | some(_)` in place of the first `_`, it tests [0] and then [1]. NOTES.md allows that, but README.md says, with no exception, that spelling out a wildcard doesn't change the tree.
+8. **Should two separate block lists be refused?** The shape is two numbers from 0 to 99,999. The 5,000 rows `(n, _)` and then the 5,000 rows `(_, n)`, for even n from 0, get `TooMuchWork`. With 2,000 of each, the tree has just 4,003 nodes. This is like question 4.
+9. **Should README.md say that its times and memory are for native builds?** It measured up to 4 seconds and about 1 GB for the default limits. By `stet run`, which makes development builds, I saw up to 20 seconds and 2.5 GB as JavaScript, and 9 seconds and 2.3 GB as Wasm, which may be too much for a page. Native builds took up to 6 seconds and 1.7 GB.
+10. **Should a test or the demo be able to use one table inside another's `inspect`?** `rules.select(_ => :number(bands.select(_ => :number(500)) else 0))` doesn't compile in this project's folder: "other-route: This breaks a claim about `ask`". A program that gets the package by `stet add` isn't affected. There it gives the right answer, and is released even with `must not panic` and `must terminate`.
+
+### What I tried
+- JavaScript and Wasm, though not in a browser. test/large_tables.stet and 59 of the package's tests, including the random tables, pass on both.
+- On all three targets, shapes and patterns 100,000 levels deep, copying, comparing and printing the deepest example, 999 choices with cases between them, and 50,000 alternatives below 1,998 tests. None overflowed the stack.
+- 300,000 random tables of three or four numbers, each with a part named. Below the named test, each branch was the tree that `analyse` gives for the rows that are left, and the root only tested that part if some value's row depended on it. Respelling ranges as choices of their numbers changed neither the tree nor the examples, and no example came twice. Under small limits, each gave `TooMuchWork` or the same answer with the first few examples.
+- Time and memory at the default steps, for multiplied choices, huge examples, long rows, and numbers that differ only in their high bits. With 10 examples, all stayed well under 4 GB.
+- The large tables from before the ticket, on 68e5e1b and now. Their times are the same, within this machine's noise.
+- Outcomes that are unique, optional, functions or tables. An `inspect` that fails or gives a bad reading, and ten tasks that wait inside `inspect` on one table. All were right.
