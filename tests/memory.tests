@@ -4,7 +4,6 @@
 import patterns { Case, Limits, Pattern, Row, Shape, analyse, analyse_asking_first }
 import tasks
 
-const max_steps = 1_000_000
 const bytes_per_step = 40
 
 // The tables themselves, and their resolved shapes, fit in this.
@@ -16,12 +15,12 @@ fn is_accepted(
   written: [Pattern],
   definitions: Map<Text, Shape> = Map(),
   first: List<Int>? = none,
+  limits: Limits = Limits { max_steps: 1_000_000, max_examples: 10_000 },
 ) -> Bool {
   tasks.isolated(
-    limits: tasks.Limits { memory: max_steps * bytes_per_step + bytes_for_input },
+    limits: tasks.Limits { memory: limits.max_steps * bytes_per_step + bytes_for_input },
     () => {
       rows = written.map(pattern => Row { pattern, outcome: () })
-      limits = Limits { max_steps, max_examples: 10_000 }
       _ = (if first is some(path) {
         analyse_asking_first(shape, rows, path, definitions, limits)
       } else {
@@ -122,4 +121,15 @@ test "the cases on the way to a named part are paid for" {
   path = List.filled(depth, 0)
   expect is_accepted(:named("list"), [long, :wildcard], Map.of_pairs([("list", list)]), path)
     == fits
+}
+
+test "many gaps that each lie below many tests are paid for" {
+  shape = Shape.tuple(List.filled(129, Shape.range(0, 999_999)))
+  row = Pattern.tuple(List.filled(128, Pattern.number(0)) + [evens(10_000)])
+  expect not is_accepted(shape, [row], limits: Limits {
+    max_steps: 2_000_000,
+    max_examples: 10_000,
+  })
+
+  expect is_accepted(shape, [row], limits: Limits { max_steps: 2_000_000 })
 }
