@@ -2,6 +2,7 @@
 // README.md gives for its steps.
 
 import patterns { Case, Limits, Pattern, Row, Shape, analyse, analyse_asking_first }
+import random
 import tasks
 
 const bytes_per_step = 40
@@ -132,4 +133,39 @@ test "many gaps that each lie below many tests are paid for" {
   })
 
   expect is_accepted(shape, [row], limits: Limits { max_steps: 2_000_000 })
+}
+
+// Draws a table with thousands of gaps below this many tests. Its steps often run out among those.
+fn is_accepted_with_gaps(width: Size, max_examples: Size, edit rng: random.Rng) -> Bool {
+  flag = Shape.variant([Case { name: "no" }, Case { name: "yes" }])
+  columns: List<(Shape, Pattern)> = [
+    (:range(0, 1), :number(0)),
+    (flag, :case("yes", [])),
+    (:tuple([flag]), :tuple([:case("no", [])])),
+  ]
+
+  gaps = 10_000 + rng.below(10_000)
+  fields = List.filled_by(width, _ => columns[rng.below(columns.size)])
+    + [(Shape.range(0, 999_999), evens(gaps))]
+  is_accepted(
+    :tuple(fields.map(it => it.0)),
+    [:tuple(fields.map(it => it.1))],
+    first: if rng.below(4) == 0 { [width] } else { none },
+    limits: Limits { max_steps: gaps * (width + 50 + rng.below(200)), max_examples },
+  )
+}
+
+test "memory follows the steps, whatever the table's width and the limit on examples" {
+  set_time_limit(120s)
+  var rng = random.new(1), results = Map<Bool, Int>()
+  for power in 0..9 {
+    // A list or a map has the most room to spare when it's just past a power of two.
+    for width in [(1 << power) + 1, rng.below(1 << power)] {
+      for max_examples in [1, 1 + rng.below(10_000), 1 << 50] {
+        results.increment(is_accepted_with_gaps(width, max_examples, edit rng))
+      }
+    }
+  }
+
+  expect results.size == 2 and results.all((_, count) => count >= 10)
 }
