@@ -17,6 +17,10 @@ import ./tree {
 // The tree is built by recursion, with a level for each test, so this protects the stack.
 pub const max_tests = 2_000
 
+// What a gap pays for each position that it holds. That covers the position's piece of the example
+// too, but it's paid up front, since all the gaps are in memory before any example is built.
+const steps_per_gap_position = 11
+
 pub data TooManyTests {}
 
 TooManyTests is Shown {
@@ -167,7 +171,7 @@ fn Solver.decide(edit self, rules: [Rule], edit budget: Budget) -> Size
   proof has_a_point(rules, @region, @problem)
   first = rules.first() else {
     if @gaps.size < @max_gaps {
-      budget.spend(@tested.size)
+      budget.spend(steps_per_gap_position * @tested.size)
       @gaps.push(gap_of(@region, @tested, proof_only(@problem.domains)))
     }
 

@@ -110,11 +110,12 @@ fn Gap.number_at(self, shape: Size, position: Size?, edit budget: Budget) -> Int
     @region().ranges[id].low <= result <= @region().ranges[id].high
   }
 
-  budget.spend(steps_per_piece)
-  range = if position is some(id) {
-    @tested.get(id) else @domains[id]
+  // The gap has already paid for the pieces that were tested.
+  range = if position is some(id) and @tested.get(id) is some(left) {
+    left
   } else {
-    @schema.domain(shape)
+    budget.spend(steps_per_piece)
+    if position is some(id) { @domains[id] } else { @schema.domain(shape) }
   }
 
   prove @schema.kinds[shape].allows(range.low) and @schema.kinds[shape].allows(range.high)

@@ -130,6 +130,11 @@ fn either_in_each(width: Size) -> Table<()> {
   table_of(:tuple(List.filled(width, columns(1, 2))), [:tuple(List.filled(width, either))])
 }
 
+fn gaps_below_512_tests(max_examples: Size) -> Table<()> {
+  pattern = Pattern.tuple(List.filled(512, Pattern.number(0)) + [evens(200_000)])
+  analyse(columns(513, 999_999), [Row { pattern, outcome: () }], limits: Limits { max_examples })
+}
+
 fn tables_with_choices() {
   measure(
     "40 rules of 12 states, 5 occupations and 3 products",
@@ -172,6 +177,8 @@ fn tables_with_choices() {
     table_of(:range(0, 0), [buried(evens(100_001))])
   })
 
+  measure("10 gaps of a wide table", "0 unreachable, 10 uncovered", () => gaps_below_512_tests(10))
+  measure("all 200,000 of them", too_much_work, () => gaps_below_512_tests(1_000_000))
   measure("16 choices of tuples", "0 unreachable, 10 uncovered", () => either_in_each(16))
   measure("100 choices of tuples", too_much_work, () => either_in_each(100))
 }
