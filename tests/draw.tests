@@ -83,3 +83,27 @@ pub fn Draw.pattern(edit self, world: World, shape: Shape, depth: Int) -> Patter
     }
   }
 }
+
+// Returns a variant whose cases mostly have the same fields.
+pub fn Draw.alike_cases(edit self, depth: Int) -> Shape {
+  usual = List.filled_by(1 + @below(2), at => {
+    if depth > 0 and at == 0 and @below(2) == 0 { @alike_cases(depth - 1) } else { @shape(0) }
+  })
+
+  :variant(List.filled_by(2 + @below(2), n => {
+    fields = usual.map(field => if @below(8) == 0 { @shape(depth) } else { field })
+    Case { name: "c{n}", fields: if @below(12) == 0 { fields[1..] } else { fields } }
+  }))
+}
+
+// Returns a choice that says the same of several cases, as far as their fields are alike.
+pub fn Draw.alike_alternatives(edit self, world: World, shape: Shape, depth: Int) -> Pattern {
+  :variant(cases) = shape else return @pattern(world, shape, depth)
+  if cases.is_empty() or depth <= 1 or @below(4) == 0 { return @pattern(world, shape, depth) }
+
+  seed = @rng.next()
+  :choice(cases[if @below(4) == 0 { @below(cases.size) } else { 0 }..].map(case => {
+    var same = Draw { ..self, rng: random.new(seed) }
+    Pattern.case(case.name, case.fields.map(it => same.alike_alternatives(world, it, depth - 1)))
+  }))
+}

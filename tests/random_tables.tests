@@ -94,6 +94,27 @@ fn digits(edit draw: Draw) -> Pattern {
   }))
 }
 
+// A variant whose cases have much the same fields, and rows that often treat them alike.
+fn check_alike_table(seed: u64) -> Table<Pattern> {
+  var draw = Draw { rng: random.new(seed), has_choices: seed % 2 == 0 }
+  world = World { definitions: Map.of(names, name => (name, draw.variant(1))) }
+  is_alone = draw.below(2) == 0
+  columns = if is_alone {
+    List.filled(1, draw.alike_cases(1))
+  } else {
+    List.filled(1, Shape.range(0, 1)) + [draw.alike_cases(0)]
+  }
+
+  written = List.filled_by(draw.below(6), _ => {
+    depth = if is_alone { pattern_depth } else { pattern_depth - 1 }
+    fields = columns.map(column => draw.alike_alternatives(world, column, depth))
+    if is_alone { fields[0] } else { Pattern.tuple(fields) }
+  })
+
+  shape = if is_alone { columns[0] } else { Shape.tuple(columns) }
+  check_table(world, shape, written, 1 + draw.below(20), edit draw)
+}
+
 fn check_table(
   world: World,
   shape: Shape,
@@ -188,6 +209,23 @@ fn check_answers(
   }
 
   check_unused(table, written, values)
+  check_nodes(table)
+}
+
+// No two nodes read the same, each is part of the tree, and neighbouring branches lead apart.
+fn check_nodes(table: Table<Pattern>) {
+  nodes = List.filled_by(table.node_count(), number => table.node(number))
+  expect Set.of(nodes).size == nodes.size
+
+  var led_to = Set.of([table.root()])
+  for node in nodes {
+    :test(_, branches) = node else continue
+    expect branches.size >= 2
+    for at in 1..branches.size { expect branches[at].next != branches[at - 1].next }
+    led_to.extend(branches.map(branch => branch.next))
+  }
+
+  expect led_to.size == nodes.size
 }
 
 fn check_unused(table: Table<Pattern>, written: [Pattern], values: [Value]) {
@@ -262,6 +300,8 @@ test "so is one with any numbers and definitions" (seed: u64) {
 
 test "so is one that's full of choices" (seed: u64) { _ = check_dense_table(seed) }
 
+test "so is one whose cases are alike" (seed: u64) { _ = check_alike_table(seed) }
+
 // Counts the tables by whether they have unreachable rows, and whether they have gaps.
 fn kinds_of_result<E>(
   count: Size,
@@ -287,6 +327,12 @@ test "so are 1,000 fixed ones with any numbers and definitions" {
   set_time_limit(120s)
   has_choices = each(false, true)
   kinds = kinds_of_result(1_000, seed => check_varied_table(seed, has_choices))
+  expect kinds.size == 4 and kinds.all((_, count) => count >= 10)
+}
+
+test "so are 1,000 fixed ones whose cases are alike" {
+  set_time_limit(120s)
+  kinds = kinds_of_result(1_000, check_alike_table)
   expect kinds.size == 4 and kinds.all((_, count) => count >= 10)
 }
 
