@@ -14,6 +14,7 @@ must terminate
 part patterns_proofs
 
 import ./core/budget { Budget }
+import ./core/merge { merge }
 import ./core/numbers { NumberSet }
 import ./core/rules {
   Range, Rule, first_match, first_match_is_found, is_inside, is_lead, leads_change_no_answer,
@@ -25,6 +26,7 @@ import ./core/tree {
 }
 import ./core/watch { are_watched, is_watched, taken_ranges }
 import ./core/ways { Probe, Ways, rules_follow_ways, watches_follow_ways }
+import ./shapes/alike { stand_ins }
 import ./shapes/choices { Reduced, lists_the_unused }
 import ./shapes/deletion { can_be_deleted }
 import ./shapes/example { Gap }
@@ -253,7 +255,7 @@ fn table_for<Outcome: Owned>(
   var unused = List<Unused>()
   Solution { tree, unreachable, gaps } = if schema.has_values() {
     (problem, watched) = problem_for(rows, first_path, edit translator, edit budget)
-    solution = solve.solve(problem, max_examples, edit budget)
+    var solution = solve.solve(problem, max_examples, edit budget)
     proof solves_the_table(
       Region { schema, positions: translator.positions, ranges: problem.domains },
       written,
@@ -272,6 +274,7 @@ fn table_for<Outcome: Owned>(
     taken = taken_ranges(problem, solution.tree, watched, translator.choices.watches, edit budget)
     unused = translator.choices.unused(taken, solution.unreachable, edit budget)
     proof has_the_unused(reduced, translator, solution, taken, unused)
+    solution.tree = merge(take solution.tree, stand_ins(schema, translator.positions))
     solution
   } else {
     Solution.without_points(rows.size)

@@ -10,8 +10,8 @@ import ./rules {
 }
 import ./split { Piece, is_piece_of, split }
 import ./tree {
-  Branch, Builder, Node, Tree, answer_from, finds_a_branch, fits, is_well_formed, reaches_a_leaf,
-  times_tested,
+  Branch, Builder, Node, Tree, add_branch, answer_from, finds_a_branch, fits, is_well_formed,
+  reaches_a_leaf, times_tested,
 }
 
 // The tree is built by recursion, with a level for each test, so this protects the stack.
@@ -289,17 +289,6 @@ fn Solver.add(edit self, take node: Node) -> Size {
   }
 
   id
-}
-
-// Adds the branch for the next range, or widens the last one if it leads to the same node.
-fn add_branch(edit branches: List<Branch>, branch: Branch) {
-  proved require if branches.last() is some(last) { last.range.high < branch.range.low }
-
-  if edit branches.last() is some(last) and last.next == branch.next {
-    last.range = Range { low: last.range.low, high: branch.range.high }
-  } else {
-    branches.push(branch)
-  }
 }
 
 // The solution for a shape that has no values, which leaves nothing to select or to miss.

@@ -5,6 +5,17 @@ import ./rules { Range, is_inside, tiles }
 // `next` is the node for the numbers in `range`.
 pub data Branch { range: Range, next: Size }
 
+// Adds the branch for the next range, or widens the last one if it leads to the same node.
+pub fn add_branch(edit branches: List<Branch>, branch: Branch) {
+  proved require if branches.last() is some(last) { last.range.high < branch.range.low }
+
+  if edit branches.last() is some(last) and last.next == branch.next {
+    last.range = Range { low: last.range.low, high: branch.range.high }
+  } else {
+    branches.push(branch)
+  }
+}
+
 // An answer is the row that's selected, if any. A test has a position, and at least two branches,
 // which cover the position's numbers in order.
 pub type Node = answer(Size?) | test(Size, List<Branch>)

@@ -1,0 +1,38 @@
+// Two shapes are *alike* if they allow the same readings, whatever their fields are. Positions in
+// different cases are the same question to a user if they have the same path, and alike shapes.
+
+import ../core/rules { Range }
+import ./positions { Positions }
+import ./schema { Schema }
+
+// All that a user's function can say of a shape. It leaves out the cases that have no values.
+type Readings = numbers(Range) | cases(List<Text>) | nothing
+
+fn readings_of(schema: Schema, shape: Size) -> Readings {
+  match schema.kinds[shape] {
+    :range(range) => :numbers(range)
+    :variant(variant) => :cases(variant.cases[..variant.possible_count].map(case => case.name))
+    :tuple(_) => :nothing
+  }
+}
+
+// For each shape, returns the first that's like it.
+fn first_alike_shapes(schema: Schema) -> List<Size> {
+  var firsts = Map<Readings, Size>(), found = List<Size>()
+  for shape in 0..schema.kinds.size {
+    found.push(firsts.get_or_insert(readings_of(schema, shape), shape))
+  }
+
+  found
+}
+
+// For each position, returns the first that's the same question.
+pub fn stand_ins(schema: Schema, positions: Positions) -> List<Size> {
+  alike = first_alike_shapes(schema)
+  var firsts = Map<(List<Int>, Size), Size>(), found = List<Size>()
+  for id, position in positions.all {
+    found.push(firsts.get_or_insert((position.path, alike[position.shape]), id))
+  }
+
+  found
+}
