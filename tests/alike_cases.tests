@@ -76,3 +76,46 @@ test "parts with different ranges keep their own nodes" {
 test "cases that share a node each keep their example" {
   expect table_of(rating(age(), age()), [minors()]).uncovered == [good(18), poor(18)]
 }
+
+fn minors_then_poor() -> List<Pattern> { [minors(), :case("poor", [:wildcard]), :wildcard] }
+
+test "a named part that every value has comes ahead of its variant" {
+  others = List.filled(each(0, 1), void())
+  table = table_of(rating(age(), age(), others), minors_then_poor(), [0])
+  expect run(table, good(10)) == (0, [[0]]) and run(table, poor(40)) == (1, [[0], []])
+  expect table.unreachable == [] and table.unused == [] and table.uncovered == []
+}
+
+test "it doesn't if it isn't named, or if its range differs" {
+  expect run(table_of(rating(age(), age()), minors_then_poor()), good(10)) == (0, [[], [0]])
+  expect run(table_of(rating(age(), :range(0, 99)), minors_then_poor(), [0]), good(10))
+    == (0, [[], [0]])
+}
+
+test "nor if it only differs in a case that no row looks inside" {
+  fields: List<Shape> = [each(Shape.range(0, 99), Shape.tuple([]), product())]
+  table = table_of(rating(age(), age(), [Case { name: "other", fields }]), minors_then_poor(), [0])
+  expect run(table, good(10)) == (0, [[], [0]])
+}
+
+fn application(number: Int, rated: Str, wanted: Str) -> Value {
+  :tuple([:number(number), :case(rated, [:case(wanted, [])])])
+}
+
+test "the part can be a variant, and the other tests follow in their usual order" {
+  whole = Pattern.case("whole", [])
+  table = table_of(
+    :tuple([:range(0, 1), rating(product(), product(List.filled(each(0, 1), void())))]),
+    [:tuple([:number(0), either(whole)]), :tuple([:wildcard, :case("poor", [whole])]), :wildcard],
+    [1, 0],
+  )
+
+  expect run(table, application(0, "good", "term")) == (2, [[1, 0]])
+  expect run(table, application(0, "good", "whole")) == (0, [[1, 0], [0]])
+  expect run(table, application(1, "poor", "whole")) == (1, [[1, 0], [0], [1]])
+}
+
+test "an example keeps to the part's branch, even in a case that no row looks inside" {
+  written: List<Pattern> = [:case("good", [:range(0, 17)]), :case("good", [:range(18, 120)])]
+  expect table_of(rating(age(), age()), written, [0]).uncovered == [poor(0), poor(18)]
+}
