@@ -1,6 +1,6 @@
 // A slow, plain account of what the spec asks for. It calls none of the package's code.
 
-import patterns { Pattern, Reading, Shape, Value }
+import patterns { Case, Pattern, Reading, Shape, Value }
 
 pub fn matches(pattern: Pattern, value: Value) -> Bool {
   match (pattern, value) {
@@ -108,6 +108,37 @@ pub fn World.has_shape(self, value: Value, shape: Shape) -> Bool {
 
 fn World.have_shapes(self, fields: [Value], shapes: [Shape]) -> Bool {
   fields.size == shapes.size and every index, field in fields { @has_shape(field, shapes[index]) }
+}
+
+// Whether all the values have this part, and always with the same range or the same list of cases.
+pub fn World.is_common(self, shape: Shape, values: [Value], path: [Int]) -> Bool {
+  var shapes = List<Shape>()
+  for value in values {
+    shapes.push_unique(@shape_at(shape, value, path) else return false)
+  }
+
+  shapes.all(it => @outline(it) == @outline(shapes[0]))
+}
+
+fn World.shape_at(self, shape: Shape, value: Value, path: [Int]) -> Shape? {
+  if shape is :named(name) { return @shape_at(@meaning(name), value, path) }
+
+  [index, ..] = path else return shape
+  match (shape, value) {
+    (:tuple(shapes), :tuple(fields)) => @shape_at(try shapes.get(index), fields[index], path[1..])
+    (:variant(cases), :case(name, fields)) => {
+      case = cases.first_where(it => it.name == name) else panic("the value has the shape")
+      @shape_at(try case.fields.get(index), fields[index], path[1..])
+    }
+    else => none
+  }
+}
+
+// Leaves out a variant's fields, and its cases that have no values.
+fn World.outline(self, shape: Shape) -> Shape {
+  :variant(cases) = shape else return shape
+  possible = cases.filter(case => not @values(:tuple(case.fields), 0).is_empty())
+  :variant(possible.map(case => Case { name: case.name }))
 }
 
 // Returns a value for each way to fill the top `depth` levels of the shape. Patterns of that depth

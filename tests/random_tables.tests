@@ -1,7 +1,7 @@
 // Compares the package with the model, on every value of many random tables.
 
 import patterns {
-  BadPath, Limits, Pattern, Reading, Row, Shape, Table, Unused, Value, analyse,
+  BadPath, Case, Limits, Pattern, Reading, Row, Shape, Table, Unused, Value, analyse,
   analyse_asking_first,
 }
 import random
@@ -166,10 +166,12 @@ fn check_naming(
     expect readable.has(path)
     check_answers(world, shape, table, written, values, max_examples)
 
-    // Only the variants around the part can come before it.
+    // Only the variants around the part can come before it, and not if it's common to all values.
+    is_common = world.is_common(shape, values, path)
     for value in values {
       asked = questions(table, value)
       if asked.find(path) is some(at) {
+        expect at == 0 or not is_common
         expect asked[..at].all(outer => outer == path.first_items(outer.size))
       }
     }
@@ -371,6 +373,25 @@ test "after the named part, the tests are those of a table where that part is kn
     columns[first] = :range(number, number)
     known = analyse(:tuple(columns), rows)
     for value in world.values(:tuple(columns), 2) {
+      expect questions(table, value).filter(path => path != [first]) == questions(known, value)
+    }
+  }
+}
+
+fn in_three_cases(fields: [Shape]) -> Shape { :variant(names.map(name => Case { name, fields })) }
+
+test "so they are when the part is in every case of a variant" (seed: u64) {
+  var draw = Draw { rng: random.new(seed), has_choices: each(false, true) }
+  world = World { definitions: Map() }
+  var fields = List.filled(3, Shape.range(0, 2))
+  shape = in_three_cases(fields)
+  rows = rows_of(List.filled_by(draw.below(8), _ => draw.alike_alternatives(world, shape, 2)))
+  first = draw.below(3)
+  table = analyse_asking_first(shape, rows, [first])
+  for number in 0..=2 {
+    fields[first] = :range(number, number)
+    known = analyse(in_three_cases(fields), rows)
+    for value in world.values(in_three_cases(fields), 2) {
       expect questions(table, value).filter(path => path != [first]) == questions(known, value)
     }
   }
