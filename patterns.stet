@@ -30,7 +30,7 @@ import ./shapes/alike { stand_ins }
 import ./shapes/choices { Reduced, lists_the_unused }
 import ./shapes/deletion { can_be_deleted }
 import ./shapes/example { Gap }
-import ./shapes/first { are_safe, check_path, leads_for }
+import ./shapes/first { NamedPart, are_safe, check_path, leads_for }
 import ./shapes/meaning {
   Definitions, is_first_misfit, is_readable, first_matching, first_matching_without, fits_shape,
   has_shape, is_outermost_unused, keeps_every_choice, matches, reading_at, reading_of,
@@ -172,7 +172,8 @@ pub fn analyse<Outcome: Owned>(
 }
 
 // The same as `analyse`, but the tree tests the part at `path` first, unless that test's branches
-// would all be the same. If only some values have that part, the variants around it come before it.
+// would all be the same. If some values lack that part, or it doesn't always have the same range or
+// the same list of cases, the variants around it come before it.
 //
 // It isn't an option of `analyse`, whose callers would then all have to allow for `BadPath`.
 pub fn analyse_asking_first<Outcome: Owned>(
@@ -200,8 +201,8 @@ pub fn analyse_asking_first<Outcome: Owned>(
 
   var budget = Budget.new(limits.max_steps)
   schema = checked_schema(shape, rows, definitions)
-  check_path(schema, path, edit budget)
-  table_for(proof_only(shape), schema, rows, path, limits.max_examples, edit budget)
+  part = check_path(schema, path, edit budget)
+  table_for(proof_only(shape), schema, rows, part, limits.max_examples, edit budget)
 }
 
 spec fn Table.is_for(self, shape: Shape, rows: [Row<Outcome>], definitions: Definitions) -> Bool {
@@ -241,7 +242,7 @@ fn table_for<Outcome: Owned>(
   shape: ProofOnly<Shape>,
   take schema: Schema,
   take rows: List<Row<Outcome>>,
-  first_path: [Int]?,
+  first_part: NamedPart?,
   max_examples: ExampleCount,
   edit budget: Budget,
 ) -> Table<Outcome> fails TooMuchWork | TooManyTests | TooDeep {
@@ -251,10 +252,11 @@ fn table_for<Outcome: Owned>(
   claim if succeeds { result.is_for(shape, old rows, named) }
 
   proof means_the_same(schema.source, shape)
-  var translator = Translator { schema }
+  common_path = if first_part is some(part) and part.is_common { some(part.path) } else { none }
+  var translator = Translator { schema, positions: Positions.new(common_path) }
   var unused = List<Unused>()
   Solution { tree, unreachable, gaps } = if schema.has_values() {
-    (problem, watched) = problem_for(rows, first_path, edit translator, edit budget)
+    (problem, watched) = problem_for(rows, first_part, edit translator, edit budget)
     var solution = solve.solve(problem, max_examples, edit budget)
     proof solves_the_table(
       Region { schema, positions: translator.positions, ranges: problem.domains },
@@ -312,7 +314,7 @@ fn table_for<Outcome: Owned>(
 // Reduces rows that have been checked to numbers. It also returns the watches of each rule.
 fn problem_for<Outcome: Owned>(
   rows: [Row<Outcome>],
-  first_path: [Int]?,
+  first_part: NamedPart?,
   edit translator: Translator,
   edit budget: Budget,
 ) -> (Problem, List<List<Size>>) fails TooMuchWork | TooDeep {
@@ -365,8 +367,8 @@ fn problem_for<Outcome: Owned>(
   }
 
   domains = translator.positions.all.map(position => translator.schema.domain(position.shape))
-  leads: List<Rule> = if first_path is some(path) {
-    leads_for(translator, rules, path, edit budget)
+  leads: List<Rule> = if first_part is some(part) {
+    leads_for(translator, rules, part.path, edit budget)
   } else {
     []
   }
@@ -543,7 +545,7 @@ fn node_of(tree: Tree, number: Size, schema: Schema, positions: Positions) -> No
     :answer(some(row)) => :row(row)
     :answer(none) => :no_row
     :test(id, branches) => {
-      Position { path, shape, route: _ } = positions.all[id]
+      Position { path, shape, .. } = positions.all[id]
       proof stays_in_domain(branches, tree.domains[id])
       :test(path, branches.map(it => Branch {
         choice: choice(schema, shape, it.range),

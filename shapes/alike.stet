@@ -16,6 +16,11 @@ fn readings_of(schema: Schema, shape: Size) -> Readings {
   }
 }
 
+pub fn are_alike(schema: Schema, first: Size, others: [Size]) -> Bool {
+  wanted = readings_of(schema, first)
+  others.all(shape => readings_of(schema, shape) == wanted)
+}
+
 // For each shape, returns the first that's like it.
 fn first_alike_shapes(schema: Schema) -> List<Size> {
   var firsts = Map<Readings, Size>(), found = List<Size>()

@@ -64,69 +64,92 @@ pub fn Gap.example(self, edit budget: Budget) -> Value fails TooMuchWork | TooDe
   proved require @region().is_valid()
   claim if succeeds { @schema.source.has(0, result) and @region().holds(0, result) }
 
-  @value_at(0, 0, edit budget)
+  @value_at(Part { shape: 0, position: 0, depth: 0 }, edit budget)
 }
 
-// `position` is none for a part that no row looks at. The work is left to helpers, so that the
-// deepest example fits on the stack in JavaScript and Wasm.
-fn Gap.value_at(self, shape: Size, position: Size?, edit budget: Budget) -> Value
-    fails TooMuchWork | TooDeep {
+// A part of an example. `position` is none if no row looks at it. `depth` is the size of its path,
+// or none once that has left the common part's.
+data Part { shape: Size, position: Size?, depth: Size? }
+
+spec fn Gap.can_have(self, part: Part) -> Bool {
+  @region().is_valid()
+    and @schema.is_possible(part.shape)
+    and if part.position is some(id) {
+      id < @domains.size and @positions.all[id].shape == part.shape
+    }
+}
+
+// The work is left to helpers, so that the deepest example fits on the stack in JavaScript and
+// Wasm.
+fn Gap.value_at(self, part: Part, edit budget: Budget) -> Value fails TooMuchWork | TooDeep {
   max_depth max_nesting
-  proved require @region().is_valid() and @schema.is_possible(shape)
-  proved require if position is some(id) {
-    id < @domains.size and @positions.all[id].shape == shape
-  }
+  proved require @can_have(part)
+  claim if succeeds { @schema.source.has(part.shape, result) }
+  claim if succeeds and part.position is some(id) { @region().holds(id, result) }
 
-  claim if succeeds { @schema.source.has(shape, result) }
-  claim if succeeds and position is some(id) { @region().holds(id, result) }
-
-  number = @number_at(shape, position, edit budget)
-  kind = @schema.kinds[shape]
-  proof has_possible_fields(@schema, shape, number)
+  number = @number_at(part, edit budget)
+  kind = @schema.kinds[part.shape]
+  proof has_possible_fields(@schema, part.shape, number)
   var fields = List<Value>()
-  for index, inner in field_shapes(kind, number) {
+  for index, shape in field_shapes(kind, number) {
     invariant @schema.source.has_all(kind.fields(number)[..index], fields)
-    invariant if position is some(id) and index > 0 {
+    invariant if part.position is some(id) and index > 0 {
       @region().holds_fields(id, Size(number), fields)
     }
 
-    fields.push(@value_at(inner, @field_position(position, Size(number), index), edit budget))
+    fields.push(@value_at(@field_of(part, Size(number), index, shape), edit budget))
   }
 
   value = value_with(kind, number, fields)
-  proof by_parts(@schema, shape, value)
+  proof by_parts(@schema, part.shape, value)
   value
 }
 
 // Chooses the number that stands for one piece of the example, and pays for that piece.
-fn Gap.number_at(self, shape: Size, position: Size?, edit budget: Budget) -> Int fails TooMuchWork {
-  proved require @region().is_valid() and @schema.is_possible(shape)
-  proved require if position is some(id) {
-    id < @domains.size and @positions.all[id].shape == shape
-  }
-
-  claim if succeeds { @schema.kinds[shape].allows(result) }
-  claim if succeeds and position is some(id) {
+fn Gap.number_at(self, part: Part, edit budget: Budget) -> Int fails TooMuchWork {
+  proved require @can_have(part)
+  claim if succeeds { @schema.kinds[part.shape].allows(result) }
+  claim if succeeds and part.position is some(id) {
     @region().ranges[id].low <= result <= @region().ranges[id].high
   }
 
   // The gap has already paid for the pieces that were tested.
+  position = @tested_as(part)
   range = if position is some(id) and @tested.get(id) is some(left) {
     left
   } else {
     budget.spend(steps_per_piece)
-    if position is some(id) { @domains[id] } else { @schema.domain(shape) }
+    if position is some(id) { @domains[id] } else { @schema.domain(part.shape) }
   }
 
-  prove @schema.kinds[shape].allows(range.low) and @schema.kinds[shape].allows(range.high)
-  :variant(variant) = @schema.kinds[shape] else return 0.clamp(range.low, range.high)
+  kind = @schema.kinds[part.shape]
+  prove kind.allows(range.low) and kind.allows(range.high)
+  :variant(variant) = kind else return 0.clamp(range.low, range.high)
   number = smallest_case(variant, range, edit budget)
   budget.spend(variant.cases[number].name.size / name_bytes_per_step)
   number
 }
 
-fn Gap.field_position(self, parent: Size?, case: Size, index: Size) -> Size? {
-  @positions.find(Field { parent: try parent, case, index })
+// The common part is tested whatever the case, even one that no row looks inside.
+fn Gap.tested_as(self, part: Part) -> Size? {
+  proved require @can_have(part)
+
+  if part.position is some(id) { return @positions.all[id].tested_as }
+  path = try @positions.common_path
+  if part.depth == path.size { @positions.common_id } else { none }
+}
+
+fn Gap.field_of(self, part: Part, case: Size, index: Size, shape: Size) -> Part {
+  var field = Part { shape, position: none, depth: none }
+  if part.position is some(parent) {
+    field.position = @positions.find(Field { parent, case, index })
+  }
+
+  if part.depth is some(depth) and @positions.common_path?.get(depth) == index {
+    field.depth = depth + 1
+  }
+
+  field
 }
 
 fn value_with(kind: Kind, number: Int, take fields: List<Value>) -> Value {

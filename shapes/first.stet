@@ -5,6 +5,7 @@ part first_proofs
 import ../core/budget { Budget, TooMuchWork }
 import ../core/numbers { NumberSet }
 import ../core/rules { Condition, Range, Rule, all_hold, gets_to, is_lead, lead }
+import ./alike { are_alike }
 import ./example { Value }
 import ./meaning { fields_of, part_at, reading_at }
 import ./positions { Field, Positions, Sample }
@@ -18,9 +19,13 @@ BadPath is Shown {
   fn text(self) -> Text { "no value of the shape has a number or a case at {@path}" }
 }
 
+// A part is *common* if every value has it, always with the same range or the same list of cases.
+pub data NamedPart { path: List<Int>, is_common: Bool }
+
 // A path can lead to a different shape in each case on its way, and through exponentially many
 // cases. So this only keeps the set of shapes at each level.
-pub fn check_path(schema: Schema, path: [Int], edit budget: Budget) fails BadPath | TooMuchWork {
+pub fn check_path(schema: Schema, path: [Int], edit budget: Budget) -> NamedPart
+    fails BadPath | TooMuchWork {
   spec is_readable = any value: Value {
     schema.source.has(0, value) and reading_at(value, path) is not none
   }
@@ -29,17 +34,26 @@ pub fn check_path(schema: Schema, path: [Int], edit budget: Budget) fails BadPat
   claim if fails BadPath(bad) { bad.path == path and not is_readable }
 
   var shapes: List<Size> = if schema.has_values() { [0] } else { [] }
+  var is_in_every_value = true
   for at, index in path {
     // The shapes stand for exactly the parts that a value can have this far along the path.
     invariant are_possible(schema, shapes) and are_shapes_at(schema, shapes, path[..at])
 
-    spec outer = shapes
-    shapes = shapes_inside(schema, shapes, index, edit budget)
-    proof one_level_down(schema, outer, shapes, path[..at + 1])
+    inner = shapes_inside(schema, shapes, index, edit budget)
+    proof one_level_down(schema, shapes, inner, path[..at + 1])
+    is_in_every_value = is_in_every_value and shapes.all(it => always_has_field(schema, it, index))
+    shapes = inner
   }
 
   proof only_tuples_are_unreadable(schema, shapes, path)
   if shapes.all(shape => schema.kinds[shape] is :tuple(_)) { fail BadPath { path } }
+  NamedPart { path, is_common: is_in_every_value and are_alike(schema, shapes[0], shapes[1..]) }
+}
+
+fn always_has_field(schema: Schema, shape: Size, index: Int) -> Bool {
+  kind = schema.kinds[shape]
+  kind is not :range(_)
+    and every case in 0..case_count(kind) { 0 <= index < field_shapes(kind, case).size }
 }
 
 // Returns each shape that this field has in some value of one of the shapes.
@@ -86,7 +100,8 @@ fn case_count(kind: Kind) -> Size {
 }
 
 // Returns a lead for each position at this path that the rules look at. Its guards are the cases on
-// the way, so that a value is only asked about the part once it's known to have it.
+// the way, so that a value is only asked about the part once it's known to have it. A common
+// part needs none.
 pub fn leads_for(
   translator: Translator,
   rules: [Rule],
@@ -103,9 +118,11 @@ pub fn leads_for(
 
   var leads = List<Rule>()
   for id, guards in guards_along(translator, path, edit budget) {
-    if looked_at.has(id) and translator.positions.all[id].path.size == path.size {
-      proof is_safe_to_test(guards, Condition { position: id, allowed: :nothing }, translator)
-      leads.push(lead(guards, id))
+    position = translator.positions.all[id]
+    if looked_at.has(id) and position.path.size == path.size {
+      needed = if id == translator.positions.common_id { [] } else { guards[..] }
+      proof is_safe_to_test(needed, Condition { position: id, allowed: :nothing }, translator)
+      leads.push(lead(needed, position.tested_as))
     }
   }
 
@@ -140,7 +157,7 @@ fn guards_along(
     guards[id] = if case == translator.schema.domain(parent.shape) {
       outer
     } else {
-      outer + [Condition { position: field.parent, allowed: :range(case) }]
+      outer + [Condition { position: parent.tested_as, allowed: :range(case) }]
     }
   }
 

@@ -8,7 +8,7 @@ fn is_accepted(shape: Shape, path: [Int]) -> Bool {
   ])
 
   var budget = Budget.new(1_000)
-  check_path(
+  _ = check_path(
     Schema.new(shape, Map.of_pairs([("bits", bits)])),
     path,
     edit budget,

@@ -6,8 +6,8 @@ import ./meaning { fields_of }
 import ./schema { Schema, field_shapes, has_possible_fields }
 
 // A part of a value. `path` has the index of each field on the way to it, and `route` has the cases
-// too.
-pub data Position { path: List<Int>, shape: Size, route: ProofOnly<List<Step>> }
+// too. `tested_as` is the position that has its number in a point.
+pub data Position { path: List<Int>, shape: Size, tested_as: Size, route: ProofOnly<List<Step>> }
 
 // A step into a field, from a part that has this shape.
 pub spec data Step { shape: Size, field: Field }
@@ -17,10 +17,21 @@ pub spec data Step { shape: Size, field: Field }
 pub data Field { parent: Size, case: Size, index: Size }
 
 // Position 0 is the whole value. There are none inside a case that has no values.
-pub type Positions { pub readonly all: List<Position>, pub readonly ids: Map<Field, Size> = Map() }
+pub type Positions {
+  pub readonly all: List<Position>,
+  pub readonly ids: Map<Field, Size> = Map(),
+  // The named part's path, if that part is common. All the positions there are tested as the first
+  // of them, `common_id`, so that it can be tested before the case is known. Any other position is
+  // tested as itself.
+  pub readonly common_path: List<Int>?,
+  pub readonly common_id: Size? = none,
+}
 
-pub fn Positions.new() -> Positions {
-  Positions { all: [Position { path: [], shape: 0, route: proof_only([]) }] }
+pub fn Positions.new(take common_path: List<Int>?) -> Positions {
+  Positions {
+    all: [Position { path: [], shape: 0, tested_as: 0, route: proof_only([]) }],
+    common_path,
+  }
 }
 
 // Generic code reads positions through this, as it reads nodes through `Tree.node`.
@@ -52,13 +63,16 @@ pub fn Positions.add(edit self, schema: Schema, field: Field, edit budget: Budge
   path = parent.path + [field.index]
   budget.spend(path.size)
   proof has_possible_fields(schema, parent.shape, field.case)
+  id = @all.size
+  is_common = @common_path == path
+  if is_common and @common_id is none { @common_id = id }
   position = Position {
     path,
     shape: field_shapes(schema.kinds[parent.shape], field.case)[field.index],
+    tested_as: if is_common and @common_id is some(first) { first } else { id },
     route: proof_only(parent.route + [Step { shape: parent.shape, field }]),
   }
 
-  id = @all.size
   @ids[field] = id
   @all.push(position)
   id

@@ -22,7 +22,7 @@ import ./spots {
 // state here, and is inlined into one small call for each level.
 pub data Translator {
   schema: read Schema,
-  positions: Positions = Positions.new(),
+  positions: Positions,
   // The sets of numbers that flat choices allow.
   sets: List<NumberSet> = [],
   choices: Choices = Choices.new(),
@@ -336,7 +336,7 @@ fn Translator.start_alternative(
     @has_started(old self, position, site, index, before, result)
   }
 
-  (id, watch) = @choices.add_single(site, index, position, edit budget)
+  (id, watch) = @choices.add_single(site, index, @tested_as(position), edit budget)
   @ways = before.copied(edit budget)
   @ways.add_watch(watch, edit budget)
   site.inside(id, proof_only(index))
@@ -372,9 +372,15 @@ fn Translator.add_flat_choice(
 
   shape = @positions.all[position].shape
   site = @site(position, outer, edit budget)
-  watch = @choices.add_flat(site, @schema, shape, position, alternatives, edit budget)
+  watch = @choices.add_flat(site, @schema, shape, @tested_as(position), alternatives, edit budget)
   @ways.add_watch(watch, edit budget)
   @add_set(position, NumberSet.of(@choices.watches[watch].ranges), edit budget)
+}
+
+fn Translator.tested_as(self, position: Size) -> Size {
+  proved require position < @positions.all.size
+
+  @positions.all[position].tested_as
 }
 
 fn Translator.site(self, position: Size, outer: Outer, edit budget: Budget) -> Frozen<Site>
@@ -421,7 +427,10 @@ fn Translator.add_between(edit self, position: Size, low: Int, high: Int, edit b
   if not range.overlaps(domain) {
     @ways = Ways.for_no_point()
   } else if not range.covers(domain) {
-    @ways.add_condition(Condition { position, allowed: :range(range) }, edit budget)
+    @ways.add_condition(
+      Condition { position: @tested_as(position), allowed: :range(range) },
+      edit budget,
+    )
   }
 }
 
@@ -453,7 +462,10 @@ fn Translator.add_set(edit self, position: Size, take set: NumberSet, edit budge
   if not set.overlaps(domain) {
     @ways = Ways.for_no_point()
   } else if not set.covers(domain) {
-    @ways.add_condition(Condition { position, allowed: :set(@sets.size) }, edit budget)
+    @ways.add_condition(
+      Condition { position: @tested_as(position), allowed: :set(@sets.size) },
+      edit budget,
+    )
     @sets.push(set)
   }
 }
