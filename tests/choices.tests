@@ -1,6 +1,6 @@
 // Worked examples of tables with choices.
 
-import patterns { BadPattern, Case, Limits, Pattern, Row, Shape, Table, Value, analyse }
+import patterns { BadPattern, Case, Limits, Node, Pattern, Row, Shape, Table, Value, analyse }
 import ./model { read_at }
 
 fn table_of(shape: Shape, written: [Pattern], limits: Limits = Limits {}) -> Table<()> {
@@ -138,4 +138,31 @@ test "each choice is a level of depth" {
   var pattern = Pattern.wildcard
   for _ in 0..3_000 { pattern = :choice([pattern]) }
   expect table_of(two_bits(), [pattern]) fails TooDeep {}
+}
+
+fn optional(high: Int, others: [Case] = []) -> Shape {
+  :variant([Case { name: "none" }, Case { name: "some", fields: [:range(0, high)] }] + others)
+}
+
+fn any_some() -> Pattern { :case("some", [:wildcard]) }
+fn none_or_some() -> Pattern { :choice([:case("none", []), any_some()]) }
+fn nodes(table: Table<()>) -> List<Node> { List.filled_by(table.node_count(), n => table.node(n)) }
+
+test "a choice of every case, with wildcards for its fields, counts as a wildcard" {
+  shape = Shape.tuple([optional(9), :range(0, 1)])
+  second = pair(:case("none", []), :wildcard)
+  table = table_of(shape, [pair(none_or_some(), :number(0)), second])
+  expect nodes(table) == nodes(table_of(shape, [pair(:wildcard, :number(0)), second]))
+  expect run(table, :tuple([:case("none", []), :number(0)])) == (0, [[1]])
+  expect table.unused == [] and examples(table) == ["(some(0), 1)"]
+}
+
+test "choices of such cases in thirty fields aren't multiplied out" {
+  first = List.filled(30, none_or_some())
+  second = [Pattern.choice([any_some(), :case("other", [])])] + first[1..]
+  shape = Shape.tuple(List.filled(30, optional(120, [Case { name: "other" }])))
+  table = table_of(shape, [:tuple(first), :tuple(second)], Limits { max_steps: 100_000 })
+  expect table.unreachable == [] and unused(table) == [(1, [0, 0])]
+  sevens = List.filled(29, Value.case("some", [:number(7)]))
+  expect run(table, :tuple([Value.case("other", [])] + sevens)).0 == 1
 }
