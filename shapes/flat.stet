@@ -1,5 +1,6 @@
-// A *flat* choice has only numbers, ranges, wildcards, cases without fields and other flat choices.
-// It looks at a single number, so one condition can stand for it.
+// A *flat* choice has only numbers, ranges, wildcards, other flat choices, and cases whose fields
+// are all wildcards, if they have any. It looks at a single number, so one condition can stand for
+// it.
 
 import ../core/budget { Budget, TooMuchWork }
 import ../core/rules { Range }
@@ -10,10 +11,13 @@ import ./schema { Schema }
 
 pub const every_number = Range { low: Int.min_value(), high: Int.max_value() }
 
+// A case's wildcards are quick to read, but they're read again for each choice around it.
+const wildcards_per_step = 16
+
 pub spec fn looks_flat(pattern: Pattern) -> Bool {
   match pattern {
     :wildcard | :number(_) | :range(_, _) => true
-    :case(_, fields) => fields.size == 0
+    :case(_, fields) => every field in fields { field is :wildcard }
     :tuple(_) => false
     :choice(alternatives) => every alternative in alternatives { looks_flat(alternative) }
   }
@@ -26,7 +30,11 @@ pub fn is_flat(pattern: Pattern, edit budget: Budget) -> Bool fails TooMuchWork 
   budget.spend(1)
   match pattern {
     :wildcard | :number(_) | :range(_, _) => true
-    :case(_, fields) => fields.is_empty()
+    :case(_, fields) => {
+      wildcards = fields.find_where(field => field is not :wildcard) else fields.size
+      budget.spend(wildcards / wildcards_per_step)
+      wildcards == fields.size
+    }
     :tuple(_) => false
     :choice(alternatives) => {
       for alternative in alternatives {
