@@ -1,0 +1,32 @@
+// What a user is told of a table that's too deep.
+
+import patterns { Pattern, Row, Shape, analyse }
+
+fn verdict(shape: Shape, written: [Pattern]) -> Text {
+  table = analyse(shape, written.map(pattern => Row { pattern, outcome: () })) catch problem {
+    return "{problem}"
+  }
+
+  "unreachable: {table.unreachable}"
+}
+
+fn in_choices(innermost: Pattern, count: Size) -> Pattern {
+  var pattern = innermost
+  for _ in 0..count { pattern = :choice([pattern]) }
+  pattern
+}
+
+test "a pattern that's too deep is refused with its row and the limit" {
+  (deep, too_deep) = (in_choices(:number(1), 1_999), in_choices(:number(1), 2_000))
+  expect verdict(:range(0, 9), [:number(0), deep, deep]) == "unreachable: [2]"
+  expect verdict(:range(0, 9), [:range(5, 1), too_deep, too_deep])
+    == "in row 0, at []: the range 5..=1 is backward"
+  expect verdict(:range(0, 9), [:number(0), too_deep, too_deep])
+    == "in row 1, the pattern is too deep: the limit is 2,000 levels"
+}
+
+test "an example that's too deep is refused with the limit, and no row" {
+  var shape = Shape.range(0, 9)
+  for _ in 0..3_000 { shape = :tuple([shape]) }
+  expect verdict(shape, []) == "an uncovered example is too deep: the limit is 2,000 levels"
+}
