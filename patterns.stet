@@ -152,7 +152,7 @@ pub fn analyse<Outcome: Owned>(
   take rows: List<Row<Outcome>>,
   definitions: Map<Text, Shape> = Map(),
   limits: Limits = Limits {},
-) -> Table<Outcome> fails BadShape | BadPattern | TooMuchWork | TooManyTests | TooDeep {
+) -> Table<Outcome> fails BadShape | BadPattern | TooMuchWork | TooManyTests {
   spec written = (old rows).map(row => row.pattern)
   spec named = SpecMap.of(definitions)
 
@@ -182,7 +182,7 @@ pub fn analyse_asking_first<Outcome: Owned>(
   path: [Int],
   definitions: Map<Text, Shape> = Map(),
   limits: Limits = Limits {},
-) -> Table<Outcome> fails BadShape | BadPattern | BadPath | TooMuchWork | TooManyTests | TooDeep {
+) -> Table<Outcome> fails BadShape | BadPattern | BadPath | TooMuchWork | TooManyTests {
   spec written = (old rows).map(row => row.pattern)
   spec named = SpecMap.of(definitions)
   claim if succeeds { result.is_for(shape, old rows, named) }
