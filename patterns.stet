@@ -72,6 +72,8 @@ pub type BadPath = first.BadPath
 pub type BadReading = reading.BadReading
 pub type TooMuchWork = budget.TooMuchWork
 pub type TooManyTests = solve.TooManyTests
+pub type PatternTooDeep = pattern.PatternTooDeep
+pub type ExampleTooDeep = example.ExampleTooDeep
 
 pub data Row<Outcome: Owned> { pattern: Pattern, outcome: Outcome }
 
@@ -152,7 +154,8 @@ pub fn analyse<Outcome: Owned>(
   take rows: List<Row<Outcome>>,
   definitions: Map<Text, Shape> = Map(),
   limits: Limits = Limits {},
-) -> Table<Outcome> fails BadShape | BadPattern | TooMuchWork | TooManyTests {
+) -> Table<Outcome>
+    fails BadShape | BadPattern | TooMuchWork | TooManyTests | PatternTooDeep | ExampleTooDeep {
   spec written = (old rows).map(row => row.pattern)
   spec named = SpecMap.of(definitions)
 
@@ -182,7 +185,8 @@ pub fn analyse_asking_first<Outcome: Owned>(
   path: [Int],
   definitions: Map<Text, Shape> = Map(),
   limits: Limits = Limits {},
-) -> Table<Outcome> fails BadShape | BadPattern | BadPath | TooMuchWork | TooManyTests {
+) -> Table<Outcome>
+    fails BadShape | BadPattern | BadPath | TooMuchWork | TooManyTests | PatternTooDeep | ExampleTooDeep {
   spec written = (old rows).map(row => row.pattern)
   spec named = SpecMap.of(definitions)
   claim if succeeds { result.is_for(shape, old rows, named) }
@@ -218,7 +222,7 @@ fn checked_schema<Outcome: Owned>(
   shape: Shape,
   rows: [Row<Outcome>],
   definitions: Map<Text, Shape>,
-) -> Schema fails BadShape | BadPattern | TooDeep {
+) -> Schema fails BadShape | BadPattern | PatternTooDeep {
   spec written = rows.map(row => row.pattern)
   spec named = SpecMap.of(definitions)
   claim if succeeds {
@@ -245,7 +249,7 @@ fn table_for<Outcome: Owned>(
   first_part: NamedPart?,
   max_examples: ExampleCount,
   edit budget: Budget,
-) -> Table<Outcome> fails TooMuchWork | TooManyTests | TooDeep {
+) -> Table<Outcome> fails TooMuchWork | TooManyTests | PatternTooDeep | ExampleTooDeep {
   spec written = (old rows).map(row => row.pattern)
   spec named = (old schema).source.definitions
   proved require is_schema_for(schema, shape, written)
@@ -273,7 +277,12 @@ fn table_for<Outcome: Owned>(
       choices: translator.choices,
     }
 
-    taken = taken_ranges(problem, solution.tree, watched, translator.choices.watches, edit budget)
+    // This follows the tree, with a level for each test.
+    watches = translator.choices.watches
+    taken = taken_ranges(problem, solution.tree, watched, watches, edit budget) catch TooDeep(_) {
+      fail TooManyTests {}
+    }
+
     unused = translator.choices.unused(taken, solution.unreachable, edit budget)
     proof has_the_unused(reduced, translator, solution, taken, unused)
     solution.tree = merge(take solution.tree, stand_ins(schema, translator.positions))
@@ -317,7 +326,7 @@ fn problem_for<Outcome: Owned>(
   first_part: NamedPart?,
   edit translator: Translator,
   edit budget: Budget,
-) -> (Problem, List<List<Size>>) fails TooMuchWork | TooDeep {
+) -> (Problem, List<List<Size>>) fails TooMuchWork | PatternTooDeep {
   spec written = rows.map(row => row.pattern)
   spec schema = (old translator).schema
   proved require translator.choices.watches.size == 0

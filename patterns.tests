@@ -177,7 +177,7 @@ test "an example that's too large or too deep to build is refused" {
 
   rows = List<Row<Int>>()
   expect analyse(:named("0"), rows, doubling, Limits { max_steps: 10_000 }) fails TooMuchWork { .. }
-  expect analyse(:named("0"), rows, chain) fails TooDeep {}
+  expect analyse(:named("0"), rows, chain) fails ExampleTooDeep {}
 }
 
 test "the deepest example is printed in full, and a deeper value is cut off" {

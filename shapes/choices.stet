@@ -13,7 +13,7 @@ import ./flat { every_number, looks_flat, range_of }
 import ./meaning {
   goes_to, has_shape, is_alternative, is_outermost_unused, is_used, matches, parts_of,
 }
-import ./pattern { Pattern, max_nesting }
+import ./pattern { Pattern, PatternTooDeep, max_nesting }
 import ./positions { Sample }
 import ./regions { Region, has_a_point, has_a_value }
 import ./schema { Schema, Shape }
@@ -425,7 +425,7 @@ pub fn Choices.unused(
   taken: [NumberSet],
   unreachable: [Size],
   edit budget: Budget,
-) -> List<Unused> fails TooMuchWork | TooDeep {
+) -> List<Unused> fails TooMuchWork | PatternTooDeep {
   proved require taken.size == @watches.size and any count: Size { @are_valid(count) }
   claim if succeeds {
     every entry: Unused { result.has(entry) == @list(entry.spot(), taken, unreachable) }
@@ -446,7 +446,7 @@ pub fn Choices.unused(
     }
 
     if is_offered and not alternative.is_used(taken) {
-      place = @place_of(id)
+      place = @place_of(id) catch TooDeep(_) { fail PatternTooDeep { row: outer.row } }
       budget.spend(steps_per_entry + place.size)
       unused.push(Unused { row: outer.row, place })
     }

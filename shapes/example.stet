@@ -41,6 +41,15 @@ fn write(value: Value, edit text: Text) fails TooDeep {
   text.add(")")
 }
 
+// An uncovered value would have more than `max_nesting` levels.
+pub data ExampleTooDeep {}
+
+ExampleTooDeep is Shown {
+  fn text(self) -> Text {
+    "an uncovered example is too deep: the limit is {max_nesting.with_commas()} levels"
+  }
+}
+
 // A piece of an example takes about as much memory as this many steps of building the tree.
 const steps_per_piece = 10
 
@@ -60,11 +69,13 @@ pub spec fn Gap.region(self) -> Region {
 }
 
 // Returns a simple value in the gap, which has the smallest cases, and the numbers nearest to 0.
-pub fn Gap.example(self, edit budget: Budget) -> Value fails TooMuchWork | TooDeep {
+pub fn Gap.example(self, edit budget: Budget) -> Value fails TooMuchWork | ExampleTooDeep {
   proved require @region().is_valid()
   claim if succeeds { @schema.source.has(0, result) and @region().holds(0, result) }
 
-  @value_at(Part { shape: 0, position: 0, depth: 0 }, edit budget)
+  @value_at(Part { shape: 0, position: 0, depth: 0 }, edit budget) catch TooDeep(_) {
+    fail ExampleTooDeep {}
+  }
 }
 
 // A part of an example. `position` is none if no row looks at it. `depth` is the size of its path,

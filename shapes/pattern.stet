@@ -44,15 +44,26 @@ BadPattern is Shown {
   }
 }
 
+// This row's pattern has more than `max_nesting` levels.
+pub data PatternTooDeep { row: Size }
+
+PatternTooDeep is Shown {
+  fn text(self) -> Text {
+    "in row {@row}, the pattern is too deep: the limit is {max_nesting.with_commas()} levels"
+  }
+}
+
 // Checks every part of the pattern, even one that no value could reach.
-pub fn check(schema: Schema, row: Size, pattern: Pattern) fails BadPattern | TooDeep {
+pub fn check(schema: Schema, row: Size, pattern: Pattern) fails BadPattern | PatternTooDeep {
   claim if succeeds { schema.source.fits(0, pattern) }
   claim if fails BadPattern(bad) { bad.row == row and not schema.source.fits(0, pattern) }
 
   var path = List<Int>(), place = List<Int>()
-  if first_fault(schema, 0, pattern, edit path, edit place) is some(fault) {
-    fail BadPattern { row, path, place, fault }
+  found = first_fault(schema, 0, pattern, edit path, edit place) catch TooDeep(_) {
+    fail PatternTooDeep { row }
   }
+
+  if found is some(fault) { fail BadPattern { row, path, place, fault } }
 }
 
 // If there's a fault, `path` and `place` are left pointing at it.

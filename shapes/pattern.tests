@@ -44,5 +44,5 @@ test "a fault inside a case that has no values is still reported" {
 test "a pattern that's nested too deeply is refused" {
   var pattern = Pattern.wildcard
   for _ in 0..max_nesting { pattern = :case("link", [pattern]) }
-  expect checked(second(pattern)) fails TooDeep {}
+  expect checked(second(pattern)) fails PatternTooDeep { row: 7 }
 }

@@ -10,7 +10,7 @@ import ./choices { Choices, Outer, Site, are_flat, is_at_single }
 import ./example { Value }
 import ./flat { is_flat }
 import ./meaning { fields_of, matches, parts_of }
-import ./pattern { Pattern, max_nesting }
+import ./pattern { Pattern, PatternTooDeep, max_nesting }
 import ./positions { Field, Positions, Sample }
 import ./schema { Kind, Schema, by_parts }
 import ./source { patterns_of_kind }
@@ -32,7 +32,7 @@ pub data Translator {
 
 // Returns the ways in which a value can match a pattern that has been checked.
 pub fn Translator.ways_for(edit self, row: Size, pattern: Pattern, edit budget: Budget) -> Ways
-    fails TooMuchWork | TooDeep {
+    fails TooMuchWork | PatternTooDeep {
   proved require @is_sound() and @schema.source.fits(0, pattern)
   claim if succeeds { @is_sound() and @follows(old self) }
   claim if succeeds { @choices.add_to(old @choices, row) }
@@ -58,7 +58,10 @@ pub fn Translator.ways_for(edit self, row: Size, pattern: Pattern, edit budget: 
   }
 
   @ways = Ways.for_every_point()
-  @add_pattern(0, Outer { row }, pattern, edit budget)
+  @add_pattern(0, Outer { row }, pattern, edit budget) catch TooDeep(_) {
+    fail PatternTooDeep { row }
+  }
+
   @take_ways()
 }
 

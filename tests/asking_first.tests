@@ -1,8 +1,8 @@
 // Worked examples of naming the part to ask about first.
 
 import patterns {
-  BadPath, BadPattern, BadShape, Case, Limits, Pattern, Row, Shape, Table, TooManyTests,
-  TooMuchWork, Unused, Value, analyse, analyse_asking_first,
+  BadPath, BadPattern, BadShape, Case, ExampleTooDeep, Limits, Pattern, PatternTooDeep, Row, Shape,
+  Table, TooManyTests, TooMuchWork, Unused, Value, analyse, analyse_asking_first,
 }
 import ./model { read_at }
 
@@ -43,7 +43,8 @@ test "the score isn't asked for when the product settles it" {
 }
 
 // This wouldn't compile if `analyse` could fail in a new way.
-fn unnamed() -> Table<()> fails BadShape | BadPattern | TooMuchWork | TooManyTests | TooDeep {
+fn unnamed() -> Table<()>
+    fails BadShape | BadPattern | TooMuchWork | TooManyTests | PatternTooDeep | ExampleTooDeep {
   analyse(application(), rows_of(credit_rules()))
 }
 

@@ -1,6 +1,8 @@
 // Worked examples of tables with choices.
 
-import patterns { BadPattern, Case, Limits, Node, Pattern, Row, Shape, Table, Value, analyse }
+import patterns {
+  BadPattern, Case, Limits, Node, Pattern, PatternTooDeep, Row, Shape, Table, Value, analyse,
+}
 import ./model { read_at }
 
 fn table_of(shape: Shape, written: [Pattern], limits: Limits = Limits {}) -> Table<()> {
@@ -137,7 +139,7 @@ test "a choice needs an alternative" {
 test "each choice is a level of depth" {
   var pattern = Pattern.wildcard
   for _ in 0..3_000 { pattern = :choice([pattern]) }
-  expect table_of(two_bits(), [pattern]) fails TooDeep {}
+  expect table_of(two_bits(), [pattern]) fails PatternTooDeep { row: 0 }
 }
 
 fn optional(high: Int, others: [Case] = []) -> Shape {

@@ -1,7 +1,10 @@
 // Takes each of the package's recursions to its limit, and past it. test/web_stack.sh runs these as
 // JavaScript and Wasm too, where the stack is far smaller.
 
-import patterns { Case, Pattern, Row, Shape, Table, TooManyTests, analyse, analyse_asking_first }
+import patterns {
+  Case, ExampleTooDeep, Pattern, PatternTooDeep, Row, Shape, Table, TooManyTests, analyse,
+  analyse_asking_first,
+}
 
 fn table_of(shape: Shape, written: [Pattern], first: List<Int>? = none) -> Table<()> {
   list = Shape.variant([Case { name: "nil" }, Case { name: "cons", fields: [:named("list")] }])
@@ -32,12 +35,14 @@ fn list_pattern(levels: Size) -> Pattern {
 test "an example can be 2,000 levels deep" {
   example = table_of(nested_shape(2_000), []).uncovered[0]
   expect "{example}" == "(".repeat(1_999) + "0" + ")".repeat(1_999)
-  expect table_of(nested_shape(2_001), []) fails TooDeep {}
+  expect table_of(nested_shape(2_001), []) fails ExampleTooDeep {}
 }
 
 test "so can a pattern" {
   expect table_of(nested_shape(2_000), [nested_pattern(2_000), :wildcard]).node_count() == 3
-  expect table_of(nested_shape(2_001), [nested_pattern(2_001), :wildcard]) fails TooDeep {}
+  expect table_of(nested_shape(2_001), [nested_pattern(2_001), :wildcard]) fails PatternTooDeep {
+    row: 0,
+  }
 }
 
 test "a list can need 1,999 tests" {
@@ -58,7 +63,7 @@ test "choices can be nested as deeply, whether or not they're flat" {
   twice = Pattern.choice([zero, zero])
   table = table_of(shape, [nested_choices(twice, count)])
   expect table.unused.map(it => it.place) == [List.filled(count, 0) + [1]]
-  expect table_of(shape, [nested_choices(twice, count + 1)]) fails TooDeep {}
+  expect table_of(shape, [nested_choices(twice, count + 1)]) fails PatternTooDeep { row: 0 }
 }
 
 test "an unused alternative can be found below 1,999 tests" {

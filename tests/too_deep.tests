@@ -30,3 +30,12 @@ test "an example that's too deep is refused with the limit, and no row" {
   for _ in 0..3_000 { shape = :tuple([shape]) }
   expect verdict(shape, []) == "an uncovered example is too deep: the limit is 2,000 levels"
 }
+
+test "the first fault as written is reported, within a row too" {
+  (too_deep, backward) = (in_choices(:number(1), 2_000), Pattern.range(5, 1))
+  expect verdict(:range(0, 9), [too_deep, backward])
+    .starts_with("in row 0, the pattern is too deep")
+  expect verdict(:range(0, 9), [:wildcard, :choice([too_deep, backward])])
+    .starts_with("in row 1, the pattern is too deep")
+  expect verdict(:range(0, 9), [:choice([backward, too_deep])]).ends_with("is backward")
+}
