@@ -33,6 +33,11 @@ fn first_alike_shapes(schema: Schema) -> List<Size> {
 
 // For each position, returns the first that's the same question.
 pub fn stand_ins(schema: Schema, positions: Positions) -> List<Size> {
+  // Positions only share a path if they're in different cases, so most tables need no search.
+  if positions.ids.all((field, _) => field.case == 0) {
+    return List.filled_by(positions.all.size, id => id)
+  }
+
   alike = first_alike_shapes(schema)
   var firsts = Map<(List<Int>, Size), Size>(), found = List<Size>()
   for id, position in positions.all {
