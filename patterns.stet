@@ -14,7 +14,7 @@ must terminate
 part patterns_proofs
 
 import ./core/budget { Budget }
-import ./core/merge { merge }
+import ./core/merge { acts_as, are_stand_ins, can_merge, is_merged, merge }
 import ./core/numbers { NumberSet }
 import ./core/rules {
   Range, Rule, first_match, first_match_is_found, is_inside, is_lead, leads_change_no_answer,
@@ -26,20 +26,21 @@ import ./core/tree {
 }
 import ./core/watch { are_watched, is_watched, taken_ranges }
 import ./core/ways { Probe, Ways, rules_follow_ways, watches_follow_ways }
-import ./shapes/alike { stand_ins }
+import ./shapes/alike { is_same_question, read_alike, stand_ins }
 import ./shapes/choices { Reduced, lists_the_unused }
+import ./shapes/common { is_common }
 import ./shapes/deletion { can_be_deleted }
 import ./shapes/example { Gap }
 import ./shapes/first { NamedPart, are_safe, check_path, leads_for }
 import ./shapes/meaning {
   Definitions, is_first_misfit, is_readable, first_matching, first_matching_without, fits_shape,
-  has_shape, is_outermost_unused, keeps_every_choice, matches, reading_at, reading_of,
+  has_shape, is_outermost_unused, keeps_every_choice, matches, part_at, reading_at, reading_of,
 }
 import ./shapes/pattern { check }
 import ./shapes/positions { Position, Positions, Sample }
 import ./shapes/reading { number_for }
-import ./shapes/regions { Region, has_a_point, has_a_value, is_at_its_path, paths_differ }
-import ./shapes/schema { Kind, Schema, by_parts }
+import ./shapes/regions { Region, can_be_read, has_a_point, has_a_value, tested_paths_differ }
+import ./shapes/schema { Kind, Schema }
 import ./shapes/spots { Trial, at_the_top, stays_covered }
 import ./shapes/source { Source, fits_either }
 import ./shapes/translate { Translator }
@@ -253,6 +254,7 @@ fn table_for<Outcome: Owned>(
   spec written = (old rows).map(row => row.pattern)
   spec named = (old schema).source.definitions
   proved require is_schema_for(schema, shape, written)
+  proved require if first_part is some(part) and part.is_common { is_common(schema, part.path) }
   claim if succeeds { result.is_for(shape, old rows, named) }
 
   proof means_the_same(schema.source, shape)
@@ -285,7 +287,13 @@ fn table_for<Outcome: Owned>(
 
     unused = translator.choices.unused(taken, solution.unreachable, edit budget)
     proof has_the_unused(reduced, translator, solution, taken, unused)
-    solution.tree = merge(take solution.tree, stand_ins(schema, translator.positions))
+
+    // Each case has positions of its own, so subtrees that read the same may still be apart.
+    firsts = stand_ins(schema, translator.positions)
+    spec unmerged = solution.tree
+    proof can_stand_in(reduced.whole, firsts)
+    solution.tree = merge(take solution.tree, firsts)
+    proof is_still_the_tree(solution.tree, unmerged, firsts, reduced.whole, written)
     solution
   } else {
     Solution.without_points(rows.size)
@@ -515,9 +523,7 @@ pub fn Table.node(self, number: Size) -> Node {
         and has_shape(value, @shape, @definitions)
         and @is_sound_at(number, value) {
       tests_a_part(self, number, id, branches, value)
-      if @positions.part(@schema, id, value) is some(part)
-          and @whole().kind(id).number_of(part) is some(found) {
-        by_parts(@schema, @positions.all[id].shape, part)
+      if @whole().read(id, value) is some(found) {
         has_one_branch(branches, @tree.domains[id], found)
       }
     }

@@ -21,7 +21,7 @@ spec fn are_rules_for(
         first_match(rules, sample.point, sets) == first_matching(written, sample.value)
           and every id: Size {
             if looks_at(rules, sample.point, id, sets) {
-              positions.part(schema, id, sample.value) is not none
+              positions.may_test(schema, id, sample.value)
             }
           }
       }
@@ -52,10 +52,78 @@ spec fn is_tree_for(tree: Tree, whole: Region, written: [Pattern]) -> Bool {
 }
 
 spec fn leads_to(tree: Tree, node: Int, whole: Region, value: Value, row: Int?) -> Bool {
-  answer_from(tree.nodes, node, whole.point_for(value)) == row and every id: Size {
-    times_tested(tree.nodes, node, whole.point_for(value), id)
-      <= Int(whole.positions.part(whole.schema, id, value) is not none)
+  point = whole.point_for(value)
+  answer_from(tree.nodes, node, point) == row
+    and (every id: Size {
+      times_tested(tree.nodes, node, point, id) <= Int(whole.read(id, value) is not none)
+    })
+    and every a, one in whole.positions.all {
+      every b, other in whole.positions.all {
+        if times_tested(tree.nodes, node, point, a) > 0
+            and times_tested(tree.nodes, node, point, b) > 0 {
+          a == b or one.path != other.path
+        }
+      }
+    }
+}
+
+spec fn are_same_questions(firsts: [Size], whole: Region) -> Bool {
+  firsts.size == whole.ranges.size
+    and every id, first in firsts { is_same_question(whole.schema, whole.positions, id, first) }
+}
+
+proof fn can_stand_in(whole: Region, firsts: [Size]) {
+  require whole.is_whole() and are_same_questions(firsts, whole)
+  claim are_stand_ins(firsts, whole.ranges)
+
+  prove every id, first in firsts { whole.ranges[first] == whole.ranges[id] } by {
+    read_alike(whole.schema, whole.positions.all[id].shape, whole.positions.all[first].shape)
   }
+}
+
+proof fn is_still_the_tree(
+  merged: Tree,
+  tree: Tree,
+  firsts: [Size],
+  whole: Region,
+  written: [Pattern],
+) {
+  require whole.is_whole() and whole.ranges == tree.domains and are_same_questions(firsts, whole)
+  require is_tree_for(tree, whole, written) and is_merged(merged, tree, firsts)
+  claim is_tree_for(merged, whole, written)
+
+  prove every value: Value {
+    if whole.schema.source.has(0, value) {
+      leads_to(merged, merged.root, whole, value, first_matching(written, value))
+    }
+  } by {
+    still_leads_to(merged, tree, firsts, whole, value, first_matching(written, value))
+  }
+}
+
+// A value has the same number at a position as at its stand-in, so merging doesn't mislead it.
+proof fn still_leads_to(
+  merged: Tree,
+  tree: Tree,
+  firsts: [Size],
+  whole: Region,
+  value: Value,
+  row: Int?,
+) {
+  spec point = whole.point_for(value)
+
+  require whole.is_whole() and whole.ranges == tree.domains and are_same_questions(firsts, whole)
+  require leads_to(tree, tree.root, whole, value, row)
+    and acts_as(merged.nodes, merged.root, tree, tree.root, point, firsts)
+
+  claim leads_to(merged, merged.root, whole, value, row)
+
+  can_stand_in(whole, firsts)
+  prove every id, first in firsts { whole.read(first, value) == whole.read(id, value) } by {
+    read_alike(whole.schema, whole.positions.all[id].shape, whole.positions.all[first].shape)
+  }
+
+  prove can_merge(tree, tree.root, point, firsts)
 }
 
 spec fn is_chosen(row: Int?, source: Source, written: [Pattern]) -> Bool {
@@ -113,7 +181,7 @@ spec fn are_rules_so_far(rules: [Rule], written: [Pattern], translator: Translat
             == first_matching(written, trial.value)
           and every id: Size {
             if looks_at(rules, trial.probe.point, id, trial.probe.sets) {
-              translator.part(id, trial) is not none
+              translator.positions.may_test(translator.schema, id, trial.value)
             }
           }
       }
@@ -148,7 +216,7 @@ proof fn one_more_row(
       first_match(more, trial.probe.point, trial.probe.sets) == first_matching(written, trial.value)
         and every id: Size {
           if looks_at(more, trial.probe.point, id, trial.probe.sets) {
-            after.part(id, trial) is not none
+            after.positions.may_test(after.schema, id, trial.value)
           }
         }
     }
@@ -319,13 +387,12 @@ proof fn solves_the_table(whole: Region, written: [Pattern], problem: Problem, s
 
   claim is_solution(solution, whole, written)
 
-  leads_change_no_answer(problem.leads, problem.rules, problem.sets)
   prove every value: Value {
     if whole.schema.source.has(0, value) {
       leads_to(solution.tree, solution.tree.root, whole, value, first_matching(written, value))
     }
   } by {
-    same_row(whole, written, problem, whole, value)
+    leads_to_its_row(whole, written, problem, solution.tree, value)
   }
 
   prove every row: Size {
@@ -338,6 +405,43 @@ proof fn solves_the_table(whole: Region, written: [Pattern], problem: Problem, s
     is_gap(Region { ..whole, ranges: region_of(gap, whole.ranges) }, written)
   } by {
     same_gap(whole, written, problem, region_of(gap, whole.ranges))
+  }
+}
+
+proof fn leads_to_its_row(
+  whole: Region,
+  written: [Pattern],
+  problem: Problem,
+  tree: Tree,
+  value: Value,
+) {
+  require is_problem_for(problem, whole, written) and whole.schema.source.has(0, value)
+  require decides(
+    tree.nodes,
+    tree.root,
+    problem.leads + problem.rules,
+    problem.domains,
+    problem.sets,
+  )
+  claim leads_to(tree, tree.root, whole, value, first_matching(written, value))
+
+  leads_change_no_answer(problem.leads, problem.rules, problem.sets)
+  same_row(whole, written, problem, whole, value)
+  spec (schema, positions) = (whole.schema, whole.positions)
+  prove every id: Size {
+    if positions.may_test(schema, id, value) { whole.read(id, value) is not none }
+  } by {
+    can_be_read(whole, id, value)
+  }
+
+  prove every a, one in positions.all {
+    every b, other in positions.all {
+      if positions.may_test(schema, Size(a), value) and positions.may_test(schema, Size(b), value) {
+        a == b or one.path != other.path
+      }
+    }
+  } by {
+    tested_paths_differ(schema, positions, Size(a), Size(b), value)
   }
 }
 
@@ -358,7 +462,7 @@ proof fn same_row(
     and first_match(problem.rules, point, problem.sets) == first_matching(written, value)
   claim every id: Size {
     if looks_at(problem.leads + problem.rules, point, id, problem.sets) {
-      whole.positions.part(whole.schema, id, value) is not none
+      whole.positions.may_test(whole.schema, id, value)
     }
   }
 
@@ -436,13 +540,12 @@ spec fn Table.is_on_the_way(self, node: Int, value: Value) -> Bool {
 // tests only other paths.
 spec fn Table.can_test(self, node: Int, id: Size, value: Value) -> Bool {
   position = @positions.all.get(id) else return false
-  part = @positions.part(@schema, id, value) else return false
-  number = @whole().kind(id).number_of(part) else return false
+  part = part_at(value, position.path) else return false
+  number = @whole().kind(id).read(part) else return false
   some(:test(_, branches)) = @tree.nodes.get(node) else return false
   index = branch_index(branches, number) else return false
   next = branches[index].next
   @will_test(node, id, value)
-    and @schema.source.has(position.shape, part)
     and reading_at(value, position.path) == reading_of(part)
     and reading_of(part) is not none
     and leads_to(@tree, next, @whole(), value, first_matching(@patterns, value))
@@ -468,12 +571,4 @@ proof fn tests_a_part<Outcome: Owned>(
 
   has_a_point(whole, value)
   stays_in_domain(branches, whole.ranges[id])
-  is_at_its_path(table.schema, table.positions, id, value)
-  prove every other, it in table.positions.all {
-    if other != id and table.will_test(node, other, value) {
-      it.path != table.positions.all[id].path
-    }
-  } by {
-    paths_differ(table.schema, table.positions, Size(other), id, value)
-  }
 }

@@ -11,7 +11,7 @@ import ./rules {
 import ./split { Piece, is_piece_of, split }
 import ./tree {
   Branch, Builder, Node, Tree, add_branch, answer_from, finds_a_branch, fits, is_well_formed,
-  reaches_a_leaf, times_tested,
+  reaches, reaches_a_leaf, times_tested,
 }
 
 // The tree is built by recursion, with a level for each test, so this protects the stack.

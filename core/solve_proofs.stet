@@ -26,14 +26,6 @@ spec fn starts_with(rules: [Rule], position: Int) -> Bool {
   rules.size > 0 and rules[0].conditions.size > 0 and rules[0].conditions[0].position == position
 }
 
-// Whether the branches cover the numbers from low to high, in order.
-spec fn reaches(branches: [Branch], low: Int, high: Int) -> Bool {
-  branches.size > 0
-    and branches[0].range.low == low
-    and branches[branches.size - 1].range.high == high
-    and every i in 1..branches.size { branches[i].range.low == branches[i - 1].range.high + 1 }
-}
-
 // Whether the rules only mention positions that can still have all their numbers.
 spec fn is_untested(rules: [Rule], region: [Range], domains: [Range]) -> Bool {
   region.size == domains.size and every condition: Condition {

@@ -16,6 +16,14 @@ pub fn add_branch(edit branches: List<Branch>, branch: Branch) {
   }
 }
 
+// Whether the branches cover the numbers from low to high, in order.
+pub spec fn reaches(branches: [Branch], low: Int, high: Int) -> Bool {
+  branches.size > 0
+    and branches[0].range.low == low
+    and branches[branches.size - 1].range.high == high
+    and every i in 1..branches.size { branches[i].range.low == branches[i - 1].range.high + 1 }
+}
+
 // An answer is the row that's selected, if any. A test has a position, and at least two branches,
 // which cover the position's numbers in order.
 pub type Node = answer(Size?) | test(Size, List<Branch>)

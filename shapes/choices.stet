@@ -20,7 +20,7 @@ import ./schema { Schema, Shape }
 import ./source { patterns_of_kind }
 import ./spots {
   Spot, Trial, at_the_top, is_covered_by_parts, is_outermost_if_offered, matches_there, one_step,
-  stays_covered,
+  stays_covered, wildcards_are_covered,
 }
 
 // In memory, each of these is worth about this many steps of building the tree. An entry in the

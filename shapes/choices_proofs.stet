@@ -108,7 +108,8 @@ proof fn one_more_alternative(
       and spots_of(inner.alternatives) == spots_of(after.alternatives)
       and visit.is_recorded(inner_site, parts, parts.size, pushed, inner, schema, shape)
   } else {
-    after.alternatives.size == id + 1 and parts_of(patterns[index]).size == 0
+    after.alternatives.size == id + 1
+      and every field in parts_of(patterns[index]) { field is :wildcard }
   }
 
   claim visit.is_recorded(site, patterns, index + 1, start, after, schema, shape)
@@ -120,6 +121,7 @@ proof fn one_more_alternative(
   one_step(trial, site.spot(), index)
   stays_covered(trial, spots_of(before.alternatives), listed, site.spot(), index)
   is_covered_by_parts(trial, listed, added.spot())
+  wildcards_are_covered(trial, listed, added.spot())
 }
 
 proof fn flat_choice_is_right(

@@ -2,8 +2,9 @@
 
 import ../core/budget { Budget, TooMuchWork }
 import ../core/rules { Range, Tested, region_of }
+import ./common { are_alike_there, can_be_at, field_can_be_at }
 import ./pattern { max_nesting }
-import ./positions { Field, Positions }
+import ./positions { Field, Positions, is_tested_alike }
 import ./regions { Region }
 import ./schema { Kind, Schema, Variant, by_parts, field_shapes, has_possible_fields }
 
@@ -85,8 +86,11 @@ data Part { shape: Size, position: Size?, depth: Size? }
 spec fn Gap.can_have(self, part: Part) -> Bool {
   @region().is_valid()
     and @schema.is_possible(part.shape)
-    and if part.position is some(id) {
+    and (if part.position is some(id) {
       id < @domains.size and @positions.all[id].shape == part.shape
+    })
+    and if part.depth is some(depth) and @positions.common_path is some(path) {
+      depth <= path.size and can_be_at(@schema, part.shape, path[..depth])
     }
 }
 
@@ -121,7 +125,7 @@ fn Gap.number_at(self, part: Part, edit budget: Budget) -> Int fails TooMuchWork
   proved require @can_have(part)
   claim if succeeds { @schema.kinds[part.shape].allows(result) }
   claim if succeeds and part.position is some(id) {
-    @region().ranges[id].low <= result <= @region().ranges[id].high
+    @region().ranges.get(@positions.all[id].tested_as) is some(it) and it.low <= result <= it.high
   }
 
   // The gap has already paid for the pieces that were tested.
@@ -144,6 +148,16 @@ fn Gap.number_at(self, part: Part, edit budget: Budget) -> Int fails TooMuchWork
 // The common part is tested whatever the case, even one that no row looks inside.
 fn Gap.tested_as(self, part: Part) -> Size? {
   proved require @can_have(part)
+  claim if part.position is some(id) { result == @positions.all[id].tested_as }
+  claim if result is some(id) {
+    id < @domains.size and @region().kind(id).numbers() == @schema.kinds[part.shape].numbers()
+  } by {
+    if part.position is some(own) {
+      is_tested_alike(@positions, @schema, own)
+    } else if result is some(id) {
+      are_alike_there(@schema, @positions.all[id].path, @positions.all[id].shape, part.shape)
+    }
+  }
 
   if part.position is some(id) { return @positions.all[id].tested_as }
   path = try @positions.common_path
@@ -151,12 +165,29 @@ fn Gap.tested_as(self, part: Part) -> Size? {
 }
 
 fn Gap.field_of(self, part: Part, case: Size, index: Size, shape: Size) -> Part {
+  spec kind = @schema.kinds[part.shape]
+  proved require @can_have(part)
+  proved require kind.allows(case)
+    and kind.fields(case).get(index) == shape
+    and @schema.is_possible(shape)
+  claim @can_have(result) and result.shape == shape
+  claim result.position
+    == if part.position is some(parent) {
+      @positions.ids.get(Field { parent, case, index })
+    } else {
+      none
+    }
+
   var field = Part { shape, position: none, depth: none }
   if part.position is some(parent) {
     field.position = @positions.find(Field { parent, case, index })
   }
 
-  if part.depth is some(depth) and @positions.common_path?.get(depth) == index {
+  if part.depth is some(depth)
+      and @positions.common_path is some(path)
+      and path.get(depth) == index {
+    proof field_can_be_at(@schema, part.shape, path[..depth], case, index)
+    prove path[..depth] + [index] == path[..depth + 1]
     field.depth = depth + 1
   }
 

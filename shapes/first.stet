@@ -4,8 +4,9 @@ part first_proofs
 
 import ../core/budget { Budget, TooMuchWork }
 import ../core/numbers { NumberSet }
-import ../core/rules { Condition, Range, Rule, all_hold, gets_to, is_lead, lead }
-import ./alike { are_alike }
+import ../core/rules { Allowed, Condition, Range, Rule, all_hold, gets_to, is_lead, lead }
+import ./alike { are_alike, is_alike }
+import ./common { can_be_at, has_field, is_common }
 import ./example { Value }
 import ./meaning { fields_of, part_at, reading_at }
 import ./positions { Field, Positions, Sample }
@@ -31,6 +32,7 @@ pub fn check_path(schema: Schema, path: [Int], edit budget: Budget) -> NamedPart
   }
 
   claim if succeeds { is_readable }
+  claim if succeeds and result.is_common { is_common(schema, result.path) }
   claim if fails BadPath(bad) { bad.path == path and not is_readable }
 
   var shapes: List<Size> = if schema.has_values() { [0] } else { [] }
@@ -38,10 +40,16 @@ pub fn check_path(schema: Schema, path: [Int], edit budget: Budget) -> NamedPart
   for at, index in path {
     // The shapes stand for exactly the parts that a value can have this far along the path.
     invariant are_possible(schema, shapes) and are_shapes_at(schema, shapes, path[..at])
+    invariant every shape: Size {
+      shapes.has(shape) == (schema.has_values() and can_be_at(schema, shape, path[..at]))
+    }
+
+    invariant if is_in_every_value { is_always_there(schema, path[..at]) }
 
     inner = shapes_inside(schema, shapes, index, edit budget)
     proof one_level_down(schema, shapes, inner, path[..at + 1])
     is_in_every_value = is_in_every_value and shapes.all(it => always_has_field(schema, it, index))
+    proof stays_there(schema, shapes, path[..at + 1])
     shapes = inner
   }
 
@@ -51,6 +59,9 @@ pub fn check_path(schema: Schema, path: [Int], edit budget: Budget) -> NamedPart
 }
 
 fn always_has_field(schema: Schema, shape: Size, index: Int) -> Bool {
+  proved require shape < schema.kinds.size
+  claim if result { is_in_each_case(schema.kinds[shape], index) }
+
   kind = schema.kinds[shape]
   kind is not :range(_)
     and every case in 0..case_count(kind) { 0 <= index < field_shapes(kind, case).size }
@@ -120,8 +131,8 @@ pub fn leads_for(
   for id, guards in guards_along(translator, path, edit budget) {
     position = translator.positions.all[id]
     if looked_at.has(id) and position.path.size == path.size {
-      needed = if id == translator.positions.common_id { [] } else { guards[..] }
-      proof is_safe_to_test(needed, Condition { position: id, allowed: :nothing }, translator)
+      needed = if position.tested_as == translator.positions.common_id { [] } else { guards[..] }
+      proof is_safe_to_test(guards, id, :nothing, translator)
       leads.push(lead(needed, position.tested_as))
     }
   }
@@ -177,7 +188,7 @@ pub spec fn are_safe(
     and every sample: Sample {
       every id: Size {
         if positions.encode(schema, sample) and gets_to(conditions, sample.point, id, sets) {
-          positions.part(schema, id, sample.value) is not none
+          positions.may_test(schema, id, sample.value)
         }
       }
     }

@@ -6,12 +6,8 @@ spec fn are_possible(schema: Schema, shapes: [Size]) -> Bool {
   every shape in shapes { schema.is_possible(shape) }
 }
 
-// Whether one of the shapes has a case with values, whose field at this index has the inner shape.
 spec fn have_field(schema: Schema, shapes: [Size], index: Int, inner: Size) -> Bool {
-  any shape in shapes {
-    schema.kinds.get(shape) is some(kind)
-      and any case: Int { kind.allows(case) and kind.fields(case).get(index) == inner }
-  }
+  any shape in shapes { has_field(schema, shape, index, inner) }
 }
 
 spec fn is_part_at(schema: Schema, part: Value, path: [Int]) -> Bool {
@@ -67,6 +63,42 @@ proof fn one_level_down(schema: Schema, outer: [Size], inner: [Size], path: [Int
     prove any parent: Value {
       has_one_of(schema, parent, outer) and fields_of(parent).get(index) == part
     }
+  }
+}
+
+spec fn is_always_there(schema: Schema, path: [Int]) -> Bool {
+  every value: Value {
+    if schema.source.has(0, value) { part_at(value, path) is not none }
+  }
+}
+
+spec fn is_in_each_case(kind: Kind, index: Int) -> Bool {
+  every case: Int {
+    if kind.allows(case) { 0 <= index < kind.fields(case).size }
+  }
+}
+
+// Every value has a field if it has the parent, and each of the parent's cases has that field.
+proof fn stays_there(schema: Schema, outer: [Size], path: [Int]) {
+  require path.size > 0 and are_possible(schema, outer)
+
+  spec (above, index) = (path[..path.size - 1], path[path.size - 1])
+
+  require are_shapes_at(schema, outer, above)
+
+  claim if is_always_there(schema, above)
+      and every shape in outer { is_in_each_case(schema.kinds[shape], index) } {
+    is_always_there(schema, path)
+  }
+
+  prove every shape in outer {
+    every parent: Value {
+      if schema.source.has(shape, parent) and is_in_each_case(schema.kinds[shape], index) {
+        0 <= index < fields_of(parent).size
+      }
+    }
+  } by {
+    by_parts(schema, shape, parent)
   }
 }
 
@@ -185,8 +217,11 @@ spec fn are_guards(guards: [Condition], id: Size, translator: Translator) -> Boo
     }
 }
 
-proof fn is_safe_to_test(guards: [Condition], next: Condition, translator: Translator) {
-  require are_guards(guards, next.position, translator) and next.allowed.is_defined(translator.sets)
+proof fn is_safe_to_test(guards: [Condition], id: Size, allowed: Allowed, translator: Translator) {
+  require translator.positions.are_in(translator.schema)
+  require are_guards(guards, id, translator) and allowed.is_defined(translator.sets)
+
+  spec next = Condition { position: translator.positions.all[id].tested_as, allowed }
   claim are_safe(guards + [next], translator.schema, translator.positions, translator.sets)
 }
 
@@ -198,7 +233,11 @@ proof fn guards_of_field(outer: [Condition], field: Field, id: Size, translator:
 
   spec shape = translator.positions.all[field.parent].shape
   spec case = Range { low: field.case, high: field.case }
-  spec guard = Condition { position: field.parent, allowed: :range(case) }
+  spec guard = Condition {
+    position: translator.positions.all[field.parent].tested_as,
+    allowed: :range(case),
+  }
+
   claim are_guards(outer + [guard], id, translator)
   claim if translator.schema.kinds[shape].numbers() == case { are_guards(outer, id, translator) }
 

@@ -1,6 +1,8 @@
 // Numbers the positions in a value that a table's patterns look at.
 
 import ../core/budget { Budget, TooMuchWork }
+import ./alike { read_alike }
+import ./common { are_alike_there, can_be_at, field_can_be_at, is_common }
 import ./example { Value }
 import ./meaning { fields_of }
 import ./schema { Schema, field_shapes, has_possible_fields }
@@ -28,6 +30,12 @@ pub type Positions {
 }
 
 pub fn Positions.new(take common_path: List<Int>?) -> Positions {
+  claim every schema: Schema {
+    if schema.is_possible(0) and (if old common_path is some(path) { is_common(schema, path) }) {
+      result.are_in(schema)
+    }
+  }
+
   Positions {
     all: [Position { path: [], shape: 0, tested_as: 0, route: proof_only([]) }],
     common_path,
@@ -50,7 +58,7 @@ pub fn Positions.add(edit self, schema: Schema, field: Field, edit budget: Budge
   proved require @are_in(schema) and field.parent < @all.size
   proved require kind.allows(field.case) and field.index < kind.fields(field.case).size
   claim if succeeds {
-    @are_in(schema) and (old @all).is_prefix_of(@all) and @ids.get(field) == result
+    @are_in(schema) and @follow(old self) and @ids.get(field) == result
   }
 
   claim if succeeds {
@@ -63,13 +71,14 @@ pub fn Positions.add(edit self, schema: Schema, field: Field, edit budget: Budge
   path = parent.path + [field.index]
   budget.spend(path.size)
   proof has_possible_fields(schema, parent.shape, field.case)
+  proof field_can_be_at(schema, parent.shape, parent.path, field.case, field.index)
   id = @all.size
-  is_common = @common_path == path
-  if is_common and @common_id is none { @common_id = id }
+  is_shared = @common_path == path
+  if is_shared and @common_id is none { @common_id = id }
   position = Position {
     path,
     shape: field_shapes(schema.kinds[parent.shape], field.case)[field.index],
-    tested_as: if is_common and @common_id is some(first) { first } else { id },
+    tested_as: if is_shared and @common_id is some(first) { first } else { id },
     route: proof_only(parent.route + [Step { shape: parent.shape, field }]),
   }
 
@@ -91,6 +100,49 @@ pub spec fn Positions.are_in(self, schema: Schema) -> Bool {
     and every field, id in @ids {
       field.parent < id < @all.size and is_field(@all[id], @all[field.parent], field, schema)
     }
+    and (every id, position in @all {
+      position.tested_as == id or position.tested_as == @common_id
+    })
+    and (if @common_id is some(id) { id < @all.size })
+    and @share_the_common_part(schema)
+}
+
+// Whether the positions at the common path, and no others, are tested as the one for that part.
+pub spec fn Positions.share_the_common_part(self, schema: Schema) -> Bool {
+  opaque
+
+  (if @common_path is some(path) { is_common(schema, path) })
+    and (if @common_id is some(id) { 0 < id < @all.size and @common_path == @all[id].path })
+    and every id, position in @all {
+      can_be_at(schema, position.shape, position.path)
+        and if id > 0 and @common_path == position.path {
+          position.tested_as == @common_id
+        } else {
+          position.tested_as == id
+        }
+    }
+}
+
+// Whether they only add to the earlier ones.
+pub spec fn Positions.follow(self, earlier: Positions) -> Bool {
+  earlier.all.is_prefix_of(@all) and (earlier.common_id is none or earlier.common_id == @common_id)
+}
+
+pub proof fn is_tested_alike(positions: Positions, schema: Schema, id: Size) {
+  require positions.are_in(schema) and id < positions.all.size
+
+  spec own = positions.all[id]
+  spec tested = positions.all[own.tested_as]
+  claim tested.path == own.path and tested.tested_as == own.tested_as
+  claim schema.kinds[tested.shape].numbers() == schema.kinds[own.shape].numbers()
+  claim every part: Value {
+    schema.kinds[tested.shape].read(part) == schema.kinds[own.shape].read(part)
+  }
+
+  if own.tested_as != id {
+    are_alike_there(schema, own.path, own.shape, tested.shape)
+    read_alike(schema, own.shape, tested.shape)
+  }
 }
 
 pub spec fn is_field(position: Position, parent: Position, field: Field, schema: Schema) -> Bool {
@@ -120,14 +172,19 @@ pub spec fn Positions.part(self, schema: Schema, id: Int, value: Value) -> Value
   part_on(position.route, value, schema)
 }
 
+// Whether a rule may look at this position of the value's point.
+pub spec fn Positions.may_test(self, schema: Schema, id: Size, value: Value) -> Bool {
+  id == @common_id or (@part(schema, id, value) is not none and @all.get(id)?.tested_as == id)
+}
+
 // Whether each part that the value has is of its position's shape, and has its number in the point.
 pub spec fn Positions.encode(self, schema: Schema, sample: Sample) -> Bool {
-  every id, position in @all {
+  every position in @all {
     if part_on(position.route, sample.value, schema) is some(part) {
       schema.source.has(position.shape, part)
-        and id < sample.point.size
+        and position.tested_as < sample.point.size
         and schema.kinds.get(position.shape) is some(kind)
-        and kind.number_of(part) == sample.point[id]
+        and kind.number_of(part) == sample.point[position.tested_as]
     }
   }
 }

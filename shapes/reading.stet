@@ -3,7 +3,7 @@
 import ./example { Value }
 import ./meaning { reading_of }
 import ./positions { Position }
-import ./schema { Schema, by_parts }
+import ./schema { Schema }
 
 // What's at a path in a value: an integer, or the name of a variant's case.
 pub type Reading = number(Int) | case(Text)
@@ -28,11 +28,9 @@ pub fn number_for(schema: Schema, position: Position, reading: Reading) -> Int f
 
   // A true reading is never refused.
   claim every part: Value {
-    if schema.source.has(position.shape, part) and reading_of(part) == reading {
-      succeeds and schema.kinds[position.shape].number_of(part) == result
+    if schema.kinds[position.shape].read(part) is some(number) and reading_of(part) == reading {
+      succeeds and number == result
     }
-  } by {
-    by_parts(schema, position.shape, part)
   }
 
   match (schema.kinds[position.shape], reading) {

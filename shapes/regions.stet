@@ -1,9 +1,10 @@
 // Ties values to the points and regions that stand for them. Only proofs use it.
 
 import ../core/rules { Range, is_inside }
+import ./common { is_readable_there }
 import ./example { Value }
 import ./meaning { part_at }
-import ./positions { Field, Positions, Sample }
+import ./positions { Field, Positions, Sample, is_tested_alike }
 import ./schema { Kind, Schema, by_parts, has_possible_fields }
 
 // `ranges` has some of the numbers that each of the positions can have.
@@ -33,7 +34,8 @@ pub spec fn Region.kind(self, id: Int) -> Kind {
 // it.
 pub spec fn Region.holds(self, id: Size, part: Value) -> Bool {
   number = @kind(id).number_of(part) else return false
-  range = @ranges.get(id) else return false
+  position = @positions.all.get(id) else return false
+  range = @ranges.get(position.tested_as) else return false
   range.low <= number <= range.high and match part {
     :number(_) => true
     :tuple(fields) | :case(_, fields) =>
@@ -49,40 +51,59 @@ pub spec fn Region.holds_fields(self, id: Size, case: Size, fields: [Value]) -> 
   }
 }
 
-// The point for a value. At a position that the value doesn't have, any number will do.
+// The number that a test of this position would find in the value, whatever its cases on the way.
+pub spec fn Region.read(self, id: Int, value: Value) -> Int? {
+  position = try @positions.all.get(id)
+  @kind(id).read(try part_at(value, position.path))
+}
+
+// The point for a value. Where the value has none of the region's numbers, any of them will do.
 pub spec fn Region.point_for(self, value: Value) -> [Int] {
   range_list(0, @ranges.size).map(id => @number_at(id, value))
 }
 
 pub spec fn Region.number_at(self, id: Int, value: Value) -> Int {
-  if @positions.part(@schema, id, value) is some(part)
-      and @kind(id).number_of(part) is some(number) {
-    return number
+  range = @ranges.get(id) else return 0
+  if @read(id, value) is some(number) and range.low <= number <= range.high {
+    number
+  } else {
+    range.low
   }
-
-  @ranges.get(id)?.low else 0
 }
 
-// Every value has a point, which is in the region if the value is.
+// A value that's in the region has a point there.
 pub proof fn has_a_point(region: Region, value: Value) {
   require region.is_valid() and region.schema.source.has(0, value)
+  require region.is_whole() or region.holds(0, value)
   claim region.positions.encode(region.schema, Sample { value, point: region.point_for(value) })
-  claim if region.is_whole() or region.holds(0, value) {
-    is_inside(region.point_for(value), region.ranges)
-  }
+  claim is_inside(region.point_for(value), region.ranges)
 
   prove every id, position in region.positions.all {
     if region.positions.part(region.schema, id, value) is some(part) {
       region.schema.source.has(position.shape, part)
-        and region.kind(id).number_of(part) is some(number)
-        and region.kind(id).allows(number)
-        and (not region.holds(0, value) or region.holds(Size(id), part))
+        and region.kind(id).number_of(part) == region.number_at(position.tested_as, value)
     }
   } by {
-    part_is_right(region, Size(id), value)
-    if region.positions.part(region.schema, id, value) is some(part) {
-      by_parts(region.schema, position.shape, part)
-    }
+    number_is_right(region, Size(id), value)
+  }
+}
+
+proof fn number_is_right(region: Region, id: Size, value: Value) {
+  require region.is_valid() and region.schema.source.has(0, value) and id < region.ranges.size
+  require region.is_whole() or region.holds(0, value)
+
+  spec position = region.positions.all[id]
+  claim if region.positions.part(region.schema, id, value) is some(part) {
+    region.schema.source.has(position.shape, part)
+      and region.read(id, value) == region.number_at(position.tested_as, value)
+      and region.read(id, value) == region.kind(id).number_of(part)
+  }
+
+  if region.positions.part(region.schema, id, value) is some(part) {
+    part_is_right(region, id, value)
+    by_parts(region.schema, position.shape, part)
+    is_at_its_path(region.schema, region.positions, id, value)
+    is_tested_alike(region.positions, region.schema, id)
   }
 }
 
@@ -132,7 +153,8 @@ proof fn has_a_part(region: Region, id: Size) {
   decreases (region.ranges.size - id, 1, 0)
 
   spec shape = region.positions.all[id].shape
-  spec number = region.ranges[id].low
+  spec number = region.ranges[region.positions.all[id].tested_as].low
+  is_tested_alike(region.positions, region.schema, id)
   if region.kind(id) is :range(_) {
     by_parts(region.schema, shape, :number(number))
     prove region.schema.source.has(shape, :number(number)) and region.holds(id, :number(number))
@@ -197,7 +219,7 @@ proof fn has_fields(region: Region, id: Size, case: Size, count: Int) {
 }
 
 // If a value has a position, that's the part that the position's path leads to.
-pub proof fn is_at_its_path(schema: Schema, positions: Positions, id: Size, value: Value) {
+proof fn is_at_its_path(schema: Schema, positions: Positions, id: Size, value: Value) {
   require positions.are_in(schema) and positions.part(schema, id, value) is not none
   claim part_at(value, positions.all[id].path) == positions.part(schema, id, value)
   decreases id
@@ -208,7 +230,7 @@ pub proof fn is_at_its_path(schema: Schema, positions: Positions, id: Size, valu
 }
 
 // Positions in different cases can share a path, but no value has both.
-pub proof fn paths_differ(schema: Schema, positions: Positions, a: Size, b: Size, value: Value) {
+proof fn paths_differ(schema: Schema, positions: Positions, a: Size, b: Size, value: Value) {
   require positions.are_in(schema)
     and positions.part(schema, a, value) is not none
     and positions.part(schema, b, value) is not none
@@ -220,5 +242,41 @@ pub proof fn paths_differ(schema: Schema, positions: Positions, a: Size, b: Size
       and positions.all[a].route.last() is some(one)
       and positions.all[b].route.last() is some(other) {
     paths_differ(schema, positions, one.field.parent, other.field.parent, value)
+  }
+}
+
+// A value has a reading for each position that a rule may look at.
+pub proof fn can_be_read(whole: Region, id: Size, value: Value) {
+  require whole.is_whole() and whole.schema.source.has(0, value)
+  require whole.positions.may_test(whole.schema, id, value)
+  claim whole.read(id, value) is not none
+
+  if id == whole.positions.common_id {
+    is_readable_there(
+      whole.schema,
+      whole.positions.all[id].path,
+      whole.positions.all[id].shape,
+      value,
+    )
+  } else {
+    number_is_right(whole, id, value)
+  }
+}
+
+// No two of those positions share a path.
+pub proof fn tested_paths_differ(
+  schema: Schema,
+  positions: Positions,
+  a: Size,
+  b: Size,
+  value: Value,
+) {
+  require positions.are_in(schema)
+    and positions.may_test(schema, a, value)
+    and positions.may_test(schema, b, value)
+  claim a == b or positions.all[a].path != positions.all[b].path
+
+  if a != positions.common_id and b != positions.common_id {
+    paths_differ(schema, positions, a, b, value)
   }
 }

@@ -168,7 +168,13 @@ pub spec fn Kind.allows(self, number: Int) -> Bool {
   }
 }
 
-// All those numbers, if there are any.
+// The number that a test finds for a part, or none if it would refuse that part's reading.
+pub spec fn Kind.read(self, part: Value) -> Int? {
+  number = try @number_of(part)
+  if @allows(number) { number } else { none }
+}
+
+// All the numbers of its values, if there are any.
 pub spec fn Kind.numbers(self) -> Range? {
   match self {
     :range(range) => range

@@ -146,6 +146,27 @@ pub proof fn is_covered_by_parts(trial: Trial, listed: [Spot], spot: Spot) {
   }
 }
 
+// There's nothing to list inside a pattern whose fields are all wildcards.
+pub proof fn wildcards_are_covered(trial: Trial, listed: [Spot], spot: Spot) {
+  claim if trial.reaches(spot)
+      and trial.pattern(spot) is some(pattern)
+      and pattern is not :choice(_)
+      and every field in parts_of(pattern) { field is :wildcard } {
+    trial.is_covered(listed, spot)
+  }
+
+  if trial.reaches(spot) and trial.pattern(spot) is some(pattern) {
+    prove every index, field in parts_of(pattern) {
+      if field is :wildcard { trial.is_covered(listed, spot.then(index)) }
+    } by {
+      one_step(trial, spot, index)
+      is_covered_by_parts(trial, listed, spot.then(index))
+    }
+  }
+
+  is_covered_by_parts(trial, listed, spot)
+}
+
 // An unused alternative is an outermost one just when some value gets to its choice.
 pub proof fn is_outermost_if_offered(
   rows: [Pattern],

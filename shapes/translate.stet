@@ -11,7 +11,7 @@ import ./example { Value }
 import ./flat { is_flat }
 import ./meaning { fields_of, matches, parts_of }
 import ./pattern { Pattern, PatternTooDeep, max_nesting }
-import ./positions { Field, Positions, Sample }
+import ./positions { Field, Positions, Sample, is_tested_alike }
 import ./schema { Kind, Schema, by_parts }
 import ./source { patterns_of_kind }
 import ./spots {
@@ -139,7 +139,7 @@ fn Translator.add_case(edit self, position: Size, name: Str, edit budget: Budget
   claim if succeeds { @ways.all.size == 0 or @kind(position).allows(result) }
   claim if succeeds {
     every trial: Trial {
-      @narrows(old self, position, trial, trial.probe.point.get(position) == result)
+      @narrows(old self, position, trial, (old self).number(position, trial) == result)
     }
   }
 
@@ -381,8 +381,11 @@ fn Translator.add_flat_choice(
 }
 
 fn Translator.tested_as(self, position: Size) -> Size {
-  proved require position < @positions.all.size
+  proved require @positions.are_in(@schema) and position < @positions.all.size
+  claim result == @positions.all[position].tested_as and result < @positions.all.size
+  claim @kind(result).numbers() == @kind(position).numbers()
 
+  proof is_tested_alike(@positions, @schema, position)
   @positions.all[position].tested_as
 }
 
@@ -416,7 +419,7 @@ fn Translator.add_between(edit self, position: Size, low: Int, high: Int, edit b
         old self,
         position,
         trial,
-        trial.probe.point.get(position) is some(number) and low <= number <= high,
+        (old self).number(position, trial) is some(number) and low <= number <= high,
       )
     }
   } by {
@@ -452,7 +455,7 @@ fn Translator.add_set(edit self, position: Size, take set: NumberSet, edit budge
         old self,
         position,
         trial,
-        trial.probe.point.get(position) is some(number) and (old set).has(number),
+        (old self).number(position, trial) is some(number) and (old set).has(number),
       )
     }
   } by {
@@ -533,7 +536,7 @@ pub spec fn Translator.is_sound(self) -> Bool {
 // Whether it has only added to what was there.
 pub spec fn Translator.follows(self, earlier: Translator) -> Bool {
   identical(@schema, earlier.schema)
-    and earlier.positions.all.is_prefix_of(@positions.all)
+    and @positions.follow(earlier.positions)
     and earlier.sets.is_prefix_of(@sets)
     and @choices.follow(earlier.choices)
 }
@@ -541,7 +544,7 @@ pub spec fn Translator.follows(self, earlier: Translator) -> Bool {
 // Whether testing the conditions in order only looks at parts that the value has.
 pub spec fn Translator.stay_inside(self, ways: Ways, trial: Trial) -> Bool {
   every id: Size {
-    if ways.look_at(trial.probe, id) { @part(id, trial) is not none }
+    if ways.look_at(trial.probe, id) { @positions.may_test(@schema, id, trial.value) }
   }
 }
 

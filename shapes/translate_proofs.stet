@@ -7,6 +7,11 @@ spec fn Translator.kind(self, id: Int) -> Kind {
   @schema.kinds.get(position.shape) else :tuple([])
 }
 
+// The number that the trial's point has for this position.
+spec fn Translator.number(self, id: Int, trial: Trial) -> Int? {
+  trial.probe.point.get(try @positions.all.get(id)?.tested_as)
+}
+
 spec fn Translator.fits(self, id: Int, pattern: Pattern) -> Bool {
   @positions.all.get(id) is some(position) and @schema.source.fits(position.shape, pattern)
 }
@@ -51,7 +56,7 @@ spec fn Translator.narrows_fields(
   patterns: [Pattern],
   trial: Trial,
 ) -> Bool {
-  if not earlier.ways.hold(trial.probe) or trial.probe.point.get(id) == case {
+  if not earlier.ways.hold(trial.probe) or earlier.number(id, trial) == case {
     @narrows(
       earlier,
       id,
@@ -93,7 +98,7 @@ proof fn has_its_number(translator: Translator, id: Size, trial: Trial) {
   spec kind = translator.kind(id)
   claim if translator.admits(trial) and translator.part(id, trial) is some(part) {
     translator.schema.source.has(translator.positions.all[id].shape, part)
-      and trial.probe.point.get(id) is some(number)
+      and translator.number(id, trial) is some(number)
       and kind.number_of(part) == number
       and kind.allows(number)
       and fields_of(part).size == kind.fields(number).size
@@ -135,7 +140,7 @@ proof fn next_field(
   has_its_number(middle, id, trial)
   if after.admits(trial)
       and start.part(id, trial) is some(part)
-      and trial.probe.point.get(id) == case {
+      and start.number(id, trial) == case {
     prove middle.part(inner, trial) == fields_of(part)[index]
     prove after.part(inner, trial) == fields_of(part)[index]
   }
@@ -193,7 +198,7 @@ spec fn Translator.records_fields(
   spot = earlier.spot(id, outer)
   if @admits(trial)
       and earlier.is_ready(id, outer, trial, has_fields(trial, spot, fields))
-      and (not earlier.ways.hold(trial.probe) or trial.probe.point.get(id) == case) {
+      and (not earlier.ways.hold(trial.probe) or earlier.number(id, trial) == case) {
     @choices.are_right(trial)
       and if trial.reaches(spot) {
         @tracks(@ways, trial) and trial.is_covered_up_to(@choices.spots(), spot, count)
@@ -240,7 +245,7 @@ proof fn field_is_recorded(
 
   if not (after.admits(trial)
       and start.is_ready(id, outer, trial, has_fields(trial, spot, patterns))
-      and (not start.ways.hold(trial.probe) or trial.probe.point.get(id) == case)) {
+      and (not start.ways.hold(trial.probe) or start.number(id, trial) == case)) {
     return
   }
 
@@ -290,6 +295,7 @@ spec fn Translator.has_started(
 ) -> Bool {
   spot = site.spot().then(index)
   watch = Size.of(earlier.choices.watches.size) else return false
+  position = earlier.positions.all.get(id) else return false
   inside.spot() == spot
     and @choices.add_watch(earlier.choices, watch, spot)
     and @choices.spots() == earlier.choices.spots() + [spot]
@@ -300,7 +306,7 @@ spec fn Translator.has_started(
       }
     })
     and every trial: Trial {
-      if earlier.choices.are_right(trial) and is_at_single(trial, site, index, id) {
+      if earlier.choices.are_right(trial) and is_at_single(trial, site, index, position.tested_as) {
         @choices.are_right(trial)
       }
     }
@@ -369,7 +375,7 @@ proof fn alternative_is_recorded(
   prove middle.spot(id, inside) == next
   prove middle.part(id, trial) == start.part(id, trial)
     and after.part(id, trial) == start.part(id, trial)
-  prove is_at_single(trial, site, index, id)
+  prove is_at_single(trial, site, index, start.positions.all[id].tested_as)
   prove middle.leads_to(id, trial)
   prove trial.reaches(next)
     == (trial.reaches(spot) and not few.hold(trial.probe) and after.ways.hold(trial.probe))
