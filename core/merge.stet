@@ -79,8 +79,6 @@ fn redirected(branches: [Branch], new_ids: [Size], domain: ProofOnly<Range>) -> 
       reaches(joined, domain.low, branches[at - 1].range.high)
     }
 
-    invariant are_redirected(joined, branches[..at], new_ids)
-
     add_branch(edit joined, Branch { ..branch, next: new_ids[branch.next] })
   }
 

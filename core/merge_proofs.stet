@@ -142,7 +142,6 @@ proof fn test_acts_as(
 
     prove can_merge(tree, next, point, stand_ins)
     prove not stands_for_a_test(stand_ins[position], tree, next, point, stand_ins)
-    prove branch_index(joined, point[position]) is some(at) and joined[at].next == new_ids[next]
     ignores_later_nodes(nodes, more, new_ids[next], point)
     prove acts_as(more, new_ids[next], tree, next, point, stand_ins)
   }

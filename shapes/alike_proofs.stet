@@ -34,12 +34,4 @@ pub proof fn read_alike(schema: Schema, a: Size, b: Size) {
   require is_alike(schema, a, b)
   claim schema.kinds[a].numbers() == schema.kinds[b].numbers()
   claim every part: Value { schema.kinds[a].read(part) == schema.kinds[b].read(part) }
-
-  if schema.kinds[a] is :variant(one) and schema.kinds[b] is :variant(other) {
-    prove possible_names(one).size == one.possible_count
-      and one.possible_count == other.possible_count
-    prove every at in 0..one.possible_count {
-      possible_names(one)[at] == one.cases[at].name and one.cases[at].name == other.cases[at].name
-    }
-  }
 }

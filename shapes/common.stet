@@ -50,8 +50,6 @@ pub spec fn is_common(schema: Schema, path: [Int]) -> Bool {
 pub proof fn are_alike_there(schema: Schema, path: [Int], a: Size, b: Size) {
   require is_common(schema, path) and can_be_at(schema, a, path) and can_be_at(schema, b, path)
   claim is_alike(schema, a, b) and schema.kinds[a].numbers() == schema.kinds[b].numbers()
-
-  read_alike(schema, a, b)
 }
 
 // Any of those shapes can read any value's part.

@@ -2,7 +2,7 @@
 
 import ../core/budget { Budget, TooMuchWork }
 import ../core/rules { Range, Tested, region_of }
-import ./common { are_alike_there, can_be_at, field_can_be_at }
+import ./common { are_alike_there, can_be_at }
 import ./pattern { max_nesting }
 import ./positions { Field, Positions, is_tested_alike }
 import ./regions { Region }
@@ -186,8 +186,6 @@ fn Gap.field_of(self, part: Part, case: Size, index: Size, shape: Size) -> Part 
   if part.depth is some(depth)
       and @positions.common_path is some(path)
       and path.get(depth) == index {
-    proof field_can_be_at(@schema, part.shape, path[..depth], case, index)
-    prove path[..depth] + [index] == path[..depth + 1]
     field.depth = depth + 1
   }
 

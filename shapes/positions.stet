@@ -139,10 +139,7 @@ pub proof fn is_tested_alike(positions: Positions, schema: Schema, id: Size) {
     schema.kinds[tested.shape].read(part) == schema.kinds[own.shape].read(part)
   }
 
-  if own.tested_as != id {
-    are_alike_there(schema, own.path, own.shape, tested.shape)
-    read_alike(schema, own.shape, tested.shape)
-  }
+  if own.tested_as != id { read_alike(schema, own.shape, tested.shape) }
 }
 
 pub spec fn is_field(position: Position, parent: Position, field: Field, schema: Schema) -> Bool {

@@ -159,12 +159,9 @@ pub proof fn wildcards_are_covered(trial: Trial, listed: [Spot], spot: Spot) {
     prove every index, field in parts_of(pattern) {
       if field is :wildcard { trial.is_covered(listed, spot.then(index)) }
     } by {
-      one_step(trial, spot, index)
       is_covered_by_parts(trial, listed, spot.then(index))
     }
   }
-
-  is_covered_by_parts(trial, listed, spot)
 }
 
 // An unused alternative is an outermost one just when some value gets to its choice.
