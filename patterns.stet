@@ -30,7 +30,7 @@ import ./shapes/alike { is_same_question, read_alike, stand_ins }
 import ./shapes/choices { Reduced, lists_the_unused }
 import ./shapes/common { is_common }
 import ./shapes/deletion { can_be_deleted }
-import ./shapes/example { Gap }
+import ./shapes/example { Gap, steps_per_piece }
 import ./shapes/first { NamedPart, are_safe, check_path, leads_for }
 import ./shapes/meaning {
   Definitions, is_first_misfit, is_readable, first_matching, first_matching_without, fits_shape,
@@ -263,7 +263,7 @@ fn table_for<Outcome: Owned>(
   var unused = List<Unused>()
   Solution { tree, unreachable, gaps } = if schema.has_values() {
     (problem, watched) = problem_for(rows, first_part, edit translator, edit budget)
-    var solution = solve.solve(problem, max_examples, edit budget)
+    var solution = solve.solve(problem, max_examples, edit budget, steps_per_piece)
     proof solves_the_table(
       Region { schema, positions: translator.positions, ranges: problem.domains },
       written,

@@ -17,10 +17,6 @@ import ./tree {
 // The tree is built by recursion, with a level for each test, so this protects the stack.
 pub const max_tests = 2_000
 
-// What a gap pays for each position that it holds. That covers the position's piece of the example
-// too, but it's paid up front, since all the gaps are in memory before any example is built.
-const steps_per_gap_position = 11
-
 pub data TooManyTests {}
 
 TooManyTests is Shown {
@@ -56,8 +52,15 @@ pub data Solution {
   gaps: List<Tested>,
 }
 
-pub fn solve(problem: Problem, max_gaps: GapCount, edit budget: Budget) -> Solution
-    fails TooMuchWork | TooManyTests {
+// A gap takes a step for each position that it holds, which is too little for the memory of many
+// gaps. So a caller that asks for many has each position pay `prepaid_steps` more, toward its own
+// work on that gap.
+pub fn solve(
+  problem: Problem,
+  max_gaps: GapCount,
+  edit budget: Budget,
+  prepaid_steps: u8 = 0,
+) -> Solution fails TooMuchWork | TooManyTests {
   proved require every rule in problem.rules {
     every condition in rule.conditions {
       condition.position < problem.domains.size and condition.allowed.is_defined(problem.sets)
@@ -102,6 +105,7 @@ pub fn solve(problem: Problem, max_gaps: GapCount, edit budget: Budget) -> Solut
     region: problem.domains,
     builder: Builder.new(problem.domains),
     max_gaps,
+    prepaid_steps,
   }
 
   proof leads_change_no_answer(problem.leads, problem.rules, problem.sets)
@@ -139,6 +143,7 @@ type Solver {
   decided: Map<List<Rule>, Size> = Map(),
   gaps: List<Tested> = [],
   max_gaps: GapCount,
+  prepaid_steps: u8,
 }
   claim @builder.domains == @problem.domains and @sets == @problem.sets
   claim every rules, id in @decided {
@@ -171,7 +176,7 @@ fn Solver.decide(edit self, rules: [Rule], edit budget: Budget) -> Size
   proof has_a_point(rules, @region, @problem)
   first = rules.first() else {
     if @gaps.size < @max_gaps {
-      budget.spend(steps_per_gap_position * @tested.size)
+      budget.spend((1 + Int(@prepaid_steps)) * @tested.size)
       @gaps.push(gap_of(@region, @tested, proof_only(@problem.domains)))
     }
 

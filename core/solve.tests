@@ -83,3 +83,15 @@ test "a lead only counts where its guards hold" {
   expect run(tree, [0, 1, 0]) == (:answer(0), [1, 2, 0])
   expect run(tree, [0, 0, 0]) == (:answer(0), [1, 0, 2])
 }
+
+test "a gap only pays ahead for what its caller asks" {
+  problem = Problem {
+    row_count: 1,
+    rules: [rule(0, [(0, 0, 0)])],
+    domains: [Range { low: 0, high: 1 }],
+  }
+
+  var budget = Budget.new(50)
+  expect solve(problem, 1, edit budget).gaps.size == 1
+  expect solve(problem, 1, edit budget, prepaid_steps: 50) fails TooMuchWork { .. }
+}

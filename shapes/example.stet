@@ -51,8 +51,10 @@ ExampleTooDeep is Shown {
   }
 }
 
-// A piece of an example takes about as much memory as this many steps of building the tree.
-const steps_per_piece = 10
+// A piece of an example takes about as much memory as this many steps of building the tree. A gap
+// pays for its tested pieces when it's found, since all the gaps are in memory before any example
+// is.
+pub const steps_per_piece = 10
 
 // Each piece has its own copy of its case's name, which costs a step for this many bytes.
 const name_bytes_per_step = 8
