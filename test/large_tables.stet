@@ -233,6 +233,37 @@ fn tables_with_a_named_part() {
   measure("a path through a million", too_much_work, () => along_a_chain(1_000_000))
 }
 
+fn cases_of(count: Size, fields: [Shape]) -> List<Case> {
+  List.filled_by(count, n => Case { name: "c{n}", fields })
+}
+
+fn any_case(cases: [Case], field: Pattern) -> Pattern {
+  :choice(cases.map(case => Pattern.case(case.name, [field])))
+}
+
+fn tables_with_alike_cases() {
+  measure("50,000 cases that share a node", "0 unreachable, 10 uncovered", () => {
+    cases = cases_of(50_000, [:range(0, 9)])
+    table = table_of(:variant(cases), [any_case(cases, :range(0, 4))])
+    if table.node_count() != 3 { panic("only the number should be tested") }
+    table
+  })
+
+  measure("100 overlapping rules in each of two cases", "4 unreachable, 10 uncovered", () => {
+    cases = cases_of(2, [columns(8, 9)])
+    table_of(
+      :variant(cases),
+      random_rows(100, 8, 9, 4).flat_map(row => cases.map(case => Pattern.case(case.name, [row]))),
+    )
+  })
+
+  measure("1,999 choices of cases with wildcards", "0 unreachable, 10 uncovered", () => {
+    cases = cases_of(3, [:range(0, 120)])
+    row = Pattern.tuple(List.filled(1_999, any_case(cases[..2], :wildcard)))
+    table_of(:tuple(List.filled(1_999, Shape.variant(cases))), [row])
+  })
+}
+
 fn refused_tables() {
   measure("100 rows of 1,999 columns", too_much_work, () => {
     table_of(columns(1_999, 99), List.filled_by(100, n => all_equal(1_999, n)))
@@ -291,6 +322,7 @@ fn main() {
   accepted_tables()
   tables_with_choices()
   tables_with_a_named_part()
+  tables_with_alike_cases()
   selected_rows()
   printed_example()
   refused_tables()

@@ -82,3 +82,18 @@ test "nor do the tuples around it" {
   path = List.filled(1_999, 0)
   expect table_of(nested_shape(2_000), [nested_pattern(2_000), :wildcard], path).node_count() == 3
 }
+
+test "a part that's common to all values comes ahead of 1,998 variants" {
+  var definitions: Map<Text, Shape> = Map.of_pairs([("0", Shape.range(0, 1))])
+  var pattern = Pattern.number(0)
+  for level in 1..=1_998 {
+    fields: List<Shape> = [:named("{level - 1}")]
+    definitions["{level}"] = :variant([Case { name: "a", fields }, Case { name: "b", fields }])
+    pattern = :case("b", [pattern])
+  }
+
+  path = List.filled(1_998, 0)
+  table = analyse_asking_first(:named("1998"), [Row { pattern, outcome: () }], path, definitions)
+  expect table.node(table.root()) is :test(first, _) and first == path
+  expect table.node_count() == 2_001
+}
