@@ -55,7 +55,13 @@ Console.print("{ages.unused[0]}")  // in row 1, the alternative at [1] is unused
 
 A value that selects a row *takes* the first alternative that matches it at each of the row's outermost choices, and likewise inside each alternative that it takes. An alternative is *unused* if no such value takes it, whether that's because of earlier rows, earlier alternatives or the shape. You can delete all those that are listed at once, and every value still selects the same row.
 
-A choice among numbers, ranges, wildcards, cases without fields and other such choices is tested as one set of numbers, so a row can have many large ones. Its steps grow with its separate ranges, times the size of the rows that can still match there. Any other choice copies the rest of its row for each alternative, so several in one row take exponential work.
+A choice among numbers, ranges, wildcards, cases whose fields are all `:wildcard`, cases without fields and other such choices is tested as one set of numbers, so a row can have many large ones. Its steps grow with its separate ranges, times the size of the rows that can still match there. Any other choice copies the rest of its row for each alternative, so several in one row take exponential work.
+
+A choice of the first kind that covers everything, such as `none | some(_)`, counts as a wildcard, and so does a range that has all of its shape's numbers. But spelling can still change the tree, the examples and the steps in a choice of the second kind, even if it matches every value. That's any choice with:
+- a tuple as an alternative, as in `(0, _) | (1, _)`, or even `(_, _)`
+- a case with a field that isn't written as `:wildcard`, as in `none | some(0 to 9)` or `none | some(no | yes)`, even if that field matches everything
+
+The order of its alternatives can matter too. So can writing any choice as several rows.
 
 ## Asking about one part first
 Some parts of a value cost more to find out than others. To have the tree start with a cheap one, call `analyse_asking_first` with that part's path. It takes `definitions` and `limits` after the path, and returns the same kind of table as `analyse`.
@@ -78,7 +84,9 @@ Console.print(decision else "no rule applies")  // accept
 
 The part is tested first even if the first row doesn't look at it, and then the tree picks its tests as usual. Like any test, it's left out if its branches are all the same.
 
-If only some values have the part, as with a field of one case, the variants around it are tested ahead of it, since your function is never asked about a part that isn't there. A path that several cases have names that part in each of them.
+That goes for a part inside a variant too, as long as every value has it, always with the same range or the same list of cases. The lists need the same names in the same order, leaving out any case that has no values, and their fields may differ. So if a rating is `good(age)` or `poor(age)`, you can be asked for the age without the rating.
+
+For any other part, the variants around it are tested ahead of it, outermost first. That's so if some case lacks it, since your function is never asked about a part that isn't there, and also if one case's ages go to 120 and another's to 99. A path that several cases have names that part in each of them.
 
 Naming a part never changes the row that a value selects, the unreachable rows, the unused alternatives, or whether you get an example. It can change which examples you get, the tree's size and the steps that it takes, so a table may fit the limits one way and not the other.
 
@@ -91,7 +99,7 @@ Rows and fields are numbered from 0. A *path* has the index of each field on the
 | `unused` | The `row` and the `place` of each unused alternative, by row and then as written. It leaves out whatever is inside an unreachable row or another unused alternative. Each prints as a sentence. |
 | `uncovered` | Different values that match no row. It's empty only if there's no gap. It's a sample, so analyse again after you fill those. |
 | `select(inspect)`, `select_row(inspect)` | The outcome or the number of the first matching row, or none. `inspect` is given a path, and returns `:number(n)` or `:case(name)`. It may fail. It's only asked about parts that the value has, and about each at most once. |
-| `root()`, `node(number)`, `node_count()` | The tree, for generating code. Equal subtrees are one node. |
+| `root()`, `node(number)`, `node_count()` | The tree, for generating code. Subtrees with the same paths, branches and rows are one node, whichever cases they're inside. So a field can be tested with no test of its variant. |
 | `outcomes` | Each row's outcome, which can be of any type that holds no borrows. |
 
 ## Failures and limits
@@ -103,10 +111,22 @@ An analysis gives its whole answer, or fails. Each failure prints as a sentence.
 | `BadPattern` | A pattern doesn't fit its shape, or a choice has no alternatives. It has the row, the path, the place and the fault. |
 | `BadPath` | In `analyse_asking_first`, no value of the shape has a number or a case at the `path`. An ill-formed shape or row is reported ahead of it. |
 | `TooMuchWork` | The analysis needs more than `max_steps`. |
-| `TooManyTests`, `TooDeep` | The rows look at 2,000 or more parts of one value, or a pattern or an example is more than 2,000 levels deep. Each choice is a level. These protect the stack. |
+| `TooManyTests` | The rows look at 2,000 or more parts of one value. This limit and the next two protect the stack. |
+| `PatternTooDeep` | A pattern is more than 2,000 levels deep. Each choice is a level. It has the `row`. |
+| `ExampleTooDeep` | An uncovered example is more than 2,000 levels deep. |
 | `BadReading` | In `select`, `inspect` returned something that the shape doesn't allow. |
 
-Analysis can take exponential time. To change the limits, pass `limits: Limits { max_steps: 1_000_000, max_examples: 3 }`. The defaults are 100 million steps and 10 examples. In our measurements those steps took up to 4 seconds, and up to about 1 GB. But allow 40 bytes a step, which is 4 GB in all, and lower them if strangers write the tables. An example takes about a dozen steps for each of its pieces, and more if its cases have long names or come in many different sizes. Choices take steps too, and so does each index of each place in `unused`. Checking the shape and the patterns takes no steps, and only time and memory roughly in proportion to their size. Checking a named path takes a step for each tuple or case that it could pass through at each level. 100,000 rows of different numbers took 0.2 seconds, as did a choice of 50,000, and 200 overlapping rules on 8 columns took 2.
+Analysis can take exponential time. To change the limits, pass `limits: Limits { max_steps: 1_000_000, max_examples: 3 }`. The defaults are 100 million steps and 10 examples. Allow 40 bytes a step, which is 4 GB in all, whatever `max_examples` is, besides memory in proportion to your table. Lower the steps if strangers write the tables. An example takes about a dozen steps for each of its pieces, and more if its cases have long names or come in many different sizes. Choices take steps too, and so does each index of each place in `unused`. Checking the shape and the patterns takes no steps, and only time and memory roughly in proportion to their size. Checking a named path takes a step for each tuple or case that it could pass through at each level.
+
+In optimised native builds, made by `stet build`, 100,000 rows of different numbers took 0.2 seconds, as did a choice of 50,000, and 200 overlapping rules on 8 columns took 2. This is the most that we've seen the default steps take:
+
+| Build | Time | Memory |
+|-|-|-|
+| Native | 6 seconds | 1.7 GB |
+| Wasm, as a development build by `stet run --wasm` | 9 seconds | 2.3 GB |
+| JavaScript, as a development build by `stet run --js` | 20 seconds | 2.5 GB |
+
+We haven't measured it in a browser.
 
 ## What's proved
 For every shape, set of definitions and list of rows, if `analyse` returns a table, or `analyse_asking_first` does for any path:
@@ -142,12 +162,12 @@ The claims are on `Table`, `analyse`, `analyse_asking_first`, `select`, `select_
 
 ## What's only tested
 - That a well-formed table within the limits is accepted, and that a shape is refused exactly when it's ill-formed.
-- The details of a failure: the fault, the path, the place and the definition that it names. That a reading which the shape doesn't allow is refused.
+- The details of a failure: the fault, the path, the place and the definition that it names, and the row of a pattern that's too deep. That a reading which the shape doesn't allow is refused.
 - That `unreachable` and `unused` are in order, with nothing twice, and how an unused alternative prints. That the examples differ, are simple and are no more than `max_examples`, and how they print.
-- That a test has at least two branches and only one that fits, and that equal subtrees are shared.
-- That spelling out a wildcard, or adding a row that matches nothing, doesn't change the tree or the examples.
+- That a test has at least two branches and only one that fits, that no test sends all its branches to one node, and that no two nodes read the same.
+- That spelling out a wildcard, apart from the spellings that are listed under Choices, or adding a row that matches nothing, doesn't change the tree or the examples.
 - That choices among numbers and cases aren't multiplied out, and that `analyse` accepts a table again once its unused alternatives are deleted.
-- That a named part is tested ahead of everything but the variants around it, and that the other tests then come in their usual order.
-- The limits, the steps that an example takes, and the memory that a step can take.
+- That a named part is tested first, or else after only the variants around it, and that the other tests then come in their usual order.
+- The limits, the steps that an example takes, and the memory that a step can take. The tests only measure memory in native builds.
 
-tests/ compares the whole package with a plain model on thousands of random tables. They have recursive and empty shapes, definitions of every kind, numbers from all over Int, up to 150 rows, nested choices, and each kind of fault. For each well-formed one, it tries a value of every sort that the patterns can tell apart, with and without a named part. test/large_tables.stet runs the large tables, test/importer.sh releases a program that imports the package, and test/web_stack.sh runs the deepest tables as JavaScript and Wasm. slow/strict_importer.sh, which is run by hand, releases a program that has `must not panic` and `must terminate`.
+tests/ compares the whole package with a plain model on thousands of random tables. They have recursive and empty shapes, definitions of every kind, numbers from all over Int, up to 150 rows, nested choices, variants whose cases are alike, and each kind of fault. For each well-formed one, it tries a value of every sort that the patterns can tell apart, with and without a named part. test/large_tables.stet runs the large tables, test/importer.sh releases a program that imports the package, and test/web_stack.sh runs the deepest tables as JavaScript and Wasm. slow/strict_importer.sh, which is run by hand, releases a program that has `must not panic` and `must terminate`.
