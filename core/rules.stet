@@ -110,7 +110,10 @@ pub spec fn region_of(tested: Tested, domains: [Range]) -> List<Range> {
   range_list(0, domains.size).map(position => left_at(tested, position) else domains[position])
 }
 
-spec fn left_at(tested: Tested, position: Int) -> Range? { tested.get(try Size.of(position)) }
+// Preconditions use this, and with `Size.of` here, slow/strict_importer.sh is refused.
+spec fn left_at(tested: Tested, position: Int) -> Range? {
+  if 0 <= position <= 1 << 56 { tested.get(Size(position)) } else { none }
+}
 
 pub spec fn holds(condition: Condition, point: [Int], sets: [NumberSet]) -> Bool {
   point.get(condition.position) is some(number) and condition.allowed.has(number, sets)

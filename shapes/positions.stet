@@ -2,7 +2,7 @@
 
 import ../core/budget { Budget, TooMuchWork }
 import ./alike { read_alike }
-import ./common { are_alike_there, can_be_at, field_can_be_at, is_common }
+import ./common { can_be_at, field_can_be_at, is_common }
 import ./example { Value }
 import ./meaning { fields_of }
 import ./schema { Schema, field_shapes, has_possible_fields }
