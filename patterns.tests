@@ -1,8 +1,8 @@
-fn flag() -> Shape { :variant([Case { name: "no" }, Case { name: "yes" }]) }
+import ./tests/answers { examples }
+import ./tests/tables { cons, flag, nil, pairs_of, table_of, variant_of }
+
 fn no() -> Pattern { :case("no", []) }
 fn yes() -> Pattern { :case("yes", []) }
-fn nil() -> Pattern { :case("nil", []) }
-fn cons(head: Pattern, tail: Pattern) -> Pattern { :case("cons", [head, tail]) }
 
 // The recursive case comes first, so that an example can't end just by taking first cases.
 fn definitions() -> Map<Text, Shape> {
@@ -13,12 +13,6 @@ fn definitions() -> Map<Text, Shape> {
     ),
     ("endless", :variant([Case { name: "more", fields: [:named("endless")] }])),
   ])
-}
-
-// Each row's outcome is its name.
-fn table_of(shape: Shape, patterns: [Pattern], limits: Limits = Limits {}) -> Table<Text> {
-  rows = List.filled_by(patterns.size, row => Row { pattern: patterns[row], outcome: "row {row}" })
-  analyse(shape, rows, definitions(), limits)
 }
 
 test "a row that earlier ones only hide together is unreachable" {
@@ -46,23 +40,24 @@ test "rows over a recursive shape can hide each other" {
     cons(:wildcard, cons(:wildcard, :wildcard)),
     cons(yes(), :wildcard),
   ]
-  expect table_of(:named("list"), patterns).unreachable == [3]
+  expect table_of(:named("list"), patterns, definitions: definitions()).unreachable == [3]
 }
 
 test "a row that only matches values that can't exist is unreachable" {
   result = Shape.variant([Case { name: "error", fields: [:named("endless")] }, Case { name: "ok" }])
-  expect table_of(result, [:case("error", [:wildcard]), :case("ok", []), :wildcard]).unreachable
-    == [0, 2]
-  expect table_of(:named("endless"), [:wildcard]).unreachable == [0]
+  patterns: List<Pattern> = [:case("error", [:wildcard]), :case("ok", []), :wildcard]
+  expect table_of(result, patterns, definitions: definitions()).unreachable == [0, 2]
+  expect table_of(:named("endless"), [:wildcard], definitions: definitions()).unreachable == [0]
 }
 
 test "an ill-formed table is refused, even if the bad row is hidden" {
   expect table_of(flag(), [:wildcard, nil()]) fails BadPattern { row: 1, .. }
-  expect table_of(:named("missing"), []) fails BadShape { .. }
+  expect table_of(:named("missing"), [], definitions: definitions()) fails BadShape { .. }
 }
 
 test "an analysis stops at its limit" {
-  expect table_of(flag(), [yes()], Limits { max_steps: 3 }) fails TooMuchWork { max_steps: 3 }
+  limits = Limits { max_steps: 3 }
+  expect table_of(flag(), [yes()], limits: limits) fails TooMuchWork { max_steps: 3 }
 }
 
 data Applicant { age: Int, smokes: Bool }
@@ -76,11 +71,13 @@ fn inspect(applicant: Applicant, path: [Int]) -> Reading {
 }
 
 fn eligibility() -> Table<Text> {
-  table_of(:tuple([:range(0, 120), flag()]), [
-    :tuple([:range(0, 17), :wildcard]),
-    :tuple([:range(0, 59), no()]),
-    :tuple([:wildcard, yes()]),
-  ])
+  rows: List<Row<Text>> = [
+    Row { pattern: :tuple([:range(0, 17), :wildcard]), outcome: "row 0" },
+    Row { pattern: :tuple([:range(0, 59), no()]), outcome: "row 1" },
+    Row { pattern: :tuple([:wildcard, yes()]), outcome: "row 2" },
+  ]
+
+  analyse(:tuple([:range(0, 120), flag()]), rows)
 }
 
 test "the first row that matches gives the outcome" {
@@ -122,14 +119,12 @@ test "an outcome needn't be copyable or comparable" {
   expect table.select(_ => :number(0))?.cents == 5
 }
 
-fn examples(shape: Shape, patterns: [Pattern], limits: Limits = Limits {}) -> List<Text> {
-  table_of(shape, patterns, limits).uncovered.map(value => "{value}")
-}
-
 test "each gap has a simple example" {
   expect eligibility().uncovered == [:tuple([:number(60), :case("no", [])])]
-  expect examples(:range(-9, 9), [:range(-5, -2), :range(3, 4)]) == ["-6", "0", "5"]
-  expect examples(:named("list"), [nil(), cons(no(), :wildcard), cons(:wildcard, nil())])
+  expect examples(table_of(:range(-9, 9), [:range(-5, -2), :range(3, 4)])) == ["-6", "0", "5"]
+
+  patterns = [nil(), cons(no(), :wildcard), cons(:wildcard, nil())]
+  expect examples(table_of(:named("list"), patterns, definitions: definitions()))
     == ["cons(yes, cons(no, nil))"]
 }
 
@@ -137,46 +132,46 @@ test "an example has the first of the smallest cases that its gap allows" {
   cases = [("a", 3), ("b", 1), ("c", 2), ("d", 1), ("e", 0), ("f", 2), ("g", 1)]
   shape =
     Shape.variant(cases.map(((name, count)) => Case { name, fields: List.filled(count, flag()) }))
-  expect examples(shape, []) == ["e"]
-  expect examples(shape, [:case("e", [])]) == ["b(no)", "g(no)"]
+  expect examples(table_of(shape, [])) == ["e"]
+  expect examples(table_of(shape, [:case("e", [])])) == ["b(no)", "g(no)"]
 }
 
 test "an empty table has a gap, unless its shape has no values" {
-  expect examples(:tuple([:range(3, 9), :named("list"), :tuple([])]), []) == ["(3, nil, ())"]
-  expect examples(:named("endless"), []) == []
+  shape = Shape.tuple([:range(3, 9), :named("list"), :tuple([])])
+  expect examples(table_of(shape, [], definitions: definitions())) == ["(3, nil, ())"]
+  expect examples(table_of(:named("endless"), [], definitions: definitions())) == []
 }
 
 test "a case that has no values needn't be covered" {
   result = Shape.variant([Case { name: "error", fields: [:named("endless")] }, Case { name: "ok" }])
-  expect examples(result, [:case("ok", [])]) == []
+  expect examples(table_of(result, [:case("ok", [])], definitions: definitions())) == []
 }
 
 test "a gap of one number at either end of Int is found" {
   least = Int.min_value()
   most = Int.max_value()
-  expect examples(:range(least, most), [:range(least + 1, most - 1)]) == ["{least}", "{most}"]
-  expect examples(:range(least, most), [:range(least, -1), :range(0, most)]) == []
+  expect examples(table_of(:range(least, most), [:range(least + 1, most - 1)]))
+    == ["{least}", "{most}"]
+  expect examples(table_of(:range(least, most), [:range(least, -1), :range(0, most)])) == []
 }
 
 test "the caller chooses how many examples there can be" {
   evens = List.filled_by(50, n => Pattern.number(2 * n))
-  expect examples(:range(0, 99), evens).size == 10
-  expect examples(:range(0, 99), evens, Limits { max_examples: 1 }) == ["1"]
-  expect examples(:range(0, 99), evens, Limits { max_examples: 99 }).size == 50
+  expect examples(table_of(:range(0, 99), evens)).size == 10
+  expect examples(table_of(:range(0, 99), evens, limits: Limits { max_examples: 1 })) == ["1"]
+  expect examples(table_of(:range(0, 99), evens, limits: Limits { max_examples: 99 })).size == 50
 }
 
 test "an example that's too large or too deep to build is refused" {
-  var doubling = Map<Text, Shape>(), chain = Map<Text, Shape>()
-  for n in 0..100 {
-    doubling["{n}"] = :tuple([:named("{n + 1}"), :named("{n + 1}")])
-  }
-
+  var chain = Map<Text, Shape>()
   for n in 0..3_000 { chain["{n}"] = :tuple([:named("{n + 1}")]) }
-  doubling["100"] = flag()
   chain["3000"] = flag()
 
   rows = List<Row<Int>>()
-  expect analyse(:named("0"), rows, doubling, Limits { max_steps: 10_000 }) fails TooMuchWork { .. }
+  expect analyse(:named("0"), rows, pairs_of(flag(), 100), Limits {
+    max_steps: 10_000,
+  }) fails TooMuchWork { .. }
+
   expect analyse(:named("0"), rows, chain) fails ExampleTooDeep {}
 }
 
@@ -191,7 +186,7 @@ test "the deepest example is printed in full, and a deeper value is cut off" {
 }
 
 test "the tree can be read, and neighbours with the same answer share a branch" {
-  suit = Shape.variant(["clubs", "diamonds", "hearts", "spades"].map(name => Case { name }))
+  suit = variant_of(["clubs", "diamonds", "hearts", "spades"])
   table = table_of(suit, [:case("spades", [])])
   :test([], [others, spades]) = table.node(table.root()) else panic("the root tests the suit")
   expect others.choice == :cases(["clubs", "diamonds", "hearts"])
@@ -200,7 +195,7 @@ test "the tree can be read, and neighbours with the same answer share a branch" 
   expect table.node_count() == 3
 }
 
-fn wide_table(columns: Size) -> Table<Text> {
+fn wide_table(columns: Size) -> Table<()> {
   table_of(:tuple(List.filled(columns, flag())), [:tuple(List.filled(columns, yes()))])
 }
 
@@ -217,9 +212,9 @@ fn mirrored_rows(other: Pattern) -> List<List<Pattern>> {
   })
 }
 
-fn mirrored_table(rows: [List<Pattern>]) -> Table<Text> {
+fn mirrored_table(rows: [List<Pattern>]) -> Table<()> {
   shape = Shape.tuple(List.filled(40, Shape.range(0, 2)))
-  table_of(shape, rows.map(row => Pattern.tuple(row)), Limits { max_steps: 100_000 })
+  table_of(shape, rows.map(row => Pattern.tuple(row)), limits: Limits { max_steps: 100_000 })
 }
 
 test "a range that has all of its shape's numbers costs no more than a wildcard" {
@@ -244,7 +239,7 @@ test "a row with a number that's outside its shape doesn't add to the work" {
 
 test "nor does such a row part neighbouring cases that are all missing" {
   shape = Shape.variant(["a", "b", "c"].map(name => Case { name, fields: [:range(0, 9)] }))
-  expect examples(shape, [:case("b", [:number(50)])]) == ["a(0)"]
+  expect examples(table_of(shape, [:case("b", [:number(50)])])) == ["a(0)"]
 }
 
 test "an example doesn't pay for all the cases of a variant that it could have had" {
@@ -258,6 +253,7 @@ test "an example doesn't pay for all the cases of a variant that it could have h
 test "nor for the parts that only other cases have" {
   cases = List.filled_by(2_000, n => Case { name: "c{n}", fields: [:range(0, 9)] })
   patterns = cases.map(case => Pattern.case(case.name, [:range(0, 4)]))
-  found = examples(:variant(cases), patterns, Limits { max_steps: 1_000_000, max_examples: 2_000 })
+  limits = Limits { max_steps: 1_000_000, max_examples: 2_000 }
+  found = examples(table_of(:variant(cases), patterns, limits: limits))
   expect found == cases.map(case => "{case.name}(5)")
 }

@@ -3,15 +3,14 @@
 
 import patterns { Case, Limits, Pattern, Row, Shape, Table, analyse, analyse_asking_first }
 import random
+import ../tests/tables {
+  bare_list, columns, evens, in_choices, list_pattern, numbers, pairs_of, table_of,
+}
 
 data Unexpected { name: Text, found: Text }
 
 const too_much_work =
   "the analysis needs more than 100000000 steps: raise max_steps, or split the table"
-
-fn table_of(shape: Shape, written: [Pattern], definitions: Map<Text, Shape> = Map()) -> Table<()> {
-  analyse(shape, written.map(pattern => Row { pattern, outcome: () }), definitions)
-}
 
 fn measure<E: Shown>(name: Str, wanted: Str, build: fn() -> Table<()> fails E) {
   start = Clock.monotonic()
@@ -26,8 +25,6 @@ fn measure<E: Shown>(name: Str, wanted: Str, build: fn() -> Table<()> fails E) {
   Console.print("{name}: {(Clock.monotonic() - start).ms()} ms")
   if found != wanted { fail Unexpected { name, found } }
 }
-
-fn columns(count: Size, high: Int) -> Shape { :tuple(List.filled(count, Shape.range(0, high))) }
 
 // Each row limits `used` of the columns to a random range, and has `other` in the rest.
 fn random_rows(
@@ -85,7 +82,9 @@ fn accepted_tables() {
 
   measure("2,000 fields of 70,000 codes", "0 unreachable, 1 uncovered", () => {
     code = Shape.variant(List.filled_by(70_000, n => Case { name: "c{n}" }))
-    table_of(:tuple(List.filled(2_000, :named("code"))), [], Map.of_pairs([("code", code)]))
+    table_of(:tuple(List.filled(2_000, :named("code"))), [], definitions: Map.of_pairs([
+      ("code", code),
+    ]))
   })
 
   measure("every gap of 50,000 cases", "0 unreachable, 50000 uncovered", () => {
@@ -99,15 +98,9 @@ fn accepted_tables() {
   })
 
   measure("a list of 1,998 items", "0 unreachable, 10 uncovered", () => {
-    list = Shape.variant([Case { name: "nil" }, Case { name: "cons", fields: [:named("list")] }])
-    var long = Pattern.case("nil", [])
-    for _ in 0..1_998 { long = :case("cons", [long]) }
-    table_of(:named("list"), [long], Map.of_pairs([("list", list)]))
+    table_of(:named("list"), [list_pattern(1_999)], definitions: bare_list())
   })
 }
-
-fn one_of(numbers: [Int]) -> Pattern { :choice(numbers.map(number => Pattern.number(number))) }
-fn evens(count: Size) -> Pattern { one_of(List.filled_by(count, n => 2 * n)) }
 
 // Each row lists `count` different numbers in each column, whose numbers are below `size`.
 fn listing_rows(rows: Size, lists: [(Size, Size)]) -> List<Pattern> {
@@ -115,14 +108,8 @@ fn listing_rows(rows: Size, lists: [(Size, Size)]) -> List<Pattern> {
   List.filled_by(rows, _ => Pattern.tuple(lists.map(((count, size)) => {
     var all = List.filled_by(size, n => Int(n))
     rng.shuffle(edit all)
-    one_of(all[..count])
+    numbers(all[..count])
   })))
-}
-
-fn buried(pattern: Pattern) -> Pattern {
-  var outer = pattern
-  for _ in 0..1_998 { outer = :choice([outer]) }
-  outer
 }
 
 fn either_in_each(width: Size) -> Table<()> {
@@ -146,7 +133,7 @@ fn tables_with_choices() {
   )
 
   measure("50,000 alternatives", "0 unreachable, 10 uncovered, 1 unused", () => {
-    table_of(:range(0, 99_999), [one_of(List.filled_by(50_000, n => 2 * n) + [500])])
+    table_of(:range(0, 99_999), [numbers(List.filled_by(50_000, n => 2 * n) + [500])])
   })
 
   measure("500,000 alternatives", "0 unreachable, 10 uncovered", () => {
@@ -158,79 +145,60 @@ fn tables_with_choices() {
   })
 
   measure("1,999 columns of 3 alternatives", "0 unreachable, 10 uncovered", () => {
-    table_of(columns(1_999, 9), [:tuple(List.filled(1_999, one_of([1, 4, 7])))])
+    table_of(columns(1_999, 9), [:tuple(List.filled(1_999, numbers([1, 4, 7])))])
   })
 
   measure("100,000 choices", "0 unreachable, 1 uncovered, 99999 unused", () => {
-    table_of(:range(0, 1_000_000), List.filled_by(100_000, n => one_of([n, n + 1])))
+    table_of(:range(0, 1_000_000), List.filled_by(100_000, n => numbers([n, n + 1])))
   })
 
   measure("100,000 alternatives inside 1,998 choices", "0 unreachable, 10 uncovered", () => {
-    table_of(:range(0, 199_999), [buried(evens(100_000))])
+    table_of(:range(0, 199_999), [in_choices(evens(100_000), 1_998)])
   })
 
-  measure("40,000 unused ones there", "0 unreachable, 0 uncovered, 40000 unused", () => {
-    table_of(:range(0, 0), [buried(evens(40_001))])
+  measure("40,000 unused inside 1,998 choices", "0 unreachable, 0 uncovered, 40000 unused", () => {
+    table_of(:range(0, 0), [in_choices(evens(40_001), 1_998)])
   })
 
-  measure("100,000 unused ones there", too_much_work, () => {
-    table_of(:range(0, 0), [buried(evens(100_001))])
+  measure("100,000 unused inside 1,998 choices", too_much_work, () => {
+    table_of(:range(0, 0), [in_choices(evens(100_001), 1_998)])
   })
 
   measure("10 gaps of a wide table", "0 unreachable, 10 uncovered", () => gaps_below_512_tests(10))
-  measure("all 200,000 of them", too_much_work, () => gaps_below_512_tests(1_000_000))
+  measure("200,000 gaps of a wide table", too_much_work, () => gaps_below_512_tests(1_000_000))
   measure("16 choices of tuples", "0 unreachable, 10 uncovered", () => either_in_each(16))
   measure("100 choices of tuples", too_much_work, () => either_in_each(100))
-}
-
-fn asking_first(
-  shape: Shape,
-  written: [Pattern],
-  path: [Int],
-  definitions: Map<Text, Shape> = Map(),
-) -> Table<()> {
-  analyse_asking_first(
-    shape,
-    written.map(pattern => Row { pattern, outcome: () }),
-    path,
-    definitions,
-  )
 }
 
 // Names a part this far along a chain, each of whose links can be any of 50,000 cases.
 fn along_a_chain(links: Size) -> Table<()> {
   cases = List.filled_by(50_000, n => Case { name: "c{n}", fields: [:named("chain")] })
   chain = Shape.variant(cases + [Case { name: "end" }])
-  asking_first(
-    :named("chain"),
-    [:wildcard],
-    List.filled(links, 0),
-    Map.of_pairs([("chain", chain)]),
-  )
+  table_of(:named("chain"), [:wildcard], List.filled(links, 0), Map.of_pairs([("chain", chain)]))
 }
 
 fn tables_with_a_named_part() {
   measure("the last of 30 choices first", "0 unreachable, 10 uncovered, 1 unused", () => {
-    first = List.filled(30, one_of([1, 4, 7]))
-    asking_first(columns(30, 9), [:tuple(first), :tuple([one_of([1, 2])] + first[1..])], [29])
+    first = List.filled(30, numbers([1, 4, 7]))
+    table_of(columns(30, 9), [:tuple(first), :tuple([numbers([1, 2])] + first[1..])], [29])
   })
 
   measure("the last of 1,999 first", "0 unreachable, 10 uncovered", () => {
-    asking_first(columns(1_999, 9), [:tuple(List.filled(1_999, one_of([1, 4, 7])))], [1_998])
+    table_of(columns(1_999, 9), [:tuple(List.filled(1_999, numbers([1, 4, 7])))], [1_998])
   })
 
   measure("64,000 cells by their last column", "1 unreachable, 0 uncovered", () => {
-    asking_first(columns(3, 39), List.filled_by(64_000, grid_cell) + [:wildcard], [2])
+    table_of(columns(3, 39), List.filled_by(64_000, grid_cell) + [:wildcard], [2])
   })
 
   measure("a field of 50,000 cases first", "0 unreachable, 10 uncovered", () => {
     cases = List.filled_by(50_000, n => Case { name: "c{n}", fields: [:range(0, 9), :range(0, 9)] })
     written = cases.map(case => Pattern.case(case.name, [:range(0, 4), :range(0, 4)]))
-    asking_first(:variant(cases), written, [1])
+    table_of(:variant(cases), written, [1])
   })
 
   measure("a path through 1,999 links", "0 unreachable, 0 uncovered", () => along_a_chain(1_999))
-  measure("a path through a million", too_much_work, () => along_a_chain(1_000_000))
+  measure("a path through a million links", too_much_work, () => along_a_chain(1_000_000))
 }
 
 fn cases_of(count: Size, fields: [Shape]) -> List<Case> {
@@ -278,20 +246,15 @@ fn refused_tables() {
   })
 
   measure("an example with 2^100 pieces", too_much_work, () => {
-    var doubling: Map<Text, Shape> = Map.of_pairs([("100", Shape.range(0, 1))])
-    for n in 0..100 {
-      doubling["{n}"] = :tuple([:named("{n + 1}"), :named("{n + 1}")])
-    }
-
-    table_of(:named("0"), [], doubling)
+    table_of(:named("0"), [], definitions: pairs_of(:range(0, 1), 100))
   })
 }
 
 // Every number of the largest tree, and the longest way through a tree, lead to the right row.
 fn selected_rows() {
-  numbers = table_of(:range(0, 1_000_000), List.filled_by(100_000, n => Pattern.number(7 * n)))
+  sevens = table_of(:range(0, 1_000_000), List.filled_by(100_000, n => Pattern.number(7 * n)))
   for number in 0..=1_000_000 {
-    row = numbers.select_row(_ => :number(number))
+    row = sevens.select_row(_ => :number(number))
     if row != if number % 7 == 0 and number < 700_000 { Size.of(number / 7) } else { none } {
       fail Unexpected { name: "the row for {number}", found: "{row else -1}" }
     }
@@ -312,7 +275,7 @@ fn printed_example() {
     definitions["{n}"] = :tuple(List.filled(if n < 1_978 { 1 } else { 2 }, :named("{n + 1}")))
   }
 
-  size = "{table_of(:named("0"), [], definitions).uncovered[0]}".size
+  size = "{table_of(:named("0"), [], definitions: definitions).uncovered[0]}".size
   if size != 4_096 * 20_000 + 4_095 * 4 + 1_978 * 2 {
     fail Unexpected { name: "a deep example with long names", found: "{size} bytes" }
   }

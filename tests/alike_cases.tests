@@ -1,24 +1,8 @@
 // Worked examples of variants whose cases have the same part.
 
-import patterns { Case, Pattern, Row, Shape, Table, Value, analyse, analyse_asking_first }
-import ./model { read_at }
-
-fn table_of(shape: Shape, written: [Pattern], first: List<Int>? = none) -> Table<()> {
-  rows = written.map(pattern => Row { pattern, outcome: () })
-  path = first else return analyse(shape, rows)
-  analyse_asking_first(shape, rows, path)
-}
-
-// Returns the row that the value selects, and the paths that were asked about.
-fn run(table: Table<()>, value: Value) -> (Size?, List<List<Int>>) {
-  var asked = List<List<Int>>()
-  row = table.select_row(path => {
-    asked.push(path)
-    read_at(value, path)
-  })
-
-  (row, asked)
-}
+import patterns { Case, Pattern, Shape, Value }
+import ./answers { run }
+import ./tables { table_of }
 
 fn age() -> Shape { :range(0, 120) }
 

@@ -4,33 +4,10 @@ import patterns {
   BadPath, BadPattern, BadShape, Case, ExampleTooDeep, Limits, Pattern, PatternTooDeep, Row, Shape,
   Table, TooManyTests, TooMuchWork, Unused, Value, analyse, analyse_asking_first,
 }
-import ./model { read_at }
+import ./answers { run }
+import ./tables { cases, columns, numbers, pair, rows_of, table_of, variant_of }
 
-fn rows_of(written: [Pattern]) -> List<Row<()>> {
-  written.map(pattern => Row { pattern, outcome: () })
-}
-
-fn table_of(shape: Shape, written: [Pattern], path: [Int]) -> Table<()> {
-  analyse_asking_first(shape, rows_of(written), path)
-}
-
-fn variant_of(names: [Str]) -> Shape { :variant(names.map(name => Case { name })) }
-fn bits(count: Size) -> Shape { :tuple(List.filled(count, Shape.range(0, 1))) }
-fn cases(names: [Str]) -> Pattern { :choice(names.map(name => Pattern.case(name, []))) }
-fn numbers(all: [Int]) -> Pattern { :choice(all.map(number => Pattern.number(number))) }
-fn pair(first: Pattern, second: Pattern) -> Pattern { :tuple([first, second]) }
 fn tuple_of(all: [Int]) -> Value { :tuple(all.map(number => Value.number(number))) }
-
-// Returns the row that the value selects, and the paths that were asked about.
-fn run(table: Table<()>, value: Value) -> (Size?, List<List<Int>>) {
-  var asked = List<List<Int>>()
-  row = table.select_row(path => {
-    asked.push(path)
-    read_at(value, path)
-  })
-
-  (row, asked)
-}
 
 fn application() -> Shape { :tuple([:range(300, 850), variant_of(["term", "whole"])]) }
 fn credit_rules() -> List<Pattern> { [pair(:range(300, 579), :case("whole", [])), :wildcard] }
@@ -53,21 +30,24 @@ test "with no part named, it's still asked for" {
 }
 
 test "the other parts follow in their usual order" {
-  table = table_of(bits(3), [:tuple(List.filled(3, Pattern.number(1)))], [2])
+  table = table_of(columns(3, 1), [:tuple(List.filled(3, Pattern.number(1)))], [2])
   expect run(table, tuple_of([1, 1, 1])) == (0, [[2], [0], [1]])
   expect run(table, tuple_of([1, 1, 0])) == (none, [[2]])
 }
 
 test "the part comes first even if the first row doesn't look at it" {
-  table = table_of(bits(2), [pair(:number(0), :wildcard), pair(:wildcard, :number(0))], [1])
+  table = table_of(columns(2, 1), [pair(:number(0), :wildcard), pair(:wildcard, :number(0))], [1])
   expect table.node(table.root()) is :test([1], _)
   expect run(table, tuple_of([0, 1])) == (0, [[1], [0]])
   expect table.uncovered == [tuple_of([1, 1])]
 }
 
 test "its test is left out if the branches are all the same" {
-  table =
-    table_of(bits(2), [pair(:number(0), :wildcard), pair(:number(0), :number(1)), :wildcard], [1])
+  table = table_of(
+    columns(2, 1),
+    [pair(:number(0), :wildcard), pair(:number(0), :number(1)), :wildcard],
+    [1],
+  )
   expect table.unreachable == [1]
   expect table.node(table.root()) is :test([0], _) and table.node_count() == 3
   expect run(table, tuple_of([each(0, 1), each(0, 1)])).1 == [[0]]

@@ -3,40 +3,22 @@
 import patterns {
   BadPattern, Case, Limits, Node, Pattern, PatternTooDeep, Row, Shape, Table, Value, analyse,
 }
-import ./model { read_at }
+import ./answers { examples, nodes_of, run }
+import ./tables { cases, cons, in_choices, nil, numbers, pair, table_of, variant_of }
 
-fn table_of(shape: Shape, written: [Pattern], limits: Limits = Limits {}) -> Table<()> {
+fn digit_list() -> Map<Text, Shape> {
   list = Shape.variant([
     Case { name: "nil" },
     Case { name: "cons", fields: [:range(0, 9), :named("list")] },
   ])
 
-  rows = written.map(pattern => Row { pattern, outcome: () })
-  analyse(shape, rows, Map.of_pairs([("list", list)]), limits)
+  Map.of_pairs([("list", list)])
 }
 
-fn variant_of(names: [Str]) -> Shape { :variant(names.map(name => Case { name })) }
-fn cases(names: [Str]) -> Pattern { :choice(names.map(name => Pattern.case(name, []))) }
-fn numbers(all: [Int]) -> Pattern { :choice(all.map(number => Pattern.number(number))) }
-fn pair(first: Pattern, second: Pattern) -> Pattern { :tuple([first, second]) }
-fn nil() -> Pattern { :case("nil", []) }
-fn cons(head: Pattern, tail: Pattern) -> Pattern { :case("cons", [head, tail]) }
 fn two_bits() -> Shape { :tuple([:range(0, 1), :range(0, 1)]) }
-fn examples(table: Table<()>) -> List<Text> { table.uncovered.map(value => "{value}") }
 
 fn unused(table: Table<()>) -> List<(Size, List<Int>)> {
   table.unused.map(it => (it.row, it.place))
-}
-
-// Returns the row that the value selects, and the paths that were asked about.
-fn run(table: Table<()>, value: Value) -> (Size?, List<List<Int>>) {
-  var asked = List<List<Int>>()
-  row = table.select_row(path => {
-    asked.push(path)
-    read_at(value, path)
-  })
-
-  (row, asked)
 }
 
 test "a choice of cases matches each of them" {
@@ -78,14 +60,15 @@ test "a choice of tuples asks about each field once" {
 }
 
 test "choices can be nested in a recursive shape" {
-  table = table_of(:named("list"), [
+  written: List<Pattern> = [
     :choice([nil(), cons(:wildcard, nil())]),
     :choice([
       cons(numbers([0, 1]), :choice([nil(), cons(:wildcard, :wildcard)])),
       cons(numbers([1, 0]), :wildcard),
     ]),
-  ])
+  ]
 
+  table = table_of(:named("list"), written, definitions: digit_list())
   expect table.unreachable == [] and examples(table).has("cons(2, cons(0, nil))")
   expect unused(table) == [(1, [0, 1, 0]), (1, [1])]
   expect run(table, :case("nil", [])) == (0, [[]])
@@ -102,14 +85,14 @@ test "choices in thirty fields aren't multiplied out" {
   first = List.filled(30, numbers([1, 4, 7]))
   second = [numbers([1, 2])] + first[1..]
   shape = Shape.tuple(List.filled(30, Shape.range(0, 9)))
-  table = table_of(shape, [:tuple(first), :tuple(second)], Limits { max_steps: 100_000 })
+  table = table_of(shape, [:tuple(first), :tuple(second)], limits: Limits { max_steps: 100_000 })
   expect table.unreachable == [] and unused(table) == [(1, [0, 0])]
   expect run(table, :tuple([Value.number(2)] + List.filled(29, Value.number(7)))).0 == 1
 }
 
 test "a choice can have 50,000 alternatives" {
-  evens = numbers(List.filled_by(50_000, n => 2 * n) + [500])
-  table = table_of(:range(0, 99_999), [evens], Limits { max_steps: 10_000_000 })
+  row = numbers(List.filled_by(50_000, n => 2 * n) + [500])
+  table = table_of(:range(0, 99_999), [row], limits: Limits { max_steps: 10_000_000 })
   expect run(table, :number(99_998)).0 == 0
   expect unused(table) == [(0, [50_000])]
   expect table.uncovered.size == 10
@@ -137,9 +120,7 @@ test "a choice needs an alternative" {
 }
 
 test "each choice is a level of depth" {
-  var pattern = Pattern.wildcard
-  for _ in 0..3_000 { pattern = :choice([pattern]) }
-  expect table_of(two_bits(), [pattern]) fails PatternTooDeep { row: 0 }
+  expect table_of(two_bits(), [in_choices(:wildcard, 3_000)]) fails PatternTooDeep { row: 0 }
 }
 
 fn optional(high: Int, others: [Case] = []) -> Shape {
@@ -148,13 +129,12 @@ fn optional(high: Int, others: [Case] = []) -> Shape {
 
 fn any_some() -> Pattern { :case("some", [:wildcard]) }
 fn none_or_some() -> Pattern { :choice([:case("none", []), any_some()]) }
-fn nodes(table: Table<()>) -> List<Node> { List.filled_by(table.node_count(), n => table.node(n)) }
 
 test "a choice of every case, with wildcards for its fields, counts as a wildcard" {
   shape = Shape.tuple([optional(9), :range(0, 1)])
   second = pair(:case("none", []), :wildcard)
   table = table_of(shape, [pair(none_or_some(), :number(0)), second])
-  expect nodes(table) == nodes(table_of(shape, [pair(:wildcard, :number(0)), second]))
+  expect nodes_of(table) == nodes_of(table_of(shape, [pair(:wildcard, :number(0)), second]))
   expect run(table, :tuple([:case("none", []), :number(0)])) == (0, [[1]])
   expect table.unused == [] and examples(table) == ["(some(0), 1)"]
 }
@@ -163,7 +143,7 @@ test "choices of such cases in thirty fields aren't multiplied out" {
   first = List.filled(30, none_or_some())
   second = [Pattern.choice([any_some(), :case("other", [])])] + first[1..]
   shape = Shape.tuple(List.filled(30, optional(120, [Case { name: "other" }])))
-  table = table_of(shape, [:tuple(first), :tuple(second)], Limits { max_steps: 100_000 })
+  table = table_of(shape, [:tuple(first), :tuple(second)], limits: Limits { max_steps: 100_000 })
   expect table.unreachable == [] and unused(table) == [(1, [0, 0])]
   sevens = List.filled(29, Value.case("some", [:number(7)]))
   expect run(table, :tuple([Value.case("other", [])] + sevens)).0 == 1

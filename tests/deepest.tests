@@ -5,14 +5,7 @@ import patterns {
   Case, ExampleTooDeep, Pattern, PatternTooDeep, Row, Shape, Table, TooManyTests, analyse,
   analyse_asking_first,
 }
-
-fn table_of(shape: Shape, written: [Pattern], first: List<Int>? = none) -> Table<()> {
-  list = Shape.variant([Case { name: "nil" }, Case { name: "cons", fields: [:named("list")] }])
-  rows = written.map(pattern => Row { pattern, outcome: () })
-  definitions: Map<Text, Shape> = Map.of_pairs([("list", list)])
-  path = first else return analyse(shape, rows, definitions)
-  analyse_asking_first(shape, rows, path, definitions)
-}
+import ./tables { bare_list, in_choices, list_pattern, table_of }
 
 fn nested_shape(levels: Size) -> Shape {
   var shape = Shape.range(0, 1)
@@ -26,10 +19,8 @@ fn nested_pattern(levels: Size) -> Pattern {
   pattern
 }
 
-fn list_pattern(levels: Size) -> Pattern {
-  var pattern = Pattern.case("nil", [])
-  for _ in 1..levels { pattern = :case("cons", [pattern]) }
-  pattern
+fn list_table(levels: Size, first: List<Int>? = none) -> Table<()> {
+  table_of(:named("list"), [list_pattern(levels), :wildcard], first, bare_list())
 }
 
 test "an example can be 2,000 levels deep" {
@@ -46,14 +37,8 @@ test "so can a pattern" {
 }
 
 test "a list can need 1,999 tests" {
-  expect table_of(:named("list"), [list_pattern(1_999), :wildcard]).node_count() == 2_001
-  expect table_of(:named("list"), [list_pattern(2_000), :wildcard]) fails TooManyTests {}
-}
-
-fn nested_choices(innermost: Pattern, count: Size) -> Pattern {
-  var pattern = innermost
-  for _ in 0..count { pattern = :choice([pattern]) }
-  pattern
+  expect list_table(1_999).node_count() == 2_001
+  expect list_table(2_000) fails TooManyTests {}
 }
 
 test "choices can be nested as deeply, whether or not they're flat" {
@@ -61,9 +46,9 @@ test "choices can be nested as deeply, whether or not they're flat" {
     each((nested_shape(1), nested_pattern(1), 1_998), (nested_shape(2), nested_pattern(2), 1_997))
 
   twice = Pattern.choice([zero, zero])
-  table = table_of(shape, [nested_choices(twice, count)])
+  table = table_of(shape, [in_choices(twice, count)])
   expect table.unused.map(it => it.place) == [List.filled(count, 0) + [1]]
-  expect table_of(shape, [nested_choices(twice, count + 1)]) fails PatternTooDeep { row: 0 }
+  expect table_of(shape, [in_choices(twice, count + 1)]) fails PatternTooDeep { row: 0 }
 }
 
 test "an unused alternative can be found below 1,999 tests" {
@@ -74,8 +59,8 @@ test "an unused alternative can be found below 1,999 tests" {
 
 test "naming a part doesn't use up a test, however deep it is" {
   path = List.filled(each(0, 1_998, 1_999, 100_000), 0)
-  expect table_of(:named("list"), [list_pattern(1_999), :wildcard], path).node_count() == 2_001
-  expect table_of(:named("list"), [list_pattern(2_000), :wildcard], path) fails TooManyTests {}
+  expect list_table(1_999, path).node_count() == 2_001
+  expect list_table(2_000, path) fails TooManyTests {}
 }
 
 test "nor do the tuples around it" {

@@ -4,6 +4,7 @@
 import patterns { Case, Limits, Pattern, Row, Shape, analyse, analyse_asking_first }
 import random
 import tasks
+import ./tables { bare_list, evens, flag, in_choices, list_pattern, pairs_of, table_of }
 
 const bytes_per_step = 40
 
@@ -21,12 +22,7 @@ fn is_accepted(
   tasks.isolated(
     limits: tasks.Limits { memory: limits.max_steps * bytes_per_step + bytes_for_input },
     () => {
-      rows = written.map(pattern => Row { pattern, outcome: () })
-      _ = (if first is some(path) {
-        analyse_asking_first(shape, rows, path, definitions, limits)
-      } else {
-        analyse(shape, rows, definitions, limits)
-      }) catch patterns.TooMuchWork(_) {
+      _ = table_of(shape, written, first, definitions, limits) catch patterns.TooMuchWork(_) {
         return false
       }
 
@@ -36,16 +32,6 @@ fn is_accepted(
 }
 
 fn long_name() -> Text { "x".repeat(20_000) }
-
-// The shape named "0" is a pair of pairs, and so on for this many levels.
-fn pairs_of(leaf: Shape, levels: Size) -> Map<Text, Shape> {
-  var definitions = Map.of_pairs([("{levels}", leaf)])
-  for n in 0..levels {
-    definitions["{n}"] = :tuple([:named("{n + 1}"), :named("{n + 1}")])
-  }
-
-  definitions
-}
 
 test "an example pays for each copy of a case's name" {
   leaf = Shape.variant([Case { name: long_name() }])
@@ -75,22 +61,14 @@ test "many gaps don't each hold the positions that other cases have" {
   expect is_accepted(shape, wide + evens)
 }
 
-fn evens(count: Size) -> Pattern { :choice(List.filled_by(count, n => Pattern.number(2 * n))) }
-
-fn buried(pattern: Pattern) -> Pattern {
-  var outer = pattern
-  for _ in 0..1_900 { outer = :choice([outer]) }
-  outer
-}
-
 test "two large choices in a row aren't multiplied together" {
   shape = Shape.tuple([:range(0, 5_999), :range(0, 3_000)])
   expect is_accepted(shape, [:tuple([evens(2_000), evens(2_000)]), :wildcard])
 }
 
 test "an alternative only pays for its place if it's listed" {
-  expect is_accepted(:range(0, 9_999), [buried(evens(5_000)), :wildcard])
-  expect not is_accepted(:range(0, 0), [buried(evens(5_000)), :wildcard])
+  expect is_accepted(:range(0, 9_999), [in_choices(evens(5_000), 1_900), :wildcard])
+  expect not is_accepted(:range(0, 0), [in_choices(evens(5_000), 1_900), :wildcard])
 }
 
 test "choices that are multiplied out are paid for" {
@@ -115,12 +93,9 @@ test "so is each alternative" {
 }
 
 test "the cases on the way to a named part are paid for" {
-  list = Shape.variant([Case { name: "nil" }, Case { name: "cons", fields: [:named("list")] }])
   (depth, fits) = each((300, true), (950, false), (1_350, false))
-  var long = Pattern.case("nil", [])
-  for _ in 0..depth { long = :case("cons", [long]) }
   path = List.filled(depth, 0)
-  expect is_accepted(:named("list"), [long, :wildcard], Map.of_pairs([("list", list)]), path)
+  expect is_accepted(:named("list"), [list_pattern(depth + 1), :wildcard], bare_list(), path)
     == fits
 }
 
@@ -137,11 +112,10 @@ test "many gaps that each lie below many tests are paid for" {
 
 // Draws a table with thousands of gaps below this many tests. Its steps often run out among those.
 fn is_accepted_with_gaps(width: Size, max_examples: Size, edit rng: random.Rng) -> Bool {
-  flag = Shape.variant([Case { name: "no" }, Case { name: "yes" }])
   columns: List<(Shape, Pattern)> = [
     (:range(0, 1), :number(0)),
-    (flag, :case("yes", [])),
-    (:tuple([flag]), :tuple([:case("no", [])])),
+    (flag(), :case("yes", [])),
+    (:tuple([flag()]), :tuple([:case("no", [])])),
   ]
 
   gaps = 10_000 + rng.below(10_000)

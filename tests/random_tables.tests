@@ -5,6 +5,7 @@ import patterns {
   analyse_asking_first,
 }
 import random
+import ./answers { nodes_of }
 import ./draw { Draw, names }
 import ./model {
   World, first_matching, read_at, readable_paths, taken_places, unused_places, without,
@@ -122,7 +123,7 @@ fn check_table(
   max_examples: Int,
   edit draw: Draw,
 ) -> Table<Pattern> {
-  table = analyse(shape, rows_of(written), world.definitions, Limits { max_examples })
+  table = analyse(shape, with_outcomes(written), world.definitions, Limits { max_examples })
   values = world.values(shape, pattern_depth)
   check_answers(world, shape, table, written, values, max_examples)
   if not table.unused.is_empty() { check_deletion(world, shape, table, written, values) }
@@ -130,7 +131,8 @@ fn check_table(
   table
 }
 
-fn rows_of(written: [Pattern]) -> List<Row<Pattern>> {
+// Each row's outcome is its own pattern.
+fn with_outcomes(written: [Pattern]) -> List<Row<Pattern>> {
   written.map(pattern => Row { pattern, outcome: pattern })
 }
 
@@ -154,7 +156,7 @@ fn check_naming(
     limits = Limits { max_examples }
     table = analyse_asking_first(
       shape,
-      rows_of(written),
+      with_outcomes(written),
       path,
       world.definitions,
       limits,
@@ -216,7 +218,7 @@ fn check_answers(
 
 // No two nodes read the same, each is part of the tree, and neighbouring branches lead apart.
 fn check_nodes(table: Table<Pattern>) {
-  nodes = List.filled_by(table.node_count(), number => table.node(number))
+  nodes = nodes_of(table)
   expect Set.of(nodes).size == nodes.size
 
   var led_to = Set.of([table.root()])
@@ -366,7 +368,7 @@ test "after the named part, the tests are those of a table where that part is kn
   var draw = Draw { rng: random.new(seed), has_choices: each(false, true) }
   world = World { definitions: Map() }
   var columns = List.filled(4, Shape.range(0, 2))
-  rows = rows_of(List.filled_by(draw.below(8), _ => draw.pattern(world, :tuple(columns), 2)))
+  rows = with_outcomes(List.filled_by(draw.below(8), _ => draw.pattern(world, :tuple(columns), 2)))
   first = draw.below(4)
   table = analyse_asking_first(:tuple(columns), rows, [first])
   for number in 0..=2 {
@@ -385,7 +387,7 @@ test "so they are when the part is in every case of a variant" (seed: u64) {
   world = World { definitions: Map() }
   var fields = List.filled(3, Shape.range(0, 2))
   shape = in_three_cases(fields)
-  rows = rows_of(List.filled_by(draw.below(8), _ => draw.alike_alternatives(world, shape, 2)))
+  rows = with_outcomes(List.filled_by(draw.below(8), _ => draw.alike_alternatives(world, shape, 2)))
   first = draw.below(3)
   table = analyse_asking_first(shape, rows, [first])
   for number in 0..=2 {

@@ -4,6 +4,7 @@
 
 import patterns { Case, Limits, Node, Pattern, Row, Shape, Table, analyse, analyse_asking_first }
 import random
+import ./answers { nodes_of }
 import ./draw { Draw, names }
 import ./model { World, matches, readable_paths }
 
@@ -148,7 +149,7 @@ fn nodes_for_choices(cases: [Case], seed: u64) -> List<Node> {
     max_steps: 1_000_000,
   })
 
-  List.filled_by(table.node_count(), number => table.node(number))
+  nodes_of(table)
 }
 
 test "a case whose fields are all wildcards is tested as if it had none" (seed: u64) {

@@ -1,19 +1,12 @@
 // What a user is told of a table that's too deep.
 
-import patterns { Pattern, Row, Shape, analyse }
+import patterns { Pattern, Shape }
+import ./tables { in_choices, table_of }
 
 fn verdict(shape: Shape, written: [Pattern]) -> Text {
-  table = analyse(shape, written.map(pattern => Row { pattern, outcome: () })) catch problem {
-    return "{problem}"
-  }
+  table = table_of(shape, written) catch problem { return "{problem}" }
 
   "unreachable: {table.unreachable}"
-}
-
-fn in_choices(innermost: Pattern, count: Size) -> Pattern {
-  var pattern = innermost
-  for _ in 0..count { pattern = :choice([pattern]) }
-  pattern
 }
 
 test "a pattern that's too deep is refused with its row and the limit" {
