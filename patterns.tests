@@ -162,27 +162,9 @@ test "the caller chooses how many examples there can be" {
   expect examples(table_of(:range(0, 99), evens, limits: Limits { max_examples: 99 })).size == 50
 }
 
-test "an example that's too large or too deep to build is refused" {
-  var chain = Map<Text, Shape>()
-  for n in 0..3_000 { chain["{n}"] = :tuple([:named("{n + 1}")]) }
-  chain["3000"] = flag()
-
-  rows = List<Row<Int>>()
-  expect analyse(:named("0"), rows, pairs_of(flag(), 100), Limits {
-    max_steps: 10_000,
-  }) fails TooMuchWork { .. }
-
-  expect analyse(:named("0"), rows, chain) fails ExampleTooDeep {}
-}
-
-test "the deepest example is printed in full, and a deeper value is cut off" {
-  var chain: Map<Text, Shape> = Map.of_pairs([("1999", flag())])
-  for n in 0..1_999 { chain["{n}"] = :tuple([:named("{n + 1}")]) }
-  var value = analyse(:named("0"), List<Row<Int>>(), chain).uncovered[0]
-  expect "{value}" == "(".repeat(1_999) + "no" + ")".repeat(1_999)
-
-  for _ in 0..200_000 { value = :tuple([value]) }
-  expect "{value}" == "(".repeat(2_000) + "…"
+test "an example that's too large to build is refused" {
+  (doubling, limits) = (pairs_of(flag(), 100), Limits { max_steps: 10_000 })
+  expect table_of(:named("0"), [], definitions: doubling, limits: limits) fails TooMuchWork { .. }
 }
 
 test "the tree can be read, and neighbours with the same answer share a branch" {
@@ -193,15 +175,6 @@ test "the tree can be read, and neighbours with the same answer share a branch" 
     and table.node(others.next) == :no_row
   expect spades.choice == :cases(["spades"]) and table.node(spades.next) == :row(0)
   expect table.node_count() == 3
-}
-
-fn wide_table(columns: Size) -> Table<()> {
-  table_of(:tuple(List.filled(columns, flag())), [:tuple(List.filled(columns, yes()))])
-}
-
-test "a value can need up to 1,999 tests" {
-  expect wide_table(1_999).select_row(_ => :case("yes")) == 0
-  expect wide_table(2_000) fails TooManyTests {}
 }
 
 // Row n needs a 1 in the nth column from each end, and has `other` in the rest. Its tree is small

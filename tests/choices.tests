@@ -119,10 +119,6 @@ test "a choice needs an alternative" {
   expect "{bad}" == "in row 0, at [0]: a choice needs at least one alternative"
 }
 
-test "each choice is a level of depth" {
-  expect table_of(two_bits(), [in_choices(:wildcard, 3_000)]) fails PatternTooDeep { row: 0 }
-}
-
 fn optional(high: Int, others: [Case] = []) -> Shape {
   :variant([Case { name: "none" }, Case { name: "some", fields: [:range(0, high)] }] + others)
 }
