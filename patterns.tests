@@ -195,7 +195,7 @@ test "a range that has all of its shape's numbers costs no more than a wildcard"
   expect mirrored_table(mirrored_rows(other)).node_count() == 61
 }
 
-test "nor does a choice that has them all" {
+test "a choice that has all of its shape's numbers costs no more than a wildcard" {
   other = each(
     Pattern.choice([:number(2), :number(0), :number(1)]),
     Pattern.choice([:choice([:number(1), :number(7)]), :wildcard]),
@@ -210,7 +210,7 @@ test "a row with a number that's outside its shape doesn't add to the work" {
   expect table.unreachable == [0] and table.node_count() == 61
 }
 
-test "nor does such a row part neighbouring cases that are all missing" {
+test "a row that matches nothing doesn't part neighbouring cases that are all missing" {
   shape = Shape.variant(["a", "b", "c"].map(name => Case { name, fields: [:range(0, 9)] }))
   expect examples(table_of(shape, [:case("b", [:number(50)])])) == ["a(0)"]
 }
@@ -223,7 +223,7 @@ test "an example doesn't pay for all the cases of a variant that it could have h
   expect table.uncovered == [:tuple(List.filled(100, :case("c0", [])))]
 }
 
-test "nor for the parts that only other cases have" {
+test "an example doesn't pay for the parts that only other cases have" {
   cases = List.filled_by(2_000, n => Case { name: "c{n}", fields: [:range(0, 9)] })
   patterns = cases.map(case => Pattern.case(case.name, [:range(0, 4)]))
   limits = Limits { max_steps: 1_000_000, max_examples: 2_000 }

@@ -38,7 +38,7 @@ test "ten thousand different numbers don't take a pass each" {
   expect pieces_of(rules, 0, 9_999).size == 10_000
 }
 
-test "nor does a set of ten thousand" {
+test "a set of ten thousand numbers doesn't take a pass for each" {
   var budget = Budget.new(1_000_000)
   evens = NumberSet.of(List.filled_by(10_000, n => Range { low: 2 * n, high: 2 * n }))
   conditions = Frozen.of<List<Condition>>([Condition { position: 0, allowed: :set(0) }])
@@ -47,7 +47,7 @@ test "nor does a set of ten thousand" {
   expect pieces.map(piece => piece.rules.size) == List.filled_by(20_000, n => 1 - n % 2)
 }
 
-test "it stops when the budget runs out" {
+test "splitting stops when the budget runs out" {
   var budget = Budget.new(5)
   expect split(
     [rule(0, [(0, 4, 5)])],

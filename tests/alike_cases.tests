@@ -70,13 +70,13 @@ test "a named part that every value has comes ahead of its variant" {
   expect table.unreachable == [] and table.unused == [] and table.uncovered == []
 }
 
-test "it doesn't if it isn't named, or if its range differs" {
+test "a part stays behind its variant if it isn't named, or if its range differs" {
   expect run(table_of(rating(age(), age()), minors_then_poor()), good(10)) == (0, [[], [0]])
   expect run(table_of(rating(age(), :range(0, 99)), minors_then_poor(), [0]), good(10))
     == (0, [[], [0]])
 }
 
-test "nor if it only differs in a case that no row looks inside" {
+test "a named part stays behind its variant if it differs in a case that no row looks inside" {
   fields: List<Shape> = [each(Shape.range(0, 99), Shape.tuple([]), product())]
   table = table_of(rating(age(), age(), [Case { name: "other", fields }]), minors_then_poor(), [0])
   expect run(table, good(10)) == (0, [[], [0]])
@@ -86,7 +86,7 @@ fn application(number: Int, rated: Str, wanted: Str) -> Value {
   :tuple([:number(number), :case(rated, [:case(wanted, [])])])
 }
 
-test "the part can be a variant, and the other tests follow in their usual order" {
+test "a common part can be a variant, and the other tests follow in their usual order" {
   whole = Pattern.case("whole", [])
   table = table_of(
     :tuple([:range(0, 1), rating(product(), product(List.filled(each(0, 1), void())))]),
@@ -99,7 +99,7 @@ test "the part can be a variant, and the other tests follow in their usual order
   expect run(table, application(1, "poor", "whole")) == (1, [[1, 0], [0], [1]])
 }
 
-test "an example keeps to the part's branch, even in a case that no row looks inside" {
+test "an example keeps to the common part's branch, even in a case that no row looks inside" {
   written: List<Pattern> = [:case("good", [:range(0, 17)]), :case("good", [:range(18, 120)])]
   expect table_of(rating(age(), age()), written, [0]).uncovered == [poor(0), poor(18)]
 }

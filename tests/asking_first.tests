@@ -25,24 +25,24 @@ fn unnamed() -> Table<()>
   analyse(application(), rows_of(credit_rules()))
 }
 
-test "with no part named, it's still asked for" {
+test "with no part named, the score is asked for even when the product settles it" {
   expect run(unnamed(), scoring_500("term")) == (1, [[0], [1]])
 }
 
-test "the other parts follow in their usual order" {
+test "the other parts follow the named one in their usual order" {
   table = table_of(columns(3, 1), [:tuple(List.filled(3, Pattern.number(1)))], [2])
   expect run(table, tuple_of([1, 1, 1])) == (0, [[2], [0], [1]])
   expect run(table, tuple_of([1, 1, 0])) == (none, [[2]])
 }
 
-test "the part comes first even if the first row doesn't look at it" {
+test "a named part comes first even if the first row doesn't look at it" {
   table = table_of(columns(2, 1), [pair(:number(0), :wildcard), pair(:wildcard, :number(0))], [1])
   expect table.node(table.root()) is :test([1], _)
   expect run(table, tuple_of([0, 1])) == (0, [[1], [0]])
   expect table.uncovered == [tuple_of([1, 1])]
 }
 
-test "its test is left out if the branches are all the same" {
+test "a named part's test is left out if the branches are all the same" {
   table = table_of(
     columns(2, 1),
     [pair(:number(0), :wildcard), pair(:number(0), :number(1)), :wildcard],
@@ -53,7 +53,7 @@ test "its test is left out if the branches are all the same" {
   expect run(table, tuple_of([each(0, 1), each(0, 1)])).1 == [[0]]
 }
 
-test "the part can be inside a tuple, and have choices" {
+test "a named part can be inside a tuple, and have choices" {
   shape = Shape.tuple([:range(0, 9), :tuple([:range(0, 9), variant_of(["a", "b", "c"])])])
   written =
     [cases(["a", "b"]), cases(["b", "c"])].map(it => pair(:range(0, 4), pair(:wildcard, it)))
@@ -85,7 +85,7 @@ test "an ill-formed shape or row is reported ahead of the path" {
   expect table_of(:range(1, 0), [], [2]) fails BadShape { .. }
 }
 
-test "choices in thirty fields still aren't multiplied out" {
+test "choices in thirty fields aren't multiplied out when a part is named" {
   first = List.filled(30, numbers([1, 4, 7]))
   rows = rows_of([:tuple(first), :tuple([numbers([1, 2])] + first[1..])])
   shape = Shape.tuple(List.filled(30, Shape.range(0, 9)))
@@ -124,7 +124,7 @@ test "a part that only some values have comes straight after its variant, in eac
   expect run(table, aged_30("never", [])) == (none, [[1], [0]])
 }
 
-test "its variant stays where it was if no row looks at the part" {
+test "a named part's variant stays where it was if no row looks at the part" {
   second = each(
     pair(:wildcard, :case("quit", [:wildcard])),
     pair(:wildcard, :case("quit", [:range(0, 100)])),

@@ -135,7 +135,7 @@ test "a choice of every case, with wildcards for its fields, counts as a wildcar
   expect table.unused == [] and examples(table) == ["(some(0), 1)"]
 }
 
-test "choices of such cases in thirty fields aren't multiplied out" {
+test "choices of cases with wildcards in thirty fields aren't multiplied out" {
   first = List.filled(30, none_or_some())
   second = [Pattern.choice([any_some(), :case("other", [])])] + first[1..]
   shape = Shape.tuple(List.filled(30, optional(120, [Case { name: "other" }])))

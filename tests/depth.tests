@@ -48,7 +48,7 @@ test "the deepest example is printed in full, and a deeper value is cut off" {
   expect "{value}" == "(".repeat(2_000) + "…"
 }
 
-test "so can a pattern" {
+test "a pattern can be 2,000 levels deep" {
   expect table_of(nested_shape(2_000), [nested_pattern(2_000), :wildcard]).node_count() == 3
   expect table_of(nested_shape(2_001), [nested_pattern(2_001), :wildcard]) fails PatternTooDeep {
     row: 0,
@@ -73,7 +73,7 @@ test "each choice is a level of depth" {
   expect table_of(columns(2, 1), [in_choices(:wildcard, 3_000)]) fails PatternTooDeep { row: 0 }
 }
 
-test "choices can be nested as deeply, whether or not they're flat" {
+test "choices can be nested 2,000 levels deep, whether or not they're flat" {
   (shape, zero, count) =
     each((nested_shape(1), nested_pattern(1), 1_998), (nested_shape(2), nested_pattern(2), 1_997))
 
@@ -95,7 +95,7 @@ test "naming a part doesn't use up a test, however deep it is" {
   expect list_table(2_000, path) fails TooManyTests {}
 }
 
-test "nor do the tuples around it" {
+test "the tuples around a named part don't use up any tests" {
   path = List.filled(1_999, 0)
   expect table_of(nested_shape(2_000), [nested_pattern(2_000), :wildcard], path).node_count() == 3
 }

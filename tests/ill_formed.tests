@@ -179,7 +179,7 @@ test "a table is refused exactly when it has a fault, and the fault is named" (s
   _ = check_table(seed, each(false, true))
 }
 
-test "so are 5,000 fixed ones, which include every kind of fault" {
+test "5,000 fixed tables, with every kind of fault, are refused exactly when they have one" {
   (has_choices, kinds_of_fault) = each((false, 10), (true, 11))
   var kinds = Map<Text, Int>()
   for seed in 0..5_000 { kinds.increment(check_table(u64(seed), has_choices)) }

@@ -81,7 +81,7 @@ test "choices that are multiplied out are paid for" {
   expect not is_accepted(shape, [:tuple(List.filled(count, either) + List.filled(500, last))])
 }
 
-test "so is each alternative" {
+test "each alternative of a choice is paid for" {
   (shape, alternative) = each(
     (Shape.range(0, 1), Pattern.number(0)),
     (Shape.range(0, 1), Pattern.choice([:number(0)])),

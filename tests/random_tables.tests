@@ -298,13 +298,17 @@ test "a random table is analysed as the model says" (seed: u64) {
   _ = check_small_table(seed, each(false, true))
 }
 
-test "so is one with any numbers and definitions" (seed: u64) {
+test "a random table with any numbers and definitions agrees with the model" (seed: u64) {
   _ = check_varied_table(seed, each(false, true))
 }
 
-test "so is one that's full of choices" (seed: u64) { _ = check_dense_table(seed) }
+test "a random table that's full of choices agrees with the model" (seed: u64) {
+  _ = check_dense_table(seed)
+}
 
-test "so is one whose cases are alike" (seed: u64) { _ = check_alike_table(seed) }
+test "a random table whose cases are alike agrees with the model" (seed: u64) {
+  _ = check_alike_table(seed)
+}
 
 // Counts the tables by whether they have unreachable rows, and whether they have gaps.
 fn kinds_of_result<E>(
@@ -320,27 +324,27 @@ fn kinds_of_result<E>(
   kinds
 }
 
-test "so are 3,000 fixed ones, which include every kind of result" {
+test "3,000 fixed tables agree with the model, and include every kind of result" {
   set_time_limit(120s)
   has_choices = each(false, true)
   kinds = kinds_of_result(3_000, seed => check_small_table(seed, has_choices))
   expect kinds.size == 4 and kinds.all((_, count) => count >= 50)
 }
 
-test "so are 1,000 fixed ones with any numbers and definitions" {
+test "1,000 fixed tables with any numbers and definitions agree with the model" {
   set_time_limit(120s)
   has_choices = each(false, true)
   kinds = kinds_of_result(1_000, seed => check_varied_table(seed, has_choices))
   expect kinds.size == 4 and kinds.all((_, count) => count >= 10)
 }
 
-test "so are 1,000 fixed ones whose cases are alike" {
+test "1,000 fixed tables whose cases are alike agree with the model" {
   set_time_limit(120s)
   kinds = kinds_of_result(1_000, check_alike_table)
   expect kinds.size == 4 and kinds.all((_, count) => count >= 10)
 }
 
-test "so are long tables, in which late rows are still selected" {
+test "long tables agree with the model, and their late rows are still selected" {
   set_time_limit(120s)
   var late_rows = 0
   for seed in 0..30 {
@@ -353,7 +357,7 @@ test "so are long tables, in which late rows are still selected" {
   expect late_rows >= 30
 }
 
-test "so are 500 fixed ones that are full of choices, with unused ones at every depth" {
+test "500 fixed tables with unused alternatives at every depth agree with the model" {
   set_time_limit(120s)
   var depths = Map<Int, Int>()
   for seed in 0..500 {
@@ -382,7 +386,7 @@ test "after the named part, the tests are those of a table where that part is kn
 
 fn in_three_cases(fields: [Shape]) -> Shape { :variant(names.map(name => Case { name, fields })) }
 
-test "so they are when the part is in every case of a variant" (seed: u64) {
+test "after a common part, the tests are those of a table where that part is known" (seed: u64) {
   var draw = Draw { rng: random.new(seed), has_choices: each(false, true) }
   world = World { definitions: Map() }
   var fields = List.filled(3, Shape.range(0, 2))

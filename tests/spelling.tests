@@ -73,7 +73,7 @@ test "a table has the same tree and examples as its plainest spelling" (seed: u6
   check_table(seed)
 }
 
-test "so do 1,000 fixed ones" {
+test "1,000 fixed tables have the same trees and examples as their plainest spellings" {
   set_time_limit(120s)
   for seed in 0..1_000 { check_table(u64(seed)) }
 }
