@@ -3,13 +3,7 @@
 # of all that it calls in the package, and can fail where the package's own proofs pass.
 # Run it from the project's top. It takes over a minute with an empty cache.
 set -e
-package=$PWD
-project=$(mktemp -d)
-trap 'rm -rf "$project"' EXIT
-cd "$project"
-stet new . tool empty
-stet add "$package" acme/patterns
-rm -f src/main.tests
+. test/new_importer.sh
 cat > src/main.stet <<'END'
 must not panic
 must terminate

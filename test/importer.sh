@@ -2,13 +2,7 @@
 # Releases a program that imports the package. That proves the package's preconditions and guards
 # again, for the importer's own types, and can fail where the package's own proofs pass.
 set -e
-package=$PWD
-project=$(mktemp -d)
-trap 'rm -rf "$project"' EXIT
-cd "$project"
-stet new . tool empty
-stet add "$package" acme/patterns
-rm -f src/main.tests
+. test/new_importer.sh
 cat > src/main.stet <<'END'
 import acme/patterns { Case, Row, Shape, analyse, analyse_asking_first }
 
