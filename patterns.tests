@@ -1,5 +1,5 @@
-import ./tests/answers { examples }
-import ./tests/tables { cons, flag, nil, pairs_of, table_of, variant_of }
+import ./tests/answers { examples, run, verdict }
+import ./tests/tables { columns, cons, flag, nil, pair, pairs_of, table_of, variant_of }
 
 fn no() -> Pattern { :case("no", []) }
 fn yes() -> Pattern { :case("yes", []) }
@@ -55,9 +55,37 @@ test "an ill-formed table is refused, even if the bad row is hidden" {
   expect table_of(:named("missing"), [], definitions: definitions()) fails BadShape { .. }
 }
 
+test "an ill-formed shape is refused with its fault, and where that is" {
+  expect verdict(:range(3, 1), []) == "in the table's shape, the range 3..=1 is backward"
+  expect verdict(variant_of(["a", "a"]), [])
+    == "in the table's shape, a variant has two cases named a"
+  expect verdict(:named("x"), [], Map.of_pairs([("x", Shape.tuple([:named("y")]))]))
+    == "in the definition of x, y isn't defined"
+  expect verdict(:named("x"), [], Map.of_pairs([("x", Shape.named("x"))]))
+    == "in the definition of x, x is only a name for itself"
+}
+
 test "an analysis stops at its limit" {
   limits = Limits { max_steps: 3 }
   expect table_of(flag(), [yes()], limits: limits) fails TooMuchWork { max_steps: 3 }
+}
+
+test "a lone wildcard needs no steps" {
+  expect table_of(:range(0, 9), [:wildcard], limits: Limits { max_steps: 0 }) succeeds
+}
+
+test "a table is accepted with just the steps that it needs, and refused with one fewer" {
+  needs: List<(Shape, List<Pattern>, Size)> = [
+    (:range(0, 9), [], 10),
+    (:range(0, 9), [:range(0, 4)], 20),
+    (columns(2, 9), [pair(:range(0, 4), :wildcard)], 41),
+  ]
+
+  for (shape, patterns, steps) in needs {
+    (enough, too_few) = (Limits { max_steps: steps }, Limits { max_steps: steps - 1 })
+    expect table_of(shape, patterns, limits: enough) succeeds
+    expect table_of(shape, patterns, limits: too_few) fails TooMuchWork { .. }
+  }
 }
 
 data Applicant { age: Int, smokes: Bool }
@@ -100,6 +128,20 @@ test "a reading that the shape doesn't allow is refused" {
     Case { name: "b" },
   ])
   expect table_of(result, [:case("a", [])]).select(_ => :case("error")) fails BadReading { .. }
+}
+
+fn complaint(table: Table<()>, value: Value) -> Text {
+  _ = run(table, value) catch BadReading(bad) { return "{bad}" }
+  panic("{value} was accepted")
+}
+
+test "only the parts that are asked about are checked against the shape" {
+  table = table_of(:tuple([:range(18, 65), :range(0, 1)]), [pair(:range(18, 65), :number(0))])
+  expect run(table, :tuple([:number(12), :number(0)])) == (0, [[1]])
+  expect complaint(table, :tuple([:number(30), :number(2)]))
+    == "at [1], the value has the number 2, which its shape doesn't allow"
+  expect complaint(table, :tuple([:number(30), :case("yes", [])]))
+    == "at [1], the value has the case yes, which its shape doesn't allow"
 }
 
 data Offline {}
@@ -165,6 +207,17 @@ test "the caller chooses how many examples there can be" {
 test "an example that's too large to build is refused" {
   (doubling, limits) = (pairs_of(flag(), 100), Limits { max_steps: 10_000 })
   expect table_of(:named("0"), [], definitions: doubling, limits: limits) fails TooMuchWork { .. }
+}
+
+test "a large example only refuses the analysis if it's among those that are asked for" {
+  big = Case { name: "big", fields: List.filled(2_000, Shape.range(0, 9)) }
+  shape = Shape.variant([Case { name: "small" }, Case { name: "ok" }, big])
+  patterns: List<Pattern> = [:case("ok", [])]
+  one = Limits { max_steps: 10_000, max_examples: 1 }
+  two = Limits { ..one, max_examples: 2 }
+  expect examples(table_of(shape, patterns, limits: one)) == ["small"]
+  expect table_of(shape, patterns, limits: two) fails TooMuchWork { .. }
+  expect table_of(shape, patterns).uncovered.size == 2
 }
 
 test "the tree can be read, and neighbours with the same answer share a branch" {

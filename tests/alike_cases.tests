@@ -2,7 +2,7 @@
 
 import patterns { Case, Pattern, Shape, Value }
 import ./answers { run }
-import ./tables { table_of }
+import ./tables { table_of, variant_of }
 
 fn age() -> Shape { :range(0, 120) }
 
@@ -55,6 +55,18 @@ test "variants read the same whatever their fields, and their cases without valu
 test "parts with different ranges keep their own nodes" {
   table = table_of(rating(age(), :range(0, 99)), [minors(), :wildcard])
   expect table.node_count() == 5 and run(table, good(120)) == (1, [[], [0]])
+}
+
+test "the same cases in another order are a different list" {
+  table = table_of(
+    rating(product(), variant_of(["whole", "term"])),
+    [either(:case("whole", [])), :wildcard],
+    if each(false, true) { [0] } else { none },
+  )
+
+  expect table.node_count() == 5
+  expect run(table, :case("poor", [:case("whole", [])])) == (0, [[], [0]])
+  expect run(table, :case("good", [:case("term", [])])) == (1, [[], [0]])
 }
 
 test "cases that share a node each keep their example" {

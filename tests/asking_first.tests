@@ -134,3 +134,17 @@ test "a named part's variant stays where it was if no row looks at the part" {
   written = [pair(:range(0, 40), :wildcard), second, pair(:wildcard, :case("never", []))]
   expect run(table_of(applicant(), written, [1, 0]), aged_30("quit", [:number(7)])) == (0, [[0]])
 }
+
+test "a named part's variant is moved up even if only an unreachable row looks at the part" {
+  a_or_b = Shape.variant([Case { name: "a" }, Case { name: "b", fields: [:range(0, 1)] }])
+  shape = Shape.tuple([:range(0, 1), a_or_b])
+  (first, last) = (pair(:number(0), :wildcard), pair(:wildcard, :case("a", [])))
+  written = [first, pair(:number(0), :case("b", [:number(0)])), last]
+  (plain, named) = (table_of(shape, written), table_of(shape, written, [1, 0]))
+  expect plain.unreachable == [1] and named.unreachable == [1]
+
+  value = Value.tuple([:number(0), :case("a", [])])
+  expect run(plain, value) == (0, [[0]])
+  expect run(named, value) == (0, [[1], [0]])
+  expect run(table_of(shape, [first, last], [1, 0]), value) == (0, [[0]])
+}

@@ -5,6 +5,7 @@ import patterns {
   Case, ExampleTooDeep, Pattern, PatternTooDeep, Row, Shape, Table, TooManyTests, analyse,
   analyse_asking_first,
 }
+import ./answers { verdict }
 import ./tables { bare_list, columns, flag, in_choices, list_pattern, table_of }
 
 fn nested_shape(levels: Size) -> Shape {
@@ -115,12 +116,6 @@ test "a part that's common to all values comes ahead of 1,998 variants" {
   expect table.node_count() == 2_001
 }
 
-fn verdict(shape: Shape, written: [Pattern]) -> Text {
-  table = table_of(shape, written) catch problem { return "{problem}" }
-
-  "unreachable: {table.unreachable}"
-}
-
 test "a pattern that's too deep is refused with its row and the limit" {
   (deep, too_deep) = (in_choices(:number(1), 1_999), in_choices(:number(1), 2_000))
   expect verdict(:range(0, 9), [:number(0), deep, deep]) == "unreachable: [2]"
@@ -134,6 +129,11 @@ test "an example that's too deep is refused with the limit, and no row" {
   var shape = Shape.range(0, 9)
   for _ in 0..3_000 { shape = :tuple([shape]) }
   expect verdict(shape, []) == "an uncovered example is too deep: the limit is 2,000 levels"
+}
+
+test "a row that looks at 2,000 parts is refused with the limit" {
+  expect verdict(columns(2_000, 1), [:tuple(List.filled(2_000, :number(1)))])
+    == "the rows look at 2000 or more parts of one value"
 }
 
 test "the first fault as written is reported, within a row too" {
