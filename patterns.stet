@@ -26,12 +26,12 @@ import ./core/tree {
 }
 import ./core/watch { are_watched, is_watched, taken_ranges }
 import ./core/ways { Probe, Ways, rules_follow_ways, watches_follow_ways }
-import ./shapes/alike { is_same_question, read_alike, stand_ins }
+import ./shapes/alike { find_stand_ins, is_same_question, read_alike }
 import ./shapes/choices { Reduced, lists_the_unused }
 import ./shapes/common { is_common }
 import ./shapes/deletion { can_be_deleted }
 import ./shapes/example { Gap, steps_per_piece }
-import ./shapes/first { NamedPart, are_safe, check_path, leads_for }
+import ./shapes/named_part { NamedPart, are_safe, check_path, leads_for }
 import ./shapes/meaning {
   Definitions, is_first_misfit, is_readable, first_matching, first_matching_without, fits_shape,
   has_shape, is_outermost_unused, keeps_every_choice, matches, part_at, reading_at, reading_of,
@@ -69,7 +69,7 @@ pub type BadShape = schema.BadShape
 pub type ShapeFault = schema.ShapeFault
 pub type BadPattern = pattern.BadPattern
 pub type PatternFault = pattern.PatternFault
-pub type BadPath = first.BadPath
+pub type BadPath = named_part.BadPath
 pub type BadReading = reading.BadReading
 pub type TooMuchWork = budget.TooMuchWork
 pub type TooManyTests = solve.TooManyTests
@@ -247,22 +247,22 @@ fn table_for<Outcome: Owned>(
   shape: ProofOnly<Shape>,
   take schema: Schema,
   take rows: List<Row<Outcome>>,
-  first_part: NamedPart?,
+  named_part: NamedPart?,
   max_examples: ExampleCount,
   edit budget: Budget,
 ) -> Table<Outcome> fails TooMuchWork | TooManyTests | PatternTooDeep | ExampleTooDeep {
   spec written = (old rows).map(row => row.pattern)
   spec named = (old schema).source.definitions
   proved require is_schema_for(schema, shape, written)
-  proved require if first_part is some(part) and part.is_common { is_common(schema, part.path) }
+  proved require if named_part is some(part) and part.is_common { is_common(schema, part.path) }
   claim if succeeds { result.is_for(shape, old rows, named) }
 
   proof means_the_same(schema.source, shape)
-  common_path = if first_part is some(part) and part.is_common { some(part.path) } else { none }
+  common_path = if named_part is some(part) and part.is_common { some(part.path) } else { none }
   var translator = Translator { schema, positions: Positions.new(common_path) }
   var unused = List<Unused>()
   Solution { tree, unreachable, gaps } = if schema.has_values() {
-    (problem, watched) = problem_for(rows, first_part, edit translator, edit budget)
+    (problem, watched) = problem_for(rows, named_part, edit translator, edit budget)
     var solution = solve.solve(problem, max_examples, edit budget, steps_per_piece)
     proof solves_the_table(
       Region { schema, positions: translator.positions, ranges: problem.domains },
@@ -289,11 +289,11 @@ fn table_for<Outcome: Owned>(
     proof has_the_unused(reduced, translator, solution, taken, unused)
 
     // Each case has positions of its own, so subtrees that read the same may still be apart.
-    firsts = stand_ins(schema, translator.positions)
+    stand_ins = find_stand_ins(schema, translator.positions)
     spec unmerged = solution.tree
-    proof can_stand_in(reduced.whole, firsts)
-    solution.tree = merge(take solution.tree, firsts)
-    proof is_still_the_tree(solution.tree, unmerged, firsts, reduced.whole, written)
+    proof can_stand_in(reduced.whole, stand_ins)
+    solution.tree = merge(take solution.tree, stand_ins)
+    proof is_still_the_tree(solution.tree, unmerged, stand_ins, reduced.whole, written)
     solution
   } else {
     Solution.without_points(rows.size)
@@ -331,7 +331,7 @@ fn table_for<Outcome: Owned>(
 // Reduces rows that have been checked to numbers. It also returns the watches of each rule.
 fn problem_for<Outcome: Owned>(
   rows: [Row<Outcome>],
-  first_part: NamedPart?,
+  named_part: NamedPart?,
   edit translator: Translator,
   edit budget: Budget,
 ) -> (Problem, List<List<Size>>) fails TooMuchWork | PatternTooDeep {
@@ -384,7 +384,7 @@ fn problem_for<Outcome: Owned>(
   }
 
   domains = translator.positions.all.map(position => translator.schema.domain(position.shape))
-  leads: List<Rule> = if first_part is some(part) {
+  leads: List<Rule> = if named_part is some(part) {
     leads_for(translator, rules, part.path, edit budget)
   } else {
     []

@@ -67,29 +67,30 @@ spec fn leads_to(tree: Tree, node: Int, whole: Region, value: Value, row: Int?) 
     }
 }
 
-spec fn are_same_questions(firsts: [Size], whole: Region) -> Bool {
-  firsts.size == whole.ranges.size
-    and every id, first in firsts { is_same_question(whole.schema, whole.positions, id, first) }
+spec fn are_same_questions(stand_ins: [Size], whole: Region) -> Bool {
+  stand_ins.size == whole.ranges.size and every id, stand_in in stand_ins {
+    is_same_question(whole.schema, whole.positions, id, stand_in)
+  }
 }
 
-proof fn can_stand_in(whole: Region, firsts: [Size]) {
-  require whole.is_whole() and are_same_questions(firsts, whole)
-  claim are_stand_ins(firsts, whole.ranges)
+proof fn can_stand_in(whole: Region, stand_ins: [Size]) {
+  require whole.is_whole() and are_same_questions(stand_ins, whole)
+  claim are_stand_ins(stand_ins, whole.ranges)
 
-  prove every id, first in firsts { whole.ranges[first] == whole.ranges[id] } by {
-    read_alike(whole.schema, whole.positions.all[id].shape, whole.positions.all[first].shape)
+  prove every id, stand_in in stand_ins { whole.ranges[stand_in] == whole.ranges[id] } by {
+    read_alike(whole.schema, whole.positions.all[id].shape, whole.positions.all[stand_in].shape)
   }
 }
 
 proof fn is_still_the_tree(
   merged: Tree,
   tree: Tree,
-  firsts: [Size],
+  stand_ins: [Size],
   whole: Region,
   written: [Pattern],
 ) {
-  require whole.is_whole() and whole.ranges == tree.domains and are_same_questions(firsts, whole)
-  require is_tree_for(tree, whole, written) and is_merged(merged, tree, firsts)
+  require whole.is_whole() and whole.ranges == tree.domains and are_same_questions(stand_ins, whole)
+  require is_tree_for(tree, whole, written) and is_merged(merged, tree, stand_ins)
   claim is_tree_for(merged, whole, written)
 
   prove every value: Value {
@@ -97,7 +98,7 @@ proof fn is_still_the_tree(
       leads_to(merged, merged.root, whole, value, first_matching(written, value))
     }
   } by {
-    still_leads_to(merged, tree, firsts, whole, value, first_matching(written, value))
+    still_leads_to(merged, tree, stand_ins, whole, value, first_matching(written, value))
   }
 }
 
@@ -105,25 +106,27 @@ proof fn is_still_the_tree(
 proof fn still_leads_to(
   merged: Tree,
   tree: Tree,
-  firsts: [Size],
+  stand_ins: [Size],
   whole: Region,
   value: Value,
   row: Int?,
 ) {
   spec point = whole.point_for(value)
 
-  require whole.is_whole() and whole.ranges == tree.domains and are_same_questions(firsts, whole)
+  require whole.is_whole() and whole.ranges == tree.domains and are_same_questions(stand_ins, whole)
   require leads_to(tree, tree.root, whole, value, row)
-    and acts_as(merged.nodes, merged.root, tree, tree.root, point, firsts)
+    and acts_as(merged.nodes, merged.root, tree, tree.root, point, stand_ins)
 
   claim leads_to(merged, merged.root, whole, value, row)
 
-  can_stand_in(whole, firsts)
-  prove every id, first in firsts { whole.read(first, value) == whole.read(id, value) } by {
-    read_alike(whole.schema, whole.positions.all[id].shape, whole.positions.all[first].shape)
+  can_stand_in(whole, stand_ins)
+  prove every id, stand_in in stand_ins {
+    whole.read(stand_in, value) == whole.read(id, value)
+  } by {
+    read_alike(whole.schema, whole.positions.all[id].shape, whole.positions.all[stand_in].shape)
   }
 
-  prove can_merge(tree, tree.root, point, firsts)
+  prove can_merge(tree, tree.root, point, stand_ins)
 }
 
 spec fn is_chosen(row: Int?, source: Source, written: [Pattern]) -> Bool {

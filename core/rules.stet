@@ -190,7 +190,7 @@ pub fn narrow(rules: [Rule], position: Size, range: Range, sets: [NumberSet]) ->
   claim agree(result, rules, position, range, sets)
   claim every condition: Condition {
     if has_condition(result, condition) {
-      has_condition(rules, condition) and is_open(condition, position, range, sets)
+      has_condition(rules, condition) and stays_undecided(condition, position, range, sets)
     }
   }
 
@@ -238,7 +238,7 @@ fn Rule.narrowed(self, position: Size, range: Range, sets: [NumberSet]) -> Rule?
 
   claim if result is some(rule) {
     rule.row == @row and every condition in rule.conditions {
-      @conditions.has(condition) and is_open(condition, position, range, sets)
+      @conditions.has(condition) and stays_undecided(condition, position, range, sets)
     }
   }
 
@@ -278,7 +278,12 @@ fn Condition.is_settled(self, position: Size, range: Range, sets: [NumberSet]) -
 }
 
 // Whether knowing that the number at `position` is in `range` still leaves the condition undecided.
-pub spec fn is_open(condition: Condition, position: Int, range: Range, sets: [NumberSet]) -> Bool {
+pub spec fn stays_undecided(
+  condition: Condition,
+  position: Int,
+  range: Range,
+  sets: [NumberSet],
+) -> Bool {
   condition.position != position
     or (condition.allowed.meets(range, sets) and not condition.allowed.fills(range, sets))
 }

@@ -173,7 +173,7 @@ fn Solver.decide(edit self, rules: [Rule], edit budget: Budget) -> Size
 
   claim identical(@problem, old @problem)
 
-  proof has_a_point(rules, @region, @problem)
+  proof leaf_has_a_point(rules, @region, @problem)
   first = rules.first() else {
     if @gaps.size < @max_gaps {
       budget.spend((1 + Int(@prepaid_steps)) * @tested.size)

@@ -124,7 +124,7 @@ spec fn is_justified(node: Node, problem: Problem, gaps: [Tested]) -> Bool {
 }
 
 // No range is empty, so a region has at least its lowest corner.
-proof fn has_a_point(rules: [Rule], region: List<Range>, problem: Problem) {
+proof fn leaf_has_a_point(rules: [Rule], region: List<Range>, problem: Problem) {
   require stands_for(rules, region, problem)
   claim if rules.is_empty() { is_selected(problem, none) }
   claim if rules.size > 0 and rules[0].conditions.is_empty() { is_selected(problem, rules[0].row) }

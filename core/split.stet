@@ -3,7 +3,7 @@
 import ./budget { Budget, TooMuchWork }
 import ./numbers { NumberSet }
 import ./rules {
-  Condition, Range, Rule, agree, has_condition, have_their_sets, is_open, narrow, tiles,
+  Condition, Range, Rule, agree, has_condition, have_their_sets, narrow, stays_undecided, tiles,
 }
 
 // A range of numbers, and the rules that are left there. None of them mentions the position.
@@ -58,7 +58,7 @@ fn cuts_inside(
   claim if succeeds and result.is_empty() {
     every rule in rules {
       every condition in rule.conditions {
-        condition.position != position or not is_open(condition, position, range, sets)
+        condition.position != position or not stays_undecided(condition, position, range, sets)
       }
     }
   }

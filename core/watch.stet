@@ -114,7 +114,7 @@ pub fn taken_ranges(
 
     watch = watches[at]
     domain = problem.domains[watch.position]
-    taken.push(firsts(watch.ranges, NumberSet.of(ranges), domain, edit budget))
+    taken.push(ranges_taken_by(watch.ranges, NumberSet.of(ranges), domain, edit budget))
   }
 
   taken
@@ -122,8 +122,12 @@ pub fn taken_ranges(
 
 // Returns the index of each range that's the first to have one of these numbers. The ranges are
 // like a table with one column, so `split` can say which comes first where.
-fn firsts(ranges: [Range], numbers: NumberSet, domain: Range, edit budget: Budget) -> NumberSet
-    fails TooMuchWork | TooDeep {
+fn ranges_taken_by(
+  ranges: [Range],
+  numbers: NumberSet,
+  domain: Range,
+  edit budget: Budget,
+) -> NumberSet fails TooMuchWork | TooDeep {
   claim if succeeds {
     every index: Int {
       result.has(index) == comes_first(ranges, index, numbers, domain)

@@ -35,20 +35,20 @@ fn first_alike_shapes(schema: Schema) -> List<Size> {
   claim result.size == schema.kinds.size
   claim every shape, first in result { is_alike(schema, Size(shape), first) }
 
-  var firsts = Map<Readings, Size>(), found = List<Size>()
+  var earliest = Map<Readings, Size>(), found = List<Size>()
   for shape in 0..schema.kinds.size {
-    invariant every readings, first in firsts {
+    invariant every readings, first in earliest {
       first < shape and readings.are_of(schema.kinds[first])
     }
 
-    found.push(firsts.get_or_insert(readings_of(schema, shape), shape))
+    found.push(earliest.get_or_insert(readings_of(schema, shape), shape))
   }
 
   found
 }
 
 // For each position, returns the first that's the same question.
-pub fn stand_ins(schema: Schema, positions: Positions) -> List<Size> {
+pub fn find_stand_ins(schema: Schema, positions: Positions) -> List<Size> {
   proved require positions.are_in(schema)
   claim result.size == positions.all.size
   claim every id, first in result { is_same_question(schema, positions, id, first) }
@@ -59,15 +59,15 @@ pub fn stand_ins(schema: Schema, positions: Positions) -> List<Size> {
   }
 
   alike = first_alike_shapes(schema)
-  var firsts = Map<(List<Int>, Size), Size>(), found = List<Size>()
+  var earliest = Map<(List<Int>, Size), Size>(), found = List<Size>()
   for id, position in positions.all {
-    invariant every key, first in firsts {
+    invariant every key, first in earliest {
       first < id
         and key.0 == positions.all[first].path
         and key.1 == alike[positions.all[first].shape]
     }
 
-    found.push(firsts.get_or_insert((position.path, alike[position.shape]), id))
+    found.push(earliest.get_or_insert((position.path, alike[position.shape]), id))
   }
 
   found

@@ -332,7 +332,7 @@ fn Translator.start_alternative(
 
   claim if succeeds {
     identical(self, Translator { ..old self, ways: @ways, choices: @choices })
-      and are_alike(@ways, before)
+      and have_same_tests(@ways, before)
   }
 
   claim if succeeds {

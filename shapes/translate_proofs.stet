@@ -72,7 +72,7 @@ spec fn starts_to_match(patterns: [Pattern], part: Value) -> Bool {
   }
 }
 
-spec fn are_alike(a: Ways, b: Ways) -> Bool {
+spec fn have_same_tests(a: Ways, b: Ways) -> Bool {
   every probe: Probe {
     a.hold(probe) == b.hold(probe)
       and every id: Size { a.look_at(probe, id) == b.look_at(probe, id) }
@@ -180,7 +180,7 @@ spec fn Translator.records(
   }
 }
 
-spec fn has_fields(trial: Trial, spot: Spot, fields: [Pattern]) -> Bool {
+spec fn are_fields_at(trial: Trial, spot: Spot, fields: [Pattern]) -> Bool {
   trial.pattern(spot) is some(pattern) and pattern is not :choice(_) and parts_of(pattern) == fields
 }
 
@@ -197,7 +197,7 @@ spec fn Translator.records_fields(
 ) -> Bool {
   spot = earlier.spot(id, outer)
   if @admits(trial)
-      and earlier.is_ready(id, outer, trial, has_fields(trial, spot, fields))
+      and earlier.is_ready(id, outer, trial, are_fields_at(trial, spot, fields))
       and (not earlier.ways.hold(trial.probe) or earlier.number(id, trial) == case) {
     @choices.are_right(trial)
       and if trial.reaches(spot) {
@@ -244,7 +244,7 @@ proof fn field_is_recorded(
   claim after.records_fields(start, id, outer, case, patterns, index + 1, trial)
 
   if not (after.admits(trial)
-      and start.is_ready(id, outer, trial, has_fields(trial, spot, patterns))
+      and start.is_ready(id, outer, trial, are_fields_at(trial, spot, patterns))
       and (not start.ways.hold(trial.probe) or start.number(id, trial) == case)) {
     return
   }
@@ -333,7 +333,7 @@ proof fn alternative_is_recorded(
   require start.can_read(id, outer) and index < alternatives.size
   require site.spot() == spot and inside.depth == start.positions.all[id].path.size
   require middle.has_started(before, id, site, index, start.ways, inside)
-    and are_alike(middle.ways, start.ways)
+    and have_same_tests(middle.ways, start.ways)
   require Translator { ..before, ways: few }.narrows(
     start,
     id,

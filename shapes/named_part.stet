@@ -1,6 +1,6 @@
 // The part of a value that the user wants to be asked about first.
 
-part first_proofs
+part named_part_proofs
 
 import ../core/budget { Budget, TooMuchWork }
 import ../core/numbers { NumberSet }

@@ -1,6 +1,6 @@
 // The definitions and lemmas that only the proofs in first.stet use.
 
-part of first
+part of named_part
 
 spec fn are_possible(schema: Schema, shapes: [Size]) -> Bool {
   every shape in shapes { schema.is_possible(shape) }
