@@ -44,6 +44,7 @@ import ./shapes/schema { Kind, Schema }
 import ./shapes/spots { Trial, at_the_top, stays_covered }
 import ./shapes/source { Source, fits_either }
 import ./shapes/translate { Translator }
+import ./shapes/value
 
 pub type Spot = spots.Spot
 
@@ -57,7 +58,7 @@ pub type Case = schema.Case
 pub type Pattern = pattern.Pattern
 
 // A concrete value: `:number(n)`, `:tuple(fields)` or `:case(name, fields)`.
-pub type Value = example.Value
+pub type Value = value.Value
 
 // What's at a path in one of your values: `:number(n)` or `:case(name)`.
 pub type Reading = reading.Reading

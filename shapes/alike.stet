@@ -4,7 +4,6 @@
 part alike_proofs
 
 import ../core/rules { Range }
-import ./example { Value }
 import ./positions { Positions }
 import ./schema { Kind, Schema, Variant }
 

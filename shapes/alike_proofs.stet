@@ -2,6 +2,8 @@
 
 part of alike
 
+import ./value { Value }
+
 spec fn Readings.are_of(self, kind: Kind) -> Bool {
   match kind {
     :range(range) => self == :numbers(range)

@@ -8,7 +8,6 @@ import ../core/rules { Range, Rule, is_inside }
 import ../core/solve { Problem }
 import ../core/watch { Watch, first_range, is_taken, is_watched }
 import ../core/ways { Probe }
-import ./example { Value }
 import ./flat { every_number, looks_flat, range_of }
 import ./meaning {
   goes_to, has_shape, is_alternative, is_outermost_unused, is_used, matches, parts_of,
@@ -22,6 +21,7 @@ import ./spots {
   Spot, Trial, at_the_top, is_covered_by_parts, is_outermost_if_offered, matches_there, one_step,
   stays_covered, wildcards_are_covered,
 }
+import ./value { Value }
 
 // In memory, each of these is worth about this many steps of building the tree. An entry in the
 // list also takes one for each index in its place.

@@ -1,9 +1,9 @@
 // Says what it means for a part to be common to all values. Only proofs use it.
 
 import ./alike { is_alike, read_alike }
-import ./example { Value }
 import ./meaning { part_at }
 import ./schema { Schema, by_parts }
+import ./value { Value }
 
 // Whether some choice of cases that have values leads along the path to this shape.
 pub spec fn can_be_at(schema: Schema, shape: Size, path: [Int]) -> Bool {

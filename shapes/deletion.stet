@@ -1,7 +1,6 @@
 // Shows that deleting the outermost unused alternatives does no harm. Only proofs use it.
 
 import ./choices { Unused }
-import ./example { Value }
 import ./meaning {
   Definitions, fields_of, first_matching, first_matching_without, goes_to, has_shape, is_deleted,
   is_outermost_unused, keeps_every_choice, matches, matches_without, part_taken, parts_of,
@@ -10,6 +9,7 @@ import ./meaning {
 import ./pattern { Pattern }
 import ./schema { Shape }
 import ./spots { is_outermost_if_offered }
+import ./value { Value }
 
 pub proof fn can_be_deleted(
   rows: [Pattern],

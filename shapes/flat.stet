@@ -4,10 +4,10 @@
 
 import ../core/budget { Budget, TooMuchWork }
 import ../core/rules { Range }
-import ./example { Value }
 import ./meaning { matches }
 import ./pattern { Pattern, max_nesting }
 import ./schema { Schema }
+import ./value { Value }
 
 pub const every_number = Range { low: Int.min_value(), high: Int.max_value() }
 

@@ -2,10 +2,10 @@
 // these words, and none of them calls the code that it judges.
 
 import ./choices { Unused }
-import ./example { Value }
 import ./pattern { Pattern }
 import ./reading { Reading }
 import ./schema { Shape }
+import ./value { Value }
 
 pub type Definitions = SpecMap<Text, Shape>
 

@@ -7,11 +7,11 @@ import ../core/numbers { NumberSet }
 import ../core/rules { Allowed, Condition, Range, Rule, all_hold, gets_to, is_lead, lead }
 import ./alike { are_alike, is_alike }
 import ./common { can_be_at, has_field, is_common }
-import ./example { Value }
 import ./meaning { fields_of, part_at, reading_at }
 import ./positions { Field, Positions, Sample }
 import ./schema { Kind, Schema, by_parts, field_shapes, has_possible_fields }
 import ./translate { Translator }
+import ./value { Value }
 
 // No value of the shape has a number or a case at this path.
 pub data BadPath { path: List<Int> }

@@ -3,9 +3,9 @@
 import ../core/budget { Budget, TooMuchWork }
 import ./alike { read_alike }
 import ./common { can_be_at, field_can_be_at, is_common }
-import ./example { Value }
 import ./meaning { fields_of }
 import ./schema { Schema, field_shapes, has_possible_fields }
+import ./value { Value }
 
 // A part of a value. `path` has the index of each field on the way to it, and `route` has the cases
 // too. `tested_as` is the position that has its number in a point.

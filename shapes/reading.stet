@@ -1,9 +1,9 @@
 // Turns what a user's function says about a value into the numbers that the tree tests.
 
-import ./example { Value }
 import ./meaning { reading_of }
 import ./positions { Position }
 import ./schema { Schema }
+import ./value { Value }
 
 // What's at a path in a value: an integer, or the name of a variant's case.
 pub type Reading = number(Int) | case(Text)

@@ -2,10 +2,10 @@
 
 import ../core/rules { Range, is_inside }
 import ./common { is_readable_there }
-import ./example { Value }
 import ./meaning { part_at }
 import ./positions { Field, Positions, Sample, is_tested_alike }
 import ./schema { Kind, Schema, by_parts, has_possible_fields }
+import ./value { Value }
 
 // `ranges` has some of the numbers that each of the positions can have.
 pub spec data Region { schema: Schema, positions: Positions, ranges: List<Range> }

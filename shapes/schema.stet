@@ -3,10 +3,10 @@
 part schema_proofs
 
 import ../core/rules { Range }
-import ./example { Value }
 import ./meaning { Definitions, fields_of, have_shapes, resolved }
 import ./sizes { Recipe, are_sized, can_make, next_smaller_of_each, size_from, smallest_sizes }
 import ./source { Source }
+import ./value { Value }
 
 pub type Shape =
   | range(Int, Int)  // The integers from the first to the second, including both.

@@ -2,6 +2,8 @@
 
 part of schema
 
+import ./value { Value }
+
 // A name means what its definition does.
 proof fn name_resolves(name: Text, definitions: Definitions) {
   require name.size <= Size.max_items() and definitions.has(name)

@@ -1,9 +1,9 @@
 // Ties a schema's kinds to the shapes that the user wrote. Only proofs use it.
 
-import ./example { Value }
 import ./meaning { Definitions, fit_shapes, fits_shape, has_shape, resolved }
 import ./pattern { Pattern }
 import ./schema { Case, CaseKind, Kind, Shape }
+import ./value { Value }
 
 // `shapes` has the user's shape for each of a schema's indexes.
 pub spec data Source { shapes: List<Shape>, definitions: Definitions }

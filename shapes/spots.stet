@@ -1,13 +1,13 @@
 // Says where in a table's patterns a value goes. Only proofs use it.
 
 import ../core/ways { Probe }
-import ./example { Value }
 import ./meaning {
   Definitions, fields_of, first_matching, goes_to, has_shape, is_alternative, is_outermost_unused,
   is_used, matches, part_taken, parts_of, pattern_at,
 }
 import ./pattern { Pattern }
 import ./schema { Shape }
+import ./value { Value }
 
 // A place in a row's pattern.
 pub spec data Spot { row: Size, place: List<Int> }

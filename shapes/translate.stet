@@ -7,7 +7,6 @@ import ../core/numbers { NumberSet }
 import ../core/rules { Condition, Range }
 import ../core/ways { Probe, Ways }
 import ./choices { Choices, Outer, Site, are_flat, is_at_single }
-import ./example { Value }
 import ./flat { is_flat }
 import ./meaning { fields_of, matches, parts_of }
 import ./pattern { Pattern, PatternTooDeep, max_nesting }
@@ -17,6 +16,7 @@ import ./source { patterns_of_kind }
 import ./spots {
   Spot, Trial, at_the_top, is_covered_by_parts, matches_there, one_step, stays_covered,
 }
+import ./value { Value }
 
 // The deepest pattern has to fit on the stack in JavaScript and Wasm. So the recursion keeps its
 // state here, and is inlined into one small call for each level.
