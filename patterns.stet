@@ -485,6 +485,9 @@ pub type Node = row(Size) | no_row | test(List<Int>, List<Branch>)
 
 // `next` is the number of the node to go on to.
 pub data Branch { choice: Choice, next: Size }
+
+// A branch's label: the numbers, including both ends, or the cases that take it. It has nothing to
+// do with the pattern `:choice`.
 pub type Choice = range(Int, Int) | cases(List<Text>)
 
 // The nodes are numbered from 0. Equal subtrees are one node, so several branches can lead to it.
@@ -564,14 +567,14 @@ fn node_of(tree: Tree, number: Size, schema: Schema, positions: Positions) -> No
       Position { path, shape, .. } = positions.all[id]
       proof stays_in_domain(branches, tree.domains[id])
       :test(path, branches.map(it => Branch {
-        choice: choice(schema, shape, it.range),
+        choice: label_for(schema, shape, it.range),
         next: it.next,
       }))
     }
   }
 }
 
-fn choice(schema: Schema, shape: Size, range: Range) -> Choice {
+fn label_for(schema: Schema, shape: Size, range: Range) -> Choice {
   proved require shape < schema.kinds.size and schema.kinds[shape] is not :tuple(_)
   proved require schema.kinds[shape].allows(range.low) and schema.kinds[shape].allows(range.high)
   claim is_choice_for(result, schema.kinds[shape], range)

@@ -110,7 +110,8 @@ pub spec fn region_of(tested: Tested, domains: [Range]) -> List<Range> {
   range_list(0, domains.size).map(position => left_at(tested, position) else domains[position])
 }
 
-// Preconditions use this, and with `Size.of` here, slow/strict_importer.sh is refused.
+// The keys are Sizes, and `1 << 56` is the largest Size. `Size.of` would say the same, but
+// preconditions use this, and with that call here, slow/strict_importer.sh is refused.
 spec fn left_at(tested: Tested, position: Int) -> Range? {
   if 0 <= position <= 1 << 56 { tested.get(Size(position)) } else { none }
 }

@@ -186,8 +186,8 @@ fn Solver.decide(edit self, rules: [Rule], edit budget: Budget) -> Size
   condition = first.conditions.first() else return @add(:answer(first.row))
   if @decided.get(rules) is some(id) { return id }
 
-  // No answer is possible until the first rule is settled. Taking its conditions in order also
-  // means that a variant's case is known before any of its fields is tested.
+  // No answer is possible until the first rule is settled. Its conditions are taken in order, since
+  // one may be about a part that a value only has if the earlier ones hold.
   position = condition.position
   domain = copy @region[position]
   var branches = List<Branch>()

@@ -1,4 +1,4 @@
-// The definitions and lemmas that only the proofs in first.stet use.
+// The definitions and lemmas that only the proofs in named_part.stet use.
 
 part of named_part
 

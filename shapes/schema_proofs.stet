@@ -176,8 +176,9 @@ proof fn parts_make_a_value(source: Source, kind: Kind, id: Int, parts: List<Siz
   }
 }
 
+// A proof's slice can be of any size, but the fields have to fit in a real List.
 proof fn parts_have_values(source: Source, parts: [Size]) {
-  require parts.size <= 1 << 48 and every part in parts { source.has_values(part) }
+  require parts.size <= Size.max_items() and every part in parts { source.has_values(part) }
   claim any fields: List<Value> { source.has_all(parts, fields) }
 
   if parts.last() is some(last) {
