@@ -17,10 +17,10 @@ import ./core/budget { Budget }
 import ./core/merge { acts_as, are_stand_ins, can_merge, is_merged, merge }
 import ./core/numbers { NumberSet }
 import ./core/rules {
-  Range, Rule, first_match, first_match_is_found, is_inside, is_lead, leads_change_no_answer,
-  looks_at, region_of,
+  Range, Rule, are_defined, first_match, first_match_is_found, is_inside, is_lead,
+  leads_change_no_answer, looks_at, region_of,
 }
-import ./core/solve { Problem, Solution, decides, is_selected, stands_for }
+import ./core/solve { Problem, Solution, is_selected, is_tree_of, solves, stands_for }
 import ./core/tree {
   Tree, answer_from, branch_index, follow, has_one_branch, stays_in_domain, times_tested,
 }

@@ -12,9 +12,7 @@ spec fn are_rules_for(
   sets: [NumberSet],
 ) -> Bool {
   (every rule in rules {
-    rule.row < written.size and every condition in rule.conditions {
-      condition.position < positions.all.size and condition.allowed.is_defined(sets)
-    }
+    rule.row < written.size and are_defined(rule.conditions, positions.all.size, sets)
   })
     and every sample: Sample {
       if positions.encode(schema, sample) {
@@ -370,24 +368,7 @@ proof fn has_the_unused(
 }
 
 proof fn solves_the_table(whole: Region, written: [Pattern], problem: Problem, solution: Solution) {
-  require is_problem_for(problem, whole, written) and solution.tree.domains == problem.domains
-  require decides(
-    solution.tree.nodes,
-    solution.tree.root,
-    problem.leads + problem.rules,
-    problem.domains,
-    problem.sets,
-  )
-  require every row: Size {
-    solution.unreachable.has(row) == (row < problem.row_count and not is_selected(problem, row))
-  }
-
-  require every gap in solution.gaps { stands_for([], region_of(gap, problem.domains), problem) }
-  require solution.gaps.is_empty() == not is_selected(problem, none)
-  require every node in solution.tree.nodes {
-    if node is :answer(row) { is_selected(problem, row) }
-  }
-
+  require is_problem_for(problem, whole, written) and solves(solution, problem)
   claim is_solution(solution, whole, written)
 
   prove every value: Value {
@@ -419,13 +400,7 @@ proof fn leads_to_its_row(
   value: Value,
 ) {
   require is_problem_for(problem, whole, written) and whole.schema.source.has(0, value)
-  require decides(
-    tree.nodes,
-    tree.root,
-    problem.leads + problem.rules,
-    problem.domains,
-    problem.sets,
-  )
+  require is_tree_of(tree, problem)
   claim leads_to(tree, tree.root, whole, value, first_matching(written, value))
 
   leads_change_no_answer(problem.leads, problem.rules, problem.sets)

@@ -38,6 +38,13 @@ pub spec fn Allowed.is_defined(self, sets: [NumberSet]) -> Bool {
   if self is :set(id) { id < sets.size }
 }
 
+// Whether each condition's position exists, and so does its set, if it has one.
+pub spec fn are_defined(conditions: [Condition], position_count: Int, sets: [NumberSet]) -> Bool {
+  every condition in conditions {
+    condition.position < position_count and condition.allowed.is_defined(sets)
+  }
+}
+
 pub spec fn Allowed.meets(self, other: Range, sets: [NumberSet]) -> Bool {
   match self {
     :range(range) => range.low <= other.high and other.low <= range.high

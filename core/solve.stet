@@ -5,8 +5,8 @@ part solve_proofs
 import ./budget { Budget, TooMuchWork }
 import ./numbers { NumberSet }
 import ./rules {
-  Condition, Range, Rule, Tested, first_match, has_condition, have_their_sets, is_in, is_inside,
-  is_lead, leads_change_no_answer, looks_at, region_of, tiles,
+  Condition, Range, Rule, Tested, are_defined, first_match, has_condition, have_their_sets, is_in,
+  is_inside, is_lead, leads_change_no_answer, looks_at, region_of, tiles,
 }
 import ./split { Piece, is_piece_of, split }
 import ./tree {
@@ -34,12 +34,11 @@ pub data Problem {
   leads: List<Rule> = [],
 }
 
-pub spec fn Problem.has_valid_leads(self) -> Bool {
-  every rule in @leads {
-    is_lead(rule) and every condition in rule.conditions {
-      condition.position < @domains.size and condition.allowed.is_defined(@sets)
+pub spec fn Problem.is_valid(self) -> Bool {
+  (every rule in @rules { are_defined(rule.conditions, @domains.size, @sets) })
+    and every rule in @leads {
+      is_lead(rule) and are_defined(rule.conditions, @domains.size, @sets)
     }
-  }
 }
 
 // It can't be 0, since a table with a gap would then look complete.
@@ -52,6 +51,26 @@ pub data Solution {
   gaps: List<Tested>,
 }
 
+// Whether the tree answers as the problem's rules do, and has no leaf that no point ends at.
+pub spec fn is_tree_of(tree: Tree, problem: Problem) -> Bool {
+  tree.domains == problem.domains
+    and decides(tree.nodes, tree.root, problem.leads + problem.rules, problem.domains, problem.sets)
+    and every node in tree.nodes {
+      if node is :answer(row) { is_selected(problem, row) }
+    }
+}
+
+// Besides having the problem's tree, a solution calls a row unreachable exactly when no point
+// selects it. No rule matches a point in a gap, and there's a gap if any point matches no rule.
+pub spec fn solves(solution: Solution, problem: Problem) -> Bool {
+  is_tree_of(solution.tree, problem)
+    and (every row: Size {
+      solution.unreachable.has(row) == (row < problem.row_count and not is_selected(problem, row))
+    })
+    and (every gap in solution.gaps { stands_for([], region_of(gap, problem.domains), problem) })
+    and solution.gaps.is_empty() == not is_selected(problem, none)
+}
+
 // A gap takes a step for each position that it holds, which is too little for the memory of many
 // gaps. So a caller that asks for many has each position pay `prepaid_steps` more, toward its own
 // work on that gap.
@@ -61,43 +80,8 @@ pub fn solve(
   edit budget: Budget,
   prepaid_steps: u8 = 0,
 ) -> Solution fails TooMuchWork | TooManyTests {
-  proved require every rule in problem.rules {
-    every condition in rule.conditions {
-      condition.position < problem.domains.size and condition.allowed.is_defined(problem.sets)
-    }
-  }
-
-  proved require problem.has_valid_leads()
-  claim if succeeds {
-    result.tree.domains == problem.domains
-      and decides(
-        result.tree.nodes,
-        result.tree.root,
-        problem.leads + problem.rules,
-        problem.domains,
-        problem.sets,
-      )
-  }
-
-  // A row is unreachable exactly when no point selects it.
-  claim if succeeds {
-    every row: Size {
-      result.unreachable.has(row) == (row < problem.row_count and not is_selected(problem, row))
-    }
-  }
-
-  claim if succeeds {
-    every node in result.tree.nodes {
-      if node is :answer(row) { is_selected(problem, row) }
-    }
-  }
-
-  // No rule matches any point in a gap, and there's a gap exactly when some point matches no rule.
-  claim if succeeds {
-    every gap in result.gaps { stands_for([], region_of(gap, problem.domains), problem) }
-  }
-
-  claim if succeeds { result.gaps.is_empty() == not is_selected(problem, none) }
+  proved require problem.is_valid()
+  claim if succeeds { solves(result, problem) }
 
   var solver = Solver {
     problem: proof_only(problem),

@@ -9,7 +9,7 @@ import ./rules {
   leads_change_no_answer, tiles,
 }
 import ./seen { Survey }
-import ./solve { Problem, TooManyTests, decides, is_selected, solve }
+import ./solve { Problem, TooManyTests, is_tree_of, solve }
 import ./split { Piece, is_piece_of, split }
 import ./tree { Tree, answer_from }
 import ./ways { Probe }
@@ -53,15 +53,6 @@ pub spec fn are_watched(rules: [Rule], watched: [List<Size>], watch_count: Int) 
   }
 }
 
-pub spec fn is_tree_of(tree: Tree, problem: Problem) -> Bool {
-  tree.domains == problem.domains
-    and problem.has_valid_leads()
-    and decides(tree.nodes, tree.root, problem.leads + problem.rules, problem.domains, problem.sets)
-    and every node in tree.nodes {
-      if node is :answer(row) { is_selected(problem, row) }
-    }
-}
-
 // For each watch, returns the indexes of the ranges that some point takes. `tree` decides the
 // problem, and `watched` has the watches of each of its rules.
 pub fn taken_ranges(
@@ -71,13 +62,8 @@ pub fn taken_ranges(
   watches: [Watch],
   edit budget: Budget,
 ) -> List<NumberSet> fails TooMuchWork | TooManyTests | TooDeep {
-  proved require every rule in problem.rules {
-    every condition in rule.conditions {
-      condition.position < problem.domains.size and condition.allowed.is_defined(problem.sets)
-    }
-  }
-
-  proved require is_tree_of(tree, problem) and are_watched(problem.rules, watched, watches.size)
+  proved require problem.is_valid() and is_tree_of(tree, problem)
+  proved require are_watched(problem.rules, watched, watches.size)
   proved require every watch in watches { watch.position < problem.domains.size }
   claim if succeeds { result.size == watches.size }
   claim if succeeds {

@@ -27,7 +27,8 @@ spec fn comes_first(ranges: [Range], index: Int, numbers: NumberSet, bounds: Ran
 
 // A tree for the numbered rules leads each point to the watches of its first rule.
 proof fn sees_the_rules(survey: Survey, numbered: Problem, problem: Problem) {
-  require is_tree_of(survey.tree, numbered)
+  require numbered.is_valid()
+    and is_tree_of(survey.tree, numbered)
     and numbered.domains == problem.domains
     and numbered.sets == problem.sets
   require numbered.rules.size == problem.rules.size and every at, rule in numbered.rules {

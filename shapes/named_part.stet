@@ -4,7 +4,9 @@ part named_part_proofs
 
 import ../core/budget { Budget, TooMuchWork }
 import ../core/numbers { NumberSet }
-import ../core/rules { Allowed, Condition, Range, Rule, all_hold, gets_to, is_lead, lead }
+import ../core/rules {
+  Allowed, Condition, Range, Rule, all_hold, are_defined, gets_to, is_lead, lead,
+}
 import ./alike { are_alike, is_alike }
 import ./common { can_be_at, has_field, is_common }
 import ./meaning { fields_of, part_at, reading_at }
@@ -182,16 +184,13 @@ pub spec fn are_safe(
   positions: Positions,
   sets: [NumberSet],
 ) -> Bool {
-  (every condition in conditions {
-    condition.position < positions.all.size and condition.allowed.is_defined(sets)
-  })
-    and every sample: Sample {
-      every id: Size {
-        if positions.encode(schema, sample) and gets_to(conditions, sample.point, id, sets) {
-          positions.may_test(schema, id, sample.value)
-        }
+  are_defined(conditions, positions.all.size, sets) and every sample: Sample {
+    every id: Size {
+      if positions.encode(schema, sample) and gets_to(conditions, sample.point, id, sets) {
+        positions.may_test(schema, id, sample.value)
       }
     }
+  }
 }
 
 pub spec fn are_safe_leads(leads: [Rule], translator: Translator) -> Bool {
