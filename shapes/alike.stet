@@ -6,6 +6,7 @@ part alike_proofs
 import ../core/rules { Range }
 import ./positions { Positions }
 import ./schema { Kind, Schema, Variant }
+import ./value { Value }
 
 // All that a user's function can say of a shape. It leaves out the cases that have no values.
 type Readings = numbers(Range) | cases(List<Text>) | nothing

@@ -2,8 +2,6 @@
 
 part of alike
 
-import ./value { Value }
-
 spec fn Readings.are_of(self, kind: Kind) -> Bool {
   match kind {
     :range(range) => self == :numbers(range)

@@ -2,8 +2,6 @@
 
 part of choices
 
-import ./value { Value }
-
 spec fn spots_of(alternatives: [Alternative]) -> [Spot] { alternatives.map(it => it.spot()) }
 
 // Whether the value takes the alternative just when it reaches the watch and takes one of its

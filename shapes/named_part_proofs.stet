@@ -2,8 +2,6 @@
 
 part of named_part
 
-import ./value { Value }
-
 spec fn are_possible(schema: Schema, shapes: [Size]) -> Bool {
   every shape in shapes { schema.is_possible(shape) }
 }

@@ -2,8 +2,6 @@
 
 part of schema
 
-import ./value { Value }
-
 // A name means what its definition does.
 proof fn name_resolves(name: Text, definitions: Definitions) {
   require name.size <= Size.max_items() and definitions.has(name)

@@ -2,8 +2,6 @@
 
 part of translate
 
-import ./value { Value }
-
 spec fn Translator.kind(self, id: Int) -> Kind {
   position = @positions.all.get(id) else return :tuple([])
   @schema.kinds.get(position.shape) else :tuple([])

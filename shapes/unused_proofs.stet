@@ -2,8 +2,6 @@
 
 part of choices
 
-import ./value { Value }
-
 // Whether the value's point has the watches that it reaches, and those tell all that it takes.
 pub spec fn Choices.describe(self, rules: [Rule], watched: [List<Size>], trial: Trial) -> Bool {
   @are_right(trial)
