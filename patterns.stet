@@ -18,7 +18,7 @@ import ./core/merge { acts_as, are_stand_ins, can_merge, is_merged, merge }
 import ./core/numbers { NumberSet }
 import ./core/rules {
   Range, Rule, are_defined, first_match, first_match_is_found, is_inside, is_lead,
-  leads_change_no_answer, looks_at, region_of,
+  leads_change_no_answer, looks_at,
 }
 import ./core/solve { Problem, Solution, is_selected, is_tree_of, solves, stands_for }
 import ./core/tree {
@@ -30,7 +30,7 @@ import ./shapes/alike { find_stand_ins, is_same_question, read_alike }
 import ./shapes/choices { Reduced, lists_the_unused }
 import ./shapes/common { is_common }
 import ./shapes/deletion { can_be_deleted }
-import ./shapes/example { Gap, steps_per_piece }
+import ./shapes/example { ExampleBuilder }
 import ./shapes/named_part { NamedPart, are_safe, check_path, leads_for }
 import ./shapes/meaning {
   Definitions, is_first_misfit, is_readable, first_matching, first_matching_without, fits_shape,
@@ -264,7 +264,7 @@ fn table_for<Outcome: Owned>(
   var unused = List<Unused>()
   Solution { tree, unreachable, gaps } = if schema.has_values() {
     (problem, watched) = problem_for(rows, named_part, edit translator, edit budget)
-    var solution = solve.solve(problem, max_examples, edit budget, steps_per_piece)
+    var solution = solve.solve(problem, max_examples, edit budget)
     proof solves_the_table(
       Region { schema, positions: translator.positions, ranges: problem.domains },
       written,
@@ -305,12 +305,14 @@ fn table_for<Outcome: Owned>(
   spec whole = Region { schema, positions, ranges: tree.domains }
   prove is_solution(Solution { tree, unreachable, gaps }, whole, written)
   var uncovered = List<Value>()
-  for at, tested in gaps {
+  for at, gap in gaps {
     invariant uncovered.size == at and every value in uncovered {
       schema.source.has(0, value) and first_matching(written, value) is none
     }
 
-    uncovered.push(Gap { schema, positions, domains: tree.domains, tested }.example(edit budget))
+    uncovered.push(
+      ExampleBuilder { schema, positions, domains: tree.domains, gap }.build(edit budget)
+    )
   }
 
   var outcomes = List<Outcome>()

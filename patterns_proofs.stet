@@ -148,7 +148,7 @@ spec fn is_solution(solution: Solution, whole: Region, written: [Pattern]) -> Bo
         == (row < written.size and not is_chosen(row, whole.schema.source, written))
     })
     and (every gap in solution.gaps {
-      is_gap(Region { ..whole, ranges: region_of(gap, whole.ranges) }, written)
+      is_gap(Region { ..whole, ranges: gap.region(whole.ranges) }, written)
     })
     and solution.gaps.is_empty() == not is_chosen(none, whole.schema.source, written)
 }
@@ -386,9 +386,9 @@ proof fn solves_the_table(whole: Region, written: [Pattern], problem: Problem, s
   }
 
   prove every gap in solution.gaps {
-    is_gap(Region { ..whole, ranges: region_of(gap, whole.ranges) }, written)
+    is_gap(Region { ..whole, ranges: gap.region(whole.ranges) }, written)
   } by {
-    same_gap(whole, written, problem, region_of(gap, whole.ranges))
+    same_gap(whole, written, problem, gap.region(whole.ranges))
   }
 }
 

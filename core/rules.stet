@@ -105,24 +105,6 @@ pub spec fn is_inside(point: [Int], ranges: [Range]) -> Bool {
   point.size == ranges.size and every position, range in ranges { is_in(point, position, range) }
 }
 
-// The numbers that are left at each position that has been tested.
-pub type Tested = Map<Size, Range>
-
-// The numbers that are left at every position.
-pub spec fn region_of(tested: Tested, domains: [Range]) -> List<Range> {
-  claim result.size == domains.size and every position, range in result {
-    range == (left_at(tested, position) else domains[position])
-  }
-
-  range_list(0, domains.size).map(position => left_at(tested, position) else domains[position])
-}
-
-// The keys are Sizes, and `1 << 56` is the largest Size. `Size.of` would say the same, but
-// preconditions use this, and with that call here, slow/strict_importer.sh is refused.
-spec fn left_at(tested: Tested, position: Int) -> Range? {
-  if 0 <= position <= 1 << 56 { tested.get(Size(position)) } else { none }
-}
-
 pub spec fn holds(condition: Condition, point: [Int], sets: [NumberSet]) -> Bool {
   point.get(condition.position) is some(number) and condition.allowed.has(number, sets)
 }

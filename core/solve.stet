@@ -3,10 +3,11 @@
 part solve_proofs
 
 import ./budget { Budget, TooMuchWork }
+import ./gap { Gap, differs_only_at }
 import ./numbers { NumberSet }
 import ./rules {
-  Condition, Range, Rule, Tested, are_defined, first_match, has_condition, have_their_sets, is_in,
-  is_inside, is_lead, leads_change_no_answer, looks_at, region_of, tiles,
+  Condition, Range, Rule, are_defined, first_match, has_condition, have_their_sets, is_in,
+  is_inside, is_lead, leads_change_no_answer, looks_at, tiles,
 }
 import ./split { Piece, is_piece_of, split }
 import ./tree {
@@ -48,7 +49,7 @@ pub data Solution {
   tree: Tree,
   unreachable: List<Size>,
   // No two gaps share a point.
-  gaps: List<Tested>,
+  gaps: List<Gap>,
 }
 
 // Whether the tree answers as the problem's rules do, and has no leaf that no point ends at.
@@ -67,18 +68,32 @@ pub spec fn solves(solution: Solution, problem: Problem) -> Bool {
     and (every row: Size {
       solution.unreachable.has(row) == (row < problem.row_count and not is_selected(problem, row))
     })
-    and (every gap in solution.gaps { stands_for([], region_of(gap, problem.domains), problem) })
+    and (every gap in solution.gaps { stands_for([], gap.region(problem.domains), problem) })
     and solution.gaps.is_empty() == not is_selected(problem, none)
 }
 
-// A gap takes a step for each position that it holds, which is too little for the memory of many
-// gaps. So a caller that asks for many has each position pay `prepaid_steps` more, toward its own
-// work on that gap.
-pub fn solve(
+// Each of the gaps has paid toward its example.
+pub fn solve(problem: Problem, max_gaps: GapCount, edit budget: Budget) -> Solution
+    fails TooMuchWork | TooManyTests {
+  proved require problem.is_valid()
+  claim if succeeds { solves(result, problem) }
+
+  search(problem, max_gaps, wants_examples: true, edit budget)
+}
+
+// Returns the same tree as `solve`, without paying for any example.
+pub fn tree_for(problem: Problem, edit budget: Budget) -> Tree fails TooMuchWork | TooManyTests {
+  proved require problem.is_valid()
+  claim if succeeds { is_tree_of(result, problem) }
+
+  search(problem, max_gaps: 1, wants_examples: false, edit budget).tree
+}
+
+fn search(
   problem: Problem,
   max_gaps: GapCount,
+  wants_examples: Bool,
   edit budget: Budget,
-  prepaid_steps: u8 = 0,
 ) -> Solution fails TooMuchWork | TooManyTests {
   proved require problem.is_valid()
   claim if succeeds { solves(result, problem) }
@@ -89,7 +104,7 @@ pub fn solve(
     region: problem.domains,
     builder: Builder.new(problem.domains),
     max_gaps,
-    prepaid_steps,
+    wants_examples,
   }
 
   proof leads_change_no_answer(problem.leads, problem.rules, problem.sets)
@@ -125,16 +140,16 @@ type Solver {
   // The node for each list of rules that has been decided. Rules never mention a position that was
   // already tested, so their node doesn't depend on the way that led to them.
   decided: Map<List<Rule>, Size> = Map(),
-  gaps: List<Tested> = [],
+  gaps: List<Gap> = [],
   max_gaps: GapCount,
-  prepaid_steps: u8,
+  wants_examples: Bool,
 }
   claim @builder.domains == @problem.domains and @sets == @problem.sets
   claim every rules, id in @decided {
     decides(@builder.nodes, id, rules, @problem.domains, @problem.sets)
   }
   claim every node in @builder.nodes { is_justified(node, @problem, @gaps) }
-  claim every gap in @gaps { stands_for([], region_of(gap, @problem.domains), @problem) }
+  claim every gap in @gaps { stands_for([], gap.region(@problem.domains), @problem) }
   claim @gaps.is_empty() or is_selected(@problem, none)
 
 // Returns a node that answers as the rules do.
@@ -160,8 +175,9 @@ fn Solver.decide(edit self, rules: [Rule], edit budget: Budget) -> Size
   proof leaf_has_a_point(rules, @region, @problem)
   first = rules.first() else {
     if @gaps.size < @max_gaps {
-      budget.spend((1 + Int(@prepaid_steps)) * @tested.size)
-      @gaps.push(gap_of(@region, @tested, proof_only(@problem.domains)))
+      @gaps.push(
+        Gap.new(@region, @tested, proof_only(@problem.domains), @wants_examples, edit budget)
+      )
     }
 
     return @add(:answer(none))
@@ -211,23 +227,6 @@ fn Solver.decide(edit self, rules: [Rule], edit budget: Budget) -> Size
   id = @add_test(position, branches, proof_only(rules))
   @decided[rules] = id
   id
-}
-
-// A gap only keeps what was tested, since a table can have far more positions than any one value.
-fn gap_of(region: [Range], tested: [Size], domains: ProofOnly<List<Range>>) -> Tested {
-  proved require differs_only_at(tested, region, domains)
-  claim region_of(result, domains) == region
-
-  var gap = Tested()
-  for at, position in tested {
-    invariant every other: Size {
-      gap.get(other) == if tested[..at].has(other) { region.get(other) } else { none }
-    }
-
-    gap[position] = region[position]
-  }
-
-  gap
 }
 
 // Returns a node that takes these branches. With only one, there's no need to test.

@@ -41,13 +41,22 @@ test "the unreachable rows are those that no point selects" (samples: List<Sampl
     == rules.map(rule => rule.row).filter(row => not selected.has(row))
 }
 
+fn is_in_gap(point: [Int], gap: Gap) -> Bool {
+  var budget = Budget.new(1_000)
+  for at, number in point {
+    if gap.pay_for_piece(at, edit budget) is some(left) and not left.has(number) { return false }
+  }
+
+  true
+}
+
 test "gaps hold only uncovered points, and there's one if any is" (samples: List<Sample>) {
   rules = rules_of(samples)
   gaps = solved(rules, 3, 3).gaps
   expect gaps.size <= 3
   expect gaps.is_empty() == all_points().all(point => try_in_order(rules, point) is not none)
   for point in all_points() {
-    holding = gaps.count(gap => gap.all((at, range) => range.has(point[at])))
+    holding = gaps.count(gap => is_in_gap(point, gap))
     expect holding <= if try_in_order(rules, point) is none { 1 } else { 0 }
   }
 }
@@ -84,14 +93,15 @@ test "a lead only counts where its guards hold" {
   expect run(tree, [0, 0, 0]) == (:answer(0), [1, 0, 2])
 }
 
-test "a gap only pays ahead for what its caller asks" {
+test "a solution's gaps pay toward their examples, and a tree alone doesn't" {
   problem = Problem {
     row_count: 1,
     rules: [rule(0, [(0, 0, 0)])],
     domains: [Range { low: 0, high: 1 }],
   }
 
-  var budget = Budget.new(50)
-  expect solve(problem, 1, edit budget).gaps.size == 1
-  expect solve(problem, 1, edit budget, prepaid_steps: 50) fails TooMuchWork { .. }
+  var for_tree = Budget.new(10), too_small = Budget.new(19), enough = Budget.new(20)
+  expect tree_for(problem, edit for_tree).nodes.size == 3
+  expect solve(problem, 1, edit too_small) fails TooMuchWork { .. }
+  expect solve(problem, 1, edit enough).gaps.size == 1
 }

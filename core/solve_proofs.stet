@@ -35,14 +35,6 @@ spec fn is_untested(rules: [Rule], region: [Range], domains: [Range]) -> Bool {
   }
 }
 
-spec fn differs_only_at(positions: [Size], region: [Range], domains: [Range]) -> Bool {
-  region.size == domains.size
-    and (every position in positions { position < region.size })
-    and every position, range in region {
-      range == domains[position] or positions.has(Size(position))
-    }
-}
-
 // Adding nodes doesn't change the answers of those that were there.
 proof fn still_serves(
   nodes: [Node],
@@ -115,7 +107,7 @@ proof fn test_decides(
 }
 
 // A leaf needs a point that ends there, and the leaf for no row needs a reported gap too.
-spec fn is_justified(node: Node, problem: Problem, gaps: [Tested]) -> Bool {
+spec fn is_justified(node: Node, problem: Problem, gaps: [Gap]) -> Bool {
   if node is :answer(row) {
     is_selected(problem, row) and (row is not none or gaps.size > 0)
   } else {

@@ -9,7 +9,7 @@ import ./rules {
   leads_change_no_answer, tiles,
 }
 import ./seen { Survey }
-import ./solve { Problem, TooManyTests, is_tree_of, solve }
+import ./solve { Problem, TooManyTests, is_tree_of, tree_for }
 import ./split { Piece, is_piece_of, split }
 import ./tree { Tree, answer_from }
 import ./ways { Probe }
@@ -85,7 +85,7 @@ pub fn taken_ranges(
     Survey { tree, positions, watched }.seen(edit budget)
   } else {
     by_rule = Problem { ..problem, row_count: rules.size, rules }
-    its_tree = solve(by_rule, 1, edit budget).tree
+    its_tree = tree_for(by_rule, edit budget)
     proof sees_the_rules(Survey { tree: its_tree, positions, watched }, by_rule, problem)
     Survey { tree: its_tree, positions, watched }.seen(edit budget)
   }

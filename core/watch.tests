@@ -4,7 +4,7 @@ fn taken(rules: [Rule], watched: [List<Size>], watches: [Watch]) -> List<List<In
   var budget = Budget.new(1_000_000)
   domains = List.filled(3, Range { low: 0, high: 3 })
   problem = Problem { row_count: rules.size, rules, domains, sets: all_sets() }
-  tree = solve(problem, 1, edit budget).tree
+  tree = tree_for(problem, edit budget)
   taken_ranges(problem, tree, watched, watches, edit budget).map(set => {
     set.ranges.flat_map(range => List.filled_by(range.high - range.low + 1, n => range.low + n))
   })

@@ -1,7 +1,8 @@
 // Turns a gap back into a concrete value.
 
 import ../core/budget { Budget, TooMuchWork }
-import ../core/rules { Range, Tested, region_of }
+import ../core/gap { Gap }
+import ../core/rules { Range }
 import ./common { are_alike_there, can_be_at }
 import ./pattern { max_nesting }
 import ./positions { Field, Positions, is_tested_alike }
@@ -18,28 +19,23 @@ ExampleTooDeep is Shown {
   }
 }
 
-// A piece of an example takes about as much memory as this many steps of building the tree. A gap
-// pays for its tested pieces when it's found, since all the gaps are in memory before any example
-// is.
-pub const steps_per_piece = 10
-
 // Each piece has its own copy of its case's name, which costs a step for this many bytes.
 const name_bytes_per_step = 8
 
 // A position that wasn't tested on the way to the gap can have any number in its domain.
-pub data Gap {
+pub data ExampleBuilder {
   schema: read Schema,
   positions: read Positions,
   domains: [Range],
-  tested: read Tested,
+  gap: read Gap,
 }
 
-pub spec fn Gap.region(self) -> Region {
-  Region { schema: @schema, positions: @positions, ranges: region_of(@tested, @domains) }
+pub spec fn ExampleBuilder.region(self) -> Region {
+  Region { schema: @schema, positions: @positions, ranges: @gap.region(@domains) }
 }
 
 // Returns a simple value in the gap, which has the smallest cases, and the numbers nearest to 0.
-pub fn Gap.example(self, edit budget: Budget) -> Value fails TooMuchWork | ExampleTooDeep {
+pub fn ExampleBuilder.build(self, edit budget: Budget) -> Value fails TooMuchWork | ExampleTooDeep {
   proved require @region().is_valid()
   claim if succeeds { @schema.source.has(0, result) and @region().holds(0, result) }
 
@@ -52,7 +48,7 @@ pub fn Gap.example(self, edit budget: Budget) -> Value fails TooMuchWork | Examp
 // or none once that has left the common part's.
 data Part { shape: Size, position: Size?, depth: Size? }
 
-spec fn Gap.can_have(self, part: Part) -> Bool {
+spec fn ExampleBuilder.can_have(self, part: Part) -> Bool {
   @region().is_valid()
     and @schema.is_possible(part.shape)
     and (if part.position is some(id) {
@@ -65,7 +61,8 @@ spec fn Gap.can_have(self, part: Part) -> Bool {
 
 // The work is left to helpers, so that the deepest example fits on the stack in JavaScript and
 // Wasm.
-fn Gap.value_at(self, part: Part, edit budget: Budget) -> Value fails TooMuchWork | TooDeep {
+fn ExampleBuilder.value_at(self, part: Part, edit budget: Budget) -> Value
+    fails TooMuchWork | TooDeep {
   max_depth max_nesting
   proved require @can_have(part)
   claim if succeeds { @schema.source.has(part.shape, result) }
@@ -90,21 +87,16 @@ fn Gap.value_at(self, part: Part, edit budget: Budget) -> Value fails TooMuchWor
 }
 
 // Chooses the number that stands for one piece of the example, and pays for that piece.
-fn Gap.number_at(self, part: Part, edit budget: Budget) -> Int fails TooMuchWork {
+fn ExampleBuilder.number_at(self, part: Part, edit budget: Budget) -> Int fails TooMuchWork {
   proved require @can_have(part)
   claim if succeeds { @schema.kinds[part.shape].allows(result) }
   claim if succeeds and part.position is some(id) {
     @region().ranges.get(@positions.all[id].tested_as) is some(it) and it.low <= result <= it.high
   }
 
-  // The gap has already paid for the pieces that were tested.
   position = @tested_as(part)
-  range = if position is some(id) and @tested.get(id) is some(left) {
-    left
-  } else {
-    budget.spend(steps_per_piece)
-    if position is some(id) { @domains[id] } else { @schema.domain(part.shape) }
-  }
+  range = @gap.pay_for_piece(position, edit budget)
+    else if position is some(id) { @domains[id] } else { @schema.domain(part.shape) }
 
   kind = @schema.kinds[part.shape]
   prove kind.allows(range.low) and kind.allows(range.high)
@@ -115,7 +107,7 @@ fn Gap.number_at(self, part: Part, edit budget: Budget) -> Int fails TooMuchWork
 }
 
 // The common part is tested whatever the case, even one that no row looks inside.
-fn Gap.tested_as(self, part: Part) -> Size? {
+fn ExampleBuilder.tested_as(self, part: Part) -> Size? {
   proved require @can_have(part)
   claim if part.position is some(id) { result == @positions.all[id].tested_as }
   claim if result is some(id) {
@@ -133,7 +125,7 @@ fn Gap.tested_as(self, part: Part) -> Size? {
   if part.depth == path.size { @positions.common_id } else { none }
 }
 
-fn Gap.field_of(self, part: Part, case: Size, index: Size, shape: Size) -> Part {
+fn ExampleBuilder.field_of(self, part: Part, case: Size, index: Size, shape: Size) -> Part {
   spec kind = @schema.kinds[part.shape]
   proved require @can_have(part)
   proved require kind.allows(case)
