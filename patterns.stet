@@ -28,7 +28,7 @@ import ./core/watch { are_watched, is_watched, taken_ranges }
 import ./core/ways { Probe, Ways, rules_follow_ways, watches_follow_ways }
 import ./shapes/alike { find_stand_ins, is_same_question, read_alike }
 import ./shapes/choices { Reduced, lists_the_unused }
-import ./shapes/common { is_common }
+import ./shapes/common { CommonPart }
 import ./shapes/deletion { can_be_deleted }
 import ./shapes/example { ExampleBuilder }
 import ./shapes/named_part { NamedPart, are_safe, check_path, leads_for }
@@ -255,12 +255,12 @@ fn table_for<Outcome: Owned>(
   spec written = (old rows).map(row => row.pattern)
   spec named = (old schema).source.definitions
   proved require is_schema_for(schema, shape, written)
-  proved require if named_part is some(part) and part.is_common { is_common(schema, part.path) }
+  proved require if named_part is some(part) { part.common.is_new_in(schema) }
   claim if succeeds { result.is_for(shape, old rows, named) }
 
   proof means_the_same(schema.source, shape)
-  common_path = if named_part is some(part) and part.is_common { some(part.path) } else { none }
-  var translator = Translator { schema, positions: Positions.new(common_path) }
+  common = named_part?.common else CommonPart.absent()
+  var translator = Translator { schema, positions: Positions.new(common) }
   var unused = List<Unused>()
   Solution { tree, unreachable, gaps } = if schema.has_values() {
     (problem, watched) = problem_for(rows, named_part, edit translator, edit budget)

@@ -47,7 +47,8 @@ fn first_alike_shapes(schema: Schema) -> List<Size> {
   found
 }
 
-// For each position, returns the first that's the same question.
+// For each position, returns the first that's the same question. common.stet says why these only
+// stand in once the tree is built.
 pub fn find_stand_ins(schema: Schema, positions: Positions) -> List<Size> {
   proved require positions.are_in(schema)
   claim result.size == positions.all.size

@@ -13,7 +13,7 @@ import ./meaning {
   goes_to, has_shape, is_alternative, is_outermost_unused, is_used, matches, parts_of,
 }
 import ./pattern { Pattern, PatternTooDeep, max_nesting }
-import ./positions { Sample }
+import ./positions { Position, Sample }
 import ./regions { Region, has_a_point, has_a_value }
 import ./schema { Schema, Shape }
 import ./source { patterns_of_kind }
@@ -158,7 +158,7 @@ pub fn Choices.add_single(
   edit self,
   site: Frozen<Site>,
   index: Size,
-  position: Size,
+  position: Position,
   edit budget: Budget,
 ) -> (Size, Size) fails TooMuchWork {
   proved require @know(site.outer) and any count: Size { @are_valid(count) }
@@ -170,7 +170,7 @@ pub fn Choices.add_single(
 
   claim if succeeds {
     every count: Size {
-      if (old self).are_valid(count) and position < count { @are_valid(count) }
+      if (old self).are_valid(count) and position.tested_as < count { @are_valid(count) }
     }
   }
 
@@ -181,7 +181,7 @@ pub fn Choices.add_single(
 
   claim if succeeds {
     every trial: Trial {
-      if (old self).are_right(trial) and is_at_single(trial, site, index, position) {
+      if (old self).are_right(trial) and is_at_single(trial, site, index, position.tested_as) {
         @are_right(trial)
       }
     }
@@ -190,7 +190,7 @@ pub fn Choices.add_single(
   budget.spend(steps_per_alternative + steps_per_watch)
   (id, watch) = (@alternatives.size, @watches.size)
   @alternatives.push(Alternative { site, index, watch, ranges: Range { low: 0, high: 0 } })
-  @watches.push(Watch { position, ranges: [every_number] })
+  @watches.push(position.watch([every_number]))
   @watch_spots = proof_only(@watch_spots + [site.spot().then(index)])
   (id, watch)
 }
@@ -211,22 +211,21 @@ pub fn Choices.add_flat(
   edit self,
   site: Frozen<Site>,
   schema: Schema,
-  shape: Size,
-  position: Size,
+  position: Position,
   patterns: [Pattern],
   edit budget: Budget,
 ) -> Size fails TooMuchWork | TooDeep {
-  proved require are_flat(patterns, schema, shape) and @know(site.outer)
+  proved require are_flat(patterns, schema, position.shape) and @know(site.outer)
   proved require any count: Size { @are_valid(count) }
   claim if succeeds { @follow(old self) and result < @watches.size }
   claim if succeeds {
     every count: Size {
-      if (old self).are_valid(count) and position < count { @are_valid(count) }
+      if (old self).are_valid(count) and position.tested_as < count { @are_valid(count) }
     }
   }
 
   claim if succeeds {
-    adds_matches([], @watches[result].ranges, patterns, schema, shape)
+    adds_matches([], @watches[result].ranges, patterns, schema, position.shape)
   }
 
   claim if succeeds {
@@ -236,20 +235,38 @@ pub fn Choices.add_flat(
   claim if succeeds {
     every trial: Trial {
       if (old self).are_right(trial)
-          and is_at_flat_choice(trial, site, patterns, position, schema, shape) {
+          and is_at_flat_choice(trial, site, patterns, position.tested_as, schema, position.shape) {
         @are_right(trial)
           and (not trial.reaches(site.spot()) or trial.is_covered(@spots(), site.spot()))
       }
     }
   } by {
-    flat_choice_is_right(trial, site, patterns, position, old self, self, schema, shape)
+    flat_choice_is_right(
+      trial,
+      site,
+      patterns,
+      position.tested_as,
+      old self,
+      self,
+      schema,
+      position.shape,
+    )
   }
 
   budget.spend(steps_per_watch)
   watch = @watches.size
   var ranges = List<Range>()
-  add_ranges(site, schema, shape, watch, patterns, edit @alternatives, edit ranges, edit budget)
-  @watches.push(Watch { position, ranges })
+  add_ranges(
+    site,
+    schema,
+    position.shape,
+    watch,
+    patterns,
+    edit @alternatives,
+    edit ranges,
+    edit budget,
+  )
+  @watches.push(position.watch(ranges))
   @watch_spots = proof_only(@watch_spots + [site.spot()])
   watch
 }

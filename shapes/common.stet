@@ -1,71 +1,71 @@
-// Says what it means for a part to be common to all values. Only proofs use it.
+// The *common part*, and the two ways in which one position can stand for another.
+//
+// The same field of two cases is two positions, though to a user it may be one question. Such
+// positions are joined at two different times:
+//
+// - Before solving, for the named part, if it's *common*: every value has it, always with the same
+//   range or the same list of cases. All the positions at its path are then *tested as* the first
+//   of them. That lets the tree ask about it before the case is known, which merging the nodes of a
+//   finished tree could never do.
+// - After solving, for all the rest. alike.stet finds each position's *stand-in*, and
+//   core/merge.stet joins the nodes that then read the same. Doing that before solving would join
+//   the cases' gaps too, so that `good(0 to 17) | poor(0 to 17)` would lose one of its two
+//   examples.
+//
+// positions.stet makes every condition, watch and lead on the position that a part is tested as.
+// Both it and example.stet find the common part by carrying a `Progress` down through the fields.
+
+part common_proofs
 
 import ./alike { is_alike, read_alike }
 import ./meaning { part_at }
 import ./schema { Schema, by_parts }
 import ./value { Value }
 
-// Whether some choice of cases that have values leads along the path to this shape.
-pub spec fn can_be_at(schema: Schema, shape: Size, path: [Int]) -> Bool {
-  decreases path.size
+pub type CommonPart {
+  // It's none if no part is named, or the named one isn't common.
+  pub readonly path: List<Int>?,
+  // What it's tested as. It's none until some row looks at it.
+  pub readonly position: Size? = none,
+}
 
-  index = path.last() else return shape == 0
-  any outer: Size {
-    can_be_at(schema, outer, path[..path.size - 1]) and has_field(schema, outer, index, shape)
+// How many fields of the common part's path lead to some part, if that one is on the path at all.
+pub type Progress = along(Size) | off_the_path
+
+pub fn CommonPart.at(take path: List<Int>) -> CommonPart { CommonPart { path } }
+pub fn CommonPart.absent() -> CommonPart { CommonPart { path: none } }
+
+// The progress at the whole value.
+pub fn CommonPart.start(self) -> Progress {
+  claim @is_progress_at(result, [])
+
+  if @path is none { :off_the_path } else { :along(0) }
+}
+
+// The progress at a part's field, whichever case that's in.
+pub fn CommonPart.step(self, progress: Progress, index: Size) -> Progress {
+  claim every path: List<Int> {
+    if @is_progress_at(progress, path) { @is_progress_at(result, path + [index]) }
+  }
+
+  if progress is :along(count) and @path is some(path) and path.get(count) == index {
+    :along(count + 1)
+  } else {
+    :off_the_path
   }
 }
 
-// Whether the shape has a case with values, whose field at this index has the inner shape.
-pub spec fn has_field(schema: Schema, shape: Size, index: Int, inner: Size) -> Bool {
-  schema.kinds.get(shape) is some(kind)
-    and any case: Int { kind.allows(case) and kind.fields(case).get(index) == inner }
+// Returns what a new position is tested as. The first to be at the common part stands for it.
+pub fn CommonPart.add_position(edit self, id: Size, progress: Progress) -> Size {
+  if @is_reached(progress) and @position is none { @position = id }
+  @position_at(progress) else id
 }
 
-pub proof fn field_can_be_at(schema: Schema, shape: Size, path: [Int], case: Int, index: Size) {
-  require shape < schema.kinds.size and schema.kinds[shape].allows(case)
-  claim if can_be_at(schema, shape, path)
-      and schema.kinds[shape].fields(case).get(index) is some(inner) {
-    can_be_at(schema, inner, path + [index])
-  }
+// Returns the common part's position, if this progress has reached it.
+pub fn CommonPart.position_at(self, progress: Progress) -> Size? {
+  if @is_reached(progress) { @position } else { none }
 }
 
-// Whether every value has a part at this path, and all the shapes that it can have are alike.
-pub spec fn is_common(schema: Schema, path: [Int]) -> Bool {
-  opaque
-
-  (every value: Value {
-    if schema.source.has(0, value) {
-      part_at(value, path) is some(part) and any shape: Size {
-        can_be_at(schema, shape, path) and schema.source.has(shape, part)
-      }
-    }
-  })
-    and every a: Size {
-      every b: Size {
-        if can_be_at(schema, a, path) and can_be_at(schema, b, path) { is_alike(schema, a, b) }
-      }
-    }
-}
-
-pub proof fn are_alike_there(schema: Schema, path: [Int], a: Size, b: Size) {
-  require is_common(schema, path) and can_be_at(schema, a, path) and can_be_at(schema, b, path)
-  claim is_alike(schema, a, b) and schema.kinds[a].numbers() == schema.kinds[b].numbers()
-}
-
-// Any of those shapes can read any value's part.
-pub proof fn is_readable_there(schema: Schema, path: [Int], shape: Size, value: Value) {
-  require is_common(schema, path) and can_be_at(schema, shape, path) and schema.source.has(0, value)
-  require shape < schema.kinds.size
-  claim part_at(value, path) is some(part) and schema.kinds[shape].read(part) is not none
-
-  prove every own: Size {
-    if part_at(value, path) is some(part)
-        and can_be_at(schema, own, path)
-        and schema.source.has(own, part) {
-      schema.kinds[shape].read(part) is not none
-    }
-  } by {
-    read_alike(schema, own, shape)
-    if part_at(value, path) is some(part) { by_parts(schema, own, part) }
-  }
+fn CommonPart.is_reached(self, progress: Progress) -> Bool {
+  progress is :along(count) and count == @path?.size
 }

@@ -3,7 +3,7 @@
 import ../core/budget { Budget, TooMuchWork }
 import ../core/gap { Gap }
 import ../core/rules { Range }
-import ./common { are_alike_there, can_be_at }
+import ./common { Progress, are_alike_there, can_be_at }
 import ./pattern { max_nesting }
 import ./positions { Field, Positions, is_tested_alike }
 import ./regions { Region }
@@ -39,23 +39,24 @@ pub fn ExampleBuilder.build(self, edit budget: Budget) -> Value fails TooMuchWor
   proved require @region().is_valid()
   claim if succeeds { @schema.source.has(0, result) and @region().holds(0, result) }
 
-  @value_at(Part { shape: 0, position: 0, depth: 0 }, edit budget) catch TooDeep(_) {
-    fail ExampleTooDeep {}
-  }
+  whole = Part { shape: 0, position: 0, progress: @positions.common.start() }
+  @value_at(whole, edit budget) catch TooDeep(_) { fail ExampleTooDeep {} }
 }
 
-// A part of an example. `position` is none if no row looks at it. `depth` is the size of its path,
-// or none once that has left the common part's.
-data Part { shape: Size, position: Size?, depth: Size? }
+// A part of an example. `position` is none if no row looks at it. Even then it may be the common
+// part, which is tested whatever the case.
+data Part { shape: Size, position: Size?, progress: Progress }
 
 spec fn ExampleBuilder.can_have(self, part: Part) -> Bool {
   @region().is_valid()
     and @schema.is_possible(part.shape)
     and (if part.position is some(id) {
-      id < @domains.size and @positions.all[id].shape == part.shape
+      id < @domains.size
+        and @positions.all[id].shape == part.shape
+        and @positions.all[id].progress == part.progress
     })
-    and if part.depth is some(depth) and @positions.common_path is some(path) {
-      depth <= path.size and can_be_at(@schema, part.shape, path[..depth])
+    and if part.progress is :along(count) and @positions.common.path is some(path) {
+      count <= path.size and can_be_at(@schema, part.shape, path[..count])
     }
 }
 
@@ -94,7 +95,18 @@ fn ExampleBuilder.number_at(self, part: Part, edit budget: Budget) -> Int fails 
     @region().ranges.get(@positions.all[id].tested_as) is some(it) and it.low <= result <= it.high
   }
 
-  position = @tested_as(part)
+  position = @positions.common.position_at(part.progress) else part.position
+  prove if part.position is some(id) { position == @positions.all[id].tested_as }
+  prove if position is some(id) {
+    id < @domains.size and @region().kind(id).numbers() == @schema.kinds[part.shape].numbers()
+  } by {
+    if part.position is some(own) {
+      is_tested_alike(@positions, @schema, own)
+    } else if position is some(id) {
+      are_alike_there(@schema, @positions.all[id].path, @positions.all[id].shape, part.shape)
+    }
+  }
+
   range = @gap.pay_for_piece(position, edit budget)
     else if position is some(id) { @domains[id] } else { @schema.domain(part.shape) }
 
@@ -104,25 +116,6 @@ fn ExampleBuilder.number_at(self, part: Part, edit budget: Budget) -> Int fails 
   number = smallest_case(variant, range, edit budget)
   budget.spend(variant.cases[number].name.size / name_bytes_per_step)
   number
-}
-
-// The common part is tested whatever the case, even one that no row looks inside.
-fn ExampleBuilder.tested_as(self, part: Part) -> Size? {
-  proved require @can_have(part)
-  claim if part.position is some(id) { result == @positions.all[id].tested_as }
-  claim if result is some(id) {
-    id < @domains.size and @region().kind(id).numbers() == @schema.kinds[part.shape].numbers()
-  } by {
-    if part.position is some(own) {
-      is_tested_alike(@positions, @schema, own)
-    } else if result is some(id) {
-      are_alike_there(@schema, @positions.all[id].path, @positions.all[id].shape, part.shape)
-    }
-  }
-
-  if part.position is some(id) { return @positions.all[id].tested_as }
-  path = try @positions.common_path
-  if part.depth == path.size { @positions.common_id } else { none }
 }
 
 fn ExampleBuilder.field_of(self, part: Part, case: Size, index: Size, shape: Size) -> Part {
@@ -139,18 +132,13 @@ fn ExampleBuilder.field_of(self, part: Part, case: Size, index: Size, shape: Siz
       none
     }
 
-  var field = Part { shape, position: none, depth: none }
-  if part.position is some(parent) {
-    field.position = @positions.find(Field { parent, case, index })
+  position = if part.position is some(parent) {
+    @positions.find(Field { parent, case, index })
+  } else {
+    none
   }
 
-  if part.depth is some(depth)
-      and @positions.common_path is some(path)
-      and path.get(depth) == index {
-    field.depth = depth + 1
-  }
-
-  field
+  Part { shape, position, progress: @positions.common.step(part.progress, index) }
 }
 
 fn value_with(kind: Kind, number: Int, take fields: List<Value>) -> Value {

@@ -4,11 +4,9 @@ part named_part_proofs
 
 import ../core/budget { Budget, TooMuchWork }
 import ../core/numbers { NumberSet }
-import ../core/rules {
-  Allowed, Condition, Range, Rule, all_hold, are_defined, gets_to, is_lead, lead,
-}
-import ./alike { are_alike, is_alike }
-import ./common { can_be_at, has_field, is_common }
+import ../core/rules { Allowed, Condition, Range, Rule, all_hold, are_defined, gets_to, is_lead }
+import ./alike { are_alike }
+import ./common { CommonPart, can_be_at, has_field, is_common }
 import ./meaning { fields_of, part_at, reading_at }
 import ./positions { Field, Positions, Sample }
 import ./schema { Kind, Schema, by_parts, field_shapes, has_possible_fields }
@@ -22,8 +20,7 @@ BadPath is Shown {
   fn text(self) -> Text { "no value of the shape has a number or a case at {@path}" }
 }
 
-// A part is *common* if every value has it, always with the same range or the same list of cases.
-pub data NamedPart { path: List<Int>, is_common: Bool }
+pub data NamedPart { path: List<Int>, common: CommonPart }
 
 // A path can lead to a different shape in each case on its way, and through exponentially many
 // cases. So this only keeps the set of shapes at each level.
@@ -34,7 +31,7 @@ pub fn check_path(schema: Schema, path: [Int], edit budget: Budget) -> NamedPart
   }
 
   claim if succeeds { is_readable }
-  claim if succeeds and result.is_common { is_common(schema, result.path) }
+  claim if succeeds { result.common.is_new_in(schema) }
   claim if fails BadPath(bad) { bad.path == path and not is_readable }
 
   var shapes: List<Size> = if schema.has_values() { [0] } else { [] }
@@ -57,7 +54,12 @@ pub fn check_path(schema: Schema, path: [Int], edit budget: Budget) -> NamedPart
 
   proof only_tuples_are_unreadable(schema, shapes, path)
   if shapes.all(shape => schema.kinds[shape] is :tuple(_)) { fail BadPath { path } }
-  NamedPart { path, is_common: is_in_every_value and are_alike(schema, shapes[0], shapes[1..]) }
+  is_always_alike = is_in_every_value and are_alike(schema, shapes[0], shapes[1..])
+  prove if is_always_alike { is_common(schema, path) }
+  NamedPart {
+    path,
+    common: if is_always_alike { CommonPart.at(path) } else { CommonPart.absent() },
+  }
 }
 
 fn always_has_field(schema: Schema, shape: Size, index: Int) -> Bool {
@@ -113,8 +115,7 @@ fn case_count(kind: Kind) -> Size {
 }
 
 // Returns a lead for each position at this path that the rules look at. Its guards are the cases on
-// the way, so that a value is only asked about the part once it's known to have it. A common
-// part needs none.
+// the way, so that a value is only asked about the part once it's known to have it.
 pub fn leads_for(
   translator: Translator,
   rules: [Rule],
@@ -133,9 +134,8 @@ pub fn leads_for(
   for id, guards in guards_along(translator, path, edit budget) {
     position = translator.positions.all[id]
     if looked_at.has(id) and position.path.size == path.size {
-      needed = if position.tested_as == translator.positions.common_id { [] } else { guards[..] }
       proof is_safe_to_test(guards, id, :nothing, translator)
-      leads.push(lead(needed, position.tested_as))
+      leads.push(translator.positions.lead_to(id, guards))
     }
   }
 
@@ -170,7 +170,7 @@ fn guards_along(
     guards[id] = if case == translator.schema.domain(parent.shape) {
       outer
     } else {
-      outer + [Condition { position: parent.tested_as, allowed: :range(case) }]
+      outer + [parent.condition(:range(case))]
     }
   }
 

@@ -1,15 +1,32 @@
 // Numbers the positions in a value that a table's patterns look at.
 
 import ../core/budget { Budget, TooMuchWork }
+import ../core/rules { Allowed, Condition, Range, Rule, lead }
+import ../core/watch { Watch }
 import ./alike { read_alike }
-import ./common { can_be_at, field_can_be_at, is_common }
+import ./common { CommonPart, Progress, can_be_at, field_can_be_at }
 import ./meaning { fields_of }
 import ./schema { Schema, field_shapes, has_possible_fields }
 import ./value { Value }
 
 // A part of a value. `path` has the index of each field on the way to it, and `route` has the cases
-// too. `tested_as` is the position that has its number in a point.
-pub data Position { path: List<Int>, shape: Size, tested_as: Size, route: ProofOnly<List<Step>> }
+// too.
+pub data Position {
+  path: List<Int>,
+  shape: Size,
+  progress: Progress,
+  // The position that has its number in a point, which is itself unless it's the common part.
+  tested_as: Size,
+  route: ProofOnly<List<Step>>,
+}
+
+pub fn Position.condition(self, allowed: Allowed) -> Condition {
+  Condition { position: @tested_as, allowed }
+}
+
+pub fn Position.watch(self, take ranges: List<Range>) -> Watch {
+  Watch { position: @tested_as, ranges }
+}
 
 // A step into a field, from a part that has this shape.
 pub spec data Step { shape: Size, field: Field }
@@ -22,24 +39,23 @@ pub data Field { parent: Size, case: Size, index: Size }
 pub type Positions {
   pub readonly all: List<Position>,
   pub readonly ids: Map<Field, Size> = Map(),
-  // The named part's path, if that part is common. All the positions there are tested as the first
-  // of them, `common_id`, so that it can be tested before the case is known. Any other position is
-  // tested as itself.
-  pub readonly common_path: List<Int>?,
-  pub readonly common_id: Size? = none,
+  pub readonly common: CommonPart,
 }
 
-pub fn Positions.new(take common_path: List<Int>?) -> Positions {
+pub fn Positions.new(take common: CommonPart) -> Positions {
   claim every schema: Schema {
-    if schema.is_possible(0) and (if old common_path is some(path) { is_common(schema, path) }) {
-      result.are_in(schema)
-    }
+    if schema.is_possible(0) and (old common).is_new_in(schema) { result.are_in(schema) }
   }
 
-  Positions {
-    all: [Position { path: [], shape: 0, tested_as: 0, route: proof_only([]) }],
-    common_path,
+  whole = Position {
+    path: [],
+    shape: 0,
+    progress: common.start(),
+    tested_as: 0,
+    route: proof_only([]),
   }
+
+  Positions { all: [whole], common }
 }
 
 // Generic code reads positions through this, as it reads nodes through `Tree.node`.
@@ -73,18 +89,27 @@ pub fn Positions.add(edit self, schema: Schema, field: Field, edit budget: Budge
   proof has_possible_fields(schema, parent.shape, field.case)
   proof field_can_be_at(schema, parent.shape, parent.path, field.case, field.index)
   id = @all.size
-  is_shared = @common_path == path
-  if is_shared and @common_id is none { @common_id = id }
+  progress = @common.step(parent.progress, field.index)
   position = Position {
     path,
     shape: field_shapes(schema.kinds[parent.shape], field.case)[field.index],
-    tested_as: if is_shared and @common_id is some(first) { first } else { id },
+    progress,
+    tested_as: @common.add_position(id, progress),
     route: proof_only(parent.route + [Step { shape: parent.shape, field }]),
   }
 
   @ids[field] = id
   @all.push(position)
   id
+}
+
+// Returns a lead to this position. `guards` has the cases on the way to it, which the common part
+// doesn't have to wait for.
+pub fn Positions.lead_to(self, id: Size, guards: [Condition]) -> Rule {
+  proved require id < @all.size
+
+  tested_as = @all[id].tested_as
+  lead(if tested_as == @common.position { [] } else { guards }, tested_as)
 }
 
 // Whether the positions form a tree of the parts that the schema's values can have.
@@ -101,9 +126,9 @@ pub spec fn Positions.are_in(self, schema: Schema) -> Bool {
       field.parent < id < @all.size and is_field(@all[id], @all[field.parent], field, schema)
     }
     and (every id, position in @all {
-      position.tested_as == id or position.tested_as == @common_id
+      position.tested_as == id or position.tested_as == @common.position
     })
-    and (if @common_id is some(id) { id < @all.size })
+    and (if @common.position is some(id) { id < @all.size })
     and @share_the_common_part(schema)
 }
 
@@ -111,12 +136,13 @@ pub spec fn Positions.are_in(self, schema: Schema) -> Bool {
 pub spec fn Positions.share_the_common_part(self, schema: Schema) -> Bool {
   opaque
 
-  (if @common_path is some(path) { is_common(schema, path) })
-    and (if @common_id is some(id) { 0 < id < @all.size and @common_path == @all[id].path })
+  @common.is_in(schema)
+    and (if @common.position is some(id) { 0 < id < @all.size and @common.path == @all[id].path })
     and every id, position in @all {
       can_be_at(schema, position.shape, position.path)
-        and if id > 0 and @common_path == position.path {
-          position.tested_as == @common_id
+        and @common.is_progress_at(position.progress, position.path)
+        and if id > 0 and @common.path == position.path {
+          position.tested_as == @common.position
         } else {
           position.tested_as == id
         }
@@ -125,7 +151,8 @@ pub spec fn Positions.share_the_common_part(self, schema: Schema) -> Bool {
 
 // Whether they only add to the earlier ones.
 pub spec fn Positions.follow(self, earlier: Positions) -> Bool {
-  earlier.all.is_prefix_of(@all) and (earlier.common_id is none or earlier.common_id == @common_id)
+  earlier.all.is_prefix_of(@all)
+    and (earlier.common.position is none or earlier.common.position == @common.position)
 }
 
 pub proof fn is_tested_alike(positions: Positions, schema: Schema, id: Size) {
@@ -171,7 +198,7 @@ pub spec fn Positions.part(self, schema: Schema, id: Int, value: Value) -> Value
 
 // Whether a rule may look at this position of the value's point.
 pub spec fn Positions.may_test(self, schema: Schema, id: Size, value: Value) -> Bool {
-  id == @common_id or (@part(schema, id, value) is not none and @all.get(id)?.tested_as == id)
+  id == @common.position or (@part(schema, id, value) is not none and @all.get(id)?.tested_as == id)
 }
 
 // Whether each part that the value has is of its position's shape, and has its number in the point.

@@ -251,7 +251,7 @@ pub proof fn can_be_read(whole: Region, id: Size, value: Value) {
   require whole.positions.may_test(whole.schema, id, value)
   claim whole.read(id, value) is not none
 
-  if id == whole.positions.common_id {
+  if id == whole.positions.common.position {
     is_readable_there(
       whole.schema,
       whole.positions.all[id].path,
@@ -276,7 +276,7 @@ pub proof fn tested_paths_differ(
     and positions.may_test(schema, b, value)
   claim a == b or positions.all[a].path != positions.all[b].path
 
-  if a != positions.common_id and b != positions.common_id {
+  if a != positions.common.position and b != positions.common.position {
     paths_differ(schema, positions, a, b, value)
   }
 }

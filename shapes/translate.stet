@@ -339,7 +339,7 @@ fn Translator.start_alternative(
     @has_started(old self, position, site, index, before, result)
   }
 
-  (id, watch) = @choices.add_single(site, index, @tested_as(position), edit budget)
+  (id, watch) = @choices.add_single(site, index, @positions.all[position], edit budget)
   @ways = before.copied(edit budget)
   @ways.add_watch(watch, edit budget)
   site.inside(id, proof_only(index))
@@ -373,20 +373,10 @@ fn Translator.add_flat_choice(
     has_its_number(self, position, trial)
   }
 
-  shape = @positions.all[position].shape
   site = @site(position, outer, edit budget)
-  watch = @choices.add_flat(site, @schema, shape, @tested_as(position), alternatives, edit budget)
+  watch = @choices.add_flat(site, @schema, @positions.all[position], alternatives, edit budget)
   @ways.add_watch(watch, edit budget)
   @add_set(position, NumberSet.of(@choices.watches[watch].ranges), edit budget)
-}
-
-fn Translator.tested_as(self, position: Size) -> Size {
-  proved require @positions.are_in(@schema) and position < @positions.all.size
-  claim result == @positions.all[position].tested_as and result < @positions.all.size
-  claim @kind(result).numbers() == @kind(position).numbers()
-
-  proof is_tested_alike(@positions, @schema, position)
-  @positions.all[position].tested_as
 }
 
 fn Translator.site(self, position: Size, outer: Outer, edit budget: Budget) -> Frozen<Site>
@@ -429,14 +419,12 @@ fn Translator.add_between(edit self, position: Size, low: Int, high: Int, edit b
   claim if succeeds { @ways.watch_as(old @ways) }
 
   range = Range { low, high }
+  proof is_tested_alike(@positions, @schema, position)
   domain = @schema.domain(@positions.all[position].shape)
   if not range.overlaps(domain) {
     @ways = Ways.for_no_point()
   } else if not range.covers(domain) {
-    @ways.add_condition(
-      Condition { position: @tested_as(position), allowed: :range(range) },
-      edit budget,
-    )
+    @ways.add_condition(@positions.all[position].condition(:range(range)), edit budget)
   }
 }
 
@@ -464,14 +452,12 @@ fn Translator.add_set(edit self, position: Size, take set: NumberSet, edit budge
 
   claim if succeeds { @ways.watch_as(old @ways) }
 
+  proof is_tested_alike(@positions, @schema, position)
   domain = @schema.domain(@positions.all[position].shape)
   if not set.overlaps(domain) {
     @ways = Ways.for_no_point()
   } else if not set.covers(domain) {
-    @ways.add_condition(
-      Condition { position: @tested_as(position), allowed: :set(@sets.size) },
-      edit budget,
-    )
+    @ways.add_condition(@positions.all[position].condition(:set(@sets.size)), edit budget)
     @sets.push(set)
   }
 }
