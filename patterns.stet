@@ -13,40 +13,27 @@ must terminate
 
 part patterns_proofs
 
+import ./analysis {
+  Analysis, analysis_for, is_checked_part, is_schema_for, is_tree_for, leads_to, means_the_same,
+}
 import ./core/budget { Budget }
-import ./core/merge { acts_as, are_stand_ins, can_merge, is_merged, merge }
-import ./core/numbers { NumberSet }
-import ./core/rules {
-  Range, Rule, are_defined, first_match, first_match_is_found, is_inside, is_lead,
-  leads_change_no_answer, looks_at,
-}
-import ./core/solve { Problem, Solution, is_selected, is_tree_of, solves, stands_for }
-import ./core/tree {
-  Tree, answer_from, branch_index, follow, has_one_branch, stays_in_domain, times_tested,
-}
-import ./core/watch { are_watched, is_watched, taken_ranges }
-import ./core/ways { Probe, Ways, rules_follow_ways, watches_follow_ways }
-import ./shapes/alike { find_stand_ins, is_same_question, read_alike }
-import ./shapes/choices { Reduced, lists_the_unused }
-import ./shapes/common { CommonPart }
+import ./core/rules { Range }
+import ./core/solve
+import ./core/tree { Tree, branch_index, follow, has_one_branch, stays_in_domain, times_tested }
+import ./shapes/choices
 import ./shapes/deletion { can_be_deleted }
-import ./shapes/example { ExampleBuilder }
-import ./shapes/named_part { NamedPart, are_safe, check_path, leads_for }
+import ./shapes/example
 import ./shapes/meaning {
-  Definitions, is_first_misfit, is_readable, first_matching, first_matching_without, fits_shape,
-  has_shape, is_outermost_unused, keeps_every_choice, matches, part_at, reading_at, reading_of,
+  Definitions, first_matching, first_matching_without, fits_shape, has_shape, is_first_misfit,
+  is_outermost_unused, is_readable, keeps_every_choice, matches, part_at, reading_at, reading_of,
 }
+import ./shapes/named_part { NamedPart, check_path }
 import ./shapes/pattern { check }
-import ./shapes/positions { Position, Positions, Sample }
+import ./shapes/positions { Position, Positions }
 import ./shapes/reading { number_for }
-import ./shapes/regions { Region, can_be_read, has_a_point, has_a_value, tested_paths_differ }
+import ./shapes/regions { Region, has_a_point }
 import ./shapes/schema { Kind, Schema }
-import ./shapes/spots { Trial, at_the_top, stays_covered }
-import ./shapes/source { Source, fits_either }
-import ./shapes/translate { Translator }
 import ./shapes/value
-
-pub type Spot = spots.Spot
 
 // The values that a table is about: `:range(low, high)`, `:tuple(fields)`, `:variant(cases)`, or
 // `:named(name)` for one of the definitions.
@@ -209,191 +196,6 @@ pub fn analyse_asking_first<Outcome: Owned>(
   schema = checked_schema(shape, rows, definitions)
   part = check_path(schema, path, edit budget)
   table_for(proof_only(shape), schema, rows, part, limits.max_examples, edit budget)
-}
-
-spec fn Table.is_for(self, shape: Shape, rows: [Row<Outcome>], definitions: Definitions) -> Bool {
-  @shape == shape
-    and identical(@definitions, definitions)
-    and @patterns == rows.map(row => row.pattern)
-    and @outcomes.size == rows.size
-    and every index, row in rows { identical(@outcomes[index], row.outcome) }
-}
-
-// Checks the shape, and then each row against it.
-fn checked_schema<Outcome: Owned>(
-  shape: Shape,
-  rows: [Row<Outcome>],
-  definitions: Map<Text, Shape>,
-) -> Schema fails BadShape | BadPattern | PatternTooDeep {
-  spec written = rows.map(row => row.pattern)
-  spec named = SpecMap.of(definitions)
-  claim if succeeds {
-    is_schema_for(result, shape, written) and identical(result.source.definitions, named)
-  }
-
-  claim if succeeds {
-    every row in rows { fits_shape(row.pattern, shape, named) }
-  }
-
-  claim if fails BadPattern(bad) { is_first_misfit(bad.row, written, shape, named) }
-
-  schema = Schema.new(shape, definitions)
-  proof means_the_same(schema.source, shape)
-  for index, row in rows { check(schema, index, row.pattern) }
-  schema
-}
-
-// Analyses rows that have been checked.
-fn table_for<Outcome: Owned>(
-  shape: ProofOnly<Shape>,
-  take schema: Schema,
-  take rows: List<Row<Outcome>>,
-  named_part: NamedPart?,
-  max_examples: ExampleCount,
-  edit budget: Budget,
-) -> Table<Outcome> fails TooMuchWork | TooManyTests | PatternTooDeep | ExampleTooDeep {
-  spec written = (old rows).map(row => row.pattern)
-  spec named = (old schema).source.definitions
-  proved require is_schema_for(schema, shape, written)
-  proved require if named_part is some(part) { part.common.is_new_in(schema) }
-  claim if succeeds { result.is_for(shape, old rows, named) }
-
-  proof means_the_same(schema.source, shape)
-  common = named_part?.common else CommonPart.absent()
-  var translator = Translator { schema, positions: Positions.new(common) }
-  var unused = List<Unused>()
-  Solution { tree, unreachable, gaps } = if schema.has_values() {
-    (problem, watched) = problem_for(rows, named_part, edit translator, edit budget)
-    var solution = solve.solve(problem, max_examples, edit budget)
-    proof solves_the_table(
-      Region { schema, positions: translator.positions, ranges: problem.domains },
-      written,
-      problem,
-      solution,
-    )
-    spec reduced = Reduced {
-      written,
-      shape,
-      whole: Region { schema, positions: translator.positions, ranges: problem.domains },
-      problem,
-      watched,
-      choices: translator.choices,
-    }
-
-    // This follows the tree, with a level for each test.
-    watches = translator.choices.watches
-    taken = taken_ranges(problem, solution.tree, watched, watches, edit budget) catch TooDeep(_) {
-      fail TooManyTests {}
-    }
-
-    unused = translator.choices.unused(taken, solution.unreachable, edit budget)
-    proof has_the_unused(reduced, translator, solution, taken, unused)
-
-    // Each case has positions of its own, so subtrees that read the same may still be apart.
-    stand_ins = find_stand_ins(schema, translator.positions)
-    spec unmerged = solution.tree
-    proof can_stand_in(reduced.whole, stand_ins)
-    solution.tree = merge(take solution.tree, stand_ins)
-    proof is_still_the_tree(solution.tree, unmerged, stand_ins, reduced.whole, written)
-    solution
-  } else {
-    Solution.without_points(rows.size)
-  }
-
-  proof can_be_deleted(written, unused, shape, named)
-  positions = take translator.positions
-  spec whole = Region { schema, positions, ranges: tree.domains }
-  prove is_solution(Solution { tree, unreachable, gaps }, whole, written)
-  var uncovered = List<Value>()
-  for at, gap in gaps {
-    invariant uncovered.size == at and every value in uncovered {
-      schema.source.has(0, value) and first_matching(written, value) is none
-    }
-
-    uncovered.push(
-      ExampleBuilder { schema, positions, domains: tree.domains, gap }.build(edit budget)
-    )
-  }
-
-  var outcomes = List<Outcome>()
-  for row in take rows { outcomes.push(take row.outcome) }
-  Table {
-    outcomes,
-    unreachable,
-    unused,
-    uncovered,
-    shape: proof_only(shape),
-    definitions: proof_only(named),
-    patterns: proof_only(written),
-    tree,
-    schema,
-    positions,
-  }
-}
-
-// Reduces rows that have been checked to numbers. It also returns the watches of each rule.
-fn problem_for<Outcome: Owned>(
-  rows: [Row<Outcome>],
-  named_part: NamedPart?,
-  edit translator: Translator,
-  edit budget: Budget,
-) -> (Problem, List<List<Size>>) fails TooMuchWork | PatternTooDeep {
-  spec written = rows.map(row => row.pattern)
-  spec schema = (old translator).schema
-  proved require translator.choices.watches.size == 0
-  proved require translator.is_sound()
-    and every pattern in written { schema.source.fits(0, pattern) }
-  claim if succeeds {
-    translator.is_sound() and identical(translator.schema, schema)
-  }
-
-  claim if succeeds {
-    are_watched(result.0.rules, result.1, translator.choices.watches.size)
-  }
-
-  claim if succeeds {
-    is_problem_for(
-      result.0,
-      Region { schema, positions: translator.positions, ranges: result.0.domains },
-      written,
-    )
-  }
-
-  claim if succeeds {
-    translator.choices.are_before(written.size)
-      and are_watches_for(result.0.rules, result.1, written, written.size, translator)
-  }
-
-  claim if succeeds { result.0.sets == translator.sets }
-
-  var rules = List<Rule>(), watched = List<List<Size>>()
-  for index, row in rows {
-    invariant translator.is_sound() and identical(translator.schema, schema)
-    invariant are_rules_so_far(rules, written[..index], translator)
-    invariant are_watched(rules, watched, translator.choices.watches.size)
-    invariant translator.choices.are_before(index)
-      and are_watches_for(rules, watched, written, index, translator)
-
-    spec (before, few, few_watched) = (translator, rules, watched)
-    ways = translator.ways_for(index, row.pattern, edit budget)
-    spec added = ways
-    ways.into_rules(index, edit rules, edit watched)
-    proof one_more_row(few, added, rules, written[..index + 1], before, translator)
-    proof one_more_watched_row(few, few_watched, added, rules, written, index, before, translator)
-  }
-
-  prove are_rules_for(rules, written, schema, translator.positions, translator.sets) by {
-    are_all_rules(rules, written, translator)
-  }
-
-  domains = translator.positions.all.map(position => translator.schema.domain(position.shape))
-  leads: List<Rule> = if named_part is some(part) {
-    leads_for(translator, rules, part.path, edit budget)
-  } else {
-    []
-  }
-
-  (Problem { row_count: rows.size, rules, domains, sets: translator.sets, leads }, watched)
 }
 
 // Returns the outcome of the first row that matches a value, or none if no row does.
@@ -586,4 +388,83 @@ fn label_for(schema: Schema, shape: Size, range: Range) -> Choice {
     :variant(variant) => :cases(variant.cases[range.low..=range.high].map(case => case.name))
     :tuple(_) => panic("a tuple has nothing to test")
   }
+}
+
+spec fn Table.is_for(self, shape: Shape, rows: [Row<Outcome>], definitions: Definitions) -> Bool {
+  @shape == shape
+    and identical(@definitions, definitions)
+    and @patterns == rows.map(row => row.pattern)
+    and @outcomes.size == rows.size
+    and every index, row in rows { identical(@outcomes[index], row.outcome) }
+}
+
+// Checks the shape, and then each row against it.
+fn checked_schema<Outcome: Owned>(
+  shape: Shape,
+  rows: [Row<Outcome>],
+  definitions: Map<Text, Shape>,
+) -> Schema fails BadShape | BadPattern | PatternTooDeep {
+  spec written = rows.map(row => row.pattern)
+  spec named = SpecMap.of(definitions)
+  claim if succeeds {
+    is_schema_for(result, shape, written) and identical(result.source.definitions, named)
+  }
+
+  claim if succeeds {
+    every row in rows { fits_shape(row.pattern, shape, named) }
+  }
+
+  claim if fails BadPattern(bad) { is_first_misfit(bad.row, written, shape, named) }
+
+  schema = Schema.new(shape, definitions)
+  proof means_the_same(schema.source, shape)
+  for index, row in rows { check(schema, index, row.pattern) }
+  schema
+}
+
+// Analyses rows that have been checked, and puts the answers together with their outcomes.
+fn table_for<Outcome: Owned>(
+  shape: ProofOnly<Shape>,
+  take schema: Schema,
+  take rows: List<Row<Outcome>>,
+  named_part: NamedPart?,
+  max_examples: ExampleCount,
+  edit budget: Budget,
+) -> Table<Outcome> fails TooMuchWork | TooManyTests | PatternTooDeep | ExampleTooDeep {
+  spec named = (old schema).source.definitions
+  proved require is_schema_for(schema, shape, rows.map(row => row.pattern))
+    and is_checked_part(named_part, schema)
+  claim if succeeds { result.is_for(shape, old rows, named) }
+
+  (written, outcomes) = split_rows(rows)
+  Analysis { tree, positions, unreachable, unused, uncovered } =
+    analysis_for(shape, schema, written, named_part, max_examples, edit budget)
+  proof means_the_same(schema.source, shape)
+  proof can_be_deleted(written, unused, shape, named)
+  Table {
+    outcomes,
+    unreachable,
+    unused,
+    uncovered,
+    shape: proof_only(shape),
+    definitions: proof_only(named),
+    patterns: proof_only(written),
+    tree,
+    schema,
+    positions,
+  }
+}
+
+fn split_rows<Outcome: Owned>(take rows: List<Row<Outcome>>) -> (List<Pattern>, List<Outcome>) {
+  claim result.0 == (old rows).map(row => row.pattern)
+  claim result.1.size == (old rows).size
+    and every index, row in old rows { identical(result.1[index], row.outcome) }
+
+  var written = List<Pattern>(), outcomes = List<Outcome>()
+  for row in take rows {
+    written.push(take row.pattern)
+    outcomes.push(take row.outcome)
+  }
+
+  (written, outcomes)
 }

@@ -33,7 +33,8 @@ const steps_per_entry = 2
 // ends with this alternative's own.
 pub data Unused { row: Size, place: List<Int> }
 
-pub spec fn Unused.spot(self) -> Spot { Spot { row: @row, place: @place } }
+// This isn't a method of Unused, since the package would then have to export Spot.
+pub spec fn spot_of(entry: Unused) -> Spot { Spot { row: entry.row, place: entry.place } }
 
 Unused is Shown {
   fn text(self) -> Text { "in row {@row}, the alternative at {@place} is unused" }
@@ -445,14 +446,16 @@ pub fn Choices.unused(
 ) -> List<Unused> fails TooMuchWork | PatternTooDeep {
   proved require taken.size == @watches.size and any count: Size { @are_valid(count) }
   claim if succeeds {
-    every entry: Unused { result.has(entry) == @list(entry.spot(), taken, unreachable) }
+    every entry: Unused {
+      result.has(entry) == @list(spot_of(entry), taken, unreachable)
+    }
   }
 
   hidden_rows = Set.of(unreachable)
   var unused = List<Unused>()
   for id, alternative in @alternatives {
     invariant every entry: Unused {
-      unused.has(entry) == is_listed(@alternatives, id, entry.spot(), taken, unreachable)
+      unused.has(entry) == is_listed(@alternatives, id, spot_of(entry), taken, unreachable)
     }
 
     outer = alternative.site.outer

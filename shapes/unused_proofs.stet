@@ -126,7 +126,7 @@ proof fn is_taken_if_used(table: Reduced, taken: [NumberSet], id: Size) {
 // Some value gets to an alternative's choice just when some value enters what's around that choice.
 proof fn is_entered_if_used(table: Reduced, taken: [NumberSet], unreachable: [Size], id: Size) {
   require table.is_right() and table.takes(taken) and id < table.choices.alternatives.size
-  require are_unreachable(unreachable, table)
+  require table.has_unreachable(unreachable)
 
   spec it = table.choices.alternatives[id]
 
@@ -158,9 +158,9 @@ proof fn is_entered_if_used(table: Reduced, taken: [NumberSet], unreachable: [Si
 }
 
 // Whether these are the rows that no value selects.
-pub spec fn are_unreachable(unreachable: [Size], table: Reduced) -> Bool {
+pub spec fn Reduced.has_unreachable(self, unreachable: [Size]) -> Bool {
   every row: Size {
-    unreachable.has(row) == (row < table.written.size and not table.uses(Spot { row, place: [] }))
+    unreachable.has(row) == (row < @written.size and not @uses(Spot { row, place: [] }))
   }
 }
 
@@ -170,18 +170,18 @@ pub proof fn lists_the_unused(
   unreachable: [Size],
   entry: Unused,
 ) {
-  require table.is_right() and table.takes(taken) and are_unreachable(unreachable, table)
+  require table.is_right() and table.takes(taken) and table.has_unreachable(unreachable)
   require table.choices.are_before(table.written.size)
 
   spec definitions = table.whole.schema.source.definitions
-  claim table.choices.list(entry.spot(), taken, unreachable)
+  claim table.choices.list(spot_of(entry), taken, unreachable)
     == is_outermost_unused(table.written, entry.row, entry.place, table.shape, definitions)
 
   is_outermost_if_offered(table.written, entry.row, entry.place, table.shape, definitions)
   spec alternatives = table.choices.alternatives
   spec choice = Spot { row: entry.row, place: entry.place[..max(entry.place.size - 1, 0)] }
   prove every id, it in alternatives {
-    if it.spot() == entry.spot() {
+    if it.spot() == spot_of(entry) {
       (is_entered(it.site.outer, alternatives, taken, unreachable) and not it.is_taken(taken))
         == is_outermost_unused(table.written, entry.row, entry.place, table.shape, definitions)
     }
@@ -194,7 +194,7 @@ pub proof fn lists_the_unused(
     if table.whole.schema.source.has(0, value)
         and goes_to(table.written, value, entry.row, choice.place)
         and is_alternative(table.written[entry.row], entry.place) {
-      table.choices.spots().has(entry.spot())
+      table.choices.spots().has(spot_of(entry))
     }
   } by {
     value_is_described(table, value)
@@ -202,6 +202,6 @@ pub proof fn lists_the_unused(
     spec index = entry.place[entry.place.size - 1]
     at_the_top(trial, entry.row)
     prove trial.is_covered(table.choices.spots(), Spot { row: entry.row, place: [] })
-    prove trial.is_offered(choice, index) and choice.then(index) == entry.spot()
+    prove trial.is_offered(choice, index) and choice.then(index) == spot_of(entry)
   }
 }
