@@ -203,26 +203,39 @@ fn Translation.unused_alternatives(
 
 // Each case has positions of its own, so subtrees that read the same may still be apart.
 fn Translation.merge_nodes(self, take tree: Tree) -> Tree {
-  proved require tree.domains == @problem.domains and is_tree_for(tree, @whole(), @written)
-  claim result.domains == @problem.domains and is_tree_for(result, @whole(), @written)
+  proved require tree.domains == @problem.domains
+  claim result.domains == @problem.domains
+
+  // The condition isn't a precondition, since slow/strict_importer.sh is refused if it is.
+  claim if is_tree_for(old tree, @whole(), @written) { is_tree_for(result, @whole(), @written) }
 
   stand_ins = find_stand_ins(@schema, @positions)
   proof can_stand_in(@whole(), stand_ins)
   merged = merge(tree, stand_ins)
-  proof is_still_the_tree(merged, old tree, stand_ins, @whole(), @written)
+  prove if is_tree_for(old tree, @whole(), @written) {
+    is_tree_for(merged, @whole(), @written)
+  } by {
+    is_still_the_tree(merged, old tree, stand_ins, @whole(), @written)
+  }
+
   merged
 }
 
 fn Translation.examples(self, gaps: [Gap], edit budget: Budget) -> List<Value>
     fails TooMuchWork | ExampleTooDeep {
-  proved require are_gaps(gaps, @whole(), @written)
-  claim if succeeds {
-    result.size == gaps.size and are_uncovered(result, @schema.source, @written)
+  proved require every gap in gaps {
+    Region { ..@whole(), ranges: gap.region(@problem.domains) }.is_valid()
   }
+
+  // As in `merge_nodes`, this can't be a precondition.
+  spec match_no_row = are_gaps(gaps, @whole(), @written)
+  claim if succeeds { result.size == gaps.size }
+  claim if succeeds and match_no_row { are_uncovered(result, @schema.source, @written) }
 
   var uncovered = List<Value>()
   for at, gap in gaps {
-    invariant uncovered.size == at and are_uncovered(uncovered, @schema.source, @written)
+    invariant uncovered.size == at
+    invariant if match_no_row { are_uncovered(uncovered, @schema.source, @written) }
 
     builder = ExampleBuilder {
       schema: @schema,
