@@ -1,6 +1,6 @@
-type Small = Int where 0 <= it <= 12
+import ./samples { between }
 
-fn between(a: Int, b: Int) -> Range { Range { low: min(a, b), high: max(a, b) } }
+type Small = Int where 0 <= it <= 12
 
 test "a set answers as its ranges do" (ends: List<(Small, Small)>, a: Small, b: Small) {
   ranges = ends.first_items(4).map(((low, high)) => between(low, high))

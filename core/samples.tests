@@ -22,7 +22,7 @@ pub fn all_sets() -> List<NumberSet> {
 }
 
 fn has_digit(set: Int, digit: Int) -> Bool { ((set >> digit) & 1) == 1 }
-fn between(a: Int, b: Int) -> Range { Range { low: min(a, b), high: max(a, b) } }
+pub fn between(a: Int, b: Int) -> Range { Range { low: min(a, b), high: max(a, b) } }
 
 pub fn rule(row: Size, conditions: [(Size, Int, Int)]) -> Rule {
   Rule {

@@ -1,7 +1,7 @@
 // Analyses large tables under the default limits, and some that have to be refused. It prints how
 // long each takes, and fails if a result is wrong.
 
-import patterns { Case, Limits, Pattern, Row, Shape, Table, analyse, analyse_asking_first }
+import patterns { Case, Limits, Pattern, Row, Shape, Table, analyse }
 import random
 import ../tests/tables {
   bare_list, columns, evens, in_choices, list_pattern, numbers, pairs_of, table_of,

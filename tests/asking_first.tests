@@ -1,7 +1,7 @@
 // Worked examples of naming the part to ask about first.
 
 import patterns {
-  BadPath, BadPattern, BadShape, Case, ExampleTooDeep, Limits, Pattern, PatternTooDeep, Row, Shape,
+  BadPath, BadPattern, BadShape, Case, ExampleTooDeep, Limits, Pattern, PatternTooDeep, Shape,
   Table, TooManyTests, TooMuchWork, Unused, Value, analyse, analyse_asking_first,
 }
 import ./answers { run }

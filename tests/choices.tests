@@ -1,10 +1,8 @@
 // Worked examples of tables with choices.
 
-import patterns {
-  BadPattern, Case, Limits, Node, Pattern, PatternTooDeep, Row, Shape, Table, Value, analyse,
-}
+import patterns { BadPattern, Case, Limits, Pattern, Shape, Table, Value }
 import ./answers { examples, nodes_of, run }
-import ./tables { cases, cons, in_choices, nil, numbers, pair, table_of, variant_of }
+import ./tables { cases, cons, flag, nil, numbers, pair, table_of, variant_of }
 
 fn digit_list() -> Map<Text, Shape> {
   list = Shape.variant([
@@ -100,9 +98,7 @@ test "a choice can have 50,000 alternatives" {
 }
 
 fn refusal(written: [Pattern]) -> BadPattern? {
-  _ = table_of(:tuple([:range(0, 120), variant_of(["no", "yes"])]), written) catch BadPattern(bad) {
-    return bad
-  }
+  _ = table_of(:tuple([:range(0, 120), flag()]), written) catch BadPattern(bad) { return bad }
 
   none
 }

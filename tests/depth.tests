@@ -2,7 +2,7 @@
 // test/web_stack.sh runs these as JavaScript and Wasm too, where the stack is far smaller.
 
 import patterns {
-  Case, ExampleTooDeep, Pattern, PatternTooDeep, Row, Shape, Table, TooManyTests, analyse,
+  Case, ExampleTooDeep, Pattern, PatternTooDeep, Row, Shape, Table, TooManyTests,
   analyse_asking_first,
 }
 import ./answers { verdict }

@@ -1,7 +1,7 @@
 // Measures the steps that examples take, in random tables whose variants have many cases. They have
 // to depend on the examples' own size, and not on that of the shape or the table.
 
-import patterns { Case, Limits, Pattern, Row, Shape, Value, analyse }
+import patterns { Case, Limits, Row, Shape, Value, analyse }
 import random
 import ./draw { Draw }
 import ./model { World }

@@ -1,7 +1,7 @@
 // Tables that are small to write but costly to analyse. Each has to stay within the memory that
 // README.md gives for its steps.
 
-import patterns { Case, Limits, Pattern, Row, Shape, analyse, analyse_asking_first }
+import patterns { Case, Limits, Pattern, Shape, analyse }
 import random
 import tasks
 import ./tables { bare_list, evens, flag, in_choices, list_pattern, pairs_of, table_of }
