@@ -30,7 +30,7 @@ import ./shapes/positions { Positions, Sample }
 import ./shapes/regions { Region, can_be_read, has_a_point, has_a_value, tested_paths_differ }
 import ./shapes/schema { Schema, Shape }
 import ./shapes/source { Source, fits_either }
-import ./shapes/spots { Spot, Trial, at_the_top, stays_covered }
+import ./shapes/spots { Spot, Trial, stays_covered }
 import ./shapes/translate { Translator }
 import ./shapes/value { Value }
 
@@ -150,9 +150,14 @@ fn rules_for(
 
   var rules = List<Rule>(), watched = List<List<Size>>()
   for index, pattern in written {
+    // The translator only gains positions, sets and watches.
     invariant translator.is_sound() and identical(translator.schema, schema)
+
+    // The rules select what the rows so far do.
     invariant are_rules_so_far(rules, written[..index], translator)
     invariant are_watched(rules, watched, translator.choices.watches.size)
+
+    // Their watches say which of those rows' alternatives a value takes.
     invariant translator.choices.are_before(index)
       and are_watches_for(rules, watched, written, index, translator)
 
@@ -233,10 +238,7 @@ fn Translation.examples(self, gaps: [Gap], edit budget: Budget) -> List<Value>
   claim if succeeds and match_no_row { are_uncovered(result, @schema.source, @written) }
 
   var uncovered = List<Value>()
-  for at, gap in gaps {
-    invariant uncovered.size == at
-    invariant if match_no_row { are_uncovered(uncovered, @schema.source, @written) }
-
+  for gap in gaps {
     builder = ExampleBuilder {
       schema: @schema,
       positions: @positions,

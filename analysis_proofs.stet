@@ -358,9 +358,6 @@ proof fn one_more_watched_row(
       is_watched_so_far(more, all, row + 1, after, trial)
     }
   } by {
-    prove is_watched_so_far(few, watched, row, before, trial)
-    at_the_top(trial, row)
-
     // A point only has this row's watches if no earlier rule matches it.
     watches_follow_ways(ways, row, few, more, watched, trial.probe)
     first_match_is_found(few, trial.probe.point, trial.probe.sets)
@@ -405,7 +402,6 @@ proof fn is_translated(
   claim is_problem_for(problem, whole, written)
   claim Reduced { written, shape, whole, problem, watched, choices: translator.choices }.is_right()
 
-  means_the_same(translator.schema.source, shape)
   are_all_rules(problem.rules, written, translator)
 }
 

@@ -294,7 +294,5 @@ pub proof fn leads_change_no_answer(leads: [Rule], rules: [Rule], sets: [NumberS
   require every rule in leads { is_lead(rule) }
   claim every point: List<Int> {
     first_match(leads + rules, point, sets) == first_match(rules, point, sets)
-  } by {
-    first_match_is_found(leads, point, sets)
   }
 }

@@ -224,15 +224,6 @@ proof fn seen_below(
     survey.sees(branch.next, id, number)
       and (survey.positions[id] != position or branch.range.low <= number <= branch.range.high)
   }
-
-  prove every point: List<Int> {
-    if survey.leads_to_watch(node, point, id) {
-      any branch in branches {
-        survey.leads_to_watch(branch.next, point, id)
-          and branch.range.low <= point[position] <= branch.range.high
-      }
-    }
-  }
 }
 
 proof fn test_is_done(

@@ -213,8 +213,6 @@ pub proof fn rules_follow_ways(ways: Ways, row: Size, few: [Rule], more: [Rule],
       looks_at(few, probe.point, position, probe.sets) or ways.look_at(probe, position)
     }
   }
-
-  first_match_is_found(more[few.size..], probe.point, probe.sets)
 }
 
 pub proof fn watches_follow_ways(

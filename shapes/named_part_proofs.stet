@@ -197,12 +197,6 @@ proof fn only_tuples_are_unreadable(schema: Schema, shapes: [Size], path: [Int])
       }
     }
   }
-
-  prove every value: Value {
-    if schema.source.has(0, value) and part_at(value, path) is some(part) {
-      is_part_at(schema, part, path)
-    }
-  }
 }
 
 // Whether the conditions are safe, and a value that meets them has the part at this position.

@@ -141,7 +141,6 @@ proof fn next_field(
   if after.admits(trial)
       and start.part(id, trial) is some(part)
       and start.number(id, trial) == case {
-    prove middle.part(inner, trial) == fields_of(part)[index]
     prove after.part(inner, trial) == fields_of(part)[index]
   }
 }

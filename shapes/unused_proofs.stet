@@ -139,8 +139,6 @@ proof fn is_entered_if_used(table: Reduced, taken: [NumberSet], unreachable: [Si
   }
 
   if it.site.outer.alternative is some(outer) { is_taken_if_used(table, taken, outer) }
-  prove is_entered(it.site.outer, table.choices.alternatives, taken, unreachable)
-    == table.uses(it.site.outer.spot())
   prove every value: Value {
     if table.whole.schema.source.has(0, value) {
       goes_to(table.written, value, it.spot().row, it.site.spot().place)
