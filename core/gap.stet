@@ -53,9 +53,13 @@ pub fn Gap.pay_for_piece(self, position: Size?, edit budget: Budget) -> Range? f
     result == if position is some(id) { @left_at(id) } else { none }
   }
 
-  left: Range? = if position is some(id) { @tested.get(id) } else { none }
-  if left is none or not @is_prepaid { budget.spend(steps_per_piece) }
-  left
+  if position is some(id) and @tested.get(id) is some(left) {
+    if not @is_prepaid { budget.spend(steps_per_piece) }
+    return left
+  }
+
+  budget.spend(steps_per_piece)
+  none
 }
 
 // The numbers that are left at every position.
